@@ -1,0 +1,137 @@
+// Arithmetic on arrays of 64-bit words, lowest word first. A signed number is in two's complement,
+// so these wrap on purpose.
+
+// Adds `other` to `number`, and returns the carry.
+pub fn add(edit number: [u64], other: [u64]) -> u64 {
+  require number.size == other.size
+
+  var carry: u64 = 0
+  for at in 0..number.size {
+    partial = number[at] +% other[at]
+    sum = partial +% carry
+    carry = u64(partial < other[at]) | u64(sum < partial)
+    number[at] = sum
+  }
+
+  carry
+}
+
+inline fn subtract_word(from: u64, word: u64, edit borrow: u64) -> u64 {
+  partial = from -% word
+  difference = partial -% borrow
+  borrow = u64(from < word) | u64(partial < borrow)
+  difference
+}
+
+// Replaces `number` with `number - other`.
+pub fn subtract(edit number: [u64], other: [u64]) {
+  require number.size == other.size
+
+  var borrow: u64 = 0
+  for at in 0..number.size {
+    number[at] = subtract_word(number[at], other[at], edit borrow)
+  }
+}
+
+// Replaces `number` with `other - number`.
+pub fn subtract_from(edit number: [u64], other: [u64]) {
+  require number.size == other.size
+
+  var borrow: u64 = 0
+  for at in 0..number.size {
+    number[at] = subtract_word(other[at], number[at], edit borrow)
+  }
+}
+
+pub simd fn shift_left(edit number: [u64], bits: Int) {
+  require number.size > 0, 0 < bits < 64
+
+  for at in reverse 1..number.size {
+    number[at] = (number[at] <<% bits) | (number[at - 1] >> (64 - bits))
+  }
+
+  number[0] = number[0] <<% bits
+}
+
+// Shifts a signed number, keeping its sign.
+pub simd fn shift_right(edit number: [u64], bits: Int) {
+  require number.size > 0, 0 < bits < 64
+
+  top = number.size - 1
+  for at in 0..top {
+    number[at] = (number[at] >> bits) | (number[at + 1] <<% (64 - bits))
+  }
+
+  number[top] = u64.wrap(Int.wrap(number[top]) >> bits)
+}
+
+// Returns the word whose product with `odd` wraps to 1. An odd number is its own inverse in the low
+// three bits, and each round of Newton's method doubles that.
+fn inverse_of(odd: u64) -> u64 {
+  var inverse = odd
+  for _ in 0..5 { inverse = inverse *% (2 -% (odd *% inverse)) }
+  inverse
+}
+
+// Divides a signed multiple of `divisor` by it. This works upward from the lowest word with no
+// division instruction, and gives nonsense if there's a remainder.
+pub fn divide_exactly(edit number: [u64], divisor: u64) {
+  require divisor % 2 == 1
+
+  inverse = inverse_of(divisor)
+  var owed: u64 = 0
+  for edit word in number {
+    borrow = u64(word < owed)
+    word = (word -% owed) *% inverse
+    owed = word.mul_high(divisor) +% borrow
+  }
+}
+
+// Adds `other * factor` to `number`, and returns the word that's carried out.
+fn add_multiple(edit number: [u64], other: [u64], factor: u64) -> u64 {
+  require number.size == other.size
+
+  var carry: u64 = 0
+  for at in 0..number.size {
+    low = other[at] *% factor
+    partial = low +% number[at]
+    high = other[at].mul_high(factor) +% u64(partial < low)
+    sum = partial +% carry
+    carry = high +% u64(sum < partial)
+    number[at] = sum
+  }
+
+  carry
+}
+
+// Schoolbook multiplication of unsigned numbers.
+pub fn multiply(edit product: [u64], left: [u64], right: [u64]) {
+  require product.size == left.size + right.size
+
+  product[..left.size].fill(0)
+  for at, factor in right {
+    product[at + left.size] = add_multiple(edit product[at..at + left.size], left, factor)
+  }
+}
+
+// Multiplies signed numbers of n + 1 words, whose product has to fit in 2n + 1 words.
+pub fn multiply_signed(edit product: [u64], left: [u64], right: [u64]) {
+  require left.size > 0, right.size == left.size, product.size == 2 * left.size - 1
+
+  size = left.size - 1
+  multiply(edit product[..2 * size], left[..size], right[..size])
+  product[2 * size] = left[size] *% right[size]
+  add_signed_multiple(edit product[size..], left[..size], right[size])
+  add_signed_multiple(edit product[size..], right[..size], left[size])
+}
+
+fn add_signed_multiple(edit number: [u64], other: [u64], factor: u64) {
+  require number.size == other.size + 1
+
+  if factor == 0 { return }
+  carry = add_multiple(edit number[..other.size], other, factor)
+  number[other.size] = number[other.size] +% carry
+
+  // Read as unsigned, a negative factor was 2^64 too large.
+  if Int.wrap(factor) < 0 { subtract(edit number[1..], other) }
+}
