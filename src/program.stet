@@ -1,0 +1,40 @@
+// A straight run of additions, shifts and exact divisions on numbered buffers.
+
+pub type Bits = Int where 0 < it < 63
+pub type Divisor = Int where it > 1 and it % 2 == 1
+
+// Each Size is the number of a buffer.
+pub type Operation =
+  | add(Size, Size)
+  | subtract(Size, Size)
+  | shift_left(Size, Bits)
+  | shift_right(Size, Bits)
+  | divide(Size, Divisor)
+
+pub data Step { target: Size, operation: Operation }
+
+// With a sign bit, this many extra bits still fit in one word.
+pub const max_extra_bits = 62
+
+pub type ExtraBits = Int where 0 <= it <= max_extra_bits
+
+// How much wider a buffer is than a piece, or than a product of two pieces. A signed buffer needs
+// one more bit for its sign.
+pub data Width { extra_bits: ExtraBits = 0, is_signed: Bool = false }
+
+// The inputs are in the first buffers. Each other buffer comes into use, in order, when a step first
+// writes it.
+pub data Program {
+  steps: List<Step>,
+  widths: List<Width>,  // one for each buffer
+  outputs: List<Size>,  // the buffers that hold the results
+}
+
+// The buffers that an operation reads. It's the same one twice if there's only one.
+pub fn Operation.sources(self) -> (Size, Size) {
+  match self {
+    :add(first, second) | :subtract(first, second) => (first, second)
+    :shift_left(source, _) | :shift_right(source, _) => (source, source)
+    :divide(source, _) => (source, source)
+  }
+}

@@ -1,0 +1,124 @@
+// Runs a program on unknowns. Every step is linear, so a buffer always holds a sum of multiples of
+// the unknowns, and one run covers all operands.
+import ./program { ExtraBits, Operation, Program, Step, Width, max_extra_bits }
+
+// How many times each unknown is in a value. No unknown is negative.
+pub type Form = List<Int>
+
+pub table Flaw | message: Str {
+  unset_buffer | "it reads a buffer before writing it"
+  remainder    | "a division or a right shift can leave a remainder"
+  too_wide     | "a value can exceed its buffer's width"
+}
+
+fn exact_quotient(dividend: Int, divisor: Int) -> Int {
+  require divisor > 0
+
+  if dividend % divisor != 0 { fail Flaw.remainder }
+  dividend / divisor
+}
+
+fn coefficient_after(operation: Operation, first: Int, second: Int) -> Int {
+  match operation {
+    :add(_, _) => first.checked_add(second) else fail Flaw.too_wide
+    :subtract(_, _) => first.checked_sub(second) else fail Flaw.too_wide
+    :shift_left(_, bits) => first.checked_mul(1 << bits) else fail Flaw.too_wide
+    :shift_right(_, bits) => exact_quotient(first, 1 << bits)
+    :divide(_, divisor) => exact_quotient(first, divisor)
+  }
+}
+
+// The form of an operation's result, given that of each buffer in use.
+pub fn form_after(operation: Operation, forms: [Form]) -> Form {
+  (first, second) = operation.sources()
+  if first >= forms.size or second >= forms.size { fail Flaw.unset_buffer }
+
+  var form = Form()
+  for at, coefficient in forms[first] {
+    form.push(coefficient_after(operation, coefficient, forms[second][at]))
+  }
+
+  form
+}
+
+// Writes a buffer, which may be the next one to come into use.
+pub fn store(edit forms: List<Form>, target: Size, take form: Form) {
+  if target > forms.size { fail Flaw.unset_buffer }
+  if target == forms.size { forms.push(form) } else { forms[target] = form }
+}
+
+// A value is highest when just the unknowns that add to it are at their largest, and lowest when
+// just the others are. This returns how far it then is above and below zero, in multiples of the
+// largest unknown.
+fn reach(form: [Int]) -> (i128, i128) {
+  var above: i128 = 0, below: i128 = 0
+  for coefficient in form {
+    if coefficient > 0 { above += coefficient } else { below -= coefficient }
+  }
+
+  (above, below)
+}
+
+fn check_width(form: [Int], widths: [Width], buffer: Size) {
+  width = widths.get(buffer) else fail Flaw.too_wide
+  (above, below) = reach(form)
+  limit = 1 << width.extra_bits
+  if above > limit or below > if width.is_signed { limit } else { 0 } { fail Flaw.too_wide }
+}
+
+// Checks every step and every stated width, and returns the forms of the program's results.
+pub fn trace_program(program: Program, inputs: [Form]) -> List<Form> {
+  for buffer, form in inputs { check_width(form, program.widths, buffer) }
+
+  var forms = copy inputs
+  for step in program.steps {
+    form = form_after(step.operation, forms)
+    check_width(form, program.widths, step.target)
+    store(edit forms, step.target, form)
+  }
+
+  var results = List<Form>()
+  for buffer in program.outputs { results.push(forms.get(buffer) else fail Flaw.unset_buffer) }
+  results
+}
+
+// The narrowest width that holds all that `width` does, and also every value of `form`.
+fn widened(width: Width, form: [Int]) -> Width {
+  (above, below) = reach(form)
+  var extra_bits: ExtraBits = width.extra_bits
+  while max(above, below) > 1 << extra_bits {
+    if extra_bits == max_extra_bits { fail Flaw.too_wide }
+    extra_bits += 1
+  }
+
+  Width { extra_bits, is_signed: width.is_signed or below > 0 }
+}
+
+// Makes a program of these steps, with each buffer as narrow as it can be.
+pub fn fit_widths(inputs: [Form], take steps: List<Step>, take outputs: List<Size>) -> Program {
+  var forms = copy inputs, widths = inputs.map(form => widened(Width {}, form))
+  for step in steps {
+    store(edit forms, step.target, form_after(step.operation, forms))
+    widths.grow_to(forms.size, Width {})
+    widths[step.target] = widened(widths[step.target], forms[step.target])
+  }
+
+  Program { steps, widths, outputs }
+}
+
+// The form of each unknown by itself.
+pub fn unknowns(count: Size) -> List<Form> {
+  List.filled_by(count, unknown => List.filled_by(count, at => Int(at == unknown)))
+}
+
+// The product of two forms. Its unknowns are the products of one unknown from each, row by row.
+pub fn product_form(left: [Int], right: [Int]) -> Form {
+  var form = Form()
+  for factor in left {
+    for coefficient in right {
+      form.push(factor.checked_mul(coefficient) else fail Flaw.too_wide)
+    }
+  }
+
+  form
+}
