@@ -22,8 +22,8 @@ pub type ExtraBits = Int where 0 <= it <= max_extra_bits
 // one more bit for its sign.
 pub data Width { extra_bits: ExtraBits = 0, is_signed: Bool = false }
 
-// The inputs are in the first buffers. Each other buffer comes into use, in order, when a step first
-// writes it.
+// The inputs are in the first buffers. Each other buffer comes into use, in order, when a step
+// first writes it.
 pub data Program {
   steps: List<Step>,
   widths: List<Width>,  // one for each buffer

@@ -1,6 +1,12 @@
-// Recipes that were written by hand, for other modules' tests.
+// Inputs and handwritten recipes, for other modules' tests.
+import ./costs { Costs }
+import ./point { Point, Points }
 import ./program { Operation, Program, Step, Width }
 import ./recipe { Recipe, Shape }
+
+pub const typical_costs = Costs { add: 2, shift: 2, divide: 8, multiply: 4 }
+
+pub fn points_of(text: Str) -> List<Point> { (Points.read(text) else panic("bad points")).all }
 
 pub fn step(target: Size, operation: Operation) -> Step { Step { target, operation } }
 
@@ -13,11 +19,13 @@ pub fn karatsuba() -> Recipe {
     widths: [Width {}, Width {}, signed(0)],
     outputs: [0, 2, 1],
   }
+
   untangle = Program {
     steps: [step(1, :subtract(0, 1)), step(1, :add(1, 2))],
     widths: [Width {}, signed(1), Width {}],
     outputs: [0, 1, 2],
   }
+
   Recipe { shape: Shape { left: 2, right: 2 }, left: evaluate, right: evaluate, untangle }
 }
 
@@ -35,6 +43,7 @@ pub fn toom_3() -> Recipe {
     widths: [Width {}, Width {}, Width {}, Width { extra_bits: 2 }, signed(1), signed(3)],
     outputs: [0, 3, 4, 5, 2],
   }
+
   untangle = Program {
     steps: [
       step(3, :subtract(3, 2)),
@@ -53,5 +62,6 @@ pub fn toom_3() -> Recipe {
     widths: [Width {}, signed(4), signed(3), signed(6), Width {}, signed(1)],
     outputs: [0, 2, 1, 3, 4],
   }
+
   Recipe { shape: Shape { left: 3, right: 3 }, left: evaluate, right: evaluate, untangle }
 }

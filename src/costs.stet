@@ -1,0 +1,31 @@
+// What the user's word operations cost, and so what a recipe does.
+import ./program { Bits, Operation, Step }
+import ./recipe { Recipe }
+
+pub type Cost = Int where 0 <= it <= 1_000_000
+
+// The cost of each operation for one word, in any one unit. A subtraction counts as an addition.
+pub data Costs { add: Cost, shift: Cost, divide: Cost, multiply: Cost } where multiply > 0
+
+pub fn Costs.of(self, operation: Operation) -> Cost {
+  match operation {
+    :add(_, _) | :subtract(_, _) => @add
+    :shift_left(_, _) | :shift_right(_, _) => @shift
+    :divide(_, _) => @divide
+  }
+}
+
+pub fn Costs.of_steps(self, steps: [Step]) -> Int { steps.sum(step => @of(step.operation)) }
+
+// The cost of a recipe's steps, for each word in a piece. Untangling counts twice, since a product
+// is twice as long as a piece.
+pub fn Costs.of_recipe(self, recipe: Recipe) -> Int {
+  @of_steps(recipe.left.steps)
+    + @of_steps(recipe.right.steps)
+    + 2 * @of_steps(recipe.untangle.steps)
+}
+
+// The cheapest way to shift a buffer left, which may be to add it to itself.
+pub fn Costs.left_shift(self, source: Size, bits: Bits) -> Operation {
+  if bits == 1 and @add < @shift { :add(source, source) } else { :shift_left(source, bits) }
+}

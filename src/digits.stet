@@ -1,0 +1,31 @@
+// Writes a number as a sum of few powers of two, so that shifts and additions can multiply by it.
+
+pub data Digit { exponent: Int, is_negative: Bool }
+
+// The digits of the non-adjacent form, highest first. No other signed form has fewer, and the
+// highest is always positive. Each mask has a bit for each digit.
+pub type Digits { all: Int, negative: Int }
+
+pub fn Digits.new(number: Int) -> Digits {
+  require 0 <= number < 1 << 61
+
+  half = number >> 1
+  all = half ^ (number + half)
+  Digits { all, negative: half & all }
+}
+
+pub Digits is Iterator {
+  fn next(edit self) -> Digit? {
+    if @all == 0 { return none }
+
+    exponent = 63 - @all.leading_zeros()
+    @all ^= 1 << exponent
+    Digit { exponent, is_negative: ((@negative >> exponent) & 1) == 1 }
+  }
+}
+
+test "the digits add up to the number, and no two are adjacent" (number: u32) {
+  digits = Digits(number).list()
+  expect digits.sum(digit => (if digit.is_negative { -1 } else { 1 }) << digit.exponent) == number
+  for at in 1..digits.size { expect digits[at].exponent < digits[at - 1].exponent - 1 }
+}

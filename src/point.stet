@@ -1,0 +1,95 @@
+// The points at which an operand, read as a polynomial in its pieces, is evaluated.
+
+// A fraction in lowest terms. Infinity is 1/0.
+pub data Point { numerator: Int, denominator: Int }
+  where denominator >= 0, numerator > Int.min_value()
+
+pub const infinity = Point { numerator: 1, denominator: 0 }
+
+pub Point is Shown {
+  fn text(self) -> Text {
+    match @denominator {
+      0 => "inf"
+      1 => "{@numerator}"
+      else => "{@numerator}/{@denominator}"
+    }
+  }
+}
+
+// Reads a point such as 2, -1/2 or inf.
+pub fn Point.parse(text: Str) -> Point? {
+  if text == "inf" { return infinity }
+
+  (top, bottom) = text.trim_prefix("-").cut('/')
+  magnitude = try top.parse_digits(10)
+  denominator = try (bottom else "1").parse_digits(10)
+  if denominator == 0 { return none }
+
+  common = magnitude.gcd(denominator)
+  sign = if text.starts_with("-") { -1 } else { 1 }
+  Point { numerator: sign * magnitude / common, denominator: denominator / common }
+}
+
+pub fn Point.negated(self) -> Point { Point { ..self, numerator: -@numerator } }
+
+// What each of `count` coefficients is multiplied by at this point, once the denominators are
+// cleared. It's none if one of those doesn't fit in a word.
+pub fn Point.weights(self, count: Size) -> List<Int>? {
+  var weights = List<Int>()
+  for power in 0..count {
+    top = try @numerator.checked_pow(power)
+    weights.push(try top.checked_mul(try @denominator.checked_pow(count - 1 - power)))
+  }
+
+  weights
+}
+
+// Points that are all different.
+pub data Points { all: List<Point> }
+
+pub Points is Shown {
+  fn text(self) -> Text { @all.map(point => "{point}").join(",") }
+}
+
+pub Points is FromText {
+  misfit = "must be different points with commas between them, as in 0,1,-1,1/2,inf"
+
+  fn read(text: Str) -> Points? {
+    var all = Set<Point>()
+    for word in text.split(',') {
+      if not all.add(try Point.parse(word.trim())) { return none }
+    }
+
+    Points { all: all.keys() }
+  }
+}
+
+// The first `count` of 0, infinity, 1, -1, 2, -2, 1/2, -1/2, 4 and so on. A power of two only takes
+// shifts, so those are used while their powers up to `degree` leave room for untangling.
+pub fn usual_points(count: Size, degree: Size) -> List<Point> {
+  var points: List<Point> = [Point { numerator: 0, denominator: 1 }, infinity]
+  for bits in 0..=max_weight_bits / degree {
+    if points.size < count { add_family(edit points, 1 << bits, 1) }
+  }
+
+  var high = 2
+  while points.size < count {
+    for low in 1..high {
+      if high.gcd(low) == 1 { add_family(edit points, high, low) }
+    }
+
+    high += 1
+  }
+
+  points.truncate(count)
+  points
+}
+
+const max_weight_bits = 45
+
+// Adds a fraction, its reciprocal and their negatives, whose values have much in common.
+fn add_family(edit points: List<Point>, high: Int, low: Int) {
+  for (numerator, denominator) in [(high, low), (-high, low), (low, high), (-low, high)] {
+    _ = points.push_unique(Point { numerator, denominator })
+  }
+}
