@@ -1,0 +1,75 @@
+// Untangling is row reduction. Each buffer holds a sum of multiples of the answer's coefficients,
+// which is a row of a matrix, and the job is done when every row is a single 1.
+
+// The search keeps the magnitudes in a buffer's row below 2^56 in total. A coefficient of the
+// answer is a sum of at most 15 products at any size that gets this far, and a value partway
+// through a move can be three times as large. That still fits in a buffer's extra word.
+const max_bits = 56
+
+// A row without its common factor, which is kept apart as the buffer's scale. The first entry that
+// isn't 0 is positive.
+pub type Row {
+  pub readonly entries: List<Int> = [],
+  pub readonly support: u64 = 0,  // a bit for each entry that isn't 0
+  pub readonly bits: Int = 0,     // the size of the sum of the magnitudes
+}
+
+pub fn Row.empty() -> Row { Row {} }
+
+// The row of a point's weights, or none if they're too large.
+pub fn Row.of(take entries: List<Int>) -> Row? {
+  if entries.sum(entry => i128(entry).abs()) >= 1 << (max_bits - 1) { return none }
+
+  var row = Row { entries }
+  _ = row.normalize()
+  row
+}
+
+pub inline fn bits_in(number: Int) -> Int { 64 - number.abs().leading_zeros() }
+pub inline fn odd_part(number: Int) -> Int { number.abs() >> number.trailing_zeros() }
+
+// Whether a buffer can hold this row at a scale of that many bits.
+pub inline fn Row.has_room_for(self, scale_bits: Int) -> Bool { @bits + scale_bits <= max_bits }
+
+// Takes out the common factor, and returns it.
+fn Row.normalize(edit self) -> Int {
+  var common = 0, sign = 0, total = 0
+  @support = 0
+  for column, entry in @entries {
+    if entry == 0 { continue }
+    if sign == 0 { sign = entry.sign() }
+    if common != 1 { common = common.gcd(entry) }
+    @support |= u64(1) << column
+    total += entry.abs()
+  }
+
+  factor = sign * common
+  if factor != 1 {
+    for edit entry in @entries { entry /= factor }
+  }
+
+  @bits = bits_in(total / common)
+  factor
+}
+
+// A way to cancel an entry: `target * of_target - source * of_source` is `scale` times a new row.
+pub data Cancellation { of_target: Int, of_source: Int, scale: Int }
+
+// Makes this the row that's left when `source` cancels the entry of `target` in a column. It
+// returns none if the numbers would be too large.
+pub fn Row.set_to_reduced(edit self, target: Row, source: Row, column: Size) -> Cancellation? {
+  unwanted = target.entries[column]
+  pivot = source.entries[column]
+  common = unwanted.gcd(pivot) * pivot.sign()
+  of_target = pivot / common
+  of_source = unwanted / common
+  if not target.has_room_for(bits_in(of_target)) { return none }
+  if not source.has_room_for(bits_in(of_source)) { return none }
+
+  @entries.clear()
+  for at, entry in target.entries {
+    @entries.push(entry * of_target - source.entries[at] * of_source)
+  }
+
+  Cancellation { of_target, of_source, scale: @normalize() }
+}
