@@ -14,6 +14,8 @@ pub fn Digits.new(number: Int) -> Digits {
   Digits { all, negative: half & all }
 }
 
+pub fn Digits.size(self) -> Int { @all.count_ones() }
+
 pub Digits is Iterator {
   fn next(edit self) -> Digit? {
     if @all == 0 { return none }

@@ -27,6 +27,8 @@ pub fn Tableau.of(points: [Point]) -> Tableau? {
   Tableau { rows, scales: List.filled(points.size, 1) }
 }
 
+pub fn Tableau.entry_count(self) -> Size { @rows.sum(row => row.support.count_ones()) }
+
 fn Tableau.scaled(self, buffer: Size) -> Scaled { Scaled { buffer, scale: @scales[buffer] } }
 
 fn Tableau.plan_move(self, move: Move, cancellation: Cancellation, edit plan: Plan) -> Bool {
@@ -136,15 +138,16 @@ pub fn Tableau.finish_plainly(edit self, edit plan: Plan) -> Bool {
 pub data Sketch { steps: List<Step>, outputs: List<Size> }
 
 // Makes moves that leave one entry in each row, and then removes the scales.
-pub fn Tableau.sketch(take self, moves: [Move], machine: Machine) -> Sketch {
-  var plan = Plan(machine), steps = List<Step>(), outputs = List<Size>.filled(@rows.size, 0)
+pub fn Tableau.sketch(self, moves: [Move], machine: Machine) -> Sketch {
+  var tableau = copy self
+  var plan = Plan(machine), steps = List<Step>(), outputs = List<Size>.filled(tableau.rows.size, 0)
   for move in moves {
-    @apply(move, edit plan)
+    tableau.apply(move, edit plan)
     steps.extend(plan.steps)
   }
 
-  for buffer, row in @rows {
-    plan.start(@scaled(buffer), @scaled(buffer), @stash)
+  for buffer, row in tableau.rows {
+    plan.start(tableau.scaled(buffer), tableau.scaled(buffer), tableau.stash)
     plan.unscale()
     steps.extend(plan.steps)
     outputs[row.support.trailing_zeros()] = buffer
