@@ -7,6 +7,7 @@ import ./program { Operation, Program, Step }
 import ./recipe { Recipe, Shape, Verified, product_forms, verify }
 import ./symbolic { Form, fit_widths, form_after, store }
 import ./tableau { Move, Tableau }
+import ./temporaries { pack_temporaries }
 
 // A recipe that only lacks its untangling.
 pub type Draft {
@@ -59,7 +60,8 @@ fn with_signs(sketch: [Step], products: [Form]) -> List<Step> {
 fn Draft.recipe(self, moves: [Move], machine: Machine) -> Recipe {
   sketch = @start.sketch(moves, machine)
   products = product_forms(@shape, @left, @right)
-  untangle = fit_widths(products, with_signs(sketch.steps, products), sketch.outputs)
+  steps = pack_temporaries(with_signs(sketch.steps, products), products.size)
+  untangle = fit_widths(products, steps, sketch.outputs)
   Recipe { shape: @shape, left: @left, right: @right, untangle }
 }
 
