@@ -1,0 +1,67 @@
+import random
+import ./point { usual_points }
+import ./samples { points_of, typical_costs }
+
+test "a contest keeps to its points, budget and buffer limit, and the cheapest wins" (
+  seed: u32,
+  costs: Costs,
+  is_larger: Bool,
+  extra_points: u8,
+  budget: u8,
+  limit: u8,
+) {
+  shape = Shape { left: 2, right: 2 + Int(is_larger) }
+  var rng = random.new(seed)
+  candidates = rng.sample(usual_points(16, 20), shape.coefficient_count() + Int(extra_points) % 4)
+  request = Request {
+    shape,
+    candidates,
+    costs,
+    buffer_limit: Int(limit) % 6,
+    budget: 60 * Int(budget),
+  }
+
+  findings = hold_contest(request)
+  expect findings.tried <= request.budget
+  expect findings.designs.all(design => design.points.all(point => candidates.has(point)))
+
+  winner = cheapest_within(findings.designs, request.buffer_limit) else {
+    expect request.buffer_limit == 0  // Some fractions can't be cleared without a temporary.
+    return
+  }
+
+  expect winner.verified.recipe.untangle.widths.size <= winner.points.size + request.buffer_limit
+  for design in findings.designs {
+    expect costs.of_recipe(winner.verified.recipe) <= costs.of_recipe(design.verified.recipe)
+  }
+}
+
+test "the points are chosen by what the whole recipe costs" {
+  findings = hold_contest(Request {
+    shape: Shape { left: 3, right: 2 },
+    candidates: points_of("3,2,1/2,1,0,-1,inf"),
+    costs: typical_costs,
+    buffer_limit: 1,
+    budget: 300_000,
+  })
+
+  expect findings.set_count == 35
+  winner = cheapest_within(findings.designs, 1) else panic("no winner")
+  expect winner.points == points_of("inf,0,1,-1")
+  expect winner.temporaries == 0
+}
+
+test "a temporary is used only if it's allowed and it pays" {
+  findings = hold_contest(Request {
+    shape: Shape { left: 4, right: 4 },
+    candidates: usual_points(7, 6),
+    costs: typical_costs,
+    buffer_limit: 1000,
+    budget: 90_000,
+  })
+
+  frugal = cheapest_within(findings.designs, 0) else panic("none without a temporary")
+  winner = cheapest_within(findings.designs, 1000) else panic("no winner")
+  expect frugal.temporaries == 0 and winner.temporaries == 1
+  expect winner.cost < frugal.cost
+}
