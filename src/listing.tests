@@ -1,0 +1,62 @@
+import ./recipe { verify }
+import ./samples { karatsuba, points_of, toom_3 }
+
+test "Karatsuba's recipe in full" {
+  design = Design {
+    points: points_of("0,-1,inf"),
+    verified: verify(karatsuba()),
+    cost: 12,
+    temporaries: 0,
+  }
+
+  expect recipe_text(design) == """
+    Split into pieces of n words, where X = 2^(64n)
+      a = a0 + a1*X
+      b = b0 + b1*X
+
+    Evaluate a (1 addition, 0 shifts, 0 divisions)
+      u0 = a0 - a1
+
+    Evaluate b (1 addition, 0 shifts, 0 divisions)
+      v0 = b0 - b1
+
+    Multiply
+      w0 = a0 * b0     # at 0
+      w1 = u0 * v0     # at -1
+      w2 = a1 * b1     # at inf
+
+    Untangle (2 additions, 0 shifts, 0 divisions)
+      w1 = w0 - w1
+      w1 = w1 + w2
+
+    Assemble
+      a*b = w0 + w1*X + w2*X^2
+
+    Widths
+      u0  n words + sign
+      v0  n words + sign
+      w0  2n words
+      w1  2n words + 1 bit + sign
+      w2  2n words
+
+    """
+}
+
+test "shifts, divisions and temporaries" {
+  design = Design {
+    points: points_of("0,1,-1,2,inf"),
+    verified: verify(toom_3()),
+    cost: 84,
+    temporaries: 1,
+  }
+
+  line = each(
+    "Untangle (8 additions, 3 shifts, 1 division)",
+    "  w3 = w3 / 3",
+    "  w2 = w2 >> 1",
+    "  t0 = w4 << 1",
+    "  a*b = w0 + w2*X + w1*X^2 + w3*X^3 + w4*X^4",
+    "  t0  2n words + 1 bit + sign",
+  )
+  expect recipe_text(design).lines().has(line)
+}
