@@ -1,4 +1,3 @@
-import ./recipe { verify }
 import ./samples { karatsuba, toom_3, typical_costs }
 
 test "Karatsuba's estimate, worked by hand" {

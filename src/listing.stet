@@ -20,7 +20,7 @@ fn Names.expression(self, operation: Operation) -> Text {
 }
 
 // Such as "8 additions, 3 shifts, 1 division".
-pub fn tally(steps: [Step]) -> Text {
+fn tally(steps: [Step]) -> Text {
   additions = steps.count(step => step.operation is :add(_, _) | :subtract(_, _))
   divisions = steps.count(step => step.operation is :divide(_, _))
   shifts = steps.size - additions - divisions

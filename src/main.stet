@@ -1,13 +1,19 @@
 // toom LEFT RIGHT [OPTIONS]
 //
-// Designs a Toom-Cook multiplication recipe, and prints it.
+// Designs a Toom-Cook multiplication recipe, tries it on word arrays, and prints it with an
+// estimate of where it beats schoolbook multiplication.
 import cli
 import io
 import ./contest { Request, cheapest_within, hold_contest }
 import ./costs { Cost, Costs }
+import ./estimate { Estimate }
 import ./listing { recipe_text }
 import ./point { Points, usual_points }
 import ./recipe { Pieces, Shape }
+import ./summary { checks_text, estimate_text, search_text, table_sizes }
+import ./trial { measure, try_out }
+
+type PieceWords = Int where 1 <= it <= 1_000_000
 
 // Designs a Toom-Cook recipe that multiplies an operand of LEFT pieces by one of RIGHT pieces.
 // Costs are for one word, in any one unit.
@@ -21,6 +27,8 @@ data Options {
   multiply: Cost = 4,         // the cost of one word product in schoolbook multiplication
   buffers: Size = 1,          // the most temporary buffers that untangling may use
   budget: Size = 20_000_000,  // the most moves that the search may try
+  words: PieceWords = 16,     // the words in each piece when the recipe is run
+  time: Bool,                 // also time the recipe on this machine
 }
   where multiply > 0, "--multiply must be at least 1",
     points is none or (points is some(given) and given.all.size >= left + right - 1),
@@ -58,7 +66,15 @@ fn report(options: Options) -> Text {
   }
 
   title = "Toom-Cook recipe for {options.left} x {options.right} pieces, at {Points { all: winner.points }}\n"
-  [title, recipe_text(winner)].join("\n")
+  case_count = try_out(winner.verified, options.words)
+  timings = if options.time { table_sizes.map(size => measure(winner.verified, size)) } else { [] }
+  [
+    title,
+    recipe_text(winner),
+    search_text(findings, winner),
+    checks_text(request.shape, options.words, case_count),
+    estimate_text(request.shape, Estimate(winner.verified.recipe, request.costs), timings),
+  ].join("\n")
 }
 
 fn main() -> u8 {

@@ -26,6 +26,29 @@ test "it prints a recipe" with scenarios {
   })
 }
 
+test "it runs the recipe, and estimates where it wins" with scenarios {
+  with_tool(() => expect_lines("2 2 --points 0,1,inf --words 5 --add 1 --multiply 2 --budget 0", [
+    "  Tried 0 moves on 1 set of points.",
+    "  The winner costs 6n to evaluate and untangle, with 0 temporaries.",
+    "  Ran on 16 pairs of operands of 10 x 10 words, and matched schoolbook multiplication.",
+    "  Schoolbook costs 8n^2, and the recipe 6n^2 + 16n + 9.",
+    "  The recipe wins from n = 9, which is operands of 18 x 18 words.",
+    "    8    16 x 16         512     521    0.98x",
+  ]))
+}
+
+test "it shows what a temporary buys" with scenarios {
+  with_tool(() => {
+    // Evaluation takes 17 steps for each operand, and untangling costs 80 or 86.
+    arguments = "4 4 --points 0,inf,1,-1,2,-2,1/2 --budget 60000"
+    expect_lines(arguments, [
+      "  The winner costs 228n to evaluate and untangle, with 1 temporary.",
+      "  With 0 temporaries, the cheapest found costs 240n, at inf,0,1,-1,2,-2,1/2.",
+    ])
+    expect not run_command("{arguments} --buffers 0").stdout.contains("t0")
+  })
+}
+
 test "a wrong command line exits with 2" with scenarios {
   with_tool(() => {
     expect_refusal("3", 2, "RIGHT")
@@ -35,6 +58,7 @@ test "a wrong command line exits with 2" with scenarios {
     expect_refusal("2 2 --multiply 0", 2, "--multiply")
     expect_refusal("2 2 --add -1", 2, "--add")
     expect_refusal("2 2 --buffers -1", 2, "--buffers")
+    expect_refusal("2 2 --words 0", 2, "--words")
   })
 }
 

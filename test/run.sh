@@ -25,6 +25,10 @@ mv out first
 expect_exit 0 "$PROGRAM" 3 3 --shift 1
 diff first out
 
+expect_exit 0 "$PROGRAM" 3 2 --time --words 1000
+expect_text out 'operands of 3000 x 2000 words'
+expect_text out measured
+
 expect_exit 1 "$PROGRAM" 32 32
 expect_text err 'more than one extra word'
 

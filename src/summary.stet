@@ -1,0 +1,96 @@
+// Writes what follows the recipe: how the search went, and how the recipe compares with schoolbook
+// multiplication.
+import ./contest { Findings, cheapest_within }
+import ./draft { Design }
+import ./estimate { Estimate }
+import ./point { Points }
+import ./recipe { Shape }
+import ./trial { Timing }
+
+fn temporaries_text(count: Int) -> Text { count.with_noun("temporary", "temporaries") }
+
+// Also lists the cheapest recipes with fewer temporaries than the winner, to show what each buys.
+pub fn search_text(findings: Findings, winner: Design) -> Text {
+  sets = findings.set_count.with_noun("set of points", "sets of points")
+  var text = "Search\n  Tried {findings.tried.with_noun("move", "moves")} on {sets}.\n"
+  text.add(
+    "  The winner costs {winner.cost}n to evaluate and untangle, with {temporaries_text(winner.temporaries)}.\n"
+  )
+
+  var limit = winner.temporaries - 1
+  while cheapest_within(findings.designs, limit) is some(design) {
+    text.add(
+      "  With {temporaries_text(design.temporaries)}, the cheapest found costs {design.cost}n, at {Points { all: design.points }}.\n"
+    )
+    limit = design.temporaries - 1
+  }
+
+  text
+}
+
+fn operands_text(shape: Shape, piece_words: Int) -> Text {
+  "{shape.left * piece_words} x {shape.right * piece_words}"
+}
+
+pub fn checks_text(shape: Shape, piece_words: Int, case_count: Int) -> Text {
+  "Checks\n"
+    + "  Verified for all operands: the answer is right, no division leaves a remainder, and every\n"
+    + "  value fits its width.\n"
+    + "  Ran on {case_count} pairs of operands of {operands_text(shape, piece_words)} words, and matched schoolbook multiplication.\n"
+}
+
+// The sizes of piece that the estimate's table lists.
+pub const table_sizes = [2, 4, 8, 16, 32, 64, 128, 256]
+
+fn speedup_text(schoolbook: F64, recipe: F64) -> Text { "{(schoolbook / recipe).to_fixed(2)}x" }
+
+// `timings` is empty, or has one for each of the table's sizes.
+pub fn estimate_text(shape: Shape, estimate: Estimate, timings: [Timing]) -> Text {
+  crossover = estimate.crossover()
+  var text = "Estimate\n"
+  text.add(
+    "  Schoolbook costs {estimate.schoolbook}n^2, and the recipe {estimate.products}n^2 + {estimate.per_word}n + {estimate.fixed}.\n"
+  )
+  text.add(
+    "  The recipe wins from n = {crossover}, which is operands of {operands_text(shape, crossover)} words.\n\n"
+  )
+
+  var heading: List<Text> = ["n", "words", "schoolbook", "recipe", "speedup"]
+  if not timings.is_empty() { heading.extend(["schoolbook ns", "recipe ns", "measured"]) }
+  var rows: List<List<Text>> = [heading]
+  for at, size in table_sizes {
+    (schoolbook, recipe) = (estimate.schoolbook_cost(size), estimate.recipe_cost(size))
+    var row: List<Text> = [
+      "{size}",
+      operands_text(shape, size),
+      "{schoolbook}",
+      "{recipe}",
+      speedup_text(F64(schoolbook), F64(recipe)),
+    ]
+    if timings.get(at) is some(timing) {
+      row.extend([
+        timing.schoolbook.to_fixed(0),
+        timing.recipe.to_fixed(0),
+        speedup_text(timing.schoolbook, timing.recipe),
+      ])
+    }
+
+    rows.push(row)
+  }
+
+  text + right_aligned(rows)
+}
+
+fn right_aligned(rows: [List<Text>]) -> Text {
+  var widths = List.filled(rows[0].size, 0), text = ""
+  for row in rows {
+    for column, cell in row { widths[column] = max(widths[column], cell.size) }
+  }
+
+  for row in rows {
+    for column, cell in row { text.add("  {cell.pad_start(widths[column])}") }
+    text.add("\n")
+  }
+
+  text
+}

@@ -1,0 +1,88 @@
+// Tries a recipe on real word arrays, beside schoolbook multiplication.
+import random
+import ./recipe { Shape, Verified }
+import ./runner { Runner }
+import ./words
+
+// Pieces of all ones and all zeros take carries far and buffers to their extremes.
+type Pattern = random | ones | even_pieces | odd_pieces
+
+fn operand(pattern: Pattern, pieces: Size, piece_words: Size, edit rng: random.Rng) -> List<u64> {
+  List.filled_by(pieces * piece_words, at => {
+    is_even = (at / piece_words) % 2 == 0
+    match pattern {
+      :random => rng.next()
+      :ones => u64.max_value()
+      :even_pieces => if is_even { u64.max_value() } else { 0 }
+      :odd_pieces => if is_even { 0 } else { u64.max_value() }
+    }
+  })
+}
+
+// A pair of operands, with room for each method's answer.
+type Case { left: List<u64>, right: List<u64>, by_recipe: List<u64>, by_schoolbook: List<u64> }
+
+fn Case.new(shape: Shape, piece_words: Size, left: Pattern, right: Pattern) -> Case {
+  var rng = random.stream(piece_words, Int(left) * Pattern.all.size + Int(right))
+  answer = List.filled((shape.left + shape.right) * piece_words, u64(0))
+  Case {
+    left: operand(left, shape.left, piece_words, edit rng),
+    right: operand(right, shape.right, piece_words, edit rng),
+    by_recipe: answer,
+    by_schoolbook: answer,
+  }
+}
+
+fn Case.run_recipe(edit self, edit runner: Runner) {
+  runner.multiply(edit @by_recipe, @left, @right)
+}
+
+fn Case.run_schoolbook(edit self) { words.multiply(edit @by_schoolbook, @left, @right) }
+
+// The recipe is verified, so a difference would be a bug in the word arithmetic.
+fn Case.compare(self) {
+  if @by_recipe != @by_schoolbook { panic("a recipe and schoolbook multiplication disagree") }
+}
+
+// Compares the two methods on each pair of patterns, and returns how many pairs that was.
+pub fn try_out(verified: Verified, piece_words: Size) -> Int {
+  var runner = Runner(verified, piece_words), count = 0
+  for left in Pattern.all {
+    for right in Pattern.all {
+      var case = Case(verified.recipe.shape, piece_words, left, right)
+      case.run_recipe(edit runner)
+      case.run_schoolbook()
+      case.compare()
+      count += 1
+    }
+  }
+
+  count
+}
+
+// The nanoseconds that one multiplication takes.
+pub data Timing { schoolbook: F64, recipe: F64 }
+
+const word_products_per_batch = 200_000
+const batches = 15
+
+fn nanoseconds_each(repeats: Int, work: fn()) -> F64 {
+  start = Clock.monotonic()
+  for _ in 0..repeats { work() }
+  (Clock.monotonic() - start).float_seconds() * 1e9 / F64(repeats)
+}
+
+// The methods take turns, and each one's fastest batch counts, since other programs only add time.
+pub fn measure(verified: Verified, piece_words: Size) -> Timing {
+  var runner = Runner(verified, piece_words)
+  var case = Case(verified.recipe.shape, piece_words, :random, :random)
+  var best = Timing { schoolbook: F64.infinity(), recipe: F64.infinity() }
+  repeats = word_products_per_batch.ceil_div(case.left.size * case.right.size)
+  for _ in 0..batches {
+    best.schoolbook = min(best.schoolbook, nanoseconds_each(repeats, () => case.run_schoolbook()))
+    best.recipe = min(best.recipe, nanoseconds_each(repeats, () => case.run_recipe(edit runner)))
+    case.compare()
+  }
+
+  best
+}
