@@ -143,10 +143,11 @@ const max_width = 30_000
 pub data Outcome { moves: List<Move>?, tried: Size }
 
 // Searches from `start`, the products at `points`. Plain elimination competes too, from the start
-// and from wherever the beam stopped, so that even a budget of 0 usually gives a result.
+// and from each level's best state. So there's usually a result even if the budget runs out, or the
+// beam meets a dead end. Its moves aren't counted.
 pub fn search(start: Tableau, points: [Point], machine: Machine, budget: Size) -> Outcome {
   (top, goal) = (start.entry_count(), points.size)
-  var plan = Plan(machine), furthest = start
+  var plan = Plan(machine), waypoints: List<Tableau> = [start]
   var beam = Beam {
     outlook: Outlook(points, machine.costs),
     width: (budget / (4 * top * goal)).clamp(16, max_width),
@@ -156,11 +157,11 @@ pub fn search(start: Tableau, points: [Point], machine: Machine, budget: Size) -
 
   beam.expand(Node(start, 0.0), edit plan)
   for level in reverse goal + 1..top {
-    if beam.expand_level(level, level - goal, edit plan) is some(best) { furthest = best }
+    if beam.expand_level(level, level - goal, edit plan) is some(best) { waypoints.push(best) }
   }
 
   var finished = beam.take_level(goal).map(candidate => candidate.tableau(edit plan))
-  for unfinished in [furthest, start] {
+  for unfinished in waypoints {
     var tableau = unfinished
     if tableau.finish_plainly(edit plan) { finished.push(tableau) }
   }
