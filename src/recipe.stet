@@ -1,6 +1,10 @@
 // A multiplication recipe, and the check that it's right for all operands.
+import ./meaning { are_below, assembled, paired, results, runs_safely }
 import ./program { Program }
-import ./symbolic { Form, product_form, trace_program, unknowns }
+import ./proofs/recipes { is_sound, passes_evaluation, sound_recipe_multiplies, starting_forms }
+import ./proofs/forms { result_forms }
+import ./proofs/products { diagonal, diagonals, singles }
+import ./symbolic { Form, product_form, single_form, trace_program, unknowns }
 
 // Long before 32 pieces, the values at the points outgrow their one extra word.
 pub type Pieces = Int where 2 <= it <= 32
@@ -23,16 +27,57 @@ pub table Mistake  | message: Str {
 
 // Only `verify` makes one of these, and nothing else is printed or run.
 pub type Verified { pub readonly recipe: Recipe }
+  claim is_sound(@recipe)
 
-// The forms of the answer's coefficients. Coefficient k is the sum of the products of left piece i
-// and right piece j for which i + j = k.
-pub fn coefficient_forms(shape: Shape) -> List<Form> {
-  List.filled_by(shape.coefficient_count(), k => {
-    List.filled_by(shape.left * shape.right, at => Int(at / shape.right + at % shape.right == k))
-  })
+// A verified recipe multiplies any two operands exactly, with pieces of any size. On the way, no
+// division leaves a remainder and no buffer exceeds its width.
+pub proof fn multiplies_all_operands(verified: Verified, a: [Int], b: [Int], base: Int) {
+  require a.size == verified.recipe.shape.left, are_below(a, base)
+  require b.size == verified.recipe.shape.right, are_below(b, base)
+
+  spec recipe = verified.recipe
+  spec products = paired(results(recipe.left, a), results(recipe.right, b))
+  claim assembled(results(recipe.untangle, products), base)
+    == assembled(a, base) * assembled(b, base)
+  claim runs_safely(recipe.left, a, base) and runs_safely(recipe.right, b, base)
+  claim runs_safely(recipe.untangle, products, base * base)
+
+  sound_recipe_multiplies(recipe, a, b, base)
+}
+
+// A coefficient of the answer is the sum of the products of left piece i and right piece j for
+// which i + j is its power.
+fn coefficient_form(shape: Shape, power: Size) -> Form {
+  claim result == diagonal(shape.left, shape.right, power)
+
+  var form = Form()
+  for piece in 0..shape.left {
+    invariant form == diagonal(piece, shape.right, power)
+
+    form.append(single_form(shape.right, power - piece))
+  }
+
+  form
+}
+
+fn coefficient_forms(shape: Shape) -> List<Form> {
+  claim result == diagonals(shape.left, shape.right, shape.left + shape.right - 1)
+
+  var forms = List<Form>()
+  for power in 0..shape.coefficient_count() {
+    invariant forms == diagonals(shape.left, shape.right, power)
+
+    forms.push(coefficient_form(shape, power))
+  }
+
+  forms
 }
 
 fn trace_evaluation(program: Program, pieces: Pieces, count: Size) -> List<Form> {
+  claim if succeeds {
+    passes_evaluation(program, pieces, count) and result == result_forms(program, singles(pieces))
+  }
+
   if program.steps.any(step => step.target < pieces) { fail Mistake.overwrites_piece }
   if program.outputs.size != count { fail Mistake.unpaired_value }
   trace_program(program, unknowns(pieces))
@@ -40,6 +85,15 @@ fn trace_evaluation(program: Program, pieces: Pieces, count: Size) -> List<Form>
 
 // The forms of the products that untangling starts from.
 pub fn product_forms(shape: Shape, left: Program, right: Program) -> List<Form> {
+  claim if succeeds { result == starting_forms(shape, left, right) }
+  claim if succeeds {
+    passes_evaluation(left, shape.left, shape.coefficient_count())
+  }
+
+  claim if succeeds {
+    passes_evaluation(right, shape.right, shape.coefficient_count())
+  }
+
   count = shape.coefficient_count()
   left_forms = trace_evaluation(left, shape.left, count)
   right_forms = trace_evaluation(right, shape.right, count)
@@ -50,6 +104,8 @@ pub fn product_forms(shape: Shape, left: Program, right: Program) -> List<Form> 
 }
 
 pub fn verify(take recipe: Recipe) -> Verified {
+  claim if succeeds { result.recipe == old recipe }
+
   products = product_forms(recipe.shape, recipe.left, recipe.right)
   if trace_program(recipe.untangle, products) != coefficient_forms(recipe.shape) {
     fail Mistake.wrong_answer

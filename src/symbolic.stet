@@ -1,5 +1,8 @@
 // Runs a program on unknowns. Every step is linear, so a buffer always holds a sum of multiples of
 // the unknowns, and one run covers all operands.
+import ./meaning { written }
+import ./proofs/forms as checks
+import ./proofs/products
 import ./program { ExtraBits, Operation, Program, Step, Width, max_extra_bits }
 
 // How many times each unknown is in a value. No unknown is negative.
@@ -19,6 +22,10 @@ fn exact_quotient(dividend: Int, divisor: Int) -> Int {
 }
 
 fn coefficient_after(operation: Operation, first: Int, second: Int) -> Int {
+  claim if succeeds {
+    result == checks.combined(operation, first, second) and checks.divides_evenly(operation, first)
+  }
+
   match operation {
     :add(_, _) => first.checked_add(second) else fail Flaw.too_wide
     :subtract(_, _) => first.checked_sub(second) else fail Flaw.too_wide
@@ -30,11 +37,18 @@ fn coefficient_after(operation: Operation, first: Int, second: Int) -> Int {
 
 // The form of an operation's result, given that of each buffer in use.
 pub fn form_after(operation: Operation, forms: [Form]) -> Form {
+  claim if succeeds {
+    result == checks.form_of(operation, forms) and checks.is_exact_form(operation, forms)
+  }
+
   (first, second) = operation.sources()
   if first >= forms.size or second >= forms.size { fail Flaw.unset_buffer }
 
   var form = Form()
   for at, coefficient in forms[first] {
+    invariant form == checks.combined_form(operation, forms[first][..at], forms[second])
+    invariant every done in 0..at { checks.divides_evenly(operation, forms[first][done]) }
+
     form.push(coefficient_after(operation, coefficient, forms[second][at]))
   }
 
@@ -43,6 +57,10 @@ pub fn form_after(operation: Operation, forms: [Form]) -> Form {
 
 // Writes a buffer, which may be the next one to come into use.
 pub fn store(edit forms: List<Form>, target: Size, take form: Form) {
+  claim if succeeds {
+    target <= (old forms).size and forms == written(old forms, target, old form)
+  }
+
   if target > forms.size { fail Flaw.unset_buffer }
   if target == forms.size { forms.push(form) } else { forms[target] = form }
 }
@@ -51,8 +69,12 @@ pub fn store(edit forms: List<Form>, target: Size, take form: Form) {
 // just the others are. This returns how far it then is above and below zero, in multiples of the
 // largest unknown.
 fn reach(form: [Int]) -> (i128, i128) {
+  claim result.0 == checks.reach_above(form) and result.1 == checks.reach_below(form)
+
   var above: i128 = 0, below: i128 = 0
-  for coefficient in form {
+  for at, coefficient in form {
+    invariant above == checks.reach_above(form[..at]) and below == checks.reach_below(form[..at])
+
     if coefficient > 0 { above += coefficient } else { below -= coefficient }
   }
 
@@ -60,6 +82,8 @@ fn reach(form: [Int]) -> (i128, i128) {
 }
 
 fn check_width(form: [Int], widths: [Width], buffer: Size) {
+  claim if succeeds { checks.form_fits(form, widths, buffer) }
+
   width = widths.get(buffer) else fail Flaw.too_wide
   (above, below) = reach(form)
   limit = 1 << width.extra_bits
@@ -68,10 +92,17 @@ fn check_width(form: [Int], widths: [Width], buffer: Size) {
 
 // Checks every step and every stated width, and returns the forms of the program's results.
 pub fn trace_program(program: Program, inputs: [Form]) -> List<Form> {
+  claim if succeeds {
+    checks.passes(program, inputs) and result == checks.result_forms(program, inputs)
+  }
+
   for buffer, form in inputs { check_width(form, program.widths, buffer) }
 
   var forms = copy inputs
-  for step in program.steps {
+  for at, step in program.steps {
+    invariant forms == checks.forms_after(program.steps[..at], inputs)
+    invariant checks.steps_pass(program.steps[..at], inputs, program.widths)
+
     form = form_after(step.operation, forms)
     check_width(form, program.widths, step.target)
     store(edit forms, step.target, form)
@@ -106,18 +137,48 @@ pub fn fit_widths(inputs: [Form], take steps: List<Step>, take outputs: List<Siz
   Program { steps, widths, outputs }
 }
 
-// The form of each unknown by itself.
+// The form of one of `count` unknowns, or of 0 if `unknown` isn't one of them.
+pub fn single_form(count: Size, unknown: Int) -> Form {
+  claim result == products.single(count, unknown)
+
+  var form = Form()
+  for at in 0..count {
+    invariant form == products.single(at, unknown)
+
+    form.push(Int(at == unknown))
+  }
+
+  form
+}
+
 pub fn unknowns(count: Size) -> List<Form> {
-  List.filled_by(count, unknown => List.filled_by(count, at => Int(at == unknown)))
+  claim result == products.singles(count)
+
+  List.filled_by(count, unknown => single_form(count, unknown))
+}
+
+fn scaled_form(factor: Int, form: [Int]) -> Form {
+  claim if succeeds { result == products.scaled(factor, form) }
+
+  var scaled = Form()
+  for at, coefficient in form {
+    invariant scaled == products.scaled(factor, form[..at])
+
+    scaled.push(factor.checked_mul(coefficient) else fail Flaw.too_wide)
+  }
+
+  scaled
 }
 
 // The product of two forms. Its unknowns are the products of one unknown from each, row by row.
 pub fn product_form(left: [Int], right: [Int]) -> Form {
+  claim if succeeds { result == products.outer(left, right) }
+
   var form = Form()
-  for factor in left {
-    for coefficient in right {
-      form.push(factor.checked_mul(coefficient) else fail Flaw.too_wide)
-    }
+  for at, factor in left {
+    invariant form == products.outer(left[..at], right)
+
+    form.append(scaled_form(factor, right))
   }
 
   form
