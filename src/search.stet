@@ -77,7 +77,7 @@ fn Beam.offer_pair(edit self, node: Node, target: Size, source: Size, edit plan:
     -% buffer_key(node.hashes[source], source_scale)
 
   var columns = pivot.support
-  while columns != 0 {
+  while columns != 0 and @moves_left > 0 {
     column = columns.trailing_zeros()
     columns &= columns - 1
     cancellation = @reduced.set_to_reduced(row, pivot, column) else continue
