@@ -22,9 +22,25 @@ pub data Findings { designs: List<Design> = [], tried: Size = 0, set_count: Size
 
 // The cheapest design that keeps to the limit. A tie goes to the one with fewer temporaries.
 pub fn cheapest_within(designs: [Design], buffer_limit: Int) -> Design? {
+  claim (result is none) == every design in designs { design.temporaries() > buffer_limit }
+  claim if result is some(winner) {
+    designs.has(winner) and every design in designs {
+      if design.temporaries() <= buffer_limit {
+        winner.cost < design.cost
+          or (winner.cost == design.cost and winner.temporaries() <= design.temporaries())
+      }
+    }
+  }
+
+  // Whoever follows the winner needs no buffer beyond the products and the limit.
+  claim if result is some(winner) {
+    recipe = winner.verified.recipe
+    recipe.untangle.widths.size <= recipe.shape.left + recipe.shape.right - 1 + buffer_limit
+  }
+
   designs
-    .filter(design => design.temporaries <= buffer_limit)
-    .min_by(design => (design.cost, design.temporaries))
+    .filter(design => design.temporaries() <= buffer_limit)
+    .min_by(design => (design.cost, design.temporaries()))
 }
 
 // A set of points, in the race for one number of temporaries.

@@ -48,7 +48,7 @@ test "the points are chosen by what the whole recipe costs" {
   expect findings.set_count == 35
   winner = cheapest_within(findings.designs, 1) else panic("no winner")
   expect winner.points == points_of("inf,0,1,-1")
-  expect winner.temporaries == 0
+  expect winner.temporaries() == 0
 }
 
 test "a temporary is used only if it's allowed and it pays" {
@@ -62,6 +62,6 @@ test "a temporary is used only if it's allowed and it pays" {
 
   frugal = cheapest_within(findings.designs, 0) else panic("none without a temporary")
   winner = cheapest_within(findings.designs, 1000) else panic("no winner")
-  expect frugal.temporaries == 0 and winner.temporaries == 1
+  expect frugal.temporaries() == 0 and winner.temporaries() == 1
   expect winner.cost < frugal.cost
 }

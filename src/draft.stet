@@ -19,7 +19,9 @@ pub type Draft {
 }
 
 // A verified recipe, with what it was made from and what it costs.
-pub data Design { points: List<Point>, verified: Verified, cost: Int, temporaries: Int }
+pub data Design { points: List<Point>, verified: Verified, cost: Int }
+
+pub fn Design.temporaries(self) -> Int { @verified.recipe.temporaries() }
 
 // Returns none if the values at these points are too wide.
 pub fn Draft.of(shape: Shape, take points: List<Point>, costs: Costs) -> Draft? {
@@ -72,5 +74,5 @@ pub fn Draft.design(self, moves: [Move], machine: Machine) -> Design {
   }
 
   cost = machine.costs.of_recipe(verified.recipe)
-  Design { points: @points, verified, cost, temporaries: verified.recipe.temporaries() }
+  Design { points: @points, verified, cost }
 }

@@ -20,12 +20,12 @@ test "with a temporary, any small points give a verified recipe" (seed: u32, siz
   shape = Shape { left: 2 + Int(sizes.0) % 3, right: 2 + Int(sizes.1) % 3 }
   var rng = random.new(seed)
   points = rng.sample(usual_points(24, 20), shape.coefficient_count())
-  expect plain_design(shape, points, 1) is some(design) and design.temporaries <= 1
+  expect plain_design(shape, points, 1) is some(design) and design.temporaries() <= 1
 }
 
 test "whole points need no temporary" {
   design = plain_design(Shape { left: 4, right: 4 }, points_of("0,1,-1,2,-2,3,inf"), 0)
-  expect design?.temporaries == 0
+  expect design?.temporaries() == 0
 }
 
 test "the usual points give a recipe for up to nine pieces" {

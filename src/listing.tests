@@ -2,12 +2,7 @@ import ./recipe { verify }
 import ./samples { karatsuba, points_of, toom_3 }
 
 test "Karatsuba's recipe in full" {
-  design = Design {
-    points: points_of("0,-1,inf"),
-    verified: verify(karatsuba()),
-    cost: 12,
-    temporaries: 0,
-  }
+  design = Design { points: points_of("0,-1,inf"), verified: verify(karatsuba()), cost: 12 }
 
   expect recipe_text(design) == """
     Split into pieces of n words, where X = 2^(64n)
@@ -43,12 +38,7 @@ test "Karatsuba's recipe in full" {
 }
 
 test "shifts, divisions and temporaries" {
-  design = Design {
-    points: points_of("0,1,-1,2,inf"),
-    verified: verify(toom_3()),
-    cost: 84,
-    temporaries: 1,
-  }
+  design = Design { points: points_of("0,1,-1,2,inf"), verified: verify(toom_3()), cost: 84 }
 
   line = each(
     "Untangle (8 additions, 3 shifts, 1 division)",

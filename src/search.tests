@@ -52,5 +52,5 @@ test "any points, costs and budget give a verified recipe that's no dearer than 
   design = found(shape, points, costs, temporaries, 10 * Int(budget)) else panic("no recipe")
   plain = found(shape, points, costs, temporaries, 0) else panic("no plain recipe")
   expect design.cost <= plain.cost
-  expect design.temporaries <= temporaries
+  expect design.temporaries() <= temporaries
 }

@@ -14,15 +14,15 @@ pub fn search_text(findings: Findings, winner: Design) -> Text {
   sets = findings.set_count.with_noun("set of points", "sets of points")
   var text = "Search\n  Tried {findings.tried.with_noun("move", "moves")} on {sets}.\n"
   text.add(
-    "  The winner costs {winner.cost}n to evaluate and untangle, with {temporaries_text(winner.temporaries)}.\n"
+    "  The winner costs {winner.cost}n to evaluate and untangle, with {temporaries_text(winner.temporaries())}.\n"
   )
 
-  var limit = winner.temporaries - 1
+  var limit = winner.temporaries() - 1
   while cheapest_within(findings.designs, limit) is some(design) {
     text.add(
-      "  With {temporaries_text(design.temporaries)}, the cheapest found costs {design.cost}n, at {Points { all: design.points }}.\n"
+      "  With {temporaries_text(design.temporaries())}, the cheapest found costs {design.cost}n, at {Points { all: design.points }}.\n"
     )
-    limit = design.temporaries - 1
+    limit = design.temporaries() - 1
   }
 
   text
