@@ -51,11 +51,7 @@ fn coefficient_form(shape: Shape, power: Size) -> Form {
   claim result == diagonal(shape.left, shape.right, power)
 
   var form = Form()
-  for piece in 0..shape.left {
-    invariant form == diagonal(piece, shape.right, power)
-
-    form.append(single_form(shape.right, power - piece))
-  }
+  for piece in 0..shape.left { form.append(single_form(shape.right, power - piece)) }
 
   form
 }

@@ -72,9 +72,7 @@ fn reach(form: [Int]) -> (i128, i128) {
   claim result.0 == checks.reach_above(form) and result.1 == checks.reach_below(form)
 
   var above: i128 = 0, below: i128 = 0
-  for at, coefficient in form {
-    invariant above == checks.reach_above(form[..at]) and below == checks.reach_below(form[..at])
-
+  for coefficient in form {
     if coefficient > 0 { above += coefficient } else { below -= coefficient }
   }
 
@@ -142,11 +140,7 @@ pub fn single_form(count: Size, unknown: Int) -> Form {
   claim result == products.single(count, unknown)
 
   var form = Form()
-  for at in 0..count {
-    invariant form == products.single(at, unknown)
-
-    form.push(Int(at == unknown))
-  }
+  for at in 0..count { form.push(Int(at == unknown)) }
 
   form
 }
@@ -161,9 +155,7 @@ fn scaled_form(factor: Int, form: [Int]) -> Form {
   claim if succeeds { result == products.scaled(factor, form) }
 
   var scaled = Form()
-  for at, coefficient in form {
-    invariant scaled == products.scaled(factor, form[..at])
-
+  for coefficient in form {
     scaled.push(factor.checked_mul(coefficient) else fail Flaw.too_wide)
   }
 
@@ -175,11 +167,7 @@ pub fn product_form(left: [Int], right: [Int]) -> Form {
   claim if succeeds { result == products.outer(left, right) }
 
   var form = Form()
-  for at, factor in left {
-    invariant form == products.outer(left[..at], right)
-
-    form.append(scaled_form(factor, right))
-  }
+  for factor in left { form.append(scaled_form(factor, right)) }
 
   form
 }

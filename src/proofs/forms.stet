@@ -126,17 +126,12 @@ proof fn value_fits(form: [Int], x: [Int], widths: [Width], buffer: Int, unit: I
   claim fits(value(form, x), widths, buffer, unit)
 
   value_within_reach(form, x, unit)
-  limit = 1 << widths[buffer].extra_bits
-  mul_monotonic(reach_above(form), limit, unit - 1)
-  if widths[buffer].is_signed { mul_monotonic(reach_below(form), limit, unit - 1) }
 }
 
 proof fn quotient_of_sum(earlier: Int, last: Int, unknown: Int, divisor: Int) {
   require divisor > 0, earlier % divisor == 0, last % divisor == 0
   claim (earlier + last * unknown) % divisor == 0
   claim (earlier + last * unknown) / divisor == earlier / divisor + last / divisor * unknown
-
-  prove earlier + last * unknown == (earlier / divisor + last / divisor * unknown) * divisor
 }
 
 // Every operation is linear, so it can be done to a form or to its value.
@@ -150,9 +145,6 @@ proof fn operation_is_linear(operation: Operation, first: [Int], second: [Int], 
   last = first.last() else return
   at = first.size - 1
   operation_is_linear(operation, first[..at], second, x)
-  prove second[..first.size][..at] == second[..at]
-  prove combined_form(operation, first, second)[..at]
-    == combined_form(operation, first[..at], second)
   match operation {
     :shift_right(_, bits) => quotient_of_sum(value(first[..at], x), last, held(x, at), 1 << bits)
     :divide(_, divisor) => quotient_of_sum(value(first[..at], x), last, held(x, at), divisor)
@@ -187,7 +179,6 @@ proof fn steps_are_sound(steps: [Step], inputs: [[Int]], widths: [Width], x: [In
   earlier = steps[..steps.size - 1]
   steps_are_sound(earlier, inputs, widths, x, unit)
   step_is_sound(step, forms_after(earlier, inputs), widths, x, unit)
-  prove every at in 0..earlier.size { earlier[..at] == steps[..at] }
 }
 
 pub proof fn program_is_sound(program: Program, inputs: [[Int]], x: [Int], unit: Int) {

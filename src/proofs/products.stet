@@ -56,10 +56,7 @@ pub spec fn diagonals(rows: Int, columns: Int, count: Int) -> [[Int]] {
 proof fn value_of_single(size: Int, position: Int, x: [Int]) {
   claim value(single(size, position), x) == if position < size { held(x, position) } else { 0 }
 
-  if size > 0 {
-    value_of_single(size - 1, position, x)
-    prove single(size, position)[..size - 1] == single(size - 1, position)
-  }
+  if size > 0 { value_of_single(size - 1, position, x) }
 }
 
 pub proof fn values_of_singles(x: [Int]) {
@@ -82,14 +79,7 @@ proof fn value_of_joined(front: [Int], back: [Int], x: [Int], y: [Int]) {
   require front.size == x.size
   claim value(front + back, x + y) == value(front, x) + value(back, y)
 
-  if back.size == 0 {
-    value_ignores_rest(front, x, y)
-    prove front + back == front
-  } else {
-    value_of_joined(front, back[..back.size - 1], x, y)
-    prove (front + back)[..front.size + back.size - 1] == front + back[..back.size - 1]
-    prove held(x + y, front.size + back.size - 1) == held(y, back.size - 1)
-  }
+  if back.size > 0 { value_of_joined(front, back[..back.size - 1], x, y) }
 }
 
 proof fn items_of_scaled(factor: Int, numbers: [Int], at: Int) {
@@ -105,7 +95,6 @@ proof fn value_of_scaled(factor: Int, form: [Int], multiple: Int, x: [Int]) {
     at = form.size - 1
     value_of_scaled(factor, form[..at], multiple, x)
     items_of_scaled(multiple, x, at)
-    prove scaled(factor, form)[..at] == scaled(factor, form[..at])
   }
 }
 
@@ -125,7 +114,6 @@ pub proof fn value_of_outer(left: [Int], right: [Int], a: [Int], b: [Int]) {
     )
     value_of_scaled(left[at], right, a[at], b)
     value_ignores_rest(left[..at], a[..at], [a[at]])
-    prove a[..at] + [a[at]] == a
   }
 }
 
@@ -135,10 +123,7 @@ pub proof fn outer_is_below(a: [Int], b: [Int], base: Int) {
 
   last = a.last() else return
   outer_is_below(a[..a.size - 1], b, base)
-  prove every at in 0..b.size { 0 <= scaled(last, b)[at] < base * base } by {
-    items_of_scaled(last, b, at)
-    prove 0 <= last * b[at] < base * base
-  }
+  prove every at in 0..b.size { 0 <= scaled(last, b)[at] < base * base }
 }
 
 // A coefficient of the product of two polynomials.
@@ -189,7 +174,6 @@ proof fn top_piece_adds(a: [Int], b: [Int], base: Int, count: Int) {
   at = count - a.size
   if 0 <= at < b.size {
     power_of_sum(base, a.size - 1, at)
-    prove b[..at + 1][..at] == b[..at]
     prove assembled(b[..at + 1], base) == assembled(b[..at], base) + b[at] * base.power(at)
   }
 }
@@ -203,7 +187,6 @@ proof fn whole_product(a: [Int], b: [Int], base: Int, count: Int) {
   } else {
     whole_product(a[..a.size - 1], b, base, count)
     top_piece_adds(a, b, base, count)
-    prove b[..b.size] == b
   }
 }
 
@@ -220,8 +203,6 @@ proof fn assembled_diagonals(a: [Int], b: [Int], base: Int, count: Int) {
   if count <= 0 { return }
   assembled_diagonals(a, b, base, count - 1)
   value_of_diagonal(a, b, count - 1)
-  prove values(diagonals(a.size, b.size, count), outer(a, b))[..count - 1]
-    == values(diagonals(a.size, b.size, count - 1), outer(a, b))
 }
 
 pub proof fn diagonals_make_product(a: [Int], b: [Int], base: Int) {
