@@ -5,13 +5,37 @@
   needs few temporary buffers", so the limit counts only the buffers that untangling needs beyond
   the one that holds each product.
 - Does "cheapest" mean the untangling alone? Points that untangle cheaply can be dear to evaluate,
-  so a recipe's cost here is that of both.
+  so a recipe's cost here is that of both. Evaluation is by Horner's rule, with x and -x sharing
+  their work, and isn't searched.
+- Are wider temporaries wanted? The spec sets no limit on pieces, but a value here may take only one
+  extra word, which rules out the largest shapes and points.
 
 ## Rules that must always hold
 1. A printed recipe gives the exact product, whatever the operands are.
 2. No division or right shift in a printed recipe leaves a remainder.
 3. No buffer ever holds a value outside its stated width.
 4. The winner keeps to my buffer limit, and no recipe that was found within that limit is cheaper.
-5. The search uses only my candidate points, and tries no more moves than my budget.
+5. The search uses only my candidate points, and its beam tries no more moves than my budget.
 6. By my costs, the recipe beats schoolbook multiplication at the stated size and at every larger
    one, and at no smaller one.
+
+## Other rules
+- Words have 64 bits. A signed buffer is in two's complement, and `>>` keeps its sign. A step may
+  write to a buffer that it reads, but never to an operand's piece.
+- An operand has 2 to 32 pieces, a cost is at most 1,000,000, and `--words` is at most 1,000,000.
+- A subtraction costs the same as an addition. Multiplying by a constant is done by shifts and
+  additions.
+- A recipe's cost is for each word in a piece, so an untangling step counts twice.
+- Of two recipes that cost the same, the one with fewer temporaries wins.
+- A point that's given twice, even as 1/2 and 2/4, is refused. One that's too large to use is left
+  out.
+- If the budget can't cover every set of the candidates, the sets with the simplest points are
+  tried, and never more than 4,096.
+- Plain Gaussian elimination also competes, and isn't counted in the budget. So `--budget 0` gives
+  a recipe.
+- No recipe uses more than four temporaries, whatever the limit.
+- The same command line always prints the same output, apart from the times that `--time` adds. A
+  larger budget or buffer limit shares the search out differently, so it can give a dearer winner.
+- The estimate is for one level of the recipe, with schoolbook multiplication for its products. It
+  counts each step's extra word and adding up the answer, but not calls or copies, so the measured
+  crossover is somewhat later.
