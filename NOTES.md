@@ -31,8 +31,8 @@
   out.
 - If the budget can't cover every set of the candidates, the sets with the simplest points are
   tried, and never more than 4,096.
-- Plain Gaussian elimination also competes, and isn't counted in the budget. So `--budget 0` gives
-  a recipe.
+- Plain Gaussian elimination also competes, and isn't counted in the budget. So `--budget 0` usually
+  gives a recipe.
 - No recipe uses more than four temporaries, whatever the limit.
 - The same command line always prints the same output, apart from the times that `--time` adds. A
   larger budget or buffer limit shares the search out differently, so it can give a dearer winner.
