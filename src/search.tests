@@ -1,6 +1,7 @@
 import random
 import ./costs { Costs }
 import ./draft { Design, Draft }
+import ./plain_search { plain_search }
 import ./point { usual_points }
 import ./recipe { Shape }
 import ./samples { points_of, typical_costs }
@@ -53,4 +54,37 @@ test "any points, costs and budget give a verified recipe that's no dearer than 
   plain = found(shape, points, costs, temporaries, 0) else panic("no plain recipe")
   expect design.cost <= plain.cost
   expect design.temporaries() <= temporaries
+}
+
+fn expect_plain_answer(points: [Point], costs: Costs, temporaries: Size, budget: Size) {
+  start = Tableau.of(points) else return
+  machine = Machine { costs, product_count: points.size, temporaries }
+  expect search(start, points, machine, budget) == plain_search(start, points, machine, budget)
+}
+
+test "it gives the plain search's answer for any points, costs and budget" (
+  seed: u32,
+  costs: Costs,
+  has_small_costs: Bool,
+) {
+  var rng = random.new(seed)
+  points = rng.sample(usual_points(rng.between(8, 40), 6), rng.between(3, 6))
+  small = Costs { ..costs, add: rng.below(4), shift: rng.below(4), divide: rng.below(10) }
+  temporaries = rng.below(plan.max_temporaries + 1)
+  budget = rng.below(1 << rng.below(13))
+  expect_plain_answer(points, if has_small_costs { small } else { costs }, temporaries, budget)
+}
+
+test "it gives the plain search's answer with a wide beam" {
+  expect_plain_answer(usual_points(5, 4), typical_costs, each(0, 1, 4), 60_000)
+}
+
+test "it gives the plain search's answer with many points" {
+  count = each(9, 17)
+  expect_plain_answer(usual_points(count, count - 1), typical_costs, each(0, 2), 40_000)
+}
+
+test "it gives the plain search's answer when values run out of room" {
+  points = points_of(each("100003/7,-11/100019,50021/70001", "1/8191,4096,-3001/5,7/2048,inf"))
+  expect_plain_answer(points, typical_costs, each(0, 1, 3), 5000)
 }
