@@ -16,6 +16,9 @@ pub fn Digits.new(number: Int) -> Digits {
 
 pub fn Digits.size(self) -> Int { @all.count_ones() }
 
+// A bit for the exponent of each digit.
+pub fn Digits.places(self) -> u64 { u64(@all) }
+
 pub Digits is Iterator {
   fn next(edit self) -> Digit? {
     if @all == 0 { return none }

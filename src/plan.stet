@@ -168,7 +168,7 @@ fn odd_factors(target: Int, source: Int, cancellation: Cancellation) -> (Int, In
   if common == 1 { (for_target, for_source) } else { (for_target / common, for_source / common) }
 }
 
-const max_repeats = 8
+pub const max_repeats = 8
 
 // Writes the steps for a cancellation. It returns false if the tactic doesn't apply, needs a
 // temporary that there isn't, or would make a value too wide.

@@ -28,8 +28,11 @@ pub fn Row.of(take entries: List<Int>) -> Row? {
 pub inline fn bits_in(number: Int) -> Int { 64 - number.abs().leading_zeros() }
 pub inline fn odd_part(number: Int) -> Int { number.abs() >> number.trailing_zeros() }
 
+// The most bits that the scale of a buffer with this row may have.
+pub inline fn Row.room(self) -> Int { max_bits - @bits }
+
 // Whether a buffer can hold this row at a scale of that many bits.
-pub inline fn Row.has_room_for(self, scale_bits: Int) -> Bool { @bits + scale_bits <= max_bits }
+pub inline fn Row.has_room_for(self, scale_bits: Int) -> Bool { scale_bits <= @room() }
 
 // Takes out the common factor, and returns it.
 fn Row.normalize(edit self) -> Int {

@@ -1,0 +1,120 @@
+// Works out what each tactic for a cancellation would cost and leave behind, without writing its
+// steps. The search weighs millions of moves this way, and src/plan only writes the few that win.
+import ./digits { Digits }
+import ./plan { Machine, Supply, Tactic, max_repeats }
+import ./row { Cancellation, bits_in, odd_part }
+import ./stock { Multiples, Usage }
+
+// All that a move's cost depends on, apart from its cancellation. The scales are positive, and a
+// room is the most bits that the buffer's scale may have.
+pub data Terms {
+  target_scale: Int,
+  source_scale: Int,
+  target_room: Int,
+  source_room: Int,
+  multiples: Multiples,  // of the source
+}
+
+// The scales are as the move leaves them, without their signs.
+pub data Quote { tactic: Tactic, cost: Int, target_scale: Int, source_scale: Int, usage: Usage }
+
+// Passes on a quote for each tactic that applies. It leaves out the other supplies if the source's
+// multiples are all at hand, as they'd be no better.
+pub inline fn each_quote(
+  terms: Terms,
+  cancellation: Cancellation,
+  machine: Machine,
+  visit: fn(Quote),
+) {
+  costs = machine.costs
+  (target_odd, source_odd) = (odd_part(terms.target_scale), odd_part(terms.source_scale))
+  target_twos = terms.target_scale.trailing_zeros()
+  source_twos = terms.source_scale.trailing_zeros()
+  gap = cancellation.of_source.trailing_zeros() - cancellation.of_target.trailing_zeros()
+  misalignment = source_twos - gap - target_twos
+  doubling = min(costs.add, costs.shift)
+
+  for target_choice in 0..=Int(target_odd > 1) {
+    for source_choice in 0..=Int(source_odd > 1) {
+      target = if target_choice == 1 { 1 } else { target_odd }
+      source = if source_choice == 1 { 1 } else { source_odd }
+      for_target = odd_part(cancellation.of_target).checked_mul(source) else continue
+      for_source = odd_part(cancellation.of_source).checked_mul(target) else continue
+      common = if target == source { target } else { for_target.gcd(for_source) }
+      (target_factor, source_factor) = if common == 1 {
+        (for_target, for_source)
+      } else {
+        (for_target / common, for_source / common)
+      }
+
+      multiplies = target_factor > 1
+      if multiplies and machine.temporaries == 0 { continue }
+      raised_target = target.checked_mul(target_factor) else continue
+      raised_source = source.checked_mul(source_factor) else continue
+
+      var at_hand = if source_choice == 1 {
+        terms.multiples.divided
+      } else {
+        terms.multiples.undivided
+      }
+
+      lost = terms.multiples.next_to_go
+      if lost != 0 and multiplies and odd_part(lost) == source { at_hand &= ~u64(lost & -lost) }
+      at_hand |= u64(1) << source_twos
+
+      preparing = costs.divide * (target_choice + source_choice)
+        + (Digits(target_factor).size() - 1) * (costs.shift + costs.add)
+
+      for shift_choice in 0..=Int(misalignment != 0) {
+        shift = shift_choice * misalignment
+        twos = target_twos + shift
+        if twos < 0 or twos + gap < 0 { continue }
+        if bits_in(raised_target) + twos > terms.target_room { continue }
+        if bits_in(raised_source) + twos + gap > terms.source_room { continue }
+
+        needed = Digits(source_factor).places() << (twos + gap)
+        missing = needed & ~at_hand
+        lined_up = preparing + if shift == 1 { doubling } else { shift_choice * costs.shift }
+        by_shifts = lined_up + needed.count_ones() * costs.add + missing.count_ones() * costs.shift
+        doubled = u64(2) << source_twos
+        saving = costs.shift - doubling
+
+        // In place, the highest multiple is made first, and the source ends as the lowest.
+        var quote = Quote {
+          tactic: Tactic {
+            divides_target: target_choice == 1,
+            divides_source: source_choice == 1,
+            shifts_target: shift_choice == 1,
+            supply: :in_place,
+          },
+          cost: by_shifts - saving * Int(missing >> (source_twos + 1) == 1),
+          target_scale: (raised_target << twos) / cancellation.of_target * cancellation.scale.abs(),
+          source_scale: source << if missing == 0 { source_twos } else { missing.trailing_zeros() },
+          usage: Usage { multiplies, odd: source, twos: 0 },
+        }
+
+        visit(quote)
+        if missing == 0 { continue }
+
+        quote.source_scale = source << source_twos
+        if machine.temporaries > 0 {
+          visit(Quote {
+            ..quote,
+            tactic: Tactic { ..quote.tactic, supply: :temporary },
+            cost: by_shifts - saving * Int((missing & doubled) != 0),
+            usage: Usage { ..quote.usage, twos: missing },
+          })
+        }
+
+        lift = twos + gap - source_twos
+        if lift >= 0 and 2 <= source_factor << lift <= max_repeats {
+          visit(Quote {
+            ..quote,
+            tactic: Tactic { ..quote.tactic, supply: :repeated },
+            cost: lined_up + (source_factor << lift) * costs.add,
+          })
+        }
+      }
+    }
+  }
+}
