@@ -34,6 +34,24 @@ pub inline fn Row.room(self) -> Int { max_bits - @bits }
 // Whether a buffer can hold this row at a scale of that many bits.
 pub inline fn Row.has_room_for(self, scale_bits: Int) -> Bool { scale_bits <= @room() }
 
+pub inline fn mix(hash: u64, number: Int) -> u64 {
+  mixed = (hash ^ u64.wrap(number)) *% 0x9e37_79b9_7f4a_7c15
+  mixed ^ (mixed >> 29)
+}
+
+pub fn Row.hash(self) -> u64 {
+  var hash: u64 = 1
+  for entry in @entries { hash = mix(hash, entry) }
+  hash
+}
+
+// The column of the first or last entry, whichever is smaller. Cancelling at the ends keeps numbers
+// small.
+pub fn Row.pivot_column(self) -> Size {
+  (first, last) = (@support.trailing_zeros(), @support.bit_width() - 1)
+  if @entries[last].abs() < @entries[first].abs() { last } else { first }
+}
+
 // Takes out the common factor, and returns it.
 fn Row.normalize(edit self) -> Int {
   var common = 0, sign = 0, total = 0
