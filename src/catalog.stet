@@ -4,7 +4,7 @@
 import ./costs { Costs }
 import ./plan { Tactic }
 import ./quotes { Quote, Terms }
-import ./row { Row }
+import ./row { Row, mix }
 import ./stock { Stock, Usage, buffer_in, scale_in }
 import ./table { Table }
 import ./tableau { Tableau }
@@ -19,6 +19,7 @@ pub type SourceId = u32
 // What a product buffer holds, apart from its sign.
 pub data Holding {
   scale: Int,
+  support_hash: u64,
   row: RowId,
   support: u32,
   rank: u16,         // Plain elimination takes the row with the lowest as its next pivot,
@@ -84,6 +85,7 @@ pub fn Catalog.holding_id(edit self, row_id: RowId, scale: Int) -> HoldingId {
   @holding_ids.add(row_id, u64(scale), id)
   @holdings.push(Holding {
     scale,
+    support_hash: mix(mix(1, Int(row.support)), 0),
     row: row_id,
     support: u32(row.support),
     rank: u16(row.support.count_ones() * 64 + row.bits),

@@ -10,7 +10,7 @@ import ./tableau { Tableau }
 
 // The matrix's determinant has to be divided away in the end. These are the prices of its odd part,
 // by its logarithm, and of each factor of two.
-pub type Outlook { costs: Costs, per_odd_log: F64, per_two: F64 }
+pub type Outlook { per_odd_log: F64, per_two: F64, of_scales: [F64; 4], units: F64 }
 
 pub fn Outlook.new(points: [Point], costs: Costs) -> Outlook {
   var odd_log = 0.0, twos = 0
@@ -26,15 +26,17 @@ pub fn Outlook.new(points: [Point], costs: Costs) -> Outlook {
   // right shift.
   divisions = F64(costs.divide * max(points.size - 4, 0))
   shifts = F64(costs.shift * (points.size - 3))
+  shift = 1.4 * F64(costs.shift)
   Outlook {
-    costs,
     per_odd_log: 0.6 * divisions / max(odd_log, 1.0),
     per_two: 1.4 * shifts / F64(max(twos, 1)),
+    of_scales: [0.0, shift, F64(costs.divide), F64(costs.divide) + shift],
+    units: F64(units_per_cost) / F64(max(max(costs.add, costs.shift), max(costs.divide, 1))),
   }
 }
 
 // An entry above 1 may take a shift to cancel, and each further digit takes an addition too.
-pub fn Outlook.of_row(self, row: Row) -> F64 {
+pub simd fn row_outlook(row: Row, costs: Costs) -> F64 {
   var above_one = 0, digits = 0
   for entry in row.entries {
     above_one += Int(entry.abs() > 1)
@@ -42,19 +44,45 @@ pub fn Outlook.of_row(self, row: Row) -> F64 {
   }
 
   further_digits = digits - row.support.count_ones()
-  0.25 * F64(above_one * @costs.shift) + F64(further_digits * (@costs.shift + @costs.add))
+  0.25 * F64(above_one * costs.shift) + F64(further_digits * (costs.shift + costs.add))
 }
 
-pub inline fn Outlook.of_scale(self, scale: Int) -> F64 {
-  F64(@costs.divide * Int(odd_part(scale) > 1)) + 1.4 * F64(@costs.shift * Int(scale % 2 == 0))
-}
+// Whether a scale has an odd factor to divide by, and whether it has a shift to undo.
+pub type ScaleKind = u8 where it < 4
+
+pub inline fn kind_of(scale: Int) -> ScaleKind { u8(odd_part(scale) > 1) * 2 + u8(scale % 2 == 0) }
+
+pub inline fn Outlook.of_scale(self, kind: ScaleKind) -> F64 { @of_scales[kind] }
 
 // A cancellation multiplies the determinant by `of_target`, and moves `scale` out of it.
-pub fn Outlook.of_determinant_change(self, cancellation: Cancellation) -> F64 {
+pub data Growth { odd_log: F64, twos: F64 }
+
+pub fn Growth.of(cancellation: Cancellation) -> Growth {
   (gained, lost) = (cancellation.of_target, cancellation.scale)
-  @per_odd_log * (F64(odd_part(gained)) / F64(odd_part(lost))).ln()
-    + @per_two * F64(gained.trailing_zeros() - lost.trailing_zeros())
+  Growth {
+    odd_log: (F64(odd_part(gained)) / F64(odd_part(lost))).ln(),
+    twos: F64(gained.trailing_zeros() - lost.trailing_zeros()),
+  }
 }
+
+pub inline fn Outlook.of_growth(self, growth: Growth) -> F64 {
+  @per_odd_log * growth.odd_log + @per_two * growth.twos
+}
+
+// The search picks which moves to score by whole numbers of a small unit. A rough score is the sum
+// of two of these, so it's less than `rough_error` units from the exact one.
+pub type Rough = i32
+
+pub const rough_error = 3
+
+// No score comes to 2^18 times the dearest cost, so a rough one is below 2^30.
+const units_per_cost = 4096
+
+pub inline fn Outlook.rough(self, score: F64) -> Rough {
+  i32((score * @units).to_int(-(1 << 30), 1 << 30) else panic("a score is out of range"))
+}
+
+pub fn Outlook.exact(self, rough: Int) -> F64 { F64(rough) / @units }
 
 // Whether the rows could be finished without ever filling in a zero. That takes a row which can
 // cancel a column from all the others that have it, then another among the rest, and so on.

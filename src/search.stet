@@ -2,7 +2,7 @@
 // and fills none in, so states fall into levels by how many entries they have left. The search
 // takes the levels in turn, and expands the most promising states of each while its share of the
 // budget lasts.
-import ./outlook { Outlook, can_finish }
+import ./outlook { Growth, Outlook, can_finish, kind_of, row_outlook }
 import ./plan { Machine, Plan }
 import ./point { Point }
 import ./row { Row }
@@ -69,9 +69,9 @@ fn Beam.offer_pair(edit self, node: Node, target: Size, source: Size, edit plan:
   (row, pivot) = (tableau.rows[target], tableau.rows[source])
   (target_scale, source_scale) = (tableau.scales[target], tableau.scales[source])
   others_score = node.score
-    - @outlook.of_row(row)
-    - @outlook.of_scale(target_scale)
-    - @outlook.of_scale(source_scale)
+    - row_outlook(row, plan.machine.costs)
+    - @outlook.of_scale(kind_of(target_scale))
+    - @outlook.of_scale(kind_of(source_scale))
   others_key = node.key
     -% buffer_key(node.hashes[target], target_scale)
     -% buffer_key(node.hashes[source], source_scale)
@@ -84,8 +84,9 @@ fn Beam.offer_pair(edit self, node: Node, target: Size, source: Size, edit plan:
     columns &= @reduced.support  // Any other entry that went to zero would give the same move.
 
     hash = hash_of(@reduced)
-    rows_score =
-      others_score + @outlook.of_row(@reduced) + @outlook.of_determinant_change(cancellation)
+    rows_score = others_score
+      + row_outlook(@reduced, plan.machine.costs)
+      + @outlook.of_growth(Growth.of(cancellation))
     edit level = @levels[node.level - (row.support & ~@reduced.support).count_ones()]
     tableau.each_tactic(target, source, column, cancellation, edit plan, (move, planned) => {
       if @moves_left == 0 { return }
@@ -93,8 +94,8 @@ fn Beam.offer_pair(edit self, node: Node, target: Size, source: Size, edit plan:
 
       score = rows_score
         + F64(planned.cost)
-        + @outlook.of_scale(planned.target.scale)
-        + @outlook.of_scale(planned.source.scale)
+        + @outlook.of_scale(kind_of(planned.target.scale))
+        + @outlook.of_scale(kind_of(planned.source.scale))
       if score >= level.cutoff { return }
 
       key = others_key
