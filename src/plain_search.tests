@@ -59,7 +59,10 @@ fn Outlook.of_determinant_change(self, cancellation: Cancellation) -> F64 {
 // Whether the rows could be finished without ever filling in a zero. That takes a row which can
 // cancel a column from all the others that have it, then another among the rest, and so on.
 fn can_finish(tableau: Tableau) -> Bool {
-  var supports = tableau.rows.map(row => row.support)
+  can_finish_supports(tableau.rows.map(row => row.support))
+}
+
+pub fn can_finish_supports(take supports: List<u64>) -> Bool {
   while supports.size > 1 {
     at = supports.find_where(pivot => clearable_columns(pivot, supports) != 0) else return false
     column = u64(1) << clearable_columns(supports[at], supports).trailing_zeros()
