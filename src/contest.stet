@@ -7,7 +7,7 @@ import ./plan { Machine, max_temporaries }
 import ./point { Point }
 import ./point_sets { point_sets }
 import ./recipe { Shape }
-import ./search { search }
+import ./search { Searcher }
 
 pub data Request {
   shape: Shape,
@@ -50,12 +50,13 @@ type Entry { draft: Frozen<Draft>, machine: Machine, best_cost: Int = Int.max_va
 fn run_round(edit entries: [Entry], budget: Size, edit findings: Findings) {
   share = budget / entries.size
   outcomes = parallel.map(entries, entry => {
-    search(entry.draft.start, entry.draft.points, entry.machine, share)
+    var searcher = Searcher(entry.machine.costs)
+    searcher.search(entry.draft.start, entry.draft.points, entry.machine, share)
   })
 
   for at, outcome in outcomes {
     findings.tried += outcome.tried
-    moves = outcome.moves else continue
+    moves = outcome.cheapest?.moves else continue
     edit entry = entries[at]
     design = entry.draft.design(moves, entry.machine)
     entry.best_cost = min(entry.best_cost, design.cost)

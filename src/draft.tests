@@ -1,4 +1,5 @@
 import random
+import ./plain_tableau { finish_plainly }
 import ./plan { Plan }
 import ./point { usual_points }
 import ./samples { points_of, typical_costs }
@@ -7,7 +8,7 @@ fn plain_design(shape: Shape, points: [Point], temporaries: Size) -> Design? {
   draft = try Draft.of(shape, points, typical_costs)
   machine = Machine { costs: typical_costs, product_count: points.size, temporaries }
   var tableau = copy draft.start, plan = Plan(machine)
-  if tableau.finish_plainly(edit plan) { draft.design(tableau.moves, machine) } else { none }
+  if finish_plainly(edit tableau, edit plan) { draft.design(tableau.moves, machine) } else { none }
 }
 
 test "plain elimination gives Karatsuba's two subtractions" {

@@ -1,5 +1,6 @@
 import random
 import ./costs { Costs }
+import ./plain_tableau { finish_plainly }
 import ./plan { Plan }
 import ./point { usual_points }
 import ./tableau { Tableau }
@@ -14,7 +15,7 @@ test "it makes the plain tableau's moves, whatever it has remembered" (seed: u32
     var plan = Plan(machine)
     start = catalog.first_state(tableau)
     cost = eliminator.finish(start, Int.max_value(), machine, edit catalog)
-    expect tableau.finish_plainly(edit plan) == (cost is not none)
+    expect finish_plainly(edit tableau, edit plan) == (cost is not none)
 
     total = cost else continue
     expect eliminator.moves == tableau.moves

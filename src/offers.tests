@@ -1,5 +1,6 @@
 import random
 import ./costs { Costs }
+import ./plain_tableau { each_tactic }
 import ./plan { Plan }
 import ./point { usual_points }
 import ./row { Row }
@@ -14,7 +15,7 @@ fn plain_moves(tableau: Tableau, target: Size, source: Size, edit plan: Plan) ->
     cancellation = reduced.set_to_reduced(row, pivot, column) else continue
     zeroed = row.support & ~reduced.support
     done |= zeroed
-    tableau.each_tactic(target, source, column, cancellation, edit plan, (move, _) => {
+    each_tactic(tableau, target, source, column, cancellation, edit plan, (move, _) => {
       moves.push((zeroed.count_ones(), move))
     })
   }

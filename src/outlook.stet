@@ -6,7 +6,6 @@ import ./costs { Costs }
 import ./digits { Digits }
 import ./point { Point }
 import ./row { Cancellation, Row, odd_part }
-import ./tableau { Tableau }
 
 // The matrix's determinant has to be divided away in the end. These are the prices of its odd part,
 // by its logarithm, and of each factor of two.
@@ -83,26 +82,3 @@ pub inline fn Outlook.rough(self, score: F64) -> Rough {
 }
 
 pub fn Outlook.exact(self, rough: Int) -> F64 { F64(rough) / @units }
-
-// Whether the rows could be finished without ever filling in a zero. That takes a row which can
-// cancel a column from all the others that have it, then another among the rest, and so on.
-pub fn can_finish(tableau: Tableau) -> Bool {
-  var supports = tableau.rows.map(row => row.support)
-  while supports.size > 1 {
-    at = supports.find_where(pivot => clearable_columns(pivot, supports) != 0) else return false
-    column = u64(1) << clearable_columns(supports[at], supports).trailing_zeros()
-    _ = supports.swap_remove(at)
-    for edit support in supports { support &= ~column }
-  }
-
-  true
-}
-
-fn clearable_columns(pivot: u64, supports: [u64]) -> u64 {
-  var columns = pivot
-  for support in supports {
-    if (pivot & ~support) != 0 { columns &= ~support }
-  }
-
-  columns
-}

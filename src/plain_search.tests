@@ -2,10 +2,11 @@
 // one has to give the same answers. That includes how each score is rounded, since it breaks ties.
 import ./costs { Costs }
 import ./digits { Digits }
+import ./plain_tableau { each_tactic, finish_plainly }
 import ./plan { Machine, Plan }
 import ./point { Point }
 import ./row { Cancellation, Row, odd_part }
-import ./search { Outcome }
+import ./search { Outcome, Untangling }
 import ./tableau { Move, Tableau, unscaling_cost }
 
 // The matrix's determinant has to be divided away in the end. These are the prices of its odd part,
@@ -161,7 +162,7 @@ fn Beam.offer_pair(edit self, node: Node, target: Size, source: Size, edit plan:
     rows_score =
       others_score + @outlook.of_row(@reduced) + @outlook.of_determinant_change(cancellation)
     edit level = @levels[node.level - (row.support & ~@reduced.support).count_ones()]
-    tableau.each_tactic(target, source, column, cancellation, edit plan, (move, planned) => {
+    each_tactic(tableau, target, source, column, cancellation, edit plan, (move, planned) => {
       if @moves_left == 0 { return }
       @moves_left -= 1
 
@@ -234,12 +235,13 @@ pub fn plain_search(start: Tableau, points: [Point], machine: Machine, budget: S
   var finished = beam.take_level(goal).map(candidate => candidate.tableau(edit plan))
   for unfinished in waypoints {
     var tableau = unfinished
-    if tableau.finish_plainly(edit plan) { finished.push(tableau) }
+    if finish_plainly(edit tableau, edit plan) { finished.push(tableau) }
   }
 
-  cheapest = finished.min_by(tableau => {
-    tableau.cost + tableau.scales.sum(scale => unscaling_cost(scale, machine.costs))
+  untanglings = finished.map(tableau => Untangling {
+    moves: tableau.moves,
+    cost: tableau.cost + tableau.scales.sum(scale => unscaling_cost(scale, machine.costs)),
   })
 
-  Outcome { moves: cheapest.map(tableau => copy tableau.moves), tried: budget - beam.moves_left }
+  Outcome { cheapest: untanglings.min_by(found => found.cost), tried: budget - beam.moves_left }
 }

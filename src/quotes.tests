@@ -1,5 +1,6 @@
 import random
 import ./costs { Costs }
+import ./plain_tableau { each_tactic }
 import ./plan { Plan, Stash }
 import ./point { usual_points }
 import ./row { Row }
@@ -31,7 +32,7 @@ test "along any run of moves, the quotes agree with the plans" (seed: u32, costs
     cancellation = reduced.set_to_reduced(row, pivot, column) else continue
 
     var planned = List<Effect>(), quoted = List<Effect>(), stocks = List<Stock>()
-    tableau.each_tactic(target, source, column, cancellation, edit plan, (move, made) => {
+    each_tactic(tableau, target, source, column, cancellation, edit plan, (move, made) => {
       scales = (made.target.scale.abs(), made.source.scale.abs())
       planned.push(Effect {
         tactic: move.tactic,

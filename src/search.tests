@@ -6,12 +6,17 @@ import ./point { usual_points }
 import ./recipe { Shape }
 import ./samples { points_of, typical_costs }
 
+fn search(start: Tableau, points: [Point], machine: Machine, budget: Size) -> Outcome {
+  var searcher = Searcher(machine.costs)
+  searcher.search(start, points, machine, budget)
+}
+
 fn found(shape: Shape, points: [Point], costs: Costs, temporaries: Size, budget: Size) -> Design? {
   draft = try Draft.of(shape, points, costs)
   machine = Machine { costs, product_count: points.size, temporaries }
   outcome = search(draft.start, points, machine, budget)
   expect outcome.tried <= budget
-  draft.design(try outcome.moves, machine)
+  draft.design(try outcome.cheapest?.moves, machine)
 }
 
 // How many additions, shifts and divisions the untangling has.
@@ -87,4 +92,16 @@ test "it gives the plain search's answer with many points" {
 test "it gives the plain search's answer when values run out of room" {
   points = points_of(each("100003/7,-11/100019,50021/70001", "1/8191,4096,-3001/5,7/2048,inf"))
   expect_plain_answer(points, typical_costs, each(0, 1, 3), 5000)
+}
+
+test "what a searcher remembers doesn't change its answers" (seed: u32) {
+  var rng = random.new(seed), searcher = Searcher(typical_costs)
+  count = rng.between(3, 5)
+  for _ in 0..3 {
+    points = rng.sample(usual_points(count + 1, 6), count)
+    start = Tableau.of(points) else panic("too wide")
+    machine = Machine { costs: typical_costs, product_count: count, temporaries: rng.below(3) }
+    budget = rng.below(2000)
+    expect searcher.search(start, points, machine, budget) == search(start, points, machine, budget)
+  }
 }

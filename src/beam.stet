@@ -1,0 +1,467 @@
+// Takes a search through its levels. A level's candidates are only scored and ranked in batches, as
+// they're wanted. The sizes of the batches are guesses, which affect nothing but the time.
+import hint
+import ./catalog { Catalog, State, max_points }
+import ./elimination { finished_cost }
+import ./layer { Layer }
+import ./offers { Offers, Setting, buffer_key, change_lanes }
+import ./outlook { Rough, rough_error }
+import ./ranking { Candidate, Origin, Ranking }
+import ./stock { buffer_in }
+import ./supports { Supports, Verdicts, rows_within }
+import ./tableau { Move }
+import ./tickets { Ticket, Tickets }
+
+type Level {
+  far_tickets: Tickets = Tickets(),  // from states that are more than one level up
+  layer: Layer = Layer(),
+  first_origin: Size = 0,
+  lowest_reached: Size = 0,  // by its states' moves
+}
+
+// The best state of a level.
+pub data Waypoint { level: Size, state: State }
+
+// The cheapest state of the last level, and its cost without its scales.
+pub data Finish { number: Size, cost: Int }
+
+pub data Course { waypoints: List<Waypoint>, finish: Finish?, moves_left: Size }
+
+pub type Beam {
+  offers: Offers = Offers(),
+  verdicts: Verdicts = Verdicts(),
+  ranking: Ranking = Ranking(),
+  levels: List<Level> = [],
+  origins: List<Origin> = [],  // of every state that's been kept, level by level
+  moves_left: Size = 0,
+
+  near_tickets: Tickets = Tickets(),  // for this level, from the one above
+  next_tickets: Tickets = Tickets(),  // for the next level, from this one
+  unfiled: Tickets = Tickets(),  // for the first far group of each pair, with the state's own score
+
+  spare_layers: List<Layer> = [],
+  spare_tickets: List<Tickets> = [],
+
+  // What the last batch and the last level were like.
+  tickets_per_state: F64 = 4.0,
+  moves_per_state: Size = 1,
+}
+
+pub fn Beam.new() -> Beam { Beam {} }
+
+// The moves that lead to one of the states that the last run kept.
+pub fn Beam.moves_to(self, level: Size, number: Size) -> List<Move> {
+  var moves = List<Move>(), at = level, index = number
+  while at < @levels.size - 1 {
+    origin = @origins[@levels[at].first_origin + index]
+    offer = @offers.all[origin.offer]
+    effect = @offers.effects[offer.effect]
+    moves.push(Move {
+      target: origin.target,
+      source: origin.source,
+      column: effect.column,
+      tactic: effect.tactic,
+    })
+
+    (at, index) = (at + offer.drop, origin.parent)
+  }
+
+  moves.reverse()
+  moves
+}
+
+// Files tickets for every way to cancel entries of one row by another, while the budget lasts.
+inline fn Beam.expand(
+  edit self,
+  state: State,
+  supports: Supports,
+  score: Rough,
+  level: Size,
+  setting: Setting,
+  edit catalog: Catalog,
+) {
+  (count, temporaries) = (setting.machine.product_count, setting.machine.temporaries)
+  var sources = state.held
+  for at in 0..temporaries {
+    slot = state.stock.slots[at]
+    if slot != 0 {
+      sources[buffer_in(slot)] =
+        catalog.with_multiple(sources[buffer_in(slot)], state.stock, at, temporaries)
+    }
+  }
+
+  parent = u16(@levels[level].layer.nodes.size - 1)
+  @next_tickets.make_room(count * count)
+  @unfiled.make_room(count * count)
+
+  // The pairs of several targets share a word, so that there are few loops to mispredict.
+  stride_bits = if count <= 8 { 3 } else if count <= 16 { 4 } else { 5 }
+  var first = 0
+  while first < count {
+    end = min(first + (64 >> stride_bits), count)
+    var pairs: u64 = 0
+    for target in first..end {
+      others = rows_within(supports[target], supports, count) ^ (u32(1) << target)
+      pairs |= u64(others) <<% ((target - first) << stride_bits)
+    }
+
+    while pairs != 0 {
+      bit = pairs.trailing_zeros()
+      pairs &= pairs - 1
+      (target, source) = (first + (bit >> stride_bits), bit & ((1 << stride_bits) - 1))
+      pair = @offers.known_pair(state.held[target], sources[source])
+        else @offers.add_pair(state, target, source, sources[source], setting, catalog)
+      ticket = Ticket { group: pair.first_group, parent, target: u8(target), source: u8(source) }
+      if pair.move_count > @moves_left {
+        @spend_the_rest(state, ticket, score, level, setting, catalog)
+        return
+      }
+
+      @moves_left -= pair.move_count
+      @next_tickets.add_if(pair.has_near, ticket, score + pair.near_change)
+      @unfiled.add_if(
+        pair.has_far,
+        Ticket { ..ticket, group: pair.first_group + u32(pair.has_near) },
+        score,
+      )
+    }
+
+    first = end
+  }
+}
+
+inline fn Beam.file(edit self, ticket: Ticket, state_score: Rough, level: Size) {
+  group = @offers.groups[ticket.group]
+  edit tickets = @levels[level - group.drop].far_tickets
+  if tickets.items.is_empty() and @spare_tickets.pop() is some(spare) { tickets = spare }
+  tickets.add(ticket, state_score + group.best_change)
+  @levels[level].lowest_reached = min(@levels[level].lowest_reached, level - group.drop)
+}
+
+fn Beam.file_far_tickets(edit self, level: Size) {
+  for at in 0..@unfiled.size {
+    var ticket = copy @unfiled.items[at]
+    loop {
+      @file(ticket, @unfiled.scores[at], level)
+      if @offers.groups[ticket.group].is_last { break }
+      ticket.group += 1
+    }
+  }
+
+  @unfiled.clear()
+}
+
+// Files tickets for as many of a pair's moves as the budget has left.
+fn Beam.spend_the_rest(
+  edit self,
+  state: State,
+  ticket: Ticket,
+  score: Rough,
+  level: Size,
+  setting: Setting,
+  catalog: Catalog,
+) {
+  hint.no_inline()
+  @file_far_tickets(level)
+  first = @offers.groups.size
+  @offers.add_first_moves(state, ticket.target, ticket.source, @moves_left, setting, catalog)
+  @moves_left = 0
+  for at in first..@offers.groups.size {
+    own = Ticket { ..ticket, group: u32(at) }
+    group = @offers.groups[at]
+    if group.drop == 1 {
+      @next_tickets.add(own, score + group.best_change)
+    } else {
+      @file(own, score, level)
+    }
+  }
+}
+
+// The scores from `low` up to `high`, in rough units. Either end may be open.
+data Band { low: Rough, high: Rough }
+
+const open_end: Rough = 1 << 30
+
+// Scores each move in the band, and adds it to the ranking. The terms are added in a fixed order,
+// since how the sum is rounded breaks ties.
+simd fn score_band(
+  tickets: Tickets,
+  band: Band,
+  level: Size,
+  levels: [Level],
+  offers: Offers,
+  setting: Setting,
+  edit ranking: Ranking,
+) {
+  outlook = setting.outlook
+  (low, high) = (outlook.exact(band.low), outlook.exact(band.high))
+  tickets.each_below(band.high + rough_error, (ticket, best_score) => {
+    group = offers.groups[ticket.group]
+    parent = levels[level + group.drop].layer.nodes[ticket.parent]
+    others_score = parent.score
+      - group.target_outlook
+      - outlook.of_scale(group.target_kind)
+      - outlook.of_scale(group.source_kind)
+    limit = band.high + rough_error - (best_score - group.best_change)
+    end = Int(group.first) + group.size
+    for start in Int(group.first)..end by change_lanes {
+      changes = offers.changes[start..start + change_lanes]
+      var below: u32 = 0
+      for k in 0..change_lanes {
+        below |= if changes[k] < limit { u32(1) << k } else { 0 }
+      }
+
+      below &= (u32(1) << min(end - start, change_lanes)) - 1
+      while below != 0 {
+        at = start + below.trailing_zeros()
+        below &= below - 1
+        offer = offers.all[at]
+        reduction = offers.reductions.all[offer.reduction]
+        score = others_score
+          + reduction.outlook
+          + outlook.of_growth(reduction.growth)
+          + F64(offer.cost)
+          + outlook.of_scale(offer.target_kind)
+          + outlook.of_scale(offer.source_kind)
+        if low <= score < high {
+          origin = Origin {
+            offer: u32(at),
+            parent: ticket.parent,
+            target: ticket.target,
+            source: ticket.source,
+          }
+
+          ranking.add(Candidate { score, key: parent.key +% offer.key_change, origin })
+        }
+      }
+    }
+  })
+}
+
+// A score above `low` that about `wanted` of a level's tickets are below, or a few more, and how
+// many are.
+fn Beam.band_end(self, level: Size, low: Rough, wanted: Size) -> (Rough, Size) {
+  far = @levels[level].far_tickets
+  total = far.size + @near_tickets.size
+  if wanted >= total { return (open_end, total) }
+
+  (far_range, near_range) = (far.lowest_and_highest(), @near_tickets.lowest_and_highest())
+  var below = max(low, min(far_range.0, near_range.0)), above = max(far_range.1, near_range.1) + 1
+  var count = total
+  while above - below > 16 and count > wanted + wanted / 8 {
+    middle = below + (above - below) / 2
+    found = far.count_below(middle) + @near_tickets.count_below(middle)
+    if found < wanted { below = middle } else { (above, count) = (middle, found) }
+  }
+
+  (above, count)
+}
+
+// How far a level's ranking has got.
+data Progress { end: Rough = -open_end, tickets: Size = 0, states: Size = 0 }
+
+// Ranks the next batch of a level's candidates, in the hope of `wanted` new states. It returns how
+// many there were.
+fn Beam.rank_batch(
+  edit self,
+  level: Size,
+  wanted: Size,
+  edit progress: Progress,
+  setting: Setting,
+) -> Size {
+  more = (F64(wanted) * @tickets_per_state * 1.1).to_int() else panic("not a count")
+  (end, tickets) =
+    @band_end(level, progress.end, progress.tickets + max(more, progress.tickets / 8) + 2)
+  band = Band { low: progress.end, high: end }
+  score_band(@levels[level].far_tickets, band, level, @levels, @offers, setting, edit @ranking)
+  score_band(@near_tickets, band, level, @levels, @offers, setting, edit @ranking)
+
+  count = @ranking.rank()
+  progress = Progress { end, tickets, states: progress.states + count }
+  @tickets_per_state = F64(tickets + 1) / F64(progress.states + 1)
+  count
+}
+
+// Makes a candidate's state.
+inline fn Beam.make(
+  edit self,
+  origin: Origin,
+  level: Size,
+  edit state: State,
+  setting: Setting,
+  edit catalog: Catalog,
+) {
+  @levels[level + @offers.all[origin.offer].drop].layer.load(
+    origin.parent,
+    edit state,
+    setting.machine,
+  )
+  @offers.apply(
+    origin.offer,
+    edit state,
+    origin.target,
+    origin.source,
+    setting.machine,
+    edit catalog,
+  )
+}
+
+fn Beam.start_level(edit self, level: Size) {
+  swap(edit @near_tickets, edit @next_tickets)
+  @next_tickets.clear()
+  @ranking.clear()
+  edit this = @levels[level]
+  this.layer = @spare_layers.pop() else Layer()
+  this.first_origin = @origins.size
+  this.lowest_reached = level - 1
+}
+
+// Reuses the memory of this level's tickets, and of the states that have no tickets left.
+fn Beam.end_level(edit self, level: Size) {
+  @file_far_tickets(level)
+  if not @levels[level].far_tickets.items.is_empty() {
+    @levels[level].far_tickets.clear()
+    @spare_tickets.push(replace(edit @levels[level].far_tickets, Tickets()))
+  }
+
+  for edit above in @levels[level + 1..min(level + max_points, @levels.size)] {
+    if above.lowest_reached != level { continue }
+    above.layer.clear()
+    @spare_layers.push(replace(edit above.layer, Layer()))
+  }
+}
+
+// Expands a level's best states, and returns the first of them. A state with more entries has more
+// moves, so the shares shrink from level to level, which keeps the beam about equally wide.
+simd fn Beam.expand_level(
+  edit self,
+  level: Size,
+  width: Size,
+  setting: Setting,
+  edit catalog: Catalog,
+) -> State? {
+  count = setting.machine.product_count
+  moves_before = @moves_left
+  reserved = @moves_left - @moves_left / (level - count + 1) * 2
+  var first: State? = none, progress = Progress {}, taken = 0, is_spent = false
+  var state = State { held: [0; max_points] }, supports = [u32(0); max_points]
+  while taken < width and not is_spent and progress.end != open_end {
+    wanted = min(width - taken, max(@moves_left - reserved, 0) / @moves_per_state + 1)
+    for place in 0..min(@rank_batch(level, wanted, edit progress, setting), width - taken) {
+      candidate = @ranking.at(place)
+      taken += 1
+      @make(candidate.origin, level, edit state, setting, edit catalog)
+
+      var hash: u64 = 0
+      for buffer in 0..count {
+        holding = catalog.holdings[state.held[buffer]]
+        supports[buffer] = holding.support
+        hash = hash +% holding.support_hash
+      }
+
+      if not @verdicts.can_finish(supports, count, hash) { continue }
+      if first is none { first = state }
+      @origins.push(candidate.origin)
+      @levels[level].layer.add(state, candidate.score, candidate.key, setting.machine)
+      if @moves_left > 0 {
+        @expand(
+          state,
+          supports,
+          setting.outlook.rough(candidate.score),
+          level,
+          setting,
+          edit catalog,
+        )
+      }
+
+      is_spent = @moves_left <= reserved
+      if is_spent { break }
+    }
+
+    if taken > 0 {
+      @moves_per_state = max((moves_before - @moves_left) / taken, 1)
+    }
+  }
+
+  first
+}
+
+// The cheapest of the last level's best states.
+fn Beam.cheapest_finish(
+  edit self,
+  width: Size,
+  setting: Setting,
+  edit catalog: Catalog,
+) -> Finish? {
+  level = setting.machine.product_count
+  var cheapest: Finish? = none, progress = Progress {}, taken = 0
+  var state = State { held: [0; max_points] }
+  while taken < width and progress.end != open_end {
+    for place in 0..min(@rank_batch(level, width - taken, edit progress, setting), width - taken) {
+      origin = @ranking.at(place).origin
+      @make(origin, level, edit state, setting, edit catalog)
+      @origins.push(origin)
+      cost = finished_cost(state, setting.machine, catalog)
+      if cost < (cheapest?.cost else Int.max_value()) { cheapest = Finish { number: taken, cost } }
+      taken += 1
+    }
+  }
+
+  cheapest
+}
+
+simd fn Beam.expand_start(
+  edit self,
+  start: State,
+  level: Size,
+  setting: Setting,
+  edit catalog: Catalog,
+) {
+  var key: u64 = 0, supports = [u32(0); max_points]
+  for buffer in 0..setting.machine.product_count {
+    holding = catalog.holdings[start.held[buffer]]
+    key = key +% buffer_key(catalog.rows[holding.row].hash(), holding.scale)
+    supports[buffer] = holding.support
+  }
+
+  @levels[level].layer.add(start, 0.0, key, setting.machine)
+  @expand(start, supports, 0, level, setting, edit catalog)
+}
+
+// Searches from a state with `top` entries, and takes at most `width` states at each level.
+pub fn Beam.run(
+  edit self,
+  start: State,
+  top: Size,
+  width: Size,
+  budget: Size,
+  setting: Setting,
+  edit catalog: Catalog,
+) -> Course {
+  @offers.start_search()
+  @origins.clear()
+  @levels = List.filled_by(top + 1, _ => Level {})
+  @moves_left = budget
+
+  @start_level(top)
+  @expand_start(start, top, setting, edit catalog)
+  @end_level(top)
+  @moves_per_state = max(budget - @moves_left, 1)
+
+  goal = setting.machine.product_count
+  var waypoints: List<Waypoint> = [Waypoint { level: top, state: start }]
+  for level in reverse goal + 1..top {
+    @start_level(level)
+    if @expand_level(level, width, setting, edit catalog) is some(state) {
+      waypoints.push(Waypoint { level, state })
+    }
+
+    @end_level(level)
+  }
+
+  @start_level(goal)
+  finish = @cheapest_finish(width, setting, edit catalog)
+  @end_level(goal)
+  @spare_layers.push(replace(edit @levels[goal].layer, Layer()))
+  Course { waypoints, finish, moves_left: @moves_left }
+}

@@ -1,0 +1,72 @@
+// Few of a state's moves are good enough to be looked at again, but how good that is isn't known
+// until their level's turn comes. So expanding a state only files a ticket for each group of moves,
+// with the rough score of the best.
+import ./outlook { Rough }
+
+// The state's number counts within its own level.
+pub data Ticket { group: u32, parent: u16, target: u8, source: u8 }
+
+const block_size = 32
+
+// Both lists are longer than `size`, so that a ticket can be written before it's known to count.
+pub type Tickets {
+  pub readonly size: Size = 0,
+  pub readonly items: List<Ticket> = [],
+  pub readonly scores: List<Rough> = [],
+}
+
+pub fn Tickets.new() -> Tickets { Tickets {} }
+
+pub fn Tickets.clear(edit self) { @size = 0 }
+
+pub inline fn Tickets.make_room(edit self, count: Size) {
+  if @items.size < @size + count + block_size {
+    @items.grow_by(count + 256, Ticket { group: 0, parent: 0, target: 0, source: 0 })
+    @scores.grow_to(@items.size, 0)
+  }
+}
+
+// This takes no branch. There has to be room.
+pub inline fn Tickets.add_if(edit self, counts: Bool, ticket: Ticket, score: Rough) {
+  @items[@size] = ticket
+  @scores[@size] = score
+  @size += Int(counts)
+}
+
+pub inline fn Tickets.add(edit self, ticket: Ticket, score: Rough) {
+  @make_room(1)
+  @add_if(true, ticket, score)
+}
+
+pub simd fn Tickets.lowest_and_highest(self) -> (Rough, Rough) {
+  var lowest = i32.max_value(), highest = i32.min_value()
+  for score in @scores[..@size] {
+    (lowest, highest) = (min(lowest, score), max(highest, score))
+  }
+
+  (lowest, highest)
+}
+
+pub simd fn Tickets.count_below(self, limit: Rough) -> Size {
+  var count: u32 = 0
+  for score in @scores[..@size] { count = count +% u32(score < limit) }
+  count
+}
+
+// Passes on the tickets whose scores are below `limit`, in order.
+pub inline fn Tickets.each_below(self, limit: Rough, visit: fn(Ticket, Rough)) {
+  for start in 0..@size by block_size {
+    block = @scores[start..start + block_size]
+    var below: u32 = 0
+    for k in 0..block_size {
+      below |= if block[k] < limit { u32(1) << k } else { 0 }
+    }
+
+    var chosen = u64(below) & ((u64(1) << min(@size - start, block_size)) - 1)
+    while chosen != 0 {
+      at = start + chosen.trailing_zeros()
+      chosen &= chosen - 1
+      visit(@items[at], @scores[at])
+    }
+  }
+}
