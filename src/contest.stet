@@ -8,6 +8,8 @@ import ./point { Point }
 import ./point_sets { point_sets }
 import ./recipe { Shape }
 import ./search { Searcher }
+import ./shortlist { Find, shortlist }
+import ./tableau { Tableau }
 
 pub data Request {
   shape: Shape,
@@ -17,7 +19,8 @@ pub data Request {
   budget: Size,        // moves to try
 }
 
-// Every recipe that a contest found, and what finding them took.
+// The best recipes that a contest found, and what finding them took. A recipe is only left out if
+// one of these is as cheap and has as few temporaries.
 pub data Findings { designs: List<Design> = [], tried: Size = 0, set_count: Size = 0 }
 
 // The cheapest design that keeps to the limit. A tie goes to the one with fewer temporaries.
@@ -44,24 +47,32 @@ pub fn cheapest_within(designs: [Design], buffer_limit: Int) -> Design? {
 }
 
 // A set of points, in the race for one number of temporaries.
-type Entry { draft: Frozen<Draft>, machine: Machine, best_cost: Int = Int.max_value() }
+type Entry {
+  points: List<Point>,
+  evaluation_cost: Int,
+  machine: Machine,
+  best_cost: Int = Int.max_value(),
+}
 
-// Shares `budget` equally among the entries, and searches for each.
-fn run_round(edit entries: [Entry], budget: Size, edit findings: Findings) {
+// Shares `budget` equally among the entries, searches for each, and returns how many moves that
+// took.
+fn run_round(edit entries: [Entry], budget: Size, edit finds: List<Find>) -> Size {
   share = budget / entries.size
   outcomes = parallel.map(entries, entry => {
     var searcher = Searcher(entry.machine.costs)
-    searcher.search(entry.draft.start, entry.draft.points, entry.machine, share)
+    start = Tableau.of(entry.points) else panic("an entry's points are too large")
+    searcher.search(start, entry.points, entry.machine, share)
   })
 
   for at, outcome in outcomes {
-    findings.tried += outcome.tried
-    moves = outcome.cheapest?.moves else continue
+    untangling = outcome.cheapest else continue
     edit entry = entries[at]
-    design = entry.draft.design(moves, entry.machine)
-    entry.best_cost = min(entry.best_cost, design.cost)
-    findings.designs.push(design)
+    cost = entry.evaluation_cost + 2 * untangling.cost
+    entry.best_cost = min(entry.best_cost, cost)
+    finds.push(Find { points: entry.points, machine: entry.machine, moves: untangling.moves, cost })
   }
+
+  outcomes.sum(outcome => outcome.tried)
 }
 
 // Keeps the `count` best entries for each number of temporaries.
@@ -82,30 +93,49 @@ const cuts = [8, 2]
 // This bounds the memory for what's found, whatever the budget.
 const max_sets = 4096
 
-pub fn hold_contest(request: Request) -> Findings {
+// All that a contest's searches found.
+type Race { finds: List<Find> = [], tried: Size = 0, set_count: Size }
+
+fn run_race(request: Request) -> Race {
   size = request.shape.coefficient_count()
   allowances = Set.of([0, 1, max_temporaries].map(count => min(count, request.buffer_limit))).keys()
 
   // A first search needs about 4 size^4 moves to say much about a set.
   affordable = request.budget / 3 / allowances.size / (4 * size.pow(4))
-  drafts = point_sets(request.candidates, size, affordable.clamp(1, max_sets)).filter_map(
-    points => Draft.of(request.shape, points, request.costs).map(draft => Frozen.of(draft))
-  )
+  sets = point_sets(request.candidates, size, affordable.clamp(1, max_sets))
+  evaluation_costs = parallel.map(sets, points => {
+    Draft.of(request.shape, points, request.costs)
+      .map(draft => draft.evaluation_cost(request.costs))
+  })
 
-  var findings = Findings { set_count: drafts.size }, entries = List<Entry>()
-  if drafts.is_empty() { return findings }
+  var race = Race { set_count: evaluation_costs.count(cost => cost is not none) }
+  if race.set_count == 0 { return race }
 
+  var entries = List<Entry>()
   for temporaries in allowances {
     machine = Machine { costs: request.costs, product_count: size, temporaries }
-    for draft in drafts { entries.push(Entry { draft, machine }) }
+    for at, points in sets {
+      if evaluation_costs[at] is some(evaluation_cost) {
+        entries.push(Entry { points, evaluation_cost, machine })
+      }
+    }
   }
 
   for count in cuts {
-    if drafts.size <= count { continue }
-    run_round(edit entries, request.budget / 3, edit findings)
+    if race.set_count <= count { continue }
+    race.tried += run_round(edit entries, request.budget / 3, edit race.finds)
     entries = survivors(entries, count)
   }
 
-  run_round(edit entries, request.budget - findings.tried, edit findings)
-  findings
+  race.tried += run_round(edit entries, request.budget - race.tried, edit race.finds)
+  race
+}
+
+pub fn hold_contest(request: Request) -> Findings {
+  race = run_race(request)
+  Findings {
+    designs: shortlist(request.shape, race.finds),
+    tried: race.tried,
+    set_count: race.set_count,
+  }
 }

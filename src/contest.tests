@@ -65,3 +65,33 @@ test "a temporary is used only if it's allowed and it pays" {
   expect frugal.temporaries() == 0 and winner.temporaries() == 1
   expect winner.cost < frugal.cost
 }
+
+test "the shortlist has the design that would win among all the finds, for each limit" (
+  seed: u32,
+  has_ties: Bool,
+) {
+  var rng = random.new(seed)
+  shape = Shape { left: rng.between(2, 3), right: rng.between(2, 4) }
+  costs = Costs { ..typical_costs, shift: if has_ties { 0 } else { rng.below(9) } }
+  candidates = rng.sample(usual_points(16, 20), shape.coefficient_count() + 1)
+  budget = 120 * shape.coefficient_count().pow(4)
+  finds = run_race(Request {
+    shape,
+    candidates,
+    costs,
+    buffer_limit: 4,
+    budget: min(budget, 20_000),
+  }).finds
+
+  all = finds.map(find => {
+    draft = Draft.of(shape, find.points, costs) else panic("no draft")
+    draft.design(find.moves, find.machine)
+  })
+
+  expect all.map(design => design.cost) == finds.map(find => find.cost)
+  designs = shortlist(shape, finds)
+  for limit in 0..=max_temporaries {
+    (short, full) = (cheapest_within(designs, limit), cheapest_within(all, limit))
+    expect short?.verified.recipe == full?.verified.recipe
+  }
+}

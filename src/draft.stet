@@ -33,6 +33,10 @@ pub fn Draft.of(shape: Shape, take points: List<Point>, costs: Costs) -> Draft? 
   Draft { shape, points, start, left, right }
 }
 
+pub fn Draft.evaluation_cost(self, costs: Costs) -> Int {
+  costs.of_steps(@left.steps) + costs.of_steps(@right.steps)
+}
+
 fn leads_negative(form: [Int]) -> Bool { form.first_where(entry => entry != 0) is some(..0) }
 
 // Orders each subtraction so that the first entry of its result is positive. The two terms of a sum
