@@ -2,6 +2,7 @@
 // sets get a short search, and the best of them go on to longer ones.
 import parallel
 import ./costs { Costs }
+import ./crew { Crew, Job }
 import ./draft { Design, Draft }
 import ./plan { Machine, max_temporaries }
 import ./point { Point }
@@ -56,13 +57,13 @@ type Entry {
 
 // Shares `budget` equally among the entries, searches for each, and returns how many moves that
 // took.
-fn run_round(edit entries: [Entry], budget: Size, edit finds: List<Find>) -> Size {
+fn run_round(edit entries: [Entry], budget: Size, edit finds: List<Find>, edit crew: Crew) -> Size {
   share = budget / entries.size
-  outcomes = parallel.map(entries, entry => {
-    var searcher = Searcher(entry.machine.costs)
-    start = Tableau.of(entry.points) else panic("an entry's points are too large")
-    searcher.search(start, entry.points, entry.machine, share)
-  })
+  outcomes = crew.search(entries.map(entry => Job {
+    points: entry.points,
+    machine: entry.machine,
+    budget: share,
+  }))
 
   for at, outcome in outcomes {
     untangling = outcome.cheapest else continue
@@ -111,7 +112,7 @@ fn run_race(request: Request) -> Race {
   var race = Race { set_count: evaluation_costs.count(cost => cost is not none) }
   if race.set_count == 0 { return race }
 
-  var entries = List<Entry>()
+  var entries = List<Entry>(), crew = Crew()
   for temporaries in allowances {
     machine = Machine { costs: request.costs, product_count: size, temporaries }
     for at, points in sets {
@@ -123,11 +124,11 @@ fn run_race(request: Request) -> Race {
 
   for count in cuts {
     if race.set_count <= count { continue }
-    race.tried += run_round(edit entries, request.budget / 3, edit race.finds)
+    race.tried += run_round(edit entries, request.budget / 3, edit race.finds, edit crew)
     entries = survivors(entries, count)
   }
 
-  race.tried += run_round(edit entries, request.budget - race.tried, edit race.finds)
+  race.tried += run_round(edit entries, request.budget - race.tried, edit race.finds, edit crew)
   race
 }
 

@@ -25,6 +25,12 @@ mv out first
 expect_exit 0 "$PROGRAM" 3 3 --shift 1
 diff first out
 
+# Which searches share a cache depends on the number of cores, and the output mustn't.
+expect_exit 0 env STET_CORES=1 "$PROGRAM" 5 4 --buffers 3
+mv out first
+expect_exit 0 env STET_CORES=7 "$PROGRAM" 5 4 --buffers 3
+diff first out
+
 expect_exit 0 "$PROGRAM" 3 2 --time --words 1000
 expect_text out 'operands of 3000 x 2000 words'
 expect_text out measured
