@@ -79,16 +79,16 @@ fn evaluate(program: Program, operand: [u64], size: Size, edit buffers: [List<u6
 // Adds a coefficient into the answer from its place upward. The top word of the last one is past
 // the end of the answer, and is 0.
 fn add_coefficient(edit answer: [u64], coefficient: [u64]) {
-  size = min(answer.size, coefficient.size)
-  var carry = words.add(edit answer[..size], coefficient[..size]), at = size
-  while carry != 0 {
-    answer[at] = answer[at] +% 1
-    carry = u64(answer[at] == 0)
-    at += 1
-  }
+  words.add_shorter(edit answer, coefficient.first_items(answer.size))
 }
 
-pub fn Runner.multiply(edit self, edit answer: [u64], left: [u64], right: [u64]) {
+pub fn Runner.multiply(
+  edit self,
+  edit answer: [u64],
+  left: [u64],
+  right: [u64],
+  multiplier: words.Multiplier = words.multiply,
+) {
   require left.size == @recipe.shape.left * @piece_words
   require right.size == @recipe.shape.right * @piece_words
   require answer.size == left.size + right.size
@@ -96,7 +96,12 @@ pub fn Runner.multiply(edit self, edit answer: [u64], left: [u64], right: [u64])
   evaluate(@recipe.left, left, @piece_words, edit @left)
   evaluate(@recipe.right, right, @piece_words, edit @right)
   for at, buffer in @recipe.left.outputs {
-    words.multiply_signed(edit @products[at], @left[buffer], @right[@recipe.right.outputs[at]])
+    words.multiply_signed(
+      edit @products[at],
+      @left[buffer],
+      @right[@recipe.right.outputs[at]],
+      multiplier,
+    )
     check_width(@products[at], @recipe.untangle.widths[at])
   }
 

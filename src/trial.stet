@@ -1,7 +1,9 @@
 // Tries a recipe on real word arrays, beside schoolbook multiplication.
+import parallel
 import random
 import ./recipe { Shape, Verified }
 import ./runner { Runner }
+import ./schoolbook
 import ./words
 
 // Pieces of all ones and all zeros take carries far and buffers to their extremes.
@@ -33,12 +35,6 @@ fn Case.new(shape: Shape, piece_words: Size, left: Pattern, right: Pattern) -> C
   }
 }
 
-fn Case.run_recipe(edit self, edit runner: Runner) {
-  runner.multiply(edit @by_recipe, @left, @right)
-}
-
-fn Case.run_schoolbook(edit self) { words.multiply(edit @by_schoolbook, @left, @right) }
-
 // The recipe is verified, so a difference would be a bug in the word arithmetic.
 fn Case.compare(self) {
   if @by_recipe != @by_schoolbook { panic("a recipe and schoolbook multiplication disagree") }
@@ -46,18 +42,19 @@ fn Case.compare(self) {
 
 // Compares the two methods on each pair of patterns, and returns how many pairs that was.
 pub fn try_out(verified: Verified, piece_words: Size) -> Int {
-  var runner = Runner(verified, piece_words), count = 0
-  for left in Pattern.all {
-    for right in Pattern.all {
-      var case = Case(verified.recipe.shape, piece_words, left, right)
-      case.run_recipe(edit runner)
-      case.run_schoolbook()
-      case.compare()
-      count += 1
-    }
-  }
+  count = Pattern.all.size
+  parallel.each_index(count * count, at => {
+    var runner = Runner(verified, piece_words)
+    var case =
+      Case(verified.recipe.shape, piece_words, Pattern.all[at / count], Pattern.all[at % count])
+    _ = parallel.both_complete(
+      () => schoolbook.multiply(edit case.by_schoolbook, case.left, case.right),
+      () => runner.multiply(edit case.by_recipe, case.left, case.right, schoolbook.multiply),
+    )
+    case.compare()
+  })
 
-  count
+  count * count
 }
 
 // The nanoseconds that one multiplication takes.
@@ -73,14 +70,24 @@ fn nanoseconds_each(repeats: Int, work: fn()) -> F64 {
 }
 
 // The methods take turns, and each one's fastest batch counts, since other programs only add time.
+// Both multiply a word at a time, as a library would.
 pub fn measure(verified: Verified, piece_words: Size) -> Timing {
   var runner = Runner(verified, piece_words)
   var case = Case(verified.recipe.shape, piece_words, :random, :random)
   var best = Timing { schoolbook: F64.infinity(), recipe: F64.infinity() }
   repeats = word_products_per_batch.ceil_div(case.left.size * case.right.size)
   for _ in 0..batches {
-    best.schoolbook = min(best.schoolbook, nanoseconds_each(repeats, () => case.run_schoolbook()))
-    best.recipe = min(best.recipe, nanoseconds_each(repeats, () => case.run_recipe(edit runner)))
+    best.schoolbook = min(
+      best.schoolbook,
+      nanoseconds_each(
+        repeats,
+        () => words.multiply(edit case.by_schoolbook, case.left, case.right),
+      ),
+    )
+    best.recipe = min(
+      best.recipe,
+      nanoseconds_each(repeats, () => runner.multiply(edit case.by_recipe, case.left, case.right)),
+    )
     case.compare()
   }
 

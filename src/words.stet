@@ -16,6 +16,16 @@ pub fn add(edit number: [u64], other: [u64]) -> u64 {
   carry
 }
 
+// Adds a number that may have fewer words. The sum has to fit.
+pub fn add_shorter(edit number: [u64], other: [u64]) {
+  var carry = add(edit number[..other.size], other), at = other.size
+  while carry != 0 {
+    number[at] = number[at] +% 1
+    carry = u64(number[at] == 0)
+    at += 1
+  }
+}
+
 inline fn subtract_word(from: u64, word: u64, edit borrow: u64) -> u64 {
   partial = from -% word
   difference = partial -% borrow
@@ -30,6 +40,21 @@ pub fn subtract(edit number: [u64], other: [u64]) {
   var borrow: u64 = 0
   for at in 0..number.size {
     number[at] = subtract_word(number[at], other[at], edit borrow)
+  }
+}
+
+// Subtracts a number that may have fewer words.
+pub fn subtract_shorter(edit number: [u64], other: [u64]) {
+  require number.size >= other.size
+
+  var borrow: u64 = 0
+  for at in 0..other.size {
+    number[at] = subtract_word(number[at], other[at], edit borrow)
+  }
+
+  for edit word in number[other.size..] {
+    if borrow == 0 { return }
+    word = subtract_word(word, 0, edit borrow)
   }
 }
 
@@ -88,7 +113,7 @@ pub fn divide_exactly(edit number: [u64], divisor: u64) {
 }
 
 // Adds `other * factor` to `number`, and returns the word that's carried out.
-fn add_multiple(edit number: [u64], other: [u64], factor: u64) -> u64 {
+pub fn add_multiple(edit number: [u64], other: [u64], factor: u64) -> u64 {
   require number.size == other.size
 
   var carry: u64 = 0
@@ -114,12 +139,20 @@ pub fn multiply(edit product: [u64], left: [u64], right: [u64]) {
   }
 }
 
+// A function that gives what `multiply` does.
+pub type Multiplier = fn(edit [u64], [u64], [u64])
+
 // Multiplies signed numbers of n + 1 words, whose product has to fit in 2n + 1 words.
-pub fn multiply_signed(edit product: [u64], left: [u64], right: [u64]) {
+pub fn multiply_signed(
+  edit product: [u64],
+  left: [u64],
+  right: [u64],
+  unsigned: Multiplier = multiply,
+) {
   require left.size > 0, right.size == left.size, product.size == 2 * left.size - 1
 
   size = left.size - 1
-  multiply(edit product[..2 * size], left[..size], right[..size])
+  unsigned(edit product[..2 * size], left[..size], right[..size])
   product[2 * size] = left[size] *% right[size]
   add_signed_multiple(edit product[size..], left[..size], right[size])
   add_signed_multiple(edit product[size..], right[..size], left[size])

@@ -1,0 +1,116 @@
+// Schoolbook multiplication of long numbers, in vectors of floats. The digits are short enough that
+// no sum of their products is ever rounded, so the answer is exact.
+import parallel
+import ./words
+
+// A lane adds up at most 2^9 products of 44 bits, and a float has 53.
+const digit_bits = 22
+const max_lane_digits = 512
+
+const lanes = 8
+const tile = 8  // how many sums each lane works on at once
+
+const max_left_words = lanes * max_lane_digits * digit_bits / 64
+const max_right_words = 4096  // This bounds the scratch space.
+
+type Vector = [F64; lanes]
+
+fn digit_count(number: [u64]) -> Size { (number.size * 64).ceil_div(digit_bits) }
+
+inline fn digit(number: [u64], place: Size) -> F64 {
+  (at, shift) = (place * digit_bits / 64, place * digit_bits % 64)
+  above = if at + 1 < number.size { number[at + 1] } else { 0 }
+  bits = (number[at] >> shift) | ((above <<% 1) <<% (63 - shift))
+  F64(Int(bits & ((1 << digit_bits) - 1)))
+}
+
+// For each r, the sum of `left[i] * right[i + r]`.
+inline fn tile_sums(left: [Vector], right: [F64]) -> [Vector; tile] {
+  require right.size == left.size + tile - 1
+
+  var sums = [[0.0; lanes]; tile]
+  for at in 0..left.size {
+    vector = left[at]
+    for r in 0..tile {
+      factor = right[at + r]
+      for k in 0..lanes { sums[r][k] = vector[k].mul_add(factor, sums[r][k]) }
+    }
+  }
+
+  sums
+}
+
+// The sum of the digits' products for each place in the answer.
+simd fn column_sums(left: [u64], right: [u64]) -> List<Int> {
+  require left.size <= max_left_words
+
+  // Each lane has one stretch of the left digits, highest first.
+  (left_count, right_count) = (digit_count(left), digit_count(right))
+  stretch = left_count.ceil_div(lanes)
+  var vectors = List<Vector>.filled(stretch, [0.0; lanes])
+  for k in 0..lanes {
+    for at in 0..min(stretch, left_count - k * stretch) {
+      vectors[stretch - 1 - at][k] = digit(left, k * stretch + at)
+    }
+  }
+
+  // The right digits have zeros on both sides, for the tiles that overhang them.
+  var digits = List.filled(right_count + 2 * tile, 0.0)
+  for at in 0..right_count { digits[tile + at] = digit(right, at) }
+
+  var columns = List.filled(lanes * stretch + right_count + tile, 0)
+  for place in 0..stretch + right_count - 1 by tile {
+    // The vector at i meets the digit at `i + offset`.
+    offset = place - (stretch - 1)
+    (first, end) = (max(-offset - (tile - 1), 0), min(right_count - offset, stretch))
+    sums =
+      tile_sums(vectors[first..end], digits[tile + first + offset..2 * tile + end + offset - 1])
+    for k in 0..lanes {
+      edit part = columns[k * stretch + place..k * stretch + place + tile]
+      for r in 0..tile {
+        part[r] += sums[r][k].to_int() else panic("a sum isn't a whole number")
+      }
+    }
+  }
+
+  columns
+}
+
+// Adds the number that has these sums in its places. It has to fit.
+fn add_columns(edit number: [u64], columns: [Int], word_count: Size) {
+  var result = List.filled(columns.size * digit_bits / 64 + 2, u64(0)), carry = 0
+  for place, column in columns {
+    carry += column
+    value = u64(carry & ((1 << digit_bits) - 1))
+    carry >>= digit_bits
+    (at, shift) = (place * digit_bits / 64, place * digit_bits % 64)
+    result[at] |= value <<% shift
+    result[at + 1] |= (value >> 1) >> (63 - shift)
+  }
+
+  words.add_shorter(edit number, result[..word_count])
+}
+
+fn multiply_by_blocks(left: [u64], right: [u64]) -> List<u64> {
+  var product = List.filled(left.size + right.size, u64(0))
+  block_size = left.size.ceil_div(left.size.ceil_div(max_left_words))
+  for i in 0..left.size by block_size {
+    for j in 0..right.size by max_right_words {
+      (one, other) = (left[i..].first_items(block_size), right[j..].first_items(max_right_words))
+      add_columns(edit product[i + j..], column_sums(one, other), one.size + other.size)
+    }
+  }
+
+  product
+}
+
+const max_parts = 8
+
+pub fn multiply(edit product: [u64], left: [u64], right: [u64]) {
+  require left.size > 0, product.size == left.size + right.size
+
+  part_size = left.size.ceil_div(min(left.size.ceil_div(max_left_words), max_parts))
+  parts = parallel.map(left.chunks(part_size).list(), part => multiply_by_blocks(part, right))
+  product.fill(0)
+  for at, part in parts { words.add_shorter(edit product[at * part_size..], part) }
+}
