@@ -1,11 +1,14 @@
 // Takes a search through its levels. A level's candidates are only scored and ranked in batches, as
 // they're wanted. The sizes of the batches are guesses, which affect nothing but the time.
+part filing
+
 import hint
-import ./catalog { Catalog, State, max_points }
+import ./catalog { Catalog, HoldingId, SourceId, State, max_points }
 import ./elimination { finished_cost }
 import ./layer { Layer }
 import ./offers { Offers, Setting, buffer_key, change_lanes }
 import ./outlook { Rough, rough_error }
+import ./pairs { Pair, Pairs, Slot, home, pair_key }
 import ./ranking { Candidate, Origin, Ranking }
 import ./stock { buffer_in }
 import ./supports { Supports, Verdicts, rows_within }
@@ -29,6 +32,7 @@ pub data Course { waypoints: List<Waypoint>, finish: Finish?, moves_left: Size }
 
 pub type Beam {
   offers: Offers = Offers(),
+  pairs: Pairs = Pairs(),
   verdicts: Verdicts = Verdicts(),
   ranking: Ranking = Ranking(),
   levels: List<Level> = [],
@@ -37,7 +41,6 @@ pub type Beam {
 
   near_tickets: Tickets = Tickets(),  // for this level, from the one above
   next_tickets: Tickets = Tickets(),  // for the next level, from this one
-  unfiled: Tickets = Tickets(),  // for the first far group of each pair, with the state's own score
 
   spare_layers: List<Layer> = [],
   spare_tickets: List<Tickets> = [],
@@ -68,113 +71,6 @@ pub fn Beam.moves_to(self, level: Size, number: Size) -> List<Move> {
 
   moves.reverse()
   moves
-}
-
-// Files tickets for every way to cancel entries of one row by another, while the budget lasts.
-inline fn Beam.expand(
-  edit self,
-  state: State,
-  supports: Supports,
-  score: Rough,
-  level: Size,
-  setting: Setting,
-  edit catalog: Catalog,
-) {
-  (count, temporaries) = (setting.machine.product_count, setting.machine.temporaries)
-  var sources = state.held
-  for at in 0..temporaries {
-    slot = state.stock.slots[at]
-    if slot != 0 {
-      sources[buffer_in(slot)] =
-        catalog.with_multiple(sources[buffer_in(slot)], state.stock, at, temporaries)
-    }
-  }
-
-  parent = u16(@levels[level].layer.nodes.size - 1)
-  @next_tickets.make_room(count * count)
-  @unfiled.make_room(count * count)
-
-  // The pairs of several targets share a word, so that there are few loops to mispredict.
-  stride_bits = if count <= 8 { 3 } else if count <= 16 { 4 } else { 5 }
-  var first = 0
-  while first < count {
-    end = min(first + (64 >> stride_bits), count)
-    var pairs: u64 = 0
-    for target in first..end {
-      others = rows_within(supports[target], supports, count) ^ (u32(1) << target)
-      pairs |= u64(others) <<% ((target - first) << stride_bits)
-    }
-
-    while pairs != 0 {
-      bit = pairs.trailing_zeros()
-      pairs &= pairs - 1
-      (target, source) = (first + (bit >> stride_bits), bit & ((1 << stride_bits) - 1))
-      pair = @offers.known_pair(state.held[target], sources[source])
-        else @offers.add_pair(state, target, source, sources[source], setting, catalog)
-      ticket = Ticket { group: pair.first_group, parent, target: u8(target), source: u8(source) }
-      if pair.move_count > @moves_left {
-        @spend_the_rest(state, ticket, score, level, setting, catalog)
-        return
-      }
-
-      @moves_left -= pair.move_count
-      @next_tickets.add_if(pair.has_near, ticket, score + pair.near_change)
-      @unfiled.add_if(
-        pair.has_far,
-        Ticket { ..ticket, group: pair.first_group + u32(pair.has_near) },
-        score,
-      )
-    }
-
-    first = end
-  }
-}
-
-inline fn Beam.file(edit self, ticket: Ticket, state_score: Rough, level: Size) {
-  group = @offers.groups[ticket.group]
-  edit tickets = @levels[level - group.drop].far_tickets
-  if tickets.items.is_empty() and @spare_tickets.pop() is some(spare) { tickets = spare }
-  tickets.add(ticket, state_score + group.best_change)
-  @levels[level].lowest_reached = min(@levels[level].lowest_reached, level - group.drop)
-}
-
-fn Beam.file_far_tickets(edit self, level: Size) {
-  for at in 0..@unfiled.size {
-    var ticket = copy @unfiled.items[at]
-    loop {
-      @file(ticket, @unfiled.scores[at], level)
-      if @offers.groups[ticket.group].is_last { break }
-      ticket.group += 1
-    }
-  }
-
-  @unfiled.clear()
-}
-
-// Files tickets for as many of a pair's moves as the budget has left.
-fn Beam.spend_the_rest(
-  edit self,
-  state: State,
-  ticket: Ticket,
-  score: Rough,
-  level: Size,
-  setting: Setting,
-  catalog: Catalog,
-) {
-  hint.no_inline()
-  @file_far_tickets(level)
-  first = @offers.groups.size
-  @offers.add_first_moves(state, ticket.target, ticket.source, @moves_left, setting, catalog)
-  @moves_left = 0
-  for at in first..@offers.groups.size {
-    own = Ticket { ..ticket, group: u32(at) }
-    group = @offers.groups[at]
-    if group.drop == 1 {
-      @next_tickets.add(own, score + group.best_change)
-    } else {
-      @file(own, score, level)
-    }
-  }
 }
 
 // The scores from `low` up to `high`, in rough units. Either end may be open.
@@ -248,7 +144,7 @@ fn Beam.band_end(self, level: Size, low: Rough, wanted: Size) -> (Rough, Size) {
   (far_range, near_range) = (far.lowest_and_highest(), @near_tickets.lowest_and_highest())
   var below = max(low, min(far_range.0, near_range.0)), above = max(far_range.1, near_range.1) + 1
   var count = total
-  while above - below > 16 and count > wanted + wanted / 8 {
+  while above - below > 4 and count > wanted + wanted / 8 {
     middle = below + (above - below) / 2
     found = far.count_below(middle) + @near_tickets.count_below(middle)
     if found < wanted { below = middle } else { (above, count) = (middle, found) }
@@ -318,7 +214,6 @@ fn Beam.start_level(edit self, level: Size) {
 
 // Reuses the memory of this level's tickets, and of the states that have no tickets left.
 fn Beam.end_level(edit self, level: Size) {
-  @file_far_tickets(level)
   if not @levels[level].far_tickets.items.is_empty() {
     @levels[level].far_tickets.clear()
     @spare_tickets.push(replace(edit @levels[level].far_tickets, Tickets()))
@@ -363,17 +258,9 @@ simd fn Beam.expand_level(
       if first is none { first = state }
       @origins.push(candidate.origin)
       @levels[level].layer.add(state, candidate.score, candidate.key, setting.machine)
-      if @moves_left > 0 {
-        @expand(
-          state,
-          supports,
-          setting.outlook.rough(candidate.score),
-          level,
-          setting,
-          edit catalog,
-        )
-      }
-
+      number = u16(@levels[level].layer.nodes.size - 1)
+      parent = Parent { level, number, score: setting.outlook.rough(candidate.score) }
+      @expand(state, supports, parent, setting, edit catalog)
       is_spent = @moves_left <= reserved
       if is_spent { break }
     }
@@ -425,7 +312,7 @@ simd fn Beam.expand_start(
   }
 
   @levels[level].layer.add(start, 0.0, key, setting.machine)
-  @expand(start, supports, 0, level, setting, edit catalog)
+  @expand(start, supports, Parent { level, number: 0, score: 0 }, setting, edit catalog)
 }
 
 // Searches from a state with `top` entries, and takes at most `width` states at each level.
@@ -439,6 +326,7 @@ pub fn Beam.run(
   edit catalog: Catalog,
 ) -> Course {
   @offers.start_search()
+  @pairs.clear()
   @origins.clear()
   @levels = List.filled_by(top + 1, _ => Level {})
   @moves_left = budget

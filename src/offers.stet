@@ -3,12 +3,12 @@
 // holdings and then looks them up.
 import hint
 import ./catalog { Catalog, Effect, HoldingId, SourceId, State }
-import ./outlook { Outlook, Rough, ScaleKind, kind_of }
+import ./outlook { Outlook, Rough, ScaleKind, kind_of, units_per_cost }
+import ./pairs { Pair }
 import ./plan { Machine, Tactic }
 import ./quotes { Quote, Terms, each_quote }
 import ./reductions { Reductions, RowPair }
 import ./row { mix }
-import ./table { Table }
 
 // One move. Its scale kinds are as it leaves them.
 pub data Offer {
@@ -37,13 +37,16 @@ pub data Group {
   is_last: Bool,
 }
 
-// A pair's groups follow each other. The near one has a drop of 1, and comes before the far ones.
-pub data Pair {
-  first_group: u32,
-  near_change: Rough,  // the near group's best
-  move_count: u16,
-  has_near: Bool,
-  has_far: Bool,
+// The first group of a pair that has no move with a drop of 1. Its change keeps it out of the way.
+const no_offers = Group {
+  target_outlook: 0.0,
+  first: 0,
+  best_change: 16 * units_per_cost,
+  size: 0,
+  drop: 1,
+  target_kind: 0,
+  source_kind: 0,
+  is_last: false,
 }
 
 // How many changes may be read at once, even at the end of the list.
@@ -55,14 +58,12 @@ pub type Offers {
   pub readonly all: List<Offer> = [],
   pub readonly changes: List<Rough> = [],  // what each offer does to the score
   pub readonly effects: List<Effect> = [],
-  pairs: Table<Pair> = Table(),
 }
 
 pub fn Offers.new() -> Offers { Offers {} }
 
 // Forgets all that only holds for one outlook and one machine.
 pub fn Offers.start_search(edit self) {
-  @pairs.clear()
   @groups.clear()
   @all.clear()
   @changes.clear()
@@ -155,16 +156,11 @@ inline fn Offers.rows_of(
   )
 }
 
-pub inline fn Offers.known_pair(self, target: HoldingId, source: SourceId) -> Pair? {
-  @pairs.get(target, source)
-}
-
 pub fn Offers.add_pair(
   edit self,
   state: State,
   target: Size,
   source: Size,
-  source_id: SourceId,
   setting: Setting,
   catalog: Catalog,
 ) -> Pair {
@@ -180,23 +176,17 @@ pub fn Offers.add_pair(
     first = end
   }
 
-  var pair = Pair {
-    first_group: u32(first_group),
-    near_change: 0,
-    move_count: u16(@all.size - first_offer),
-    has_near: false,
-    has_far: false,
+  if @groups.size == first_group or @groups[first_group].drop > 1 {
+    @groups.insert(first_group, no_offers)
   }
 
-  if @groups.size > first_group {
-    @groups[@groups.size - 1].is_last = true
-    pair.near_change = @groups[first_group].best_change
-    pair.has_near = @groups[first_group].drop == 1
-    pair.has_far = @groups[@groups.size - 1].drop > 1
-  }
-
-  @pairs.add(state.held[target], source_id, pair)
-  pair
+  @groups[@groups.size - 1].is_last = true
+  Pair(
+    first_group,
+    @groups[first_group].best_change,
+    @all.size - first_offer,
+    @groups.size > first_group + 1,
+  )
 }
 
 // Adds groups with only a pair's first `limit` moves, in the order of their columns. That's for

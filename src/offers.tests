@@ -1,5 +1,6 @@
 import random
 import ./costs { Costs }
+import ./pairs { Pairs, pair_key }
 import ./plain_tableau { each_tactic }
 import ./plan { Plan }
 import ./point { usual_points }
@@ -24,7 +25,7 @@ fn plain_moves(tableau: Tableau, target: Size, source: Size, edit plan: Plan) ->
 }
 
 test "along any run of moves, a pair offers the plain tableau's" (seed: u32, costs: Costs) {
-  var rng = random.new(seed), catalog = Catalog(costs), offers = Offers()
+  var rng = random.new(seed), catalog = Catalog(costs), offers = Offers(), pairs = Pairs()
   points = rng.sample(usual_points(rng.between(6, 30), 6), rng.between(3, 5))
   machine = Machine { costs, product_count: points.size, temporaries: rng.below(5) }
   setting = Setting { machine, outlook: Outlook(points, costs) }
@@ -35,17 +36,16 @@ test "along any run of moves, a pair offers the plain tableau's" (seed: u32, cos
     fills_in = (tableau.rows[source].support & ~tableau.rows[target].support) != 0
     if target == source or fills_in { continue }
 
-    source_id = catalog.source_id(state, source, machine.temporaries)
-    pair = offers.known_pair(state.held[target], source_id)
-      else offers.add_pair(state, target, source, source_id, setting, catalog)
+    key = pair_key(state.held[target], catalog.source_id(state, source, machine.temporaries))
+    pair = pairs.get_or_add(key, () => offers.add_pair(state, target, source, setting, catalog))
     expected = plain_moves(tableau, target, source, edit plan)
-    expect pair.move_count == expected.size
-    expect pair.has_near == expected.any(((drop, _)) => drop == 1)
-    expect pair.has_far == expected.any(((drop, _)) => drop > 1)
+    expect pair.move_count() == expected.size
+    expect offers.groups[pair.first_group].size == expected.count(((drop, _)) => drop == 1)
+    expect pair.has_far() == expected.any(((drop, _)) => drop > 1)
     if expected.is_empty() { continue }
 
     choice = rng.below(expected.size)
-    at = offers.groups[pair.first_group].first + choice
+    at = offers.groups[pair.first_group + u32(expected[0].0 > 1)].first + choice
     expect offers.all[at].drop == expected[choice].0
     offers.apply(at, edit state, target, source, machine, edit catalog)
     tableau.apply(expected[choice].1, edit plan)

@@ -74,11 +74,11 @@ pub type Rough = i32
 
 pub const rough_error = 3
 
-// No score comes to 2^18 times the dearest cost, so a rough one is below 2^30.
-const units_per_cost = 4096
+// No score comes to 2^18 times the dearest cost, so rough ones can be added without overflow.
+pub const units_per_cost = 512
 
 pub inline fn Outlook.rough(self, score: F64) -> Rough {
-  i32((score * @units).to_int(-(1 << 30), 1 << 30) else panic("a score is out of range"))
+  i32((score * @units).to_int(-(1 << 27), 1 << 27) else panic("a score is out of range"))
 }
 
 pub fn Outlook.exact(self, rough: Int) -> F64 { F64(rough) / @units }

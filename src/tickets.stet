@@ -8,7 +8,7 @@ pub data Ticket { group: u32, parent: u16, target: u8, source: u8 }
 
 const block_size = 32
 
-// Both lists are longer than `size`, so that a ticket can be written before it's known to count.
+// Both lists are longer than `size`, so that whole blocks can be read.
 pub type Tickets {
   pub readonly size: Size = 0,
   pub readonly items: List<Ticket> = [],
@@ -19,23 +19,28 @@ pub fn Tickets.new() -> Tickets { Tickets {} }
 
 pub fn Tickets.clear(edit self) { @size = 0 }
 
-pub inline fn Tickets.make_room(edit self, count: Size) {
+pub fn Tickets.truncate(edit self, size: Size) { @size = min(@size, size) }
+
+inline fn Tickets.make_room(edit self, count: Size) {
   if @items.size < @size + count + block_size {
     @items.grow_by(count + 256, Ticket { group: 0, parent: 0, target: 0, source: 0 })
     @scores.grow_to(@items.size, 0)
   }
 }
 
-// This takes no branch. There has to be room.
-pub inline fn Tickets.add_if(edit self, counts: Bool, ticket: Ticket, score: Rough) {
-  @items[@size] = ticket
-  @scores[@size] = score
-  @size += Int(counts)
+// Adds `count` tickets, which `write` has to fill in.
+pub inline fn Tickets.add_by(edit self, count: Size, write: fn(edit [Ticket], edit [Rough])) {
+  @make_room(count)
+  write(edit @items[@size..@size + count], edit @scores[@size..@size + count])
+  @size += count
 }
 
 pub inline fn Tickets.add(edit self, ticket: Ticket, score: Rough) {
-  @make_room(1)
-  @add_if(true, ticket, score)
+  @add_by(1, (edit items, edit scores) => { (items[0], scores[0]) = (ticket, score) })
+}
+
+pub inline fn Tickets.set(edit self, at: Size, group: u32, score: Rough) {
+  (@items[at].group, @scores[at]) = (group, score)
 }
 
 pub simd fn Tickets.lowest_and_highest(self) -> (Rough, Rough) {
