@@ -5,10 +5,11 @@ part filing
 import hint
 import ./catalog { Catalog, HoldingId, SourceId, State, max_points }
 import ./elimination { finished_cost }
-import ./layer { Layer }
+import ./layer { Layer, Node }
 import ./offers { Offers, Setting, buffer_key, change_lanes }
 import ./outlook { Rough, rough_error }
 import ./pairs { Pair, Pairs, Slot, home, pair_key }
+import ./plan { Machine }
 import ./ranking { Candidate, Origin, Ranking }
 import ./stock { buffer_in }
 import ./supports { Supports, Verdicts, rows_within }
@@ -33,6 +34,7 @@ pub data Course { waypoints: List<Waypoint>, finish: Finish?, moves_left: Size }
 pub type Beam {
   offers: Offers = Offers(),
   pairs: Pairs = Pairs(),
+  block: Block = Block {},
   verdicts: Verdicts = Verdicts(),
   ranking: Ranking = Ranking(),
   levels: List<Level> = [],
@@ -226,51 +228,88 @@ fn Beam.end_level(edit self, level: Size) {
   }
 }
 
-// Expands a level's best states, and returns the first of them. A state with more entries has more
-// moves, so the shares shrink from level to level, which keeps the beam about equally wide.
-simd fn Beam.expand_level(
-  edit self,
-  level: Size,
-  width: Size,
-  setting: Setting,
-  edit catalog: Catalog,
-) -> State? {
-  count = setting.machine.product_count
-  moves_before = @moves_left
-  reserved = @moves_left - @moves_left / (level - count + 1) * 2
-  var first: State? = none, progress = Progress {}, taken = 0, is_spent = false
-  var state = State { held: [0; max_points] }, supports = [u32(0); max_points]
-  while taken < width and not is_spent and progress.end != open_end {
-    wanted = min(width - taken, max(@moves_left - reserved, 0) / @moves_per_state + 1)
-    for place in 0..min(@rank_batch(level, wanted, edit progress, setting), width - taken) {
-      candidate = @ranking.at(place)
-      taken += 1
-      @make(candidate.origin, level, edit state, setting, edit catalog)
-
-      var hash: u64 = 0
-      for buffer in 0..count {
-        holding = catalog.holdings[state.held[buffer]]
-        supports[buffer] = holding.support
-        hash = hash +% holding.support_hash
-      }
-
-      if not @verdicts.can_finish(supports, count, hash) { continue }
-      if first is none { first = state }
-      @origins.push(candidate.origin)
-      @levels[level].layer.add(state, candidate.score, candidate.key, setting.machine)
-      number = u16(@levels[level].layer.nodes.size - 1)
-      parent = Parent { level, number, score: setting.outlook.rough(candidate.score) }
-      @expand(state, supports, parent, setting, edit catalog)
-      is_spent = @moves_left <= reserved
-      if is_spent { break }
-    }
-
-    if taken > 0 {
-      @moves_per_state = max((moves_before - @moves_left) / taken, 1)
-    }
+// Asks for what it will take to make some of the batch's states, one step of the way at a time.
+inline fn Beam.prefetch_states(self, first: Size, end: Size, level: Size, machine: Machine) {
+  for place in first..end { @ranking.prefetch(place) }
+  for place in first..end {
+    origin = @ranking.at(place).origin
+    @offers.all.prefetch(origin.offer)
+    @levels[level + 1].layer.prefetch(origin.parent, machine)
   }
 
-  first
+  for place in first..end {
+    @offers.effects.prefetch(@offers.all[@ranking.at(place).origin.offer].effect)
+  }
+}
+
+// Makes some of the batch's states, and keeps those that can be finished.
+simd fn Beam.keep_states(
+  edit self,
+  first: Size,
+  end: Size,
+  level: Size,
+  setting: Setting,
+  edit catalog: Catalog,
+) {
+  hint.no_inline()
+  machine = setting.machine
+  @prefetch_states(first, end, level, machine)
+
+  var state = State { held: [0; max_points] }, supports = [u32(0); max_points]
+  for place in first..end {
+    candidate = @ranking.at(place)
+    @make(candidate.origin, level, edit state, setting, edit catalog)
+
+    var hash: u64 = 0
+    for buffer in 0..machine.product_count {
+      holding = catalog.holdings[state.held[buffer]]
+      supports[buffer] = holding.support
+      hash = hash +% holding.support_hash
+    }
+
+    if not @verdicts.can_finish(supports, machine.product_count, hash) { continue }
+    @origins.push(candidate.origin)
+    @levels[level].layer.add(state, Node { score: candidate.score, key: candidate.key }, machine)
+    if @moves_left > 0 {
+      @start_tickets(
+        state,
+        supports,
+        level,
+        setting.outlook.rough(candidate.score),
+        machine,
+        edit catalog,
+      )
+    }
+  }
+}
+
+const max_block_states = 64
+
+// Expands a level's best states. A state with more entries has more moves, so the shares shrink
+// from level to level, which keeps the beam about equally wide. It expands at least one if it can.
+fn Beam.expand_level(edit self, level: Size, width: Size, setting: Setting, edit catalog: Catalog) {
+  moves_before = @moves_left
+  reserved = @moves_left - @moves_left / (level - setting.machine.product_count + 1) * 2
+  var progress = Progress {}, taken = 0
+  while taken < width and progress.end != open_end {
+    wanted = min(width - taken, @affordable_states(reserved) + 1)
+    batch_size = min(@rank_batch(level, wanted, edit progress, setting), width - taken)
+    var place = 0
+    while place < batch_size {
+      size = min((@affordable_states(reserved) / 2).clamp(1, max_block_states), batch_size - place)
+      @keep_states(place, place + size, level, setting, edit catalog)
+      (place, taken) = (place + size, taken + size)
+      if @levels[level].layer.nodes.is_empty() { continue }
+
+      if @block.size > 0 { @file_block(level, reserved, setting, catalog) }
+      @moves_per_state = max((moves_before - @moves_left) / taken, 1)
+      if @moves_left <= reserved { return }
+    }
+  }
+}
+
+fn Beam.affordable_states(self, reserved: Size) -> Size {
+  (@moves_left - reserved) / @moves_per_state
 }
 
 // The cheapest of the last level's best states.
@@ -311,8 +350,9 @@ simd fn Beam.expand_start(
     supports[buffer] = holding.support
   }
 
-  @levels[level].layer.add(start, 0.0, key, setting.machine)
-  @expand(start, supports, Parent { level, number: 0, score: 0 }, setting, edit catalog)
+  @levels[level].layer.add(start, Node { score: 0.0, key }, setting.machine)
+  @start_tickets(start, supports, level, 0, setting.machine, edit catalog)
+  @file_block(level, 0, setting, catalog)
 }
 
 // Searches from a state with `top` entries, and takes at most `width` states at each level.
@@ -340,7 +380,10 @@ pub fn Beam.run(
   var waypoints: List<Waypoint> = [Waypoint { level: top, state: start }]
   for level in reverse goal + 1..top {
     @start_level(level)
-    if @expand_level(level, width, setting, edit catalog) is some(state) {
+    @expand_level(level, width, setting, edit catalog)
+    if not @levels[level].layer.nodes.is_empty() {
+      var state = start
+      @levels[level].layer.load(0, edit state, setting.machine)
       waypoints.push(Waypoint { level, state })
     }
 

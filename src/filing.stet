@@ -1,195 +1,203 @@
-// Expands a state, by filing a ticket for each way that one of its rows can cancel entries of
-// another.
+// Expands states, by filing a ticket for each way that one row can cancel entries of another. Most
+// of the time would go in waiting for memory, so this takes a block of states through each stage
+// together, and their waits overlap.
 part of beam
 
-// The state that's being expanded.
-type Parent { level: Size, number: u16, score: Rough }
+// The tickets that have been started, which are the last of the next level's. They have the scores
+// of their own states, and no groups yet.
+type Block {
+  size: Size = 0,
+  keys: List<u64> = [],
+  pairs: List<Pair> = [],
+  missed: List<u32> = [],  // the places of the keys that weren't at home
+}
 
-// The pairs of several targets share a word, so that there are few loops to mispredict. Each target
-// from `first` on has 2^`stride_bits` bits, with one for each source.
-type PairSet { bits: u64, first: Size, stride_bits: Int where 3 <= it <= 5 }
+// Starts a ticket for each pair of rows in the state that was last added to a level.
+inline fn Beam.start_tickets(
+  edit self,
+  state: State,
+  supports: Supports,
+  level: Size,
+  score: Rough,
+  machine: Machine,
+  edit catalog: Catalog,
+) {
+  var sources = state.held
+  for at in 0..machine.temporaries {
+    slot = state.stock.slots[at]
+    if slot == 0 { continue }
+    edit source = sources[buffer_in(slot)]
+    source = catalog.with_multiple(source, state.stock, at, machine.temporaries)
+  }
 
-// What a quick look at some pairs found. Each mask has a bit for each pair, and the last is lowest.
-type Glance { move_count: Int, missed: u64, far: u64 }
+  count = machine.product_count
+  parent = u16(@levels[level].layer.nodes.size - 1)
+  if @block.keys.size < @block.size + count * count { @block.keys.grow_by(count * count, 0) }
 
-// Writes a ticket for each pair, from the slot where its key belongs. That's wrong for the few that
-// aren't there, but it lets the loop run without a branch.
-simd fn glance(
-  set: PairSet,
-  targets: [HoldingId; max_points],
-  sources: [SourceId; max_points],
-  parent: Parent,
-  slots: [Slot],
-  edit tickets: [Ticket],
-  edit scores: [Rough],
-) -> Glance {
-  require scores.size == tickets.size
-
-  var bits = set.bits, move_count = 0, missed: u64 = 0, far: u64 = 0
-  for at in 0..tickets.size {
-    bit = bits.trailing_zeros() + (set.first << set.stride_bits)
-    bits &= bits -% 1
-    (target, source) = (bit >> set.stride_bits, bit & ((1 << set.stride_bits) - 1))
-    key = pair_key(targets[target], sources[source])
-    slot = slots[home(key, slots.size)]
-    tickets[at] = Ticket {
-      group: slot.pair.first_group,
-      parent: parent.number,
-      target: u8(target),
-      source: u8(source),
+  // The pairs of several targets share a word, so that there are few loops to mispredict.
+  stride_bits = if count <= 8 { 3 } else if count <= 16 { 4 } else { 5 }
+  var first = 0
+  while first < count {
+    end = min(first + (64 >> stride_bits), count)
+    var bits: u64 = 0
+    for target in first..end {
+      others = rows_within(supports[target], supports, count) ^ (u32(1) << target)
+      bits |= u64(others) <<% ((target - first) << stride_bits)
     }
 
-    scores[at] = parent.score + slot.pair.change()
-    move_count += if slot.key == key { slot.pair.move_count() } else { 0 }
-    missed = (missed <<% 1) +% u64(slot.key != key)
-    far = (far <<% 1) +% u64(slot.pair.has_far())
+    added = bits.count_ones()
+    edit keys = @block.keys[@block.size..@block.size + added]
+    @next_tickets.add_by(added, (edit tickets, edit scores) => {
+      for at in 0..added {
+        bit = bits.trailing_zeros()
+        bits &= bits -% 1
+        (target, source) = (first + (bit >> stride_bits), bit & ((1 << stride_bits) - 1))
+        keys[at] = pair_key(state.held[target], sources[source])
+        tickets[at] = Ticket { group: 0, parent, target: u8(target), source: u8(source) }
+        scores[at] = score
+      }
+    })
+
+    @block.size += added
+    first = end
+  }
+}
+
+// Reads each key's pair from the slot where it belongs, with no branch. It returns how many weren't
+// there.
+simd fn glance(keys: [u64], slots: [Slot], edit pairs: [Pair], edit missed: [u32]) -> Size {
+  require pairs.size == keys.size
+
+  var count = 0
+  for at, key in keys {
+    slot = slots[home(key, slots.size)]
+    pairs[at] = slot.pair
+    missed[count] = u32.wrap(at)
+    count += Int(slot.key != key)
   }
 
-  Glance { move_count, missed, far }
+  count
 }
 
-inline fn Beam.pair_for(
-  edit self,
-  ticket: Ticket,
-  state: State,
-  sources: [SourceId; max_points],
-  setting: Setting,
-  catalog: Catalog,
-) -> Pair {
-  key = pair_key(state.held[ticket.target], sources[ticket.source])
-  @pairs.get_or_add(
-    key,
-    () => @offers.add_pair(state, ticket.target, ticket.source, setting, catalog),
-  )
+// Finds the pair for each of the block's tickets.
+inline fn Beam.find_pairs(edit self, level: Size, setting: Setting, catalog: Catalog) {
+  (size, first) = (@block.size, @next_tickets.size - @block.size)
+  @block.pairs.grow_to(size, Slot {}.pair)
+  @block.missed.grow_to(size, 0)
+  count = glance(@block.keys[..size], @pairs.slots, edit @block.pairs[..size], edit @block.missed)
+
+  var state = State { held: [0; max_points] }
+  for at in @block.missed[..count] {
+    @block.pairs[at] = @pairs.get_or_add(@block.keys[at], () => {
+      ticket = @next_tickets.items[first + at]
+      @levels[level].layer.load(ticket.parent, edit state, setting.machine)
+      @offers.add_pair(state, ticket.target, ticket.source, setting, catalog)
+    })
+  }
 }
 
-// Files a ticket for one group, with the level that it leads to.
-inline fn Beam.file(edit self, ticket: Ticket, parent: Parent) {
+// Files a ticket for one group, with the level that it leads to. `score` is its state's.
+inline fn Beam.file(edit self, ticket: Ticket, level: Size, score: Rough) {
   group = @offers.groups[ticket.group]
-  if group.drop == 1 {
-    return @next_tickets.add(ticket, parent.score + group.best_change)
-  }
+  if group.drop == 1 { return @next_tickets.add(ticket, score + group.best_change) }
 
-  edit tickets = @levels[parent.level - group.drop].far_tickets
+  edit tickets = @levels[level - group.drop].far_tickets
   if tickets.items.is_empty() and @spare_tickets.pop() is some(spare) { tickets = spare }
-  tickets.add(ticket, parent.score + group.best_change)
-  edit lowest = @levels[parent.level].lowest_reached
-  lowest = min(lowest, parent.level - group.drop)
+  tickets.add(ticket, score + group.best_change)
+  edit lowest = @levels[level].lowest_reached
+  lowest = min(lowest, level - group.drop)
 }
 
-// Files tickets for the groups that follow a pair's first.
-simd fn Beam.file_far(edit self, near: Ticket, parent: Parent) {
-  var group = near.group
-  while not @offers.groups[group].is_last {
-    group += 1
-    @file(Ticket { ..near, group }, parent)
+// Pays for the block's tickets in order, and returns how many it paid for. It stops before a state
+// once only `reserved` moves are left, or before a ticket that the budget can't cover, and says
+// whether it was the latter.
+inline fn Beam.pay(edit self, reserved: Size) -> (Size, Bool) {
+  pairs = @block.pairs[..@block.size]
+  total = pairs.sum(pair => pair.move_count())
+  if total <= @moves_left - reserved {
+    @moves_left -= total
+    return (pairs.size, false)
   }
+
+  tickets = @next_tickets.items[@next_tickets.size - pairs.size..]
+  for at, pair in pairs {
+    if @moves_left <= reserved and at > 0 and tickets[at].parent != tickets[at - 1].parent {
+      return (at, false)
+    }
+
+    if pair.move_count() > @moves_left { return (at, true) }
+
+    @moves_left -= pair.move_count()
+  }
+
+  (pairs.size, false)
 }
 
-// Goes through the tickets from `first` on, which have more moves than the budget has left, and
-// keeps as many as it has.
+// Files as many of a ticket's moves as the budget has left.
 fn Beam.spend_the_rest(
   edit self,
-  first: Size,
-  state: State,
-  sources: [SourceId; max_points],
-  parent: Parent,
+  ticket: Ticket,
+  level: Size,
+  score: Rough,
   setting: Setting,
   catalog: Catalog,
 ) {
   hint.no_inline()
-  for at in first..@next_tickets.size {
-    ticket = @next_tickets.items[at]
-    move_count = @pair_for(ticket, state, sources, setting, catalog).move_count()
-    if move_count <= @moves_left {
-      @moves_left -= move_count
-      @file_far(ticket, parent)
-      continue
-    }
-
-    first_group = @offers.groups.size
-    @offers.add_first_moves(state, ticket.target, ticket.source, @moves_left, setting, catalog)
-    @moves_left = 0
-    @next_tickets.truncate(at)
-    for group in first_group..@offers.groups.size {
-      @file(Ticket { ..ticket, group: u32(group) }, parent)
-    }
-
-    return
+  var state = State { held: [0; max_points] }
+  @levels[level].layer.load(ticket.parent, edit state, setting.machine)
+  first_group = @offers.groups.size
+  @offers.add_first_moves(state, ticket.target, ticket.source, @moves_left, setting, catalog)
+  @moves_left = 0
+  for group in first_group..@offers.groups.size {
+    @file(Ticket { ..ticket, group: u32(group) }, level, score)
   }
 }
 
-// Puts right the tickets that a glance missed, which end at `last`.
-simd fn Beam.look_again(
+// Finishes the block's tickets as far as the budget allows, and drops the rest.
+simd fn Beam.file_block(
   edit self,
-  edit seen: Glance,
-  last: Size,
-  state: State,
-  sources: [SourceId; max_points],
-  parent: Parent,
+  level: Size,
+  reserved: Size,
   setting: Setting,
   catalog: Catalog,
 ) {
-  seen.far &= ~seen.missed
-  while seen.missed != 0 {
-    bit = seen.missed.trailing_zeros()
-    seen.missed &= seen.missed - 1
-    pair = @pair_for(@next_tickets.items[last - bit], state, sources, setting, catalog)
-    @next_tickets.set(last - bit, pair.first_group, parent.score + pair.change())
-    seen.move_count += pair.move_count()
-    seen.far |= u64(pair.has_far()) << bit
-  }
-}
+  hint.no_inline()
+  @find_pairs(level, setting, catalog)
+  first = @next_tickets.size - @block.size
+  (paid, is_cut_short) = @pay(reserved)
 
-// Files the tickets of the state that was last added to a level, while the budget lasts.
-inline fn Beam.expand(
-  edit self,
-  state: State,
-  supports: Supports,
-  parent: Parent,
-  setting: Setting,
-  edit catalog: Catalog,
-) {
-  (count, temporaries) = (setting.machine.product_count, setting.machine.temporaries)
-  var sources = state.held
-  for at in 0..temporaries {
-    slot = state.stock.slots[at]
-    if slot == 0 { continue }
-    sources[buffer_in(slot)] =
-      catalog.with_multiple(sources[buffer_in(slot)], state.stock, at, temporaries)
+  var far_count = 0
+  edit far = @block.missed[..paid]
+  pairs = @block.pairs[..paid]
+  @next_tickets.edit_range(first, paid, (edit tickets, edit scores) => {
+    for at, pair in pairs {
+      tickets[at].group = pair.first_group
+      scores[at] = scores[at] +% pair.change()
+      far[far_count] = u32.wrap(at)
+      far_count += Int(pair.has_far())
+    }
+  })
+
+  for at in 0..far_count {
+    @offers.groups.prefetch(@block.pairs[@block.missed[at]].first_group + 1)
   }
 
-  stride_bits = if count <= 8 { 3 } else if count <= 16 { 4 } else { 5 }
-  var first = 0
-  while first < count and @moves_left > 0 {
-    end = min(first + (64 >> stride_bits), count)
-    var set = PairSet { bits: 0, first, stride_bits }
-    for target in first..end {
-      others = rows_within(supports[target], supports, count) ^ (u32(1) << target)
-      set.bits |= u64(others) <<% ((target - first) << stride_bits)
-    }
-
-    first = end
-    start = @next_tickets.size
-    var seen = Glance { move_count: 0, missed: 0, far: 0 }
-    @next_tickets.add_by(set.bits.count_ones(), (edit tickets, edit scores) => {
-      seen = glance(set, state.held, sources, parent, @pairs.slots, edit tickets, edit scores)
-    })
-
-    last = @next_tickets.size - 1
-    if seen.missed != 0 {
-      @look_again(edit seen, last, state, sources, parent, setting, catalog)
-    }
-
-    if seen.move_count > @moves_left {
-      return @spend_the_rest(start, state, sources, parent, setting, catalog)
-    }
-
-    @moves_left -= seen.move_count
-    while seen.far != 0 {
-      bit = seen.far.bit_width() - 1
-      seen.far ^= u64(1) << bit
-      @file_far(@next_tickets.items[last - bit], parent)
+  for number in 0..far_count {
+    at = @block.missed[number]
+    var ticket = copy @next_tickets.items[first + at]
+    score = @next_tickets.scores[first + at] - @block.pairs[at].change()
+    loop {
+      ticket.group += 1
+      @file(ticket, level, score)
+      if @offers.groups[ticket.group].is_last { break }
     }
   }
+
+  (unpaid, unpaid_score) = (@next_tickets.items[first + paid], @next_tickets.scores[first + paid])
+  @next_tickets.truncate(first + paid)
+  if is_cut_short {
+    @spend_the_rest(unpaid, level, unpaid_score, setting, catalog)
+  }
+
+  @block.size = 0
 }

@@ -38,6 +38,8 @@ pub inline fn Ranking.add(edit self, candidate: Candidate) { @candidates.push(ca
 // The candidate at a place in the last batch.
 pub inline fn Ranking.at(self, place: Size) -> Candidate { @candidates[@places[place].number] }
 
+pub inline fn Ranking.prefetch(self, place: Size) { @candidates.prefetch(@places[place].number) }
+
 // Ranks the batch that was added since the last call, and returns how many new states it has. Of
 // two candidates with the same score, the earlier one wins.
 pub simd fn Ranking.rank(edit self) -> Size {

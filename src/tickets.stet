@@ -28,19 +28,24 @@ inline fn Tickets.make_room(edit self, count: Size) {
   }
 }
 
+pub inline fn Tickets.edit_range(
+  edit self,
+  first: Size,
+  count: Size,
+  write: fn(edit [Ticket], edit [Rough]),
+) {
+  write(edit @items[first..first + count], edit @scores[first..first + count])
+}
+
 // Adds `count` tickets, which `write` has to fill in.
 pub inline fn Tickets.add_by(edit self, count: Size, write: fn(edit [Ticket], edit [Rough])) {
   @make_room(count)
-  write(edit @items[@size..@size + count], edit @scores[@size..@size + count])
+  @edit_range(@size, count, write)
   @size += count
 }
 
 pub inline fn Tickets.add(edit self, ticket: Ticket, score: Rough) {
   @add_by(1, (edit items, edit scores) => { (items[0], scores[0]) = (ticket, score) })
-}
-
-pub inline fn Tickets.set(edit self, at: Size, group: u32, score: Rough) {
-  (@items[at].group, @scores[at]) = (group, score)
 }
 
 pub simd fn Tickets.lowest_and_highest(self) -> (Rough, Rough) {
