@@ -11,6 +11,7 @@ import ./outlook { Rough, rough_error }
 import ./pairs { Pair, Pairs, Slot, home, pair_key }
 import ./plan { Machine }
 import ./ranking { Candidate, Origin, Ranking }
+import ./scoring { Band, Scorer }
 import ./stock { buffer_in }
 import ./supports { Supports, Verdicts, rows_within }
 import ./tableau { Move }
@@ -18,7 +19,6 @@ import ./tickets { Ticket, Tickets }
 
 type Level {
   far_tickets: Tickets = Tickets(),  // from states that are more than one level up
-  layer: Layer = Layer(),
   first_origin: Size = 0,
   lowest_reached: Size = 0,  // by its states' moves
 }
@@ -36,8 +36,10 @@ pub type Beam {
   pairs: Pairs = Pairs(),
   block: Block = Block {},
   verdicts: Verdicts = Verdicts(),
+  scorer: Scorer = Scorer(),
   ranking: Ranking = Ranking(),
   levels: List<Level> = [],
+  layers: List<Layer> = [],    // for each level
   origins: List<Origin> = [],  // of every state that's been kept, level by level
   moves_left: Size = 0,
 
@@ -75,66 +77,8 @@ pub fn Beam.moves_to(self, level: Size, number: Size) -> List<Move> {
   moves
 }
 
-// The scores from `low` up to `high`, in rough units. Either end may be open.
-data Band { low: Rough, high: Rough }
-
+// No rough score comes near this, or its negative.
 const open_end: Rough = 1 << 30
-
-// Scores each move in the band, and adds it to the ranking. The terms are added in a fixed order,
-// since how the sum is rounded breaks ties.
-simd fn score_band(
-  tickets: Tickets,
-  band: Band,
-  level: Size,
-  levels: [Level],
-  offers: Offers,
-  setting: Setting,
-  edit ranking: Ranking,
-) {
-  outlook = setting.outlook
-  (low, high) = (outlook.exact(band.low), outlook.exact(band.high))
-  tickets.each_below(band.high + rough_error, (ticket, best_score) => {
-    group = offers.groups[ticket.group]
-    parent = levels[level + group.drop].layer.nodes[ticket.parent]
-    others_score = parent.score
-      - group.target_outlook
-      - outlook.of_scale(group.target_kind)
-      - outlook.of_scale(group.source_kind)
-    limit = band.high + rough_error - (best_score - group.best_change)
-    end = Int(group.first) + group.size
-    for start in Int(group.first)..end by change_lanes {
-      changes = offers.changes[start..start + change_lanes]
-      var below: u32 = 0
-      for k in 0..change_lanes {
-        below |= if changes[k] < limit { u32(1) << k } else { 0 }
-      }
-
-      below &= (u32(1) << min(end - start, change_lanes)) - 1
-      while below != 0 {
-        at = start + below.trailing_zeros()
-        below &= below - 1
-        offer = offers.all[at]
-        reduction = offers.reductions.all[offer.reduction]
-        score = others_score
-          + reduction.outlook
-          + outlook.of_growth(reduction.growth)
-          + F64(offer.cost)
-          + outlook.of_scale(offer.target_kind)
-          + outlook.of_scale(offer.source_kind)
-        if low <= score < high {
-          origin = Origin {
-            offer: u32(at),
-            parent: ticket.parent,
-            target: ticket.target,
-            source: ticket.source,
-          }
-
-          ranking.add(Candidate { score, key: parent.key +% offer.key_change, origin })
-        }
-      }
-    }
-  })
-}
 
 // A score above `low` that about `wanted` of a level's tickets are below, or a few more, and how
 // many are.
@@ -166,13 +110,32 @@ fn Beam.rank_batch(
   wanted: Size,
   edit progress: Progress,
   setting: Setting,
+  catalog: Catalog,
 ) -> Size {
   more = (F64(wanted) * @tickets_per_state * 1.1).to_int() else panic("not a count")
   (end, tickets) =
     @band_end(level, progress.end, progress.tickets + max(more, progress.tickets / 8) + 2)
   band = Band { low: progress.end, high: end }
-  score_band(@levels[level].far_tickets, band, level, @levels, @offers, setting, edit @ranking)
-  score_band(@near_tickets, band, level, @levels, @offers, setting, edit @ranking)
+  @scorer.score_band(
+    @levels[level].far_tickets,
+    band,
+    level,
+    @layers,
+    edit @offers,
+    edit @ranking,
+    setting,
+    catalog,
+  )
+  @scorer.score_band(
+    @near_tickets,
+    band,
+    level,
+    @layers,
+    edit @offers,
+    edit @ranking,
+    setting,
+    catalog,
+  )
 
   count = @ranking.rank()
   progress = Progress { end, tickets, states: progress.states + count }
@@ -189,11 +152,7 @@ inline fn Beam.make(
   setting: Setting,
   edit catalog: Catalog,
 ) {
-  @levels[level + @offers.all[origin.offer].drop].layer.load(
-    origin.parent,
-    edit state,
-    setting.machine,
-  )
+  @layers[level + @offers.all[origin.offer].drop].load(origin.parent, edit state, setting.machine)
   @offers.apply(
     origin.offer,
     edit state,
@@ -209,9 +168,14 @@ fn Beam.start_level(edit self, level: Size) {
   @next_tickets.clear()
   @ranking.clear()
   edit this = @levels[level]
-  this.layer = @spare_layers.pop() else Layer()
+  @layers[level] = @spare_layers.pop() else Layer()
   this.first_origin = @origins.size
   this.lowest_reached = level - 1
+}
+
+fn Beam.free_layer(edit self, level: Size) {
+  @layers[level].clear()
+  @spare_layers.push(replace(edit @layers[level], Layer()))
 }
 
 // Reuses the memory of this level's tickets, and of the states that have no tickets left.
@@ -221,10 +185,8 @@ fn Beam.end_level(edit self, level: Size) {
     @spare_tickets.push(replace(edit @levels[level].far_tickets, Tickets()))
   }
 
-  for edit above in @levels[level + 1..min(level + max_points, @levels.size)] {
-    if above.lowest_reached != level { continue }
-    above.layer.clear()
-    @spare_layers.push(replace(edit above.layer, Layer()))
+  for above in level + 1..min(level + max_points, @levels.size) {
+    if @levels[above].lowest_reached == level { @free_layer(above) }
   }
 }
 
@@ -234,7 +196,7 @@ inline fn Beam.prefetch_states(self, first: Size, end: Size, level: Size, machin
   for place in first..end {
     origin = @ranking.at(place).origin
     @offers.all.prefetch(origin.offer)
-    @levels[level + 1].layer.prefetch(origin.parent, machine)
+    @layers[level + 1].prefetch(origin.parent, machine)
   }
 
   for place in first..end {
@@ -269,7 +231,7 @@ simd fn Beam.keep_states(
 
     if not @verdicts.can_finish(supports, machine.product_count, hash) { continue }
     @origins.push(candidate.origin)
-    @levels[level].layer.add(state, Node { score: candidate.score, key: candidate.key }, machine)
+    @layers[level].add(state, Node { score: candidate.score, key: candidate.key }, machine)
     if @moves_left > 0 {
       @start_tickets(
         state,
@@ -293,13 +255,13 @@ fn Beam.expand_level(edit self, level: Size, width: Size, setting: Setting, edit
   var progress = Progress {}, taken = 0
   while taken < width and progress.end != open_end {
     wanted = min(width - taken, @affordable_states(reserved) + 1)
-    batch_size = min(@rank_batch(level, wanted, edit progress, setting), width - taken)
+    batch_size = min(@rank_batch(level, wanted, edit progress, setting, catalog), width - taken)
     var place = 0
     while place < batch_size {
       size = min((@affordable_states(reserved) / 2).clamp(1, max_block_states), batch_size - place)
       @keep_states(place, place + size, level, setting, edit catalog)
       (place, taken) = (place + size, taken + size)
-      if @levels[level].layer.nodes.is_empty() { continue }
+      if @layers[level].nodes.is_empty() { continue }
 
       if @block.size > 0 { @file_block(level, reserved, setting, catalog) }
       @moves_per_state = max((moves_before - @moves_left) / taken, 1)
@@ -323,7 +285,10 @@ fn Beam.cheapest_finish(
   var cheapest: Finish? = none, progress = Progress {}, taken = 0
   var state = State { held: [0; max_points] }
   while taken < width and progress.end != open_end {
-    for place in 0..min(@rank_batch(level, width - taken, edit progress, setting), width - taken) {
+    for place in 0..min(
+      @rank_batch(level, width - taken, edit progress, setting, catalog),
+      width - taken,
+    ) {
       origin = @ranking.at(place).origin
       @make(origin, level, edit state, setting, edit catalog)
       @origins.push(origin)
@@ -350,7 +315,7 @@ simd fn Beam.expand_start(
     supports[buffer] = holding.support
   }
 
-  @levels[level].layer.add(start, Node { score: 0.0, key }, setting.machine)
+  @layers[level].add(start, Node { score: 0.0, key }, setting.machine)
   @start_tickets(start, supports, level, 0, setting.machine, edit catalog)
   @file_block(level, 0, setting, catalog)
 }
@@ -369,6 +334,7 @@ pub fn Beam.run(
   @pairs.clear()
   @origins.clear()
   @levels = List.filled_by(top + 1, _ => Level {})
+  @layers.grow_to(top + 1, Layer())
   @moves_left = budget
 
   @start_level(top)
@@ -381,9 +347,9 @@ pub fn Beam.run(
   for level in reverse goal + 1..top {
     @start_level(level)
     @expand_level(level, width, setting, edit catalog)
-    if not @levels[level].layer.nodes.is_empty() {
+    if not @layers[level].nodes.is_empty() {
       var state = start
-      @levels[level].layer.load(0, edit state, setting.machine)
+      @layers[level].load(0, edit state, setting.machine)
       waypoints.push(Waypoint { level, state })
     }
 
@@ -393,6 +359,6 @@ pub fn Beam.run(
   @start_level(goal)
   finish = @cheapest_finish(width, setting, edit catalog)
   @end_level(goal)
-  @spare_layers.push(replace(edit @levels[goal].layer, Layer()))
+  @free_layer(goal)
   Course { waypoints, finish, moves_left: @moves_left }
 }

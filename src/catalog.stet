@@ -2,6 +2,7 @@
 // This gives a number to each row, and to each multiple of one, so that what's been worked out
 // about them can be looked up. It's only a cache, and no answer depends on what's in it.
 import ./costs { Costs }
+import ./outlook { row_outlook }
 import ./plan { Tactic }
 import ./quotes { Quote, Terms }
 import ./row { Row, mix }
@@ -19,9 +20,12 @@ pub type SourceId = u32
 // What a product buffer holds, apart from its sign.
 pub data Holding {
   scale: Int,
+  outlook: F64,  // of its row
+  row_hash: u64,
   support_hash: u64,
   row: RowId,
   support: u32,
+  room: u8,
   rank: u16,         // Plain elimination takes the row with the lowest as its next pivot,
   pivot_column: u8,  // and clears this column with it.
 }
@@ -85,6 +89,9 @@ pub fn Catalog.holding_id(edit self, row_id: RowId, scale: Int) -> HoldingId {
   @holding_ids.add(row_id, u64(scale), id)
   @holdings.push(Holding {
     scale,
+    outlook: row_outlook(row, @costs),
+    row_hash: row.hash(),
+    room: u8(row.room()),
     support_hash: mix(mix(1, Int(row.support)), 0),
     row: row_id,
     support: u32(row.support),
@@ -138,13 +145,19 @@ pub inline fn Catalog.source_id(
   id
 }
 
-pub fn Catalog.terms(self, state: State, target: Size, source: Size, temporaries: Size) -> Terms {
+pub inline fn Catalog.terms(
+  self,
+  state: State,
+  target: Size,
+  source: Size,
+  temporaries: Size,
+) -> Terms {
   (to, from) = (@holdings[state.held[target]], @holdings[state.held[source]])
   Terms {
     target_scale: to.scale,
     source_scale: from.scale,
-    target_room: @rows[to.row].room(),
-    source_room: @rows[from.row].room(),
+    target_room: to.room,
+    source_room: from.room,
     multiples: state.stock.multiples_of(source, from.scale, temporaries),
   }
 }
@@ -159,11 +172,11 @@ pub fn Catalog.effect(
 ) -> Effect {
   from = @holdings[source]
   Effect {
-    target: @holding_id(reduced, quote.target_scale),
-    source: if quote.source_scale == from.scale {
+    target: @holding_id(reduced, quote.target_scale()),
+    source: if quote.source_scale() == from.scale {
       source
     } else {
-      @holding_id(from.row, quote.source_scale)
+      @holding_id(from.row, quote.source_scale())
     },
     usage: quote.usage,
     cost: u32(quote.cost),

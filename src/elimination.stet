@@ -35,8 +35,8 @@ fn Eliminator.cheapest_effect(
   terms = catalog.terms(state, target, source, machine.temporaries)
   each_quote(terms, cancellation, machine, quote => {
     cost = quote.cost
-      + unscaling_cost(quote.target_scale, machine.costs)
-      + unscaling_cost(quote.source_scale, machine.costs)
+      + unscaling_cost(quote.target_scale(), machine.costs)
+      + unscaling_cost(quote.source_scale(), machine.costs)
     if cost < lowest { (best, lowest) = (quote, cost) }
   })
 

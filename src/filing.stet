@@ -31,7 +31,7 @@ inline fn Beam.start_tickets(
   }
 
   count = machine.product_count
-  parent = u16(@levels[level].layer.nodes.size - 1)
+  parent = u16(@layers[level].nodes.size - 1)
   if @block.keys.size < @block.size + count * count { @block.keys.grow_by(count * count, 0) }
 
   // The pairs of several targets share a word, so that there are few loops to mispredict.
@@ -90,7 +90,7 @@ inline fn Beam.find_pairs(edit self, level: Size, setting: Setting, catalog: Cat
   for at in @block.missed[..count] {
     @block.pairs[at] = @pairs.get_or_add(@block.keys[at], () => {
       ticket = @next_tickets.items[first + at]
-      @levels[level].layer.load(ticket.parent, edit state, setting.machine)
+      @layers[level].load(ticket.parent, edit state, setting.machine)
       @offers.add_pair(state, ticket.target, ticket.source, setting, catalog)
     })
   }
@@ -144,7 +144,7 @@ fn Beam.spend_the_rest(
 ) {
   hint.no_inline()
   var state = State { held: [0; max_points] }
-  @levels[level].layer.load(ticket.parent, edit state, setting.machine)
+  @layers[level].load(ticket.parent, edit state, setting.machine)
   first_group = @offers.groups.size
   @offers.add_first_moves(state, ticket.target, ticket.source, @moves_left, setting, catalog)
   @moves_left = 0

@@ -7,14 +7,16 @@ import ./outlook { Outlook, Rough, ScaleKind, kind_of, units_per_cost }
 import ./pairs { Pair }
 import ./plan { Machine, Tactic }
 import ./quotes { Quote, Terms, each_quote }
-import ./reductions { Reductions, RowPair }
+import ./reductions { Reductions, Span }
 import ./row { mix }
 
-// One move. Its scale kinds are as it leaves them.
+// One move. Its outlooks and its scale kinds are as it leaves them.
 pub data Offer {
   key_change: u64,
-  reduction: u32,
+  row_outlook: F64,
+  growth_outlook: F64,
   cost: u32,
+  reduction: u32,
   effect: u32,  // `unknown` until the move is made
   number: u8,   // its place among its reduction's quotes
   drop: u8,
@@ -24,8 +26,9 @@ pub data Offer {
 
 const unknown = u32.max_value()
 
-// Those of a pair's offers that turn the same number of entries to zero, and so lead to the same
-// level. The outlook and the scale kinds are from before the move.
+// Those of a pair's moves that turn the same number of entries to zero, and so lead to the same
+// level. The outlook and the scale kinds are from before the move. Many groups are never wanted, so
+// `first` and `size` are of its reductions until its offers are listed.
 pub data Group {
   target_outlook: F64,
   first: u32,
@@ -34,19 +37,8 @@ pub data Group {
   drop: u8,
   target_kind: ScaleKind,
   source_kind: ScaleKind,
+  is_listed: Bool,
   is_last: Bool,
-}
-
-// The first group of a pair that has no move with a drop of 1. Its change keeps it out of the way.
-const no_offers = Group {
-  target_outlook: 0.0,
-  first: 0,
-  best_change: 16 * units_per_cost,
-  size: 0,
-  drop: 1,
-  target_kind: 0,
-  source_kind: 0,
-  is_last: false,
 }
 
 // How many changes may be read at once, even at the end of the list.
@@ -76,79 +68,13 @@ pub inline fn buffer_key(row_hash: u64, scale: Int) -> u64 { mix(mix(row_hash, s
 // What a search's offers depend on, apart from the state.
 pub data Setting { machine: Machine, outlook: Outlook }
 
-// Adds a group with up to `limit` offers from some of a pair's reductions, which have the same
-// drop. It adds nothing if they have no offers.
-simd fn Offers.add_group(
-  edit self,
-  rows: RowPair,
-  first: Size,
-  end: Size,
-  terms: Terms,
-  limit: Size,
-  setting: Setting,
-) {
-  outlook = setting.outlook
-  (target_kind, source_kind) = (kind_of(terms.target_scale), kind_of(terms.source_scale))
-  old_outlook = rows.target_outlook + outlook.of_scale(target_kind) + outlook.of_scale(source_kind)
-  old_key = buffer_key(rows.target_hash, terms.target_scale)
-    +% buffer_key(rows.source_hash, terms.source_scale)
-
-  start = @all.size
-  var best_change = i32.max_value()
-  @changes.truncate(start)
-  for at in first..end {
-    reduction = @reductions.all[at]
-    rows_change = reduction.outlook + outlook.of_growth(reduction.growth) - old_outlook
-    var number: u8 = 0
-    each_quote(terms, reduction.cancellation, setting.machine, quote => {
-      if @all.size - start == limit { return }
-      offer = Offer {
-        key_change: buffer_key(reduction.hash, quote.target_scale)
-          +% buffer_key(rows.source_hash, quote.source_scale)
-          -% old_key,
-        reduction: u32(at),
-        cost: u32(quote.cost),
-        effect: unknown,
-        number,
-        drop: reduction.drop,
-        target_kind: kind_of(quote.target_scale),
-        source_kind: kind_of(quote.source_scale),
-      }
-
-      change = outlook.rough(
-        rows_change
-          + F64(quote.cost)
-          + outlook.of_scale(offer.target_kind)
-          + outlook.of_scale(offer.source_kind)
-      )
-      best_change = min(best_change, change)
-      @all.push(offer)
-      @changes.push(change)
-      number += 1
-    })
-  }
-
-  @changes.grow_by(change_lanes, 0)
-  if @all.size == start { return }
-  @groups.push(Group {
-    target_outlook: rows.target_outlook,
-    first: u32(start),
-    best_change,
-    size: u16(@all.size - start),
-    drop: @reductions.all[first].drop,
-    target_kind,
-    source_kind,
-    is_last: false,
-  })
-}
-
-inline fn Offers.rows_of(
+inline fn Offers.reductions_of(
   edit self,
   state: State,
   target: Size,
   source: Size,
   catalog: Catalog,
-) -> RowPair {
+) -> Span {
   @reductions.between(
     catalog.holdings[state.held[target]].row,
     catalog.holdings[state.held[source]].row,
@@ -156,7 +82,27 @@ inline fn Offers.rows_of(
   )
 }
 
-pub fn Offers.add_pair(
+// A pair's group with no moves yet. Its change is high, to keep it out of the way if it gets none.
+inline fn empty_group(target_outlook: F64, terms: Terms) -> Group {
+  Group {
+    target_outlook,
+    first: 0,
+    best_change: 16 * units_per_cost,
+    size: 0,
+    drop: 1,
+    target_kind: kind_of(terms.target_scale),
+    source_kind: kind_of(terms.source_scale),
+    is_listed: false,
+    is_last: false,
+  }
+}
+
+inline fn Group.old_outlook(self, outlook: Outlook) -> F64 {
+  @target_outlook + outlook.of_scale(@target_kind) + outlook.of_scale(@source_kind)
+}
+
+// Counts a pair's moves, and adds its groups.
+pub simd fn Offers.add_pair(
   edit self,
   state: State,
   target: Size,
@@ -165,28 +111,91 @@ pub fn Offers.add_pair(
   catalog: Catalog,
 ) -> Pair {
   hint.no_inline()
-  rows = @rows_of(state, target, source, catalog)
+  span = @reductions_of(state, target, source, catalog)
   terms = catalog.terms(state, target, source, setting.machine.temporaries)
-  (first_group, first_offer) = (@groups.size, @all.size)
-  var first = Int(rows.first)
-  while first < rows.end {
-    var end = first + 1
-    while end < rows.end and @reductions.all[end].drop == @reductions.all[first].drop { end += 1 }
-    @add_group(rows, first, end, terms, u16.max_value(), setting)
-    first = end
-  }
+  empty = empty_group(catalog.holdings[state.held[target]].outlook, terms)
+  (outlook, first_group) = (setting.outlook, @groups.size)
 
-  if @groups.size == first_group or @groups[first_group].drop > 1 {
-    @groups.insert(first_group, no_offers)
+  var at = Int(span.first), move_count = 0, drop: u8 = 1
+  loop {
+    (first, moves_before) = (at, move_count)
+    var lowest = F64.infinity()
+    while at < span.end and @reductions.all[at].drop == drop {
+      reduction = @reductions.all[at]
+      at += 1
+      var fifths = Int.max_value()
+      each_quote(terms, reduction.cancellation, setting.machine, quote => {
+        fifths = min(fifths, outlook.fifths(quote.cost, quote.target_kind(), quote.source_kind()))
+        move_count += 1
+      })
+
+      change = reduction.outlook + outlook.of_growth(reduction.growth) + 0.2 * F64(fifths)
+      lowest = if change < lowest { change } else { lowest }
+    }
+
+    if move_count > moves_before {
+      best_change = outlook.rough(lowest - empty.old_outlook(outlook))
+      @groups.push(Group { ..empty, first: u32(first), size: u16(at - first), drop, best_change })
+    } else if drop == 1 {
+      @groups.push(empty)
+    }
+
+    if at == span.end { break }
+    drop = @reductions.all[at].drop
   }
 
   @groups[@groups.size - 1].is_last = true
-  Pair(
-    first_group,
-    @groups[first_group].best_change,
-    @all.size - first_offer,
-    @groups.size > first_group + 1,
-  )
+  Pair(first_group, @groups[first_group].best_change, move_count, @groups.size > first_group + 1)
+}
+
+// Lists a group's offers, given a state that has its pair.
+pub simd fn Offers.list(
+  edit self,
+  number: Size,
+  state: State,
+  target: Size,
+  source: Size,
+  setting: Setting,
+  catalog: Catalog,
+) {
+  hint.no_inline()
+  terms = catalog.terms(state, target, source, setting.machine.temporaries)
+  (to, from) = (catalog.holdings[state.held[target]], catalog.holdings[state.held[source]])
+  old_key = buffer_key(to.row_hash, to.scale) +% buffer_key(from.row_hash, from.scale)
+  outlook = setting.outlook
+  edit group = @groups[number]
+  first_offer = @all.size
+  @changes.truncate(first_offer)
+  for at in Int(group.first)..group.first + group.size {
+    reduction = @reductions.all[at]
+    growth_outlook = outlook.of_growth(reduction.growth)
+    rows_change = reduction.outlook + growth_outlook - group.old_outlook(outlook)
+    first_quote = @all.size
+    each_quote(terms, reduction.cancellation, setting.machine, quote => {
+      (target_kind, source_kind) = (quote.target_kind(), quote.source_kind())
+      @changes.push(
+        outlook.rough(rows_change + 0.2 * F64(outlook.fifths(quote.cost, target_kind, source_kind)))
+      )
+      @all.push(Offer {
+        key_change: buffer_key(reduction.hash, quote.target_scale())
+          +% buffer_key(from.row_hash, quote.source_scale())
+          -% old_key,
+        row_outlook: reduction.outlook,
+        growth_outlook,
+        cost: u32(quote.cost),
+        reduction: u32(at),
+        effect: unknown,
+        number: u8(@all.size - first_quote),
+        drop: reduction.drop,
+        target_kind,
+        source_kind,
+      })
+    })
+  }
+
+  for _ in 0..change_lanes { @changes.push(0) }
+  (group.first, group.size, group.is_listed) =
+    (u32(first_offer), u16(@all.size - first_offer), true)
 }
 
 // Adds groups with only a pair's first `limit` moves, in the order of their columns. That's for
@@ -201,13 +210,18 @@ pub fn Offers.add_first_moves(
   catalog: Catalog,
 ) {
   hint.no_inline()
-  rows = @rows_of(state, target, source, catalog)
+  span = @reductions_of(state, target, source, catalog)
   terms = catalog.terms(state, target, source, setting.machine.temporaries)
-  end = @all.size + limit
-  var order = List.filled_by(rows.end - rows.first, at => rows.first + at)
+  empty = empty_group(catalog.holdings[state.held[target]].outlook, terms)
+  var order = List.filled_by(span.end - span.first, at => span.first + at), left = limit
   order.sort_by(at => @reductions.all[at].column)
   for at in order {
-    @add_group(rows, at, at + 1, terms, end - @all.size, setting)
+    @groups.push(Group { ..empty, first: u32(at), size: 1, drop: @reductions.all[at].drop })
+    @list(@groups.size - 1, state, target, source, setting, catalog)
+    edit group = @groups[@groups.size - 1]
+    group.size = u16(min(Int(group.size), left))
+    group.best_change = @changes[group.first..group.first + group.size].min() else empty.best_change
+    left -= group.size
   }
 }
 

@@ -40,14 +40,27 @@ test "along any run of moves, a pair offers the plain tableau's" (seed: u32, cos
     pair = pairs.get_or_add(key, () => offers.add_pair(state, target, source, setting, catalog))
     expected = plain_moves(tableau, target, source, edit plan)
     expect pair.move_count() == expected.size
-    expect offers.groups[pair.first_group].size == expected.count(((drop, _)) => drop == 1)
+    var listed = List<Int>()
+    for number in Int(pair.first_group)..offers.groups.size {
+      if not offers.groups[number].is_listed {
+        offers.list(number, state, target, source, setting, catalog)
+      }
+
+      group = offers.groups[number]
+      for at in Int(group.first)..group.first + group.size {
+        expect offers.changes[at] >= group.best_change - 1
+        listed.push(at)
+      }
+
+      if group.is_last { break }
+    }
+
+    expect listed.map(at => Int(offers.all[at].drop)) == expected.map(((drop, _)) => drop)
     expect pair.has_far() == expected.any(((drop, _)) => drop > 1)
     if expected.is_empty() { continue }
 
     choice = rng.below(expected.size)
-    at = offers.groups[pair.first_group + u32(expected[0].0 > 1)].first + choice
-    expect offers.all[at].drop == expected[choice].0
-    offers.apply(at, edit state, target, source, machine, edit catalog)
+    offers.apply(listed[choice], edit state, target, source, machine, edit catalog)
     tableau.apply(expected[choice].1, edit plan)
     expect state.cost == tableau.cost
     for buffer, row in tableau.rows {

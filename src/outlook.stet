@@ -9,7 +9,13 @@ import ./row { Cancellation, Row, odd_part }
 
 // The matrix's determinant has to be divided away in the end. These are the prices of its odd part,
 // by its logarithm, and of each factor of two.
-pub type Outlook { per_odd_log: F64, per_two: F64, of_scales: [F64; 4], units: F64 }
+pub type Outlook {
+  per_odd_log: F64,
+  per_two: F64,
+  of_scales: [F64; 4],
+  scale_fifths: [Int; 4],
+  units: F64,
+}
 
 pub fn Outlook.new(points: [Point], costs: Costs) -> Outlook {
   var odd_log = 0.0, twos = 0
@@ -30,6 +36,7 @@ pub fn Outlook.new(points: [Point], costs: Costs) -> Outlook {
     per_odd_log: 0.6 * divisions / max(odd_log, 1.0),
     per_two: 1.4 * shifts / F64(max(twos, 1)),
     of_scales: [0.0, shift, F64(costs.divide), F64(costs.divide) + shift],
+    scale_fifths: [0, 7 * costs.shift, 5 * costs.divide, 5 * costs.divide + 7 * costs.shift],
     units: F64(units_per_cost) / F64(max(max(costs.add, costs.shift), max(costs.divide, 1))),
   }
 }
@@ -49,9 +56,18 @@ pub simd fn row_outlook(row: Row, costs: Costs) -> F64 {
 // Whether a scale has an odd factor to divide by, and whether it has a shift to undo.
 pub type ScaleKind = u8 where it < 4
 
-pub inline fn kind_of(scale: Int) -> ScaleKind { u8(odd_part(scale) > 1) * 2 + u8(scale % 2 == 0) }
+pub inline fn scale_kind(has_odd: Bool, has_twos: Bool) -> ScaleKind {
+  u8(has_odd) * 2 + u8(has_twos)
+}
+
+pub inline fn kind_of(scale: Int) -> ScaleKind { scale_kind(odd_part(scale) > 1, scale % 2 == 0) }
 
 pub inline fn Outlook.of_scale(self, kind: ScaleKind) -> F64 { @of_scales[kind] }
+
+// Five times the sum of a cost and the outlooks of two scales, which is a whole number.
+pub inline fn Outlook.fifths(self, cost: Int, one: ScaleKind, other: ScaleKind) -> Int {
+  5 * cost + @scale_fifths[one] + @scale_fifths[other]
+}
 
 // A cancellation multiplies the determinant by `of_target`, and moves `scale` out of it.
 pub data Growth { odd_log: F64, twos: F64 }

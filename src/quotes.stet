@@ -1,6 +1,7 @@
 // Works out what each tactic for a cancellation would cost and leave behind, without writing its
 // steps. The search weighs millions of moves this way, and src/plan only writes the few that win.
 import ./digits { Digits }
+import ./outlook { ScaleKind, scale_kind }
 import ./plan { Machine, Supply, Tactic, max_repeats }
 import ./row { Cancellation, bits_in, odd_part }
 import ./stock { Multiples, Usage }
@@ -15,8 +16,30 @@ pub data Terms {
   multiples: Multiples,  // of the source
 }
 
-// The scales are as the move leaves them, without their signs.
-pub data Quote { tactic: Tactic, cost: Int, target_scale: Int, source_scale: Int, usage: Usage }
+// Most quotes are only counted and compared, so the scales that the move leaves are kept in parts.
+// The target's odd part is `raised_target / of_target * gained`.
+pub type Quote {
+  pub readonly tactic: Tactic,
+  pub readonly cost: Int,
+  pub readonly usage: Usage,
+  raised_target: Int,
+  of_target: Int,
+  gained: Int,
+  target_twos: Int,
+  source_twos: Int,
+}
+
+pub inline fn Quote.target_scale(self) -> Int {
+  (@raised_target / @of_target * @gained) << @target_twos
+}
+
+pub inline fn Quote.source_scale(self) -> Int { @usage.odd << @source_twos }
+
+pub inline fn Quote.target_kind(self) -> ScaleKind {
+  scale_kind((@raised_target != @of_target) | (@gained > 1), @target_twos > 0)
+}
+
+pub inline fn Quote.source_kind(self) -> ScaleKind { scale_kind(@usage.odd > 1, @source_twos > 0) }
 
 // Passes on a quote for each tactic that applies. It leaves out the other supplies if the source's
 // multiples are all at hand, as they'd be no better.
@@ -31,6 +54,9 @@ pub inline fn each_quote(
   target_twos = terms.target_scale.trailing_zeros()
   source_twos = terms.source_scale.trailing_zeros()
   gap = cancellation.of_source.trailing_zeros() - cancellation.of_target.trailing_zeros()
+  (of_target, of_source) = (odd_part(cancellation.of_target), odd_part(cancellation.of_source))
+  gained = odd_part(cancellation.scale)
+  gained_twos = cancellation.scale.trailing_zeros() - cancellation.of_target.trailing_zeros()
   misalignment = source_twos - gap - target_twos
   doubling = min(costs.add, costs.shift)
 
@@ -38,8 +64,8 @@ pub inline fn each_quote(
     for source_choice in 0..=Int(source_odd > 1) {
       target = if target_choice == 1 { 1 } else { target_odd }
       source = if source_choice == 1 { 1 } else { source_odd }
-      for_target = odd_part(cancellation.of_target).checked_mul(source) else continue
-      for_source = odd_part(cancellation.of_source).checked_mul(target) else continue
+      for_target = of_target.checked_mul(source) else continue
+      for_source = of_source.checked_mul(target) else continue
       common = if target == source { target } else { for_target.gcd(for_source) }
       (target_factor, source_factor) = if common == 1 {
         (for_target, for_source)
@@ -88,15 +114,18 @@ pub inline fn each_quote(
             supply: :in_place,
           },
           cost: by_shifts - saving * Int(missing >> (source_twos + 1) == 1),
-          target_scale: (raised_target << twos) / cancellation.of_target * cancellation.scale.abs(),
-          source_scale: source << if missing == 0 { source_twos } else { missing.trailing_zeros() },
+          raised_target,
+          of_target,
+          gained,
+          target_twos: twos + gained_twos,
+          source_twos: if missing == 0 { source_twos } else { missing.trailing_zeros() },
           usage: Usage { multiplies, odd: source, twos: 0 },
         }
 
         visit(quote)
         if missing == 0 { continue }
 
-        quote.source_scale = source << source_twos
+        quote.source_twos = source_twos
         if machine.temporaries > 0 {
           visit(Quote {
             ..quote,

@@ -1,5 +1,6 @@
 import random
 import ./costs { Costs }
+import ./outlook { kind_of }
 import ./plain_tableau { each_tactic }
 import ./plan { Plan, Stash }
 import ./point { usual_points }
@@ -55,7 +56,9 @@ test "along any run of moves, the quotes agree with the plans" (seed: u32, costs
       var after = stock
       after.update(quote.usage, target, source, machine.temporaries)
       stocks.push(after)
-      scales = (quote.target_scale, quote.source_scale)
+      expect quote.target_kind() == kind_of(quote.target_scale())
+      expect quote.source_kind() == kind_of(quote.source_scale())
+      scales = (quote.target_scale(), quote.source_scale())
       quoted.push(Effect {
         tactic: quote.tactic,
         cost: quote.cost,

@@ -10,16 +10,17 @@ type Place { score: F64, number: u32 }
 
 // Candidates come in batches. Each batch's scores have to be above all of the earlier ones.
 pub type Ranking {
-  // The first stands for a free slot, and loses to any other.
+  // The first stands for a free slot, and loses to any other. One that has been beaten gets the
+  // same infinite score.
   candidates: List<Candidate> = [nobody],
+  size: Size = 1,
   ranked: Size = 1,
   slots: List<u32> = [],  // the number of the best candidate for each key
-  is_beaten: List<Bool> = [],
   places: List<Place> = [],
   spare: List<Place> = [],
 }
 
-const nobody = Candidate {
+pub const nobody = Candidate {
   score: F64.infinity(),
   key: 0,
   origin: Origin { offer: 0, parent: 0, target: 0, source: 0 },
@@ -27,68 +28,81 @@ const nobody = Candidate {
 
 pub fn Ranking.new() -> Ranking { Ranking {} }
 
+// Empties it, and keeps about as many slots as it was using.
 pub fn Ranking.clear(edit self) {
-  @candidates.truncate(1)
-  @ranked = 1
-  @slots.clear()
+  if @size * 4 * slots_per_candidate < @slots.size { @slots.truncate(@slots.size / 4) }
+  @slots.fill(0)
+  (@size, @ranked) = (1, 1)
 }
 
-pub inline fn Ranking.add(edit self, candidate: Candidate) { @candidates.push(candidate) }
+const slots_per_candidate = 2
+
+inline fn home(key: u64, slots: [u32]) -> Int { Int(key >> 32) & (slots.size - 1) }
+
+// The slot that has the best candidate with this key, or else the free one for it.
+inline fn slot_for(key: u64, slots: [u32], candidates: [Candidate]) -> Int {
+  var at = home(key, slots)
+  while (slots[at] != 0) & (candidates[slots[at]].key != key) { at = (at + 1) & (slots.size - 1) }
+  at
+}
+
+fn Ranking.add_slots(edit self, candidate_count: Size) {
+  @slots.clear()
+  @slots.grow_to(1 << (candidate_count * slots_per_candidate).bit_width(), 0)
+  for number in 1..@size {
+    @slots[slot_for(@candidates[number].key, @slots, @candidates)] = u32(number)
+  }
+}
+
+// Keeps each candidate that's the best so far for its key. Of two with the same score, the earlier
+// one wins.
+pub simd fn Ranking.add(edit self, arrivals: [Candidate]) {
+  most = @size + arrivals.size
+  @candidates.grow_to(most, nobody)
+  if @slots.size < most * slots_per_candidate { @add_slots(most) }
+
+  edit slots = @slots[..]
+  edit candidates = @candidates[..]
+  if @size > cached_candidates {
+    for candidate in arrivals { slots.prefetch(home(candidate.key, slots)) }
+    for candidate in arrivals { candidates.prefetch(slots[home(candidate.key, slots)]) }
+  }
+
+  var size = @size
+  for candidate in arrivals {
+    at = slot_for(candidate.key, slots, candidates)
+    rival = slots[at]
+    wins = u32(candidate.score < candidates[rival].score)
+    candidates[size] = candidate
+    candidates[rival * wins].score = F64.infinity()
+    slots[at] = rival +% (u32(size) -% rival) *% wins
+    size += wins
+  }
+
+  @size = size
+}
+
+// This many stay in the processor's cache by themselves.
+const cached_candidates = 2000
 
 // The candidate at a place in the last batch.
 pub inline fn Ranking.at(self, place: Size) -> Candidate { @candidates[@places[place].number] }
 
 pub inline fn Ranking.prefetch(self, place: Size) { @candidates.prefetch(@places[place].number) }
 
-// Ranks the batch that was added since the last call, and returns how many new states it has. Of
-// two candidates with the same score, the earlier one wins.
+// Ranks the batch that was added since the last call, and returns how many new states it has.
 pub simd fn Ranking.rank(edit self) -> Size {
-  (first, end) = (@ranked, @candidates.size)
-  var unseen = first
-  if @slots.size * 3 < end * 4 {
-    @slots.clear()
-    @slots.grow_to(2 << end.bit_width(), 0)
-    unseen = 1
-  }
-
-  @is_beaten.clear()
-  @is_beaten.grow_to(end, false)
-  mark_beaten(@candidates, unseen, edit @slots, edit @is_beaten)
-
+  @places.grow_to(@size - @ranked, Place { score: 0.0, number: 0 })
   var count = 0
-  for number in first..end { count += Int(not @is_beaten[number]) }
-  @places.grow_to(count + 1, Place { score: 0.0, number: 0 })
+  for number in @ranked..@size {
+    @places[count] = Place { score: @candidates[number].score, number: u32(number) }
+    count += Int(@candidates[number].score < F64.infinity())
+  }
+
   @spare.grow_to(count, Place { score: 0.0, number: 0 })
-
-  var at = 0
-  for number in first..end {
-    @places[at] = Place { score: @candidates[number].score, number: u32(number) }
-    at += Int(not @is_beaten[number])
-  }
-
   sort(edit @places[..count], edit @spare[..count])
-  @ranked = end
+  @ranked = @size
   count
-}
-
-inline fn mark_beaten(
-  candidates: [Candidate],
-  first: Size,
-  edit slots: [u32],
-  edit is_beaten: [Bool],
-) {
-  for number in first..candidates.size {
-    candidate = candidates[number]
-    var at = Int(candidate.key >> 32) & (slots.size - 1)
-    while (slots[at] != 0) & (candidates[slots[at]].key != candidate.key) {
-      at = (at + 1) & (slots.size - 1)
-    }
-
-    rival = slots[at]
-    swap = (rival ^ u32(number)) * u32(candidate.score < candidates[rival].score)
-    slots[at] = rival ^ swap
-    is_beaten[u32(number) ^ swap] = true
-  }
 }
 
 const max_buckets = 256

@@ -14,7 +14,7 @@ test "batches come out as a stable sort of them all would, with each key once" (
         }
 
         all.push(candidate)
-        ranking.add(candidate)
+        ranking.add([candidate])
       }
 
       for place in 0..ranking.rank() { ranked.push(ranking.at(place)) }

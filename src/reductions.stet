@@ -19,12 +19,12 @@ pub data Reduction {
 const unlisted = u32.max_value()
 
 // A pair's reductions are in order of their drops, and then of their columns.
-pub data RowPair { first: u32, end: u32, target_outlook: F64, target_hash: u64, source_hash: u64 }
+pub data Span { first: u32, end: u32 }
 
 // It has to be used with one catalog only.
 pub type Reductions {
   pub readonly all: List<Reduction> = [],
-  pairs: Table<RowPair> = Table(),
+  pairs: Table<Span> = Table(),
   reduced: Row = Row.empty(),  // scratch space
 }
 
@@ -35,11 +35,11 @@ pub inline fn Reductions.between(
   target: RowId,
   source: RowId,
   catalog: Catalog,
-) -> RowPair {
+) -> Span {
   @pairs.get(target, source) else @add_pair(target, source, catalog)
 }
 
-simd fn Reductions.add_pair(edit self, target: RowId, source: RowId, catalog: Catalog) -> RowPair {
+simd fn Reductions.add_pair(edit self, target: RowId, source: RowId, catalog: Catalog) -> Span {
   (row, pivot) = (catalog.rows[target], catalog.rows[source])
   first = @all.size
   var columns = pivot.support
@@ -66,16 +66,9 @@ simd fn Reductions.add_pair(edit self, target: RowId, source: RowId, catalog: Ca
     }
   }
 
-  pair = RowPair {
-    first: u32(first),
-    end: u32(@all.size),
-    target_outlook: row_outlook(row, catalog.costs),
-    target_hash: row.hash(),
-    source_hash: pivot.hash(),
-  }
-
-  @pairs.add(target, source, pair)
-  pair
+  span = Span { first: u32(first), end: u32(@all.size) }
+  @pairs.add(target, source, span)
+  span
 }
 
 // The row that's left by one of the reductions between `target` and `source`.

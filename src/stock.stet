@@ -56,9 +56,9 @@ pub data Multiples {
   next_to_go: Int = 0,  // the scale of the one that the next temporary holds, if any
 }
 
-pub fn Stock.multiples_of(self, buffer: Size, scale: Int, temporaries: Size) -> Multiples {
+pub inline fn Stock.multiples_of(self, buffer: Size, scale: Int, temporaries: Size) -> Multiples {
   var multiples = Multiples {}
-  for at, slot in @slots {
+  for at, slot in @slots[..temporaries] {
     if slot == 0 or buffer_in(slot) != buffer { continue }
     held = scale_in(slot)
     if odd_part(held) == odd_part(scale) { multiples.undivided |= u64(held & -held) }

@@ -6,7 +6,7 @@ import ./outlook { Rough }
 // The state's number counts within its own level.
 pub data Ticket { group: u32, parent: u16, target: u8, source: u8 }
 
-const block_size = 32
+const block_size = 64
 
 // Both lists are longer than `size`, so that whole blocks can be read.
 pub type Tickets {
@@ -63,20 +63,26 @@ pub simd fn Tickets.count_below(self, limit: Rough) -> Size {
   count
 }
 
-// Passes on the tickets whose scores are below `limit`, in order.
-pub inline fn Tickets.each_below(self, limit: Rough, visit: fn(Ticket, Rough)) {
-  for start in 0..@size by block_size {
-    block = @scores[start..start + block_size]
-    var below: u32 = 0
-    for k in 0..block_size {
-      below |= if block[k] < limit { u32(1) << k } else { 0 }
-    }
-
-    var chosen = u64(below) & ((u64(1) << min(@size - start, block_size)) - 1)
-    while chosen != 0 {
-      at = start + chosen.trailing_zeros()
-      chosen &= chosen - 1
-      visit(@items[at], @scores[at])
-    }
+// Passes on the tickets whose scores are below `limit`, from one block. It returns where the next
+// block starts.
+pub inline fn Tickets.some_below(
+  self,
+  limit: Rough,
+  start: Size,
+  visit: fn(Ticket, Rough),
+) -> Size {
+  block = @scores[start..start + block_size]
+  var below: u64 = 0
+  for k in 0..block_size {
+    below |= if block[k] < limit { u64(1) << k } else { 0 }
   }
+
+  below &= u64.max_value() >> max(start + block_size - @size, 0)
+  while below != 0 {
+    at = start + below.trailing_zeros()
+    below &= below - 1
+    visit(@items[at], @scores[at])
+  }
+
+  start + block_size
 }
