@@ -6,16 +6,16 @@ import hint
 import ./catalog { Catalog, HoldingId, SourceId, State, max_points }
 import ./elimination { finished_cost }
 import ./layer { Layer, Node }
-import ./offers { Offers, Setting, buffer_key, change_lanes }
+import ./offers { Offers, Setting, buffer_key }
 import ./outlook { Rough, rough_error }
-import ./pairs { Pair, Pairs, Slot, home, pair_key }
+import ./pairs { Pair, Pairs, Slot, Summary, best_change, has_far, home, move_count, pair_key }
 import ./plan { Machine }
 import ./ranking { Candidate, Origin, Ranking }
 import ./scoring { Band, Scorer }
 import ./stock { buffer_in }
 import ./supports { Supports, Verdicts, rows_within }
 import ./tableau { Move }
-import ./tickets { Ticket, Tickets }
+import ./tickets { Ticket, Tickets, site_of }
 
 type Level {
   far_tickets: Tickets = Tickets(),  // from states that are more than one level up
@@ -61,8 +61,8 @@ pub fn Beam.moves_to(self, level: Size, number: Size) -> List<Move> {
   var moves = List<Move>(), at = level, index = number
   while at < @levels.size - 1 {
     origin = @origins[@levels[at].first_origin + index]
-    offer = @offers.all[origin.offer]
-    effect = @offers.effects[offer.effect]
+    offer = @offers.details[origin.offer]
+    effect = @offers.effects[offer.known]
     moves.push(Move {
       target: origin.target,
       source: origin.source,
@@ -119,8 +119,7 @@ fn Beam.rank_batch(
   @scorer.score_band(
     @levels[level].far_tickets,
     band,
-    level,
-    @layers,
+    @layers[level..],
     edit @offers,
     edit @ranking,
     setting,
@@ -129,8 +128,7 @@ fn Beam.rank_batch(
   @scorer.score_band(
     @near_tickets,
     band,
-    level,
-    @layers,
+    @layers[level..],
     edit @offers,
     edit @ranking,
     setting,
@@ -152,7 +150,11 @@ inline fn Beam.make(
   setting: Setting,
   edit catalog: Catalog,
 ) {
-  @layers[level + @offers.all[origin.offer].drop].load(origin.parent, edit state, setting.machine)
+  @layers[level + @offers.details[origin.offer].drop].load(
+    origin.parent,
+    edit state,
+    setting.machine,
+  )
   @offers.apply(
     origin.offer,
     edit state,
@@ -165,7 +167,7 @@ inline fn Beam.make(
 
 fn Beam.start_level(edit self, level: Size) {
   swap(edit @near_tickets, edit @next_tickets)
-  @next_tickets.clear()
+  @next_tickets.resize(0)
   @ranking.clear()
   edit this = @levels[level]
   @layers[level] = @spare_layers.pop() else Layer()
@@ -180,8 +182,8 @@ fn Beam.free_layer(edit self, level: Size) {
 
 // Reuses the memory of this level's tickets, and of the states that have no tickets left.
 fn Beam.end_level(edit self, level: Size) {
-  if not @levels[level].far_tickets.items.is_empty() {
-    @levels[level].far_tickets.clear()
+  if not @levels[level].far_tickets.groups.is_empty() {
+    @levels[level].far_tickets.resize(0)
     @spare_tickets.push(replace(edit @levels[level].far_tickets, Tickets()))
   }
 
@@ -195,12 +197,12 @@ inline fn Beam.prefetch_states(self, first: Size, end: Size, level: Size, machin
   for place in first..end { @ranking.prefetch(place) }
   for place in first..end {
     origin = @ranking.at(place).origin
-    @offers.all.prefetch(origin.offer)
+    @offers.details.prefetch(origin.offer)
     @layers[level + 1].prefetch(origin.parent, machine)
   }
 
   for place in first..end {
-    @offers.effects.prefetch(@offers.all[@ranking.at(place).origin.offer].effect)
+    @offers.effects.prefetch(@offers.details[@ranking.at(place).origin.offer].known)
   }
 }
 

@@ -8,7 +8,7 @@ part of beam
 type Block {
   size: Size = 0,
   keys: List<u64> = [],
-  pairs: List<Pair> = [],
+  summaries: List<Summary> = [],
   missed: List<u32> = [],  // the places of the keys that weren't at home
 }
 
@@ -45,18 +45,19 @@ inline fn Beam.start_tickets(
       bits |= u64(others) <<% ((target - first) << stride_bits)
     }
 
-    added = bits.count_ones()
+    (start, added) = (@next_tickets.size, bits.count_ones())
+    @next_tickets.resize(start + added)
     edit keys = @block.keys[@block.size..@block.size + added]
-    @next_tickets.add_by(added, (edit tickets, edit scores) => {
-      for at in 0..added {
-        bit = bits.trailing_zeros()
-        bits &= bits -% 1
-        (target, source) = (first + (bit >> stride_bits), bit & ((1 << stride_bits) - 1))
-        keys[at] = pair_key(state.held[target], sources[source])
-        tickets[at] = Ticket { group: 0, parent, target: u8(target), source: u8(source) }
-        scores[at] = score
-      }
-    })
+    edit sites = @next_tickets.sites[start..start + added]
+    edit scores = @next_tickets.scores[start..start + added]
+    for at in 0..added {
+      bit = bits.trailing_zeros()
+      bits &= bits -% 1
+      (target, source) = (first + (bit >> stride_bits), bit & ((1 << stride_bits) - 1))
+      keys[at] = pair_key(state.held[target], sources[source])
+      sites[at] = site_of(parent, u8(target), u8(source))
+      scores[at] = score
+    }
 
     @block.size += added
     first = end
@@ -65,13 +66,20 @@ inline fn Beam.start_tickets(
 
 // Reads each key's pair from the slot where it belongs, with no branch. It returns how many weren't
 // there.
-simd fn glance(keys: [u64], slots: [Slot], edit pairs: [Pair], edit missed: [u32]) -> Size {
-  require pairs.size == keys.size
+simd fn glance(
+  keys: [u64],
+  slots: [Slot],
+  edit groups: [u32],
+  edit summaries: [Summary],
+  edit missed: [u32],
+) -> Size {
+  require groups.size == keys.size, summaries.size == keys.size
 
+  hint.no_inline()
   var count = 0
   for at, key in keys {
     slot = slots[home(key, slots.size)]
-    pairs[at] = slot.pair
+    (groups[at], summaries[at]) = (slot.pair.first_group, slot.pair.summary)
     missed[count] = u32.wrap(at)
     count += Int(slot.key != key)
   }
@@ -82,17 +90,25 @@ simd fn glance(keys: [u64], slots: [Slot], edit pairs: [Pair], edit missed: [u32
 // Finds the pair for each of the block's tickets.
 inline fn Beam.find_pairs(edit self, level: Size, setting: Setting, catalog: Catalog) {
   (size, first) = (@block.size, @next_tickets.size - @block.size)
-  @block.pairs.grow_to(size, Slot {}.pair)
+  @block.summaries.grow_to(size + far_lanes, 0)
   @block.missed.grow_to(size, 0)
-  count = glance(@block.keys[..size], @pairs.slots, edit @block.pairs[..size], edit @block.missed)
+  count = glance(
+    @block.keys[..size],
+    @pairs.slots,
+    edit @next_tickets.groups[first..first + size],
+    edit @block.summaries[..size],
+    edit @block.missed,
+  )
 
   var state = State { held: [0; max_points] }
   for at in @block.missed[..count] {
-    @block.pairs[at] = @pairs.get_or_add(@block.keys[at], () => {
-      ticket = @next_tickets.items[first + at]
+    pair = @pairs.get_or_add(@block.keys[at], () => {
+      ticket = @next_tickets.item(first + at)
       @layers[level].load(ticket.parent, edit state, setting.machine)
       @offers.add_pair(state, ticket.target, ticket.source, setting, catalog)
     })
+
+    (@next_tickets.groups[first + at], @block.summaries[at]) = (pair.first_group, pair.summary)
   }
 }
 
@@ -102,7 +118,7 @@ inline fn Beam.file(edit self, ticket: Ticket, level: Size, score: Rough) {
   if group.drop == 1 { return @next_tickets.add(ticket, score + group.best_change) }
 
   edit tickets = @levels[level - group.drop].far_tickets
-  if tickets.items.is_empty() and @spare_tickets.pop() is some(spare) { tickets = spare }
+  if tickets.groups.is_empty() and @spare_tickets.pop() is some(spare) { tickets = spare }
   tickets.add(ticket, score + group.best_change)
   edit lowest = @levels[level].lowest_reached
   lowest = min(lowest, level - group.drop)
@@ -112,25 +128,27 @@ inline fn Beam.file(edit self, ticket: Ticket, level: Size, score: Rough) {
 // once only `reserved` moves are left, or before a ticket that the budget can't cover, and says
 // whether it was the latter.
 inline fn Beam.pay(edit self, reserved: Size) -> (Size, Bool) {
-  pairs = @block.pairs[..@block.size]
-  total = pairs.sum(pair => pair.move_count())
+  summaries = @block.summaries[..@block.size]
+  var total: i32 = 0  // A block has fewer than 2^16 tickets.
+  for summary in summaries { total = total +% move_count(summary) }
   if total <= @moves_left - reserved {
     @moves_left -= total
-    return (pairs.size, false)
+    return (summaries.size, false)
   }
 
-  tickets = @next_tickets.items[@next_tickets.size - pairs.size..]
-  for at, pair in pairs {
-    if @moves_left <= reserved and at > 0 and tickets[at].parent != tickets[at - 1].parent {
+  first = @next_tickets.size - summaries.size
+  for at, summary in summaries {
+    if @moves_left <= reserved
+        and at > 0
+        and @next_tickets.item(first + at).parent != @next_tickets.item(first + at - 1).parent {
       return (at, false)
     }
 
-    if pair.move_count() > @moves_left { return (at, true) }
-
-    @moves_left -= pair.move_count()
+    if move_count(summary) > @moves_left { return (at, true) }
+    @moves_left -= move_count(summary)
   }
 
-  (pairs.size, false)
+  (summaries.size, false)
 }
 
 // Files as many of a ticket's moves as the budget has left.
@@ -153,6 +171,32 @@ fn Beam.spend_the_rest(
   }
 }
 
+const far_lanes = 64
+
+// Files tickets for the far groups of the block's first `count` tickets.
+inline fn Beam.file_far(edit self, count: Size, level: Size) {
+  first = @next_tickets.size - @block.size
+  for start in 0..count by far_lanes {
+    summaries = @block.summaries[start..start + far_lanes]
+    var far: u64 = 0
+    for k in 0..far_lanes {
+      far |= if has_far(summaries[k]) { u64(1) << k } else { 0 }
+    }
+
+    far &= u64.max_value() >> max(start + far_lanes - count, 0)
+    while far != 0 {
+      at = first + start + far.trailing_zeros()
+      far &= far - 1
+      var ticket = @next_tickets.item(at)
+      loop {
+        ticket.group += 1
+        @file(ticket, level, @next_tickets.scores[at])
+        if @offers.groups[ticket.group].is_last { break }
+      }
+    }
+  }
+}
+
 // Finishes the block's tickets as far as the budget allows, and drops the rest.
 simd fn Beam.file_block(
   edit self,
@@ -163,41 +207,15 @@ simd fn Beam.file_block(
 ) {
   hint.no_inline()
   @find_pairs(level, setting, catalog)
-  first = @next_tickets.size - @block.size
   (paid, is_cut_short) = @pay(reserved)
+  @file_far(paid, level)
 
-  var far_count = 0
-  edit far = @block.missed[..paid]
-  pairs = @block.pairs[..paid]
-  @next_tickets.edit_range(first, paid, (edit tickets, edit scores) => {
-    for at, pair in pairs {
-      tickets[at].group = pair.first_group
-      scores[at] = scores[at] +% pair.change()
-      far[far_count] = u32.wrap(at)
-      far_count += Int(pair.has_far())
-    }
-  })
+  first = @next_tickets.size - @block.size
+  edit scores = @next_tickets.scores[first..first + paid]
+  for at, summary in @block.summaries[..paid] { scores[at] = scores[at] +% best_change(summary) }
 
-  for at in 0..far_count {
-    @offers.groups.prefetch(@block.pairs[@block.missed[at]].first_group + 1)
-  }
-
-  for number in 0..far_count {
-    at = @block.missed[number]
-    var ticket = copy @next_tickets.items[first + at]
-    score = @next_tickets.scores[first + at] - @block.pairs[at].change()
-    loop {
-      ticket.group += 1
-      @file(ticket, level, score)
-      if @offers.groups[ticket.group].is_last { break }
-    }
-  }
-
-  (unpaid, unpaid_score) = (@next_tickets.items[first + paid], @next_tickets.scores[first + paid])
-  @next_tickets.truncate(first + paid)
-  if is_cut_short {
-    @spend_the_rest(unpaid, level, unpaid_score, setting, catalog)
-  }
-
+  (unpaid, score) = (@next_tickets.item(first + paid), @next_tickets.scores[first + paid])
+  @next_tickets.resize(first + paid)
+  if is_cut_short { @spend_the_rest(unpaid, level, score, setting, catalog) }
   @block.size = 0
 }

@@ -10,21 +10,26 @@ import ./quotes { Quote, Terms, each_quote }
 import ./reductions { Reductions, Span }
 import ./row { mix }
 
-// One move. Its outlooks and its scale kinds are as it leaves them.
-pub data Offer {
-  key_change: u64,
-  row_outlook: F64,
-  growth_outlook: F64,
-  cost: u32,
-  reduction: u32,
-  effect: u32,  // `unknown` until the move is made
-  number: u8,   // its place among its reduction's quotes
-  drop: u8,
-  target_kind: ScaleKind,
-  source_kind: ScaleKind,
+// What it takes to score one move. Its outlooks and its scale kinds are as it leaves them.
+pub type Offer {
+  pub readonly key_change: u64,
+  pub readonly row_outlook: F64,
+  pub readonly growth_outlook: F64,
+  pub readonly later_change: Rough,  // the best change to the score in the rest of its group
+  cost_and_kinds: u32,               // No move has 2^8 steps, and no step costs 2^20.
 }
 
-const unknown = u32.max_value()
+pub inline fn Offer.cost(self) -> Int { @cost_and_kinds >> 4 }
+pub inline fn Offer.target_kind(self) -> ScaleKind { u8((@cost_and_kinds >> 2) & 3) }
+pub inline fn Offer.source_kind(self) -> ScaleKind { u8(@cost_and_kinds & 3) }
+
+// What it takes to make an offer's move.
+pub data Detail {
+  known: u32,  // the number of its effect once it's been made, and until then that of its reduction
+  number: u8,  // its place among its reduction's quotes
+  drop: u8,
+  is_made: Bool,
+}
 
 // Those of a pair's moves that turn the same number of entries to zero, and so lead to the same
 // level. The outlook and the scale kinds are from before the move. Many groups are never wanted, so
@@ -41,14 +46,11 @@ pub data Group {
   is_last: Bool,
 }
 
-// How many changes may be read at once, even at the end of the list.
-pub const change_lanes = 8
-
 pub type Offers {
   pub readonly reductions: Reductions = Reductions(),
   pub readonly groups: List<Group> = [],
   pub readonly all: List<Offer> = [],
-  pub readonly changes: List<Rough> = [],  // what each offer does to the score
+  pub readonly details: List<Detail> = [],  // for each offer
   pub readonly effects: List<Effect> = [],
 }
 
@@ -58,7 +60,7 @@ pub fn Offers.new() -> Offers { Offers {} }
 pub fn Offers.start_search(edit self) {
   @groups.clear()
   @all.clear()
-  @changes.clear()
+  @details.clear()
   @effects.clear()
 }
 
@@ -148,7 +150,23 @@ pub simd fn Offers.add_pair(
   Pair(first_group, @groups[first_group].best_change, move_count, @groups.size > first_group + 1)
 }
 
-// Lists a group's offers, given a state that has its pair.
+// Adds an offer to the group that starts at `first`, about in order of their changes. Two moves can
+// only have the same score if their rough changes are at most 1 apart, and those keep their order.
+// Until the group is closed, each offer has its own change in place of the later ones'.
+inline fn Offers.insert(edit self, first: Size, offer: Offer, detail: Detail) {
+  var at = @all.size
+  @all.push(offer)
+  @details.push(detail)
+  while at > first and @all[at - 1].later_change > offer.later_change + 1 {
+    (@all[at], @details[at]) = (@all[at - 1], @details[at - 1])
+    at -= 1
+  }
+
+  (@all[at], @details[at]) = (offer, detail)
+}
+
+// Lists up to `limit` of a group's offers, given a state that has its pair. It returns the best
+// change among them.
 pub simd fn Offers.list(
   edit self,
   number: Size,
@@ -157,45 +175,52 @@ pub simd fn Offers.list(
   source: Size,
   setting: Setting,
   catalog: Catalog,
-) {
+  limit: Size = 1 << 10,
+) -> Rough {
   hint.no_inline()
   terms = catalog.terms(state, target, source, setting.machine.temporaries)
   (to, from) = (catalog.holdings[state.held[target]], catalog.holdings[state.held[source]])
   old_key = buffer_key(to.row_hash, to.scale) +% buffer_key(from.row_hash, from.scale)
-  outlook = setting.outlook
-  edit group = @groups[number]
-  first_offer = @all.size
-  @changes.truncate(first_offer)
+  (group, outlook, first) = (@groups[number], setting.outlook, @all.size)
   for at in Int(group.first)..group.first + group.size {
     reduction = @reductions.all[at]
     growth_outlook = outlook.of_growth(reduction.growth)
     rows_change = reduction.outlook + growth_outlook - group.old_outlook(outlook)
     first_quote = @all.size
     each_quote(terms, reduction.cancellation, setting.machine, quote => {
+      if @all.size - first == limit { return }
       (target_kind, source_kind) = (quote.target_kind(), quote.source_kind())
-      @changes.push(
-        outlook.rough(rows_change + 0.2 * F64(outlook.fifths(quote.cost, target_kind, source_kind)))
-      )
-      @all.push(Offer {
+      offer = Offer {
         key_change: buffer_key(reduction.hash, quote.target_scale())
           +% buffer_key(from.row_hash, quote.source_scale())
           -% old_key,
         row_outlook: reduction.outlook,
         growth_outlook,
-        cost: u32(quote.cost),
-        reduction: u32(at),
-        effect: unknown,
+        later_change: outlook.rough(
+          rows_change + 0.2 * F64(outlook.fifths(quote.cost, target_kind, source_kind))
+        ),
+        cost_and_kinds: u32(quote.cost * 16 + target_kind * 4 + source_kind),
+      }
+
+      @insert(first, offer, Detail {
+        known: u32(at),
         number: u8(@all.size - first_quote),
-        drop: reduction.drop,
-        target_kind,
-        source_kind,
+        drop: group.drop,
+        is_made: false,
       })
     })
   }
 
-  for _ in 0..change_lanes { @changes.push(0) }
-  (group.first, group.size, group.is_listed) =
-    (u32(first_offer), u16(@all.size - first_offer), true)
+  var best = i32.max_value()
+  for at in reverse first..@all.size { best = min(best, replace(edit @all[at].later_change, best)) }
+  @groups[number] = Group {
+    ..group,
+    first: u32(first),
+    size: u16(@all.size - first),
+    is_listed: true,
+  }
+
+  best
 }
 
 // Adds groups with only a pair's first `limit` moves, in the order of their columns. That's for
@@ -217,10 +242,9 @@ pub fn Offers.add_first_moves(
   order.sort_by(at => @reductions.all[at].column)
   for at in order {
     @groups.push(Group { ..empty, first: u32(at), size: 1, drop: @reductions.all[at].drop })
-    @list(@groups.size - 1, state, target, source, setting, catalog)
+    best_change = @list(@groups.size - 1, state, target, source, setting, catalog, left)
     edit group = @groups[@groups.size - 1]
-    group.size = u16(min(Int(group.size), left))
-    group.best_change = @changes[group.first..group.first + group.size].min() else empty.best_change
+    if group.size > 0 { group.best_change = best_change }
     left -= group.size
   }
 }
@@ -235,24 +259,24 @@ simd fn Offers.add_effect(
   edit catalog: Catalog,
 ) {
   hint.no_inline()
-  offer = @all[at]
+  detail = @details[at]
   (cancellation, column) =
-    (@reductions.all[offer.reduction].cancellation, @reductions.all[offer.reduction].column)
+    (@reductions.all[detail.known].cancellation, @reductions.all[detail.known].column)
   var chosen: Quote? = none, number = 0
   each_quote(
     catalog.terms(state, target, source, machine.temporaries),
     cancellation,
     machine,
     quote => {
-      if number == offer.number { chosen = quote }
+      if number == detail.number { chosen = quote }
       number += 1
     },
   )
 
   (to, from) = (catalog.holdings[state.held[target]].row, catalog.holdings[state.held[source]].row)
-  row = @reductions.row_left(offer.reduction, to, from, edit catalog)
+  row = @reductions.row_left(detail.known, to, from, edit catalog)
   quote = chosen else panic("an offered move doesn't apply")
-  @all[at].effect = u32(@effects.size)
+  @details[at] = Detail { ..detail, known: u32(@effects.size), is_made: true }
   @effects.push(catalog.effect(quote, row, state.held[source], column))
 }
 
@@ -266,9 +290,9 @@ pub inline fn Offers.apply(
   machine: Machine,
   edit catalog: Catalog,
 ) {
-  if @all[at].effect == unknown {
+  if not @details[at].is_made {
     @add_effect(at, state, target, source, machine, edit catalog)
   }
 
-  state.apply(@effects[@all[at].effect], target, source, machine.temporaries)
+  state.apply(@effects[@details[at].known], target, source, machine.temporaries)
 }

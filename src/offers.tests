@@ -1,6 +1,6 @@
 import random
 import ./costs { Costs }
-import ./pairs { Pairs, pair_key }
+import ./pairs { Pairs, has_far, move_count, pair_key }
 import ./plain_tableau { each_tactic }
 import ./plan { Plan }
 import ./point { usual_points }
@@ -21,7 +21,7 @@ fn plain_moves(tableau: Tableau, target: Size, source: Size, edit plan: Plan) ->
     })
   }
 
-  moves.sorted_by(((drop, _)) => drop)
+  moves
 }
 
 test "along any run of moves, a pair offers the plain tableau's" (seed: u32, costs: Costs) {
@@ -39,34 +39,47 @@ test "along any run of moves, a pair offers the plain tableau's" (seed: u32, cos
     key = pair_key(state.held[target], catalog.source_id(state, source, machine.temporaries))
     pair = pairs.get_or_add(key, () => offers.add_pair(state, target, source, setting, catalog))
     expected = plain_moves(tableau, target, source, edit plan)
-    expect pair.move_count() == expected.size
-    var listed = List<Int>()
+    expect move_count(pair.summary) == expected.size
+    expect has_far(pair.summary) == expected.any(((drop, _)) => drop > 1)
+
+    var offered = List<(Int, Move)>(), states = List<State>()
     for number in Int(pair.first_group)..offers.groups.size {
       if not offers.groups[number].is_listed {
-        offers.list(number, state, target, source, setting, catalog)
+        best = offers.list(number, state, target, source, setting, catalog)
+        expect offers.groups[number].size == 0
+          or (best - offers.groups[number].best_change).abs() <= 1
       }
 
       group = offers.groups[number]
       for at in Int(group.first)..group.first + group.size {
-        expect offers.changes[at] >= group.best_change - 1
-        listed.push(at)
+        var after = state
+        offers.apply(at, edit after, target, source, machine, edit catalog)
+        effect = offers.effects[offers.details[at].known]
+        move = Move {
+          target: u8(target),
+          source: u8(source),
+          column: effect.column,
+          tactic: effect.tactic,
+        }
+
+        offered.push((group.drop, move))
+        states.push(after)
       }
 
       if group.is_last { break }
     }
 
-    expect listed.map(at => Int(offers.all[at].drop)) == expected.map(((drop, _)) => drop)
-    expect pair.has_far() == expected.any(((drop, _)) => drop > 1)
-    if expected.is_empty() { continue }
+    expect offered.size == expected.size and expected.all(move => offered.has(move))
+    if offered.is_empty() { continue }
 
-    choice = rng.below(expected.size)
-    offers.apply(listed[choice], edit state, target, source, machine, edit catalog)
-    tableau.apply(expected[choice].1, edit plan)
+    choice = rng.below(offered.size)
+    state = states[choice]
+    tableau.apply(offered[choice].1, edit plan)
     expect state.cost == tableau.cost
     for buffer, row in tableau.rows {
       holding = catalog.holdings[state.held[buffer]]
       expect catalog.rows[holding.row] == row.value
-        and holding.scale == tableau.scales[buffer].abs()
+      expect holding.scale == tableau.scales[buffer].abs()
     }
   }
 }

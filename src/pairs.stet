@@ -3,24 +3,26 @@
 import ./catalog { HoldingId, SourceId }
 import ./outlook { Rough }
 
-// A pair's groups follow each other, and the first has the moves that zero just one entry. Those
-// of any others are far. The summary has the first group's best change to the score, the number of
-// moves and whether any is far. No change is 2^11 times the dearest cost, and no pair has 2^10
-// moves.
-pub type Pair { pub readonly first_group: u32, summary: i32 }
+// A pair's groups follow each other, and the first has the moves that zero just one entry. Those of
+// any others are far.
+pub data Pair { first_group: u32, summary: Summary }
+
+// The first group's best change to the score, the number of moves and whether any is far. No change
+// is 2^11 times the dearest cost, and no pair has 2^10 moves.
+pub type Summary = i32
 
 const count_bits = 10
 
-pub fn Pair.new(first_group: Size, change: Rough, move_count: Size, has_far: Bool) -> Pair {
-  require move_count < 1 << count_bits
+pub fn Pair.new(first_group: Size, best: Rough, moves: Size, is_any_far: Bool) -> Pair {
+  require moves < 1 << count_bits
 
-  summary = (((Int(change) << count_bits) + move_count) << 1) + Int(has_far)
+  summary = (((Int(best) << count_bits) + moves) << 1) + Int(is_any_far)
   Pair { first_group: u32(first_group), summary: i32(summary) }
 }
 
-pub inline fn Pair.change(self) -> Rough { @summary >> (count_bits + 1) }
-pub inline fn Pair.move_count(self) -> Size { Int(@summary >> 1) & ((1 << count_bits) - 1) }
-pub inline fn Pair.has_far(self) -> Bool { (@summary & 1) == 1 }
+pub inline fn best_change(summary: Summary) -> Rough { summary >> (count_bits + 1) }
+pub inline fn move_count(summary: Summary) -> i32 { (summary >> 1) & ((1 << count_bits) - 1) }
+pub inline fn has_far(summary: Summary) -> Bool { (summary & 1) == 1 }
 
 // It's never 0, since no two buffers of a state have the same row.
 pub inline fn pair_key(target: HoldingId, source: SourceId) -> u64 {
@@ -40,7 +42,7 @@ pub fn Pairs.new() -> Pairs { Pairs {} }
 
 // Where a key belongs. It's nearly always there if it has been looked up lately.
 pub inline fn home(key: u64, slot_count: Size) -> Int {
-  Int(((key ^ (key >> 19)) *% 0x9e37_79b9_7f4a_7c15).mul_high(u64(slot_count)))
+  Int((key *% 0x9e37_79b9_7f4a_7c15).mul_high(u64(slot_count)))
 }
 
 // Finds a key, or else the free slot for it, and swaps that with its home.
@@ -85,7 +87,9 @@ test "it keeps each key's first pair, and leaves it at home" (seed: u16) {
     for at in 0..500 {
       key = pair_key(u32(at * Int(seed) % 23), u32(1 + at * at % 41))
       new = Pair(at, i32(round - at), at, round == 1)
-      expect new.change() == round - at and new.move_count() == at and new.has_far() == (round == 1)
+      expect best_change(new.summary) == round - at
+        and move_count(new.summary) == at
+        and has_far(new.summary) == (round == 1)
       expect pairs.get_or_add(key, () => new) == model.get_or_insert(key, new)
     }
 

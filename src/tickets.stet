@@ -6,46 +6,50 @@ import ./outlook { Rough }
 // The state's number counts within its own level.
 pub data Ticket { group: u32, parent: u16, target: u8, source: u8 }
 
+// A ticket's parent, target and source in one word.
+pub type Site = u32
+
+pub inline fn site_of(parent: u16, target: u8, source: u8) -> Site {
+  (u32(parent) << 16) | (u32(target) << 8) | u32(source)
+}
+
 const block_size = 64
 
-// Both lists are longer than `size`, so that whole blocks can be read.
+// The lists are a block longer than `size`, so that whole blocks can be read.
 pub type Tickets {
   pub readonly size: Size = 0,
-  pub readonly items: List<Ticket> = [],
-  pub readonly scores: List<Rough> = [],
+  pub groups: List<u32> = [],
+  pub sites: List<Site> = [],
+  pub scores: List<Rough> = [],
 }
 
 pub fn Tickets.new() -> Tickets { Tickets {} }
 
-pub fn Tickets.clear(edit self) { @size = 0 }
-
-pub fn Tickets.truncate(edit self, size: Size) { @size = min(@size, size) }
-
-inline fn Tickets.make_room(edit self, count: Size) {
-  if @items.size < @size + count + block_size {
-    @items.grow_by(count + 256, Ticket { group: 0, parent: 0, target: 0, source: 0 })
-    @scores.grow_to(@items.size, 0)
+pub inline fn Tickets.item(self, at: Size) -> Ticket {
+  site = @sites[at]
+  Ticket {
+    group: @groups[at],
+    parent: u16(site >> 16),
+    target: u8.wrap(site >> 8),
+    source: u8.wrap(site),
   }
 }
 
-pub inline fn Tickets.edit_range(
-  edit self,
-  first: Size,
-  count: Size,
-  write: fn(edit [Ticket], edit [Rough]),
-) {
-  write(edit @items[first..first + count], edit @scores[first..first + count])
-}
-
-// Adds `count` tickets, which `write` has to fill in.
-pub inline fn Tickets.add_by(edit self, count: Size, write: fn(edit [Ticket], edit [Rough])) {
-  @make_room(count)
-  @edit_range(@size, count, write)
-  @size += count
+// Any tickets that this adds have still to be filled in.
+pub inline fn Tickets.resize(edit self, size: Size) {
+  @size = size
+  if @groups.size < size + block_size {
+    @groups.grow_to(size + 4 * block_size, 0)
+    @sites.grow_to(@groups.size, 0)
+    @scores.grow_to(@groups.size, 0)
+  }
 }
 
 pub inline fn Tickets.add(edit self, ticket: Ticket, score: Rough) {
-  @add_by(1, (edit items, edit scores) => { (items[0], scores[0]) = (ticket, score) })
+  at = @size
+  @resize(at + 1)
+  (@groups[at], @scores[at]) = (ticket.group, score)
+  @sites[at] = site_of(ticket.parent, ticket.target, ticket.source)
 }
 
 pub simd fn Tickets.lowest_and_highest(self) -> (Rough, Rough) {
@@ -57,32 +61,56 @@ pub simd fn Tickets.lowest_and_highest(self) -> (Rough, Rough) {
   (lowest, highest)
 }
 
-pub simd fn Tickets.count_below(self, limit: Rough) -> Size {
-  var count: u32 = 0
-  for score in @scores[..@size] { count = count +% u32(score < limit) }
-  count
-}
-
-// Passes on the tickets whose scores are below `limit`, from one block. It returns where the next
-// block starts.
-pub inline fn Tickets.some_below(
-  self,
-  limit: Rough,
-  start: Size,
-  visit: fn(Ticket, Rough),
-) -> Size {
+// A bit for each ticket in a block whose score is below `limit`.
+inline fn Tickets.block_below(self, limit: Rough, start: Size) -> u64 {
   block = @scores[start..start + block_size]
   var below: u64 = 0
   for k in 0..block_size {
     below |= if block[k] < limit { u64(1) << k } else { 0 }
   }
 
-  below &= u64.max_value() >> max(start + block_size - @size, 0)
-  while below != 0 {
-    at = start + below.trailing_zeros()
-    below &= below - 1
-    visit(@items[at], @scores[at])
+  below & (u64.max_value() >> max(start + block_size - @size, 0))
+}
+
+pub simd fn Tickets.count_below(self, limit: Rough) -> Size {
+  var count = 0
+  for start in 0..@size by block_size { count += @block_below(limit, start).count_ones() }
+  count
+}
+
+// Looks at as many tickets from `first` on as `places` has room for, which has to be whole blocks.
+// It writes the places of those whose scores are below `limit`, and returns how many there are.
+pub simd fn Tickets.find_below(self, limit: Rough, first: Size, edit places: [u32]) -> Size {
+  require places.size % block_size == 0
+
+  var count = 0
+  for start in first..min(first + places.size, @size) by block_size {
+    var below = @block_below(limit, start)
+    while below != 0 {
+      places[count] = u32(start + below.trailing_zeros())
+      below &= below - 1
+      count += 1
+    }
   }
 
-  start + block_size
+  count
+}
+
+test "it finds the tickets below a limit" (scores: List<i8>, limit: i8, dropped: u8) {
+  var tickets = Tickets(), places = List.filled(block_size, u32(0)), found = List<Int>()
+  for at, score in scores {
+    tickets.add(Ticket { group: u32(at), parent: 9, target: 8, source: 7 }, score)
+  }
+
+  tickets.resize(max(scores.size - dropped % 4, 0))
+  for first in 0..tickets.size by block_size {
+    count = tickets.find_below(limit, first, edit places)
+    for at in places[..count] {
+      expect tickets.item(at) == Ticket { group: at, parent: 9, target: 8, source: 7 }
+      found.push(at)
+    }
+  }
+
+  expect found == List.filled_by(tickets.size, at => at).filter(at => scores[at] < limit)
+  expect tickets.count_below(limit) == found.size
 }
