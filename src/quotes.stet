@@ -3,7 +3,7 @@
 import ./digits { Digits }
 import ./outlook { ScaleKind, scale_kind }
 import ./plan { Machine, Supply, Tactic, max_repeats }
-import ./row { Cancellation, bits_in, odd_part }
+import ./row { Cancellation, bits_in, odd_gcd, odd_part }
 import ./stock { Multiples, Usage }
 
 // All that a move's cost depends on, apart from its cancellation. The scales are positive, and a
@@ -66,7 +66,7 @@ pub inline fn each_quote(
       source = if source_choice == 1 { 1 } else { source_odd }
       for_target = of_target.checked_mul(source) else continue
       for_source = of_source.checked_mul(target) else continue
-      common = if target == source { target } else { for_target.gcd(for_source) }
+      common = if target == source { target } else { odd_gcd(for_target, for_source) }
       (target_factor, source_factor) = if common == 1 {
         (for_target, for_source)
       } else {

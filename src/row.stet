@@ -1,6 +1,8 @@
 // Untangling is row reduction. Each buffer holds a sum of multiples of the answer's coefficients,
 // which is a row of a matrix, and the job is done when every row is a single 1.
 
+import ./words { inverse_of }
+
 // The search keeps the magnitudes in a buffer's row below 2^56 in total. A coefficient of the
 // answer is a sum of at most 15 products at any size that gets this far, and a value partway
 // through a move can be three times as large. That still fits in a buffer's extra word.
@@ -52,25 +54,50 @@ pub fn Row.pivot_column(self) -> Size {
   if @entries[last].abs() < @entries[first].abs() { last } else { first }
 }
 
+// The greatest common divisor of two positive odd numbers. Here one of them is often 1, or divides
+// the other.
+pub inline fn odd_gcd(one: Int, other: Int) -> Int {
+  (low, high) = (min(one, other), max(one, other))
+  if low == 1 { return 1 }
+  rest = high % low
+  if rest == 0 { low } else { low.gcd(rest) }
+}
+
+// The odd part of what the entries have in common, and its inverse. Multiplying a number by that
+// gives the quotient if there's no remainder, and otherwise something too large to be it.
+inline fn common_odd_part(entries: [Int], smallest: Int) -> (Int, u64) {
+  if smallest == 1 { return (1, 1) }
+
+  var common = smallest, inverse = inverse_of(u64(smallest))
+  for entry in entries {
+    if (u64(entry.abs()) *% inverse).mul_high(u64(common)) == 0 { continue }
+    common = odd_gcd(common, odd_part(entry))
+    if common == 1 { return (1, 1) }
+    inverse = inverse_of(u64(common))
+  }
+
+  (common, inverse)
+}
+
 // Takes out the common factor, and returns it.
-fn Row.normalize(edit self) -> Int {
-  var common = 0, sign = 0, total = 0
-  @support = 0
+inline fn Row.normalize(edit self) -> Int {
+  var support: u64 = 0, all_bits = 0, total = 0, smallest = u64.max_value()
   for column, entry in @entries {
-    if entry == 0 { continue }
-    if sign == 0 { sign = entry.sign() }
-    if common != 1 { common = common.gcd(entry) }
-    @support |= u64(1) << column
+    support |= u64(entry != 0) << column
+    all_bits |= entry
     total += entry.abs()
+
+    // This is 1 less than the odd part, and wraps so that 0 is never the smallest.
+    smallest = min(smallest, (u64(entry.abs()) >> (entry.trailing_zeros() & 63)) -% 1)
   }
 
-  factor = sign * common
-  if factor != 1 {
-    for edit entry in @entries { entry /= factor }
-  }
+  (twos, sign) = (all_bits.trailing_zeros(), @entries[support.trailing_zeros()].sign())
+  (odd, inverse) = common_odd_part(@entries, Int(smallest + 1))
+  for edit entry in @entries { entry = (entry >> twos) *% (Int.wrap(inverse) *% sign) }
 
-  @bits = bits_in(total / common)
-  factor
+  @support = support
+  @bits = bits_in((total >> twos) *% Int.wrap(inverse))
+  sign * (odd << twos)
 }
 
 // A way to cancel an entry: `target * of_target - source * of_source` is `scale` times a new row.
@@ -78,18 +105,20 @@ pub data Cancellation { of_target: Int, of_source: Int, scale: Int }
 
 // Makes this the row that's left when `source` cancels the entry of `target` in a column. It
 // returns none if the numbers would be too large.
-pub fn Row.set_to_reduced(edit self, target: Row, source: Row, column: Size) -> Cancellation? {
+pub simd fn Row.set_to_reduced(edit self, target: Row, source: Row, column: Size) -> Cancellation? {
   unwanted = target.entries[column]
   pivot = source.entries[column]
-  common = unwanted.gcd(pivot) * pivot.sign()
-  of_target = pivot / common
-  of_source = unwanted / common
+  twos = (unwanted | pivot).trailing_zeros()
+  common = odd_gcd(odd_part(unwanted), odd_part(pivot)) * pivot.sign()
+  (of_target, of_source) = ((pivot >> twos) / common, (unwanted >> twos) / common)
   if not target.has_room_for(bits_in(of_target)) { return none }
   if not source.has_room_for(bits_in(of_source)) { return none }
 
-  @entries.clear()
-  for at, entry in target.entries {
-    @entries.push(entry * of_target - source.entries[at] * of_source)
+  size = target.entries.size
+  @entries.truncate(size)
+  @entries.grow_to(size, 0)
+  for at in 0..size {
+    @entries[at] = target.entries[at] * of_target - source.entries[at] * of_source
   }
 
   Cancellation { of_target, of_source, scale: @normalize() }

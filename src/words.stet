@@ -92,7 +92,7 @@ pub simd fn shift_right(edit number: [u64], bits: Int) {
 
 // Returns the word whose product with `odd` wraps to 1. An odd number is its own inverse in the low
 // three bits, and each round of Newton's method doubles that.
-fn inverse_of(odd: u64) -> u64 {
+pub inline fn inverse_of(odd: u64) -> u64 {
   var inverse = odd
   for _ in 0..5 { inverse = inverse *% (2 -% (odd *% inverse)) }
   inverse
