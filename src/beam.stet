@@ -3,17 +3,19 @@
 part filing
 
 import hint
-import ./catalog { Catalog, HoldingId, SourceId, State, max_points }
+import ./catalog { Catalog, RowId, State, max_points }
 import ./elimination { finished_cost }
 import ./layer { Layer, Node }
 import ./offers { Offers, Setting, buffer_key }
 import ./outlook { Rough, rough_error }
-import ./pairs { Pair, Pairs, Slot, Summary, best_change, has_far, home, move_count, pair_key }
+import ./pair { Pair, Summary, best_change, has_far, move_count, no_pair }
 import ./plan { Machine }
 import ./ranking { Candidate, Origin, Ranking }
+import ./reductions { Span }
 import ./scoring { Band, Scorer }
 import ./stock { buffer_in }
 import ./supports { Supports, Verdicts, rows_within }
+import ./table { Slot, Table, home, key_of }
 import ./tableau { Move }
 import ./tickets { Ticket, Tickets, site_of }
 
@@ -33,7 +35,7 @@ pub data Course { waypoints: List<Waypoint>, finish: Finish?, moves_left: Size }
 
 pub type Beam {
   offers: Offers = Offers(),
-  pairs: Pairs = Pairs(),
+  pairs: Table<Pair> = Table(no_pair),
   block: Block = Block {},
   verdicts: Verdicts = Verdicts(),
   scorer: Scorer = Scorer(),

@@ -5,9 +5,9 @@ import ./costs { Costs }
 import ./outlook { row_outlook }
 import ./plan { Tactic }
 import ./quotes { Quote, Terms }
-import ./row { Row, mix }
+import ./row { Row, mix, odd_part }
 import ./stock { Stock, Usage, buffer_in, scale_in }
-import ./table { Table }
+import ./table { Table, key_of }
 import ./tableau { Tableau }
 
 pub type RowId = u32
@@ -38,10 +38,11 @@ pub data State { held: [HoldingId; max_points], stock: Stock = Stock {}, cost: I
 
 // What a move leaves in its two buffers and in the temporaries.
 pub data Effect {
+  stocked: u64,  // as a usage's `twos`
   target: HoldingId,
   source: HoldingId,
-  usage: Usage,
   cost: u32,
+  multiplies: Bool,
   column: u8,
   tactic: Tactic,
 }
@@ -52,41 +53,57 @@ pub inline fn State.apply(
   target: Size,
   source: Size,
   temporaries: Size,
+  catalog: Catalog,
 ) {
   @held[target] = effect.target
   @held[source] = effect.source
   @cost += effect.cost
-  if temporaries > 0 { @stock.update(effect.usage, target, source, temporaries) }
+  if temporaries == 0 { return }
+
+  odd = if effect.stocked == 0 { 1 } else { odd_part(catalog.holdings[effect.source].scale) }
+  @stock.update(
+    Usage { multiplies: effect.multiplies, odd, twos: effect.stocked },
+    target,
+    source,
+    temporaries,
+  )
 }
 
 pub type Catalog {
   pub readonly costs: Costs,
   pub readonly rows: List<Row> = [],
   pub readonly holdings: List<Holding> = [],
-  row_ids: Table<RowId> = Table(),
-  holding_ids: Table<HoldingId> = Table(),
-  source_ids: Table<SourceId> = Table(),
+  row_ids: Table<RowId> = Table(0),
+  scale_ids: Table<u32> = Table(0),
+  holding_ids: Table<HoldingId> = Table(0),
+  source_ids: Table<SourceId> = Table(0),
 }
 
 pub fn Catalog.new(costs: Costs) -> Catalog { Catalog { costs } }
 
 pub fn Catalog.row_id(edit self, row: Row) -> RowId {
-  hash = row.hash()
-  known = @row_ids.get(0, hash)
+  hash = row.hash() | 1
+  known = @row_ids.get(hash)
   if known is some(id) and @rows[id] == row { return id }
 
   id = u32(@rows.size)
   @rows.push(row)
-  if known is none { @row_ids.add(0, hash, id) }
+  if known is none { @row_ids.add(hash, id) }
   id
 }
 
+inline fn Catalog.scale_id(edit self, scale: Int) -> u32 {
+  next = u32(@scale_ids.size)
+  @scale_ids.get_or_add(u64(scale), () => next)
+}
+
 pub fn Catalog.holding_id(edit self, row_id: RowId, scale: Int) -> HoldingId {
-  if @holding_ids.get(row_id, u64(scale)) is some(id) { return id }
+  key = key_of(row_id, @scale_id(scale))
+  if @holding_ids.get(key) is some(id) { return id }
 
   row = @rows[row_id]
   id = u32(@holdings.size)
-  @holding_ids.add(row_id, u64(scale), id)
+  @holding_ids.add(key, id)
   @holdings.push(Holding {
     scale,
     outlook: row_outlook(row, @costs),
@@ -120,12 +137,9 @@ pub inline fn Catalog.with_multiple(
   at: Size,
   temporaries: Size,
 ) -> SourceId {
-  detail = u64(scale_in(stock.slots[at]) * 2 + Int(at == stock.next_slot(temporaries)))
-  if @source_ids.get(source, detail) is some(id) { return id }
-
-  id = u32.max_value() - u32(@source_ids.size())
-  @source_ids.add(source, detail, id)
-  id
+  multiple = @scale_id(scale_in(stock.slots[at])) * 2 + u32(at == stock.next_slot(temporaries))
+  next = u32.max_value() - 1 - u32(@source_ids.size)
+  @source_ids.get_or_add(key_of(source, multiple), () => next)
 }
 
 pub inline fn Catalog.source_id(
@@ -178,7 +192,8 @@ pub fn Catalog.effect(
     } else {
       @holding_id(from.row, quote.source_scale())
     },
-    usage: quote.usage,
+    stocked: quote.usage.twos,
+    multiplies: quote.usage.multiplies,
     cost: u32(quote.cost),
     column: u8(column),
     tactic: quote.tactic,

@@ -5,13 +5,15 @@ import ./catalog { Catalog, Effect, SourceId, State, max_points }
 import ./plan { Machine }
 import ./quotes { Quote, each_quote }
 import ./row { Row }
-import ./table { Table }
+import ./table { Table, key_of }
 import ./tableau { Move, unscaling_cost }
 
 // It has to be used with one catalog only.
 pub type Eliminator {
   pub readonly moves: List<Move> = [],  // of the last run
-  steps: Table<Effect?> = Table(),
+
+  // For each column, without temporaries and with them, the effect for a target and a source.
+  steps: List<Table<Effect?>> = List.filled(2 * max_points, Table<Effect?>(none)),
   reduced: Row = Row.empty(),  // scratch space
 }
 
@@ -63,15 +65,16 @@ inline fn Eliminator.clear_column(
     target = targets[remaining.trailing_zeros()]
     remaining &= remaining - 1
     source_id = catalog.source_id(state, source, machine.temporaries)
-    detail = u64(source_id) << 6 | u64(column * 2 + Int(machine.temporaries > 0))
-    step = @steps.get(state.held[target], detail) else {
+    (table, key) =
+      (2 * column + Int(machine.temporaries > 0), key_of(state.held[target], source_id))
+    step = @steps[table].get(key) else {
       made = @cheapest_effect(state, target, source, column, machine, edit catalog)
-      @steps.add(state.held[target], detail, made)
+      @steps[table].add(key, made)
       made
     }
 
     effect = step else return false
-    state.apply(effect, target, source, machine.temporaries)
+    state.apply(effect, target, source, machine.temporaries, catalog)
     @moves.push(Move { target, source: u8(source), column: u8(column), tactic: effect.tactic })
   }
 

@@ -9,8 +9,12 @@ type Block {
   size: Size = 0,
   keys: List<u64> = [],
   summaries: List<Summary> = [],
-  missed: List<u32> = [],  // the places of the keys that weren't at home
+  missed: List<u32> = [],  // the places of the keys that weren't in their first slots
+  newcomers: List<Newcomer> = [],
 }
+
+// A ticket whose pair hasn't been met, unless that's earlier in the block.
+type Newcomer { place: u32, target: RowId, source: RowId, span: Span = Span { first: 0, end: 0 } }
 
 // Starts a ticket for each pair of rows in the state that was last added to a level.
 inline fn Beam.start_tickets(
@@ -54,7 +58,7 @@ inline fn Beam.start_tickets(
       bit = bits.trailing_zeros()
       bits &= bits -% 1
       (target, source) = (first + (bit >> stride_bits), bit & ((1 << stride_bits) - 1))
-      keys[at] = pair_key(state.held[target], sources[source])
+      keys[at] = key_of(state.held[target], sources[source])
       sites[at] = site_of(parent, u8(target), u8(source))
       scores[at] = score
     }
@@ -68,7 +72,7 @@ inline fn Beam.start_tickets(
 // there.
 simd fn glance(
   keys: [u64],
-  slots: [Slot],
+  slots: [Slot<Pair>],
   edit groups: [u32],
   edit summaries: [Summary],
   edit missed: [u32],
@@ -79,7 +83,7 @@ simd fn glance(
   var count = 0
   for at, key in keys {
     slot = slots[home(key, slots.size)]
-    (groups[at], summaries[at]) = (slot.pair.first_group, slot.pair.summary)
+    (groups[at], summaries[at]) = (slot.value.first_group, slot.value.summary)
     missed[count] = u32.wrap(at)
     count += Int(slot.key != key)
   }
@@ -100,15 +104,38 @@ inline fn Beam.find_pairs(edit self, level: Size, setting: Setting, catalog: Cat
     edit @block.missed,
   )
 
+  @block.newcomers.clear()
+  for place in @block.missed[..count] {
+    if @pairs.get(@block.keys[place]) is some(pair) {
+      (@next_tickets.groups[first + place], @block.summaries[place]) =
+        (pair.first_group, pair.summary)
+      continue
+    }
+
+    ticket = @next_tickets.item(first + place)
+    target =
+      catalog.holdings[@layers[level].holding(ticket.parent, ticket.target, setting.machine)].row
+    source =
+      catalog.holdings[@layers[level].holding(ticket.parent, ticket.source, setting.machine)].row
+    @offers.reductions.prefetch_span(target, source)
+    @block.newcomers.push(Newcomer { place, target, source })
+  }
+
+  for edit newcomer in @block.newcomers {
+    newcomer.span = @offers.prepare(newcomer.target, newcomer.source, catalog)
+  }
+
   var state = State { held: [0; max_points] }
-  for at in @block.missed[..count] {
-    pair = @pairs.get_or_add(@block.keys[at], () => {
-      ticket = @next_tickets.item(first + at)
+  for newcomer in @block.newcomers {
+    place = newcomer.place
+    pair = @pairs.get_or_add(@block.keys[place], () => {
+      ticket = @next_tickets.item(first + place)
       @layers[level].load(ticket.parent, edit state, setting.machine)
-      @offers.add_pair(state, ticket.target, ticket.source, setting, catalog)
+      @offers.add_pair(newcomer.span, state, ticket.target, ticket.source, setting, catalog)
     })
 
-    (@next_tickets.groups[first + at], @block.summaries[at]) = (pair.first_group, pair.summary)
+    (@next_tickets.groups[first + place], @block.summaries[place]) =
+      (pair.first_group, pair.summary)
   }
 }
 

@@ -1,5 +1,5 @@
 // The states that the search has kept at one level.
-import ./catalog { State }
+import ./catalog { HoldingId, State }
 import ./plan { Machine }
 
 pub data Node { score: F64, key: u64 }
@@ -50,4 +50,8 @@ pub inline fn Layer.load(self, number: Size, edit state: State, machine: Machine
 pub inline fn Layer.prefetch(self, number: Size, machine: Machine) {
   @words.prefetch(number * stride(machine))
   @words.prefetch((number + 1) * stride(machine) - 1)
+}
+
+pub inline fn Layer.holding(self, number: Size, buffer: Size, machine: Machine) -> HoldingId {
+  @words[number * stride(machine) + 2 + 2 * machine.temporaries + buffer]
 }

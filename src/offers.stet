@@ -2,9 +2,9 @@
 // and the states of a level are much alike, so a search works these out once for each pair of
 // holdings and then looks them up.
 import hint
-import ./catalog { Catalog, Effect, HoldingId, SourceId, State }
+import ./catalog { Catalog, Effect, HoldingId, RowId, State }
 import ./outlook { Outlook, Rough, ScaleKind, kind_of, units_per_cost }
-import ./pairs { Pair }
+import ./pair { Pair }
 import ./plan { Machine, Tactic }
 import ./quotes { Quote, Terms, each_quote }
 import ./reductions { Reductions, Span }
@@ -70,20 +70,6 @@ pub inline fn buffer_key(row_hash: u64, scale: Int) -> u64 { mix(mix(row_hash, s
 // What a search's offers depend on, apart from the state.
 pub data Setting { machine: Machine, outlook: Outlook }
 
-inline fn Offers.reductions_of(
-  edit self,
-  state: State,
-  target: Size,
-  source: Size,
-  catalog: Catalog,
-) -> Span {
-  @reductions.between(
-    catalog.holdings[state.held[target]].row,
-    catalog.holdings[state.held[source]].row,
-    catalog,
-  )
-}
-
 // A pair's group with no moves yet. Its change is high, to keep it out of the way if it gets none.
 inline fn empty_group(target_outlook: F64, terms: Terms) -> Group {
   Group {
@@ -103,9 +89,17 @@ inline fn Group.old_outlook(self, outlook: Outlook) -> F64 {
   @target_outlook + outlook.of_scale(@target_kind) + outlook.of_scale(@source_kind)
 }
 
+// Finds the reductions between two rows, and asks for their memory.
+pub inline fn Offers.prepare(edit self, target: RowId, source: RowId, catalog: Catalog) -> Span {
+  span = @reductions.between(target, source, catalog)
+  for at in span.first..span.end { @reductions.all.prefetch(at) }
+  span
+}
+
 // Counts a pair's moves, and adds its groups.
 pub simd fn Offers.add_pair(
   edit self,
+  span: Span,
   state: State,
   target: Size,
   source: Size,
@@ -113,7 +107,6 @@ pub simd fn Offers.add_pair(
   catalog: Catalog,
 ) -> Pair {
   hint.no_inline()
-  span = @reductions_of(state, target, source, catalog)
   terms = catalog.terms(state, target, source, setting.machine.temporaries)
   empty = empty_group(catalog.holdings[state.held[target]].outlook, terms)
   (outlook, first_group) = (setting.outlook, @groups.size)
@@ -235,7 +228,11 @@ pub fn Offers.add_first_moves(
   catalog: Catalog,
 ) {
   hint.no_inline()
-  span = @reductions_of(state, target, source, catalog)
+  span = @prepare(
+    catalog.holdings[state.held[target]].row,
+    catalog.holdings[state.held[source]].row,
+    catalog,
+  )
   terms = catalog.terms(state, target, source, setting.machine.temporaries)
   empty = empty_group(catalog.holdings[state.held[target]].outlook, terms)
   var order = List.filled_by(span.end - span.first, at => span.first + at), left = limit
@@ -294,5 +291,5 @@ pub inline fn Offers.apply(
     @add_effect(at, state, target, source, machine, edit catalog)
   }
 
-  state.apply(@effects[@details[at].known], target, source, machine.temporaries)
+  state.apply(@effects[@details[at].known], target, source, machine.temporaries, catalog)
 }

@@ -1,10 +1,11 @@
 import random
 import ./costs { Costs }
-import ./pairs { Pairs, has_far, move_count, pair_key }
+import ./pair { has_far, move_count, no_pair }
 import ./plain_tableau { each_tactic }
 import ./plan { Plan }
 import ./point { usual_points }
 import ./row { Row }
+import ./table { Table, key_of }
 import ./tableau { Move, Tableau }
 
 // Each move that the plain tableau has for a pair, with how many entries it turns to zero.
@@ -25,7 +26,7 @@ fn plain_moves(tableau: Tableau, target: Size, source: Size, edit plan: Plan) ->
 }
 
 test "along any run of moves, a pair offers the plain tableau's" (seed: u32, costs: Costs) {
-  var rng = random.new(seed), catalog = Catalog(costs), offers = Offers(), pairs = Pairs()
+  var rng = random.new(seed), catalog = Catalog(costs), offers = Offers(), pairs = Table(no_pair)
   points = rng.sample(usual_points(rng.between(6, 30), 6), rng.between(3, 5))
   machine = Machine { costs, product_count: points.size, temporaries: rng.below(5) }
   setting = Setting { machine, outlook: Outlook(points, costs) }
@@ -36,8 +37,14 @@ test "along any run of moves, a pair offers the plain tableau's" (seed: u32, cos
     fills_in = (tableau.rows[source].support & ~tableau.rows[target].support) != 0
     if target == source or fills_in { continue }
 
-    key = pair_key(state.held[target], catalog.source_id(state, source, machine.temporaries))
-    pair = pairs.get_or_add(key, () => offers.add_pair(state, target, source, setting, catalog))
+    key = key_of(state.held[target], catalog.source_id(state, source, machine.temporaries))
+    span = offers.prepare(
+      catalog.holdings[state.held[target]].row,
+      catalog.holdings[state.held[source]].row,
+      catalog,
+    )
+    pair =
+      pairs.get_or_add(key, () => offers.add_pair(span, state, target, source, setting, catalog))
     expected = plain_moves(tableau, target, source, edit plan)
     expect move_count(pair.summary) == expected.size
     expect has_far(pair.summary) == expected.any(((drop, _)) => drop > 1)

@@ -3,7 +3,7 @@
 import ./catalog { Catalog, RowId }
 import ./outlook { Growth, row_outlook }
 import ./row { Cancellation, Row }
-import ./table { Table }
+import ./table { Table, key_of }
 
 // One cancellation, and what the search needs to know about the row that it leaves.
 pub data Reduction {
@@ -24,11 +24,16 @@ pub data Span { first: u32, end: u32 }
 // It has to be used with one catalog only.
 pub type Reductions {
   pub readonly all: List<Reduction> = [],
-  pairs: Table<Span> = Table(),
+  pairs: Table<Span> = Table(Span { first: 0, end: 0 }),
   reduced: Row = Row.empty(),  // scratch space
 }
 
 pub fn Reductions.new() -> Reductions { Reductions {} }
+
+// Asks for the memory that says where a pair's reductions are.
+pub inline fn Reductions.prefetch_span(self, target: RowId, source: RowId) {
+  @pairs.prefetch(key_of(target, source))
+}
 
 pub inline fn Reductions.between(
   edit self,
@@ -36,7 +41,7 @@ pub inline fn Reductions.between(
   source: RowId,
   catalog: Catalog,
 ) -> Span {
-  @pairs.get(target, source) else @add_pair(target, source, catalog)
+  @pairs.get(key_of(target, source)) else @add_pair(target, source, catalog)
 }
 
 simd fn Reductions.add_pair(edit self, target: RowId, source: RowId, catalog: Catalog) -> Span {
@@ -67,7 +72,7 @@ simd fn Reductions.add_pair(edit self, target: RowId, source: RowId, catalog: Ca
   }
 
   span = Span { first: u32(first), end: u32(@all.size) }
-  @pairs.add(target, source, span)
+  @pairs.add(key_of(target, source), span)
   span
 }
 

@@ -1,86 +1,106 @@
-// A hash table for the search's caches, where a key is an id and one more number. It only grows,
-// and its entries are numbered in the order that they were added.
+// A hash table for the search's caches. A key is a word that isn't 0. Each value is kept with its
+// key, and is moved to the key's first slot when it's looked up, so that finding it again takes one
+// read from memory.
 
-type Entry<V> { detail: u64, id: u32, value: V }
+pub data Slot<V> { key: u64, value: V }
 
-// A slot has an entry's number plus 1, or 0 if it's free. Most are free, so that few lookups need a
-// second try.
 pub type Table<V: Plain> {
-  slots: List<u32> = List.filled(first_slot_count, 0),
-  entries: List<Entry<V>> = [],
+  pub readonly slots: List<Slot<V>>,
+  pub readonly size: Size = 0,
+  free: Slot<V>,
 }
 
-const first_slot_count = 256
-const slots_per_entry = 4
+const first_slot_count = 64
 
-pub fn Table.new<V: Plain>() -> Table<V> { Table {} }
-
-inline fn first_slot(id: u32, detail: u64, slot_count: Size) -> Int {
-  mixed = (detail ^ (u64(id) << 32) ^ (u64(id) << 13)) *% 0x9e37_79b9_7f4a_7c15
-  Int(mixed >> (u64(slot_count).leading_zeros() + 1))
+// `filler` is only for the free slots.
+pub fn Table.new<V: Plain>(filler: V) -> Table<V> {
+  free = Slot { key: 0, value: filler }
+  Table { slots: List.filled(first_slot_count, free), free }
 }
 
-pub inline fn Table.size(self) -> Size { @entries.size }
+// The key for two ids. The second can't be the largest u32.
+pub inline fn key_of(first: u32, second: u32) -> u64 { (u64(first) << 32) + u64(second) + 1 }
 
-pub inline fn Table.get(self, id: u32, detail: u64) -> V? {
-  var at = first_slot(id, detail, @slots.size)
-  loop {
-    number = @slots[at]
-    if number == 0 { return none }
-    entry = @entries[number - 1]
-    if (entry.id == id) & (entry.detail == detail) { return entry.value }
-    at = (at + 1) & (@slots.size - 1)
+// A key's first slot.
+pub inline fn home(key: u64, slot_count: Size) -> Int {
+  Int((key *% 0x9e37_79b9_7f4a_7c15).mul_high(u64(slot_count)))
+}
+
+pub inline fn Table.prefetch(self, key: u64) { @slots.prefetch(home(key, @slots.size)) }
+
+// The slot that has a key, or else the free one for it.
+inline fn Table.slot_for(self, key: u64, first: Int) -> Int {
+  var at = first
+  while (@slots[at].key != key) & (@slots[at].key != 0) { at = (at + 1) & (@slots.size - 1) }
+  at
+}
+
+pub inline fn Table.get(edit self, key: u64) -> V? {
+  first = home(key, @slots.size)
+  if @slots[first].key != key {
+    at = @slot_for(key, first)
+    if @slots[at].key == 0 { return none }
+    @slots.swap(first, at)
   }
-}
 
-inline fn Table.place(edit self, number: Size) {
-  var at = first_slot(@entries[number].id, @entries[number].detail, @slots.size)
-  while @slots[at] != 0 { at = (at + 1) & (@slots.size - 1) }
-  @slots[at] = u32(number + 1)
+  @slots[first].value
 }
 
 // Adds a key that isn't there yet.
-pub fn Table.add(edit self, id: u32, detail: u64, value: V) {
-  @entries.push(Entry { detail, id, value })
-  if @entries.size * slots_per_entry <= @slots.size {
-    @place(@entries.size - 1)
-    return
-  }
+pub fn Table.add(edit self, key: u64, value: V) {
+  require key != 0
 
-  slot_count = 2 * @slots.size
-  @slots.clear()
-  @slots.grow_to(slot_count, 0)
-  for number in 0..@entries.size { @place(number) }
+  @size += 1
+  if @size * 4 > @slots.size * 3 { @grow() }
+  first = home(key, @slots.size)
+  @slots[@slot_for(key, first)] = @slots[first]
+  @slots[first] = Slot { key, value }
+}
+
+// Returns a key's value, which `make` gives if it's new.
+pub inline fn Table.get_or_add(edit self, key: u64, make: fn() -> V) -> V {
+  if @get(key) is some(value) { return value }
+  value = make()
+  @add(key, value)
+  value
+}
+
+fn Table.grow(edit self) {
+  old_slots = replace(edit @slots, List.filled(2 * @slots.size, @free))
+  for slot in old_slots {
+    if slot.key != 0 {
+      @slots[@slot_for(slot.key, home(slot.key, @slots.size))] = slot
+    }
+  }
 }
 
 // Empties it, and keeps about as many slots as it was using.
 pub fn Table.clear(edit self) {
-  if @entries.size * 4 * slots_per_entry < @slots.size {
-    @slots.truncate(max(@slots.size / 4, first_slot_count))
-  }
-
-  @slots.fill(0)
-  @entries.clear()
+  if @size * 16 < @slots.size { @slots.truncate(max(@slots.size / 4, first_slot_count)) }
+  @slots.fill(@free)
+  @size = 0
 }
 
 test "it agrees with a Map" (rounds: List<List<(u8, u8)>>) {
-  var table = Table<Int>()
-  for keys in rounds {
+  var table = Table(-1)
+  for ids in rounds {
     var model = Map<(u8, u8), Int>()
-    for at, (id, detail) in keys {
-      expect table.get(id, detail) == model.get((id, detail))
-      if model.has((id, detail)) { continue }
-      table.add(id, detail, at)
-      model[(id, detail)] = at
+    for at, (first, second) in ids {
+      expect table.get(key_of(first, second)) == model.get((first, second))
+      expect table.get_or_add(key_of(first, second), () => at)
+        == model.get_or_insert((first, second), at)
     }
 
-    expect table.size() == model.size
+    expect table.size == model.size
     table.clear()
   }
 }
 
-test "it grows" {
-  var table = Table<Int>()
-  for at in 0..1000 { table.add(u32(at % 30), u64(at / 30), at) }
-  for at in 0..1000 { expect table.get(u32(at % 30), u64(at / 30)) == at }
+test "it grows, and a key that's been looked up is in its first slot" {
+  var table = Table(-1)
+  for at in 0..1000 { table.add(key_of(u32(at % 30), u32(at / 30)), at) }
+  for at in 0..1000 {
+    key = key_of(u32(at % 30), u32(at / 30))
+    expect table.get(key) == at and table.slots[home(key, table.slots.size)].key == key
+  }
 }
