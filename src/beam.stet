@@ -58,6 +58,8 @@ pub type Beam {
 
 pub fn Beam.new() -> Beam { Beam {} }
 
+pub fn Beam.reduction_count(self) -> Size { @offers.reductions.all.size }
+
 // The moves that lead to one of the states that the last run kept.
 pub fn Beam.moves_to(self, level: Size, number: Size) -> List<Move> {
   var moves = List<Move>(), at = level, index = number

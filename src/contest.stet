@@ -2,7 +2,7 @@
 // sets get a short search, and the best of them go on to longer ones.
 import parallel
 import ./costs { Costs }
-import ./crew { Crew, Job }
+import ./crew { Job, search_all }
 import ./draft { Design, Draft }
 import ./plan { Machine, max_temporaries }
 import ./point { Point }
@@ -57,9 +57,9 @@ type Entry {
 
 // Shares `budget` equally among the entries, searches for each, and returns how many moves that
 // took.
-fn run_round(edit entries: [Entry], budget: Size, edit finds: List<Find>, edit crew: Crew) -> Size {
+fn run_round(edit entries: [Entry], budget: Size, edit finds: List<Find>) -> Size {
   share = budget / entries.size
-  outcomes = crew.search(entries.map(entry => Job {
+  outcomes = search_all(entries.map(entry => Job {
     points: entry.points,
     machine: entry.machine,
     budget: share,
@@ -112,7 +112,7 @@ fn run_race(request: Request) -> Race {
   var race = Race { set_count: evaluation_costs.count(cost => cost is not none) }
   if race.set_count == 0 { return race }
 
-  var entries = List<Entry>(), crew = Crew()
+  var entries = List<Entry>()
   for temporaries in allowances {
     machine = Machine { costs: request.costs, product_count: size, temporaries }
     for at, points in sets {
@@ -124,11 +124,11 @@ fn run_race(request: Request) -> Race {
 
   for count in cuts {
     if race.set_count <= count { continue }
-    race.tried += run_round(edit entries, request.budget / 3, edit race.finds, edit crew)
+    race.tried += run_round(edit entries, request.budget / 3, edit race.finds)
     entries = survivors(entries, count)
   }
 
-  race.tried += run_round(edit entries, request.budget - race.tried, edit race.finds, edit crew)
+  race.tried += run_round(edit entries, request.budget - race.tried, edit race.finds)
   race
 }
 

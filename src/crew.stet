@@ -9,47 +9,48 @@ import ./tableau { Tableau }
 
 pub data Job { points: List<Point>, machine: Machine, budget: Size }
 
-// All of its jobs have to have the same costs.
-pub type Crew { idle: List<Box<Searcher>> = [] }
-
-pub fn Crew.new() -> Crew { Crew {} }
-
 // The next job is the last in the list.
 type Agenda { jobs: List<Job>, idle: List<Box<Searcher>>, outcomes: List<Outcome> }
 type Started { number: Size, job: Job, searcher: Box<Searcher>? }
-type Finished { number: Size, outcome: Outcome, searcher: Box<Searcher> }
+type Finished { number: Size, outcome: Outcome, searcher: Box<Searcher>? }
 
 fn Agenda.start_next(edit self) -> Started? {
   job = try @jobs.pop()
   Started { number: @outcomes.size - 1 - @jobs.size, job, searcher: @idle.pop() }
 }
 
+// Beyond this, starting afresh is about as quick as fetching from a larger cache.
+const max_cache_size = 40_000
+
 fn run_job(take started: Started) -> Finished {
   Started { number, job, searcher: idle } = take started
   var searcher = take idle else Box.of(Searcher(job.machine.costs))
   start = Tableau.of(job.points) else panic("a job's points are too large")
   outcome = searcher.search(start, job.points, job.machine, job.budget)
-  Finished { number, outcome, searcher }
+  Finished {
+    number,
+    outcome,
+    searcher: if searcher.cache_size() > max_cache_size { none } else { searcher },
+  }
 }
 
 fn Agenda.finish(edit self, take finished: Finished) {
   Finished { number, outcome, searcher } = take finished
   @outcomes[number] = outcome
-  @idle.push(searcher)
+  if take searcher is some(idle) { @idle.push(idle) }
 }
 
-// Returns the outcomes in the order of the jobs.
-pub fn Crew.search(edit self, take jobs: List<Job>) -> List<Outcome> {
+// Returns the outcomes in the order of the jobs, which all have to have the same costs.
+pub fn search_all(take jobs: List<Job>) -> List<Outcome> {
   outcomes = List.filled(jobs.size, Outcome { cheapest: none, tried: 0 })
   jobs.reverse()
   agenda = parallel.work_through(
-    Agenda { jobs, idle: replace(edit @idle, []), outcomes },
+    Agenda { jobs, idle: [], outcomes },
     at_once: cores.count(),
     next: (edit waiting) => waiting.start_next(),
     run: (take started) => run_job(started),
     finish: (edit waiting, take finished) => waiting.finish(finished),
   )
 
-  @idle = take agenda.idle
   take agenda.outcomes
 }

@@ -26,6 +26,9 @@ pub type Searcher { catalog: Catalog, eliminator: Eliminator = Eliminator(), bea
 
 pub fn Searcher.new(costs: Costs) -> Searcher { Searcher { catalog: Catalog(costs) } }
 
+// How many reductions and holdings it remembers.
+pub fn Searcher.cache_size(self) -> Size { @beam.reduction_count() + @catalog.holdings.size }
+
 // Searches from `start`, the products at `points`. Plain elimination competes too, from the start
 // and from each level's best state. So there's usually a result even if the budget runs out, or the
 // beam meets a dead end. Its moves aren't counted.
