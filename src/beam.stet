@@ -7,7 +7,7 @@ import ./catalog { Catalog, RowId, State, max_points }
 import ./elimination { finished_cost }
 import ./layer { Layer, Node }
 import ./offers { Offers, Setting, buffer_key }
-import ./outlook { Rough, rough_error }
+import ./outlook { Rough }
 import ./pair { Pair, Summary, best_change, has_far, move_count, no_pair }
 import ./plan { Machine }
 import ./ranking { Candidate, Origin, Ranking }
@@ -154,11 +154,8 @@ inline fn Beam.make(
   setting: Setting,
   edit catalog: Catalog,
 ) {
-  @layers[level + @offers.details[origin.offer].drop].load(
-    origin.parent,
-    edit state,
-    setting.machine,
-  )
+  parents = @layers[level + @offers.details[origin.offer].drop]
+  parents.load(origin.parent, edit state, setting.machine)
   @offers.apply(
     origin.offer,
     edit state,
@@ -291,10 +288,8 @@ fn Beam.cheapest_finish(
   var cheapest: Finish? = none, progress = Progress {}, taken = 0
   var state = State { held: [0; max_points] }
   while taken < width and progress.end != open_end {
-    for place in 0..min(
-      @rank_batch(level, width - taken, edit progress, setting, catalog),
-      width - taken,
-    ) {
+    batch_size = @rank_batch(level, width - taken, edit progress, setting, catalog)
+    for place in 0..min(batch_size, width - taken) {
       origin = @ranking.at(place).origin
       @make(origin, level, edit state, setting, edit catalog)
       @origins.push(origin)

@@ -96,7 +96,7 @@ pub inline fn Offers.prepare(edit self, target: RowId, source: RowId, catalog: C
   span
 }
 
-// Counts a pair's moves, and adds its groups.
+// Counts a pair's moves, and adds its groups. `span` is what `prepare` gave for its rows.
 pub simd fn Offers.add_pair(
   edit self,
   span: Span,

@@ -5,6 +5,7 @@ import ./costs { Costs }
 import ./point { usual_points }
 import ./recipe { Shape, verify }
 import ./samples { karatsuba, step, toom_3 }
+import ./trial
 
 // Pieces that are all zeros or all ones take the buffers to their extremes.
 fn operand(pieces: Size, size: Size, edit rng: random.Rng) -> List<u64> {
@@ -49,4 +50,8 @@ test "designed recipes multiply correctly" (seed: u32, costs: Costs) {
   findings = hold_contest(Request { shape, candidates, costs, buffer_limit: 1, budget: 300 })
   winner = cheapest_within(findings.designs, 1) else panic("no recipe")
   expect_right_products(winner.verified, rng.between(1, 4), edit rng)
+}
+
+test "long pieces multiply correctly in the quick ways, on every pattern" {
+  expect trial.try_out(verify(toom_3()), 64) == 16
 }

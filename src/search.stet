@@ -12,7 +12,7 @@ import ./plan { Machine }
 import ./point { Point }
 import ./tableau { Move, Tableau }
 
-// This bounds the search's memory, whatever its budget.
+// This bounds the search's memory, whatever its budget. A state's number has to fit in a u16.
 const max_width = 30_000
 
 // The cost includes removing the scales that the moves leave.

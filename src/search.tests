@@ -89,6 +89,14 @@ test "it gives the plain search's answer with many points" {
   expect_plain_answer(usual_points(count, count - 1), typical_costs, each(0, 2), 40_000)
 }
 
+test "it gives the plain search's answer with the most points whose weights fit" {
+  small = "0,inf,1,-1,2,-2,1/2,-1/2,3,-3,1/3,-1/3,3/2,-3/2,2/3,-2/3"
+  points = points_of("{small},4,-4,1/4,-1/4,4/3,-4/3,3/4,-3/4")
+  expect points.size == catalog.max_points and Tableau.of(points) is not none
+  expect Tableau.of(points + points_of("5")) is none
+  expect_plain_answer(points, typical_costs, 1, 40_000)
+}
+
 test "it gives the plain search's answer when values run out of room" {
   points = points_of(each("100003/7,-11/100019,50021/70001", "1/8191,4096,-3001/5,7/2048,inf"))
   expect_plain_answer(points, typical_costs, each(0, 1, 3), 5000)
