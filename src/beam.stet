@@ -2,7 +2,6 @@
 // they're wanted. The sizes of the batches are guesses, which affect nothing but the time.
 part filing
 
-import hint
 import ./catalog { Catalog, RowId, State, max_points }
 import ./elimination { finished_cost }
 import ./layer { Layer, Node }
@@ -216,7 +215,6 @@ simd fn Beam.keep_states(
   setting: Setting,
   edit catalog: Catalog,
 ) {
-  hint.no_inline()
   machine = setting.machine
   @prefetch_states(first, end, level, machine)
 

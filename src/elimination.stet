@@ -1,6 +1,5 @@
 // Finishes an untangling by Gaussian elimination, with no search. The search does this from each of
 // its levels, and those runs have most of their steps in common, so each step is remembered.
-import hint
 import ./catalog { Catalog, Effect, SourceId, State, max_points }
 import ./plan { Machine }
 import ./quotes { Quote, each_quote }
@@ -29,7 +28,6 @@ fn Eliminator.cheapest_effect(
   machine: Machine,
   edit catalog: Catalog,
 ) -> Effect? {
-  hint.no_inline()
   (to, from) = (catalog.holdings[state.held[target]], catalog.holdings[state.held[source]])
   cancellation = try @reduced.set_to_reduced(catalog.rows[to.row], catalog.rows[from.row], column)
 

@@ -79,7 +79,6 @@ simd fn glance(
 ) -> Size {
   require groups.size == keys.size, summaries.size == keys.size
 
-  hint.no_inline()
   var count = 0
   for at, key in keys {
     slot = slots[home(key, slots.size)]
@@ -187,7 +186,6 @@ fn Beam.spend_the_rest(
   setting: Setting,
   catalog: Catalog,
 ) {
-  hint.no_inline()
   var state = State { held: [0; max_points] }
   @layers[level].load(ticket.parent, edit state, setting.machine)
   first_group = @offers.groups.size
@@ -232,7 +230,6 @@ simd fn Beam.file_block(
   setting: Setting,
   catalog: Catalog,
 ) {
-  hint.no_inline()
   @find_pairs(level, setting, catalog)
   (paid, is_cut_short) = @pay(reserved)
   @file_far(paid, level)

@@ -1,7 +1,6 @@
 // The moves that one buffer offers on another. A state differs from its parent in only two buffers,
 // and the states of a level are much alike, so a search works these out once for each pair of
 // holdings and then looks them up.
-import hint
 import ./catalog { Catalog, Effect, HoldingId, RowId, State }
 import ./outlook { Outlook, Rough, ScaleKind, kind_of, units_per_cost }
 import ./pair { Pair }
@@ -106,7 +105,6 @@ pub simd fn Offers.add_pair(
   setting: Setting,
   catalog: Catalog,
 ) -> Pair {
-  hint.no_inline()
   terms = catalog.terms(state, target, source, setting.machine.temporaries)
   empty = empty_group(catalog.holdings[state.held[target]].outlook, terms)
   (outlook, first_group) = (setting.outlook, @groups.size)
@@ -170,7 +168,6 @@ pub simd fn Offers.list(
   catalog: Catalog,
   limit: Size = 1 << 10,
 ) -> Rough {
-  hint.no_inline()
   terms = catalog.terms(state, target, source, setting.machine.temporaries)
   (to, from) = (catalog.holdings[state.held[target]], catalog.holdings[state.held[source]])
   old_key = buffer_key(to.row_hash, to.scale) +% buffer_key(from.row_hash, from.scale)
@@ -227,7 +224,6 @@ pub fn Offers.add_first_moves(
   setting: Setting,
   catalog: Catalog,
 ) {
-  hint.no_inline()
   span = @prepare(
     catalog.holdings[state.held[target]].row,
     catalog.holdings[state.held[source]].row,
@@ -255,7 +251,6 @@ simd fn Offers.add_effect(
   machine: Machine,
   edit catalog: Catalog,
 ) {
-  hint.no_inline()
   detail = @details[at]
   (cancellation, column) =
     (@reductions.all[detail.known].cancellation, @reductions.all[detail.known].column)

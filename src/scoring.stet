@@ -1,6 +1,5 @@
 // Scores the moves that tickets stand for, as far as they fall in a band of scores, and hands them
 // to the ranking. It takes a block of tickets through each stage together.
-import hint
 import ./catalog { Catalog, State, max_points }
 import ./layer { Layer }
 import ./offers { Group, Offer, Offers, Setting }
@@ -36,7 +35,6 @@ simd fn score_some(
   outlook: Outlook,
   edit candidates: [Candidate],
 ) -> (Size, Size) {
-  hint.no_inline()
   (low, high) = (outlook.exact(band.low), outlook.exact(band.high))
   var count = 0
   for done, place in chosen {
@@ -86,7 +84,6 @@ fn list_offers(
   setting: Setting,
   catalog: Catalog,
 ) {
-  hint.no_inline()
   for place in chosen { offers.groups.prefetch(tickets.groups[place]) }
 
   var state = State { held: [0; max_points] }
