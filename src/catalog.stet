@@ -25,7 +25,7 @@ pub data Holding {
   support_hash: u64,
   row: RowId,
   support: u32,
-  room: u8,
+  room: i8,          // A move can leave a row with less than none.
   rank: u16,         // Plain elimination takes the row with the lowest as its next pivot,
   pivot_column: u8,  // and clears this column with it.
 }
@@ -108,7 +108,7 @@ pub fn Catalog.holding_id(edit self, row_id: RowId, scale: Int) -> HoldingId {
     scale,
     outlook: row_outlook(row, @costs),
     row_hash: row.hash(),
-    room: u8(row.room()),
+    room: i8(row.room()),
     support_hash: mix(mix(1, Int(row.support)), 0),
     row: row_id,
     support: u32(row.support),

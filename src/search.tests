@@ -102,6 +102,30 @@ test "it gives the plain search's answer when values run out of room" {
   expect_plain_answer(points, typical_costs, each(0, 1, 3), 5000)
 }
 
+test "a move may leave a row that has no room for any scale" {
+  expect_plain_answer(
+    points_of("-88/789,-125/947,178/499,-360,112/853"),
+    typical_costs,
+    1,
+    each(150, 3000),
+  )
+}
+
+test "it gives the plain search's answer for points that are nearly too large" (seed: u32) {
+  var rng = random.new(seed), points = Set<Point>()
+  count = rng.between(3, 6)
+  height = 1 << (rng.between(30, 54) / (count - 1))
+  while points.size < count {
+    _ = points.add(
+      points_of(
+        "{rng.between(-height, height)}/{rng.between(1, 1 << rng.below(height.bit_width()))}"
+      )[0]
+    )
+  }
+
+  expect_plain_answer(points.keys(), typical_costs, rng.below(3), rng.below(3000))
+}
+
 test "what a searcher remembers doesn't change its answers" (seed: u32) {
   var rng = random.new(seed), searcher = Searcher(typical_costs)
   count = rng.between(3, 5)
