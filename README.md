@@ -45,9 +45,9 @@ The first prints these lines, among others. Each piece has n words, and X is 2^(
 | `--add`, `--shift`, `--divide` | The cost for each word, as whole numbers in any one unit | 2, 2, 8 |
 | `--multiply` | The cost of one word product in schoolbook multiplication, with its addition | 4 |
 | `--buffers` | The most temporaries (t0, t1, …) that untangling may use | 1 |
-| `--budget` | The most moves to try. A move cancels a coefficient from one buffer by another | 20000000, which takes a second or two on four cores |
+| `--budget` | The most moves to try. A move cancels a coefficient from one buffer by another | 20000000, which takes about 0.1 s on four cores |
 | `--words` | The n at which the recipe is run. The time for that grows as n² | 16 |
-| `--time` | Also time the recipe and schoolbook multiplication on this machine | off |
+| `--time` | Also time the recipe and schoolbook multiplication on this machine, both multiplying a word at a time | off |
 
 It exits with 1 if it finds no recipe, 2 for a wrong command line and 3 if its output was lost.
 
@@ -61,19 +61,32 @@ above 16 products it gains little on plain elimination.
   size. None of its divisions or right shifts leaves a remainder, and no buffer ever holds a value
   outside its stated width. The printer and the runner only accept a recipe that has passed. See
   `multiplies_all_operands` in src/recipe.stet, and src/meaning.stet for its terms.
-- Among the recipes that the search hands in, the winner keeps to the buffer limit, and none that
-  keeps to it has a lower recorded cost. Adding up that cost is only tested.
+- Among the recipes on the shortlist, the winner keeps to the buffer limit, and none that keeps to
+  it has a lower recorded cost. Drawing up the shortlist and adding up that cost are only tested.
 - Given the two cost formulas that are printed, the recipe is cheaper at the stated n and at every
   larger one, and at no smaller one. Deriving those formulas is only tested.
 
 ## What's only tested or checked
-- The search isn't proved. Each recipe that it finds is verified on every run, and one that failed
-  would stop the program. Tests check that it finds recipes, how cheap they are, and that it keeps
-  to its points and its budget.
+- The search isn't proved. Its finds are shortlisted by the costs that it adds up, so that only
+  those that could be printed are written out. Each of those is verified on every run, and one that
+  failed, or cost something else, would stop the program. Tests check that the search finds recipes,
+  how cheap they are, that it keeps to its points and its budget, and that the shortlist loses no
+  winner.
+- The search is tested to give the same moves, costs and counts as a plain one that plans every move
+  step by step, in src/plain_search.tests. It tells states, and patterns of zeros, apart by 64-bit
+  hashes. A collision could change which recipe is found, but not let a wrong one be printed.
 - That the printed text is the verified recipe is tested by test/printed.py, which follows the text
   with Python's integers and adds up its cost.
 - The word arithmetic and the runner are tested against big integers. Every run also compares the
-  winner with schoolbook multiplication, and checks the width of each step's result.
+  winner with schoolbook multiplication, and checks the width of each step's result. For long
+  operands, schoolbook multiplication skips runs of zeros and ones, or works on short digits in
+  vectors. Both ways are tested against multiplying a word at a time.
+
+## Speed
+test/sweep.sh runs eight shapes from 3 x 3 to 9 x 8, each with a budget of 100 million moves and
+`--words 1000`, and checks their output. That takes about 2 s in all on four cores. A run takes from
+25 MB for the largest shape to 125 MB for the smallest, whose beam is widest. `STET_CORES` limits
+the cores, and each has its own caches and beam, so fewer take less memory. The output is the same.
 
 ## The code
 | In src/ | What it does |
@@ -82,8 +95,14 @@ above 16 products it gains little on plain elimination.
 | meaning, proofs/ | What a recipe does to numbers, and why verification is enough |
 | point, digits, evaluation | The points, and the steps that evaluate an operand at them |
 | row, plan, tableau | Untangling as row reduction, and the steps for each move |
-| search, outlook | The beam search, and how it ranks unfinished states |
-| draft, temporaries | Turning moves into a verified recipe |
-| costs, point_sets, contest | Sharing out the budget, and picking the winner |
-| words, runner, trial | Running and timing a recipe on word arrays |
+| quotes, stock | What a move costs and leaves behind, without writing its steps |
+| table, catalog, reductions | Caches of rows and their cancellations, which searches share |
+| offers, pair | The moves between two buffers, worked out once in each search |
+| search, outlook, elimination | One search, how it ranks unfinished states, and the plain way to finish one |
+| beam, filing, layer, supports | Taking the levels in turn, and expanding their states |
+| tickets, scoring, ranking | Finding a level's best moves, and putting them in order |
+| draft, temporaries, shortlist | Turning the best finds into verified recipes |
+| costs, point_sets, contest, crew | Sharing out the budget and the cores, and picking the winner |
+| words, schoolbook, digit_products | Arithmetic on word arrays |
+| runner, trial | Running and timing a recipe |
 | estimate, listing, summary, main | The crossover, the output and the command line |
