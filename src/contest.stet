@@ -3,7 +3,8 @@
 import parallel
 import ./costs { Costs }
 import ./crew { Job, search_all }
-import ./draft { Design, Draft }
+import ./design { Design }
+import ./draft { Draft }
 import ./plan { Machine, max_temporaries }
 import ./point { Point }
 import ./point_sets { point_sets }

@@ -1,4 +1,5 @@
 // What the user's word operations cost, and so what a recipe does.
+import ./prices { recipe_price, steps_price }
 import ./program { Bits, Operation, Step }
 import ./recipe { Recipe }
 
@@ -15,11 +16,17 @@ pub fn Costs.of(self, operation: Operation) -> Cost {
   }
 }
 
-pub fn Costs.of_steps(self, steps: [Step]) -> Int { steps.sum(step => @of(step.operation)) }
+pub fn Costs.of_steps(self, steps: [Step]) -> Int {
+  claim result == steps_price(steps, self)
+
+  steps.sum(step => @of(step.operation))
+}
 
 // The cost of a recipe's steps, for each word in a piece. Untangling counts twice, since a product
 // is twice as long as a piece.
 pub fn Costs.of_recipe(self, recipe: Recipe) -> Int {
+  claim result == recipe_price(recipe, self)
+
   @of_steps(recipe.left.steps)
     + @of_steps(recipe.right.steps)
     + 2 * @of_steps(recipe.untangle.steps)

@@ -1,10 +1,11 @@
 // Puts the parts of a recipe together, and has it verified.
 import ./costs { Costs }
+import ./design { Design }
 import ./evaluation { evaluate }
 import ./plan { Machine }
 import ./point { Point }
 import ./program { Operation, Program, Step }
-import ./recipe { Recipe, Shape, Verified, product_forms, verify }
+import ./recipe { Recipe, Shape, product_forms, verify }
 import ./symbolic { Form, fit_widths, form_after, store }
 import ./tableau { Move, Tableau }
 import ./temporaries { pack_temporaries }
@@ -17,11 +18,6 @@ pub type Draft {
   left: Program,
   right: Program,
 }
-
-// A verified recipe, with what it was made from and what it costs.
-pub data Design { points: List<Point>, verified: Verified, cost: Int }
-
-pub fn Design.temporaries(self) -> Int { @verified.recipe.temporaries() }
 
 // Returns none if the values at these points are too wide.
 pub fn Draft.of(shape: Shape, take points: List<Point>, costs: Costs) -> Draft? {
@@ -77,6 +73,5 @@ pub fn Draft.design(self, moves: [Move], machine: Machine) -> Design {
     panic("a recipe failed verification: {flaw}")
   }
 
-  cost = machine.costs.of_recipe(verified.recipe)
-  Design { points: @points, verified, cost }
+  Design(@points, verified, machine.costs)
 }

@@ -1,5 +1,5 @@
 // Writes a verified recipe out for a person to read.
-import ./draft { Design }
+import ./design { Design }
 import ./program { Operation, Program, Step, Width }
 
 // How a program's buffers are named. Its inputs have one letter, and the rest have another.

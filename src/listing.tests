@@ -1,8 +1,8 @@
 import ./recipe { verify }
-import ./samples { karatsuba, points_of, toom_3 }
+import ./samples { karatsuba, points_of, toom_3, typical_costs }
 
 test "Karatsuba's recipe in full" {
-  design = Design { points: points_of("0,-1,inf"), verified: verify(karatsuba()), cost: 12 }
+  design = Design(points_of("0,-1,inf"), verify(karatsuba()), typical_costs)
 
   expect recipe_text(design) == """
     Split into pieces of n words, where X = 2^(64n)
@@ -38,7 +38,7 @@ test "Karatsuba's recipe in full" {
 }
 
 test "shifts, divisions and temporaries" {
-  design = Design { points: points_of("0,1,-1,2,inf"), verified: verify(toom_3()), cost: 84 }
+  design = Design(points_of("0,1,-1,2,inf"), verify(toom_3()), typical_costs)
 
   line = each(
     "Untangle (8 additions, 3 shifts, 1 division)",

@@ -1,6 +1,7 @@
 import random
 import ./costs { Costs }
-import ./draft { Design, Draft }
+import ./design { Design }
+import ./draft { Draft }
 import ./plain_search { plain_search }
 import ./point { usual_points }
 import ./recipe { Shape }

@@ -1,6 +1,7 @@
 // Writing out and verifying a recipe takes longer than a short search does. So that's only done for
 // the finds that could be printed.
-import ./draft { Design, Draft }
+import ./design { Design }
+import ./draft { Draft }
 import ./plan { Machine, max_temporaries }
 import ./point { Point }
 import ./recipe { Shape }

@@ -1,7 +1,7 @@
 // Writes what follows the recipe: how the search went, and how the recipe compares with schoolbook
 // multiplication.
 import ./contest { Findings, cheapest_within }
-import ./draft { Design }
+import ./design { Design }
 import ./estimate { Estimate }
 import ./point { Points }
 import ./recipe { Shape }
