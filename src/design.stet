@@ -1,8 +1,12 @@
 // A verified recipe, with what's printed about it.
 import ./costs { Costs }
+import ./meaning { are_below, results, value_at }
 import ./point { Point }
 import ./prices { recipe_price }
-import ./recipe { Verified }
+import ./program { Program }
+import ./proofs/points { has_weights, weights_give_values }
+import ./recipe { Mistake, Pieces, Verified }
+import ./symbolic { trace_program, unknowns }
 
 pub type Design {
   pub readonly points: List<Point>,
@@ -12,10 +16,42 @@ pub type Design {
 }
   // The cost is that of the recipe's own steps.
   claim @cost == recipe_price(@verified.recipe, @costs)
+  claim has_weights(@verified.recipe.left, @verified.recipe.shape.left, @points)
+  claim has_weights(@verified.recipe.right, @verified.recipe.shape.right, @points)
 
+// The two factors of each product are the operands' values at the point that's listed for it.
+pub proof fn evaluates_at_its_points(design: Design, a: [Int], b: [Int], base: Int) {
+  require a.size == design.verified.recipe.shape.left, are_below(a, base)
+  require b.size == design.verified.recipe.shape.right, are_below(b, base)
+
+  claim results(design.verified.recipe.left, a) == design.points.map(point => value_at(point, a))
+  claim results(design.verified.recipe.right, b) == design.points.map(point => value_at(point, b))
+
+  prove 0 <= a[0] < base
+
+  weights_give_values(design.verified.recipe.left, design.points, a, base)
+  weights_give_values(design.verified.recipe.right, design.points, b, base)
+}
+
+fn check_points(program: Program, pieces: Pieces, points: [Point]) {
+  claim if succeeds { has_weights(program, pieces, points) }
+
+  forms = trace_program(program, unknowns(pieces))
+  if forms.size != points.size { fail Mistake.wrong_point }
+  for at, point in points {
+    weights = point.weights(pieces) else fail Mistake.wrong_point
+    if weights != forms[at] { fail Mistake.wrong_point }
+  }
+}
+
+// It fails unless the recipe evaluates both operands at these points, in this order.
 pub fn Design.new(take points: List<Point>, take verified: Verified, costs: Costs) -> Design {
-  claim result.points == old points and result.verified == old verified and result.costs == costs
+  claim if succeeds {
+    result.points == old points and result.verified == old verified and result.costs == costs
+  }
 
+  check_points(verified.recipe.left, verified.recipe.shape.left, points)
+  check_points(verified.recipe.right, verified.recipe.shape.right, points)
   cost = costs.of_recipe(verified.recipe)
   Design { points, verified, costs, cost }
 }

@@ -1,8 +1,13 @@
 import ./recipe { verify }
-import ./samples { points_of, toom_3 }
+import ./samples { karatsuba, points_of, toom_3, typical_costs }
 
 test "Toom-3's cost, worked by hand" {
   // Each operand takes 5 additions and a shift. Untangling takes 8, 3 shifts and a division.
   costs = Costs { add: 1, shift: 100, divide: 10_000, multiply: 1_000_000 }
   expect Design(points_of("0,1,-1,2,inf"), verify(toom_3()), costs).cost == 2 * 105 + 2 * 10_308
+}
+
+test "a recipe can't be listed under other points, or in another order" {
+  points = points_of(each("0,1,inf", "inf,-1,0", "0,-1", "0,-1,inf,2"))
+  expect Design(points, verify(karatsuba()), typical_costs) fails :wrong_point
 }

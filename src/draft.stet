@@ -69,9 +69,7 @@ fn Draft.recipe(self, moves: [Move], machine: Machine) -> Recipe {
 
 // The design for moves that finish the untangling. If it isn't right, that's a bug in the search.
 pub fn Draft.design(self, moves: [Move], machine: Machine) -> Design {
-  verified = verify(@recipe(moves, machine)) catch flaw {
+  Design(@points, verify(@recipe(moves, machine)), machine.costs) catch flaw {
     panic("a recipe failed verification: {flaw}")
   }
-
-  Design(@points, verified, machine.costs)
 }

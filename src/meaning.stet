@@ -1,5 +1,6 @@
 // What a program does to whole numbers of any size. The proofs are stated in these terms, and none
 // of this is built.
+import ./point { Point }
 import ./program { Operation, Program, Step, Width }
 
 pub spec fn held(values: [Int], buffer: Int) -> Int {
@@ -76,4 +77,15 @@ pub spec fn assembled(pieces: [Int], base: Int) -> Int {
 
 pub spec fn are_below(numbers: [Int], unit: Int) -> Bool {
   every at in 0..numbers.size { 0 <= numbers[at] < unit }
+}
+
+// What the coefficient of this power is multiplied by at a point, in a polynomial that has `count`
+// of them, once the denominators are cleared.
+pub spec fn weight(point: Point, count: Int, power: Int) -> Int {
+  point.numerator.power(power) * point.denominator.power(count - 1 - power)
+}
+
+// An operand's value at a point. At infinity, that's its top piece.
+pub spec fn value_at(point: Point, pieces: [Int]) -> Int {
+  range_list(0, pieces.size).sum(power => weight(point, pieces.size, power) * held(pieces, power))
 }

@@ -1,4 +1,5 @@
 // The points at which an operand, read as a polynomial in its pieces, is evaluated.
+import ./proofs/points { weights_of }
 
 // A fraction in lowest terms. Infinity is 1/0.
 pub data Point { numerator: Int, denominator: Int }
@@ -35,6 +36,8 @@ pub fn Point.negated(self) -> Point { Point { ..self, numerator: -@numerator } }
 // What each of `count` coefficients is multiplied by at this point, once the denominators are
 // cleared. It's none if one of those doesn't fit in a word.
 pub fn Point.weights(self, count: Size) -> List<Int>? {
+  claim if result is some(weights) { weights == weights_of(self, count) }
+
   var weights = List<Int>()
   for power in 0..count {
     top = try @numerator.checked_pow(power)

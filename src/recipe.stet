@@ -22,6 +22,7 @@ pub data Recipe { shape: Shape, left: Program, right: Program, untangle: Program
 pub table Mistake  | message: Str {
   overwrites_piece | "it overwrites a piece of an operand"
   unpaired_value   | "its products don't match its pieces"
+  wrong_point      | "it isn't evaluated at the points that are listed"
   wrong_answer     | "it gives the wrong answer"
 }
 
