@@ -4,14 +4,13 @@ import parallel
 import ./costs { Costs }
 import ./crew { Job, search_all }
 import ./design { Design }
-import ./draft { Draft }
+import ./draft { Draft, Find }
 import ./plan { Machine, max_temporaries }
 import ./point { Point }
 import ./point_sets { point_sets }
 import ./recipe { Shape }
-import ./search { Searcher }
-import ./shortlist { Find, shortlist }
-import ./tableau { Tableau }
+import ./search { Outcome }
+import ./shortlist { shortlist }
 
 pub data Request {
   shape: Shape,
@@ -49,11 +48,16 @@ pub fn cheapest_within(designs: [Design], buffer_limit: Int) -> Design? {
 }
 
 // A set of points, in the race for one number of temporaries.
-type Entry {
-  points: List<Point>,
-  evaluation_cost: Int,
-  machine: Machine,
-  best_cost: Int = Int.max_value(),
+type Entry { draft: Frozen<Draft>, machine: Machine, best_cost: Int = Int.max_value() }
+
+fn Entry.find(self, outcome: Outcome) -> Find? {
+  untangling = try outcome.cheapest
+  find = Find(@draft, untangling.moves, @machine)
+  if @draft.costs.of_steps(find.sketch.steps) != untangling.cost {
+    panic("a recipe doesn't cost what the search said")
+  }
+
+  find
 }
 
 // Shares `budget` equally among the entries, searches for each, and returns how many moves that
@@ -61,17 +65,16 @@ type Entry {
 fn run_round(edit entries: [Entry], budget: Size, edit finds: List<Find>) -> Size {
   share = budget / entries.size
   outcomes = search_all(entries.map(entry => Job {
-    points: entry.points,
+    points: entry.draft.points,
     machine: entry.machine,
     budget: share,
   }))
 
-  for at, outcome in outcomes {
-    untangling = outcome.cheapest else continue
-    edit entry = entries[at]
-    cost = entry.evaluation_cost + 2 * untangling.cost
-    entry.best_cost = min(entry.best_cost, cost)
-    finds.push(Find { points: entry.points, machine: entry.machine, moves: untangling.moves, cost })
+  found = parallel.filled_by(entries.size, at => entries[at].find(outcomes[at]))
+  for at, result in take found {
+    find = result else continue
+    entries[at].best_cost = min(entries[at].best_cost, find.cost)
+    finds.push(find)
   }
 
   outcomes.sum(outcome => outcome.tried)
@@ -105,22 +108,17 @@ fn run_race(request: Request) -> Race {
   // A first search needs about 4 size^4 moves to say much about a set.
   affordable = request.budget / 3 / allowances.size / (4 * size.pow(4))
   sets = point_sets(request.candidates, size, affordable.clamp(1, max_sets))
-  evaluation_costs = parallel.map(sets, points => {
-    Draft.of(request.shape, points, request.costs)
-      .map(draft => draft.evaluation_cost(request.costs))
-  })
+  drafts = parallel
+    .map(sets, points => Draft.of(request.shape, points, request.costs).map(Frozen.of))
+    .filter_map(draft => draft)
 
-  var race = Race { set_count: evaluation_costs.count(cost => cost is not none) }
+  var race = Race { set_count: drafts.size }
   if race.set_count == 0 { return race }
 
   var entries = List<Entry>()
   for temporaries in allowances {
     machine = Machine { costs: request.costs, product_count: size, temporaries }
-    for at, points in sets {
-      if evaluation_costs[at] is some(evaluation_cost) {
-        entries.push(Entry { points, evaluation_cost, machine })
-      }
-    }
+    for draft in drafts { entries.push(Entry { draft, machine }) }
   }
 
   for count in cuts {
@@ -135,9 +133,5 @@ fn run_race(request: Request) -> Race {
 
 pub fn hold_contest(request: Request) -> Findings {
   race = run_race(request)
-  Findings {
-    designs: shortlist(request.shape, race.finds),
-    tried: race.tried,
-    set_count: race.set_count,
-  }
+  Findings { designs: shortlist(race.finds), tried: race.tried, set_count: race.set_count }
 }

@@ -83,13 +83,9 @@ test "the shortlist has the design that would win among all the finds, for each 
     budget: min(budget, 20_000),
   }).finds
 
-  all = finds.map(find => {
-    draft = Draft.of(shape, find.points, costs) else panic("no draft")
-    draft.design(find.moves, find.machine)
-  })
-
+  all = finds.map(find => find.design())
   expect all.map(design => design.cost) == finds.map(find => find.cost)
-  designs = shortlist(shape, finds)
+  designs = shortlist(finds)
   for limit in 0..=max_temporaries {
     (short, full) = (cheapest_within(designs, limit), cheapest_within(all, limit))
     expect short?.verified.recipe == full?.verified.recipe

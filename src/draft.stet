@@ -4,33 +4,66 @@ import ./design { Design }
 import ./evaluation { evaluate }
 import ./plan { Machine }
 import ./point { Point }
-import ./program { Operation, Program, Step }
+import ./prices { recipe_price, steps_price }
+import ./program { Operation, Program, Step, buffers_needed, count_buffers }
+import ./proofs/signs { are_alike, signs_are_free }
 import ./recipe { Recipe, Shape, product_forms, verify }
 import ./symbolic { Form, fit_widths, form_after, store }
-import ./tableau { Move, Tableau }
+import ./tableau { Move, Sketch, Tableau }
 import ./temporaries { pack_temporaries }
 
 // A recipe that only lacks its untangling.
 pub type Draft {
   pub readonly shape: Shape,
   pub readonly points: List<Point>,
+  pub readonly costs: Costs,
   pub readonly start: Tableau,
-  left: Program,
-  right: Program,
+  pub readonly left: Program,
+  pub readonly right: Program,
 }
 
 // Returns none if the values at these points are too wide.
 pub fn Draft.of(shape: Shape, take points: List<Point>, costs: Costs) -> Draft? {
   require points.size == shape.coefficient_count()
+  claim if result is some(draft) {
+    draft.shape == shape and draft.points == old points and draft.costs == costs
+  }
 
   start = try Tableau.of(points)
   left = evaluate(points, shape.left, costs) catch _ { return none }
   right = evaluate(points, shape.right, costs) catch _ { return none }
-  Draft { shape, points, start, left, right }
+  Draft { shape, points, costs, start, left, right }
 }
 
-pub fn Draft.evaluation_cost(self, costs: Costs) -> Int {
-  costs.of_steps(@left.steps) + costs.of_steps(@right.steps)
+// What one search found: all the steps of a recipe, up to the signs in its untangling. That's
+// enough to rank it, and takes much less time than verifying it.
+pub type Find {
+  pub readonly draft: Frozen<Draft>,
+  pub readonly sketch: Sketch,
+  pub readonly cost: Int,
+  pub readonly temporaries: Int,
+}
+  // The cost and the temporaries are those of its own steps.
+  claim @cost
+    == steps_price(@draft.left.steps, @draft.costs)
+      + steps_price(@draft.right.steps, @draft.costs)
+      + 2 * steps_price(@sketch.steps, @draft.costs)
+  claim @temporaries
+    == buffers_needed(@sketch.steps, @draft.shape.coefficient_count())
+      - @draft.shape.coefficient_count()
+
+// The find for moves that finish the untangling.
+pub fn Find.new(draft: Frozen<Draft>, moves: [Move], machine: Machine) -> Find {
+  claim identical(result.draft, draft)
+
+  (count, costs) = (draft.shape.coefficient_count(), draft.costs)
+  var sketch = draft.start.sketch(moves, machine)
+  sketch.steps = pack_temporaries(sketch.steps, count)
+  cost = costs.of_steps(draft.left.steps)
+    + costs.of_steps(draft.right.steps)
+    + 2 * costs.of_steps(sketch.steps)
+  temporaries = count_buffers(sketch.steps, count) - count
+  Find { draft, sketch, cost, temporaries }
 }
 
 fn leads_negative(form: [Int]) -> Bool { form.first_where(entry => entry != 0) is some(..0) }
@@ -38,9 +71,13 @@ fn leads_negative(form: [Int]) -> Bool { form.first_where(entry => entry != 0) i
 // Orders each subtraction so that the first entry of its result is positive. The two terms of a sum
 // then never both need negating, and each coefficient comes out with the right sign.
 fn with_signs(sketch: [Step], products: [Form]) -> List<Step> {
+  claim if succeeds { are_alike(result, sketch) }
+
   var forms = copy products, steps = List<Step>()
   var is_negated = List.filled(products.size + plan.max_temporaries, false)
-  for step in sketch {
+  for at, step in sketch {
+    invariant are_alike(steps, sketch[..at])
+
     (first, second) = step.operation.sources()
     var operation = step.operation, negates = is_negated[first]
     if operation is :add(_, _) | :subtract(_, _) {
@@ -59,17 +96,34 @@ fn with_signs(sketch: [Step], products: [Form]) -> List<Step> {
   steps
 }
 
-fn Draft.recipe(self, moves: [Move], machine: Machine) -> Recipe {
-  sketch = @start.sketch(moves, machine)
-  products = product_forms(@shape, @left, @right)
-  steps = pack_temporaries(with_signs(sketch.steps, products), products.size)
-  untangle = fit_widths(products, steps, sketch.outputs)
-  Recipe { shape: @shape, left: @left, right: @right, untangle }
+fn Find.recipe(self) -> Recipe {
+  claim if succeeds {
+    result.shape == @draft.shape
+      and recipe_price(result, @draft.costs) == @cost
+      and result.untangle.widths.size == @draft.shape.coefficient_count() + @temporaries
+  }
+
+  products = product_forms(@draft.shape, @draft.left, @draft.right)
+  steps = with_signs(@sketch.steps, products)
+  proof signs_are_free(steps, @sketch.steps, products.size, @draft.costs)
+  untangle = fit_widths(products, steps, @sketch.outputs)
+  Recipe { shape: @draft.shape, left: @draft.left, right: @draft.right, untangle }
 }
 
-// The design for moves that finish the untangling. If it isn't right, that's a bug in the search.
-pub fn Draft.design(self, moves: [Move], machine: Machine) -> Design {
-  Design(@points, verify(@recipe(moves, machine)), machine.costs) catch flaw {
+// Whether a design is for the same request as a find, and ranks the same.
+pub spec fn is_design_of(design: Design, find: Find) -> Bool {
+  design.cost == find.cost
+    and design.temporaries() == find.temporaries
+    and design.points == find.draft.points
+    and design.costs == find.draft.costs
+    and design.verified.recipe.shape == find.draft.shape
+}
+
+// Writes a find out in full, and verifies it. If it isn't right, that's a bug in the search.
+pub fn Find.design(self) -> Design {
+  claim is_design_of(result, self)
+
+  Design(@draft.points, verify(@recipe()), @draft.costs) catch flaw {
     panic("a recipe failed verification: {flaw}")
   }
 }

@@ -8,7 +8,8 @@ fn plain_design(shape: Shape, points: [Point], temporaries: Size) -> Design? {
   draft = try Draft.of(shape, points, typical_costs)
   machine = Machine { costs: typical_costs, product_count: points.size, temporaries }
   var tableau = copy draft.start, plan = Plan(machine)
-  if finish_plainly(edit tableau, edit plan) { draft.design(tableau.moves, machine) } else { none }
+  if not finish_plainly(edit tableau, edit plan) { return none }
+  Find(Frozen.of(draft), tableau.moves, machine).design()
 }
 
 test "plain elimination gives Karatsuba's two subtractions" {

@@ -38,3 +38,19 @@ pub fn Operation.sources(self) -> (Size, Size) {
     :divide(source, _) => (source, source)
   }
 }
+
+// How many buffers it takes to hold the inputs and all that these steps write.
+pub spec fn buffers_needed(steps: [Step], input_count: Int) -> Int {
+  claim result >= input_count
+
+  step = steps.last() else return input_count
+  max(buffers_needed(steps[..steps.size - 1], input_count), step.target + 1)
+}
+
+pub fn count_buffers(steps: [Step], input_count: Size) -> Int {
+  claim result == buffers_needed(steps, input_count)
+
+  var count: Int = input_count
+  for step in steps { count = max(count, step.target + 1) }
+  count
+}

@@ -1,7 +1,7 @@
 import random
 import ./costs { Costs }
 import ./design { Design }
-import ./draft { Draft }
+import ./draft { Draft, Find }
 import ./plain_search { plain_search }
 import ./point { usual_points }
 import ./recipe { Shape }
@@ -17,7 +17,7 @@ fn found(shape: Shape, points: [Point], costs: Costs, temporaries: Size, budget:
   machine = Machine { costs, product_count: points.size, temporaries }
   outcome = search(draft.start, points, machine, budget)
   expect outcome.tried <= budget
-  draft.design(try outcome.cheapest?.moves, machine)
+  Find(Frozen.of(draft), try outcome.cheapest?.moves, machine).design()
 }
 
 // How many additions, shifts and divisions the untangling has.

@@ -1,36 +1,35 @@
 // Writing out and verifying a recipe takes longer than a short search does. So that's only done for
 // the finds that could be printed.
 import ./design { Design }
-import ./draft { Draft }
-import ./plan { Machine, max_temporaries }
-import ./point { Point }
-import ./recipe { Shape }
-import ./tableau { Move }
+import ./draft { Find, is_design_of }
 
-// What one search found, and what its whole recipe would cost.
-pub data Find { points: List<Point>, machine: Machine, moves: List<Move>, cost: Int }
+// One of the designs is as cheap as the find, and has as few temporaries.
+pub spec fn is_matched(find: Find, designs: [Design]) -> Bool {
+  any design in designs {
+    design.cost <= find.cost and design.temporaries() <= find.temporaries
+  }
+}
 
 // The design for the cheapest find, and then for the cheapest with fewer temporaries than that, and
-// so on. A tie goes to the earlier find.
-pub fn shortlist(shape: Shape, finds: [Find]) -> List<Design> {
-  var order = List.filled_by(finds.size, at => at), designs = List<Design>()
-  order.sort_by_int(at => finds[at].cost)
-
-  var fewest = max_temporaries + 1
-  for at in order {
-    find = finds[at]
-    at_least = Int(find.moves.any(move => move.tactic.supply is :temporary))
-    if at_least >= fewest { continue }
-
-    draft =
-      Draft.of(shape, find.points, find.machine.costs) else panic("a find's points are too large")
-    design = draft.design(find.moves, find.machine)
-    if design.cost != find.cost { panic("a recipe doesn't cost what the search said") }
-    if design.temporaries() < fewest {
-      fewest = design.temporaries()
-      designs.push(design)
-    }
+// so on. A tie goes to the find with fewer temporaries, and then to the earlier one.
+pub fn shortlist(finds: [Find]) -> List<Design> {
+  // No find is left out unless another is as good, and each design is one of the finds.
+  claim every find in finds { is_matched(find, result) }
+  claim every design in result {
+    any find in finds { is_design_of(design, find) }
   }
 
-  designs
+  var designs = List<Design>(), limit = Int.max_value()
+  loop {
+    invariant every find in finds { find.temporaries <= limit or is_matched(find, designs) }
+    invariant every design in designs {
+      any find in finds { is_design_of(design, find) }
+    }
+
+    best = finds.min_by(find => (find.temporaries > limit, find.cost, find.temporaries))
+      else return designs
+    if best.temporaries > limit { return designs }
+    designs.push(best.design())
+    limit = best.temporaries - 1
+  }
 }

@@ -3,7 +3,7 @@
 import ./meaning { written }
 import ./proofs/forms as checks
 import ./proofs/products
-import ./program { ExtraBits, Operation, Program, Step, Width, max_extra_bits }
+import ./program { ExtraBits, Operation, Program, Step, Width, buffers_needed, max_extra_bits }
 
 // How many times each unknown is in a value. No unknown is negative.
 pub type Form = List<Int>
@@ -125,8 +125,14 @@ fn widened(width: Width, form: [Int]) -> Width {
 
 // Makes a program of these steps, with each buffer as narrow as it can be.
 pub fn fit_widths(inputs: [Form], take steps: List<Step>, take outputs: List<Size>) -> Program {
+  claim if succeeds {
+    result.steps == old steps and result.widths.size == buffers_needed(old steps, inputs.size)
+  }
+
   var forms = copy inputs, widths = inputs.map(form => widened(Width {}, form))
-  for step in steps {
+  for at, step in steps {
+    invariant widths.size == forms.size == buffers_needed(steps[..at], inputs.size)
+
     store(edit forms, step.target, form_after(step.operation, forms))
     widths.grow_to(forms.size, Width {})
     widths[step.target] = widened(widths[step.target], forms[step.target])
