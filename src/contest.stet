@@ -10,7 +10,7 @@ import ./point { Point }
 import ./point_sets { point_sets }
 import ./recipe { Shape }
 import ./search { Outcome }
-import ./shortlist { shortlist }
+import ./shortlist { is_matched, shortlist }
 
 pub data Request {
   shape: Shape,
@@ -22,7 +22,21 @@ pub data Request {
 
 // The best recipes that a contest found, and what finding them took. A recipe is only left out if
 // one of these is as cheap and has as few temporaries.
-pub data Findings { designs: List<Design> = [], tried: Size = 0, set_count: Size = 0 }
+pub data Findings { winner: Design?, designs: List<Design>, tried: Size, set_count: Size }
+
+spec fn is_drafted_for(draft: Draft, request: Request) -> Bool {
+  draft.shape == request.shape
+    and draft.costs == request.costs
+    and every point in draft.points { request.candidates.has(point) }
+}
+
+// A design has the shape that was asked for, uses only candidate points, and is priced at the costs
+// that were given.
+pub spec fn is_designed_for(design: Design, request: Request) -> Bool {
+  design.verified.recipe.shape == request.shape
+    and design.costs == request.costs
+    and every point in design.points { request.candidates.has(point) }
+}
 
 // The cheapest design that keeps to the limit. A tie goes to the one with fewer temporaries.
 pub fn cheapest_within(designs: [Design], buffer_limit: Int) -> Design? {
@@ -51,6 +65,9 @@ pub fn cheapest_within(designs: [Design], buffer_limit: Int) -> Design? {
 type Entry { draft: Frozen<Draft>, machine: Machine, best_cost: Int = Int.max_value() }
 
 fn Entry.find(self, outcome: Outcome) -> Find? {
+  claim (result is none) == (outcome.cheapest is none)
+  claim if result is some(find) { identical(find.draft, @draft) }
+
   untangling = try outcome.cheapest
   find = Find(@draft, untangling.moves, @machine)
   if @draft.costs.of_steps(find.sketch.steps) != untangling.cost {
@@ -60,9 +77,23 @@ fn Entry.find(self, outcome: Outcome) -> Find? {
   find
 }
 
-// Shares `budget` equally among the entries, searches for each, and returns how many moves that
-// took.
-fn run_round(edit entries: [Entry], budget: Size, edit finds: List<Find>) -> Size {
+// What each entry's search found, and how many moves they tried in all.
+type Round { finds: List<Find?>, tried: Size }
+
+// Shares `budget` equally among the entries, and searches for each.
+fn run_round(entries: [Entry], budget: Size) -> Round {
+  claim result.finds.size == entries.size
+  claim every at in 0..entries.size {
+    if result.finds[at] is some(find) { identical(find.draft, entries[at].draft) }
+  }
+
+  // Each search that finished an untangling has a find.
+  claim every search_all(_) returned outcomes {
+    every at in 0..entries.size {
+      (result.finds[at] is none) == (outcomes[at].cheapest is none)
+    }
+  }
+
   share = budget / entries.size
   outcomes = search_all(entries.map(entry => Job {
     points: entry.draft.points,
@@ -70,18 +101,16 @@ fn run_round(edit entries: [Entry], budget: Size, edit finds: List<Find>) -> Siz
     budget: share,
   }))
 
-  found = parallel.filled_by(entries.size, at => entries[at].find(outcomes[at]))
-  for at, result in take found {
-    find = result else continue
-    entries[at].best_cost = min(entries[at].best_cost, find.cost)
-    finds.push(find)
+  Round {
+    finds: parallel.filled_by(entries.size, at => entries[at].find(outcomes[at])),
+    tried: outcomes.sum(outcome => outcome.tried),
   }
-
-  outcomes.sum(outcome => outcome.tried)
 }
 
 // Keeps the `count` best entries for each number of temporaries.
 fn survivors(take entries: List<Entry>, count: Size) -> List<Entry> {
+  claim every entry in result { (old entries).has(entry) }
+
   var places = Map<Size, Int>()
   entries.sort_by(entry => entry.best_cost)
   entries.retain(entry => {
@@ -101,7 +130,30 @@ const max_sets = 4096
 // All that a contest's searches found.
 type Race { finds: List<Find> = [], tried: Size = 0, set_count: Size }
 
+spec fn has_round(finds: [Find], round: Round) -> Bool {
+  every found in round.finds {
+    if found is some(find) { finds.has(find) }
+  }
+}
+
+fn Race.record(edit self, round: Round, edit entries: [Entry]) {
+  claim @finds == old @finds + round.finds.filter_map(found => found)
+  claim every at in 0..entries.size { identical(entries[at].draft, (old entries)[at].draft) }
+  claim @tried == old @tried + round.tried
+
+  for at, found in round.finds {
+    find = found else continue
+    entries[at].best_cost = min(entries[at].best_cost, find.cost)
+    @finds.push(find)
+  }
+
+  @tried += round.tried
+}
+
 fn run_race(request: Request) -> Race {
+  claim every find in result.finds { is_drafted_for(find.draft, request) }
+  claim every run_round(_, _) returned round { has_round(result.finds, round) }
+
   size = request.shape.coefficient_count()
   allowances = Set.of([0, 1, max_temporaries].map(count => min(count, request.buffer_limit))).keys()
 
@@ -122,16 +174,40 @@ fn run_race(request: Request) -> Race {
   }
 
   for count in cuts {
+    invariant every entry in entries { is_drafted_for(entry.draft, request) }
+    invariant every find in race.finds { is_drafted_for(find.draft, request) }
+    invariant every run_round(_, _) returned round { has_round(race.finds, round) }
+
     if race.set_count <= count { continue }
-    race.tried += run_round(edit entries, request.budget / 3, edit race.finds)
+    race.record(run_round(entries, request.budget / 3), edit entries)
     entries = survivors(entries, count)
   }
 
-  race.tried += run_round(edit entries, request.budget - race.tried, edit race.finds)
+  race.record(run_round(entries, request.budget - race.tried), edit entries)
   race
 }
 
 pub fn hold_contest(request: Request) -> Findings {
+  claim every design in result.designs { is_designed_for(design, request) }
+  claim if result.winner is some(winner) {
+    result.designs.has(winner) and winner.temporaries() <= request.buffer_limit
+  }
+
+  // If any search finds a recipe within the limit, there's a winner, and it's at least as cheap.
+  claim every run_round(_, _) returned round {
+    every found in round.finds {
+      if found is some(find) and find.temporaries <= request.buffer_limit {
+        result.winner is some(winner) and winner.cost <= find.cost
+      }
+    }
+  }
+
   race = run_race(request)
-  Findings { designs: shortlist(race.finds), tried: race.tried, set_count: race.set_count }
+  designs = shortlist(race.finds)
+  Findings {
+    winner: cheapest_within(designs, request.buffer_limit),
+    designs,
+    tried: race.tried,
+    set_count: race.set_count,
+  }
 }

@@ -25,7 +25,7 @@ test "a contest keeps to its points, budget and buffer limit, and the cheapest w
   expect findings.tried <= request.budget
   expect findings.designs.all(design => design.points.all(point => candidates.has(point)))
 
-  winner = cheapest_within(findings.designs, request.buffer_limit) else {
+  winner = findings.winner else {
     expect request.buffer_limit == 0  // Some fractions can't be cleared without a temporary.
     return
   }
@@ -85,6 +85,7 @@ test "the shortlist has the design that would win among all the finds, for each 
 
   all = finds.map(find => find.design())
   expect all.map(design => design.cost) == finds.map(find => find.cost)
+  expect all.map(design => design.temporaries()) == finds.map(find => find.temporaries)
   designs = shortlist(finds)
   for limit in 0..=max_temporaries {
     (short, full) = (cheapest_within(designs, limit), cheapest_within(all, limit))

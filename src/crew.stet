@@ -42,7 +42,10 @@ fn Agenda.finish(edit self, take finished: Finished) {
 
 // Returns the outcomes in the order of the jobs, which all have to have the same costs.
 pub fn search_all(take jobs: List<Job>) -> List<Outcome> {
-  outcomes = List.filled(jobs.size, Outcome { cheapest: none, tried: 0 })
+  claim result.size == (old jobs).size
+
+  count = jobs.size
+  outcomes = List.filled(count, Outcome { cheapest: none, tried: 0 })
   jobs.reverse()
   agenda = parallel.work_through(
     Agenda { jobs, idle: [], outcomes },
@@ -52,5 +55,7 @@ pub fn search_all(take jobs: List<Job>) -> List<Outcome> {
     finish: (edit waiting, take finished) => waiting.finish(finished),
   )
 
+  // A proof can't follow the jobs across cores.
+  if agenda.outcomes.size != count { panic("a job has no outcome") }
   take agenda.outcomes
 }

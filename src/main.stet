@@ -4,7 +4,7 @@
 // estimate of where it beats schoolbook multiplication.
 import cli
 import io
-import ./contest { Request, cheapest_within, hold_contest }
+import ./contest { Request, hold_contest }
 import ./costs { Cost, Costs }
 import ./estimate { Estimate }
 import ./listing { recipe_text }
@@ -60,7 +60,7 @@ table NoRecipe | message: LogLine {
 fn report(options: Options) -> Text {
   request = options.request()
   findings = hold_contest(request)
-  winner = cheapest_within(findings.designs, request.buffer_limit) else {
+  winner = findings.winner else {
     if findings.set_count == 0 { fail NoRecipe.too_wide }
     fail if request.buffer_limit == 0 { NoRecipe.no_temporary } else { NoRecipe.not_found }
   }

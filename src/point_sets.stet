@@ -11,6 +11,8 @@ fn complexity(point: Point, row: Row) -> (Int, Int, Int, Bool) {
 
 // The candidates whose weights fit in a word in a set of `size`, simplest first.
 fn ranked(candidates: [Point], size: Size) -> List<Point> {
+  claim every point in result { candidates.has(point) }
+
   var usable =
     candidates.filter_map(point => (complexity(point, try Row.of(try point.weights(size))), point))
   usable.sort_by(((key, _)) => key)
@@ -20,6 +22,10 @@ fn ranked(candidates: [Point], size: Size) -> List<Point> {
 // Up to `limit` sets of `size` candidates. The first has the simplest points, and each later one is
 // an earlier one with a point exchanged for the next simplest.
 pub fn point_sets(candidates: [Point], size: Size, limit: Size) -> List<List<Point>> {
+  claim every set in result {
+    every point in set { candidates.has(point) }
+  }
+
   points = ranked(candidates, size)
   if points.size < size { return [] }
 
