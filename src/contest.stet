@@ -82,24 +82,24 @@ type Round { finds: List<Find?>, tried: Size }
 
 // Shares `budget` equally among the entries, and searches for each.
 fn run_round(entries: [Entry], budget: Size) -> Round {
+  claim result.tried <= budget
   claim result.finds.size == entries.size
   claim every at in 0..entries.size {
     if result.finds[at] is some(find) { identical(find.draft, entries[at].draft) }
   }
 
   // Each search that finished an untangling has a find.
-  claim every search_all(_) returned outcomes {
+  claim every search_all(_, _) returned outcomes {
     every at in 0..entries.size {
       (result.finds[at] is none) == (outcomes[at].cheapest is none)
     }
   }
 
   share = budget / entries.size
-  outcomes = search_all(entries.map(entry => Job {
-    points: entry.draft.points,
-    machine: entry.machine,
-    budget: share,
-  }))
+  outcomes = search_all(
+    entries.map(entry => Job { points: entry.draft.points, machine: entry.machine }),
+    share,
+  )
 
   Round {
     finds: parallel.filled_by(entries.size, at => entries[at].find(outcomes[at])),
@@ -151,6 +151,8 @@ fn Race.record(edit self, round: Round, edit entries: [Entry]) {
 }
 
 fn run_race(request: Request) -> Race {
+  claim result.tried <= request.budget
+  claim result.tried == run_round.calls.sum(call => call.result?.tried else 0)
   claim every find in result.finds { is_drafted_for(find.draft, request) }
   claim every run_round(_, _) returned round { has_round(result.finds, round) }
 
@@ -174,6 +176,7 @@ fn run_race(request: Request) -> Race {
   }
 
   for count in cuts {
+    invariant race.tried == run_round.calls.sum(call => call.result?.tried else 0)
     invariant every entry in entries { is_drafted_for(entry.draft, request) }
     invariant every find in race.finds { is_drafted_for(find.draft, request) }
     invariant every run_round(_, _) returned round { has_round(race.finds, round) }
@@ -188,6 +191,7 @@ fn run_race(request: Request) -> Race {
 }
 
 pub fn hold_contest(request: Request) -> Findings {
+  claim result.tried <= request.budget
   claim every design in result.designs { is_designed_for(design, request) }
   claim if result.winner is some(winner) {
     result.designs.has(winner) and winner.temporaries() <= request.buffer_limit

@@ -7,7 +7,7 @@ import ./point { Point }
 import ./search { Outcome, Searcher }
 import ./tableau { Tableau }
 
-pub data Job { points: List<Point>, machine: Machine, budget: Size }
+pub data Job { points: List<Point>, machine: Machine }
 
 // The next job is the last in the list.
 type Agenda { jobs: List<Job>, idle: List<Box<Searcher>>, outcomes: List<Outcome> }
@@ -22,11 +22,11 @@ fn Agenda.start_next(edit self) -> Started? {
 // Beyond this, starting afresh is about as quick as fetching from a larger cache.
 const max_cache_size = 40_000
 
-fn run_job(take started: Started) -> Finished {
+fn run_job(take started: Started, budget: Size) -> Finished {
   Started { number, job, searcher: idle } = take started
   var searcher = take idle else Box.of(Searcher(job.machine.costs))
   start = Tableau.of(job.points) else panic("a job's points are too large")
-  outcome = searcher.search(start, job.points, job.machine, job.budget)
+  outcome = searcher.search(start, job.points, job.machine, budget)
   Finished {
     number,
     outcome,
@@ -40,9 +40,11 @@ fn Agenda.finish(edit self, take finished: Finished) {
   if take searcher is some(idle) { @idle.push(idle) }
 }
 
-// Returns the outcomes in the order of the jobs, which all have to have the same costs.
-pub fn search_all(take jobs: List<Job>) -> List<Outcome> {
+// Gives each job the same budget, and returns the outcomes in the order of the jobs. They all have
+// to have the same costs.
+pub fn search_all(take jobs: List<Job>, budget: Size) -> List<Outcome> {
   claim result.size == (old jobs).size
+  claim every outcome in result { outcome.tried <= budget }
 
   count = jobs.size
   outcomes = List.filled(count, Outcome { cheapest: none, tried: 0 })
@@ -51,11 +53,12 @@ pub fn search_all(take jobs: List<Job>) -> List<Outcome> {
     Agenda { jobs, idle: [], outcomes },
     at_once: cores.count(),
     next: (edit waiting) => waiting.start_next(),
-    run: (take started) => run_job(started),
+    run: (take started) => run_job(started, budget),
     finish: (edit waiting, take finished) => waiting.finish(finished),
   )
 
   // A proof can't follow the jobs across cores.
   if agenda.outcomes.size != count { panic("a job has no outcome") }
+  if agenda.outcomes.any(outcome => outcome.tried > budget) { panic("a job overspent") }
   take agenda.outcomes
 }

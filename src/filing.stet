@@ -154,9 +154,21 @@ inline fn Beam.file(edit self, ticket: Ticket, level: Size, score: Rough) {
 // once only `reserved` moves are left, or before a ticket that the budget can't cover, and says
 // whether it was the latter.
 inline fn Beam.pay(edit self, reserved: Size) -> (Size, Bool) {
+  require @block.size < 1 << 16
+
+  // The budget goes down by exactly the moves that those tickets have.
+  claim result.0 <= @block.size
+  claim @moves_left
+    == old @moves_left - @block.summaries[..result.0].sum(summary => Int(move_count(summary)))
+
   summaries = @block.summaries[..@block.size]
-  var total: i32 = 0  // A block has fewer than 2^16 tickets.
-  for summary in summaries { total = total +% move_count(summary) }
+  var total: i32 = 0
+  for at, summary in summaries {
+    invariant total == summaries[..at].sum(earlier => Int(move_count(earlier))) <= at << 10
+
+    total = total +% move_count(summary)
+  }
+
   if total <= @moves_left - reserved {
     @moves_left -= total
     return (summaries.size, false)

@@ -40,6 +40,7 @@ pub fn Searcher.search(
   budget: Size,
 ) -> Outcome {
   require machine.costs == @catalog.costs
+  claim result.tried <= budget
 
   (top, goal) = (start.entry_count(), points.size)
   width = (budget / (4 * top * goal)).clamp(16, max_width)
