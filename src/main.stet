@@ -6,7 +6,6 @@ import cli
 import io
 import ./contest { Request, hold_contest }
 import ./costs { Cost, Costs }
-import ./estimate { Estimate }
 import ./listing { recipe_text }
 import ./point { Points, usual_points }
 import ./recipe { Pieces, Shape }
@@ -73,7 +72,7 @@ fn report(options: Options) -> Text {
     recipe_text(winner),
     search_text(findings, winner),
     checks_text(request.shape, options.words, case_count),
-    estimate_text(request.shape, Estimate(winner.verified.recipe, request.costs), timings),
+    estimate_text(winner, timings),
   ].join("\n")
 }
 

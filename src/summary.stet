@@ -4,6 +4,7 @@ import ./contest { Findings, cheapest_within }
 import ./design { Design }
 import ./estimate { Estimate }
 import ./point { Points }
+import ./prices { price_by_recipe, price_by_schoolbook, wins_from }
 import ./recipe { Shape }
 import ./trial { Timing }
 
@@ -44,29 +45,43 @@ pub const table_sizes = [2, 4, 8, 16, 32, 64, 128, 256]
 
 fn speedup_text(schoolbook: F64, recipe: F64) -> Text { "{(schoolbook / recipe).to_fixed(2)}x" }
 
+fn formulas_text(estimate: Estimate) -> Text {
+  "  Schoolbook costs {estimate.schoolbook}n^2, and the recipe {estimate.products}n^2 + {estimate.per_word}n + {estimate.fixed}.\n"
+}
+
+fn crossover_text(shape: Shape, size: Int) -> Text {
+  "  The recipe wins from n = {size}, which is operands of {operands_text(shape, size)} words.\n"
+}
+
+fn table_row(shape: Shape, size: Int, schoolbook: i128, recipe: i128) -> List<Text> {
+  [
+    "{size}",
+    operands_text(shape, size),
+    "{schoolbook}",
+    "{recipe}",
+    speedup_text(F64(schoolbook), F64(recipe)),
+  ]
+}
+
 // `timings` is empty, or has one for each of the table's sizes.
-pub fn estimate_text(shape: Shape, estimate: Estimate, timings: [Timing]) -> Text {
-  crossover = estimate.crossover()
-  var text = "Estimate\n"
-  text.add(
-    "  Schoolbook costs {estimate.schoolbook}n^2, and the recipe {estimate.products}n^2 + {estimate.per_word}n + {estimate.fixed}.\n"
-  )
-  text.add(
-    "  The recipe wins from n = {crossover}, which is operands of {operands_text(shape, crossover)} words.\n\n"
-  )
+pub fn estimate_text(design: Design, timings: [Timing]) -> Text {
+  // The formulas, the crossover and the table are all true of this recipe, at its costs.
+  claim before formulas_text(stated) { stated.describes(design.verified.recipe, design.costs) }
+  claim before crossover_text(_, size) { wins_from(design.verified.recipe, design.costs, size) }
+  claim before table_row(_, size, schoolbook, recipe) {
+    schoolbook == price_by_schoolbook(design.verified.recipe.shape, design.costs, size)
+      and recipe == price_by_recipe(design.verified.recipe, design.costs, size)
+  }
+
+  shape = design.verified.recipe.shape
+  estimate = Estimate(design.verified.recipe, design.costs)
+  text = "Estimate\n{formulas_text(estimate)}{crossover_text(shape, estimate.crossover())}\n"
 
   var heading: List<Text> = ["n", "words", "schoolbook", "recipe", "speedup"]
   if not timings.is_empty() { heading.extend(["schoolbook ns", "recipe ns", "measured"]) }
   var rows: List<List<Text>> = [heading]
   for at, size in table_sizes {
-    (schoolbook, recipe) = (estimate.schoolbook_cost(size), estimate.recipe_cost(size))
-    var row: List<Text> = [
-      "{size}",
-      operands_text(shape, size),
-      "{schoolbook}",
-      "{recipe}",
-      speedup_text(F64(schoolbook), F64(recipe)),
-    ]
+    var row = table_row(shape, size, estimate.schoolbook_cost(size), estimate.recipe_cost(size))
     if timings.get(at) is some(timing) {
       row.extend([
         timing.schoolbook.to_fixed(0),
