@@ -1,6 +1,7 @@
 #!/usr/bin/env python3
 """Follows the text that the built program prints, as a library's author would, with Python's
-integers. It shares no code with the program, so it also checks the printing and the costs."""
+integers. It shares no code with the program, so it also checks the printing, the costs and
+the estimate."""
 import os
 import random
 import re
@@ -8,7 +9,9 @@ import subprocess
 from fractions import Fraction
 
 BASE = 2**64  # Pieces of one word.
-DEFAULTS = {"--add": 2, "--shift": 2, "--divide": 8, "--buffers": 1, "--budget": 20_000_000}
+DEFAULTS = {
+    "--add": 2, "--shift": 2, "--divide": 8, "--multiply": 4, "--buffers": 1, "--budget": 20_000_000
+}
 COST_OPTIONS = {"+": "--add", "-": "--add", "<<": "--shift", ">>": "--shift", "/": "--divide"}
 
 
@@ -53,6 +56,43 @@ def follow(steps, ranges, answer, a, b):
     assert product == value_at(BASE, a) * value_at(BASE, b), "the product is wrong"
 
 
+def cost_by_recipe(steps, ranges, answer, options, n):
+    def words_in(name):
+        return n if ranges.get(name, (0, BASE)) == (0, BASE) else n + 1
+
+    cost = len(answer) * (2 * n + 1) * int(options["--add"])
+    for target, first, operator, second, _ in steps:
+        if operator == "*":
+            cost += words_in(first) * words_in(second) * int(options["--multiply"])
+        else:
+            cost += (2 * n + 1 if target[0] in "wt" else n + 1) * int(options[COST_OPTIONS[operator]])
+    return cost
+
+
+def numbers_in(pattern, text):
+    return [int(number) for number in re.search(pattern, text).groups()]
+
+
+def check_estimate(text, left, right, by_recipe, by_schoolbook):
+    plain, square, linear, fixed = numbers_in(
+        r"Schoolbook costs (\d+)n\^2, and the recipe (\d+)n\^2 \+ (\d+)n \+ (\d+)\.", text
+    )
+    start, *operands = numbers_in(r"wins from n = (\d+), which is operands of (\d+) x (\d+) ", text)
+    assert operands == [left * start, right * start]
+    for n in {*range(1, 300), max(start - 1, 1), start, start + 1, 10**12}:
+        assert (plain * n * n, square * n * n + linear * n + fixed) == (by_schoolbook(n), by_recipe(n))
+        assert (by_recipe(n) < by_schoolbook(n)) == (n >= start), f"the crossover is wrong at {n}"
+
+    heading, *rows = [line.split() for line in text.split("\n\n")[-1].splitlines()]
+    assert heading == ["n", "words", "schoolbook", "recipe", "speedup"]
+    assert [int(row[0]) for row in rows] == [2, 4, 8, 16, 32, 64, 128, 256]
+    for row in rows:
+        n = int(row[0])
+        assert row[1:-1] == f"{left * n} x {right * n} {by_schoolbook(n)} {by_recipe(n)}".split()
+        speedup = Fraction(by_schoolbook(n), by_recipe(n))
+        assert abs(Fraction(row[-1].removesuffix("x")) - speedup) <= Fraction(1, 200)
+
+
 def check(command, at_most=None):
     print(command, flush=True)
     words = command.split()
@@ -80,8 +120,21 @@ def check(command, at_most=None):
     assert at_most is None or cost <= at_most, f"the search has got worse, at {cost}n"
     assert sum(name[0] == "t" for name in ranges) <= int(options["--buffers"])
     assert int(re.search(r"Tried ([\d,]+)", text)[1].replace(",", "")) <= int(options["--budget"])
+
+    left, right = map(int, words[:2])
+    points = [step[4] for step in steps if step[4]]
+    assert text.startswith(f"Toom-Cook recipe for {left} x {right} pieces, at {','.join(points)}\n")
     if "--points" in options:
-        assert {step[4] for step in steps if step[4]} <= set(options["--points"].split(","))
+        for listed in re.findall(r", at (\S+?)\.?$", text, re.M):
+            assert set(listed.split(",")) <= set(options["--points"].split(","))
+
+    check_estimate(
+        text,
+        left,
+        right,
+        lambda n: cost_by_recipe(steps, ranges, answer, options, n),
+        lambda n: left * n * right * n * int(options["--multiply"]),
+    )
 
 
 check("2 2 --budget 0", at_most=12)
@@ -93,6 +146,11 @@ check("4 3 --add 0 --shift 0 --divide 0 --budget 100000")
 check("4 4 --points 2/3,3/2,-2/3,3/5,5/7,-7/2,1/3,-5 --buffers 3 --budget 1000000")
 check("5 5 --points 0,1,2,3,4,5,6,7,8 --buffers 0 --budget 1000000")
 check("8 8 --buffers 4", at_most=1700)
+
+# Costs that all differ, a crossover far past the table, and one at its very start.
+check("4 3 --add 3 --shift 5 --divide 31 --multiply 7 --budget 100000")
+check("3 3 --add 1000000 --shift 1000000 --divide 1000000 --multiply 1 --budget 100000")
+check("3 3 --add 0 --shift 0 --divide 0 --multiply 1000000 --budget 100000")
 
 # The most points that the default candidates can handle.
 check("10 9 --budget 1000000")
