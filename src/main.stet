@@ -39,6 +39,12 @@ Options is cli.Cli { left as "LEFT", right as "RIGHT", points as "--points LIST"
 const spare_points = 4
 
 fn Options.request(self) -> Request {
+  claim result.shape.left == @left and result.shape.right == @right
+  claim result.costs.add == @add and result.costs.shift == @shift
+  claim result.costs.divide == @divide and result.costs.multiply == @multiply
+  claim result.buffer_limit == @buffers and result.budget == @budget
+  claim if @points is some(given) { result.candidates == given.all }
+
   shape = Shape { left: @left, right: @right }
   count = shape.coefficient_count()
   Request {
@@ -57,6 +63,14 @@ table NoRecipe | message: LogLine {
 }
 
 fn report(options: Options) -> Text {
+  // There's one contest, for these options, and its winner is what's printed and estimated.
+  claim hold_contest.calls.size <= 1
+  claim before hold_contest(request) { request == options.request() }
+  claim before recipe_text(design) { last hold_contest returned found and found.winner == design }
+  claim before estimate_text(design, _) {
+    last hold_contest returned found and found.winner == design
+  }
+
   request = options.request()
   findings = hold_contest(request)
   winner = findings.winner else {
