@@ -51,10 +51,12 @@ fn run_step(step: Step, edit buffers: [List<u64>]) {
       if target == second { first } else { second },
       (sum, other) => { _ = words.add(edit sum, other) },
     )
-    :subtract(_, _) if target == second =>
-      buffers.edit_two(target, first, (number, other) => words.subtract_from(edit number, other))
-    :subtract(_, _) =>
-      buffers.edit_two(target, second, (number, other) => words.subtract(edit number, other))
+    :subtract(_, _) if target == second => buffers.edit_two(target, first, (number, other) => {
+      _ = words.subtract_from(edit number, other)
+    })
+    :subtract(_, _) => buffers.edit_two(target, second, (number, other) => {
+      _ = words.subtract(edit number, other)
+    })
     :shift_left(_, bits) => words.shift_left(edit buffers[target], bits)
     :shift_right(_, bits) => words.shift_right(edit buffers[target], bits)
     :divide(_, divisor) => words.divide_exactly(edit buffers[target], u64(divisor))

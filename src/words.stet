@@ -1,12 +1,22 @@
 // Arithmetic on arrays of 64-bit words, lowest word first. A signed number is in two's complement,
 // so these wrap on purpose.
+import ./numbers { place, radix, signed, unsigned, wraps_to }
+import ./proofs/places {
+  laps, one_more_word, part_changes, place_of_sum, split_at, word_changes, wraps_by, zeros,
+}
 
 // Adds `other` to `number`, and returns the carry.
 pub fn add(edit number: [u64], other: [u64]) -> u64 {
   require number.size == other.size
+  claim unsigned(number) + result * place(number.size) == unsigned(old number) + unsigned(other)
+  claim result <= 1
 
   var carry: u64 = 0
   for at in 0..number.size {
+    invariant carry <= 1 and number[at..] == (old number)[at..]
+    invariant unsigned(number[..at]) + carry * place(at)
+      == unsigned((old number)[..at]) + unsigned(other[..at])
+
     partial = number[at] +% other[at]
     sum = partial +% carry
     carry = u64(partial < other[at]) | u64(sum < partial)
@@ -18,54 +28,86 @@ pub fn add(edit number: [u64], other: [u64]) -> u64 {
 
 // Adds a number that may have fewer words. The sum has to fit.
 pub fn add_shorter(edit number: [u64], other: [u64]) {
+  claim unsigned(number) == unsigned(old number) + unsigned(other)
+
   var carry = add(edit number[..other.size], other), at = other.size
+  proof part_changes(old number, number, 0, at)
   while carry != 0 {
+    invariant carry <= 1
+    invariant unsigned(number) + carry * place(at) == unsigned(old number) + unsigned(other)
+
+    spec before = number
     number[at] = number[at] +% 1
+    proof word_changes(before, number, at)
     carry = u64(number[at] == 0)
     at += 1
   }
 }
 
 inline fn subtract_word(from: u64, word: u64, edit borrow: u64) -> u64 {
+  claim if old borrow <= 1 {
+    borrow <= 1 and result - borrow * radix() == from - word - old borrow
+  }
+
   partial = from -% word
   difference = partial -% borrow
   borrow = u64(from < word) | u64(partial < borrow)
   difference
 }
 
-// Replaces `number` with `number - other`.
-pub fn subtract(edit number: [u64], other: [u64]) {
+// Replaces `number` with `number - other`, and returns the borrow.
+pub fn subtract(edit number: [u64], other: [u64]) -> u64 {
   require number.size == other.size
+  claim unsigned(number) - result * place(number.size) == unsigned(old number) - unsigned(other)
+  claim result <= 1
 
   var borrow: u64 = 0
   for at in 0..number.size {
+    invariant borrow <= 1 and number[at..] == (old number)[at..]
+    invariant unsigned(number[..at]) - borrow * place(at)
+      == unsigned((old number)[..at]) - unsigned(other[..at])
+
     number[at] = subtract_word(number[at], other[at], edit borrow)
   }
+
+  borrow
 }
 
 // Subtracts a number that may have fewer words.
 pub fn subtract_shorter(edit number: [u64], other: [u64]) {
   require number.size >= other.size
+  claim wraps_to(unsigned(old number) - unsigned(other), number)
 
-  var borrow: u64 = 0
-  for at in 0..other.size {
-    number[at] = subtract_word(number[at], other[at], edit borrow)
+  var borrow = subtract(edit number[..other.size], other), at = other.size
+  proof part_changes(old number, number, 0, at)
+  while borrow != 0 and at < number.size {
+    invariant borrow <= 1 and at <= number.size
+    invariant unsigned(number) - borrow * place(at) == unsigned(old number) - unsigned(other)
+
+    spec before = number
+    number[at] = subtract_word(number[at], 0, edit borrow)
+    proof word_changes(before, number, at)
+    at += 1
   }
 
-  for edit word in number[other.size..] {
-    if borrow == 0 { return }
-    word = subtract_word(word, 0, edit borrow)
-  }
+  proof wraps_by(unsigned(old number) - unsigned(other), number, -Int(borrow))
 }
 
-// Replaces `number` with `other - number`.
-pub fn subtract_from(edit number: [u64], other: [u64]) {
+// Replaces `number` with `other - number`, and returns the borrow.
+pub fn subtract_from(edit number: [u64], other: [u64]) -> u64 {
   require number.size == other.size
+  claim unsigned(number) - result * place(number.size) == unsigned(other) - unsigned(old number)
 
   var borrow: u64 = 0
   for at in 0..number.size {
+    invariant borrow <= 1 and number[at..] == (old number)[at..]
+    invariant unsigned(number[..at]) - borrow * place(at)
+      == unsigned(other[..at]) - unsigned((old number)[..at])
+
     number[at] = subtract_word(other[at], number[at], edit borrow)
   }
+
+  borrow
 }
 
 pub simd fn shift_left(edit number: [u64], bits: Int) {
@@ -147,12 +189,12 @@ pub fn multiply_signed(
   edit product: [u64],
   left: [u64],
   right: [u64],
-  unsigned: Multiplier = multiply,
+  multiplier: Multiplier = multiply,
 ) {
   require left.size > 0, right.size == left.size, product.size == 2 * left.size - 1
 
   size = left.size - 1
-  unsigned(edit product[..2 * size], left[..size], right[..size])
+  multiplier(edit product[..2 * size], left[..size], right[..size])
   product[2 * size] = left[size] *% right[size]
   add_signed_multiple(edit product[size..], left[..size], right[size])
   add_signed_multiple(edit product[size..], right[..size], left[size])
@@ -166,5 +208,5 @@ fn add_signed_multiple(edit number: [u64], other: [u64], factor: u64) {
   number[other.size] = number[other.size] +% carry
 
   // Read as unsigned, a negative factor was 2^64 too large.
-  if Int.wrap(factor) < 0 { subtract(edit number[1..], other) }
+  if Int.wrap(factor) < 0 { _ = subtract(edit number[1..], other) }
 }

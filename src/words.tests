@@ -15,7 +15,7 @@ fn Word.value(self) -> u64 {
 
 fn with_top(low: [Word], top: Int) -> List<u64> { low.map(word => word.value()) + [u64.wrap(top)] }
 
-fn signed(number: [u64]) -> Integer {
+fn integer(number: [u64]) -> Integer {
   Integer.from_signed_bytes(number.reversed().flat_map(word => copy word.be_bytes()[..]))
 }
 
@@ -24,12 +24,12 @@ test "sums and differences" (pairs: List<(Word, Word)>, left_top: i32, right_top
   right = with_top(pairs.map(pair => pair.1), right_top)
   var sum = copy left, difference = copy left, reversed = copy left
   carry = add(edit sum, right)
-  subtract(edit difference, right)
-  subtract_from(edit reversed, right)
+  _ = subtract(edit difference, right)
+  _ = subtract_from(edit reversed, right)
   expect Nat.from_limbs(sum + [carry]) == Nat.from_limbs(left).add(Nat.from_limbs(right))
-  expect signed(sum) == signed(left).add(signed(right))
-  expect signed(difference) == signed(left).sub(signed(right))
-  expect signed(reversed) == signed(right).sub(signed(left))
+  expect integer(sum) == integer(left).add(integer(right))
+  expect integer(difference) == integer(left).sub(integer(right))
+  expect integer(reversed) == integer(right).sub(integer(left))
 }
 
 type Bits = Int where 0 < it < 64
@@ -38,7 +38,7 @@ test "shifts keep the sign" (low: List<Word>, is_negative: Bool, bits: Bits) {
   start = with_top(low, if is_negative { -1 } else { 0 })
   var number = copy start
   shift_left(edit number, bits)
-  expect signed(number) == signed(start).shl(bits)
+  expect integer(number) == integer(start).shl(bits)
   shift_right(edit number, bits)
   expect number == start
 }
@@ -48,7 +48,7 @@ test "exact division undoes multiplication" (low: List<Word>, is_negative: Bool,
   quotient = with_top(low, if is_negative { -1 } else { 0 })
   var number = List.filled(quotient.size, u64(0))
   _ = add_multiple(edit number, quotient, divisor)
-  expect signed(number) == signed(quotient).mul_int(Int(divisor))
+  expect integer(number) == integer(quotient).mul_int(Int(divisor))
   divide_exactly(edit number, divisor)
   expect number == quotient
 }
@@ -66,5 +66,5 @@ test "signed products" (pairs: List<(Word, Word)>, left_top: i32, right_top: i32
   right = with_top(pairs.map(pair => pair.1), right_top)
   var product = List.filled(2 * pairs.size + 1, u64(7))
   multiply_signed(edit product, left, right)
-  expect signed(product) == signed(left).mul(signed(right))
+  expect integer(product) == integer(left).mul(integer(right))
 }

@@ -1,0 +1,68 @@
+// How the number in an array of words is made up of the numbers in its parts.
+import ../numbers { place, radix, signed, unsigned, wraps_to }
+
+pub proof fn place_of_sum(low: Int, high: Int) {
+  require low >= 0, high >= 0
+  claim place(low + high) == place(low) * place(high)
+
+  if high > 0 { place_of_sum(low, high - 1) }
+}
+
+pub proof fn one_more_word(number: [u64], at: Int) {
+  require 0 <= at < number.size
+  claim unsigned(number[..at + 1]) == unsigned(number[..at]) + number[at] * place(at)
+  claim place(at + 1) == radix() * place(at)
+}
+
+pub proof fn split_at(number: [u64], at: Int) {
+  require 0 <= at <= number.size
+  claim unsigned(number) == unsigned(number[..at]) + place(at) * unsigned(number[at..])
+  claim place(number.size) == place(at) * place(number.size - at)
+
+  place_of_sum(at, number.size - at)
+  if at < number.size {
+    split_at(number[..number.size - 1], at)
+    place_of_sum(at, number.size - 1 - at)
+  }
+}
+
+pub proof fn zeros(number: [u64]) {
+  require every word in number { word == 0 }
+  claim unsigned(number) == 0
+
+  if number.size > 0 { zeros(number[..number.size - 1]) }
+}
+
+// Changing some words changes the number by the same amount, at their place.
+pub proof fn part_changes(before: [u64], after: [u64], start: Int, end: Int) {
+  require 0 <= start <= end <= before.size == after.size
+  require before[..start] == after[..start], before[end..] == after[end..]
+  claim unsigned(after) - unsigned(before)
+    == place(start) * (unsigned(after[start..end]) - unsigned(before[start..end]))
+
+  split_at(before, end)
+  split_at(after, end)
+  split_at(before[..end], start)
+  split_at(after[..end], start)
+}
+
+pub proof fn word_changes(before: [u64], after: [u64], at: Int) {
+  require 0 <= at < before.size == after.size, after == before.with_item_at(at, after[at])
+  claim unsigned(after) - unsigned(before) == place(at) * (after[at] - before[at])
+
+  part_changes(before, after, at, at + 1)
+}
+
+// How many times over a value has wrapped.
+pub spec fn laps(value: Int, number: [u64]) -> Int {
+  opaque
+
+  claim if wraps_to(value, number) { value == unsigned(number) + result * place(number.size) }
+
+  (value - unsigned(number)) / place(number.size)
+}
+
+pub proof fn wraps_by(value: Int, number: [u64], count: Int) {
+  require value == unsigned(number) + count * place(number.size)
+  claim wraps_to(value, number)
+}
