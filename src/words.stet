@@ -1,6 +1,8 @@
 // Arithmetic on arrays of 64-bit words, lowest word first. A signed number is in two's complement,
 // so these wrap on purpose.
 import ./numbers { place, radix, signed, unsigned, wraps_to }
+import ./proofs/shifts { shifted_left, shifted_right }
+import ./proofs/quotients { is_quotient, is_right_after, newton_step, odd_square, quotient_word }
 import ./proofs/places {
   laps, one_more_word, part_changes, place_of_sum, split_at, word_changes, wraps_by, zeros,
 }
@@ -112,17 +114,20 @@ pub fn subtract_from(edit number: [u64], other: [u64]) -> u64 {
 
 pub simd fn shift_left(edit number: [u64], bits: Int) {
   require number.size > 0, 0 < bits < 64
+  claim wraps_to(unsigned(old number) * (1 << bits), number)
 
   for at in reverse 1..number.size {
     number[at] = (number[at] <<% bits) | (number[at - 1] >> (64 - bits))
   }
 
   number[0] = number[0] <<% bits
+  proof shifted_left(old number, number, bits)
 }
 
 // Shifts a signed number, keeping its sign.
 pub simd fn shift_right(edit number: [u64], bits: Int) {
   require number.size > 0, 0 < bits < 64
+  claim 0 <= signed(old number) - signed(number) * (1 << bits) < 1 << bits
 
   top = number.size - 1
   for at in 0..top {
@@ -130,28 +135,56 @@ pub simd fn shift_right(edit number: [u64], bits: Int) {
   }
 
   number[top] = u64.wrap(Int.wrap(number[top]) >> bits)
+  proof shifted_right(old number, number, bits)
 }
 
 // Returns the word whose product with `odd` wraps to 1. An odd number is its own inverse in the low
 // three bits, and each round of Newton's method doubles that.
 pub inline fn inverse_of(odd: u64) -> u64 {
+  claim if odd % 2 == 1 { odd *% result == 1 }
+
   var inverse = odd
-  for _ in 0..5 { inverse = inverse *% (2 -% (odd *% inverse)) }
+  proof odd_square(odd)
+  for round in 0..5 {
+    invariant if odd % 2 == 1 { is_right_after(round, odd *% inverse) }
+
+    proof newton_step(odd, inverse, round)
+    inverse = inverse *% (2 -% (odd *% inverse))
+  }
+
   inverse
+}
+
+inline fn divide_word(word: u64, divisor: u64, inverse: u64, edit owed: u64) -> u64 {
+  proved require divisor *% inverse == 1
+  claim result * divisor == word - old owed + owed * radix()
+
+  proof quotient_word(word -% owed, divisor, inverse)
+  quotient = (word -% owed) *% inverse
+  owed = quotient.mul_high(divisor) +% u64(word < owed)
+  quotient
 }
 
 // Divides a signed multiple of `divisor` by it. This works upward from the lowest word with no
 // division instruction, and gives nonsense if there's a remainder.
 pub fn divide_exactly(edit number: [u64], divisor: u64) {
   require divisor % 2 == 1
+  claim if signed(old number) % divisor == 0 { wraps_to(signed(old number) / divisor, number) }
 
   inverse = inverse_of(divisor)
   var owed: u64 = 0
-  for edit word in number {
-    borrow = u64(word < owed)
-    word = (word -% owed) *% inverse
-    owed = word.mul_high(divisor) +% borrow
+  for at in 0..number.size {
+    invariant number[at..] == (old number)[at..]
+    invariant unsigned(number[..at]) * divisor == unsigned((old number)[..at]) + owed * place(at)
+
+    spec before = number
+    number[at] = divide_word(number[at], divisor, inverse, edit owed)
+    proof one_more_word(number, at)
+    proof one_more_word(old number, at)
+    prove number[..at] == before[..at]
   }
+
+  proof is_quotient(old number, number, divisor, inverse, owed)
 }
 
 // Adds `other * factor` to `number`, and returns the word that's carried out.

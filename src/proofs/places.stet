@@ -26,6 +26,14 @@ pub proof fn split_at(number: [u64], at: Int) {
   }
 }
 
+// Only the top word has a sign.
+pub proof fn signed_top(number: [u64]) {
+  require number.size > 0
+  claim signed(number)
+    == unsigned(number[..number.size - 1])
+      + Int.wrap(number[number.size - 1]) * place(number.size - 1)
+}
+
 pub proof fn zeros(number: [u64]) {
   require every word in number { word == 0 }
   claim unsigned(number) == 0
