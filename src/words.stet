@@ -187,30 +187,66 @@ pub fn divide_exactly(edit number: [u64], divisor: u64) {
   proof is_quotient(old number, number, divisor, inverse, owed)
 }
 
+inline fn multiply_add_word(word: u64, factor: u64, addend: u64, edit carry: u64) -> u64 {
+  claim result + carry * radix() == word * factor + addend + old carry
+
+  prove word * factor <= u64.max_value() * u64.max_value()
+  low = word *% factor
+  partial = low +% addend
+  high = word.mul_high(factor) +% u64(partial < low)
+  sum = partial +% carry
+  carry = high +% u64(sum < partial)
+  sum
+}
+
 // Adds `other * factor` to `number`, and returns the word that's carried out.
 pub fn add_multiple(edit number: [u64], other: [u64], factor: u64) -> u64 {
   require number.size == other.size
+  claim unsigned(number) + result * place(number.size)
+    == unsigned(old number) + unsigned(other) * factor
 
   var carry: u64 = 0
   for at in 0..number.size {
-    low = other[at] *% factor
-    partial = low +% number[at]
-    high = other[at].mul_high(factor) +% u64(partial < low)
-    sum = partial +% carry
-    carry = high +% u64(sum < partial)
-    number[at] = sum
+    invariant number[at..] == (old number)[at..]
+    invariant unsigned(number[..at]) + carry * place(at)
+      == unsigned((old number)[..at]) + unsigned(other[..at]) * factor
+
+    spec before = number
+    number[at] = multiply_add_word(other[at], factor, number[at], edit carry)
+    proof one_more_word(number, at)
+    proof one_more_word(old number, at)
+    proof one_more_word(other, at)
+    prove number[..at] == before[..at]
   }
 
   carry
 }
 
+// One row of schoolbook multiplication. It writes over the word above those that it adds to.
+pub inline fn add_row(edit product: [u64], at: Size, left: [u64], factor: u64) {
+  claim unsigned(product[..at + left.size + 1])
+    == unsigned((old product)[..at + left.size]) + unsigned(left) * factor * place(at)
+  claim product[at + left.size + 1..] == (old product)[at + left.size + 1..]
+
+  end = at + left.size
+  product[end] = add_multiple(edit product[at..end], left, factor)
+  proof part_changes((old product)[..end], product[..end], at, end)
+  proof one_more_word(product, end)
+  proof place_of_sum(at, left.size)
+}
+
 // Schoolbook multiplication of unsigned numbers.
 pub fn multiply(edit product: [u64], left: [u64], right: [u64]) {
   require product.size == left.size + right.size
+  claim unsigned(product) == unsigned(left) * unsigned(right)
 
   product[..left.size].fill(0)
+  proof zeros(product[..left.size])
   for at, factor in right {
-    product[at + left.size] = add_multiple(edit product[at..at + left.size], left, factor)
+    invariant unsigned(product[..at + left.size]) == unsigned(left) * unsigned(right[..at])
+
+    add_row(edit product, at, left, factor)
+    proof one_more_word(right, at)
   }
 }
 
