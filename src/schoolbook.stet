@@ -1,5 +1,10 @@
 // Schoolbook multiplication, in whichever way is quickest for the operands.
 import ./digit_products
+import ./numbers { place, unsigned, wraps_to }
+import ./proofs/places {
+  all_ones, laps, one_more_word, part_changes, place_of_sum, product_fits, unwrapped, wraps_by,
+  zeros, zeros_above,
+}
 import ./words
 
 // Below this many words, it isn't worth looking at the operands.
@@ -22,22 +27,55 @@ simd fn row_count(number: [u64]) -> Int {
   count
 }
 
-// A word of zeros needs no row. A run of ones is the difference of two powers of 2, so it needs
-// only two, as in Booth's method.
+// Adds `left` times a run of ones, from `start` up to where `left` just fits. That run is the
+// difference of two powers of 2, so it needs only two rows, as in Booth's method.
+fn add_run(edit product: [u64], start: Size, left: [u64]) {
+  require start + left.size <= product.size
+
+  spec total =
+    unsigned(old product) + unsigned(left) * (place((old product).size - left.size) - place(start))
+  claim wraps_to(total, product)
+
+  // The subtraction may go below zero, and then the addition carries out what it borrowed.
+  end = product.size - left.size
+  words.subtract_shorter(edit product[start..], left)
+  spec partial = product
+  carry = words.add(edit product[end..], left)
+
+  spec borrow = laps(unsigned((old product)[start..]) - unsigned(left), partial[start..])
+  proof part_changes(old product, partial, start, product.size)
+  proof part_changes(partial, product, end, product.size)
+  proof place_of_sum(start, product.size - start)
+  proof place_of_sum(end, left.size)
+  proof wraps_by(total, product, borrow + carry)
+}
+
+// A word of zeros needs no row, and a run of ones needs only two.
 fn multiply_by_runs(edit product: [u64], left: [u64], right: [u64]) {
+  require product.size == left.size + right.size
+  claim unsigned(product) == unsigned(left) * unsigned(right)
+
   product.fill(0)
-  var at = 0
+  proof zeros(product[..left.size])
+  var at: Size = 0
   while at < right.size {
+    invariant at <= right.size
+    invariant every above in at + left.size..product.size { product[above] == 0 }
+    invariant unsigned(product[..at + left.size]) == unsigned(left) * unsigned(right[..at])
+
     var end = at + 1
     if right[at] == u64.max_value() {
       while end < right.size and right[end] == u64.max_value() { end += 1 }
 
-      // The subtraction may go below zero, and then the addition carries out what it borrowed.
-      words.subtract_shorter(edit product[at..end + left.size], left)
-      _ = words.add(edit product[end..end + left.size], left)
-    } else if right[at] != 0 {
-      product[at + left.size] =
-        words.add_multiple(edit product[at..at + left.size], left, right[at])
+      proof zeros_above(product[..end + left.size], at + left.size)
+      proof all_ones(right, at, end)
+      proof product_fits(left, right[..end])
+      add_run(edit product[..end + left.size], at, left)
+      proof unwrapped(unsigned(left) * unsigned(right[..end]), product[..end + left.size])
+    } else {
+      if right[at] != 0 { words.add_row(edit product, at, left, right[at]) }
+      proof one_more_word(right, at)
+      proof one_more_word(product, at + left.size)
     }
 
     at = end

@@ -41,6 +41,29 @@ pub proof fn zeros(number: [u64]) {
   if number.size > 0 { zeros(number[..number.size - 1]) }
 }
 
+pub proof fn zeros_above(number: [u64], start: Int) {
+  require 0 <= start <= number.size, every at in start..number.size { number[at] == 0 }
+  claim unsigned(number) == unsigned(number[..start])
+
+  if start < number.size { zeros_above(number[..number.size - 1], start) }
+}
+
+pub proof fn all_ones(number: [u64], start: Int, end: Int) {
+  require 0 <= start <= end <= number.size, every at in start..end { number[at] == u64.max_value() }
+  claim unsigned(number[..end]) == unsigned(number[..start]) + place(end) - place(start)
+
+  if start < end {
+    all_ones(number, start, end - 1)
+    one_more_word(number, end - 1)
+  }
+}
+
+pub proof fn product_fits(left: [u64], right: [u64]) {
+  claim 0 <= unsigned(left) * unsigned(right) < place(left.size + right.size)
+
+  place_of_sum(left.size, right.size)
+}
+
 // Changing some words changes the number by the same amount, at their place.
 pub proof fn part_changes(before: [u64], after: [u64], start: Int, end: Int) {
   require 0 <= start <= end <= before.size == after.size
@@ -73,4 +96,11 @@ pub spec fn laps(value: Int, number: [u64]) -> Int {
 pub proof fn wraps_by(value: Int, number: [u64], count: Int) {
   require value == unsigned(number) + count * place(number.size)
   claim wraps_to(value, number)
+}
+
+pub proof fn unwrapped(value: Int, number: [u64]) {
+  require wraps_to(value, number), 0 <= value < place(number.size)
+  claim unsigned(number) == value
+
+  prove laps(value, number) == 0
 }
