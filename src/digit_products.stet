@@ -1,11 +1,12 @@
-// Schoolbook multiplication of long numbers, in vectors of floats. The digits are short enough that
-// no sum of their products is ever rounded, so the answer is exact.
+// Schoolbook multiplication of long numbers, in vectors. The digits are short enough that a whole
+// column of their products fits in a word, so the carries can wait until the end.
 import parallel
+import cpu/simd512
 import ./words
 
-// A lane adds up at most 2^9 products of 44 bits, and a float has 53.
-const digit_bits = 22
-const max_lane_digits = 512
+// A column adds up at most 2^11 products of 52 bits.
+const digit_bits = 26
+const max_lane_digits = 256
 
 const lanes = 8
 const tile = 8  // how many sums each lane works on at once
@@ -13,27 +14,29 @@ const tile = 8  // how many sums each lane works on at once
 const max_left_words = lanes * max_lane_digits * digit_bits / 64
 const max_right_words = 4096  // This bounds the scratch space.
 
-type Vector = [F64; lanes]
+type Digit = u32 where it < 1 << digit_bits
+type Vector = [Digit; lanes]
+type TileSums = [[u64; lanes]; tile]
 
 fn digit_count(number: [u64]) -> Size { (number.size * 64).ceil_div(digit_bits) }
 
-inline fn digit(number: [u64], place: Size) -> F64 {
+inline fn digit(number: [u64], place: Size) -> Digit {
   (at, shift) = (place * digit_bits / 64, place * digit_bits % 64)
   above = if at + 1 < number.size { number[at + 1] } else { 0 }
   bits = (number[at] >> shift) | ((above <<% 1) <<% (63 - shift))
-  F64(Int(bits & ((1 << digit_bits) - 1)))
+  u32(bits & ((1 << digit_bits) - 1))
 }
 
 // For each r, the sum of `left[i] * right[i + r]`.
-inline fn tile_sums(left: [Vector], right: [F64]) -> [Vector; tile] {
+inline fn tile_sums(left: [Vector], right: [Digit]) -> TileSums {
   require right.size == left.size + tile - 1
 
-  var sums = [[0.0; lanes]; tile]
+  var sums = [[u64(0); lanes]; tile]
   for at in 0..left.size {
     vector = left[at]
     for r in 0..tile {
       factor = right[at + r]
-      for k in 0..lanes { sums[r][k] = vector[k].mul_add(factor, sums[r][k]) }
+      for k in 0..lanes { sums[r][k] = sums[r][k] +% (u64(vector[k]) *% u64(factor)) }
     }
   }
 
@@ -41,13 +44,15 @@ inline fn tile_sums(left: [Vector], right: [F64]) -> [Vector; tile] {
 }
 
 // The sum of the digits' products for each place in the answer.
-simd fn column_sums(left: [u64], right: [u64]) -> List<Int> {
+simd fn column_sums(left: [u64], right: [u64]) -> List<u64> {
   require left.size <= max_left_words
+
+  simd512.enable()
 
   // Each lane has one stretch of the left digits, highest first.
   (left_count, right_count) = (digit_count(left), digit_count(right))
   stretch = left_count.ceil_div(lanes)
-  var vectors = List<Vector>.filled(stretch, [0.0; lanes])
+  var vectors = List<Vector>.filled(stretch, [0; lanes])
   for k in 0..lanes {
     for at in 0..min(stretch, left_count - k * stretch) {
       vectors[stretch - 1 - at][k] = digit(left, k * stretch + at)
@@ -55,10 +60,10 @@ simd fn column_sums(left: [u64], right: [u64]) -> List<Int> {
   }
 
   // The right digits have zeros on both sides, for the tiles that overhang them.
-  var digits = List.filled(right_count + 2 * tile, 0.0)
+  var digits = List<Digit>.filled(right_count + 2 * tile, 0)
   for at in 0..right_count { digits[tile + at] = digit(right, at) }
 
-  var columns = List.filled(lanes * stretch + right_count + tile, 0)
+  var columns = List.filled(lanes * stretch + right_count + tile, u64(0))
   for place in 0..stretch + right_count - 1 by tile {
     // The vector at i meets the digit at `i + offset`.
     offset = place - (stretch - 1)
@@ -67,9 +72,7 @@ simd fn column_sums(left: [u64], right: [u64]) -> List<Int> {
       tile_sums(vectors[first..end], digits[tile + first + offset..2 * tile + end + offset - 1])
     for k in 0..lanes {
       edit part = columns[k * stretch + place..k * stretch + place + tile]
-      for r in 0..tile {
-        part[r] += sums[r][k].to_int() else panic("a sum isn't a whole number")
-      }
+      for r in 0..tile { part[r] += sums[r][k] }
     }
   }
 
@@ -77,11 +80,11 @@ simd fn column_sums(left: [u64], right: [u64]) -> List<Int> {
 }
 
 // Adds the number that has these sums in its places. It has to fit.
-fn add_columns(edit number: [u64], columns: [Int], word_count: Size) {
-  var result = List.filled(columns.size * digit_bits / 64 + 2, u64(0)), carry = 0
+fn add_columns(edit number: [u64], columns: [u64], word_count: Size) {
+  var result = List.filled(columns.size * digit_bits / 64 + 2, u64(0)), carry: u64 = 0
   for place, column in columns {
     carry += column
-    value = u64(carry & ((1 << digit_bits) - 1))
+    value = carry & ((1 << digit_bits) - 1)
     carry >>= digit_bits
     (at, shift) = (place * digit_bits / 64, place * digit_bits % 64)
     result[at] |= value <<% shift

@@ -13,10 +13,10 @@ test "it agrees with multiplying a word at a time" (seed: u32) {
   expect_plain_product(left, List.filled_by(rng.between(1, 40), _ => rng.next()))
 }
 
-test "the largest sums aren't rounded" {
+test "the largest sums fit in a word" {
   expect_plain_product(
     List.filled(max_left_words, u64.max_value()),
-    List.filled(200, u64.max_value()),
+    List.filled(max_left_words, u64.max_value()),
   )
 }
 
