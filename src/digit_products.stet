@@ -1,7 +1,13 @@
 // Schoolbook multiplication of long numbers, in vectors. The digits are short enough that a whole
 // column of their products fits in a word, so the carries can wait until the end.
+part proofs/digits
+
 import parallel
 import cpu/simd512
+import ./numbers { place, radix, unsigned }
+import ./proofs/places {
+  one_more_word, part_changes, place_of_sum, product_fits, split_at, word_changes, zeros,
+}
 import ./words
 
 // A column adds up at most 2^11 products of 52 bits.
@@ -18,10 +24,20 @@ type Digit = u32 where it < 1 << digit_bits
 type Vector = [Digit; lanes]
 type TileSums = [[u64; lanes]; tile]
 
-fn digit_count(number: [u64]) -> Size { (number.size * 64).ceil_div(digit_bits) }
+fn digit_count(number: [u64]) -> Size {
+  claim digits_value(number, result) == unsigned(number)
+  claim 0 <= result * digit_bits - 64 * number.size < digit_bits
 
-inline fn digit(number: [u64], place: Size) -> Digit {
-  (at, shift) = (place * digit_bits / 64, place * digit_bits % 64)
+  count = (number.size * 64).ceil_div(digit_bits)
+  proof all_digits(number, count)
+  count
+}
+
+inline fn digit(number: [u64], power: Size) -> Digit {
+  claim result == digit_of(number, power)
+
+  proof digit_is_in_two_words(number, power)
+  (at, shift) = (power * digit_bits / 64, power * digit_bits % 64)
   above = if at + 1 < number.size { number[at + 1] } else { 0 }
   bits = (number[at] >> shift) | ((above <<% 1) <<% (63 - shift))
   u32(bits & ((1 << digit_bits) - 1))
@@ -64,14 +80,14 @@ simd fn column_sums(left: [u64], right: [u64]) -> List<u64> {
   for at in 0..right_count { digits[tile + at] = digit(right, at) }
 
   var columns = List.filled(lanes * stretch + right_count + tile, u64(0))
-  for place in 0..stretch + right_count - 1 by tile {
+  for power in 0..stretch + right_count - 1 by tile {
     // The vector at i meets the digit at `i + offset`.
-    offset = place - (stretch - 1)
+    offset = power - (stretch - 1)
     (first, end) = (max(-offset - (tile - 1), 0), min(right_count - offset, stretch))
     sums =
       tile_sums(vectors[first..end], digits[tile + first + offset..2 * tile + end + offset - 1])
     for k in 0..lanes {
-      edit part = columns[k * stretch + place..k * stretch + place + tile]
+      edit part = columns[k * stretch + power..k * stretch + power + tile]
       for r in 0..tile { part[r] += sums[r][k] }
     }
   }
@@ -79,19 +95,48 @@ simd fn column_sums(left: [u64], right: [u64]) -> List<u64> {
   columns
 }
 
-// Adds the number that has these sums in its places. It has to fit.
+// Writes the next digit of a number that's being built from its lowest digit up.
+inline fn put_digit(edit number: [u64], power: Size, value: Digit) {
+  proved require ends_at(number, power)
+  claim ends_at(number, power + 1)
+  claim unsigned(number) == unsigned(old number) + value * digit_place(power)
+
+  (at, shift) = (power * digit_bits / 64, power * digit_bits % 64)
+  number[at] |= u64(value) <<% shift
+  spec partial = number
+  number[at + 1] |= (u64(value) >> 1) >> (63 - shift)
+
+  proof digit_is_split((old number)[at], value, shift)
+  proof word_changes(old number, partial, at)
+  proof word_changes(partial, number, at + 1)
+  proof place_of_digit(power)
+}
+
+// Adds the number that has these sums in its places, if that fits in `word_count` words.
 fn add_columns(edit number: [u64], columns: [u64], word_count: Size) {
-  var result = List.filled(columns.size * digit_bits / 64 + 2, u64(0)), carry: u64 = 0
-  for place, column in columns {
-    carry += column
-    value = carry & ((1 << digit_bits) - 1)
-    carry >>= digit_bits
-    (at, shift) = (place * digit_bits / 64, place * digit_bits % 64)
-    result[at] |= value <<% shift
-    result[at + 1] |= (value >> 1) >> (63 - shift)
+  require 64 * word_count <= digit_bits * columns.size
+  claim if columns_value(columns) < place(word_count) {
+    unsigned(number) == unsigned(old number) + columns_value(columns)
   }
 
-  words.add_shorter(edit number, result[..word_count])
+  var carried = List.filled(columns.size * digit_bits / 64 + 2, u64(0)), carry: u64 = 0
+  proof zeros(carried)
+  for power, column in columns {
+    invariant ends_at(carried, power)
+    invariant unsigned(carried) + carry * digit_place(power) == columns_value(columns[..power])
+
+    carry += column
+    put_digit(edit carried, power, u32(carry & ((1 << digit_bits) - 1)))
+    carry >>= digit_bits
+  }
+
+  proof enough_digits(word_count, columns.size)
+  proof split_at(carried, word_count)
+  prove if columns_value(columns) < place(word_count) {
+    carry == 0 and unsigned(carried[word_count..]) == 0
+  }
+
+  words.add_shorter(edit number, carried[..word_count])
 }
 
 fn multiply_by_blocks(left: [u64], right: [u64]) -> List<u64> {
