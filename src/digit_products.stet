@@ -1,6 +1,6 @@
 // Schoolbook multiplication of long numbers, in vectors. The digits are short enough that a whole
 // column of their products fits in a word, so the carries can wait until the end.
-part proofs/digits
+part proofs/columns, proofs/digits
 
 import parallel
 import cpu/simd512
@@ -43,55 +43,111 @@ inline fn digit(number: [u64], power: Size) -> Digit {
   u32(bits & ((1 << digit_bits) - 1))
 }
 
+// Each lane has one stretch of the digits, highest first.
+inline fn in_lanes(number: [u64], stretch: Size) -> List<Vector> {
+  claim is_in_lanes(result, number) and result.size == stretch
+
+  count = digit_count(number)
+  var vectors = List<Vector>.filled(stretch, [0; lanes])
+  for at, edit vector in vectors {
+    for k in 0..lanes {
+      power = k * stretch + (stretch - 1 - at)
+      vector[k] = if power < count { digit(number, power) } else { 0 }
+    }
+  }
+
+  vectors
+}
+
+// The digits with zeros on both sides, for the tiles that overhang them.
+inline fn padded(number: [u64], count: Size) -> List<Digit> {
+  require count * digit_bits >= 64 * number.size
+  claim is_padded(result, number) and result.size == count + 2 * tile
+
+  var digits = List<Digit>.filled(count + 2 * tile, 0)
+  for at in 0..count { digits[tile + at] = digit(number, at) }
+  digits
+}
+
 // For each r, the sum of `left[i] * right[i + r]`.
 inline fn tile_sums(left: [Vector], right: [Digit]) -> TileSums {
   require right.size == left.size + tile - 1
+  proved require left.size <= max_lane_digits
+  claim are_lane_sums(result, left, right, left.size)
 
   var sums = [[u64(0); lanes]; tile]
   for at in 0..left.size {
-    vector = left[at]
+    invariant are_lane_sums(sums, left, right, at)
+
     for r in 0..tile {
-      factor = right[at + r]
-      for k in 0..lanes { sums[r][k] = sums[r][k] +% (u64(vector[k]) *% u64(factor)) }
+      invariant every row in 0..tile {
+        every k in 0..lanes {
+          sums[row][k] == lane_sum(left, right, row, k, at + Int(row < r))
+        }
+      }
+
+      add_products(edit sums[r], left[at], right[at + r])
+      proof one_more_product(left, right, r, at)
     }
   }
 
   sums
 }
 
+inline fn add_products(edit sums: [u64; lanes], vector: Vector, factor: Digit) {
+  claim every k in 0..lanes { sums[k] == (old sums)[k] +% (u64(vector[k]) *% u64(factor)) }
+
+  for k in 0..lanes { sums[k] = sums[k] +% (u64(vector[k]) *% u64(factor)) }
+}
+
+// Adds each lane's sums to the columns from `power` on, counting from that lane's own first digit.
+inline fn add_tile(edit columns: [u64], sums: TileSums, stretch: Size, power: Size) {
+  claim every at in 0..columns.size {
+    columns[at] == (old columns)[at] + from_tile(sums, stretch, at - power, lanes)
+  }
+
+  for k in 0..lanes {
+    invariant every at in 0..columns.size {
+      columns[at] == (old columns)[at] + from_tile(sums, stretch, at - power, k)
+    }
+
+    start = k * stretch + power
+    spec before = columns
+    edit part = columns[start..start + tile]
+    for r in 0..tile { part[r] += sums[r][k] }
+    prove every at in 0..columns.size { columns[at] == before[at] + in_tile(sums, at - start, k) }
+  }
+}
+
 // The sum of the digits' products for each place in the answer.
 simd fn column_sums(left: [u64], right: [u64]) -> List<u64> {
   require left.size <= max_left_words
+  claim columns_value(result) == unsigned(left) * unsigned(right)
 
   simd512.enable()
-
-  // Each lane has one stretch of the left digits, highest first.
-  (left_count, right_count) = (digit_count(left), digit_count(right))
-  stretch = left_count.ceil_div(lanes)
-  var vectors = List<Vector>.filled(stretch, [0; lanes])
-  for k in 0..lanes {
-    for at in 0..min(stretch, left_count - k * stretch) {
-      vectors[stretch - 1 - at][k] = digit(left, k * stretch + at)
+  (stretch, right_count) = (digit_count(left).ceil_div(lanes), digit_count(right))
+  (vectors, digits) = (in_lanes(left, stretch), padded(right, right_count))
+  var columns = List.filled(lanes * stretch + right_count + tile, u64(0)), power: Size = 0
+  proof nothing_gathered(left, right, stretch, lanes)
+  while power < stretch + right_count - 1 {
+    invariant columns.size == lanes * stretch + right_count + tile
+    invariant every at in 0..columns.size {
+      columns[at] == gathered(left, right, stretch, power, at, lanes)
     }
-  }
 
-  // The right digits have zeros on both sides, for the tiles that overhang them.
-  var digits = List<Digit>.filled(right_count + 2 * tile, 0)
-  for at in 0..right_count { digits[tile + at] = digit(right, at) }
-
-  var columns = List.filled(lanes * stretch + right_count + tile, u64(0))
-  for power in 0..stretch + right_count - 1 by tile {
     // The vector at i meets the digit at `i + offset`.
     offset = power - (stretch - 1)
     (first, end) = (max(-offset - (tile - 1), 0), min(right_count - offset, stretch))
     sums =
       tile_sums(vectors[first..end], digits[tile + first + offset..2 * tile + end + offset - 1])
-    for k in 0..lanes {
-      edit part = columns[k * stretch + power..k * stretch + power + tile]
-      for r in 0..tile { part[r] += sums[r][k] }
-    }
+    proof tile_has_columns(sums, vectors, digits, left, right, power, first, end)
+    proof tile_is_gathered(sums, left, right, stretch, power, lanes)
+    add_tile(edit columns, sums, stretch, power)
+    power += tile
   }
 
+  proof all_gathered(left, right, stretch, power, lanes)
+  proof columns_make_product(columns, left, right, lanes * stretch)
   columns
 }
 
