@@ -5,9 +5,7 @@ part proofs/columns, proofs/digits
 import parallel
 import cpu/simd512
 import ./numbers { place, radix, unsigned }
-import ./proofs/places {
-  one_more_word, part_changes, place_of_sum, product_fits, split_at, word_changes, zeros,
-}
+import ./proofs/places { one_more_part, place_of_sum, product_fits, split_at, word_changes, zeros }
 import ./words
 
 // A column adds up at most 2^11 products of 52 bits.
@@ -195,14 +193,40 @@ fn add_columns(edit number: [u64], columns: [u64], word_count: Size) {
   words.add_shorter(edit number, carried[..word_count])
 }
 
+// Adds the product of a block of left words and all of the right ones.
+fn add_block(edit product: [u64], block: [u64], right: [u64]) {
+  claim unsigned(product) == unsigned(old product) + unsigned(block) * unsigned(right)
+
+  var start: Size = 0
+  while start < right.size {
+    invariant start <= right.size
+    invariant unsigned(product)
+      == unsigned(old product) + unsigned(block) * unsigned(right[..start])
+
+    end = min(start + max_right_words, right.size)
+    other = right[start..end]
+    spec before = product
+    add_columns(edit product[start..], column_sums(block, other), block.size + other.size)
+    proof product_fits(block, other)
+    proof one_more_part(before, product, right, start, end, unsigned(block))
+    start = end
+  }
+}
+
 fn multiply_by_blocks(left: [u64], right: [u64]) -> List<u64> {
-  var product = List.filled(left.size + right.size, u64(0))
+  claim unsigned(result) == unsigned(left) * unsigned(right)
+
+  var product = List.filled(left.size + right.size, u64(0)), start: Size = 0
+  proof zeros(product)
   block_size = left.size.ceil_div(left.size.ceil_div(max_left_words))
-  for i in 0..left.size by block_size {
-    for j in 0..right.size by max_right_words {
-      (one, other) = (left[i..].first_items(block_size), right[j..].first_items(max_right_words))
-      add_columns(edit product[i + j..], column_sums(one, other), one.size + other.size)
-    }
+  while start < left.size {
+    invariant start <= left.size and unsigned(product) == unsigned(left[..start]) * unsigned(right)
+
+    end = min(start + block_size, left.size)
+    spec before = product
+    add_block(edit product[start..], left[start..end], right)
+    proof one_more_part(before, product, left, start, end, unsigned(right))
+    start = end
   }
 
   product
@@ -212,9 +236,19 @@ const max_parts = 8
 
 pub fn multiply(edit product: [u64], left: [u64], right: [u64]) {
   require left.size > 0, product.size == left.size + right.size
+  claim unsigned(product) == unsigned(left) * unsigned(right)
 
-  part_size = left.size.ceil_div(min(left.size.ceil_div(max_left_words), max_parts))
-  parts = parallel.map(left.chunks(part_size).list(), part => multiply_by_blocks(part, right))
+  count = min(left.size.ceil_div(max_left_words), max_parts)
+  bounds = List.filled_by(count + 1, at => left.size * at / count)
+  parts =
+    parallel.filled_by(count, at => multiply_by_blocks(left[bounds[at]..bounds[at + 1]], right))
   product.fill(0)
-  for at, part in parts { words.add_shorter(edit product[at * part_size..], part) }
+  proof zeros(product)
+  for at, part in parts {
+    invariant unsigned(product) == unsigned(left[..bounds[at]]) * unsigned(right)
+
+    spec before = product
+    words.add_shorter(edit product[bounds[at]..], part)
+    proof one_more_part(before, product, left, bounds[at], bounds[at + 1], unsigned(right))
+  }
 }

@@ -84,6 +84,7 @@ fn multiply_by_runs(edit product: [u64], left: [u64], right: [u64]) {
 
 pub fn multiply(edit product: [u64], left: [u64], right: [u64]) {
   require product.size == left.size + right.size
+  claim unsigned(product) == unsigned(left) * unsigned(right)
 
   if min(left.size, right.size) < min_words { return words.multiply(edit product, left, right) }
 

@@ -84,6 +84,26 @@ pub proof fn word_changes(before: [u64], after: [u64], at: Int) {
   part_changes(before, after, at, at + 1)
 }
 
+// Adding a multiple of some of a number's words, at their own place, takes them into a product.
+pub proof fn one_more_part(
+  before: [u64],
+  after: [u64],
+  number: [u64],
+  start: Int,
+  end: Int,
+  factor: Int,
+) {
+  require 0 <= start <= end <= number.size, start <= before.size == after.size
+  require after[..start] == before[..start]
+  require unsigned(after[start..])
+    == unsigned(before[start..]) + unsigned(number[start..end]) * factor
+  claim unsigned(after) - unsigned(before)
+    == (unsigned(number[..end]) - unsigned(number[..start])) * factor
+
+  part_changes(before, after, start, after.size)
+  split_at(number[..end], start)
+}
+
 // How many times over a value has wrapped.
 pub spec fn laps(value: Int, number: [u64]) -> Int {
   opaque
