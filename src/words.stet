@@ -1,6 +1,7 @@
 // Arithmetic on arrays of 64-bit words, lowest word first. A signed number is in two's complement,
 // so these wrap on purpose.
 import ./numbers { place, radix, signed, unsigned, wraps_to }
+import ./proofs/signed_products { four_parts_make_product }
 import ./proofs/shifts { shifted_left, shifted_right }
 import ./proofs/quotients { is_quotient, is_right_after, newton_step, odd_square, quotient_word }
 import ./proofs/places {
@@ -261,21 +262,39 @@ pub fn multiply_signed(
   multiplier: Multiplier = multiply,
 ) {
   require left.size > 0, right.size == left.size, product.size == 2 * left.size - 1
+  claim wraps_to(signed(left) * signed(right), product)
 
   size = left.size - 1
   multiplier(edit product[..2 * size], left[..size], right[..size])
   product[2 * size] = left[size] *% right[size]
+  spec corners = product
   add_signed_multiple(edit product[size..], left[..size], right[size])
+  spec partial = product
   add_signed_multiple(edit product[size..], right[..size], left[size])
+  proof four_parts_make_product(left, right, corners, partial, product)
 }
 
 fn add_signed_multiple(edit number: [u64], other: [u64], factor: u64) {
   require number.size == other.size + 1
+  claim wraps_to(unsigned(old number) + unsigned(other) * Int.wrap(factor), number)
 
-  if factor == 0 { return }
+  spec total = unsigned(number) + unsigned(other) * Int.wrap(factor)
+  if factor == 0 {
+    proof wraps_by(total, number, 0)
+    return
+  }
+
   carry = add_multiple(edit number[..other.size], other, factor)
+  spec overflow = (number[other.size] + carry) / radix()
   number[other.size] = number[other.size] +% carry
+  proof one_more_word(number, other.size)
+  proof one_more_word(old number, other.size)
+  prove unsigned(number) + overflow * place(number.size)
+    == unsigned(old number) + unsigned(other) * factor
 
   // Read as unsigned, a negative factor was 2^64 too large.
-  if Int.wrap(factor) < 0 { _ = subtract(edit number[1..], other) }
+  spec before = number
+  borrow = if Int.wrap(factor) < 0 { subtract(edit number[1..], other) } else { 0 }
+  proof part_changes(before, number, 1, number.size)
+  proof wraps_by(total, number, overflow - borrow)
 }
