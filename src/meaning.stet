@@ -61,12 +61,18 @@ pub spec fn is_safe(step: Step, values: [Int], widths: [Width], unit: Int) -> Bo
     and fits(result_of(step.operation, values), widths, step.target, unit)
 }
 
-// No step leaves a remainder, and no buffer ever holds a value outside its width.
+// No step leaves a remainder, no buffer ever holds a value outside its width, and each result is in
+// a buffer that has been written.
 pub spec fn runs_safely(program: Program, inputs: [Int], unit: Int) -> Bool {
   (every buffer in 0..inputs.size { fits(inputs[buffer], program.widths, buffer, unit) })
+    and (every buffer in program.outputs { buffer < values_after(program.steps, inputs).size })
     and every at in 0..program.steps.size {
       is_safe(program.steps[at], values_after(program.steps[..at], inputs), program.widths, unit)
     }
+}
+
+pub spec fn leaves_pieces_alone(program: Program, pieces: Int) -> Bool {
+  every step in program.steps { step.target >= pieces }
 }
 
 // The number that has these pieces, lowest first.

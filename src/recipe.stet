@@ -1,5 +1,5 @@
 // A multiplication recipe, and the check that it's right for all operands.
-import ./meaning { are_below, assembled, paired, results, runs_safely }
+import ./meaning { are_below, assembled, leaves_pieces_alone, paired, results, runs_safely }
 import ./program { Program }
 import ./proofs/recipes { is_sound, passes_evaluation, sound_recipe_multiplies, starting_forms }
 import ./proofs/forms { result_forms }
@@ -31,7 +31,8 @@ pub type Verified { pub readonly recipe: Recipe }
   claim is_sound(@recipe)
 
 // A verified recipe multiplies any two operands exactly, with pieces of any size. On the way, no
-// division leaves a remainder and no buffer exceeds its width.
+// division leaves a remainder, no buffer exceeds its width and no piece is overwritten. No
+// coefficient of the answer is negative, so each can be added in as an unsigned number.
 pub proof fn multiplies_all_operands(verified: Verified, a: [Int], b: [Int], base: Int) {
   require a.size == verified.recipe.shape.left, are_below(a, base)
   require b.size == verified.recipe.shape.right, are_below(b, base)
@@ -42,6 +43,8 @@ pub proof fn multiplies_all_operands(verified: Verified, a: [Int], b: [Int], bas
     == assembled(a, base) * assembled(b, base)
   claim runs_safely(recipe.left, a, base) and runs_safely(recipe.right, b, base)
   claim runs_safely(recipe.untangle, products, base * base)
+  claim leaves_pieces_alone(recipe.left, a.size) and leaves_pieces_alone(recipe.right, b.size)
+  claim every coefficient in results(recipe.untangle, products) { coefficient >= 0 }
 
   sound_recipe_multiplies(recipe, a, b, base)
 }

@@ -212,3 +212,20 @@ pub proof fn diagonals_make_product(a: [Int], b: [Int], base: Int) {
   assembled_diagonals(a, b, base, a.size + b.size - 1)
   whole_product(a, b, base, a.size + b.size - 1)
 }
+
+proof fn coefficient_is_not_negative(a: [Int], b: [Int], base: Int, power: Int) {
+  require are_below(a, base), are_below(b, base)
+  claim coefficient(a, b, power) >= 0
+
+  if a.size > 0 { coefficient_is_not_negative(a[..a.size - 1], b, base, power) }
+}
+
+pub proof fn diagonals_are_not_negative(a: [Int], b: [Int], base: Int, count: Int) {
+  require are_below(a, base), are_below(b, base)
+  claim every form in diagonals(a.size, b.size, count) { value(form, outer(a, b)) >= 0 }
+
+  if count <= 0 { return }
+  diagonals_are_not_negative(a, b, base, count - 1)
+  value_of_diagonal(a, b, count - 1)
+  coefficient_is_not_negative(a, b, base, count - 1)
+}

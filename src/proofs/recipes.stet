@@ -1,15 +1,17 @@
 // What verification checks of a whole recipe, and why that's enough.
-import ../meaning { are_below, assembled, paired, results, runs_safely }
+import ../meaning { are_below, assembled, leaves_pieces_alone, paired, results, runs_safely }
 import ../program { Program }
 import ../recipe { Recipe, Shape }
 import ./forms { all_sized, form_in, passes, program_is_sound, result_forms, value, values }
 import ./products {
-  diagonals, diagonals_make_product, outer, outer_is_below, singles, value_of_outer,
-  values_of_singles,
+  diagonals, diagonals_are_not_negative, diagonals_make_product, outer, outer_is_below, singles,
+  value_of_outer, values_of_singles,
 }
 
 pub spec fn passes_evaluation(program: Program, pieces: Int, count: Int) -> Bool {
-  passes(program, singles(pieces)) and program.outputs.size == count
+  passes(program, singles(pieces))
+    and program.outputs.size == count
+    and leaves_pieces_alone(program, pieces)
 }
 
 pub spec fn starting_forms(shape: Shape, left: Program, right: Program) -> [[Int]] {
@@ -38,6 +40,7 @@ pub proof fn sound_recipe_multiplies(recipe: Recipe, a: [Int], b: [Int], base: I
     == assembled(a, base) * assembled(b, base)
   claim runs_safely(recipe.left, a, base) and runs_safely(recipe.right, b, base)
   claim runs_safely(recipe.untangle, products, base * base)
+  claim every coefficient in results(recipe.untangle, products) { coefficient >= 0 }
 
   prove 0 <= a[0] < base
   values_of_singles(a)
@@ -58,4 +61,5 @@ pub proof fn sound_recipe_multiplies(recipe: Recipe, a: [Int], b: [Int], base: I
   outer_is_below(a, b, base)
   program_is_sound(recipe.untangle, start, outer(a, b), base * base)
   diagonals_make_product(a, b, base)
+  diagonals_are_not_negative(a, b, base, a.size + b.size - 1)
 }
