@@ -1,28 +1,43 @@
 // Runs a verified recipe on word arrays, with schoolbook multiplication for its products.
-import ./program { Program, Step, Width }
-import ./recipe { Recipe, Verified }
+part proofs/runs
+
+import ./meaning {
+  are_below, assembled, fits, held, is_exact, is_safe, paired, result_of, results, runs_safely,
+  values_after, written,
+}
+import ./numbers { place, radix, signed, unsigned, wraps_to }
+import ./program { Operation, Program, Step, Width }
+import ./proofs/forms { combined, divides_evenly }
+import ./proofs/places {
+  laps, part_changes, place_of_sum, product_fits, signed_top, split_at, wraps_by, zeros,
+}
+import ./recipe { Recipe, Verified, multiplies_all_operands }
 import ./words
 
 // Each buffer has one word on top for its extra bits and its sign.
 type Buffers = List<List<u64>>
 
 fn buffers_for(program: Program, size: Size) -> Buffers {
+  claim are_sized(result, size)
+
   List.filled(program.widths.size, List.filled(size + 1, u64(0)))
 }
 
 // Holds all the memory that a recipe needs for pieces of one size.
 pub type Runner {
-  recipe: Recipe,
-  piece_words: Size,
+  pub readonly verified: Verified,
+  pub readonly piece_words: Size,
   left: Buffers,
   right: Buffers,
   products: Buffers,
 }
+  claim are_sized(@left, @piece_words) and are_sized(@right, @piece_words)
+  claim are_sized(@products, 2 * @piece_words)
 
 pub fn Runner.new(verified: Verified, piece_words: Size) -> Runner {
   recipe = verified.recipe
   Runner {
-    recipe,
+    verified,
     piece_words,
     left: buffers_for(recipe.left, piece_words),
     right: buffers_for(recipe.right, piece_words),
@@ -36,7 +51,14 @@ fn check_width(buffer: [u64], width: Width) {
   if excess != 0 and not (width.is_signed and excess == -1) { panic("a value exceeded its width") }
 }
 
-fn run_step(step: Step, edit buffers: [List<u64>]) {
+fn run_step(step: Step, edit buffers: [List<u64>], size: ProofOnly<Size>) {
+  proved require are_sized(buffers, size)
+  claim are_sized(buffers, size) and step.target < buffers.size
+  claim every at in 0..buffers.size { at == step.target or buffers[at] == (old buffers)[at] }
+  claim if is_exact(step.operation, numbers_in(old buffers)) {
+    wraps_to(result_of(step.operation, numbers_in(old buffers)), buffers[step.target])
+  }
+
   target = step.target
   (first, second) = step.operation.sources()
   if target != first and target != second {
@@ -61,27 +83,92 @@ fn run_step(step: Step, edit buffers: [List<u64>]) {
     :shift_right(_, bits) => words.shift_right(edit buffers[target], bits)
     :divide(_, divisor) => words.divide_exactly(edit buffers[target], u64(divisor))
   }
+
+  proof operation_wraps(
+    step.operation,
+    (old buffers)[first],
+    (old buffers)[second],
+    buffers[target],
+  )
 }
 
-fn run_program(program: Program, edit buffers: [List<u64>]) {
-  for step in program.steps {
-    run_step(step, edit buffers)
+fn run_program(program: Program, edit buffers: [List<u64>], start: ProofOnly<Start>) {
+  proved require are_sized(buffers, start.size), are_held(start.inputs, buffers)
+  proved require runs_safely(program, start.inputs, place(start.size))
+  claim are_sized(buffers, start.size)
+    and are_held(values_after(program.steps, start.inputs), buffers)
+
+  for at, step in program.steps {
+    invariant are_sized(buffers, start.size)
+    invariant are_held(values_after(program.steps[..at], start.inputs), buffers)
+
+    spec before = buffers
+    run_step(step, edit buffers, proof_only(start.size))
+    proof step_is_held(
+      step,
+      values_after(program.steps[..at], start.inputs),
+      before,
+      buffers,
+      program.widths,
+      start.size,
+    )
     check_width(buffers[step.target], program.widths[step.target])
   }
 }
 
-fn evaluate(program: Program, operand: [u64], size: Size, edit buffers: [List<u64>]) {
-  for piece in 0..operand.size / size {
-    buffers[piece][..size].copy_from(operand[piece * size..(piece + 1) * size])
+fn evaluate(program: Program, operand: [u64], pieces: Size, size: Size, edit buffers: [List<u64>]) {
+  proved require are_sized(buffers, size), operand.size == pieces * size
+  proved require runs_safely(program, pieces_of(operand, size, pieces), place(size))
+  claim are_sized(buffers, size)
+  claim are_held(values_after(program.steps, pieces_of(operand, size, pieces)), buffers)
+
+  for piece in 0..pieces {
+    invariant are_sized(buffers, size) and are_held(pieces_of(operand, size, piece), buffers)
+
+    load(edit buffers[piece], operand[piece * size..(piece + 1) * size])
   }
 
-  run_program(program, edit buffers)
+  run_program(
+    program,
+    edit buffers,
+    proof_only(Start { inputs: pieces_of(operand, size, pieces), size }),
+  )
 }
 
-// Adds a coefficient into the answer from its place upward. The top word of the last one is past
-// the end of the answer, and is 0.
-fn add_coefficient(edit answer: [u64], coefficient: [u64]) {
-  words.add_shorter(edit answer, coefficient.first_items(answer.size))
+fn load(edit buffer: [u64], piece: [u64]) {
+  require buffer.size == piece.size + 1
+  claim signed(buffer) == unsigned(piece)
+
+  buffer[..piece.size].copy_from(piece)
+  buffer[piece.size] = 0
+  prove buffer[..piece.size] == piece
+}
+
+// Adds the coefficients into the answer, each from its own place upward. The top word of the last
+// one is past the end of the answer, and is 0.
+fn assemble(
+  edit answer: [u64],
+  buffers: [List<u64>],
+  outputs: [Size],
+  size: Size,
+  coefficients: ProofOnly<Values>,
+) {
+  proved require are_results(coefficients.all, buffers, outputs)
+  proved require every coefficient in coefficients.all { coefficient >= 0 }
+  proved require assembled(coefficients.all, place(size)) < place(answer.size)
+  claim unsigned(answer) == assembled(coefficients.all, place(size))
+
+  answer.fill(0)
+  proof zeros(answer)
+  for power, buffer in outputs {
+    invariant unsigned(answer) == assembled(coefficients.all[..power], place(size))
+
+    spec before = answer
+    start = power * size
+    words.add_shorter(edit answer[start..], buffers[buffer].first_items(answer.size - start))
+    proof coefficient_fits(coefficients.all, power, buffers[buffer], size, answer.size)
+    proof part_changes(before, answer, start, answer.size)
+  }
 }
 
 pub fn Runner.multiply(
@@ -91,25 +178,47 @@ pub fn Runner.multiply(
   right: [u64],
   multiplier: words.Multiplier = words.multiply,
 ) {
-  require left.size == @recipe.shape.left * @piece_words
-  require right.size == @recipe.shape.right * @piece_words
+  require left.size == @verified.recipe.shape.left * @piece_words
+  require right.size == @verified.recipe.shape.right * @piece_words
   require answer.size == left.size + right.size
+  claim unsigned(answer) == unsigned(left) * unsigned(right)
 
-  evaluate(@recipe.left, left, @piece_words, edit @left)
-  evaluate(@recipe.right, right, @piece_words, edit @right)
-  for at, buffer in @recipe.left.outputs {
+  recipe = @verified.recipe
+  size = @piece_words
+  spec a = pieces_of(left, size, recipe.shape.left)
+  spec b = pieces_of(right, size, recipe.shape.right)
+  spec products = paired(results(recipe.left, a), results(recipe.right, b))
+  proof pieces_make_number(left, size, recipe.shape.left)
+  proof pieces_make_number(right, size, recipe.shape.right)
+  proof multiplies_all_operands(@verified, a, b, place(size))
+  proof place_of_sum(size, size)
+  proof product_fits(left, right)
+
+  evaluate(recipe.left, left, recipe.shape.left, size, edit @left)
+  evaluate(recipe.right, right, recipe.shape.right, size, edit @right)
+  for at, buffer in recipe.left.outputs {
+    invariant are_sized(@products, 2 * size) and are_held(products[..at], @products)
+
     words.multiply_signed(
       edit @products[at],
       @left[buffer],
-      @right[@recipe.right.outputs[at]],
+      @right[recipe.right.outputs[at]],
       multiplier,
     )
-    check_width(@products[at], @recipe.untangle.widths[at])
+    proof fits_in_buffer(products[at], @products[at], recipe.untangle.widths, at)
+    check_width(@products[at], recipe.untangle.widths[at])
   }
 
-  run_program(@recipe.untangle, edit @products)
-  answer.fill(0)
-  for power, buffer in @recipe.untangle.outputs {
-    add_coefficient(edit answer[power * @piece_words..], @products[buffer])
-  }
+  run_program(
+    recipe.untangle,
+    edit @products,
+    proof_only(Start { inputs: products, size: 2 * size }),
+  )
+  assemble(
+    edit answer,
+    @products,
+    recipe.untangle.outputs,
+    size,
+    proof_only(Values { all: results(recipe.untangle, products) }),
+  )
 }

@@ -100,6 +100,7 @@ pub fn subtract_shorter(edit number: [u64], other: [u64]) {
 pub fn subtract_from(edit number: [u64], other: [u64]) -> u64 {
   require number.size == other.size
   claim unsigned(number) - result * place(number.size) == unsigned(other) - unsigned(old number)
+  claim result <= 1
 
   var borrow: u64 = 0
   for at in 0..number.size {
