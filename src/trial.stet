@@ -35,9 +35,29 @@ fn Case.new(shape: Shape, piece_words: Size, left: Pattern, right: Pattern) -> C
   }
 }
 
-// The recipe is verified, so a difference would be a bug in the word arithmetic.
+const prime = (1 << 61) - 1
+
+// The remainder after dividing by the prime, for which 2^61 counts as 1 and 2^64 as 8.
+fn residue(number: [u64]) -> i128 {
+  var rest: u64 = 0
+  for word in reverse number {
+    invariant rest < (1 << 62) + 128
+
+    rest = ((rest <<% 3) & prime) + (rest >> 58) + (word & prime) + (word >> 61)
+  }
+
+  i128(rest % prime)
+}
+
+// The two methods share their word products, so this checks an answer without any of those.
+fn passes_residue_check(answer: [u64], left: [u64], right: [u64]) -> Bool {
+  residue(left) * residue(right) % prime == residue(answer)
+}
+
+// Both methods are proved, so a failure would be a fault of the compiler or the processor.
 fn Case.compare(self) {
   if @by_recipe != @by_schoolbook { panic("a recipe and schoolbook multiplication disagree") }
+  if not passes_residue_check(@by_recipe, @left, @right) { panic("both methods are wrong") }
 }
 
 // Compares the two methods on each pair of patterns, and returns how many pairs that was.
