@@ -88,6 +88,12 @@ fn run_round(entries: [Entry], budget: Size) -> Round {
     if result.finds[at] is some(find) { identical(find.draft, entries[at].draft) }
   }
 
+  // Every search's moves are counted.
+  claim search_all.calls.size == 1
+  claim every search_all(_, _) returned outcomes {
+    result.tried == outcomes.sum(outcome => outcome.tried)
+  }
+
   // Each search that finished an untangling has a find.
   claim every search_all(_, _) returned outcomes {
     every at in 0..entries.size {
@@ -191,7 +197,11 @@ fn run_race(request: Request) -> Race {
 }
 
 pub fn hold_contest(request: Request) -> Findings {
+  // All the searching is done in rounds, and their moves together keep to the budget.
+  claim never uses search_all except [run_round]
+  claim result.tried == run_round.calls.sum(call => call.result?.tried else 0)
   claim result.tried <= request.budget
+
   claim every design in result.designs { is_designed_for(design, request) }
   claim if result.winner is some(winner) {
     result.designs.has(winner) and winner.temporaries() <= request.buffer_limit
@@ -203,6 +213,13 @@ pub fn hold_contest(request: Request) -> Findings {
       if found is some(find) and find.temporaries <= request.buffer_limit {
         result.winner is some(winner) and winner.cost <= find.cost
       }
+    }
+  }
+
+  // The same goes for each lower limit, and the designs that are listed beside the winner.
+  claim every run_round(_, _) returned round {
+    every found in round.finds {
+      if found is some(find) { is_matched(find, result.designs) }
     }
   }
 

@@ -41,6 +41,10 @@ pub fn Searcher.search(
 ) -> Outcome {
   require machine.costs == @catalog.costs
   claim result.tried <= budget
+  claim Beam.run.calls.size == 1
+  claim every Beam.run(_, _, _, _, given, _, _) returned course {
+    result.tried == given - course.moves_left
+  }
 
   (top, goal) = (start.entry_count(), points.size)
   width = (budget / (4 * top * goal)).clamp(16, max_width)
