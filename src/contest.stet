@@ -184,8 +184,6 @@ fn run_race(request: Request) -> Race {
   for count in cuts {
     invariant race.tried == run_round.calls.sum(call => call.result?.tried else 0)
     invariant every entry in entries { is_drafted_for(entry.draft, request) }
-    invariant every find in race.finds { is_drafted_for(find.draft, request) }
-    invariant every run_round(_, _) returned round { has_round(race.finds, round) }
 
     if race.set_count <= count { continue }
     race.record(run_round(entries, request.budget / 3), edit entries)

@@ -27,8 +27,6 @@ pub proof fn evaluates_at_its_points(design: Design, a: [Int], b: [Int], base: I
   claim results(design.verified.recipe.left, a) == design.points.map(point => value_at(point, a))
   claim results(design.verified.recipe.right, b) == design.points.map(point => value_at(point, b))
 
-  prove 0 <= a[0] < base
-
   weights_give_values(design.verified.recipe.left, design.points, a, base)
   weights_give_values(design.verified.recipe.right, design.points, b, base)
 }

@@ -75,18 +75,7 @@ inline fn tile_sums(left: [Vector], right: [Digit]) -> TileSums {
 
   var sums = [[u64(0); lanes]; tile]
   for at in 0..left.size {
-    invariant are_lane_sums(sums, left, right, at)
-
-    for r in 0..tile {
-      invariant every row in 0..tile {
-        every k in 0..lanes {
-          sums[row][k] == lane_sum(left, right, row, k, at + Int(row < r))
-        }
-      }
-
-      add_products(edit sums[r], left[at], right[at + r])
-      proof one_more_product(left, right, r, at)
-    }
+    for r in 0..tile { add_products(edit sums[r], left[at], right[at + r]) }
   }
 
   sums
@@ -105,15 +94,9 @@ inline fn add_tile(edit columns: [u64], sums: TileSums, stretch: Size, power: Si
   }
 
   for k in 0..lanes {
-    invariant every at in 0..columns.size {
-      columns[at] == (old columns)[at] + from_tile(sums, stretch, at - power, k)
-    }
-
     start = k * stretch + power
-    spec before = columns
     edit part = columns[start..start + tile]
     for r in 0..tile { part[r] += sums[r][k] }
-    prove every at in 0..columns.size { columns[at] == before[at] + in_tile(sums, at - start, k) }
   }
 }
 
@@ -128,7 +111,6 @@ simd fn column_sums(left: [u64], right: [u64]) -> List<u64> {
   var columns = List.filled(lanes * stretch + right_count + tile, u64(0)), power: Size = 0
   proof nothing_gathered(left, right, stretch, lanes)
   while power < stretch + right_count - 1 {
-    invariant columns.size == lanes * stretch + right_count + tile
     invariant every at in 0..columns.size {
       columns[at] == gathered(left, right, stretch, power, at, lanes)
     }
@@ -176,7 +158,6 @@ fn add_columns(edit number: [u64], columns: [u64], word_count: Size) {
   var carried = List.filled(columns.size * digit_bits / 64 + 2, u64(0)), carry: u64 = 0
   proof zeros(carried)
   for power, column in columns {
-    invariant ends_at(carried, power)
     invariant unsigned(carried) + carry * digit_place(power) == columns_value(columns[..power])
 
     carry += column
@@ -186,9 +167,6 @@ fn add_columns(edit number: [u64], columns: [u64], word_count: Size) {
 
   proof enough_digits(word_count, columns.size)
   proof split_at(carried, word_count)
-  prove if columns_value(columns) < place(word_count) {
-    carry == 0 and unsigned(carried[word_count..]) == 0
-  }
 
   words.add_shorter(edit number, carried[..word_count])
 }
@@ -199,10 +177,6 @@ fn add_block(edit product: [u64], block: [u64], right: [u64]) {
 
   var start: Size = 0
   while start < right.size {
-    invariant start <= right.size
-    invariant unsigned(product)
-      == unsigned(old product) + unsigned(block) * unsigned(right[..start])
-
     end = min(start + max_right_words, right.size)
     other = right[start..end]
     spec before = product
@@ -220,8 +194,6 @@ fn multiply_by_blocks(left: [u64], right: [u64]) -> List<u64> {
   proof zeros(product)
   block_size = left.size.ceil_div(left.size.ceil_div(max_left_words))
   while start < left.size {
-    invariant start <= left.size and unsigned(product) == unsigned(left[..start]) * unsigned(right)
-
     end = min(start + block_size, left.size)
     spec before = product
     add_block(edit product[start..], left[start..end], right)

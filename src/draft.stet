@@ -75,9 +75,7 @@ fn with_signs(sketch: [Step], products: [Form]) -> List<Step> {
 
   var forms = copy products, steps = List<Step>()
   var is_negated = List.filled(products.size + plan.max_temporaries, false)
-  for at, step in sketch {
-    invariant are_alike(steps, sketch[..at])
-
+  for step in sketch {
     (first, second) = step.operation.sources()
     var operation = step.operation, negates = is_negated[first]
     if operation is :add(_, _) | :subtract(_, _) {

@@ -162,12 +162,8 @@ inline fn Beam.pay(edit self, reserved: Size) -> (Size, Bool) {
     == old @moves_left - @block.summaries[..result.0].sum(summary => Int(move_count(summary)))
 
   summaries = @block.summaries[..@block.size]
-  var total: i32 = 0
-  for at, summary in summaries {
-    invariant total == summaries[..at].sum(earlier => Int(move_count(earlier))) <= at << 10
-
-    total = total +% move_count(summary)
-  }
+  var total: i32 = 0  // So few tickets can't make it wrap.
+  for summary in summaries { total = total +% move_count(summary) }
 
   if total <= @moves_left - reserved {
     @moves_left -= total

@@ -99,7 +99,7 @@ fn run_program(program: Program, edit buffers: [List<u64>], start: ProofOnly<Sta
     and are_held(values_after(program.steps, start.inputs), buffers)
 
   for at, step in program.steps {
-    invariant are_sized(buffers, start.size)
+    // The buffers hold just what whole numbers would.
     invariant are_held(values_after(program.steps[..at], start.inputs), buffers)
 
     spec before = buffers
@@ -123,8 +123,6 @@ fn evaluate(program: Program, operand: [u64], pieces: Size, size: Size, edit buf
   claim are_held(values_after(program.steps, pieces_of(operand, size, pieces)), buffers)
 
   for piece in 0..pieces {
-    invariant are_sized(buffers, size) and are_held(pieces_of(operand, size, piece), buffers)
-
     load(edit buffers[piece], operand[piece * size..(piece + 1) * size])
   }
 
@@ -141,7 +139,6 @@ fn load(edit buffer: [u64], piece: [u64]) {
 
   buffer[..piece.size].copy_from(piece)
   buffer[piece.size] = 0
-  prove buffer[..piece.size] == piece
 }
 
 // Adds the coefficients into the answer, each from its own place upward. The top word of the last

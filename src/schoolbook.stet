@@ -59,7 +59,6 @@ fn multiply_by_runs(edit product: [u64], left: [u64], right: [u64]) {
   proof zeros(product[..left.size])
   var at: Size = 0
   while at < right.size {
-    invariant at <= right.size
     invariant every above in at + left.size..product.size { product[above] == 0 }
     invariant unsigned(product[..at + left.size]) == unsigned(left) * unsigned(right[..at])
 
@@ -74,8 +73,6 @@ fn multiply_by_runs(edit product: [u64], left: [u64], right: [u64]) {
       proof unwrapped(unsigned(left) * unsigned(right[..end]), product[..end + left.size])
     } else {
       if right[at] != 0 { words.add_row(edit product, at, left, right[at]) }
-      proof one_more_word(right, at)
-      proof one_more_word(product, at + left.size)
     }
 
     at = end

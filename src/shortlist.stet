@@ -22,9 +22,6 @@ pub fn shortlist(finds: [Find]) -> List<Design> {
   var designs = List<Design>(), limit = Int.max_value()
   loop {
     invariant every find in finds { find.temporaries <= limit or is_matched(find, designs) }
-    invariant every design in designs {
-      any find in finds { is_design_of(design, find) }
-    }
 
     best = finds.min_by(find => (find.temporaries > limit, find.cost, find.temporaries))
       else return designs

@@ -41,6 +41,7 @@ const prime = (1 << 61) - 1
 fn residue(number: [u64]) -> i128 {
   var rest: u64 = 0
   for word in reverse number {
+    // So the shift only loses bits that are added back.
     invariant rest < (1 << 62) + 128
 
     rest = ((rest <<% 3) & prime) + (rest >> 58) + (word & prime) + (word >> 61)

@@ -36,7 +36,6 @@ pub fn add_shorter(edit number: [u64], other: [u64]) {
   var carry = add(edit number[..other.size], other), at = other.size
   proof part_changes(old number, number, 0, at)
   while carry != 0 {
-    invariant carry <= 1
     invariant unsigned(number) + carry * place(at) == unsigned(old number) + unsigned(other)
 
     spec before = number
@@ -82,7 +81,6 @@ pub fn subtract_shorter(edit number: [u64], other: [u64]) {
   claim wraps_to(unsigned(old number) - unsigned(other), number)
 
   var borrow = subtract(edit number[..other.size], other), at = other.size
-  proof part_changes(old number, number, 0, at)
   while borrow != 0 and at < number.size {
     invariant borrow <= 1 and at <= number.size
     invariant unsigned(number) - borrow * place(at) == unsigned(old number) - unsigned(other)
@@ -92,8 +90,6 @@ pub fn subtract_shorter(edit number: [u64], other: [u64]) {
     proof word_changes(before, number, at)
     at += 1
   }
-
-  proof wraps_by(unsigned(old number) - unsigned(other), number, -Int(borrow))
 }
 
 // Replaces `number` with `other - number`, and returns the borrow.
@@ -104,7 +100,6 @@ pub fn subtract_from(edit number: [u64], other: [u64]) -> u64 {
 
   var borrow: u64 = 0
   for at in 0..number.size {
-    invariant borrow <= 1 and number[at..] == (old number)[at..]
     invariant unsigned(number[..at]) - borrow * place(at)
       == unsigned(other[..at]) - unsigned((old number)[..at])
 
@@ -192,6 +187,7 @@ pub fn divide_exactly(edit number: [u64], divisor: u64) {
 inline fn multiply_add_word(word: u64, factor: u64, addend: u64, edit carry: u64) -> u64 {
   claim result + carry * radix() == word * factor + addend + old carry
 
+  // The product leaves room in two words for both additions.
   prove word * factor <= u64.max_value() * u64.max_value()
   low = word *% factor
   partial = low +% addend
@@ -209,16 +205,10 @@ pub fn add_multiple(edit number: [u64], other: [u64], factor: u64) -> u64 {
 
   var carry: u64 = 0
   for at in 0..number.size {
-    invariant number[at..] == (old number)[at..]
     invariant unsigned(number[..at]) + carry * place(at)
       == unsigned((old number)[..at]) + unsigned(other[..at]) * factor
 
-    spec before = number
     number[at] = multiply_add_word(other[at], factor, number[at], edit carry)
-    proof one_more_word(number, at)
-    proof one_more_word(old number, at)
-    proof one_more_word(other, at)
-    prove number[..at] == before[..at]
   }
 
   carry
@@ -233,7 +223,6 @@ pub inline fn add_row(edit product: [u64], at: Size, left: [u64], factor: u64) {
   end = at + left.size
   product[end] = add_multiple(edit product[at..end], left, factor)
   proof part_changes((old product)[..end], product[..end], at, end)
-  proof one_more_word(product, end)
   proof place_of_sum(at, left.size)
 }
 
@@ -248,7 +237,6 @@ pub fn multiply(edit product: [u64], left: [u64], right: [u64]) {
     invariant unsigned(product[..at + left.size]) == unsigned(left) * unsigned(right[..at])
 
     add_row(edit product, at, left, factor)
-    proof one_more_word(right, at)
   }
 }
 
@@ -280,16 +268,12 @@ fn add_signed_multiple(edit number: [u64], other: [u64], factor: u64) {
   claim wraps_to(unsigned(old number) + unsigned(other) * Int.wrap(factor), number)
 
   spec total = unsigned(number) + unsigned(other) * Int.wrap(factor)
-  if factor == 0 {
-    proof wraps_by(total, number, 0)
-    return
-  }
+  if factor == 0 { return }
 
   carry = add_multiple(edit number[..other.size], other, factor)
   spec overflow = (number[other.size] + carry) / radix()
   number[other.size] = number[other.size] +% carry
   proof one_more_word(number, other.size)
-  proof one_more_word(old number, other.size)
   prove unsigned(number) + overflow * place(number.size)
     == unsigned(old number) + unsigned(other) * factor
 

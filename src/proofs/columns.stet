@@ -76,15 +76,6 @@ spec fn are_lane_columns(
   }
 }
 
-// No lane's sum wraps.
-proof fn one_more_product(left: [Vector], right: [Digit], r: Int, at: Int) {
-  require 0 <= at < left.size <= max_lane_digits, 0 <= r < right.size - at
-  claim every k in 0..lanes {
-    lane_sum(left, right, r, k, at + 1)
-      == u64(lane_sum(left, right, r, k, at)) +% (u64(left[at][k]) *% u64(right[at + r]))
-  }
-}
-
 proof fn column_joins(left: [u64], right: [u64], power: Int, first: Int, middle: Int, end: Int) {
   require first <= middle <= end
   decreases end - middle
@@ -158,9 +149,7 @@ proof fn tile_has_columns(
     (bottom, top) = (k * stretch, k * stretch + stretch)
     at = bottom + power + r
     lane_is_column(vectors[first..end], met, r, k, end - first, left, right, at, top - first)
-    column_misses(left, right, at, bottom, top - end)
     column_misses(left, right, at, top - first, top)
-    column_joins(left, right, at, bottom, top - end, top - first)
     column_joins(left, right, at, bottom, top - first, top)
   }
 }
@@ -170,12 +159,6 @@ proof fn nothing_gathered(left: [u64], right: [u64], stretch: Int, count: Int) {
 
   if count <= 0 { return }
   nothing_gathered(left, right, stretch, count - 1)
-  first = (count - 1) * stretch
-  prove every at: Size {
-    if at < first { column(left, right, at, first, first + stretch) == 0 }
-  } by {
-    column_misses(left, right, at, first, first + stretch)
-  }
 }
 
 proof fn tile_is_gathered(

@@ -63,10 +63,7 @@ proof fn place_of_digit(power: Int) {
   place_of_digit(power - 1)
   shift = (power - 1) * digit_bits % 64
   prove (1 << shift) * (1 << digit_bits)
-      == (1 << ((shift + digit_bits) % 64))
-        * (if shift + digit_bits >= 64 { radix() } else { 1 }) by {
-    cases shift
-  }
+    == (1 << ((shift + digit_bits) % 64)) * (if shift + digit_bits >= 64 { radix() } else { 1 })
 }
 
 proof fn enough_digits(word_count: Int, count: Int) {
@@ -74,7 +71,6 @@ proof fn enough_digits(word_count: Int, count: Int) {
   claim place(word_count) <= digit_place(count)
 
   place_of_digit(count)
-  place_of_sum(word_count, count * digit_bits / 64 - word_count)
 }
 
 spec fn word_at(number: [u64], at: Int) -> u64 { number.get(at) else 0 }
@@ -93,14 +89,10 @@ proof fn digit_in_words(word: u64, above: u64, rest: Int, shift: Int) {
   claim (word + radix() * (above + radix() * rest)) / (1 << shift) % (1 << digit_bits)
     == bits & ((1 << digit_bits) - 1)
 
-  prove bits == Int(word) / (1 << shift) + Int(above) % (1 << shift) * (1 << (64 - shift)) by {
-    cases shift
-  }
+  prove bits == Int(word) / (1 << shift) + Int(above) % (1 << shift) * (1 << (64 - shift))
 
   higher = Int(above) / (1 << shift) + (1 << (64 - shift)) * rest
-  prove (word + radix() * (above + radix() * rest)) / (1 << shift) == bits + radix() * higher by {
-    cases shift
-  }
+  prove (word + radix() * (above + radix() * rest)) / (1 << shift) == bits + radix() * higher
 }
 
 proof fn digit_is_in_two_words(number: [u64], power: Size) {
@@ -111,7 +103,6 @@ proof fn digit_is_in_two_words(number: [u64], power: Size) {
       & ((1 << digit_bits) - 1)
 
   lowest_word(number, at)
-  lowest_word(number, at + 1)
   digit_in_words(word_at(number, at), word_at(number, at + 1), words_from(number, at + 2), shift)
 }
 
@@ -120,23 +111,19 @@ proof fn digit_is_split(word: u64, value: Digit, shift: Int) {
 
   spec low = word | (u64(value) <<% shift)
   spec high = (u64(value) >> 1) >> (63 - shift)
-  claim low + radix() * high == word + value * (1 << shift) by { cases shift }
+  claim low + radix() * high == word + value * (1 << shift)
   claim if shift + digit_bits < 64 {
     low < 1 << (shift + digit_bits) and high == 0
   } else {
     high < 1 << (shift + digit_bits - 64)
-  } by {
-    cases shift
   }
 }
 
 proof fn one_digit_fewer(word: u64, rest: Int, shift: Int) {
   require rest >= 0, 0 <= shift < 64
   claim (word + radix() * rest) / (1 << shift) / (1 << digit_bits)
-      == (if shift + digit_bits < 64 { word + radix() * rest } else { rest })
-        / (1 << ((shift + digit_bits) % 64)) by {
-    cases shift
-  }
+    == (if shift + digit_bits < 64 { word + radix() * rest } else { rest })
+      / (1 << ((shift + digit_bits) % 64))
 }
 
 proof fn digits_and_rest(number: [u64], count: Int) {
@@ -149,7 +136,6 @@ proof fn digits_and_rest(number: [u64], count: Int) {
   at = (count - 1) * digit_bits / 64
   lowest_word(number, at)
   one_digit_fewer(word_at(number, at), words_from(number, at + 1), (count - 1) * digit_bits % 64)
-  prove digits_from(number, count) == digits_from(number, count - 1) / (1 << digit_bits)
   prove digits_from(number, count - 1)
     == digit_of(number, count - 1) + (1 << digit_bits) * digits_from(number, count)
 }
@@ -159,5 +145,4 @@ proof fn all_digits(number: [u64], count: Int) {
   claim digits_value(number, count) == unsigned(number)
 
   digits_and_rest(number, count)
-  prove digits_from(number, count) == 0
 }

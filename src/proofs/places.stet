@@ -19,11 +19,7 @@ pub proof fn split_at(number: [u64], at: Int) {
   claim unsigned(number) == unsigned(number[..at]) + place(at) * unsigned(number[at..])
   claim place(number.size) == place(at) * place(number.size - at)
 
-  place_of_sum(at, number.size - at)
-  if at < number.size {
-    split_at(number[..number.size - 1], at)
-    place_of_sum(at, number.size - 1 - at)
-  }
+  if at < number.size { split_at(number[..number.size - 1], at) }
 }
 
 // Only the top word has a sign.
@@ -52,10 +48,7 @@ pub proof fn all_ones(number: [u64], start: Int, end: Int) {
   require 0 <= start <= end <= number.size, every at in start..end { number[at] == u64.max_value() }
   claim unsigned(number[..end]) == unsigned(number[..start]) + place(end) - place(start)
 
-  if start < end {
-    all_ones(number, start, end - 1)
-    one_more_word(number, end - 1)
-  }
+  if start < end { all_ones(number, start, end - 1) }
 }
 
 pub proof fn product_fits(left: [u64], right: [u64]) {
@@ -71,8 +64,6 @@ pub proof fn part_changes(before: [u64], after: [u64], start: Int, end: Int) {
   claim unsigned(after) - unsigned(before)
     == place(start) * (unsigned(after[start..end]) - unsigned(before[start..end]))
 
-  split_at(before, end)
-  split_at(after, end)
   split_at(before[..end], start)
   split_at(after[..end], start)
 }
@@ -80,8 +71,6 @@ pub proof fn part_changes(before: [u64], after: [u64], start: Int, end: Int) {
 pub proof fn word_changes(before: [u64], after: [u64], at: Int) {
   require 0 <= at < before.size == after.size, after == before.with_item_at(at, after[at])
   claim unsigned(after) - unsigned(before) == place(at) * (after[at] - before[at])
-
-  part_changes(before, after, at, at + 1)
 }
 
 // Adding a multiple of some of a number's words, at their own place, takes them into a product.
@@ -121,6 +110,4 @@ pub proof fn wraps_by(value: Int, number: [u64], count: Int) {
 pub proof fn unwrapped(value: Int, number: [u64]) {
   require wraps_to(value, number), 0 <= value < place(number.size)
   claim unsigned(number) == value
-
-  prove laps(value, number) == 0
 }

@@ -18,9 +18,7 @@ pub proof fn odd_square(odd: u64) {
   claim if odd % 2 == 1 { is_right_after(0, odd *% odd) }
 
   low = Int(odd) % 8
-  high = Int(odd) / 8
-  prove odd * odd == low * low + 8 * (2 * low * high + 8 * high * high)
-  prove if low % 2 == 1 { low * low % 8 == 1 } by { cases low }
+  prove if low % 2 == 1 { low * low % 8 == 1 }
 }
 
 proof fn regrouped(a: u64, b: u64, c: u64) { claim a *% (b *% c) == (a *% b) *% c }
@@ -30,8 +28,6 @@ proof fn error_is_squared(product: u64, unit: Int) {
   require unit > 1, product % unit == 1
   claim product *% (2 -% product)
     == (1 - unit * unit * (product / unit) * (product / unit)).floor_mod(radix())
-
-  prove product * (2 - product) == 1 - unit * unit * (product / unit) * (product / unit)
 }
 
 pub proof fn newton_step(odd: u64, inverse: u64, round: Int) {
@@ -69,7 +65,6 @@ proof fn cancel_divisor(x: Int, divisor: u64, inverse: u64, multiple: Int, count
   high = divisor * inverse / radix()
   prove divisor * inverse == 1 + high * radix()
   rest = multiple * place(count - 1) * inverse - x * high
-  prove x == rest * radix()
   cancel_divisor(rest, divisor, inverse, multiple, count - 1)
   prove x == rest / place(count - 1) * place(count)
 }
@@ -83,5 +78,4 @@ pub proof fn is_quotient(dividend: [u64], quotient: [u64], divisor: u64, inverse
   error = signed(dividend) / divisor - unsigned(quotient)
   sign = if signed(dividend) < 0 { 1 } else { 0 }
   cancel_divisor(error, divisor, inverse, -(owed + sign), dividend.size)
-  wraps_by(signed(dividend) / divisor, quotient, error / place(dividend.size))
 }

@@ -88,26 +88,13 @@ proof fn operation_wraps(operation: Operation, first: [u64], second: [u64], word
   if not divides_evenly(operation, signed(first)) { return }
   value = combined(operation, signed(first), signed(second))
   match operation {
-    :add(_, _) => {
-      sum = unsigned(first) + unsigned(second)
-      if sum == unsigned(words) { wraps_by(sum, words, 0) }
-      if sum == unsigned(words) + place(words.size) { wraps_by(sum, words, 1) }
-      wraps_by(value, words, laps(sum, words) - sign_of(first) - sign_of(second))
-    }
-    :subtract(_, _) => {
-      borrow = if unsigned(first) < unsigned(second) { 1 } else { 0 }
-      wraps_by(value, words, sign_of(second) - sign_of(first) - borrow)
-    }
     :shift_left(_, bits) => wraps_by(
       value,
       words,
       laps(unsigned(first) * (1 << bits), words) - sign_of(first) * (1 << bits),
     )
-    :shift_right(_, _) => {
-      prove value == signed(words)
-      wraps_by(value, words, -sign_of(words))
-    }
-    :divide(_, _) => {}
+    :shift_right(_, _) => { prove value == signed(words) }
+    else => {}
   }
 }
 
@@ -116,12 +103,10 @@ proof fn fits_in_buffer(value: Int, words: [u64], widths: [Width], buffer: Int) 
   require words.size > 0, wraps_to(value, words), fits(value, widths, buffer, place(words.size - 1))
   claim signed(words) == value
 
-  signed_top(words)
   half = (1 << 63) * place(words.size - 1)
   prove -half <= value < half
   prove -half <= signed(words) < half
   prove value - signed(words) == (laps(value, words) + sign_of(words)) * place(words.size)
-  prove laps(value, words) + sign_of(words) == 0
 }
 
 proof fn step_is_held(
@@ -156,7 +141,6 @@ proof fn sum_only_grows(coefficients: [Int], base: Int, count: Int) {
   if coefficients.size == 0 { return }
   top = coefficients.size - 1
   sum_only_grows(coefficients[..top], base, min(count, top))
-  power_grows_with_base(0, base, top)
 }
 
 // The words of a coefficient that are past the end of the answer are 0.
@@ -183,7 +167,6 @@ proof fn coefficient_fits(
   place_of_sum(power * size, answer_size - power * size)
   prove unsigned(words) == coefficients[power]
   prove unsigned(words) * place(power * size) < place(answer_size)
-  prove unsigned(words) < place(answer_size - power * size)
   split_at(words, kept)
   prove unsigned(words[kept..]) == 0
 }

@@ -5,9 +5,7 @@ import ./places { one_more_word, signed_top, wraps_by }
 proof fn left_word(word: u64, below: u64, bits: Int) {
   require 0 < bits < 64
   claim ((word <<% bits) | (below >> (64 - bits))) + (word >> (64 - bits)) * radix()
-      == word * (1 << bits) + (below >> (64 - bits)) by {
-    cases bits
-  }
+    == word * (1 << bits) + (below >> (64 - bits))
 }
 
 spec fn is_shifted_left(before: [u64], after: [u64], bits: Int) -> Bool {
@@ -24,8 +22,6 @@ proof fn left_words(before: [u64], after: [u64], bits: Int, count: Int) {
   claim unsigned(before[..count]) * (1 << bits)
     == unsigned(after[..count]) + (before[count - 1] >> (64 - bits)) * place(count)
 
-  one_more_word(before, count - 1)
-  one_more_word(after, count - 1)
   if count == 1 {
     left_word(before[0], 0, bits)
   } else {
@@ -39,7 +35,6 @@ pub proof fn shifted_left(before: [u64], after: [u64], bits: Int) {
   claim wraps_to(unsigned(before) * (1 << bits), after)
 
   left_words(before, after, bits, after.size)
-  wraps_by(unsigned(before) * (1 << bits), after, Int(before[before.size - 1] >> (64 - bits)))
 }
 
 spec fn low_bits(word: u64, bits: Int) -> Int {
@@ -52,16 +47,12 @@ spec fn low_bits(word: u64, bits: Int) -> Int {
 proof fn right_word(word: u64, above: u64, bits: Int) {
   require 0 < bits < 64
   claim ((word >> bits) | (above <<% (64 - bits))) * (1 << bits) + low_bits(word, bits)
-      == word + low_bits(above, bits) * radix() by {
-    cases bits
-  }
+    == word + low_bits(above, bits) * radix()
 }
 
 proof fn top_word(word: u64, bits: Int) {
   require 0 < bits < 64
-  claim (Int.wrap(word) >> bits) * (1 << bits) + low_bits(word, bits) == Int.wrap(word) by {
-    cases bits
-  }
+  claim (Int.wrap(word) >> bits) * (1 << bits) + low_bits(word, bits) == Int.wrap(word)
 }
 
 spec fn is_shifted_right(before: [u64], after: [u64], bits: Int) -> Bool {
@@ -80,8 +71,6 @@ proof fn right_words(before: [u64], after: [u64], bits: Int, count: Int) {
 
   if count == 0 { return }
   right_words(before, after, bits, count - 1)
-  one_more_word(before, count - 1)
-  one_more_word(after, count - 1)
   right_word(before[count - 1], before[count], bits)
 }
 
@@ -92,7 +81,6 @@ pub proof fn shifted_right(before: [u64], after: [u64], bits: Int) {
   top = after.size - 1
   right_words(before, after, bits, top)
   top_word(before[top], bits)
-  signed_top(before)
   signed_top(after)
   prove Int.wrap(after[top]) == Int.wrap(before[top]) >> bits
   prove signed(before) - signed(after) * (1 << bits) == low_bits(before[0], bits)

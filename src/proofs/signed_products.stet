@@ -2,15 +2,6 @@
 import ../numbers { place, radix, signed, unsigned, wraps_to }
 import ./places { laps, one_more_word, part_changes, place_of_sum, signed_top, wraps_by }
 
-proof fn top_words(left: u64, right: u64) {
-  claim (Int.wrap(left) * Int.wrap(right) - (left *% right)) % radix() == 0
-}
-
-proof fn multiplied_out(a0: Int, a1: Int, b0: Int, b1: Int, base: Int) {
-  claim (a0 + a1 * base) * (b0 + b1 * base)
-    == a0 * b0 + (a0 * b1 + b0 * a1) * base + a1 * b1 * (base * base)
-}
-
 // `after` is `before` with this amount added at `start`, less whatever is carried out of the top.
 spec fn has_added(before: [u64], after: [u64], start: Int, amount: Int) -> Bool {
   0 <= start <= before.size == after.size
@@ -53,7 +44,6 @@ pub proof fn four_parts_make_product(
   signed_top(right)
   one_more_word(corners, 2 * size)
   place_of_sum(size, size)
-  top_words(left[size], right[size])
   first = low_left * Int.wrap(right[size])
   second = low_right * Int.wrap(left[size])
   added_at(corners, partial, size, first)
@@ -61,19 +51,10 @@ pub proof fn four_parts_make_product(
   dropped = (Int.wrap(left[size]) * Int.wrap(right[size]) - corners[2 * size]) / radix()
   prove Int.wrap(left[size]) * Int.wrap(right[size]) == corners[2 * size] + dropped * radix()
   prove signed(left) * signed(right)
-      == low_left * low_right
-        + (first + second) * place(size)
-        + Int.wrap(left[size]) * Int.wrap(right[size]) * place(2 * size) by {
-    multiplied_out(low_left, Int.wrap(left[size]), low_right, Int.wrap(right[size]), place(size))
-  }
+    == low_left * low_right
+      + (first + second) * place(size)
+      + Int.wrap(left[size]) * Int.wrap(right[size]) * place(2 * size)
 
   prove signed(left) * signed(right)
     == unsigned(corners) + (first + second) * place(size) + dropped * place(product.size)
-  wraps_by(
-    signed(left) * signed(right),
-    product,
-    dropped
-      + laps(unsigned(corners[size..]) + first, partial[size..])
-      + laps(unsigned(partial[size..]) + second, product[size..]),
-  )
 }
