@@ -156,6 +156,16 @@ fn Race.record(edit self, round: Round, edit entries: [Entry]) {
   @tried += round.tried
 }
 
+// A draft for each of the first `limit` sets of points, unless its values are too wide.
+fn draft_sets(request: Request, limit: Size) -> List<Frozen<Draft>> {
+  claim every draft in result { is_drafted_for(draft, request) }
+
+  sets = point_sets(request.candidates, request.shape.coefficient_count(), limit)
+  parallel
+    .map(sets, points => Draft.of(request.shape, points, request.costs).map(Frozen.of))
+    .filter_map(draft => draft)
+}
+
 fn run_race(request: Request) -> Race {
   claim result.tried <= request.budget
   claim result.tried == run_round.calls.sum(call => call.result?.tried else 0)
@@ -167,11 +177,7 @@ fn run_race(request: Request) -> Race {
 
   // A first search needs about 4 size^4 moves to say much about a set.
   affordable = request.budget / 3 / allowances.size / (4 * size.pow(4))
-  sets = point_sets(request.candidates, size, affordable.clamp(1, max_sets))
-  drafts = parallel
-    .map(sets, points => Draft.of(request.shape, points, request.costs).map(Frozen.of))
-    .filter_map(draft => draft)
-
+  drafts = draft_sets(request, affordable.clamp(1, max_sets))
   var race = Race { set_count: drafts.size }
   if race.set_count == 0 { return race }
 
@@ -184,6 +190,10 @@ fn run_race(request: Request) -> Race {
   for count in cuts {
     invariant race.tried == run_round.calls.sum(call => call.result?.tried else 0)
     invariant every entry in entries { is_drafted_for(entry.draft, request) }
+
+    // The race loses no find, and has no others.
+    invariant every run_round(_, _) returned round { has_round(race.finds, round) }
+    invariant every find in race.finds { is_drafted_for(find.draft, request) }
 
     if race.set_count <= count { continue }
     race.record(run_round(entries, request.budget / 3), edit entries)

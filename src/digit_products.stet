@@ -5,7 +5,7 @@ part proofs/columns, proofs/digits
 import parallel
 import cpu/simd512
 import ./numbers { place, radix, unsigned }
-import ./proofs/places { one_more_part, place_of_sum, product_fits, split_at, word_changes, zeros }
+import ./proofs/places { one_more_part, product_fits, split_at, word_changes, zeros }
 import ./words
 
 // A column adds up at most 2^11 products of 52 bits.

@@ -2,16 +2,14 @@
 part proofs/runs
 
 import ./meaning {
-  are_below, assembled, fits, held, is_exact, is_safe, paired, result_of, results, runs_safely,
+  are_below, assembled, fits, is_exact, is_safe, paired, result_of, results, runs_safely,
   values_after, written,
 }
-import ./numbers { place, radix, signed, unsigned, wraps_to }
+import ./numbers { place, signed, unsigned, wraps_to }
 import ./program { Operation, Program, Step, Width }
 import ./proofs/forms { combined, divides_evenly }
-import ./proofs/places {
-  laps, part_changes, place_of_sum, product_fits, signed_top, split_at, wraps_by, zeros,
-}
-import ./recipe { Recipe, Verified, multiplies_all_operands }
+import ./proofs/places { laps, part_changes, place_of_sum, product_fits, split_at, wraps_by, zeros }
+import ./recipe { Verified, multiplies_all_operands }
 import ./words
 
 // Each buffer has one word on top for its extra bits and its sign.

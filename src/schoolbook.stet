@@ -2,8 +2,7 @@
 import ./digit_products
 import ./numbers { place, unsigned, wraps_to }
 import ./proofs/places {
-  all_ones, laps, one_more_word, part_changes, place_of_sum, product_fits, unwrapped, wraps_by,
-  zeros, zeros_above,
+  all_ones, laps, part_changes, place_of_sum, product_fits, unwrapped, wraps_by, zeros, zeros_above,
 }
 import ./words
 

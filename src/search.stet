@@ -3,7 +3,7 @@
 // takes the levels in turn, and expands the most promising states of each while its share of the
 // budget lasts.
 import ./beam { Beam }
-import ./catalog { Catalog, State }
+import ./catalog { Catalog }
 import ./costs { Costs }
 import ./elimination { Eliminator }
 import ./offers { Setting }

@@ -1,12 +1,10 @@
 // Arithmetic on arrays of 64-bit words, lowest word first. A signed number is in two's complement,
 // so these wrap on purpose.
 import ./numbers { place, radix, signed, unsigned, wraps_to }
-import ./proofs/signed_products { four_parts_make_product }
-import ./proofs/shifts { shifted_left, shifted_right }
+import ./proofs/places { one_more_word, part_changes, place_of_sum, word_changes, wraps_by, zeros }
 import ./proofs/quotients { is_quotient, is_right_after, newton_step, odd_square, quotient_word }
-import ./proofs/places {
-  laps, one_more_word, part_changes, place_of_sum, split_at, word_changes, wraps_by, zeros,
-}
+import ./proofs/shifts { shifted_left, shifted_right }
+import ./proofs/signed_products { four_parts_make_product }
 
 // Adds `other` to `number`, and returns the carry.
 pub fn add(edit number: [u64], other: [u64]) -> u64 {

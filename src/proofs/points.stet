@@ -1,8 +1,8 @@
 // What's checked of an evaluation, and why it then gives an operand's value at each point.
-import ../meaning { are_below, held, results, value_at, weight }
+import ../meaning { are_below, results, value_at, weight }
 import ../point { Point }
 import ../program { Program }
-import ./forms { passes, program_is_sound, result_forms, value }
+import ./forms { passes, program_is_sound, result_forms }
 import ./products { singles, values_of_singles }
 
 pub spec fn weights_of(point: Point, count: Int) -> [Int] {

@@ -1,6 +1,5 @@
 // Why multiplying by an inverse divides a multiple of an odd number.
 import ../numbers { place, radix, signed, unsigned, wraps_to }
-import ./places { wraps_by }
 
 // A number times its inverse is 1, in as many bits as these rounds of Newton's method get right.
 pub spec fn is_right_after(rounds: Int, product: u64) -> Bool {

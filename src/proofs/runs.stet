@@ -88,6 +88,17 @@ proof fn operation_wraps(operation: Operation, first: [u64], second: [u64], word
   if not divides_evenly(operation, signed(first)) { return }
   value = combined(operation, signed(first), signed(second))
   match operation {
+    // Each negative source is worth one lap less than it looks.
+    :add(_, _) => {
+      sum = unsigned(first) + unsigned(second)
+      if sum == unsigned(words) { wraps_by(sum, words, 0) }
+      if sum == unsigned(words) + place(words.size) { wraps_by(sum, words, 1) }
+      wraps_by(value, words, laps(sum, words) - sign_of(first) - sign_of(second))
+    }
+    :subtract(_, _) => {
+      borrow = if unsigned(first) < unsigned(second) { 1 } else { 0 }
+      wraps_by(value, words, sign_of(second) - sign_of(first) - borrow)
+    }
     :shift_left(_, bits) => wraps_by(
       value,
       words,

@@ -1,6 +1,6 @@
 // Why shifting each word, and passing on the bits that leave it, shifts the whole number.
 import ../numbers { place, radix, signed, unsigned, wraps_to }
-import ./places { one_more_word, signed_top, wraps_by }
+import ./places { signed_top }
 
 proof fn left_word(word: u64, below: u64, bits: Int) {
   require 0 < bits < 64

@@ -1,6 +1,6 @@
 // Why two signed numbers can be multiplied by taking their top words apart from the rest.
 import ../numbers { place, radix, signed, unsigned, wraps_to }
-import ./places { laps, one_more_word, part_changes, place_of_sum, signed_top, wraps_by }
+import ./places { laps, one_more_word, part_changes, place_of_sum, signed_top }
 
 // `after` is `before` with this amount added at `start`, less whatever is carried out of the top.
 spec fn has_added(before: [u64], after: [u64], start: Int, amount: Int) -> Bool {
