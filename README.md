@@ -57,42 +57,71 @@ the cheapest recipe that exists. For Toom-2.5 and Toom-3 it matches the best kno
 above 16 products it gains little on plain elimination.
 
 ## What's proved
-- A recipe that passes verification gives the exact product of any two operands, with pieces of any
-  size. None of its divisions or right shifts leaves a remainder, and no buffer ever holds a value
-  outside its stated width. The printer and the runner only accept a recipe that has passed. See
-  `multiplies_all_operands` in src/recipe.stet, and src/meaning.stet for its terms.
-- Among the recipes on the shortlist, the winner keeps to the buffer limit, and none that keeps to
-  it has a lower recorded cost. Drawing up the shortlist and adding up that cost are only tested.
-- Given the two cost formulas that are printed, the recipe is cheaper at the stated n and at every
-  larger one, and at no smaller one. Deriving those formulas is only tested.
+These hold of every run that prints a recipe. None says that a recipe will be found, or that the
+program never stops with a panic. The numbers are those of the rules in NOTES.md.
 
-## What's only tested or checked
-- The search isn't proved. Its finds are shortlisted by the costs that it adds up, so that only
-  those that could be printed are written out. Each of those is verified on every run, and one that
-  failed, or cost something else, would stop the program. Tests check that the search finds recipes,
-  how cheap they are, that it keeps to its points and its budget, and that the shortlist loses no
-  winner.
-- The search is tested to give the same moves, costs and counts as a plain one that plans every move
-  step by step, in src/plain_search.tests. It tells states, and patterns of zeros, apart by 64-bit
-  hashes. A collision could change which recipe is found, but not let a wrong one be printed.
-- That the printed text is the verified recipe is tested by test/printed.py, which follows the text
-  with Python's integers and adds up its cost.
-- The word arithmetic and the runner are tested against big integers. Every run also compares the
-  winner with schoolbook multiplication, and checks the width of each step's result. For long
-  operands, schoolbook multiplication skips runs of zeros and ones, or works on short digits in
-  vectors. Both ways are tested against multiplying a word at a time.
+- **The recipe is right (1 to 3).** A recipe that passes verification gives the exact product of any
+  two operands, with pieces of any size. None of its divisions or right shifts leaves a remainder,
+  no buffer ever holds a value outside its stated width, and no piece is overwritten. The printer
+  and the runner only accept a recipe that has passed. See `multiplies_all_operands` in
+  src/recipe.stet, and src/meaning.stet for its terms.
+- **The winner is the cheapest found (4).** Each search hands in one find, if it has any. The winner
+  keeps to the buffer limit, and no find within that limit is cheaper, from any search in any round.
+  Costs and temporaries are counted from each one's own steps, at the costs on the command line. See
+  `hold_contest` in src/contest.stet, and src/prices.stet. How one search picks its find is only
+  tested.
+- **It uses only the candidate points (5).** The points that are listed for a recipe are all
+  candidates, and the two factors of each product are the operands' values at its point. That rests
+  on a check of each recipe before it's printed. See `evaluates_at_its_points` in src/design.stet.
+- **It keeps to the budget (5).** The searches' counts of moves add up to the number that's
+  reported, and that's at most the budget. A block of moves is charged exactly the counts that are
+  recorded for it. That those counts are the moves that the beam tries is only tested.
+- **The estimate is true of the recipe (6).** The two formulas, and both costs in each row of the
+  table, are what the recipe's steps and schoolbook multiplication come to at the given costs. The
+  recipe is cheaper at the stated n and at every larger one, and at no smaller one. See
+  `estimate_text` in src/summary.stet. That's by the model in src/prices.stet, and says nothing of
+  real times.
+- **The word arithmetic is exact.** That covers adding, subtracting, shifting, exact division and
+  all three ways of schoolbook multiplication: a word at a time, skipping runs of zeros and ones,
+  and on short digits in vectors. The runner gives the exact product for any verified recipe and any
+  operands. See `Runner.multiply` in src/runner.stet, and src/numbers.stet for its terms.
+
+## What's checked on every run
+A failure of any of these would stop the program before it printed anything.
+- Each recipe that could be printed is verified, and its evaluation is compared with its points. The
+  other finds are only counted.
+- Every find's steps cost what its search said.
+- The proofs can't follow a search from one core to another. So each outcome that comes back is
+  checked to be within its share of the budget.
+- The winner is run on 16 pairs of operands, with the width of each step's result checked. Each
+  answer is compared with schoolbook multiplication. Both use the same word products, so it's also
+  checked modulo 2^61 - 1, by code that they don't share.
+
+## What's only tested
+- The search. Tests check that it finds recipes, and how cheap they are. It's tested to give the
+  same moves, costs and counts as a plain one that plans every move step by step, in
+  src/plain_search.tests. It tells states, and patterns of zeros, apart by 64-bit hashes. A
+  collision could change which recipe is found, but not let a wrong one be printed.
+- That every search's outcome comes back from its core, and that the output doesn't depend on how
+  many cores there are.
+- Reading the command line, and turning the recipe and its numbers into text. test/printed.py
+  follows the printed text with Python's integers, and works out the product, the widths, the
+  points, the cost, the formulas, the crossover and the table from it.
+- That the word arithmetic and the runner never panic. They're tested against big integers, and on
+  the largest sums that the vectors can meet.
 
 ## Speed
 test/sweep.sh runs eight shapes from 3 x 3 to 9 x 8, each with a budget of 100 million moves and
 `--words 1000`, and checks their output. That takes about 2 s in all on four cores. A run takes from
-25 MB for the largest shape to 125 MB for the smallest, whose beam is widest. `STET_CORES` limits
+27 MB for the largest shape to 125 MB for the smallest, whose beam is widest. `STET_CORES` limits
 the cores, and each has its own caches and beam, so fewer take less memory. The output is the same.
 
 ## The code
 | In src/ | What it does |
 |-|-|
 | program, symbolic, recipe | Recipes, and their verification |
-| meaning, proofs/ | What a recipe does to numbers, and why verification is enough |
+| meaning, prices, numbers | The terms of the claims: what a recipe does, what it costs, and what words stand for |
+| proofs/ | Why verification is enough, and why the word arithmetic is exact |
 | point, digits, evaluation | The points, and the steps that evaluate an operand at them |
 | row, plan, tableau | Untangling as row reduction, and the steps for each move |
 | quotes, stock | What a move costs and leaves behind, without writing its steps |
@@ -101,7 +130,7 @@ the cores, and each has its own caches and beam, so fewer take less memory. The 
 | search, outlook, elimination | One search, how it ranks unfinished states, and the plain way to finish one |
 | beam, filing, layer, supports | Taking the levels in turn, and expanding their states |
 | tickets, scoring, ranking | Finding a level's best moves, and putting them in order |
-| draft, temporaries, shortlist | Turning the best finds into verified recipes |
+| draft, temporaries, shortlist, design | Counting each find's steps, and turning the best into verified recipes |
 | costs, point_sets, contest, crew | Sharing out the budget and the cores, and picking the winner |
 | words, schoolbook, digit_products | Arithmetic on word arrays |
 | runner, trial | Running and timing a recipe |
