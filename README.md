@@ -74,8 +74,8 @@ program never stops with a panic. The numbers are those of the rules in NOTES.md
   candidates, and the two factors of each product are the operands' values at its point. That rests
   on a check of each recipe before it's printed. See `evaluates_at_its_points` in src/design.stet.
 - **It keeps to the budget (5).** The searches' counts of moves add up to the number that's
-  reported, and that's at most the budget. A block of moves is charged exactly the counts that are
-  recorded for it. That those counts are the moves that the beam tries is only tested.
+  reported, and that's at most the budget. That each search counts every move that its beam tries is
+  only tested.
 - **The estimate is true of the recipe (6).** The two formulas, and both costs in each row of the
   table, are what the recipe's steps and schoolbook multiplication come to at the given costs. The
   recipe is cheaper at the stated n and at every larger one, and at no smaller one. See
