@@ -138,3 +138,15 @@ test "what a searcher remembers doesn't change its answers" (seed: u32) {
     expect searcher.search(start, points, machine, budget) == search(start, points, machine, budget)
   }
 }
+
+test "an earlier search doesn't change which states a later one takes for dead ends" {
+  costs = Costs { ..typical_costs, add: 0, shift: 4, divide: 0 }
+  var searcher = Searcher(costs)
+  for (text, temporaries) in [("-1/2,1,2,inf,-1,1/2", 0), ("-1/2,2,1,inf,-2,0", 1)] {
+    points = points_of(text)
+    start = Tableau.of(points) else panic("too wide")
+    machine = Machine { costs, product_count: points.size, temporaries }
+    expect searcher.search(start, points, machine, 300_000)
+      == search(start, points, machine, 300_000)
+  }
+}

@@ -26,10 +26,15 @@ expect_exit 0 "$PROGRAM" 3 3 --shift 1
 diff first out
 
 # Which searches share a cache depends on the number of cores, and the output mustn't.
-expect_exit 0 env STET_CORES=1 "$PROGRAM" 5 4 --buffers 3
-mv out first
-expect_exit 0 env STET_CORES=7 "$PROGRAM" 5 4 --buffers 3
-diff first out
+expect_same_on_any_cores() {
+  expect_exit 0 env STET_CORES=1 "$PROGRAM" "$@"
+  mv out first
+  expect_exit 0 env STET_CORES=7 "$PROGRAM" "$@"
+  diff first out
+}
+
+expect_same_on_any_cores 5 4 --buffers 3
+expect_same_on_any_cores 3 4 --shift 1000000 --divide 3 --buffers 2 --budget 75197879
 
 expect_exit 0 "$PROGRAM" 3 2 --time --words 1000
 expect_text out 'operands of 3000 x 2000 words'
