@@ -65,6 +65,9 @@ pub fn Verdicts.new() -> Verdicts { Verdicts {} }
 
 // `hash` has to be of the supports, in any order.
 pub inline fn Verdicts.can_finish(edit self, supports: Supports, count: Size, hash: u64) -> Bool {
+  // Nothing that was asked before changes the answer.
+  claim result == can_finish(supports, count)
+
   edit verdict = @recent[Int(hash >> (64 - verdict_bits))]
   if (verdict ^ hash) > 1 {
     verdict = (hash & ~u64(1)) | u64(can_finish(supports, count))
