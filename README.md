@@ -100,8 +100,8 @@ A failure of any of these would stop the program before it printed anything.
 ## What's only tested
 - The search. Tests check that it finds recipes, and how cheap they are. It's tested to give the
   same moves, costs and counts as a plain one that plans every move step by step, in
-  src/plain_search.tests. It tells states, and patterns of zeros, apart by 64-bit hashes. A
-  collision could change which recipe is found, but not let a wrong one be printed.
+  src/plain_search.tests. It tells states apart by 64-bit hashes. A collision could change which
+  recipe is found, but it would do so on every run, and couldn't let a wrong one be printed.
 - That every search's outcome comes back from its core, and that the output doesn't depend on how
   many cores there are.
 - Reading the command line, and turning the recipe and its numbers into text. test/printed.py

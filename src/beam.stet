@@ -222,15 +222,11 @@ simd fn Beam.keep_states(
   for place in first..end {
     candidate = @ranking.at(place)
     @make(candidate.origin, level, edit state, setting, edit catalog)
-
-    var hash: u64 = 0
     for buffer in 0..machine.product_count {
-      holding = catalog.holdings[state.held[buffer]]
-      supports[buffer] = holding.support
-      hash = hash +% holding.support_hash
+      supports[buffer] = catalog.holdings[state.held[buffer]].support
     }
 
-    if not @verdicts.can_finish(supports, machine.product_count, hash) { continue }
+    if not @verdicts.can_finish(supports, machine.product_count) { continue }
     @origins.push(candidate.origin)
     @layers[level].add(state, Node { score: candidate.score, key: candidate.key }, machine)
     if @moves_left > 0 {

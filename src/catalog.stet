@@ -5,7 +5,7 @@ import ./costs { Costs }
 import ./outlook { row_outlook }
 import ./plan { Tactic }
 import ./quotes { Quote, Terms }
-import ./row { Row, mix, odd_part }
+import ./row { Row, odd_part }
 import ./stock { Stock, Usage, buffer_in, scale_in }
 import ./table { Table, key_of }
 import ./tableau { Tableau }
@@ -22,7 +22,6 @@ pub data Holding {
   scale: Int,
   outlook: F64,  // of its row
   row_hash: u64,
-  support_hash: u64,
   row: RowId,
   support: u32,
   room: i8,          // A move can leave a row with less than none.
@@ -109,7 +108,6 @@ pub fn Catalog.holding_id(edit self, row_id: RowId, scale: Int) -> HoldingId {
     outlook: row_outlook(row, @costs),
     row_hash: row.hash(),
     room: i8(row.room()),
-    support_hash: mix(mix(1, Int(row.support)), 0),
     row: row_id,
     support: u32(row.support),
     rank: u16(row.support.count_ones() * 64 + row.bits),

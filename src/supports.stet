@@ -1,5 +1,6 @@
 // What the search can tell from just which entries of a state aren't zero.
 import ./catalog { max_points }
+import ./row { mix }
 
 // A bit for each entry that isn't 0, for each row. It's 0 beyond the last row.
 pub type Supports = [u32; max_points]
@@ -56,22 +57,45 @@ pub simd fn can_finish(start: Supports, count: Size) -> Bool {
   true
 }
 
-// Remembers recent answers of `can_finish`. Each is a hash, with the answer in its lowest bit.
-pub type Verdicts { recent: List<u64> = List.filled(1 << verdict_bits, 0) }
+type Verdict { supports: Supports, count: Size, answer: Bool }
+  claim @answer == can_finish(@supports, @count)
 
-const verdict_bits = 12
+fn Verdict.new(supports: Supports, count: Size) -> Verdict {
+  Verdict { supports, count, answer: can_finish(supports, count) }
+}
 
-pub fn Verdicts.new() -> Verdicts { Verdicts {} }
+// This loop becomes a few vector instructions, where `==` on the arrays would be a call.
+inline fn Verdict.is_about(self, supports: Supports, count: Size) -> Bool {
+  claim result == (@supports == supports and @count == count)
 
-// `hash` has to be of the supports, in any order.
-pub inline fn Verdicts.can_finish(edit self, supports: Supports, count: Size, hash: u64) -> Bool {
+  var differs = false
+  for k in 0..max_points { differs |= @supports[k] != supports[k] }
+  not differs and @count == count
+}
+
+// Remembers recent answers of `can_finish`, each with its whole question.
+pub type Verdicts { recent: List<Verdict> }
+
+const verdict_bits = 10
+
+pub fn Verdicts.new() -> Verdicts {
+  Verdicts { recent: List.filled(1 << verdict_bits, Verdict([0; max_points], 0)) }
+}
+
+// Where a verdict is kept. Others may share the slot.
+inline fn slot_of(supports: Supports) -> Int {
+  var hash: u32 = 0
+  for k in 0..max_points { hash = hash +% (supports[k] *% row_factors[k]) }
+  Int(hash >> (32 - verdict_bits))
+}
+
+const row_factors: List<u32> = List.filled_by(max_points, row => u32.wrap(mix(mix(0, row + 1), 0)))
+
+pub inline fn Verdicts.can_finish(edit self, supports: Supports, count: Size) -> Bool {
   // Nothing that was asked before changes the answer.
   claim result == can_finish(supports, count)
 
-  edit verdict = @recent[Int(hash >> (64 - verdict_bits))]
-  if (verdict ^ hash) > 1 {
-    verdict = (hash & ~u64(1)) | u64(can_finish(supports, count))
-  }
-
-  (verdict & 1) == 1
+  edit verdict = @recent[slot_of(supports)]
+  if not verdict.is_about(supports, count) { verdict = Verdict(supports, count) }
+  verdict.answer
 }
