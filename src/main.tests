@@ -49,6 +49,15 @@ test "it shows what a temporary buys" with scenarios {
   })
 }
 
+test "of two recipes that one search finds at the same cost, the one with fewer temporaries wins"
+    with scenarios {
+  with_tool(
+    () => expect_lines("5 5 --points 0,1,-1,2,1/2,-1/2,-4,1/4,8 --buffers 4 --budget 90000", [
+      "  The winner costs 752n to evaluate and untangle, with 1 temporary.",
+    ])
+  )
+}
+
 test "a wrong command line exits with 2" with scenarios {
   with_tool(() => {
     expect_refusal("3", 2, "RIGHT")
