@@ -8,6 +8,7 @@ import ./point { Point }
 import ./row { Cancellation, Row, odd_part }
 import ./search { Outcome, Untangling }
 import ./tableau { Move, Tableau, unscaling_cost }
+import ./temporaries { pack_temporaries }
 
 // The matrix's determinant has to be divided away in the end. These are the prices of its odd part,
 // by its logarithm, and of each factor of two.
@@ -216,7 +217,8 @@ const max_width = 30_000
 
 // Searches from `start`, the products at `points`. Plain elimination competes too, from the start
 // and from each level's best state. So there's usually a result even if the budget runs out, or the
-// beam meets a dead end. Its moves aren't counted.
+// beam meets a dead end. Its moves aren't counted. Of all the untanglings that are finished, the
+// cheapest wins, and then the one with the fewest temporaries.
 pub fn plain_search(start: Tableau, points: [Point], machine: Machine, budget: Size) -> Outcome {
   (top, goal) = (start.entry_count(), points.size)
   var plan = Plan(machine), waypoints: List<Tableau> = [start]
@@ -243,5 +245,10 @@ pub fn plain_search(start: Tableau, points: [Point], machine: Machine, budget: S
     cost: tableau.cost + tableau.scales.sum(scale => unscaling_cost(scale, machine.costs)),
   })
 
-  Outcome { cheapest: untanglings.min_by(found => found.cost), tried: budget - beam.moves_left }
+  cheapest = untanglings.min_by(found => {
+    steps = pack_temporaries(start.sketch(found.moves, machine).steps, goal)
+    (found.cost, Set.of(steps.map(step => step.target).filter(buffer => buffer >= goal)).size)
+  })
+
+  Outcome { cheapest, tried: budget - beam.moves_left }
 }

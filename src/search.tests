@@ -81,6 +81,13 @@ test "it gives the plain search's answer for any points, costs and budget" (
   expect_plain_answer(points, if has_small_costs { small } else { costs }, temporaries, budget)
 }
 
+test "it gives the plain search's answer when many untanglings cost the same" (seed: u32) {
+  var rng = random.new(seed)
+  points = rng.sample(usual_points(12, 6), rng.between(4, 6))
+  costs = Costs { ..typical_costs, add: rng.below(2), shift: rng.below(2), divide: rng.below(2) }
+  expect_plain_answer(points, costs, rng.between(1, plan.max_temporaries), rng.below(2000))
+}
+
 test "it gives the plain search's answer with a wide beam" {
   expect_plain_answer(usual_points(5, 4), typical_costs, each(0, 1, 4), 60_000)
 }
