@@ -27,10 +27,10 @@ type Level {
 // The best state of a level.
 pub data Waypoint { level: Size, state: State }
 
-// The cheapest state of the last level, and its cost without its scales.
-pub data Finish { number: Size, cost: Int }
+// The cheapest states of the last level, if it has any, and what each costs without its scales.
+pub data Finishes { numbers: List<Size> = [], cost: Int = Int.max_value() }
 
-pub data Course { waypoints: List<Waypoint>, finish: Finish?, moves_left: Size }
+pub data Course { waypoints: List<Waypoint>, finishes: Finishes, moves_left: Size }
 
 pub type Beam {
   offers: Offers = Offers(),
@@ -272,14 +272,14 @@ fn Beam.affordable_states(self, reserved: Size) -> Size {
 }
 
 // The cheapest of the last level's best states.
-fn Beam.cheapest_finish(
+fn Beam.cheapest_finishes(
   edit self,
   width: Size,
   setting: Setting,
   edit catalog: Catalog,
-) -> Finish? {
+) -> Finishes {
   level = setting.machine.product_count
-  var cheapest: Finish? = none, progress = Progress {}, taken = 0
+  var cheapest = Finishes {}, progress = Progress {}, taken = 0
   var state = State { held: [0; max_points] }
   while taken < width and progress.end != open_end {
     batch_size = @rank_batch(level, width - taken, edit progress, setting, catalog)
@@ -288,7 +288,8 @@ fn Beam.cheapest_finish(
       @make(origin, level, edit state, setting, edit catalog)
       @origins.push(origin)
       cost = finished_cost(state, setting.machine, catalog)
-      if cost < (cheapest?.cost else Int.max_value()) { cheapest = Finish { number: taken, cost } }
+      if cost < cheapest.cost { cheapest = Finishes { cost } }
+      if cost == cheapest.cost { cheapest.numbers.push(taken) }
       taken += 1
     }
   }
@@ -352,8 +353,8 @@ pub fn Beam.run(
   }
 
   @start_level(goal)
-  finish = @cheapest_finish(width, setting, edit catalog)
+  finishes = @cheapest_finishes(width, setting, edit catalog)
   @end_level(goal)
   @free_layer(goal)
-  Course { waypoints, finish, moves_left: @moves_left }
+  Course { waypoints, finishes, moves_left: @moves_left }
 }

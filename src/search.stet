@@ -10,7 +10,9 @@ import ./offers { Setting }
 import ./outlook { Outlook }
 import ./plan { Machine }
 import ./point { Point }
+import ./program { count_buffers }
 import ./tableau { Move, Tableau }
+import ./temporaries { pack_temporaries }
 
 // This bounds the search's memory, whatever its budget. A state's number has to fit in a u16.
 const max_width = 30_000
@@ -18,7 +20,8 @@ const max_width = 30_000
 // The cost includes removing the scales that the moves leave.
 pub data Untangling { moves: List<Move>, cost: Int }
 
-// The cheapest untangling that was found, if any was, and how many moves were tried.
+// The cheapest untangling that was found, if any was, and how many moves were tried. A tie goes to
+// the one with the fewest temporaries.
 pub data Outcome { cheapest: Untangling?, tried: Size }
 
 // Keeps its caches and its memory from one search to the next. No outcome depends on them.
@@ -51,25 +54,36 @@ pub fn Searcher.search(
   setting = Setting { machine, outlook: Outlook(points, machine.costs) }
   course = @beam.run(@catalog.first_state(start), top, width, budget, setting, edit @catalog)
 
-  // A tie goes to the beam, and then to the earliest waypoint. The late ones are tried first, since
-  // they're usually cheaper, and so cut the others short.
-  var cheapest = course.finish.map(finish => Untangling {
-    moves: @beam.moves_to(goal, finish.number),
-    cost: finish.cost,
-  })
-
-  var limit = course.finish.map(finish => finish.cost - 1) else Int.max_value()
-  var best_level: Size? = none, last_moves = List<Move>()
+  // The late waypoints are tried first, since they're usually cheaper, and so cut the others short.
+  var cost = course.finishes.cost, plain = List<Untangling>()
   for waypoint in reverse course.waypoints {
-    limit = @eliminator.finish(waypoint.state, limit, machine, edit @catalog) else continue
-    best_level = waypoint.level
-    last_moves.clear()
-    last_moves.extend(@eliminator.moves)
+    cost = @eliminator.finish(waypoint.state, cost, machine, edit @catalog) else continue
+    plain.push(Untangling { moves: @beam.moves_to(waypoint.level, 0) + @eliminator.moves, cost })
   }
 
-  if best_level is some(level) {
-    cheapest = Untangling { moves: @beam.moves_to(level, 0) + last_moves, cost: limit }
+  // If their temporaries tie too, the beam wins, and then the earliest waypoint.
+  var ties = List<List<Move>>()
+  if course.finishes.cost == cost {
+    for number in course.finishes.numbers { ties.push(@beam.moves_to(goal, number)) }
   }
 
-  Outcome { cheapest, tried: budget - course.moves_left }
+  for found in reverse plain {
+    if found.cost == cost { ties.push(found.moves) }
+  }
+
+  Outcome {
+    cheapest: with_fewest_temporaries(ties, start, machine)
+      .map(moves => Untangling { moves, cost }),
+    tried: budget - course.moves_left,
+  }
+}
+
+fn with_fewest_temporaries(ties: [List<Move>], start: Tableau, machine: Machine) -> List<Move>? {
+  // Counting them means writing out every step, so it's only done if there's a choice.
+  if ties.size == 1 or machine.temporaries == 0 { return ties.first() }
+
+  count = machine.product_count
+  ties.min_by(
+    moves => count_buffers(pack_temporaries(start.sketch(moves, machine).steps, count), count)
+  )
 }
