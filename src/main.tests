@@ -83,3 +83,12 @@ test "if there's no recipe, it says why and exits with 1" with scenarios {
     )
   })
 }
+
+// The largest value here is below 2^57 times a product of two pieces, which one extra word holds.
+test "a point that's only too large for the search isn't said to need a wider buffer"
+    with scenarios {
+  with_tool(() => {
+    expect run_command("2 2 --points 0,inf,134217728 --budget 100").exit_code == 0
+    expect_refusal("2 2 --points 0,inf,268435456", 1, "too large for the search")
+  })
+}
