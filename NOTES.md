@@ -8,7 +8,8 @@
   so a recipe's cost here is that of both. Evaluation is by Horner's rule, with x and -x sharing
   their work, and isn't searched.
 - Are wider temporaries wanted? The spec sets no limit on pieces, but a value here may take only one
-  extra word, which rules out the largest shapes and points.
+  extra word, which rules out the largest shapes and points. The search also turns down some points
+  whose products would fit in that word, such as 16 for 8 x 8 pieces.
 
 ## Rules that must always hold
 1. A printed recipe gives the exact product, whatever the operands are.
@@ -27,8 +28,9 @@
   additions.
 - A recipe's cost is for each word in a piece, so an untangling step counts twice.
 - Of two recipes that cost the same, the one with fewer temporaries wins.
-- A point that's given twice, even as 1/2 and 2/4, is refused. One that's too large to use is left
-  out.
+- A point that's given twice, even as 1/2 and 2/4, is refused.
+- A point p/q is left out, without a word, if the sum of |p|^i q^j over i + j = LEFT + RIGHT - 2 is
+  2^55 or more. The search needs the rest of the extra word to work in.
 - If the budget can't cover every set of the candidates, the sets with the simplest points are
   tried, and never more than 4,096.
 - Plain Gaussian elimination also competes, and isn't counted in the budget. So `--budget 0` usually

@@ -57,7 +57,7 @@ fn Options.request(self) -> Request {
 }
 
 table NoRecipe | message: LogLine {
-  too_wide     | "at these points, the values need more than one extra word. Try fewer pieces or smaller points"
+  too_wide     | "these points are too large for the search, which needs their powers to fit in 55 bits. Try fewer pieces or smaller points"
   no_temporary | "no recipe without a temporary was found. Try --buffers 1, other points or a larger budget"
   not_found    | "no recipe was found whose values fit in one extra word. Try fewer pieces, smaller points or a larger budget"
 }

@@ -73,8 +73,8 @@ test "a wrong command line exits with 2" with scenarios {
 
 test "if there's no recipe, it says why and exits with 1" with scenarios {
   with_tool(() => {
-    expect_refusal("32 32", 1, "more than one extra word")
-    expect_refusal("2 2 --points 0,1,9223372036854775807", 1, "more than one extra word")
+    expect_refusal("32 32", 1, "too large for the search")
+    expect_refusal("2 2 --points 0,1,9223372036854775807", 1, "too large for the search")
     expect_refusal("2 2 --points 2/3,3/5,5/7 --buffers 0", 1, "without a temporary")
     expect_refusal(
       "2 2 --points 100003/7,-11/100019,50021/70001 --budget 100",

@@ -41,7 +41,7 @@ expect_text out 'operands of 3000 x 2000 words'
 expect_text out measured
 
 expect_exit 1 "$PROGRAM" 32 32
-expect_text err 'more than one extra word'
+expect_text err 'too large for the search'
 
 expect_exit 0 "$PROGRAM" --help
 expect_text out usage
