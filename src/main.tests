@@ -71,6 +71,10 @@ test "a wrong command line exits with 2" with scenarios {
   })
 }
 
+test "the help doesn't offer a multiplication that costs nothing" with scenarios {
+  with_tool(() => expect run_command("--help").stdout.contains("multiplication (1 to 1000000)"))
+}
+
 test "if there's no recipe, it says why and exits with 1" with scenarios {
   with_tool(() => {
     expect_refusal("32 32", 1, "too large for the search")
