@@ -75,6 +75,22 @@ test "the help doesn't offer a multiplication that costs nothing" with scenarios
   with_tool(() => expect run_command("--help").stdout.contains("multiplication (1 to 1000000)"))
 }
 
+test "each option starts at the lowest value that the help gives" with scenarios {
+  with_tool(() => {
+    help = run_command("--help").stdout
+    lines = help.lines().filter(line => line.contains(" N "))
+    expect lines.size == 7
+    for line in lines {
+      option = line.trim().cut(' ').0
+      range = line.cut('(').1 else panic("no range")
+      lowest = range.trim_prefix("at least ").split_in(ascii_set(" )")).first()?.to_int()
+        else panic("no lowest value")
+      expect run_command("2 2 --budget 0 {option} {lowest}").exit_code == 0
+      expect_refusal("2 2 {option} {lowest - 1}", 2, option)
+    }
+  })
+}
+
 test "if there's no recipe, it says why and exits with 1" with scenarios {
   with_tool(() => {
     expect_refusal("32 32", 1, "too large for the search")
