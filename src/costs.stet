@@ -3,10 +3,15 @@ import ./prices { recipe_price, steps_price }
 import ./program { Bits, Operation, Step }
 import ./recipe { Recipe }
 
-pub type Cost = Int where 0 <= it <= 1_000_000
+const max_cost = 1_000_000
+
+pub type Cost = Int where 0 <= it <= max_cost
+
+// No recipe could beat schoolbook multiplication if that were free.
+pub type ProductCost = Int where 1 <= it <= max_cost
 
 // The cost of each operation for one word, in any one unit. A subtraction counts as an addition.
-pub data Costs { add: Cost, shift: Cost, divide: Cost, multiply: Cost } where multiply > 0
+pub data Costs { add: Cost, shift: Cost, divide: Cost, multiply: ProductCost }
 
 pub fn Costs.of(self, operation: Operation) -> Cost {
   match operation {

@@ -5,7 +5,7 @@
 import cli
 import io
 import ./contest { Request, hold_contest }
-import ./costs { Cost, Costs }
+import ./costs { Cost, Costs, ProductCost }
 import ./listing { recipe_text }
 import ./point { Points, usual_points }
 import ./recipe { Pieces, Shape }
@@ -23,14 +23,13 @@ data Options {
   add: Cost = 2,              // the cost of an addition or a subtraction
   shift: Cost = 2,            // the cost of a shift
   divide: Cost = 8,           // the cost of an exact division by a constant
-  multiply: Cost = 4,         // the cost of one word product in schoolbook multiplication
+  multiply: ProductCost = 4,  // the cost of one word product in schoolbook multiplication
   buffers: Size = 1,          // the most temporary buffers that untangling may use
   budget: Size = 20_000_000,  // the most moves that the search may try
   words: PieceWords = 16,     // the words in each piece when the recipe is run
   time: Bool,                 // also time the recipe on this machine
 }
-  where multiply > 0, "--multiply must be at least 1",
-    points is none or (points is some(given) and given.all.size >= left + right - 1),
+  where points is none or (points is some(given) and given.all.size >= left + right - 1),
     "--points needs at least LEFT + RIGHT - 1 points"
 
 Options is cli.Cli { left as "LEFT", right as "RIGHT", points as "--points LIST" }
