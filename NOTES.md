@@ -10,6 +10,13 @@
 - Are wider temporaries wanted? The spec sets no limit on pieces, but a value here may take only one
   extra word, which rules out the largest shapes and points. The search also turns down some points
   whose products would fit in that word, such as 16 for 8 x 8 pieces.
+- Should allowing more buffers never make things worse? The budget is split among the numbers of
+  temporaries, so `7 7` costs 1176n where `7 7 --buffers 0` costs 1136n, and `10 10` finds nothing
+  where `10 10 --buffers 0` finds a recipe. Giving each number the whole budget would mend that, but
+  would try up to three times as many moves as were asked for.
+- Should the default points include ±8 and ±1/8 for 17 and 18 products? They're left out to leave
+  room for untangling. Given them, `9 9` costs 3092n in place of 4676n, and `10 9` 3694n in place
+  of 6296n. Adding them would change those shapes' output.
 
 ## Rules that must always hold
 1. A printed recipe gives the exact product, whatever the operands are.
@@ -27,7 +34,10 @@
 - A subtraction costs the same as an addition. Multiplying by a constant is done by shifts and
   additions.
 - A recipe's cost is for each word in a piece, so an untangling step counts twice.
-- Of two recipes that cost the same, the one with fewer temporaries wins.
+- Of two recipes that cost the same, the one with fewer temporaries wins. But a search follows only
+  one of the cheapest ways to the same values, so it can pass over a way with fewer temporaries.
+- Each search hands in only its best recipe, so a dearer one of its own with fewer temporaries isn't
+  listed beside the winner.
 - A point that's given twice, even as 1/2 and 2/4, is refused.
 - A point p/q is left out, without a word, if the sum of |p|^i q^j over i + j = LEFT + RIGHT - 2 is
   2^55 or more. The search needs the rest of the extra word to work in.
@@ -37,7 +47,8 @@
   gives a recipe.
 - No recipe uses more than four temporaries, whatever the limit.
 - The same command line always prints the same output, apart from the times that `--time` adds. A
-  larger budget or buffer limit shares the search out differently, so it can give a dearer winner.
+  larger budget or buffer limit shares the search out differently, so it can give a dearer winner,
+  or even none.
 - The estimate is for one level of the recipe, with schoolbook multiplication for its products. It
   counts each step's extra word and adding up the answer, but not calls or copies, so the measured
   crossover is somewhat later.

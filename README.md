@@ -52,9 +52,10 @@ The first prints these lines, among others. Each piece has n words, and X is 2^(
 It exits with 1 if it finds no recipe, 2 for a wrong command line and 3 if its output was lost.
 
 Every value has to fit in one word more than a piece or a product. With the default points, that
-allows up to 18 products, as for 10 x 9 pieces. The search is a heuristic, so the winner may not be
-the cheapest recipe that exists. For Toom-2.5 and Toom-3 it matches the best known untanglings, and
-above 16 products it gains little on plain elimination.
+allows up to 18 products, as for 10 x 9 pieces, and only sometimes more. The search is a heuristic,
+so the winner may not be the cheapest recipe that exists, and a lower `--buffers` can even give a
+cheaper one. For Toom-2.5 and Toom-3 it matches the best known untanglings. Above 16 products it
+gains little on plain elimination at the default points, so try candidates with ±8 and ±1/8 too.
 
 ## What's proved
 These hold of every run that prints a recipe. None says that a recipe will be found, or that the
@@ -68,8 +69,8 @@ program never stops with a panic. The numbers are those of the rules in NOTES.md
 - **The winner is the cheapest found (4).** Each search hands in one find, if it has any. The winner
   keeps to the buffer limit, and no find within that limit is cheaper, from any search in any round.
   Costs and temporaries are counted from each one's own steps, at the costs on the command line. See
-  `hold_contest` in src/contest.stet, and src/prices.stet. How one search picks its find is only
-  tested.
+  `hold_contest` in src/contest.stet, and src/prices.stet. That a search's find is the best of
+  the recipes that it finished is only tested.
 - **It uses only the candidate points (5).** The points that are listed for a recipe are all
   candidates, and the two factors of each product are the operands' values at its point. That rests
   on a check of each recipe before it's printed. See `evaluates_at_its_points` in src/design.stet.
@@ -113,7 +114,7 @@ A failure of any of these would stop the program before it printed anything.
 ## Speed
 test/sweep.sh runs eight shapes from 3 x 3 to 9 x 8, each with a budget of 100 million moves and
 `--words 1000`, and checks their output. That takes about 2 s in all on four cores. A run takes from
-27 MB for the largest shape to 125 MB for the smallest, whose beam is widest. `STET_CORES` limits
+28 MB for the largest shape to 125 MB for the smallest, whose beam is widest. `STET_CORES` limits
 the cores, and each has its own caches and beam, so fewer take less memory. The output is the same.
 
 ## The code
