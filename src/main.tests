@@ -15,6 +15,12 @@ fn expect_refusal(arguments: Str, exit_code: u8, words: Str) {
   expect outcome.stderr.contains(words)
 }
 
+fn winner_cost(arguments: Str) -> Int {
+  outcome = run_command(arguments)
+  expect outcome.exit_code == 0
+  outcome.stdout.cut_text("The winner costs ").1?.cut('n').0.to_int() else panic("no cost")
+}
+
 test "it prints a recipe" with scenarios {
   with_tool(() => {
     expect_lines("2 2 --budget 1000", ["Untangle (2 additions, 0 shifts, 0 divisions)"])
@@ -46,6 +52,14 @@ test "it shows what a temporary buys" with scenarios {
       "  With 0 temporaries, the cheapest found costs 240n, at inf,0,1,-1,2,-2,1/2.",
     ])
     expect not run_command("{arguments} --buffers 0").stdout.contains("t0")
+  })
+}
+
+test "another buffer doesn't make the winner dearer" with scenarios {
+  with_tool(() => {
+    arguments = "7 2 --budget 3000 --add 7 --divide 2 --buffers"
+    expect winner_cost("{arguments} 1") <= winner_cost("{arguments} 0")
+    expect winner_cost("{arguments} 2") <= winner_cost("{arguments} 1")
   })
 }
 
