@@ -36,6 +36,49 @@ test "a contest keeps to its points, budget and buffer limit, and the cheapest w
   }
 }
 
+// Up to 10 products, with enough sets and moves for up to three rounds, or with hardly any.
+fn drawn_request(seed: u32, costs: Costs) -> Request {
+  var rng = random.new(seed)
+  shape = Shape { left: rng.between(2, 5), right: rng.between(2, 6) }
+  size = shape.coefficient_count()
+  Request {
+    shape,
+    candidates: rng.sample(usual_points(rng.between(size + 3, 40), 12), size + rng.below(4)),
+    costs: if rng.below(2) == 0 { costs } else { Costs { ..typical_costs, add: rng.below(9) } },
+    buffer_limit: 0,
+    budget: rng.below(1 << rng.between(8, 19)),
+  }
+}
+
+test "raising only the buffer limit never makes the winner dearer, or loses it" (
+  seed: u32,
+  costs: Costs,
+) {
+  request = drawn_request(seed, costs)
+  var cheapest: Int? = none
+  for buffer_limit in 0..=max_temporaries + 1 {
+    cost = hold_contest(Request { ..request, buffer_limit }).winner?.cost
+    if cheapest is some(before) { expect cost is some(now) and now <= before }
+    cheapest = cost
+  }
+}
+
+// This is why the winner can't be dearer. It also fails where luck would have hidden the harm.
+test "a higher buffer limit finds every recipe that a lower one does" (seed: u32, costs: Costs) {
+  request = drawn_request(seed, costs)
+  var before = List<Find>()
+  for buffer_limit in 0..=max_temporaries + 1 {
+    finds = run_race(Request { ..request, buffer_limit }).finds
+    for lower in before {
+      expect finds.any(
+        find => find.draft.points == lower.draft.points and find.sketch == lower.sketch
+      )
+    }
+
+    before = finds
+  }
+}
+
 test "the points are chosen by what the whole recipe costs" {
   findings = hold_contest(Request {
     shape: Shape { left: 3, right: 2 },
