@@ -10,10 +10,6 @@
 - Are wider temporaries wanted? The spec sets no limit on pieces, but a value here may take only one
   extra word, which rules out the largest shapes and points. The search also turns down some points
   whose products would fit in that word, such as 16 for 8 x 8 pieces.
-- Should allowing more buffers never make things worse? The budget is split among the numbers of
-  temporaries, so `7 7` costs 1176n where `7 7 --buffers 0` costs 1136n, and `10 10` finds nothing
-  where `10 10 --buffers 0` finds a recipe. Giving each number the whole budget would mend that, but
-  would try up to three times as many moves as were asked for.
 - Should the default points include ±8 and ±1/8 for 17 and 18 products? They're left out to leave
   room for untangling. Given them, `9 9` costs 3092n in place of 4676n, and `10 9` 3694n in place
   of 6296n. Adding them would change those shapes' output.
@@ -23,9 +19,11 @@
 2. No division or right shift in a printed recipe leaves a remainder.
 3. No buffer ever holds a value outside its stated width.
 4. The winner keeps to my buffer limit, and no recipe that was found within that limit is cheaper.
-5. The search uses only my candidate points, and its beam tries no more moves than my budget.
+5. The search uses only my candidate points, and the whole run tries no more moves than my budget.
 6. By my costs, the recipe beats schoolbook multiplication at the stated size and at every larger
    one, and at no smaller one.
+7. Raising only my buffer limit never makes the winner dearer, and never turns a recipe into a
+   refusal.
 
 ## Other rules
 - Words have 64 bits. A signed buffer is in two's complement, and `>>` keeps its sign. A step may
@@ -46,9 +44,8 @@
 - Plain Gaussian elimination also competes, and isn't counted in the budget. So `--budget 0` usually
   gives a recipe.
 - No recipe uses more than four temporaries, whatever the limit.
-- The same command line always prints the same output, apart from the times that `--time` adds. A
-  larger budget or buffer limit shares the search out differently, so it can give a dearer winner,
-  or even none.
+- The same command line always prints the same output, apart from the times that `--time` adds.
+- A default run takes under a second on four cores.
 - The estimate is for one level of the recipe, with schoolbook multiplication for its products. It
   counts each step's extra word and adding up the answer, but not calls or copies, so the measured
   crossover is somewhat later.

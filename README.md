@@ -45,17 +45,22 @@ The first prints these lines, among others. Each piece has n words, and X is 2^(
 | `--add`, `--shift`, `--divide` | The cost for each word, as whole numbers in any one unit | 2, 2, 8 |
 | `--multiply` | The cost of one word product in schoolbook multiplication, with its addition | 4 |
 | `--buffers` | The most temporaries (t0, t1, …) that untangling may use | 1 |
-| `--budget` | The most moves to try. A move cancels a coefficient from one buffer by another | 20000000, which takes about 0.1 s on four cores |
+| `--budget` | The most moves to try. A move cancels a coefficient from one buffer by another | 100000000, which takes about 0.1 s on four cores, or 0.3 s with `--buffers 4` |
 | `--words` | The n at which the recipe is run. The time for that grows as n² | 16 |
 | `--time` | Also time the recipe and schoolbook multiplication on this machine, both multiplying a word at a time | off |
 
 It exits with 1 if it finds no recipe, 2 for a wrong command line and 3 if its output was lost.
 
+Each number of temporaries from 0 to 4 is searched with a fifth of the budget, and the fifths for
+those over `--buffers` go unspent. So a higher limit makes all of a lower one's searches and more,
+and never gives a dearer winner or loses one. To see what each temporary buys, change only
+`--buffers`.
+
 Every value has to fit in one word more than a piece or a product. With the default points, that
 allows up to 18 products, as for 10 x 9 pieces, and only sometimes more. The search is a heuristic,
-so the winner may not be the cheapest recipe that exists, and a lower `--buffers` can even give a
-cheaper one. For Toom-2.5 and Toom-3 it matches the best known untanglings. Above 16 products it
-gains little on plain elimination at the default points, so try candidates with ±8 and ±1/8 too.
+so the winner may not be the cheapest recipe that exists. For Toom-2.5 and Toom-3 it matches the
+best known untanglings. Above 16 products it gains little on plain elimination at the default
+points, so try candidates with ±8 and ±1/8 too.
 
 ## What's proved
 These hold of every run that prints a recipe. None says that a recipe will be found, or that the
@@ -103,6 +108,9 @@ A failure of any of these would stop the program before it printed anything.
   same moves, costs and counts as a plain one that plans every move step by step, in
   src/plain_search.tests. It tells states apart by 64-bit hashes. A collision could change which
   recipe is found, but it would do so on every run, and couldn't let a wrong one be printed.
+- That a higher buffer limit never gives a dearer winner, or none (7). It's proved that a run's
+  winner is its cheapest find. That it has all of a lower limit's finds is tested at every limit,
+  for drawn points, costs and budgets.
 - That every search's outcome comes back from its core, and that the output doesn't depend on how
   many cores there are.
 - Reading the command line, and turning the recipe and its numbers into text. test/printed.py
@@ -113,8 +121,8 @@ A failure of any of these would stop the program before it printed anything.
 
 ## Speed
 test/sweep.sh runs eight shapes from 3 x 3 to 9 x 8, each with a budget of 100 million moves and
-`--words 1000`, and checks their output. That takes about 2 s in all on four cores. A run takes from
-28 MB for the largest shape to 125 MB for the smallest, whose beam is widest. `STET_CORES` limits
+`--words 1000`, and checks their output. That takes about 1 s in all on four cores. A run takes from
+19 MB for the largest shape to 60 MB for the smallest, whose beam is widest. `STET_CORES` limits
 the cores, and each has its own caches and beam, so fewer take less memory. The output is the same.
 
 ## The code

@@ -1,5 +1,8 @@
 // Shares the budget among sets of points and numbers of temporaries, and picks the winner. Many
 // sets get a short search, and the best of them go on to longer ones.
+//
+// The searches for one number of temporaries mustn't depend on which other numbers are searched.
+// Then a higher buffer limit makes all of a lower one's searches, so its winner is never dearer.
 import parallel
 import ./costs { Costs }
 import ./crew { Job, search_all }
@@ -101,10 +104,10 @@ fn run_round(entries: [Entry], budget: Size) -> Round {
     }
   }
 
-  share = budget / entries.size
+  moves = budget / entries.size
   outcomes = search_all(
     entries.map(entry => Job { points: entry.draft.points, machine: entry.machine }),
-    share,
+    moves,
   )
 
   Round {
@@ -127,7 +130,7 @@ fn survivors(take entries: List<Entry>, count: Size) -> List<Entry> {
   entries
 }
 
-// How many sets go on after each round. Each of those rounds has a third of the budget.
+// How many sets go on after each round. Each of those rounds has a third of a share.
 const cuts = [8, 2]
 
 // This bounds the memory for what's found, whatever the budget.
@@ -172,21 +175,26 @@ fn run_race(request: Request) -> Race {
   claim every find in result.finds { is_drafted_for(find.draft, request) }
   claim every run_round(_, _) returned round { has_round(result.finds, round) }
 
-  size = request.shape.coefficient_count()
-  allowances = Set.of([0, 1, max_temporaries].map(count => min(count, request.buffer_limit))).keys()
+  // Every number of temporaries has an equal share, even if it's over the limit. What one leaves
+  // unspent never goes to another.
+  share = request.budget / (max_temporaries + 1)
+  allowance_count = min(request.buffer_limit, max_temporaries) + 1
 
   // A first search needs about 4 size^4 moves to say much about a set.
-  affordable = request.budget / 3 / allowances.size / (4 * size.pow(4))
+  size = request.shape.coefficient_count()
+  affordable = share / 3 / (4 * size.pow(4))
   drafts = draft_sets(request, affordable.clamp(1, max_sets))
   var race = Race { set_count: drafts.size }
   if race.set_count == 0 { return race }
 
   var entries = List<Entry>()
-  for temporaries in allowances {
+  for temporaries in 0..allowance_count {
     machine = Machine { costs: request.costs, product_count: size, temporaries }
     for draft in drafts { entries.push(Entry { draft, machine }) }
   }
 
+  // Each number of temporaries always has as many entries, so a round gives it an equal part.
+  var share_left = share
   for count in cuts {
     invariant race.tried == run_round.calls.sum(call => call.result?.tried else 0)
     invariant every entry in entries { is_drafted_for(entry.draft, request) }
@@ -196,11 +204,12 @@ fn run_race(request: Request) -> Race {
     invariant every find in race.finds { is_drafted_for(find.draft, request) }
 
     if race.set_count <= count { continue }
-    race.record(run_round(entries, request.budget / 3), edit entries)
+    race.record(run_round(entries, allowance_count * (share / 3)), edit entries)
+    share_left -= share / 3
     entries = survivors(entries, count)
   }
 
-  race.record(run_round(entries, request.budget - race.tried), edit entries)
+  race.record(run_round(entries, allowance_count * share_left), edit entries)
   race
 }
 

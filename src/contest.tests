@@ -18,7 +18,7 @@ test "a contest keeps to its points, budget and buffer limit, and the cheapest w
     candidates,
     costs,
     buffer_limit: Int(limit) % 6,
-    budget: 60 * Int(budget),
+    budget: 150 * Int(budget),
   }
 
   findings = hold_contest(request)
@@ -85,7 +85,7 @@ test "the points are chosen by what the whole recipe costs" {
     candidates: points_of("3,2,1/2,1,0,-1,inf"),
     costs: typical_costs,
     buffer_limit: 1,
-    budget: 300_000,
+    budget: 750_000,
   })
 
   expect findings.set_count == 35
@@ -100,7 +100,7 @@ test "a temporary is used only if it's allowed and it pays" {
     candidates: usual_points(7, 6),
     costs: typical_costs,
     buffer_limit: 1000,
-    budget: 90_000,
+    budget: 150_000,
   })
 
   frugal = cheapest_within(findings.designs, 0) else panic("none without a temporary")
@@ -117,13 +117,13 @@ test "the shortlist has the design that would win among all the finds, for each 
   shape = Shape { left: rng.between(2, 3), right: rng.between(2, 4) }
   costs = Costs { ..typical_costs, shift: if has_ties { 0 } else { rng.below(9) } }
   candidates = rng.sample(usual_points(16, 20), shape.coefficient_count() + 1)
-  budget = 120 * shape.coefficient_count().pow(4)
+  budget = 200 * shape.coefficient_count().pow(4)
   finds = run_race(Request {
     shape,
     candidates,
     costs,
     buffer_limit: 4,
-    budget: min(budget, 20_000),
+    budget: min(budget, 34_000),
   }).finds
 
   all = finds.map(find => find.design())

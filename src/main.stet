@@ -19,15 +19,15 @@ type PieceWords = Int where 1 <= it <= 1_000_000
 data Options {
   left: Pieces,
   right: Pieces,
-  points: Points?,            // the points to choose from, as in 0,1,-1,2,1/2,inf
-  add: Cost = 2,              // the cost of an addition or a subtraction
-  shift: Cost = 2,            // the cost of a shift
-  divide: Cost = 8,           // the cost of an exact division by a constant
-  multiply: ProductCost = 4,  // the cost of one word product in schoolbook multiplication
-  buffers: Size = 1,          // the most temporary buffers that untangling may use
-  budget: Size = 20_000_000,  // the most moves that the search may try
-  words: PieceWords = 16,     // the words in each piece when the recipe is run
-  time: Bool,                 // also time the recipe on this machine
+  points: Points?,             // the points to choose from, as in 0,1,-1,2,1/2,inf
+  add: Cost = 2,               // the cost of an addition or a subtraction
+  shift: Cost = 2,             // the cost of a shift
+  divide: Cost = 8,            // the cost of an exact division by a constant
+  multiply: ProductCost = 4,   // the cost of one word product in schoolbook multiplication
+  buffers: Size = 1,           // the most temporary buffers that untangling may use
+  budget: Size = 100_000_000,  // the most moves that the search may try
+  words: PieceWords = 16,      // the words in each piece when the recipe is run
+  time: Bool,                  // also time the recipe on this machine
 }
   where points is none or (points is some(given) and given.all.size >= left + right - 1),
     "--points needs at least LEFT + RIGHT - 1 points"

@@ -66,7 +66,7 @@ test "another buffer doesn't make the winner dearer" with scenarios {
 test "of two recipes that one search finds at the same cost, the one with fewer temporaries wins"
     with scenarios {
   with_tool(
-    () => expect_lines("5 5 --points 0,1,-1,2,1/2,-1/2,-4,1/4,8 --buffers 4 --budget 90000", [
+    () => expect_lines("5 5 --points 0,1,-1,2,1/2,-1/2,-4,1/4,8 --buffers 4 --budget 150000", [
       "  The winner costs 752n to evaluate and untangle, with 1 temporary.",
     ])
   )
@@ -124,5 +124,6 @@ test "a point that's only too large for the search isn't said to need a wider bu
   with_tool(() => {
     expect run_command("2 2 --points 0,inf,134217728 --budget 100").exit_code == 0
     expect_refusal("2 2 --points 0,inf,268435456", 1, "too large for the search")
+    expect_refusal("2 2 --points 0,inf,268435456 --buffers 4", 1, "55 bits")
   })
 }

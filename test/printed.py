@@ -10,7 +10,7 @@ from fractions import Fraction
 
 BASE = 2**64  # Pieces of one word.
 DEFAULTS = {
-    "--add": 2, "--shift": 2, "--divide": 8, "--multiply": 4, "--buffers": 1, "--budget": 20_000_000
+    "--add": 2, "--shift": 2, "--divide": 8, "--multiply": 4, "--buffers": 1, "--budget": 100_000_000
 }
 COST_OPTIONS = {"+": "--add", "-": "--add", "<<": "--shift", ">>": "--shift", "/": "--divide"}
 
@@ -151,6 +151,14 @@ check("8 8 --buffers 4", at_most=1700)
 check("4 3 --add 3 --shift 5 --divide 31 --multiply 7 --budget 100000")
 check("3 3 --add 1000000 --shift 1000000 --divide 1000000 --multiply 1 --budget 100000")
 check("3 3 --add 0 --shift 0 --divide 0 --multiply 1000000 --budget 100000")
+
+# For each number of products, a default run has to come within 2% of these costs.
+BENCHMARKS = [12, 30, 88, 138, 228, 294, 424, 526, 680, 782, 1176, 1410, 1572, 1778]
+for products, benchmark in enumerate(BENCHMARKS, start=3):
+    check(f"{products // 2 + 1} {(products + 1) // 2}", at_most=benchmark * 1.02)
+
+check("10 10")
+check("10 10 --buffers 4")
 
 # The most points that the default candidates can handle.
 check("10 9 --budget 1000000")
