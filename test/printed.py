@@ -157,6 +157,8 @@ BENCHMARKS = [12, 30, 88, 138, 228, 294, 424, 526, 680, 782, 1176, 1410, 1572, 1
 for products, benchmark in enumerate(BENCHMARKS, start=3):
     check(f"{products // 2 + 1} {(products + 1) // 2}", at_most=benchmark * 1.02)
 
+check("9 9", at_most=3300)
+check("10 9", at_most=3800)
 check("10 10")
 check("10 10 --buffers 4")
 
