@@ -1,5 +1,7 @@
 // These tests run the real main on a simulated machine.
+import random
 import server/scenarios { CommandResult, run_command }
+import ./samples { points_of }
 
 fn with_tool(scene: fn()) { scenarios.run(main, autostart: false, scene) }
 
@@ -70,6 +72,36 @@ test "of two recipes that one search finds at the same cost, the one with fewer 
       "  The winner costs 752n to evaluate and untangle, with 1 temporary.",
     ])
   )
+}
+
+test "the default candidates are the usual points, with ±8 and ±1/8 for 17 and 18 products" {
+  (left, right) = (each(2..=17), each(2..=17))
+  products = left + right - 1
+  var expected = usual_points(products + 4, products - 1)
+  if products is 17 | 18 { expected.extend(points_of("8,-8,1/8,-1/8")) }
+  expect Options { left, right, points: none, time: false }.request().candidates == expected
+}
+
+test "up to 18 products, the default points give a recipe for any costs, budget and limit" (
+  seed: u32,
+  costs: Costs,
+) {
+  var rng = random.new(seed)
+  products = if rng.below(2) == 0 { rng.between(17, 18) } else { rng.between(3, 16) }
+  left = rng.between(2, products - 1)
+  options = Options {
+    left,
+    right: products + 1 - left,
+    points: none,
+    add: costs.add,
+    shift: costs.shift,
+    divide: costs.divide,
+    buffers: rng.below(3),
+    budget: rng.below(1 << rng.below(19)),
+    time: false,
+  }
+
+  expect hold_contest(options.request()).winner is not none
 }
 
 test "a wrong command line exits with 2" with scenarios {
