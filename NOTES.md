@@ -40,7 +40,8 @@
 - A point p/q is left out, without a word, if the sum of |p|^i q^j over i + j = LEFT + RIGHT - 2 is
   2^55 or more. The search needs the rest of the extra word to work in.
 - If the budget can't cover every set of the candidates, the sets with the simplest points are
-  tried, and never more than 4,096.
+  tried, up to 4,096 of them. The simplest set whose points' powers are all at most 2^45 is always
+  tried as well, since larger ones often leave no room to untangle in.
 - Plain Gaussian elimination also competes, and isn't counted in the budget. So `--budget 0` usually
   gives a recipe.
 - No recipe uses more than four temporaries, whatever the limit.

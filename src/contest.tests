@@ -94,6 +94,21 @@ test "the points are chosen by what the whole recipe costs" {
   expect winner.temporaries() == 0
 }
 
+test "a set that leaves room is tried, even if the budget only covers a simpler one that doesn't" {
+  eights = points_of("8,-8,1/8,-1/8")
+  findings = hold_contest(Request {
+    shape: Shape { left: 10, right: 9 },
+    candidates: usual_points(18, 17) + eights,
+    costs: typical_costs,
+    buffer_limit: each(0, 1),
+    budget: 0,
+  })
+
+  expect findings.set_count == 2
+  winner = findings.winner else panic("no winner")
+  expect not winner.points.any(point => eights.has(point))
+}
+
 test "a temporary is used only if it's allowed and it pays" {
   findings = hold_contest(Request {
     shape: Shape { left: 4, right: 4 },

@@ -90,6 +90,12 @@ pub fn usual_points(count: Size, degree: Size) -> List<Point> {
 
 const max_weight_bits = 45
 
+// Whether the point's powers up to `degree` leave room for untangling.
+pub fn Point.leaves_room(self, degree: Size) -> Bool {
+  power = max(@numerator.abs(), @denominator).checked_pow(degree) else return false
+  power <= 1 << max_weight_bits
+}
+
 // Adds a fraction, its reciprocal and their negatives, whose values have much in common.
 fn add_family(edit points: List<Point>, high: Int, low: Int) {
   for (numerator, denominator) in [(high, low), (-high, low), (low, high), (-low, high)] {
