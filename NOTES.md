@@ -10,9 +10,6 @@
 - Are wider temporaries wanted? The spec sets no limit on pieces, but a value here may take only one
   extra word, which rules out the largest shapes and points. The search also turns down some points
   whose products would fit in that word, such as 16 for 8 x 8 pieces.
-- Should the default points include ±8 and ±1/8 for 17 and 18 products? They're left out to leave
-  room for untangling. Given them, `9 9` costs 3092n in place of 4676n, and `10 9` 3694n in place
-  of 6296n. Adding them would change those shapes' output.
 
 ## Rules that must always hold
 1. A printed recipe gives the exact product, whatever the operands are.
@@ -40,8 +37,8 @@
 - A point p/q is left out, without a word, if the sum of |p|^i q^j over i + j = LEFT + RIGHT - 2 is
   2^55 or more. The search needs the rest of the extra word to work in.
 - If the budget can't cover every set of the candidates, the sets with the simplest points are
-  tried, up to 4,096 of them. The simplest set whose points' powers are all at most 2^45 is always
-  tried as well, since larger ones often leave no room to untangle in.
+  tried, and never more than 4,096. The simplest set whose points' powers are all at most 2^45 is
+  always tried, if there is one, since larger ones often leave no room to untangle in.
 - Plain Gaussian elimination also competes, and isn't counted in the budget. So `--budget 0` usually
   gives a recipe.
 - No recipe uses more than four temporaries, whatever the limit.

@@ -41,7 +41,7 @@ The first prints these lines, among others. Each piece has n words, and X is 2^(
 
 | Option | Meaning | Default |
 |-|-|-|
-| `--points` | Candidate points: whole numbers, fractions and `inf`. It picks LEFT + RIGHT - 1 of them | 0, inf, ±1, ±2, ±1/2 and so on, with four to spare |
+| `--points` | Candidate points: whole numbers, fractions and `inf`. It picks LEFT + RIGHT - 1 of them | 0, inf, ±1, ±2, ±1/2 and so on, with four to spare. For 17 and 18 products, also ±8 and ±1/8 |
 | `--add`, `--shift`, `--divide` | The cost for each word, as whole numbers in any one unit | 2, 2, 8 |
 | `--multiply` | The cost of one word product in schoolbook multiplication, with its addition | 4 |
 | `--buffers` | The most temporaries (t0, t1, …) that untangling may use | 1 |
@@ -59,8 +59,7 @@ and never gives a dearer winner or loses one. To see what each temporary buys, c
 Every value has to fit in one word more than a piece or a product. With the default points, that
 allows up to 18 products, as for 10 x 9 pieces, and only sometimes more. The search is a heuristic,
 so the winner may not be the cheapest recipe that exists. For Toom-2.5 and Toom-3 it matches the
-best known untanglings. Above 16 products it gains little on plain elimination at the default
-points, so try candidates with ±8 and ±1/8 too.
+best known untanglings.
 
 ## What's proved
 These hold of every run that prints a recipe. None says that a recipe will be found, or that the

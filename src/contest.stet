@@ -160,14 +160,19 @@ fn Race.record(edit self, round: Round, edit entries: [Entry]) {
 }
 
 // A draft for each of the first `limit` sets of points, unless its values are too wide. If they're
-// nearly so, the searches may all fail, so the first set that leaves room is always drafted too.
+// nearly so, the searches may all fail, so the first set that leaves room is always drafted.
 fn draft_sets(request: Request, limit: Size) -> List<Frozen<Draft>> {
   claim every draft in result { is_drafted_for(draft, request) }
 
   size = request.shape.coefficient_count()
   var sets = point_sets(request.candidates, size, limit)
   roomy = request.candidates.filter(point => point.leaves_room(size - 1))
-  if point_sets(roomy, size, 1).first() is some(safe) { _ = sets.push_unique(safe) }
+  if point_sets(roomy, size, 1).first() is some(safe) and not sets.has(safe) {
+    // It takes the last one's place, so that the others keep their moves.
+    if sets.size > 1 { _ = sets.pop() }
+    sets.push(safe)
+  }
+
   parallel
     .map(sets, points => Draft.of(request.shape, points, request.costs).map(Frozen.of))
     .filter_map(draft => draft)

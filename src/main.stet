@@ -7,7 +7,7 @@ import io
 import ./contest { Request, hold_contest }
 import ./costs { Cost, Costs, ProductCost }
 import ./listing { recipe_text }
-import ./point { Points, usual_points }
+import ./point { Points, default_candidates }
 import ./recipe { Pieces, Shape }
 import ./summary { checks_text, estimate_text, search_text, table_sizes }
 import ./trial { measure, try_out }
@@ -34,9 +34,6 @@ data Options {
 
 Options is cli.Cli { left as "LEFT", right as "RIGHT", points as "--points LIST" }
 
-// How many more of the usual points than a recipe needs are candidates by default.
-const spare_points = 4
-
 fn Options.request(self) -> Request {
   claim result.shape.left == @left and result.shape.right == @right
   claim result.costs.add == @add and result.costs.shift == @shift
@@ -45,10 +42,9 @@ fn Options.request(self) -> Request {
   claim if @points is some(given) { result.candidates == given.all }
 
   shape = Shape { left: @left, right: @right }
-  count = shape.coefficient_count()
   Request {
     shape,
-    candidates: @points?.all else usual_points(count + spare_points, count - 1),
+    candidates: @points?.all else default_candidates(shape.coefficient_count()),
     costs: Costs { add: @add, shift: @shift, divide: @divide, multiply: @multiply },
     buffer_limit: @buffers,
     budget: @budget,

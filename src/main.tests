@@ -1,6 +1,7 @@
 // These tests run the real main on a simulated machine.
 import random
 import server/scenarios { CommandResult, run_command }
+import ./point { usual_points }
 import ./samples { points_of }
 
 fn with_tool(scene: fn()) { scenarios.run(main, autostart: false, scene) }

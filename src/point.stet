@@ -67,6 +67,18 @@ pub Points is FromText {
   }
 }
 
+// How many more of the usual points than a recipe needs are candidates by default.
+const spare_points = 4
+
+// The candidates for `count` products, if none are given.
+pub fn default_candidates(count: Size) -> List<Point> {
+  var points = usual_points(count + spare_points, count - 1)
+
+  // Here 8 leaves too little room to be a usual point, but it makes for much cheaper recipes.
+  if count is 17 | 18 { add_family(edit points, 8, 1) }
+  points
+}
+
 // The first `count` of 0, infinity, 1, -1, 2, -2, 1/2, -1/2, 4 and so on. A power of two only takes
 // shifts, so those are used while their powers up to `degree` leave room for untangling.
 pub fn usual_points(count: Size, degree: Size) -> List<Point> {
