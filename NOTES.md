@@ -1,16 +1,5 @@
 # Notes
 
-## Open questions
-- Does the buffer limit cover evaluation too? The spec asks for "a cheap untangling sequence that
-  needs few temporary buffers", so the limit counts only the buffers that untangling needs beyond
-  the one that holds each product.
-- Does "cheapest" mean the untangling alone? Points that untangle cheaply can be dear to evaluate,
-  so a recipe's cost here is that of both. Evaluation is by Horner's rule, with x and -x sharing
-  their work, and isn't searched.
-- Are wider temporaries wanted? The spec sets no limit on pieces, but a value here may take only one
-  extra word, which rules out the largest shapes and points. The search also turns down some points
-  whose products would fit in that word, such as 16 for 8 x 8 pieces.
-
 ## Rules that must always hold
 1. A printed recipe gives the exact product, whatever the operands are.
 2. No division or right shift in a printed recipe leaves a remainder.
@@ -25,10 +14,15 @@
 ## Other rules
 - Words have 64 bits. A signed buffer is in two's complement, and `>>` keeps its sign. A step may
   write to a buffer that it reads, but never to an operand's piece.
+- A value has one extra word at most, and the search's limit is 55 bits.
+- The buffer limit counts only untangling's temporaries, which are its buffers beyond the one that
+  holds each product.
 - An operand has 2 to 32 pieces, a cost is at most 1,000,000, and `--words` is at most 1,000,000.
 - A subtraction costs the same as an addition. Multiplying by a constant is done by shifts and
   additions.
-- A recipe's cost is for each word in a piece, so an untangling step counts twice.
+- A recipe's cost is that of evaluating and untangling together. It's for each word in a piece, so
+  an untangling step counts twice.
+- Evaluation is by Horner's rule, with x and -x sharing their work, and isn't searched.
 - Of two recipes that cost the same, the one with fewer temporaries wins. But a search follows only
   one of the cheapest ways to the same values, so it can pass over a way with fewer temporaries.
 - Each search hands in only its best recipe, so a dearer one of its own with fewer temporaries isn't

@@ -58,8 +58,8 @@ and never gives a dearer winner or loses one. To see what each temporary buys, c
 
 Every value has to fit in one word more than a piece or a product. With the default points, that
 allows up to 18 products, as for 10 x 9 pieces, and only sometimes more. The search is a heuristic,
-so the winner may not be the cheapest recipe that exists. For Toom-2.5 and Toom-3 it matches the
-best known untanglings.
+so the winner may not be the cheapest recipe that exists. A larger budget, or more candidates, may
+even give a dearer winner, or none. For Toom-2.5 and Toom-3 it matches the best known untanglings.
 
 ## What's proved
 These hold of every run that prints a recipe. None says that a recipe will be found, or that the
@@ -107,6 +107,7 @@ A failure of any of these would stop the program before it printed anything.
   same moves, costs and counts as a plain one that plans every move step by step, in
   src/plain_search.tests. It tells states apart by 64-bit hashes. A collision could change which
   recipe is found, but it would do so on every run, and couldn't let a wrong one be printed.
+- Which points are the default candidates, and that they give a recipe for up to 18 products.
 - That a higher buffer limit never gives a dearer winner, or none (7). It's proved that a run's
   winner is its cheapest find. That it has all of a lower limit's finds is tested at every limit,
   for drawn points, costs and budgets.
