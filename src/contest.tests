@@ -64,8 +64,7 @@ test "raising only the buffer limit never makes the winner dearer, or loses it" 
 }
 
 // This is why the winner can't be dearer. It also fails where luck would have hidden the harm.
-test "a higher buffer limit finds every recipe that a lower one does" (seed: u32, costs: Costs) {
-  request = drawn_request(seed, costs)
+fn expect_no_find_lost(request: Request) {
   var before = List<Find>()
   for buffer_limit in 0..=max_temporaries + 1 {
     finds = run_race(Request { ..request, buffer_limit }).finds
@@ -77,6 +76,23 @@ test "a higher buffer limit finds every recipe that a lower one does" (seed: u32
 
     before = finds
   }
+}
+
+test "a higher buffer limit finds every recipe that a lower one does" (seed: u32, costs: Costs) {
+  expect_no_find_lost(drawn_request(seed, costs))
+}
+
+// With this many points, a few more moves in the last round lead to another recipe.
+test "the moves that one number of temporaries leaves unspent don't go to another" {
+  pieces = each(6..=9)
+  size = 2 * pieces - 1
+  expect_no_find_lost(Request {
+    shape: Shape { left: pieces, right: pieces },
+    candidates: usual_points(size + 1, size - 1),
+    costs: typical_costs,
+    buffer_limit: 0,
+    budget: 60 * size.pow(4) * each(3, 9),
+  })
 }
 
 test "the points are chosen by what the whole recipe costs" {
