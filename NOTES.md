@@ -10,6 +10,9 @@
    one, and at no smaller one.
 7. Raising only my buffer limit never makes the winner dearer, and never turns a recipe into a
    refusal.
+8. Adding `--add-shifted` or `--add-multiple` to a command line that lacks it never makes the winner
+   dearer, and never turns a recipe into a refusal.
+9. A recipe uses only the kinds of step that I offered.
 
 ## Other rules
 - Words have 64 bits. A signed buffer is in two's complement, and `>>` keeps its sign. A step may
@@ -19,12 +22,17 @@
   holds each product.
 - An operand has 2 to 32 pieces, a cost is at most 1,000,000, and `--words` is at most 1,000,000.
 - A subtraction costs the same as an addition. Multiplying by a constant is done by shifts and
-  additions.
+  additions, or by the fused steps that are on offer.
+- A fused step's bracketed value is never stored, so it needs no temporary and has no width. Only
+  the result has to fit its buffer. The trial and `--time` run the step in one pass over the words.
 - A recipe's cost is that of evaluating and untangling together. It's for each word in a piece, so
   an untangling step counts twice.
 - Evaluation is by Horner's rule, with x and -x sharing their work, and isn't searched.
-- Of two recipes that cost the same, the one with fewer temporaries wins. But a search follows only
-  one of the cheapest ways to the same values, so it can pass over a way with fewer temporaries.
+- Of two recipes that cost the same, the one with fewer temporaries wins, and after that one with no
+  fused step. But a search follows only one of the cheapest ways to the same values, so it can pass
+  over a way with fewer temporaries.
+- The line `Without fused steps` gives the winner's cost for the same command line with neither
+  option. Finding that is part of the run, and comes out of the same budget.
 - Each search hands in only its best recipe, so a dearer one of its own with fewer temporaries isn't
   listed beside the winner.
 - A point that's given twice, even as 1/2 and 2/4, is refused.
