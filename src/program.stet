@@ -3,6 +3,13 @@
 pub type Bits = Int where 0 < it < 63
 pub type Divisor = Int where it > 1 and it % 2 == 1
 
+// The signs of two terms y and z.
+pub table Signs | first: Int | second: Int {
+  sum           | 1          | 1   // y + z
+  difference    | 1          | -1  // y - z
+  reversed      | -1         | 1   // z - y
+}
+
 // Each Size is the number of a buffer.
 pub type Operation =
   | add(Size, Size)

@@ -1,10 +1,22 @@
 // Arithmetic on arrays of 64-bit words, lowest word first. A signed number is in two's complement,
 // so these wrap on purpose.
 import ./numbers { place, radix, signed, unsigned, wraps_to }
+import ./program { Signs }
 import ./proofs/places { one_more_word, part_changes, place_of_sum, word_changes, wraps_by, zeros }
 import ./proofs/quotients { is_quotient, is_right_after, newton_step, odd_square, quotient_word }
 import ./proofs/shifts { shifted_left, shifted_right }
 import ./proofs/signed_products { four_parts_make_product }
+
+inline fn add_word(word: u64, other: u64, edit carry: u64) -> u64 {
+  claim if old carry <= 1 {
+    carry <= 1 and result + carry * radix() == word + other + old carry
+  }
+
+  partial = word +% other
+  sum = partial +% carry
+  carry = u64(partial < other) | u64(sum < partial)
+  sum
+}
 
 // Adds `other` to `number`, and returns the carry.
 pub fn add(edit number: [u64], other: [u64]) -> u64 {
@@ -18,10 +30,7 @@ pub fn add(edit number: [u64], other: [u64]) -> u64 {
     invariant unsigned(number[..at]) + carry * place(at)
       == unsigned((old number)[..at]) + unsigned(other[..at])
 
-    partial = number[at] +% other[at]
-    sum = partial +% carry
-    carry = u64(partial < other[at]) | u64(sum < partial)
-    number[at] = sum
+    number[at] = add_word(number[at], other[at], edit carry)
   }
 
   carry
@@ -119,6 +128,32 @@ pub simd fn shift_left(edit number: [u64], bits: Int) {
   proof shifted_left(old number, number, bits)
 }
 
+// Replaces `number` with `first` and `second << bits`, added with these signs, in one pass. A term
+// that's none is `number` itself.
+pub fn add_shifted(edit number: [u64], first: [u64]?, second: [u64]?, bits: Int, signs: Signs) {
+  require 0 < bits < 64
+  require (first?.size else number.size) == number.size == (second?.size else number.size)
+  claim wraps_to(
+    signs.first * unsigned(first else old number)
+      + signs.second * unsigned(second else old number) * (1 << bits),
+    number,
+  )
+
+  // `spill` has the bits that the shift pushed out of the word below.
+  var carry: u64 = 0, spill: u64 = 0
+  for at in 0..number.size {
+    plain = if first is some(words) { words[at] } else { number[at] }
+    unshifted = if second is some(words) { words[at] } else { number[at] }
+    shifted = (unshifted <<% bits) | spill
+    spill = unshifted >> (64 - bits)
+    number[at] = match signs {
+      :sum => add_word(plain, shifted, edit carry)
+      :difference => subtract_word(plain, shifted, edit carry)
+      :reversed => subtract_word(shifted, plain, edit carry)
+    }
+  }
+}
+
 // Shifts a signed number, keeping its sign.
 pub simd fn shift_right(edit number: [u64], bits: Int) {
   require number.size > 0, 0 < bits < 64
@@ -210,6 +245,24 @@ pub fn add_multiple(edit number: [u64], other: [u64], factor: u64) -> u64 {
   }
 
   carry
+}
+
+// Subtracts `other * factor` from `number`, and returns the word that's borrowed.
+pub fn subtract_multiple(edit number: [u64], other: [u64], factor: u64) -> u64 {
+  require number.size == other.size
+  claim unsigned(number) - result * place(number.size)
+    == unsigned(old number) - unsigned(other) * factor
+
+  var borrow: u64 = 0
+  for at in 0..number.size {
+    invariant unsigned(number[..at]) - borrow * place(at)
+      == unsigned((old number)[..at]) - unsigned(other[..at]) * factor
+
+    // Adding to a word's complement subtracts from the word.
+    number[at] = ~multiply_add_word(other[at], factor, ~number[at], edit borrow)
+  }
+
+  borrow
 }
 
 // One row of schoolbook multiplication. It writes over the word above those that it adds to.

@@ -43,6 +43,44 @@ test "shifts keep the sign" (low: List<Word>, is_negative: Bool, bits: Bits) {
   expect number == start
 }
 
+test "shifted additions, whichever terms are the number itself" (
+  columns: List<(Word, Word, Word)>,
+  are_negative: (Bool, Bool, Bool),
+  bits: program.Bits,
+) {
+  start = with_top(columns.map(column => column.0), -Int(are_negative.0))
+  first = with_top(columns.map(column => column.1), -Int(are_negative.1))
+  second = with_top(columns.map(column => column.2), -Int(are_negative.2))
+  (is_first, is_second, signs) = (each(false, true), each(false, true), each(Signs.all))
+
+  var number = copy start
+  add_shifted(
+    edit number,
+    if is_first { none } else { first },
+    if is_second { none } else { second },
+    bits,
+    signs,
+  )
+
+  y = integer(if is_first { start } else { first })
+  z = integer(if is_second { start } else { second }).shl(bits)
+  expect integer(number) == match signs {
+    :sum => y.add(z)
+    :difference => y.sub(z)
+    :reversed => z.sub(y)
+  }
+}
+
+test "subtracting a multiple undoes adding it" (pairs: List<(Word, Word)>, factor: Word) {
+  (start, other) = (pairs.map(pair => pair.0.value()), pairs.map(pair => pair.1.value()))
+  var number = copy start
+  carry = add_multiple(edit number, other, factor.value())
+  expect Nat.from_limbs(number + [carry])
+    == Nat.from_limbs(other).mul(Nat.from_limbs([factor.value()])).add(Nat.from_limbs(start))
+  expect subtract_multiple(edit number, other, factor.value()) == carry
+  expect number == start
+}
+
 test "exact division undoes multiplication" (low: List<Word>, is_negative: Bool, word: Word) {
   divisor = (word.value() >> 1) | 1
   quotient = with_top(low, if is_negative { -1 } else { 0 })
