@@ -1,5 +1,5 @@
 // What the user's word operations cost, and so what a recipe does.
-import ./prices { recipe_price, steps_price }
+import ./prices { are_offered, keeps_to_offer, recipe_price, steps_price }
 import ./program { Bits, Operation, Step }
 import ./recipe { Recipe }
 
@@ -10,19 +10,31 @@ pub type Cost = Int where 0 <= it <= max_cost
 // No recipe could beat schoolbook multiplication if that were free.
 pub type ProductCost = Int where 1 <= it <= max_cost
 
+// The kinds of fused step that are on offer, with their costs.
+pub data Fusions { add_shifted: Cost? = none, add_multiple: Cost? = none }
+
 // The cost of each operation for one word, in any one unit. A subtraction counts as an addition.
-pub data Costs { add: Cost, shift: Cost, divide: Cost, multiply: ProductCost }
+pub data Costs {
+  add: Cost,
+  shift: Cost,
+  divide: Cost,
+  multiply: ProductCost,
+  fusions: Fusions = Fusions {},
+}
 
 pub fn Costs.of(self, operation: Operation) -> Cost {
   match operation {
     :add(_, _) | :subtract(_, _) => @add
     :shift_left(_, _) | :shift_right(_, _) => @shift
     :divide(_, _) => @divide
+    :add_shifted(_, _, _, _) => @fusions.add_shifted else panic("a step isn't on offer")
+    :add_multiple(_, _, _) => @fusions.add_multiple else panic("a step isn't on offer")
   }
 }
 
 pub fn Costs.of_steps(self, steps: [Step]) -> Int {
   claim result == steps_price(steps, self)
+  claim are_offered(steps, self)
 
   steps.sum(step => @of(step.operation))
 }
@@ -31,6 +43,7 @@ pub fn Costs.of_steps(self, steps: [Step]) -> Int {
 // is twice as long as a piece.
 pub fn Costs.of_recipe(self, recipe: Recipe) -> Int {
   claim result == recipe_price(recipe, self)
+  claim keeps_to_offer(recipe, self)
 
   @of_steps(recipe.left.steps)
     + @of_steps(recipe.right.steps)

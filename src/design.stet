@@ -2,7 +2,7 @@
 import ./costs { Costs }
 import ./meaning { are_below, results, value_at }
 import ./point { Point }
-import ./prices { recipe_price }
+import ./prices { keeps_to_offer, recipe_price }
 import ./program { Program }
 import ./proofs/points { has_weights, weights_give_values }
 import ./recipe { Mistake, Pieces, Verified }
@@ -16,6 +16,7 @@ pub type Design {
 }
   // The cost is that of the recipe's own steps.
   claim @cost == recipe_price(@verified.recipe, @costs)
+  claim keeps_to_offer(@verified.recipe, @costs)
   claim has_weights(@verified.recipe.left, @verified.recipe.shape.left, @points)
   claim has_weights(@verified.recipe.right, @verified.recipe.shape.right, @points)
 

@@ -1,4 +1,5 @@
 // Writes a verified recipe out for a person to read.
+import ./costs { Fusions }
 import ./design { Design }
 import ./program { Operation, Program, Step, Width }
 
@@ -16,23 +17,41 @@ fn Names.expression(self, operation: Operation) -> Text {
     :shift_left(source, bits) => "{@of(source)} << {bits}"
     :shift_right(source, bits) => "{@of(source)} >> {bits}"
     :divide(source, divisor) => "{@of(source)} / {divisor}"
+    :add_shifted(first, second, bits, :sum) => "{@of(first)} + ({@of(second)} << {bits})"
+    :add_shifted(first, second, bits, :difference) => "{@of(first)} - ({@of(second)} << {bits})"
+    :add_shifted(first, second, bits, :reversed) => "({@of(second)} << {bits}) - {@of(first)}"
+    :add_multiple(first, second, factor) if factor > 0 =>
+      "{@of(first)} + ({@of(second)} * {factor})"
+    :add_multiple(first, second, factor) => "{@of(first)} - ({@of(second)} * {-factor})"
   }
 }
 
-// Such as "8 additions, 3 shifts, 1 division".
-fn tally(steps: [Step]) -> Text {
+// Such as "8 additions, 3 shifts, 1 division", and then each kind of fused step that's on offer.
+fn tally(steps: [Step], fusions: Fusions) -> Text {
   additions = steps.count(step => step.operation is :add(_, _) | :subtract(_, _))
+  shifts = steps.count(step => step.operation is :shift_left(_, _) | :shift_right(_, _))
   divisions = steps.count(step => step.operation is :divide(_, _))
-  shifts = steps.size - additions - divisions
-  [
+  var counts: List<Text> = [
     additions.with_noun("addition", "additions"),
     shifts.with_noun("shift", "shifts"),
     divisions.with_noun("division", "divisions"),
-  ].join(", ")
+  ]
+
+  if fusions.add_shifted is not none {
+    shifted = steps.count(step => step.operation is :add_shifted(_, _, _, _))
+    counts.push(shifted.with_noun("shifted addition", "shifted additions"))
+  }
+
+  if fusions.add_multiple is not none {
+    multiplied = steps.count(step => step.operation is :add_multiple(_, _, _))
+    counts.push(multiplied.with_noun("multiplied addition", "multiplied additions"))
+  }
+
+  counts.join(", ")
 }
 
-fn steps_text(title: Str, program: Program, names: Names) -> Text {
-  var text = "{title} ({tally(program.steps)})\n"
+fn steps_text(title: Str, program: Program, names: Names, fusions: Fusions) -> Text {
+  var text = "{title} ({tally(program.steps, fusions)})\n"
   for step in program.steps {
     text.add("  {names.of(step.target)} = {names.expression(step.operation)}\n")
   }
@@ -72,7 +91,7 @@ fn widths_text(program: Program, names: Names, first: Size, words: Str) -> Text 
 }
 
 pub fn recipe_text(design: Design) -> Text {
-  recipe = design.verified.recipe
+  (recipe, fusions) = (design.verified.recipe, design.costs.fusions)
   left = Names { input_count: recipe.shape.left, input: 'a', other: 'u' }
   right = Names { input_count: recipe.shape.right, input: 'b', other: 'v' }
   products = Names { input_count: recipe.shape.coefficient_count(), input: 'w', other: 't' }
@@ -85,10 +104,10 @@ pub fn recipe_text(design: Design) -> Text {
 
   [
     "Split into pieces of n words, where X = 2^(64n)\n  a = {operand_text(left)}\n  b = {operand_text(right)}\n",
-    steps_text("Evaluate a", recipe.left, left),
-    steps_text("Evaluate b", recipe.right, right),
+    steps_text("Evaluate a", recipe.left, left, fusions),
+    steps_text("Evaluate b", recipe.right, right, fusions),
     multiply,
-    steps_text("Untangle", recipe.untangle, products),
+    steps_text("Untangle", recipe.untangle, products, fusions),
     "Assemble\n  a*b = {polynomial(recipe.untangle.outputs.map(buffer => products.of(buffer)))}\n",
     "Widths\n"
       + widths_text(recipe.left, left, left.input_count, "n")

@@ -1,5 +1,6 @@
+import ./costs { Costs }
 import ./recipe { verify }
-import ./samples { karatsuba, points_of, toom_3, typical_costs }
+import ./samples { fused_costs, fused_karatsuba, karatsuba, points_of, toom_3, typical_costs }
 
 test "Karatsuba's recipe in full" {
   design = Design(points_of("0,-1,inf"), verify(karatsuba()), typical_costs)
@@ -49,4 +50,28 @@ test "shifts, divisions and temporaries" {
     "  t0  2n words + 1 bit + sign",
   )
   expect recipe_text(design).lines().has(line)
+}
+
+test "each form of fused step, counted only under its own kind" {
+  design = Design(points_of("0,-3,inf"), verify(fused_karatsuba()), fused_costs)
+
+  line = each(
+    "Evaluate a (1 addition, 0 shifts, 0 divisions, 1 shifted addition, 0 multiplied additions)",
+    "  u0 = a0 - (a1 << 2)",
+    "  v0 = b0 + (b1 << 1)",
+    "  v0 = v0 - (b1 * 5)",
+    "Untangle (1 addition, 0 shifts, 1 division, 1 shifted addition, 1 multiplied addition)",
+    "  w1 = (w2 << 1) - w1",
+    "  w1 = w1 + (w2 * 7)",
+  )
+  expect recipe_text(design).lines().has(line)
+}
+
+test "a heading counts just the fused kinds that are on offer, even at 0" {
+  (fusions, ending) = each(
+    (Fusions { add_shifted: 0 }, "0 shifted additions"),
+    (Fusions { add_multiple: 0 }, "0 multiplied additions"),
+  )
+  design = Design(points_of("0,-1,inf"), verify(karatsuba()), Costs { ..typical_costs, fusions })
+  expect recipe_text(design).lines().has("Untangle (2 additions, 0 shifts, 0 divisions, {ending})")
 }

@@ -14,6 +14,15 @@ pub spec fn result_of(operation: Operation, values: [Int]) -> Int {
     :shift_left(source, bits) => held(values, source) * (1 << bits)
     :shift_right(source, bits) => held(values, source) / (1 << bits)
     :divide(source, divisor) => held(values, source) / divisor
+    :add_shifted(first, second, bits, signs) => {
+      (plain, shifted) = (held(values, first), held(values, second) * (1 << bits))
+      match signs {
+        :sum => plain + shifted
+        :difference => plain - shifted
+        :reversed => shifted - plain
+      }
+    }
+    :add_multiple(first, second, factor) => held(values, first) + held(values, second) * factor
   }
 }
 
@@ -24,6 +33,8 @@ pub spec fn is_exact(operation: Operation, values: [Int]) -> Bool {
     :shift_left(source, _) => source < values.size
     :shift_right(source, bits) => source < values.size and values[source] % (1 << bits) == 0
     :divide(source, divisor) => source < values.size and values[source] % divisor == 0
+    :add_shifted(first, second, _, _) | :add_multiple(first, second, _) =>
+      first < values.size and second < values.size
   }
 }
 

@@ -4,13 +4,29 @@ import ./costs { Costs }
 import ./program { Operation, Program, Step }
 import ./recipe { Recipe, Shape }
 
-// For one word.
+// For one word. A kind that isn't on offer has no price, and `are_offered` rules it out.
 pub spec fn operation_price(operation: Operation, costs: Costs) -> Int {
   match operation {
     :add(_, _) | :subtract(_, _) => costs.add
     :shift_left(_, _) | :shift_right(_, _) => costs.shift
     :divide(_, _) => costs.divide
+    :add_shifted(_, _, _, _) => costs.fusions.add_shifted else 0
+    :add_multiple(_, _, _) => costs.fusions.add_multiple else 0
   }
+}
+
+// Each fused step is of a kind that the user gave a cost for.
+pub spec fn are_offered(steps: [Step], costs: Costs) -> Bool {
+  every step in steps {
+    (if step.operation is :add_shifted(_, _, _, _) { costs.fusions.add_shifted is not none })
+      and (if step.operation is :add_multiple(_, _, _) { costs.fusions.add_multiple is not none })
+  }
+}
+
+pub spec fn keeps_to_offer(recipe: Recipe, costs: Costs) -> Bool {
+  are_offered(recipe.left.steps, costs)
+    and are_offered(recipe.right.steps, costs)
+    and are_offered(recipe.untangle.steps, costs)
 }
 
 // For one word.

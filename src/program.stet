@@ -3,6 +3,9 @@
 pub type Bits = Int where 0 < it < 63
 pub type Divisor = Int where it > 1 and it % 2 == 1
 
+// A negative one is for subtracting a multiple.
+pub type Factor = Int where 2 <= it < 1 << 62 or -(1 << 62) < it <= -2
+
 // The signs of two terms y and z.
 pub table Signs | first: Int | second: Int {
   sum           | 1          | 1   // y + z
@@ -10,15 +13,27 @@ pub table Signs | first: Int | second: Int {
   reversed      | -1         | 1   // z - y
 }
 
-// Each Size is the number of a buffer.
+// Each Size is the number of a buffer. The last two are fused: they shift or multiply their second
+// term on the way, and never store it.
 pub type Operation =
   | add(Size, Size)
   | subtract(Size, Size)
   | shift_left(Size, Bits)
   | shift_right(Size, Bits)
   | divide(Size, Divisor)
+  | add_shifted(Size, Size, Bits, Signs)
+  | add_multiple(Size, Size, Factor)
 
-pub data Step { target: Size, operation: Operation }
+pub data Step { target: Size, operation: Operation } where may_write(operation, target)
+
+// A multiple is only added in place, and from another buffer.
+fn may_write(operation: Operation, target: Size) -> Bool {
+  if operation is :add_multiple(first, second, _) {
+    first == target and second != target
+  } else {
+    true
+  }
+}
 
 // With a sign bit, this many extra bits still fit in one word.
 pub const max_extra_bits = 62
@@ -43,6 +58,7 @@ pub fn Operation.sources(self) -> (Size, Size) {
     :add(first, second) | :subtract(first, second) => (first, second)
     :shift_left(source, _) | :shift_right(source, _) => (source, source)
     :divide(source, _) => (source, source)
+    :add_shifted(first, second, _, _) | :add_multiple(first, second, _) => (first, second)
   }
 }
 

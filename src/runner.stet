@@ -59,7 +59,7 @@ fn run_step(step: Step, edit buffers: [List<u64>], size: ProofOnly<Size>) {
 
   target = step.target
   (first, second) = step.operation.sources()
-  if target != first and target != second {
+  if target != first and target != second and step.operation is not :add_shifted(_, _, _, _) {
     buffers.edit_two(target, first, (to, from) => to.copy_from(from))
   }
 
@@ -80,6 +80,24 @@ fn run_step(step: Step, edit buffers: [List<u64>], size: ProofOnly<Size>) {
     :shift_left(_, bits) => words.shift_left(edit buffers[target], bits)
     :shift_right(_, bits) => words.shift_right(edit buffers[target], bits)
     :divide(_, divisor) => words.divide_exactly(edit buffers[target], u64(divisor))
+    :add_shifted(_, _, bits, signs) => {
+      // Taking the target's words out of the list copies none of them.
+      var number = replace(edit buffers[target], [])
+      words.add_shifted(
+        edit number,
+        if first == target { none } else { buffers[first] },
+        if second == target { none } else { buffers[second] },
+        bits,
+        signs,
+      )
+      buffers[target] = number
+    }
+    :add_multiple(_, _, factor) if factor > 0 => buffers.edit_two(target, second, (sum, other) => {
+      _ = words.add_multiple(edit sum, other, u64(factor))
+    })
+    :add_multiple(_, _, factor) => buffers.edit_two(target, second, (number, other) => {
+      _ = words.subtract_multiple(edit number, other, u64(-factor))
+    })
   }
 
   proof operation_wraps(

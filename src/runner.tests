@@ -3,8 +3,9 @@ import random
 import ./contest { Request, cheapest_within, hold_contest }
 import ./costs { Costs }
 import ./point { usual_points }
+import ./program { Signs }
 import ./recipe { Shape, verify }
-import ./samples { karatsuba, step, toom_3 }
+import ./samples { fused_karatsuba, karatsuba, step, toom_3 }
 import ./trial
 
 // Pieces that are all zeros or all ones take the buffers to their extremes.
@@ -35,6 +36,7 @@ test "handwritten recipes multiply correctly" (seed: u32, size: u8) {
   var rng = random.new(seed)
   expect_right_products(verify(karatsuba()), 1 + Int(size) % 9, edit rng)
   expect_right_products(verify(toom_3()), 1 + Int(size) % 9, edit rng)
+  expect_right_products(verify(fused_karatsuba()), 1 + Int(size) % 9, edit rng)
 }
 
 test "a step may read one buffer twice" {
@@ -42,6 +44,18 @@ test "a step may read one buffer twice" {
   recipe.untangle.steps.extend([step(5, :subtract(5, 5)), step(5, :add(5, 5)), step(1, :add(5, 1))])
   expect_right_products(verify(recipe), 3, edit rng)
 }
+
+test "any of a shifted addition's buffers may be the same" {
+  (target, first, second, signs) = (each(0..3), each(0..3), each(0..3), each(Signs.all))
+  values = [-5, 7, 1000]
+  words_of = List.filled_by(3, at => small_number(values[at]))
+  var buffers = copy words_of, expected = copy words_of
+  run_step(step(target, :add_shifted(first, second, 3, signs)), edit buffers, proof_only(1))
+  expected[target] = small_number(signs.first * values[first] + signs.second * values[second] * 8)
+  expect buffers == expected
+}
+
+fn small_number(value: Int) -> List<u64> { [u64.wrap(value), u64.wrap(value >> 63)] }
 
 test "designed recipes multiply correctly" (seed: u32, costs: Costs) {
   var rng = random.new(seed)

@@ -1,10 +1,15 @@
 // Inputs and handwritten recipes, for other modules' tests.
-import ./costs { Costs }
+import ./costs { Costs, Fusions }
 import ./point { Point, Points }
 import ./program { Operation, Program, Step, Width }
 import ./recipe { Recipe, Shape }
 
 pub const typical_costs = Costs { add: 2, shift: 2, divide: 8, multiply: 4 }
+
+pub const fused_costs = Costs {
+  ..typical_costs,
+  fusions: Fusions { add_shifted: 2, add_multiple: 4 },
+}
 
 pub fn points_of(text: Str) -> List<Point> { (Points.read(text) else panic("bad points")).all }
 
@@ -64,4 +69,32 @@ pub fn toom_3() -> Recipe {
   }
 
   Recipe { shape: Shape { left: 3, right: 3 }, left: evaluate, right: evaluate, untangle }
+}
+
+// Karatsuba's method at 0, -3 and infinity, with each form of fused step.
+pub fn fused_karatsuba() -> Recipe {
+  left = Program {
+    steps: [step(2, :add_shifted(0, 1, 2, :difference)), step(2, :add(2, 1))],
+    widths: [Width {}, Width {}, signed(2)],
+    outputs: [0, 2, 1],
+  }
+
+  right = Program {
+    steps: [step(2, :add_shifted(0, 1, 1, :sum)), step(2, :add_multiple(2, 1, -5))],
+    widths: [Width {}, Width {}, signed(2)],
+    outputs: [0, 2, 1],
+  }
+
+  untangle = Program {
+    steps: [
+      step(1, :add_shifted(1, 2, 1, :reversed)),
+      step(1, :add_multiple(1, 2, 7)),
+      step(1, :add(1, 0)),
+      step(1, :divide(1, 3)),
+    ],
+    widths: [Width {}, signed(4), Width {}],
+    outputs: [0, 1, 2],
+  }
+
+  Recipe { shape: Shape { left: 2, right: 2 }, left, right, untangle }
 }

@@ -21,6 +21,11 @@ fn exact_quotient(dividend: Int, divisor: Int) -> Int {
   dividend / divisor
 }
 
+// Only the sum has to fit, since its terms are never stored.
+fn fused_sum(first: Int, sign: Int, second: Int, factor: Int) -> Int {
+  Int.of(i128(first) * sign + i128(second) * factor) else fail Flaw.too_wide
+}
+
 fn coefficient_after(operation: Operation, first: Int, second: Int) -> Int {
   claim if succeeds {
     result == checks.combined(operation, first, second) and checks.divides_evenly(operation, first)
@@ -32,6 +37,8 @@ fn coefficient_after(operation: Operation, first: Int, second: Int) -> Int {
     :shift_left(_, bits) => first.checked_mul(1 << bits) else fail Flaw.too_wide
     :shift_right(_, bits) => exact_quotient(first, 1 << bits)
     :divide(_, divisor) => exact_quotient(first, divisor)
+    :add_shifted(_, _, bits, signs) => fused_sum(first, signs.first, second, signs.second << bits)
+    :add_multiple(_, _, factor) => fused_sum(first, 1, second, factor)
   }
 }
 

@@ -31,6 +31,23 @@ test "a coefficient that overflows is too wide" {
   ) fails :too_wide
 }
 
+test "only a fused step's result has to fit, and not its bracketed value" {
+  narrow = Program {
+    steps: [Step { target: 2, operation: :add_shifted(0, 1, 62, :reversed) }],
+    widths: [wide, wide, wide],
+    outputs: [2],
+  }
+
+  expect trace_program(narrow, [[1 << 62], [2]]) == [[1 << 62]]
+  expect trace_program(narrow, [[(1 << 62) - 1], [2]]) fails :too_wide
+  expect trace_program(narrow, [[0], [4]]) fails :too_wide
+}
+
+test "a multiple can only be added to a buffer that holds a value" {
+  expect trace_program(one_step(:add_multiple(1, 0, -3), wide), [[1, 2], [3, 1]]) == [[0, -5]]
+  expect trace_program(one_step(:add_multiple(1, 0, -3), wide), [[1, 2]]) fails :unset_buffer
+}
+
 test "a buffer can't be read before it's written" {
   expect trace_program(one_step(:add(0, 1), wide), [[1]]) fails :unset_buffer
   expect trace_program(Program { steps: [], widths: [wide, wide], outputs: [1] }, [

@@ -19,6 +19,9 @@ fn renumbered(operation: Operation, number: fn(Size) -> Size) -> Operation {
     :shift_left(source, bits) => :shift_left(number(source), bits)
     :shift_right(source, bits) => :shift_right(number(source), bits)
     :divide(source, divisor) => :divide(number(source), divisor)
+    :add_shifted(first, second, bits, signs) =>
+      :add_shifted(number(first), number(second), bits, signs)
+    :add_multiple(first, second, factor) => :add_multiple(number(first), number(second), factor)
   }
 }
 

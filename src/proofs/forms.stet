@@ -19,12 +19,15 @@ pub spec fn combined(operation: Operation, first: Int, second: Int) -> Int {
     :shift_left(_, bits) => first * (1 << bits)
     :shift_right(_, bits) => first / (1 << bits)
     :divide(_, divisor) => first / divisor
+    :add_shifted(_, _, bits, signs) => signs.first * first + signs.second * second * (1 << bits)
+    :add_multiple(_, _, factor) => first + second * factor
   }
 }
 
 pub spec fn divides_evenly(operation: Operation, first: Int) -> Bool {
   match operation {
     :add(_, _) | :subtract(_, _) | :shift_left(_, _) => true
+    :add_shifted(_, _, _, _) | :add_multiple(_, _, _) => true
     :shift_right(_, bits) => first % (1 << bits) == 0
     :divide(_, divisor) => first % divisor == 0
   }

@@ -75,6 +75,8 @@ spec fn is_word_result(operation: Operation, first: [u64], second: [u64], words:
     :shift_left(_, bits) => wraps_to(unsigned(first) * (1 << bits), words)
     :shift_right(_, bits) => 0 <= signed(first) - signed(words) * (1 << bits) < 1 << bits
     :divide(_, divisor) => signed(first) % divisor != 0 or wraps_to(signed(first) / divisor, words)
+    :add_shifted(_, _, _, _) | :add_multiple(_, _, _) =>
+      wraps_to(combined(operation, unsigned(first), unsigned(second)), words)
   }
 }
 
