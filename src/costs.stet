@@ -54,3 +54,9 @@ pub fn Costs.of_recipe(self, recipe: Recipe) -> Int {
 pub fn Costs.left_shift(self, source: Size, bits: Bits) -> Operation {
   if bits == 1 and @add < @shift { :add(source, source) } else { :shift_left(source, bits) }
 }
+
+// Whether that many shifted additions cost less than one shift and as many plain ones.
+pub fn Fusions.save_on_shift(self, costs: Costs, bits: Bits, additions: Int) -> Bool {
+  @add_shifted is some(cost)
+    and additions * cost < costs.of(costs.left_shift(0, bits)) + additions * costs.add
+}
