@@ -13,6 +13,8 @@ pub type ProductCost = Int where 1 <= it <= max_cost
 // The kinds of fused step that are on offer, with their costs.
 pub data Fusions { add_shifted: Cost? = none, add_multiple: Cost? = none }
 
+pub fn Fusions.is_empty(self) -> Bool { @add_shifted is none and @add_multiple is none }
+
 // The cost of each operation for one word, in any one unit. A subtraction counts as an addition.
 pub data Costs {
   add: Cost,

@@ -29,6 +29,30 @@ pub Digits is Iterator {
   }
 }
 
+// Writes an odd number as a product of numbers 2^k + 1 and 2^k - 1, each as its k and the sign of
+// its 1. It always takes out the largest, and returns none if that leads nowhere.
+pub fn two_digit_factors(number: Int) -> List<Digit>? {
+  var factors = List<Digit>(), rest = number, exponent = number.bit_width()
+  while rest > 1 {
+    if exponent < 2 { return none }
+    if rest % ((1 << exponent) + 1) == 0 {
+      rest /= (1 << exponent) + 1
+      factors.push(Digit { exponent, is_negative: false })
+    } else if rest % ((1 << exponent) - 1) == 0 {
+      rest /= (1 << exponent) - 1
+      factors.push(Digit { exponent, is_negative: true })
+    } else {
+      exponent -= 1
+    }
+  }
+
+  factors
+}
+
+expect two_digit_factors(3) == [Digit { exponent: 2, is_negative: true }]
+expect two_digit_factors(63 * 63 * 5)?.size == 3
+expect two_digit_factors(3 * 19) is none
+
 test "the digits add up to the number, and no two are adjacent" (number: u32) {
   digits = Digits(number).list()
   expect digits.sum(digit => (if digit.is_negative { -1 } else { 1 }) << digit.exponent) == number

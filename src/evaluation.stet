@@ -2,7 +2,7 @@
 import ./costs { Costs, Fusions }
 import ./digits { Digits }
 import ./point { Point }
-import ./program { Operation, Program, Step, max_extra_bits }
+import ./program { Operation, Program, Step, Term, combination, max_extra_bits }
 import ./recipe { Pieces }
 import ./symbolic { Flaw, fit_widths, unknowns }
 
@@ -28,29 +28,10 @@ fn Writer.free_buffer(edit self) -> Size {
   @buffer_count - 1
 }
 
-// A buffer, and a left shift that has still to be made.
-data Term { buffer: Size, bits: Int = 0 }
-
 // Makes a term's shift, unless it's cheaper to fuse it with each of the additions that read it.
 fn Writer.readied(edit self, term: Term, additions: Int) -> Term {
   if term.bits == 0 or @fusions.save_on_shift(@costs, term.bits, additions) { return term }
   Term { buffer: @write(@costs.left_shift(term.buffer, term.bits), term.buffer) }
-}
-
-// Adds or subtracts two terms. Only one of them can have a shift.
-fn combination(first: Term, second: Term, subtracts: Bool) -> Operation {
-  require first.bits == 0 or second.bits == 0
-
-  (y, z) = (first.buffer, second.buffer)
-  if first.bits > 0 {
-    :add_shifted(z, y, first.bits, if subtracts { :reversed } else { :sum })
-  } else if second.bits > 0 {
-    :add_shifted(y, z, second.bits, if subtracts { :difference } else { :sum })
-  } else if subtracts {
-    :subtract(y, z)
-  } else {
-    :add(y, z)
-  }
 }
 
 // Sums multiples of the pieces by Horner's rule on the weights' binary digits.

@@ -1,15 +1,18 @@
 // Turns one cancellation into steps. The steps ignore which sign each buffer ends up with, since
-// that can be put right afterward for nothing.
-import ./costs { Costs }
-import ./digits { Digit, Digits }
-import ./program { Operation, Step }
+// that can be put right afterward for nothing. But a multiplied addition can't be turned around, so
+// a machine with fused steps settles its signs as it goes.
+import ./costs { Costs, Fusions }
+import ./digits { Digit, Digits, two_digit_factors }
+import ./program { Operation, Step, Term, combination }
 import ./row { Cancellation, Row, bits_in, odd_part }
 
 // How to get at the multiples of the source that a cancellation needs.
 pub type Supply =
-  | in_place   // shift the source itself
-  | temporary  // shift it into a temporary buffer
-  | repeated   // add it several times
+  | in_place    // shift the source itself
+  | temporary   // shift it into a temporary buffer
+  | repeated    // add it several times
+  | shifted     // shift it in each addition
+  | multiplied  // multiply it in one addition
 
 pub data Tactic {
   divides_target: Bool,  // first divide it by the odd part of its scale
@@ -28,9 +31,17 @@ pub const max_temporaries = 4
 // For each temporary, the product buffer whose row it holds a multiple of.
 pub data Stash { held: [Scaled?; max_temporaries] = [none; max_temporaries], newest: Size = 0 }
 
-// What the search may use. The temporaries are numbered after the products.
-pub data Machine { costs: Costs, product_count: Size, temporaries: Size }
-  where temporaries <= max_temporaries
+// What an untangling may use. The temporaries are numbered after the products. The search's quotes
+// only cover machines with no fused steps.
+pub data Machine {
+  costs: Costs,
+  product_count: Size,
+  temporaries: Size,
+  fusions: Fusions = Fusions {},
+} where temporaries <= max_temporaries
+
+// A target that would end up negative is negated for nothing, by turning a subtraction around.
+type Negation = unwanted | wanted | made
 
 // The search tries millions of plans, so it keeps one of these and fills it in again for each.
 pub type Plan {
@@ -43,6 +54,7 @@ pub type Plan {
   pub readonly target: Scaled = Scaled { buffer: 0, scale: 1 },
   pub readonly source: Scaled = Scaled { buffer: 0, scale: 1 },
   pub readonly stash: Stash = Stash {},
+  negation: Negation = :unwanted,
 }
 
 pub fn Plan.new(machine: Machine) -> Plan { Plan { machine } }
@@ -85,24 +97,70 @@ fn Plan.claim_temporary(edit self) -> Size {
 }
 
 // Multiplies the target by an odd number, by Horner's rule in a temporary.
-fn Plan.multiply_target(edit self, factor: Int) {
+fn Plan.multiply_by_digits(edit self, factor: Int) {
   temporary = @machine.product_count + @claim_temporary()
   target = @target.buffer
   var sum = target, above: Int? = none
   for digit in Digits(factor) {
     if above is some(exponent) {
-      @write(temporary, @machine.costs.left_shift(sum, exponent - digit.exponent))
+      var term = Term { buffer: sum, bits: exponent - digit.exponent }
+      if not @machine.fusions.save_on_shift(@machine.costs, term.bits, 1) {
+        @write(temporary, @machine.costs.left_shift(sum, term.bits))
+        term = Term { buffer: temporary }
+      }
+
       sum = if digit.exponent == 0 { target } else { temporary }
-      @write(
-        sum,
-        if digit.is_negative { :subtract(temporary, target) } else { :add(temporary, target) },
-      )
+      @write(sum, combination(term, Term { buffer: target }, digit.is_negative))
     }
 
     above = digit.exponent
   }
+}
+
+// Multiplies the target by an odd number, as itself plus a multiple of its double.
+fn Plan.multiply_by_double(edit self, factor: Int) {
+  temporary = @machine.product_count + @claim_temporary()
+  @write(temporary, @machine.costs.left_shift(@target.buffer, 1))
+  @write(@target.buffer, :add_multiple(@target.buffer, temporary, factor / 2))
+}
+
+// Multiplies the target by each 2^k + 1 or 2^k - 1, with no temporary.
+fn Plan.multiply_in_place(edit self, factors: [Digit]) {
+  target = Term { buffer: @target.buffer }
+  for factor in factors {
+    @write(
+      target.buffer,
+      combination(Term { ..target, bits: factor.exponent }, target, factor.is_negative),
+    )
+  }
+}
+
+// Multiplies the target by an odd number, in the cheapest way. It returns false if there's none.
+fn Plan.multiply_target(edit self, factor: Int) -> Bool {
+  (costs, fusions, out_of_reach) = (@machine.costs, @machine.fusions, Int.max_value())
+  var by_digits = out_of_reach, by_double = out_of_reach
+  if @machine.temporaries > 0 {
+    by_digits = (Digits(factor).size() - 1)
+      * min(costs.shift + costs.add, fusions.add_shifted else out_of_reach)
+    if fusions.add_multiple is some(cost) and factor > 3 {
+      by_double = min(costs.add, costs.shift) + cost
+    }
+  }
+
+  if fusions.add_shifted is some(cost)
+      and two_digit_factors(factor) is some(factors)
+      and factors.size * cost <= min(by_digits, by_double) {
+    @multiply_in_place(factors)
+  } else if by_double < by_digits {
+    @multiply_by_double(factor)
+  } else if by_digits < out_of_reach {
+    @multiply_by_digits(factor)
+  } else {
+    return false
+  }
 
   @target.scale *= factor
+  true
 }
 
 // A buffer that already holds the source's row at this scale, or at its negative.
@@ -132,14 +190,24 @@ fn Plan.make_multiple(edit self, twos: Int, supply: Supply) -> Scaled {
   multiple
 }
 
-// Adds a multiple of the source's row to the target, with the sign that's asked for.
-fn Plan.accumulate(edit self, multiple: Scaled, is_negative: Bool) {
-  target = @target.buffer
-  adds = is_negative == (multiple.scale < 0)
-  @write(
-    target,
-    if adds { :add(target, multiple.buffer) } else { :subtract(target, multiple.buffer) },
-  )
+// Adds a multiple of the source's row to the target, with the sign that's asked for. Either of them
+// may be shifted left in the same step.
+fn Plan.accumulate(
+  edit self,
+  multiple: Scaled,
+  is_negative: Bool,
+  source_bits: Int = 0,
+  target_bits: Int = 0,
+) {
+  target = Term { buffer: @target.buffer, bits: target_bits }
+  source = Term { buffer: multiple.buffer, bits: source_bits }
+  subtracts = (is_negative != (multiple.scale < 0)) != (@negation is :made)
+  if subtracts and @negation is :wanted {
+    @negation = :made
+    @write(target.buffer, combination(source, target, true))
+  } else {
+    @write(target.buffer, combination(target, source, subtracts))
+  }
 }
 
 // Adds the source's row to the target at a scale of `factor << twos` times the odd part of its own.
@@ -157,6 +225,22 @@ fn Plan.accumulate_digits(edit self, factor: Int, twos: Int, is_negative: Bool, 
   for digit in Digits(factor) {
     if ((done >> digit.exponent) & 1) == 1 { continue }
     @accumulate(@make_multiple(twos + digit.exponent, supply), is_negative != digit.is_negative)
+  }
+}
+
+// Adds the source times `factor` to the target, with a step for each digit. If the target has still
+// to be shifted left, the factor has to be odd, and the step for its lowest digit does that too.
+fn Plan.accumulate_shifted(edit self, factor: Int, is_negative: Bool, target_bits: Int) {
+  for digit in Digits(factor) {
+    if digit.exponent == 0 {
+      @accumulate(@source, is_negative != digit.is_negative, target_bits: target_bits)
+    }
+  }
+
+  for digit in Digits(factor) {
+    if digit.exponent > 0 {
+      @accumulate(@source, is_negative != digit.is_negative, digit.exponent)
+    }
   }
 }
 
@@ -179,15 +263,17 @@ pub fn Plan.cancel(
   cancellation: Cancellation,
   tactic: Tactic,
 ) -> Bool {
+  fusions = @machine.fusions
+  if tactic.supply is :shifted and fusions.add_shifted is none { return false }
+  if tactic.supply is :multiplied and fusions.add_multiple is none { return false }
+  if tactic.supply is :temporary and @machine.temporaries == 0 { return false }
+
   if tactic.divides_target { @target = @divided(@target) }
   if tactic.divides_source { @source = @divided(@source) }
 
   (target_odd, source_odd) = (odd_part(@target.scale), odd_part(@source.scale))
   (target_factor, source_factor) =
     odd_factors(target_odd, source_odd, cancellation) else return false
-  if @machine.temporaries == 0 and (target_factor > 1 or tactic.supply is :temporary) {
-    return false
-  }
 
   gap = cancellation.of_source.trailing_zeros() - cancellation.of_target.trailing_zeros()
   shift = @source.scale.trailing_zeros() - gap - @target.scale.trailing_zeros()
@@ -202,19 +288,38 @@ pub fn Plan.cancel(
   if not target.has_room_for(bits_in(target_scale) + target_twos) { return false }
   if not source.has_room_for(bits_in(source_scale) + source_twos) { return false }
 
-  @target = @shifted(@target, target_twos, @target.buffer)
-  if target_factor > 1 { @multiply_target(target_factor) }
+  // A shifted addition can make the target's left shift on its way.
+  late_bits = if tactic.supply is :shifted and tactic.shifts_target { max(shift, 0) } else { 0 }
+  @target = @shifted(@target, target_twos - late_bits, @target.buffer)
+  if target_factor > 1 and not @multiply_target(target_factor) { return false }
 
+  scale = (@target.scale << late_bits) / cancellation.of_target * cancellation.scale
+  @negation = if scale < 0 and not fusions.is_empty() { :wanted } else { :unwanted }
   is_negative = (@target.scale < 0) == (cancellation.of_source < 0)
-  if tactic.supply is :repeated {
-    lift = source_twos - @source.scale.trailing_zeros()
-    if lift < 0 or not (2 <= source_factor << lift <= max_repeats) { return false }
-    for _ in 0..source_factor << lift { @accumulate(@source, is_negative) }
-  } else {
-    @accumulate_digits(source_factor, source_twos, is_negative, tactic.supply)
+  lift = source_twos - @source.scale.trailing_zeros()
+  match tactic.supply {
+    :in_place | :temporary =>
+      @accumulate_digits(source_factor, source_twos, is_negative, tactic.supply)
+    :repeated => {
+      if lift < 0 or not (2 <= source_factor << lift <= max_repeats) { return false }
+      for _ in 0..source_factor << lift { @accumulate(@source, is_negative) }
+    }
+    :shifted | :multiplied => {
+      factor = source_factor << max(lift, 0)
+      if factor == 1 and late_bits == 0 { return false }
+
+      // No fused step shifts right.
+      if lift < 0 { @source = @shifted(@source, source_twos, @source.buffer) }
+      if tactic.supply is :shifted {
+        @accumulate_shifted(factor, is_negative, late_bits)
+      } else {
+        sign = if is_negative == (@source.scale < 0) { 1 } else { -1 }
+        @write(@target.buffer, :add_multiple(@target.buffer, @source.buffer, sign * factor))
+      }
+    }
   }
 
-  @target.scale = @target.scale / cancellation.of_target * cancellation.scale
+  @target.scale = if @negation is :made { -scale } else { scale }
   for edit held in @stash.held {
     if held?.buffer == @target.buffer { held = none }
   }

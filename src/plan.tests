@@ -1,4 +1,4 @@
-import ./samples { step, typical_costs }
+import ./samples { fused_costs, step, typical_costs }
 import ./symbolic { Form, form_after, store }
 
 fn row_of(take entries: List<Int>) -> Row { Row.of(entries) else panic("the row is too large") }
@@ -17,9 +17,10 @@ fn planned(
   scales: (Int, Int),
   tactic: Tactic,
   temporaries: Size,
+  costs: Costs = typical_costs,
 ) -> (Plan, Row)? {
   var reduced = Row.empty()
-  var plan = Plan(Machine { costs: typical_costs, product_count: 2, temporaries })
+  var plan = Plan(Machine { costs, product_count: 2, temporaries, fusions: costs.fusions })
   cancellation = try reduced.set_to_reduced(target, source, 0)
   plan.start(Scaled { buffer: 0, scale: scales.0 }, Scaled { buffer: 1, scale: scales.1 }, Stash {})
   if plan.cancel(target, source, cancellation, tactic) { (plan, reduced) } else { none }
@@ -29,15 +30,16 @@ fn scaled(row: Row, scale: Int) -> Form { row.entries.map(entry => entry * scale
 
 type Small = Int where -40 <= it <= 40 and it != 0
 
-test "every tactic's steps leave the rows and scales that its plan says" (
+fn expect_true_plan(
   entries: [Small; 4],
   scales: (Small, Small),
   tactic: Tactic,
-  temporaries: u8,
+  temporaries: Size,
+  costs: Costs,
 ) {
   target = row_of([entries[0], entries[1], 1])
   source = row_of([entries[2], entries[3], 0])
-  (plan, reduced) = planned(target, source, scales, tactic, Int(temporaries) % 3) else return
+  (plan, reduced) = planned(target, source, scales, tactic, temporaries, costs) else return
 
   var forms: List<Form> = [scaled(target, scales.0), scaled(source, scales.1)]
   for each_step in plan.steps {
@@ -48,9 +50,38 @@ test "every tactic's steps leave the rows and scales that its plan says" (
   expect forms[0] == scaled(reduced, plan.target.scale)
   expect forms[1] == scaled(source, plan.source.scale)
   expect forms.size <= 2 + plan.machine.temporaries
-  expect plan.cost == typical_costs.of_steps(plan.steps)
+  expect plan.cost == costs.of_steps(plan.steps)
   for slot, held in plan.stash.held {
     if held is some(multiple) { expect forms[2 + slot] == scaled(source, multiple.scale) }
+  }
+
+  // Only a multiplied addition can be what first makes a buffer negative.
+  if not costs.fusions.is_empty()
+      and min(scales.0, scales.1) > 0
+      and tactic.supply is not :multiplied {
+    expect plan.target.scale > 0
+  }
+}
+
+test "every tactic's steps leave the rows and scales that its plan says" (
+  entries: [Small; 4],
+  scales: (Small, Small),
+  tactic: Tactic,
+  temporaries: u8,
+  prices: (u8?, u8?),
+) {
+  fusions = each(
+    Fusions {},
+    Fusions {
+      add_shifted: prices.0.map(cost => cost % 8),
+      add_multiple: prices.1.map(cost => cost % 8),
+    },
+  )
+  for supply in Supply.all {
+    expect_true_plan(entries, scales, Tactic { ..tactic, supply }, Int(temporaries) % 3, Costs {
+      ..typical_costs,
+      fusions,
+    })
   }
 }
 
@@ -69,6 +100,46 @@ test "each supply has its own way to subtract twice the source" {
 test "tripling the target takes a temporary" {
   expect planned(row_of([1, 1]), row_of([3, 1]), (1, 1), plain, 0) is none
   expect planned(row_of([1, 1]), row_of([3, 1]), (1, 1), plain, 1) is not none
+}
+
+// The steps that cancel the first entry of a row of two, by another.
+fn fused_steps(
+  target: List<Int>,
+  source: List<Int>,
+  tactic: Tactic,
+  temporaries: Size = 0,
+) -> List<Step>? {
+  (plan, _) = try planned(row_of(target), row_of(source), (1, 1), tactic, temporaries, fused_costs)
+  copy plan.steps
+}
+
+test "a fused step takes in a shift of either buffer, or a whole multiple of the source" {
+  shifted = Tactic { ..plain, supply: :shifted }
+  expect fused_steps([4, 1], [1, 0], shifted) == [step(0, :add_shifted(0, 1, 2, :difference))]
+  expect fused_steps([4, -1], [1, 0], shifted) == [step(0, :add_shifted(0, 1, 2, :reversed))]
+  expect fused_steps([1, 1], [4, 1], Tactic { ..shifted, shifts_target: true })
+    == [step(0, :add_shifted(1, 0, 2, :reversed))]
+  expect fused_steps([22, 1], [1, 0], Tactic { ..plain, supply: :multiplied })
+    == [step(0, :add_multiple(0, 1, -22))]
+}
+
+test "a fused supply needs its kind to be on offer" {
+  tactic = Tactic { ..plain, supply: each(Supply.shifted, Supply.multiplied) }
+  expect steps_to_cancel_twice(tactic) is none
+}
+
+test "fused steps multiply the target in place if they can, and otherwise in the cheapest way" {
+  cancel = step(0, :subtract(0, 1))
+  expect fused_steps([1, 1], [45, 1], plain) == [
+    step(0, :add_shifted(0, 0, 4, :reversed)),
+    step(0, :add_shifted(0, 0, 2, :reversed)),
+    cancel,
+  ]
+  expect fused_steps([1, 1], [19, 1], plain) is none
+  expect fused_steps([1, 1], [19, 1], plain, 1)
+    == [step(2, :add_shifted(0, 0, 2, :sum)), step(0, :add_shifted(0, 2, 2, :reversed)), cancel]
+  expect fused_steps([1, 1], [1367, 1], plain, 1)
+    == [step(2, :shift_left(0, 1)), step(0, :add_multiple(0, 2, 683)), cancel]
 }
 
 expect planned(row_of([1 << 30, 1]), row_of([1, 1 << 30]), (1, 1), plain, 1) is none

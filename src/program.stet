@@ -62,6 +62,25 @@ pub fn Operation.sources(self) -> (Size, Size) {
   }
 }
 
+// A buffer, and a left shift that has still to be made.
+pub data Term { buffer: Size, bits: Int = 0 }
+
+// Adds or subtracts two terms. Only one of them can have a shift.
+pub fn combination(first: Term, second: Term, subtracts: Bool) -> Operation {
+  require first.bits == 0 or second.bits == 0
+
+  (y, z) = (first.buffer, second.buffer)
+  if first.bits > 0 {
+    :add_shifted(z, y, first.bits, if subtracts { :reversed } else { :sum })
+  } else if second.bits > 0 {
+    :add_shifted(y, z, second.bits, if subtracts { :difference } else { :sum })
+  } else if subtracts {
+    :subtract(y, z)
+  } else {
+    :add(y, z)
+  }
+}
+
 // How many buffers it takes to hold the inputs and all that these steps write.
 pub spec fn buffers_needed(steps: [Step], input_count: Int) -> Int {
   claim result >= input_count
