@@ -5,7 +5,7 @@ import ./evaluation { evaluate }
 import ./plan { Machine }
 import ./point { Point }
 import ./prices { recipe_price, steps_price }
-import ./program { Operation, Program, Step, buffers_needed, count_buffers }
+import ./program { Operation, Program, Step, buffers_needed, count_buffers, has_fused_step }
 import ./proofs/signs { are_alike, signs_are_free }
 import ./recipe { Recipe, Shape, product_forms, verify }
 import ./symbolic { Form, fit_widths, form_after, store }
@@ -102,7 +102,14 @@ fn Find.recipe(self) -> Recipe {
   }
 
   products = product_forms(@draft.shape, @draft.left, @draft.right)
-  steps = with_signs(@sketch.steps, products)
+
+  // An untangling with fused steps was planned with its signs.
+  steps = if has_fused_step(@sketch.steps) {
+    copy @sketch.steps
+  } else {
+    with_signs(@sketch.steps, products)
+  }
+
   proof signs_are_free(steps, @sketch.steps, products.size, @draft.costs)
   untangle = fit_widths(products, steps, @sketch.outputs)
   Recipe { shape: @draft.shape, left: @draft.left, right: @draft.right, untangle }

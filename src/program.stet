@@ -62,6 +62,10 @@ pub fn Operation.sources(self) -> (Size, Size) {
   }
 }
 
+pub fn has_fused_step(steps: [Step]) -> Bool {
+  steps.any(step => step.operation is :add_shifted(_, _, _, _) | :add_multiple(_, _, _))
+}
+
 // A buffer, and a left shift that has still to be made.
 pub data Term { buffer: Size, bits: Int = 0 }
 

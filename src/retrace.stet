@@ -1,0 +1,133 @@
+// Writes an untangling again, for a machine with fused steps. It keeps the cancellations that were
+// found, in their order, and only chooses a tactic for each. A tactic changes the scales that later
+// ones start from, so it follows a few choices side by side.
+import ./catalog { max_points }
+import ./costs { Costs }
+import ./plan { Machine, Plan, Scaled, Stash, Supply, Tactic }
+import ./row { Cancellation, Row, bits_in, mix, odd_part }
+import ./search { Untangling }
+import ./tableau { Move, Tableau, unscaling_cost }
+
+// Lower is better. The cost includes removing the scales, and smaller scales leave more room.
+data Score { cost: Int = 0, bits: Int = 0 }
+
+// One choice of tactics so far. Its key is a hash of its scales.
+data Way {
+  scales: [Int; max_points] = [1; max_points],
+  stash: Stash = Stash {},
+  score: Score = Score {},
+  key: u64 = 0,
+}
+
+// A way, by its place among those that were kept, and a tactic for its next cancellation.
+data Choice { parent: Size, tactic: Tactic, score: Score, key: u64 }
+
+// A buffer that's negative has to be turned around by a later move, which may cost more.
+fn outlook_of(scale: Int, costs: Costs) -> Int {
+  unscaling_cost(scale, costs) + Int(scale < 0) * (costs.add + costs.shift)
+}
+
+fn Choice.rescale(edit self, before: Int, after: Scaled, costs: Costs) {
+  @score.cost += outlook_of(after.scale, costs) - outlook_of(before, costs)
+  @score.bits += bits_in(after.scale) - bits_in(before)
+  @key = @key +% mix(mix(0, after.buffer), after.scale) -% mix(mix(0, after.buffer), before)
+}
+
+// One of the cancellations, with the rows that it starts from.
+type Task { move: Move, target: read Row, source: read Row, cancellation: Cancellation }
+
+fn Way.plan(self, task: Task, tactic: Tactic, edit plan: Plan) -> Bool {
+  (target, source) = (task.move.target, task.move.source)
+  plan.start(
+    Scaled { buffer: target, scale: @scales[target] },
+    Scaled { buffer: source, scale: @scales[source] },
+    @stash,
+  )
+  plan.cancel(task.target, task.source, task.cancellation, tactic)
+}
+
+// Passes on each tactic that applies, with its plan.
+fn Way.each_plan(self, task: Task, edit plan: Plan, visit: fn(Tactic, Plan)) {
+  for target_choice in 0..=Int(odd_part(@scales[task.move.target]) > 1) {
+    for source_choice in 0..=Int(odd_part(@scales[task.move.source]) > 1) {
+      for shifts_target in [false, true] {
+        for supply in Supply.all {
+          tactic = Tactic {
+            divides_target: target_choice == 1,
+            divides_source: source_choice == 1,
+            shifts_target,
+            supply,
+          }
+
+          if @plan(task, tactic, edit plan) { visit(tactic, plan) }
+        }
+      }
+    }
+  }
+}
+
+// The best `width` ways to go on, each to other scales. A tie goes to the plainer tactic.
+fn best_choices(
+  ways: [Way],
+  task: Task,
+  is_final: Bool,
+  width: Size,
+  edit plan: Plan,
+) -> List<Choice> {
+  var choices = List<Choice>()
+  for parent, way in ways {
+    way.each_plan(task, edit plan, (tactic, planned) => {
+      if is_final and planned.target.scale < 0 { return }
+
+      var choice = Choice { parent, tactic, score: way.score, key: way.key }
+      choice.score.cost += planned.cost
+      choice.rescale(way.scales[task.move.target], planned.target, planned.machine.costs)
+      choice.rescale(way.scales[task.move.source], planned.source, planned.machine.costs)
+      choices.push(choice)
+    })
+  }
+
+  var seen = Set<u64>()
+  choices.sort_by(choice => (choice.score.cost, choice.score.bits))
+  choices.retain(choice => seen.size < width and seen.add(choice.key))
+  choices
+}
+
+fn Way.after(self, choice: Choice, task: Task, edit plan: Plan) -> Way {
+  if not @plan(task, choice.tactic, edit plan) { panic("a chosen tactic doesn't apply") }
+
+  var way = Way { scales: @scales, stash: plan.stash, score: choice.score, key: choice.key }
+  way.scales[plan.target.buffer] = plan.target.scale
+  way.scales[plan.source.buffer] = plan.source.scale
+  way
+}
+
+// The same cancellations as `moves`, by the cheapest tactics that it finds by following `width`
+// ways. It returns none if they all need a temporary that there isn't, or make a value too wide.
+pub fn retrace(start: Tableau, moves: [Move], machine: Machine, width: Size) -> Untangling? {
+  require not machine.fusions.is_empty()
+
+  var rows = start.rows.map(row => copy row.value), reduced = Row.empty(), plan = Plan(machine)
+  var ways: List<Way> = [Way {}], history = List<List<Choice>>()
+  for move in moves {
+    cancellation = reduced.set_to_reduced(rows[move.target], rows[move.source], move.column)
+      else panic("a move that was found is too wide")
+    task = Task { move, target: rows[move.target], source: rows[move.source], cancellation }
+
+    // A row with one entry is never a target again, so it has to have its coefficient's sign.
+    choices = best_choices(ways, task, reduced.support.count_ones() == 1, width, edit plan)
+    if choices.is_empty() { return none }
+
+    ways = choices.map(choice => ways[choice.parent].after(choice, task, edit plan))
+    history.push(choices)
+    swap(edit rows[move.target], edit reduced)
+  }
+
+  var retraced = copy moves, place = 0
+  for at, choices in reverse history {
+    retraced[at].tactic = choices[place].tactic
+    place = choices[place].parent
+  }
+
+  Untangling { moves: retraced, cost: ways[0].score.cost }
+}
