@@ -3,11 +3,13 @@
 //
 // The searches for one number of temporaries mustn't depend on which other numbers are searched.
 // Then a higher buffer limit makes all of a lower one's searches, so its winner is never dearer.
+// Nor may any search depend on which fused steps are on offer. Those only come in afterward.
 import parallel
 import ./costs { Costs }
 import ./crew { Job, search_all }
 import ./design { Design }
 import ./draft { Draft, Find }
+import ./fusing { fuse }
 import ./plan { Machine, max_temporaries }
 import ./point { Point }
 import ./point_sets { point_sets }
@@ -25,7 +27,13 @@ pub data Request {
 
 // The best recipes that a contest found, and what finding them took. A recipe is only left out if
 // one of these is as cheap and has as few temporaries.
-pub data Findings { winner: Design?, designs: List<Design>, tried: Size, set_count: Size }
+pub data Findings {
+  winner: Design?,
+  designs: List<Design>,
+  unfused_cost: Int?,  // of the winner, had no fused step been on offer
+  tried: Size,
+  set_count: Size,
+}
 
 spec fn is_drafted_for(draft: Draft, request: Request) -> Bool {
   draft.shape == request.shape
@@ -249,11 +257,19 @@ pub fn hold_contest(request: Request) -> Findings {
     }
   }
 
-  race = run_race(request)
-  designs = shortlist(race.finds)
+  var race = run_race(request)
+  unfused_cost = race.finds
+    .filter_map(find => if find.temporaries <= request.buffer_limit { find.cost } else { none })
+    .min()
+
+  // The searches' own finds come first, so that a tie goes to a recipe with no fused step.
+  var finds = take race.finds
+  finds.append(fuse(finds, request.costs.fusions))
+  designs = shortlist(finds)
   Findings {
     winner: cheapest_within(designs, request.buffer_limit),
     designs,
+    unfused_cost,
     tried: race.tried,
     set_count: race.set_count,
   }

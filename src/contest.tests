@@ -1,4 +1,5 @@
 import random
+import ./costs { Fusions }
 import ./point { usual_points }
 import ./samples { points_of, typical_costs }
 
@@ -80,6 +81,39 @@ fn expect_no_find_lost(request: Request) {
 
 test "a higher buffer limit finds every recipe that a lower one does" (seed: u32, costs: Costs) {
   expect_no_find_lost(drawn_request(seed, costs))
+}
+
+// The cost of a request's winner with these fused steps, given what it finds with none.
+fn cost_with(fusions: Fusions, request: Request, plain: Findings) -> Int {
+  findings = hold_contest(Request { ..request, costs: Costs { ..request.costs, fusions } })
+  expect findings.unfused_cost == plain.winner?.cost
+  expect findings.tried == plain.tried
+  findings.winner?.cost else Int.max_value()
+}
+
+test "offering a fused step or raising the limit never makes the winner dearer, or loses it" (
+  seed: u32,
+  costs: Costs,
+) {
+  var request = drawn_request(seed, costs), rng = random.stream(seed, 1)
+  request.costs.fusions = Fusions {}
+  dearest = min(request.costs.add + 2 * request.costs.shift, 1_000_000)
+  (add_shifted, add_multiple) = (rng.between(0, dearest), rng.between(0, dearest))
+
+  var before = List.filled(3, Int.max_value())
+  for buffer_limit in [0, 1, rng.between(2, max_temporaries)] {
+    request.buffer_limit = buffer_limit
+    plain = hold_contest(request)
+    now = [
+      Fusions { add_shifted },
+      Fusions { add_multiple },
+      Fusions { add_shifted, add_multiple },
+    ].map(fusions => cost_with(fusions, request, plain))
+    expect max(now[0], now[1]) <= (plain.winner?.cost else Int.max_value())
+    expect now[2] <= min(now[0], now[1])
+    for at in 0..3 { expect now[at] <= before[at] }
+    before = now
+  }
 }
 
 // With this many points, a few more moves in the last round lead to another recipe.

@@ -1,5 +1,5 @@
 // Puts the parts of a recipe together, and has it verified.
-import ./costs { Costs }
+import ./costs { Costs, Fusions }
 import ./design { Design }
 import ./evaluation { evaluate }
 import ./plan { Machine }
@@ -22,16 +22,21 @@ pub type Draft {
   pub readonly right: Program,
 }
 
-// Returns none if the values at these points are too wide.
-pub fn Draft.of(shape: Shape, take points: List<Point>, costs: Costs) -> Draft? {
+// Returns none if the values at these points are too wide. Evaluation may use `fusions`.
+pub fn Draft.of(
+  shape: Shape,
+  take points: List<Point>,
+  costs: Costs,
+  fusions: Fusions = Fusions {},
+) -> Draft? {
   require points.size == shape.coefficient_count()
   claim if result is some(draft) {
     draft.shape == shape and draft.points == old points and draft.costs == costs
   }
 
   start = try Tableau.of(points)
-  left = evaluate(points, shape.left, costs) catch _ { return none }
-  right = evaluate(points, shape.right, costs) catch _ { return none }
+  left = evaluate(points, shape.left, costs, fusions) catch _ { return none }
+  right = evaluate(points, shape.right, costs, fusions) catch _ { return none }
   Draft { shape, points, costs, start, left, right }
 }
 
@@ -39,6 +44,8 @@ pub fn Draft.of(shape: Shape, take points: List<Point>, costs: Costs) -> Draft? 
 // enough to rank it, and takes much less time than verifying it.
 pub type Find {
   pub readonly draft: Frozen<Draft>,
+  pub readonly moves: List<Move>,
+  pub readonly machine: Machine,
   pub readonly sketch: Sketch,
   pub readonly cost: Int,
   pub readonly temporaries: Int,
@@ -63,7 +70,7 @@ pub fn Find.new(draft: Frozen<Draft>, moves: [Move], machine: Machine) -> Find {
     + costs.of_steps(draft.right.steps)
     + 2 * costs.of_steps(sketch.steps)
   temporaries = count_buffers(sketch.steps, count) - count
-  Find { draft, sketch, cost, temporaries }
+  Find { draft, moves, machine, sketch, cost, temporaries }
 }
 
 fn leads_negative(form: [Int]) -> Bool { form.first_where(entry => entry != 0) is some(..0) }

@@ -5,7 +5,7 @@
 import cli
 import io
 import ./contest { Request, hold_contest }
-import ./costs { Cost, Costs, ProductCost }
+import ./costs { Cost, Costs, Fusions, ProductCost }
 import ./listing { recipe_text }
 import ./point { Points, default_candidates }
 import ./recipe { Pieces, Shape }
@@ -24,6 +24,8 @@ data Options {
   shift: Cost = 2,             // the cost of a shift
   divide: Cost = 8,            // the cost of an exact division by a constant
   multiply: ProductCost = 4,   // the cost of one word product in schoolbook multiplication
+  add_shifted: Cost? = none,   // offer adding or subtracting a shifted buffer, at this cost
+  add_multiple: Cost? = none,  // offer adding or subtracting a multiple in place, at this cost
   buffers: Size = 1,           // the most temporary buffers that untangling may use
   budget: Size = 100_000_000,  // the most moves that the search may try
   words: PieceWords = 16,      // the words in each piece when the recipe is run
@@ -38,6 +40,8 @@ fn Options.request(self) -> Request {
   claim result.shape.left == @left and result.shape.right == @right
   claim result.costs.add == @add and result.costs.shift == @shift
   claim result.costs.divide == @divide and result.costs.multiply == @multiply
+  claim result.costs.fusions.add_shifted == @add_shifted
+  claim result.costs.fusions.add_multiple == @add_multiple
   claim result.buffer_limit == @buffers and result.budget == @budget
   claim if @points is some(given) { result.candidates == given.all }
 
@@ -45,7 +49,13 @@ fn Options.request(self) -> Request {
   Request {
     shape,
     candidates: @points?.all else default_candidates(shape.coefficient_count()),
-    costs: Costs { add: @add, shift: @shift, divide: @divide, multiply: @multiply },
+    costs: Costs {
+      add: @add,
+      shift: @shift,
+      divide: @divide,
+      multiply: @multiply,
+      fusions: Fusions { add_shifted: @add_shifted, add_multiple: @add_multiple },
+    },
     buffer_limit: @buffers,
     budget: @budget,
   }

@@ -75,6 +75,68 @@ test "of two recipes that one search finds at the same cost, the one with fewer 
   )
 }
 
+test "a shifted addition saves steps and a temporary" with scenarios {
+  with_tool(() => expect_lines("2 2 --budget 0 --points 0,2,inf --add-shifted 2", [
+    "Evaluate a (0 additions, 0 shifts, 0 divisions, 1 shifted addition)",
+    "  u0 = a0 + (a1 << 1)",
+    "Untangle (1 addition, 1 shift, 0 divisions, 1 shifted addition)",
+    "  w2 = w2 - (w0 << 2)",
+    "  w2  2n words + 4 bits",
+    "  Tried 0 moves on 1 set of points.",
+    "  The winner costs 16n to evaluate and untangle, with 0 temporaries.",
+    "  Without fused steps, the cheapest found costs 24n.",
+    "  Schoolbook costs 16n^2, and the recipe 12n^2 + 36n + 20.",
+  ]))
+}
+
+test "a multiplied addition is used only where it pays" with scenarios {
+  with_tool(() => expect_lines("2 2 --budget 0 --points 0,3,inf --add-multiple 5", [
+    "Evaluate a (2 additions, 1 shift, 0 divisions, 0 multiplied additions)",
+    "Untangle (1 addition, 0 shifts, 1 division, 1 multiplied addition)",
+    "  w2 = w2 - (w0 * 9)",
+    "  The winner costs 42n to evaluate and untangle, with 0 temporaries.",
+    "  Without fused steps, the cheapest found costs 44n.",
+    "  Schoolbook costs 16n^2, and the recipe 12n^2 + 62n + 37.",
+  ]))
+}
+
+test "fused steps that are too dear change only the headings, and add a line" with scenarios {
+  with_tool(() => {
+    arguments =
+      each("2 2 --budget 0 --points 0,2,inf", "2 2 --budget 0 --points 0,3,inf", "4 3 --budget 0")
+    plain = run_command(arguments).stdout
+    expect not plain.contains("fused") and not plain.contains("ed addition")
+    expect run_command("{arguments} --add-multiple 1000 --add-shifted 1000").stdout
+        .replace(", 0 shifted additions, 0 multiplied additions)", ")")
+        .replace("  Without fused steps, the cheapest found costs {winner_cost(arguments)}n.\n", "")
+      == plain
+  })
+}
+
+test "a tie goes to fewer temporaries, and then to the recipe with no fused step" with scenarios {
+  with_tool(() => {
+    expect_lines("2 2 --budget 0 --points 0,2,inf --add-shifted 4", [
+      "Evaluate a (1 addition, 1 shift, 0 divisions, 0 shifted additions)",
+      "  w2 = w2 - (w0 << 2)",
+      "  The winner costs 24n to evaluate and untangle, with 0 temporaries.",
+    ])
+    expect_lines("2 2 --budget 0 --points 0,2,inf --add-shifted 6 --buffers 0", [
+      "Untangle (2 additions, 3 shifts, 0 divisions, 0 shifted additions)",
+      "  The winner costs 28n to evaluate and untangle, with 0 temporaries.",
+    ])
+  })
+}
+
+test "the lines about fewer temporaries take fused recipes into account" with scenarios {
+  with_tool(
+    () => expect run_command("2 2 --budget 0 --points 0,2,inf --add-shifted 5").stdout.contains("""
+      costs 24n to evaluate and untangle, with 1 temporary.
+        With 0 temporaries, the cheapest found costs 26n, at inf,0,2.
+        Without fused steps, the cheapest found costs 24n.
+      """)
+  )
+}
+
 test "the default candidates are the usual points, with ±8 and ±1/8 for 17 and 18 products" {
   (left, right) = (each(2..=17), each(2..=17))
   products = left + right - 1
@@ -115,6 +177,9 @@ test "a wrong command line exits with 2" with scenarios {
     expect_refusal("2 2 --add -1", 2, "--add")
     expect_refusal("2 2 --buffers -1", 2, "--buffers")
     expect_refusal("2 2 --words 0", 2, "--words")
+    expect_refusal("3 3 --add-shifted 1000001", 2, "1000000")
+    expect_refusal("3 3 --add-multiple 1000001", 2, "1000000")
+    expect_refusal("3 3 --add-multiple 1.5", 2, "--add-multiple")
   })
 }
 
@@ -126,7 +191,7 @@ test "each option starts at the lowest value that the help gives" with scenarios
   with_tool(() => {
     help = run_command("--help").stdout
     lines = help.lines().filter(line => line.contains(" N "))
-    expect lines.size == 7
+    expect lines.size == 9
     for line in lines {
       option = line.trim().cut(' ').0
       range = line.cut('(').1 else panic("no range")
@@ -158,5 +223,6 @@ test "a point that's only too large for the search isn't said to need a wider bu
     expect run_command("2 2 --points 0,inf,134217728 --budget 100").exit_code == 0
     expect_refusal("2 2 --points 0,inf,268435456", 1, "too large for the search")
     expect_refusal("2 2 --points 0,inf,268435456 --buffers 4", 1, "55 bits")
+    expect_refusal("2 2 --points 0,inf,268435456 --add-multiple 4", 1, "55 bits")
   })
 }

@@ -10,7 +10,8 @@ import ./trial { Timing }
 
 fn temporaries_text(count: Int) -> Text { count.with_noun("temporary", "temporaries") }
 
-// Also lists the cheapest recipes with fewer temporaries than the winner, to show what each buys.
+// Also lists the cheapest recipes with fewer temporaries than the winner, to show what each buys,
+// and then what the fused steps do.
 pub fn search_text(findings: Findings, winner: Design) -> Text {
   sets = findings.set_count.with_noun("set of points", "sets of points")
   var text = "Search\n  Tried {findings.tried.with_noun("move", "moves")} on {sets}.\n"
@@ -24,6 +25,13 @@ pub fn search_text(findings: Findings, winner: Design) -> Text {
       "  With {temporaries_text(design.temporaries())}, the cheapest found costs {design.cost}n, at {Points { all: design.points }}.\n"
     )
     limit = design.temporaries() - 1
+  }
+
+  if not winner.costs.fusions.is_empty() {
+    text.add(match findings.unfused_cost {
+      some(cost) => "  Without fused steps, the cheapest found costs {cost}n.\n"
+      none => "  Without fused steps, no recipe was found.\n"
+    })
   }
 
   text

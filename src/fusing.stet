@@ -1,0 +1,103 @@
+// Writes the best finds again with fused steps. This tries no new cancellation, so it leaves the
+// whole budget to the searches, which are then just those of a run with no fused steps.
+//
+// What's made of a find mustn't depend on the finds for other numbers of temporaries, and what's
+// made with one kind of step mustn't depend on whether the other is on offer. Then raising the
+// buffer limit or offering a kind only adds finds, so the winner is never dearer.
+import parallel
+import ./costs { Fusions }
+import ./draft { Draft, Find }
+import ./plan { Machine, max_temporaries }
+import ./program { has_fused_step }
+import ./retrace { retrace }
+import ./tableau { Move }
+
+// Moves that finish a draft's untangling, and how many ways to follow in retracing them.
+type Lead { draft: Frozen<Draft>, moves: List<Move>, temporaries: Size, width: Size }
+
+// The cheapest find for each number of temporaries is retraced this widely, the next half as
+// widely, then a third, and so on. So there's a bound on the work, whatever the budget.
+const max_width = 64
+
+fn leads_among(finds: [Find]) -> List<Lead> {
+  var leads = List<Lead>()
+  for temporaries in 0..=max_temporaries {
+    var own = List
+      .filled_by(finds.size, at => at)
+      .filter(at => finds[at].machine.temporaries == temporaries)
+    own.sort_by(at => finds[at].cost)
+    for place, at in own.first_items(max_width) {
+      leads.push(Lead {
+        draft: finds[at].draft,
+        moves: finds[at].moves,
+        temporaries,
+        width: max_width / (place + 1),
+      })
+    }
+  }
+
+  leads
+}
+
+// Each kind that's on offer by itself, and then both.
+fn selections(offered: Fusions) -> List<Fusions> {
+  var all = List<Fusions>()
+  for fusions in [
+    Fusions { ..offered, add_multiple: none },
+    Fusions { ..offered, add_shifted: none },
+    offered,
+  ] {
+    if not fusions.is_empty() { _ = all.push_unique(fusions) }
+  }
+
+  all
+}
+
+// It's none unless the untangling has a fused step, since plain ones are left to the searches.
+fn Lead.retraced(self, draft: Frozen<Draft>, machine: Machine) -> Find? {
+  untangling = try retrace(draft.start, @moves, machine, @width)
+  find = Find(draft, untangling.moves, machine)
+  if draft.costs.of_steps(find.sketch.steps) != untangling.cost {
+    panic("a recipe doesn't cost what its retracing said")
+  }
+
+  if has_fused_step(find.sketch.steps) { find } else { none }
+}
+
+// Fuses the evaluation, and puts it with the untangling as it was found, as it's retraced with no
+// temporary, and as it's retraced with those that its search had.
+fn Lead.fused(self, fusions: Fusions) -> List<Find> {
+  draft = Frozen.of(
+    Draft.of(@draft.shape, @draft.points, @draft.costs, fusions)
+      else panic("fusing made a value too wide")
+  )
+  plain = Machine {
+    costs: draft.costs,
+    product_count: draft.points.size,
+    temporaries: @temporaries,
+  }
+
+  var finds: List<Find> = [Find(draft, @moves, plain)]
+  for temporaries in 0..=@temporaries by max(@temporaries, 1) {
+    if @retraced(draft, Machine { ..plain, temporaries, fusions }) is some(find) {
+      finds.push(find)
+    }
+  }
+
+  finds
+}
+
+// More finds, made from those of the searches by the kinds of step that are on offer.
+pub fn fuse(finds: [Find], offered: Fusions) -> List<Find> {
+  if offered.is_empty() { return [] }
+
+  var fused = List<Find>()
+  leads = leads_among(finds)
+  for fusions in selections(offered) {
+    for some_finds in take parallel.map(leads, lead => lead.fused(fusions)) {
+      fused.append(some_finds)
+    }
+  }
+
+  fused
+}
