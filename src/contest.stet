@@ -145,7 +145,7 @@ const cuts = [8, 2]
 const max_sets = 4096
 
 // All that a contest's searches found.
-type Race { finds: List<Find> = [], tried: Size = 0, set_count: Size }
+type Race { finds: List<Find> = [], tried: Size = 0, drafts: List<Frozen<Draft>> }
 
 spec fn has_round(finds: [Find], round: Round) -> Bool {
   every found in round.finds {
@@ -201,8 +201,8 @@ fn run_race(request: Request) -> Race {
   size = request.shape.coefficient_count()
   affordable = share / 3 / (4 * size.pow(4))
   drafts = draft_sets(request, affordable.clamp(1, max_sets))
-  var race = Race { set_count: drafts.size }
-  if race.set_count == 0 { return race }
+  var race = Race { drafts }
+  if drafts.is_empty() { return race }
 
   var entries = List<Entry>()
   for temporaries in 0..allowance_count {
@@ -220,7 +220,7 @@ fn run_race(request: Request) -> Race {
     invariant every run_round(_, _) returned round { has_round(race.finds, round) }
     invariant every find in race.finds { is_drafted_for(find.draft, request) }
 
-    if race.set_count <= count { continue }
+    if drafts.size <= count { continue }
     race.record(run_round(entries, allowance_count * (share / 3)), edit entries)
     share_left -= share / 3
     entries = survivors(entries, count)
@@ -264,13 +264,13 @@ pub fn hold_contest(request: Request) -> Findings {
 
   // The searches' own finds come first, so that a tie goes to a recipe with no fused step.
   var finds = take race.finds
-  finds.append(fuse(finds, request.costs.fusions))
+  finds.append(fuse(finds, race.drafts, request.costs.fusions))
   designs = shortlist(finds)
   Findings {
     winner: cheapest_within(designs, request.buffer_limit),
     designs,
     unfused_cost,
     tried: race.tried,
-    set_count: race.set_count,
+    set_count: race.drafts.size,
   }
 }

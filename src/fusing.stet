@@ -5,35 +5,64 @@
 // made with one kind of step mustn't depend on whether the other is on offer. Then raising the
 // buffer limit or offering a kind only adds finds, so the winner is never dearer.
 import parallel
+import ./catalog { Catalog }
 import ./costs { Fusions }
 import ./draft { Draft, Find }
+import ./elimination { Eliminator }
 import ./plan { Machine, max_temporaries }
 import ./program { has_fused_step }
 import ./retrace { retrace }
 import ./tableau { Move }
 
-// Moves that finish a draft's untangling, and how many ways to follow in retracing them.
-type Lead { draft: Frozen<Draft>, moves: List<Move>, temporaries: Size, width: Size }
+// Moves that finish a draft's untangling, and how many ways to follow in retracing them. If they
+// aren't from a find, their own tactics may need more temporaries than are allowed.
+type Lead {
+  draft: Frozen<Draft>,
+  moves: List<Move>,
+  temporaries: Size,
+  is_from_find: Bool,
+  width: Size,
+}
 
-// The cheapest find for each number of temporaries is retraced this widely, the next half as
-// widely, then a third, and so on. So there's a bound on the work, whatever the budget.
+// The first lead for each number of temporaries is retraced this widely, the next half as widely,
+// then a third, and so on. So there's a bound on the work, whatever the budget.
 const max_width = 64
 
-fn leads_among(finds: [Find]) -> List<Lead> {
+// The cheapest finds of the searches that had this many temporaries.
+fn best_leads(finds: [Find], temporaries: Size) -> List<Lead> {
+  var own =
+    List.filled_by(finds.size, at => at).filter(at => finds[at].machine.temporaries == temporaries)
+  own.sort_by(at => finds[at].cost)
+
   var leads = List<Lead>()
-  for temporaries in 0..=max_temporaries {
-    var own = List
-      .filled_by(finds.size, at => at)
-      .filter(at => finds[at].machine.temporaries == temporaries)
-    own.sort_by(at => finds[at].cost)
-    for place, at in own.first_items(max_width) {
-      leads.push(Lead {
-        draft: finds[at].draft,
-        moves: finds[at].moves,
-        temporaries,
-        width: max_width / (place + 1),
-      })
-    }
+  for place, at in own.first_items(max_width) {
+    leads.push(Lead {
+      draft: finds[at].draft,
+      moves: finds[at].moves,
+      temporaries,
+      is_from_find: true,
+      width: max_width / (place + 1),
+    })
+  }
+
+  leads
+}
+
+// Plain elimination with a temporary, which fused steps may be able to do without.
+fn elimination_leads(drafts: [Frozen<Draft>]) -> List<Lead> {
+  var leads = List<Lead>()
+  for place, draft in drafts.first_items(max_width) {
+    machine = Machine { costs: draft.costs, product_count: draft.points.size, temporaries: 1 }
+    var catalog = Catalog(draft.costs), eliminator = Eliminator()
+    start = catalog.first_state(draft.start)
+    if eliminator.finish(start, Int.max_value(), machine, edit catalog) is none { continue }
+    leads.push(Lead {
+      draft,
+      moves: eliminator.moves,
+      temporaries: 0,
+      is_from_find: false,
+      width: max_width / (place + 1),
+    })
   }
 
   leads
@@ -77,7 +106,8 @@ fn Lead.fused(self, fusions: Fusions) -> List<Find> {
     temporaries: @temporaries,
   }
 
-  var finds: List<Find> = [Find(draft, @moves, plain)]
+  var finds = List<Find>()
+  if @is_from_find { finds.push(Find(draft, @moves, plain)) }
   for temporaries in 0..=@temporaries by max(@temporaries, 1) {
     if @retraced(draft, Machine { ..plain, temporaries, fusions }) is some(find) {
       finds.push(find)
@@ -87,12 +117,15 @@ fn Lead.fused(self, fusions: Fusions) -> List<Find> {
   finds
 }
 
-// More finds, made from those of the searches by the kinds of step that are on offer.
-pub fn fuse(finds: [Find], offered: Fusions) -> List<Find> {
+// More finds, made by the kinds of step that are on offer from what the searches found for these
+// drafts.
+pub fn fuse(finds: [Find], drafts: [Frozen<Draft>], offered: Fusions) -> List<Find> {
   if offered.is_empty() { return [] }
 
-  var fused = List<Find>()
-  leads = leads_among(finds)
+  var leads = best_leads(finds, 0), fused = List<Find>()
+  if leads.is_empty() { leads = elimination_leads(drafts) }
+  for temporaries in 1..=max_temporaries { leads.append(best_leads(finds, temporaries)) }
+
   for fusions in selections(offered) {
     for some_finds in take parallel.map(leads, lead => lead.fused(fusions)) {
       fused.append(some_finds)

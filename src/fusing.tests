@@ -36,17 +36,17 @@ test "with both kinds on offer, it makes every find that it does with either" {
   both = fused_costs.fusions
   fusions = each(Fusions { ..both, add_shifted: none }, Fusions { ..both, add_multiple: none })
   expect_no_find_lost(
-    fuse(searched(Costs { ..fused_costs, fusions }, 1), fusions),
-    fuse(searched(fused_costs, 1), both),
+    fuse(searched(Costs { ..fused_costs, fusions }, 1), [], fusions),
+    fuse(searched(fused_costs, 1), [], both),
   )
 }
 
 test "with a higher buffer limit, it makes every find that it does with a lower one" {
   limit = each(0..max_temporaries)
   expect_no_find_lost(
-    fuse(searched(fused_costs, limit), fused_costs.fusions),
-    fuse(searched(fused_costs, limit + 1), fused_costs.fusions),
+    fuse(searched(fused_costs, limit), [], fused_costs.fusions),
+    fuse(searched(fused_costs, limit + 1), [], fused_costs.fusions),
   )
 }
 
-expect fuse(searched(fused_costs, 1), Fusions {}).is_empty()
+expect fuse(searched(fused_costs, 1), [], Fusions {}).is_empty()

@@ -137,6 +137,17 @@ test "the lines about fewer temporaries take fused recipes into account" with sc
   )
 }
 
+test "fused steps can do without a temporary where plain ones can't" with scenarios {
+  with_tool(() => {
+    arguments = "2 2 --points 2/3,3/5,5/7 --buffers 0 --budget {each(0, 1000)}"
+    expect_refusal(arguments, 1, "without a temporary")
+    expect_lines("{arguments} --add-shifted 2", ["  Without fused steps, no recipe was found."])
+
+    // A buffer can't be multiplied in place by adding multiples of another.
+    expect_refusal("{arguments} --add-multiple 2", 1, "without a temporary")
+  })
+}
+
 test "the default candidates are the usual points, with ±8 and ±1/8 for 17 and 18 products" {
   (left, right) = (each(2..=17), each(2..=17))
   products = left + right - 1
