@@ -6,13 +6,69 @@ import os
 import random
 import re
 import subprocess
+from collections import Counter, namedtuple
 from fractions import Fraction
 
 BASE = 2**64  # Pieces of one word.
 DEFAULTS = {
     "--add": 2, "--shift": 2, "--divide": 8, "--multiply": 4, "--buffers": 1, "--budget": 100_000_000
 }
-COST_OPTIONS = {"+": "--add", "-": "--add", "<<": "--shift", ">>": "--shift", "/": "--divide"}
+FUSED_NOUNS = {"--add-shifted": "shifted addition", "--add-multiple": "multiplied addition"}
+NOUNS = {"--add": "addition", "--shift": "shift", "--divide": "division", **FUSED_NOUNS}
+
+
+def exactly(dividend, divisor):
+    quotient, remainder = divmod(dividend, divisor)
+    assert remainder == 0, f"dividing by {divisor} leaves a remainder"
+    return quotient
+
+
+# Each form that a step may have, with the option that prices it and what it does.
+FORMS = {
+    "y + z": ("--add", lambda y, z: y + z),
+    "y - z": ("--add", lambda y, z: y - z),
+    "y * z": ("--multiply", lambda y, z: y * z),
+    "y << k": ("--shift", lambda y, k: y << k),
+    "y >> k": ("--shift", lambda y, k: exactly(y, 2**k)),
+    "y / c": ("--divide", lambda y, c: exactly(y, c)),
+    "y + (z << k)": ("--add-shifted", lambda y, z, k: y + (z << k)),
+    "y - (z << k)": ("--add-shifted", lambda y, z, k: y - (z << k)),
+    "(z << k) - y": ("--add-shifted", lambda y, z, k: (z << k) - y),
+    "y + (z * c)": ("--add-multiple", lambda y, z, c: y + z * c),
+    "y - (z * c)": ("--add-multiple", lambda y, z, c: y - z * c),
+}
+Step = namedtuple("Step", "target option function buffers numbers point")
+
+
+def step_of(target, expression, point):
+    for form, (option, function) in FORMS.items():
+        pattern = re.sub("[yz]", r"(?P<\g<0>>[a-z]\\d+)", re.escape(form))
+        match = re.fullmatch(re.sub("[kc]", r"(?P<\g<0>>\\d+)", pattern), expression)
+        if match:
+            buffers = {key: name for key, name in match.groupdict().items() if key in "yz"}
+            numbers = {key: int(digits) for key, digits in match.groupdict().items() if key in "kc"}
+            assert 1 <= numbers.get("k", 1) <= 62 and 2 <= numbers.get("c", 2) < 2**62
+            assert option != "--add-multiple" or buffers["y"] == target != buffers["z"]
+            return Step(target, option, function, buffers, numbers, point)
+    raise AssertionError(f"{expression} isn't a step")
+
+
+def steps_in(text):
+    lines = re.findall(r"^  (\w\d+) = (.*?)(?: +# at (\S+))?$", text, re.M)
+    return [step_of(*line) for line in lines]
+
+
+def check_headings(text, options):
+    sections = re.findall(r"^(?:Evaluate .|Untangle) \((.*)\)\n((?:  .*\n)*)", text, re.M)
+    assert len(sections) == 3
+    for heading, lines in sections:
+        counts = Counter(step.option for step in steps_in(lines))
+        assert set(counts) <= set(options), "a step isn't on offer"
+        assert heading == ", ".join(
+            f"{counts[option]} {noun}{'' if counts[option] == 1 else 's'}"
+            for option, noun in NOUNS.items()
+            if option in options
+        )
 
 
 def ranges_in(text):
@@ -22,18 +78,6 @@ def ranges_in(text):
         limit = (BASE * BASE if doubled else BASE) << int(bits or 0)
         ranges[name] = (-limit if sign else 0, limit)
     return ranges
-
-
-def result_of(first, operator, second, buffers):
-    left = buffers[first]
-    right = int(second) if second.isdigit() else buffers[second]
-    if operator in (">>", "/"):
-        quotient, remainder = divmod(left, 2**right if operator == ">>" else right)
-        assert remainder == 0, f"{first} {operator} {second} leaves a remainder"
-        return quotient
-    if operator == "<<":
-        return left << right
-    return {"+": left + right, "-": left - right, "*": left * right}[operator]
 
 
 def value_at(point, pieces):
@@ -46,8 +90,8 @@ def value_at(point, pieces):
 def follow(steps, ranges, answer, a, b):
     buffers = {f"a{i}": piece for i, piece in enumerate(a)}
     buffers.update({f"b{i}": piece for i, piece in enumerate(b)})
-    for target, first, operator, second, point in steps:
-        buffers[target] = result_of(first, operator, second, buffers)
+    for target, _, function, sources, numbers, point in steps:
+        buffers[target] = function(**{key: buffers[name] for key, name in sources.items()}, **numbers)
         low, high = ranges[target]
         assert low <= buffers[target] < high, f"{target} exceeds its width"
         if point:
@@ -61,11 +105,11 @@ def cost_by_recipe(steps, ranges, answer, options, n):
         return n if ranges.get(name, (0, BASE)) == (0, BASE) else n + 1
 
     cost = len(answer) * (2 * n + 1) * int(options["--add"])
-    for target, first, operator, second, _ in steps:
-        if operator == "*":
-            cost += words_in(first) * words_in(second) * int(options["--multiply"])
+    for step in steps:
+        if step.option == "--multiply":
+            cost += words_in(step.buffers["y"]) * words_in(step.buffers["z"]) * int(options[step.option])
         else:
-            cost += (2 * n + 1 if target[0] in "wt" else n + 1) * int(options[COST_OPTIONS[operator]])
+            cost += (2 * n + 1 if step.target[0] in "wt" else n + 1) * int(options[step.option])
     return cost
 
 
@@ -93,12 +137,29 @@ def check_estimate(text, left, right, by_recipe, by_schoolbook):
         assert abs(Fraction(row[-1].removesuffix("x")) - speedup) <= Fraction(1, 200)
 
 
+def check_cost_without_fusing(text, command, cost):
+    plain = re.sub(r" --add-(shifted|multiple) \d+", "", command)
+    if plain == command:
+        assert "fused" not in text
+        return
+
+    run = subprocess.run([os.environ["PROGRAM"], *plain.split()], capture_output=True, text=True)
+    if run.returncode == 1:
+        ending = "no recipe was found"
+    else:
+        [plain_cost] = numbers_in(r"The winner costs (\d+)n", run.stdout)
+        assert cost <= plain_cost
+        ending = f"the cheapest found costs {plain_cost}n"
+    assert f"\n  Without fused steps, {ending}.\n\nChecks\n" in text
+
+
 def check(command, at_most=None):
     print(command, flush=True)
     words = command.split()
     options = {**DEFAULTS, **dict(zip(words[2::2], words[3::2]))}
     text = subprocess.check_output([os.environ["PROGRAM"], *words], text=True)
-    steps = re.findall(r"^  (\w+) = (\w+) (\S+) (\w+)(?: +# at (\S+))?$", text, re.M)
+    steps = steps_in(text)
+    check_headings(text, options)
     answer = re.findall(r"w\d+", re.search(r"^  a\*b = (.*)", text, re.M)[1])
     ranges = ranges_in(text)
 
@@ -111,18 +172,19 @@ def check(command, at_most=None):
         follow(steps, ranges, answer, a, b)
 
     cost = sum(
-        int(options[COST_OPTIONS[operator]]) * (2 if target[0] in "wt" else 1)
-        for target, _, operator, _, point in steps
-        if not point
+        int(options[step.option]) * (2 if step.target[0] in "wt" else 1)
+        for step in steps
+        if not step.point
     )
     assert f"The winner costs {cost}n " in text
-    assert all(cost < int(other) for other in re.findall(r"cheapest found costs (\d+)n", text))
+    assert all(cost < int(other) for other in re.findall(r"cheapest found costs (\d+)n,", text))
+    check_cost_without_fusing(text, command, cost)
     assert at_most is None or cost <= at_most, f"the search has got worse, at {cost}n"
     assert sum(name[0] == "t" for name in ranges) <= int(options["--buffers"])
     assert int(re.search(r"Tried ([\d,]+)", text)[1].replace(",", "")) <= int(options["--budget"])
 
     left, right = map(int, words[:2])
-    points = [step[4] for step in steps if step[4]]
+    points = [step.point for step in steps if step.point]
     assert text.startswith(f"Toom-Cook recipe for {left} x {right} pieces, at {','.join(points)}\n")
     if "--points" in options:
         for listed in re.findall(r", at (\S+?)\.?$", text, re.M):
@@ -165,3 +227,20 @@ check("10 10 --buffers 4")
 # The most points that the default candidates can handle.
 check("10 9 --budget 1000000")
 check("2 17 --budget 0")
+
+# With fused steps. The ticket for them allowed 76n, 192n, 510n, 1025n, 1930n, 192n and 1070n.
+FUSED = "--add-shifted 2 --add-multiple 4"
+check(f"3 3 {FUSED}", at_most=76)
+check(f"4 4 {FUSED}", at_most=188)
+check(f"6 6 {FUSED}", at_most=500)
+check(f"8 8 {FUSED}", at_most=980)
+check(f"10 9 {FUSED}", at_most=1720)
+check(f"4 4 {FUSED} --buffers 0", at_most=188)
+check("8 8 --add-shifted 2", at_most=1065)
+
+check(f"8 8 {FUSED} --buffers 0")
+check("10 10 --add-shifted 0 --add-multiple 0 --buffers 4 --words 1")
+check("7 5 --add-multiple 3 --buffers 2 --budget 3000000")
+check("4 4 --points 2/3,3/2,-2/3,3/5,5/7,-7/2,1/3,-5 --add-shifted 3 --add-multiple 5 --budget 100000")
+check("2 2 --points 2/3,3/5,5/7 --buffers 0 --add-shifted 2")
+check("2 2 --points 0,inf,134217727 --add-multiple 1000000 --add 1000000 --shift 1000000")

@@ -35,9 +35,13 @@ expect_same_on_any_cores() {
 
 expect_same_on_any_cores 5 4 --buffers 3
 expect_same_on_any_cores 3 4 --shift 1000000 --divide 3 --buffers 2 --budget 75197879
+expect_same_on_any_cores 6 5 --add-shifted 3 --add-multiple 4 --buffers 2
 
 expect_exit 0 "$PROGRAM" 3 2 --time --words 1000
 expect_text out 'operands of 3000 x 2000 words'
+expect_text out measured
+
+expect_exit 0 "$PROGRAM" 5 5 --add-shifted 2 --add-multiple 3 --time --words 1000
 expect_text out measured
 
 expect_exit 1 "$PROGRAM" 32 32
