@@ -190,6 +190,7 @@ fn run_race(request: Request) -> Race {
   claim result.tried <= request.budget
   claim result.tried == run_round.calls.sum(call => call.result?.tried else 0)
   claim every find in result.finds { is_drafted_for(find.draft, request) }
+  claim every draft in result.drafts { is_drafted_for(draft, request) }
   claim every run_round(_, _) returned round { has_round(result.finds, round) }
 
   // Every number of temporaries has an equal share, even if it's over the limit. What one leaves
@@ -255,6 +256,35 @@ pub fn hold_contest(request: Request) -> Findings {
     every found in round.finds {
       if found is some(find) { is_matched(find, result.designs) }
     }
+  }
+
+  // It goes for each find with fused steps, too.
+  claim every fuse(_, _, _) returned fused {
+    every find in fused {
+      is_matched(find, result.designs)
+        and if find.temporaries <= request.buffer_limit {
+          result.winner is some(winner) and winner.cost <= find.cost
+        }
+    }
+  }
+
+  // The cost without fused steps is that of the searches' cheapest find, and the winner is no
+  // dearer.
+  claim every run_race(_) returned race {
+    (every find in race.finds {
+      if find.temporaries <= request.buffer_limit {
+        result.unfused_cost is some(cost) and cost <= find.cost
+      }
+    })
+      and if result.unfused_cost is some(cost) {
+        any find in race.finds {
+          find.temporaries <= request.buffer_limit and find.cost == cost
+        }
+      }
+  }
+
+  claim if result.unfused_cost is some(cost) {
+    result.winner is some(winner) and winner.cost <= cost
   }
 
   var race = run_race(request)

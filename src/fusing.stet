@@ -30,6 +30,10 @@ const max_width = 64
 
 // The cheapest finds of the searches that had this many temporaries.
 fn best_leads(finds: [Find], temporaries: Size) -> List<Lead> {
+  claim every lead in result {
+    any find in finds { identical(lead.draft, find.draft) }
+  }
+
   var own =
     List.filled_by(finds.size, at => at).filter(at => finds[at].machine.temporaries == temporaries)
   own.sort_by(at => finds[at].cost)
@@ -50,6 +54,10 @@ fn best_leads(finds: [Find], temporaries: Size) -> List<Lead> {
 
 // Plain elimination with a temporary, which fused steps may be able to do without.
 fn elimination_leads(drafts: [Frozen<Draft>]) -> List<Lead> {
+  claim every lead in result {
+    any draft in drafts { identical(lead.draft, draft) }
+  }
+
   var leads = List<Lead>()
   for place, draft in drafts.first_items(max_width) {
     machine = Machine { costs: draft.costs, product_count: draft.points.size, temporaries: 1 }
@@ -84,6 +92,8 @@ fn selections(offered: Fusions) -> List<Fusions> {
 
 // It's none unless the untangling has a fused step, since plain ones are left to the searches.
 fn Lead.retraced(self, draft: Frozen<Draft>, machine: Machine) -> Find? {
+  claim if result is some(find) { identical(find.draft, draft) }
+
   untangling = try retrace(draft.start, @moves, machine, @width)
   find = Find(draft, untangling.moves, machine)
   if draft.costs.of_steps(find.sketch.steps) != untangling.cost {
@@ -93,9 +103,16 @@ fn Lead.retraced(self, draft: Frozen<Draft>, machine: Machine) -> Find? {
   if has_fused_step(find.sketch.steps) { find } else { none }
 }
 
+// The drafts differ at most in how they evaluate.
+spec fn is_like(one: Draft, other: Draft) -> Bool {
+  one.shape == other.shape and one.points == other.points and one.costs == other.costs
+}
+
 // Fuses the evaluation, and puts it with the untangling as it was found, as it's retraced with no
 // temporary, and as it's retraced with those that its search had.
 fn Lead.fused(self, fusions: Fusions) -> List<Find> {
+  claim every find in result { is_like(find.draft, @draft) }
+
   draft = Frozen.of(
     Draft.of(@draft.shape, @draft.points, @draft.costs, fusions)
       else panic("fusing made a value too wide")
@@ -117,18 +134,34 @@ fn Lead.fused(self, fusions: Fusions) -> List<Find> {
   finds
 }
 
+// The draft is like one of these, or like that of one of the finds.
+spec fn is_known(draft: Draft, finds: [Find], drafts: [Frozen<Draft>]) -> Bool {
+  (any find in finds { is_like(draft, find.draft) })
+    or any other in drafts { is_like(draft, other) }
+}
+
 // More finds, made by the kinds of step that are on offer from what the searches found for these
 // drafts.
 pub fn fuse(finds: [Find], drafts: [Frozen<Draft>], offered: Fusions) -> List<Find> {
+  claim every find in result { is_known(find.draft, finds, drafts) }
+
   if offered.is_empty() { return [] }
 
   var leads = best_leads(finds, 0), fused = List<Find>()
   if leads.is_empty() { leads = elimination_leads(drafts) }
-  for temporaries in 1..=max_temporaries { leads.append(best_leads(finds, temporaries)) }
+  for temporaries in 1..max_temporaries + 1 {
+    invariant every lead in leads { is_known(lead.draft, finds, drafts) }
+
+    leads.append(best_leads(finds, temporaries))
+  }
 
   for fusions in selections(offered) {
-    for some_finds in take parallel.map(leads, lead => lead.fused(fusions)) {
-      fused.append(some_finds)
+    invariant every find in fused { is_known(find.draft, finds, drafts) }
+
+    for made in take parallel.map(leads, lead => lead.fused(fusions)) {
+      invariant every find in fused { is_known(find.draft, finds, drafts) }
+
+      fused.append(made)
     }
   }
 

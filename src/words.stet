@@ -4,7 +4,7 @@ import ./numbers { place, radix, signed, unsigned, wraps_to }
 import ./program { Signs }
 import ./proofs/places { one_more_word, part_changes, place_of_sum, word_changes, wraps_by, zeros }
 import ./proofs/quotients { is_quotient, is_right_after, newton_step, odd_square, quotient_word }
-import ./proofs/shifts { shifted_left, shifted_right }
+import ./proofs/shifts { shifted_left, shifted_right, spilled_word }
 import ./proofs/signed_products { four_parts_make_product }
 
 inline fn add_word(word: u64, other: u64, edit carry: u64) -> u64 {
@@ -128,6 +128,37 @@ pub simd fn shift_left(edit number: [u64], bits: Int) {
   proof shifted_left(old number, number, bits)
 }
 
+// What a shifted addition has still to put in the next word.
+spec fn excess(signs: Signs, carry: Int, spill: Int) -> Int {
+  signs.second * spill + if signs is :sum { carry } else { -carry }
+}
+
+// `spill` has the bits that the shift pushed out of the word below.
+inline fn add_shifted_word(
+  plain: u64,
+  unshifted: u64,
+  bits: Int,
+  signs: Signs,
+  edit carry: u64,
+  edit spill: u64,
+) -> u64 {
+  proved require 0 < bits < 64, carry <= 1, spill < 1 << bits
+  claim carry <= 1 and spill < 1 << bits
+  claim result + excess(signs, carry, spill) * radix()
+    == signs.first * plain
+      + signs.second * unshifted * (1 << bits)
+      + excess(signs, old carry, old spill)
+
+  proof spilled_word(unshifted, spill, bits)
+  shifted = (unshifted <<% bits) | spill
+  spill = unshifted >> (64 - bits)
+  match signs {
+    :sum => add_word(plain, shifted, edit carry)
+    :difference => subtract_word(plain, shifted, edit carry)
+    :reversed => subtract_word(shifted, plain, edit carry)
+  }
+}
+
 // Replaces `number` with `first` and `second << bits`, added with these signs, in one pass. A term
 // that's none is `number` itself.
 pub fn add_shifted(edit number: [u64], first: [u64]?, second: [u64]?, bits: Int, signs: Signs) {
@@ -139,19 +170,29 @@ pub fn add_shifted(edit number: [u64], first: [u64]?, second: [u64]?, bits: Int,
     number,
   )
 
-  // `spill` has the bits that the shift pushed out of the word below.
+  spec y = first else old number
+  spec z = second else old number
   var carry: u64 = 0, spill: u64 = 0
   for at in 0..number.size {
+    invariant carry <= 1 and spill < 1 << bits and number[at..] == (old number)[at..]
+    invariant unsigned(number[..at]) + excess(signs, carry, spill) * place(at)
+      == signs.first * unsigned(y[..at]) + signs.second * unsigned(z[..at]) * (1 << bits)
+
+    spec before = number
     plain = if first is some(words) { words[at] } else { number[at] }
     unshifted = if second is some(words) { words[at] } else { number[at] }
-    shifted = (unshifted <<% bits) | spill
-    spill = unshifted >> (64 - bits)
-    number[at] = match signs {
-      :sum => add_word(plain, shifted, edit carry)
-      :difference => subtract_word(plain, shifted, edit carry)
-      :reversed => subtract_word(shifted, plain, edit carry)
-    }
+    number[at] = add_shifted_word(plain, unshifted, bits, signs, edit carry, edit spill)
+    proof one_more_word(number, at)
+    proof one_more_word(y, at)
+    proof one_more_word(z, at)
+    prove number[..at] == before[..at] and plain == y[at] and unshifted == z[at]
   }
+
+  proof wraps_by(
+    signs.first * unsigned(y) + signs.second * unsigned(z) * (1 << bits),
+    number,
+    excess(signs, carry, spill),
+  )
 }
 
 // Shifts a signed number, keeping its sign.

@@ -106,6 +106,12 @@ proof fn operation_wraps(operation: Operation, first: [u64], second: [u64], word
       words,
       laps(unsigned(first) * (1 << bits), words) - sign_of(first) * (1 << bits),
     )
+    :add_shifted(_, _, _, _) | :add_multiple(_, _, _) => wraps_by(
+      value,
+      words,
+      laps(combined(operation, unsigned(first), unsigned(second)), words)
+        - combined(operation, sign_of(first), sign_of(second)),
+    )
     :shift_right(_, _) => { prove value == signed(words) }
     else => {}
   }

@@ -8,6 +8,12 @@ proof fn left_word(word: u64, below: u64, bits: Int) {
     == word * (1 << bits) + (below >> (64 - bits))
 }
 
+pub proof fn spilled_word(word: u64, spill: u64, bits: Int) {
+  require 0 < bits < 64, spill < 1 << bits
+  claim ((word <<% bits) | spill) + (word >> (64 - bits)) * radix() == word * (1 << bits) + spill
+  claim word >> (64 - bits) < 1 << bits
+}
+
 spec fn is_shifted_left(before: [u64], after: [u64], bits: Int) -> Bool {
   0 < bits < 64
     and 0 < before.size == after.size
