@@ -65,7 +65,7 @@ def check_headings(text, options):
         counts = Counter(step.option for step in steps_in(lines))
         assert set(counts) <= set(options), "a step isn't on offer"
         assert heading == ", ".join(
-            f"{counts[option]} {noun}{'' if counts[option] == 1 else 's'}"
+            f"{counts[option]:,} {noun}{'' if counts[option] == 1 else 's'}"
             for option, noun in NOUNS.items()
             if option in options
         )
@@ -244,3 +244,6 @@ check("7 5 --add-multiple 3 --buffers 2 --budget 3000000")
 check("4 4 --points 2/3,3/2,-2/3,3/5,5/7,-7/2,1/3,-5 --add-shifted 3 --add-multiple 5 --budget 100000")
 check("2 2 --points 2/3,3/5,5/7 --buffers 0 --add-shifted 2")
 check("2 2 --points 0,inf,134217727 --add-multiple 1000000 --add 1000000 --shift 1000000")
+
+# A heading's count may be over a thousand, and then has a comma.
+check("10 10 --budget 1 --add 6 --shift 692007 --divide 7 --add-shifted 0 --add-multiple 4")
