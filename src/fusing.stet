@@ -158,11 +158,7 @@ pub fn fuse(finds: [Find], drafts: [Frozen<Draft>], offered: Fusions) -> List<Fi
   for fusions in selections(offered) {
     invariant every find in fused { is_known(find.draft, finds, drafts) }
 
-    for made in take parallel.map(leads, lead => lead.fused(fusions)) {
-      invariant every find in fused { is_known(find.draft, finds, drafts) }
-
-      fused.append(made)
-    }
+    for made in take parallel.map(leads, lead => lead.fused(fusions)) { fused.append(made) }
   }
 
   fused

@@ -182,9 +182,6 @@ pub fn add_shifted(edit number: [u64], first: [u64]?, second: [u64]?, bits: Int,
     plain = if first is some(words) { words[at] } else { number[at] }
     unshifted = if second is some(words) { words[at] } else { number[at] }
     number[at] = add_shifted_word(plain, unshifted, bits, signs, edit carry, edit spill)
-    proof one_more_word(number, at)
-    proof one_more_word(y, at)
-    proof one_more_word(z, at)
     prove number[..at] == before[..at] and plain == y[at] and unshifted == z[at]
   }
 
