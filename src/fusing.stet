@@ -1,9 +1,10 @@
 // Writes the best finds again with fused steps. This tries no new cancellation, so it leaves the
 // whole budget to the searches, which are then just those of a run with no fused steps.
 //
-// What's made of a find mustn't depend on the finds for other numbers of temporaries, and what's
-// made with one kind of step mustn't depend on whether the other is on offer. Then raising the
-// buffer limit or offering a kind only adds finds, so the winner is never dearer.
+// What's made of a find mustn't depend on the finds for other numbers of temporaries, and an
+// untangling with one kind of step mustn't depend on whether the other is on offer. Then raising
+// the buffer limit or offering a kind only adds untanglings. Evaluation never costs more for
+// another kind, so the winner is never dearer.
 import parallel
 import ./catalog { Catalog }
 import ./costs { Fusions }
@@ -108,13 +109,13 @@ spec fn is_like(one: Draft, other: Draft) -> Bool {
   one.shape == other.shape and one.points == other.points and one.costs == other.costs
 }
 
-// Fuses the evaluation, and puts it with the untangling as it was found, as it's retraced with no
-// temporary, and as it's retraced with those that its search had.
-fn Lead.fused(self, fusions: Fusions) -> List<Find> {
+// Fuses the evaluation, and puts it with the untangling as it was found, and with each retracing.
+// Those are with no temporary, and with all that its search had.
+fn Lead.fused(self, offered: Fusions) -> List<Find> {
   claim every find in result { is_like(find.draft, @draft) }
 
   draft = Frozen.of(
-    Draft.of(@draft.shape, @draft.points, @draft.costs, fusions)
+    Draft.of(@draft.shape, @draft.points, @draft.costs, offered)
       else panic("fusing made a value too wide")
   )
   plain = Machine {
@@ -125,9 +126,11 @@ fn Lead.fused(self, fusions: Fusions) -> List<Find> {
 
   var finds = List<Find>()
   if @is_from_find { finds.push(Find(draft, @moves, plain)) }
-  for temporaries in 0..=@temporaries by max(@temporaries, 1) {
-    if @retraced(draft, Machine { ..plain, temporaries, fusions }) is some(find) {
-      finds.push(find)
+  for fusions in selections(offered) {
+    for temporaries in 0..=@temporaries by max(@temporaries, 1) {
+      if @retraced(draft, Machine { ..plain, temporaries, fusions }) is some(find) {
+        finds.push(find)
+      }
     }
   }
 
@@ -147,7 +150,7 @@ pub fn fuse(finds: [Find], drafts: [Frozen<Draft>], offered: Fusions) -> List<Fi
 
   if offered.is_empty() { return [] }
 
-  var leads = best_leads(finds, 0), fused = List<Find>()
+  var leads = best_leads(finds, 0)
   if leads.is_empty() { leads = elimination_leads(drafts) }
   for temporaries in 1..max_temporaries + 1 {
     invariant every lead in leads { is_known(lead.draft, finds, drafts) }
@@ -155,10 +158,11 @@ pub fn fuse(finds: [Find], drafts: [Frozen<Draft>], offered: Fusions) -> List<Fi
     leads.append(best_leads(finds, temporaries))
   }
 
-  for fusions in selections(offered) {
+  var fused = List<Find>()
+  for made in take parallel.map(leads, lead => lead.fused(offered)) {
     invariant every find in fused { is_known(find.draft, finds, drafts) }
 
-    for made in take parallel.map(leads, lead => lead.fused(fusions)) { fused.append(made) }
+    fused.append(made)
   }
 
   fused

@@ -25,14 +25,14 @@ fn expect_no_find_lost(before: [Find], after: [Find]) {
   expect not before.is_empty()
   for lost in before {
     expect after.any(
-      find => find.draft.left == lost.draft.left
+      find => find.draft.points == lost.draft.points
         and find.sketch == lost.sketch
-        and find.cost == lost.cost
+        and find.cost <= lost.cost
     )
   }
 }
 
-test "with both kinds on offer, it makes every find that it does with either" {
+test "with both kinds on offer, it makes every untangling that it does with either, at no more cost" {
   both = fused_costs.fusions
   fusions = each(Fusions { ..both, add_shifted: none }, Fusions { ..both, add_multiple: none })
   expect_no_find_lost(
