@@ -1,5 +1,12 @@
 # Notes
 
+## Open questions
+- May a search by the fused steps' own prices have a budget of its own? For now there's no such
+  search. The cost without fused steps takes the whole plain search, which at `--buffers 4` may
+  spend all of `--budget`, and a lower limit may not do better than that one. So fused recipes are
+  made from the plain search's finds, and that work isn't counted as moves. In a trial, a search of
+  10 million more moves was about 2% cheaper at `8 8`, and 8% at `10 9`.
+
 ## Rules that must always hold
 1. A printed recipe gives the exact product, whatever the operands are.
 2. No division or right shift in a printed recipe leaves a remainder.
@@ -27,7 +34,8 @@
   the result has to fit its buffer. The trial and `--time` run the step in one pass over the words.
 - A recipe's cost is that of evaluating and untangling together. It's for each word in a piece, so
   an untangling step counts twice.
-- Evaluation is by Horner's rule, with x and -x sharing their work, and isn't searched.
+- Evaluation is by Horner's rule, with x and -x sharing their work, and isn't searched. It uses
+  a fused step only where that costs less than plain ones.
 - Of two recipes that cost the same, the one with fewer temporaries wins, and after that one with no
   fused step. But a search follows only one of the cheapest ways to the same values, so it can pass
   over a way with fewer temporaries.
@@ -43,6 +51,12 @@
   always tried, if there is one, since larger ones often leave no room to untangle in.
 - Plain Gaussian elimination also competes, and isn't counted in the budget. So `--budget 0` usually
   gives a recipe.
+- With fused steps on offer, the searches and their count of moves are the same as without. The 64
+  cheapest finds for each number of temporaries are then written again with fused steps. Each keeps
+  its cancellations, but its shifts and divisions may move. That isn't counted in the budget, and
+  only competes if it does use a fused step.
+- If no search finds a recipe without a temporary, Gaussian elimination with fused steps is tried on
+  the first 64 sets of points. So `--add-shifted` may give a recipe where `--buffers 0` is refused.
 - No recipe uses more than four temporaries, whatever the limit.
 - The same command line always prints the same output, apart from the times that `--time` adds.
 - A default run takes under a second on four cores.

@@ -44,6 +44,8 @@ The first prints these lines, among others. Each piece has n words, and X is 2^(
 | `--points` | Candidate points: whole numbers, fractions and `inf`. It picks LEFT + RIGHT - 1 of them | 0, inf, ±1, ±2, ±1/2 and so on, with four to spare. For 17 and 18 products, also ±8 and ±1/8 |
 | `--add`, `--shift`, `--divide` | The cost for each word, as whole numbers in any one unit | 2, 2, 8 |
 | `--multiply` | The cost of one word product in schoolbook multiplication, with its addition | 4 |
+| `--add-shifted` | Offers `x = y + (z << k)`, `x = y - (z << k)` and `x = (z << k) - y`, at this cost for each word | off |
+| `--add-multiple` | Offers `x = x + (z * c)` and `x = x - (z * c)`, at this cost for each word. z is another buffer | off |
 | `--buffers` | The most temporaries (t0, t1, …) that untangling may use | 1 |
 | `--budget` | The most moves to try. A move cancels a coefficient from one buffer by another | 100000000, which takes about 0.1 s on four cores, or 0.3 s with `--buffers 4` |
 | `--words` | The n at which the recipe is run. The time for that grows as n² | 16 |
@@ -61,9 +63,38 @@ allows up to 18 products, as for 10 x 9 pieces, and only sometimes more. The sea
 so the winner may not be the cheapest recipe that exists. A larger budget, or more candidates, may
 even give a dearer winner, or none. For Toom-2.5 and Toom-3 it matches the best known untanglings.
 
+## Fused steps
+If your library can add a shifted or multiplied buffer to another in one pass, or you wonder whether
+it should, give that routine's cost.
+
+    tmp/main 3 3 --add-shifted 2 --add-multiple 4
+
+Evaluating and untangling then use those steps where they pay, and the last line of Search says what
+you'd pay without them.
+
+      u2 = a1 + (a2 << 1)
+      u2 = a0 + (u2 << 1)
+
+    Untangle (7 additions, 2 shifts, 1 division, 1 shifted addition, 0 multiplied additions)
+      w4 = w4 - (w0 << 2)
+
+      The winner costs 76n to evaluate and untangle, with 0 temporaries.
+      Without fused steps, the cheapest found costs 88n.
+
+| Pieces | 3 3 | 4 4 | 6 6 | 8 8 | 10 9 |
+|-|-|-|-|-|-|
+| Without fused steps | 88n | 228n | 676n | 1580n | 3694n |
+| At those costs | 76n | 188n | 492n | 964n | 1690n |
+
+The search is the same as without these options, and its best finds are then written again with
+fused steps. So adding an option never gives a dearer winner or loses one, and it adds well under a
+second. But the search doesn't aim at the fused prices, so give realistic ones for the plain steps
+too.
+
 ## What's proved
-These hold of every run that prints a recipe. None says that a recipe will be found, or that the
-program never stops with a panic. The numbers are those of the rules in NOTES.md.
+These hold of every run that prints a recipe, with fused steps or without. None says that a recipe
+will be found, or that the program never stops with a panic. The numbers are those of the rules in
+NOTES.md.
 
 - **The recipe is right (1 to 3).** A recipe that passes verification gives the exact product of any
   two operands, with pieces of any size. None of its divisions or right shifts leaves a remainder,
@@ -72,30 +103,33 @@ program never stops with a panic. The numbers are those of the rules in NOTES.md
   src/recipe.stet, and src/meaning.stet for its terms.
 - **The winner is the cheapest found (4).** Each search hands in one find, if it has any. The winner
   keeps to the buffer limit, and no find within that limit is cheaper, from any search in any round.
-  Costs and temporaries are counted from each one's own steps, at the costs on the command line. See
-  `hold_contest` in src/contest.stet, and src/prices.stet. That a search's find is the best of
-  the recipes that it finished is only tested.
+  Nor is any find that fusing hands in. Costs and temporaries are counted from each one's own steps,
+  at the costs on the command line. The cost without fused steps is that of the searches' cheapest
+  find, and the winner is no dearer. See `hold_contest` in src/contest.stet, and src/prices.stet.
+  That a search's find is the best of the recipes that it finished is only tested.
 - **It uses only the candidate points (5).** The points that are listed for a recipe are all
   candidates, and the two factors of each product are the operands' values at its point. That rests
   on a check of each recipe before it's printed. See `evaluates_at_its_points` in src/design.stet.
 - **It keeps to the budget (5).** The searches' counts of moves add up to the number that's
   reported, and that's at most the budget. That each search counts every move that its beam tries is
-  only tested.
+  only tested. Gaussian elimination and fusing aren't counted.
 - **The estimate is true of the recipe (6).** The two formulas, and both costs in each row of the
   table, are what the recipe's steps and schoolbook multiplication come to at the given costs. The
   recipe is cheaper at the stated n and at every larger one, and at no smaller one. See
   `estimate_text` in src/summary.stet. That's by the model in src/prices.stet, and says nothing of
   real times.
-- **The word arithmetic is exact.** That covers adding, subtracting, shifting, exact division and
-  all three ways of schoolbook multiplication: a word at a time, skipping runs of zeros and ones,
-  and on short digits in vectors. The runner gives the exact product for any verified recipe and any
-  operands. See `Runner.multiply` in src/runner.stet, and src/numbers.stet for its terms.
+- **The word arithmetic is exact.** That covers adding, subtracting, shifting, exact division, the
+  fused steps and all three ways of schoolbook multiplication: a word at a time, skipping runs of
+  zeros and ones, and on short digits in vectors. The runner gives the exact product for any
+  verified recipe and any operands. See `Runner.multiply` in src/runner.stet, and src/numbers.stet for its terms.
 
 ## What's checked on every run
 A failure of any of these would stop the program before it printed anything.
 - Each recipe that could be printed is verified, and its evaluation is compared with its points. The
   other finds are only counted.
-- Every find's steps cost what its search said.
+- Every find's steps cost what its search, or its retracing, said.
+- Each fused step is of a kind that was offered (9). It's proved that no recipe is printed without
+  that check. A multiplied addition is also checked to be in place, and from another buffer.
 - The proofs can't follow a search from one core to another. So each outcome that comes back is
   checked to be within its share of the budget.
 - The winner is run on 16 pairs of operands, with the width of each step's result checked. Each
@@ -111,11 +145,14 @@ A failure of any of these would stop the program before it printed anything.
 - That a higher buffer limit never gives a dearer winner, or none (7). It's proved that a run's
   winner is its cheapest find. That it has all of a lower limit's finds is tested at every limit,
   for drawn points, costs and budgets.
+- That adding a fused option never gives a dearer winner, or none (8), and that the cost without
+  fused steps is what a run with neither option prints. Both are tested for drawn points, costs,
+  budgets and limits. How cheap fused recipes are, and how ties go, are tested on examples.
 - That every search's outcome comes back from its core, and that the output doesn't depend on how
   many cores there are.
 - Reading the command line, and turning the recipe and its numbers into text. test/printed.py
   follows the printed text with Python's integers, and works out the product, the widths, the
-  points, the cost, the formulas, the crossover and the table from it.
+  points, the headings, the cost, the formulas, the crossover and the table from it.
 - That the word arithmetic and the runner never panic. They're tested against big integers, and on
   the largest sums that the vectors can meet.
 
@@ -139,6 +176,7 @@ the cores, and each has its own caches and beam, so fewer take less memory. The 
 | search, outlook, elimination | One search, how it ranks unfinished states, and the plain way to finish one |
 | beam, filing, layer, supports | Taking the levels in turn, and expanding their states |
 | tickets, scoring, ranking | Finding a level's best moves, and putting them in order |
+| retrace, fusing | Writing the best finds again with fused steps |
 | draft, temporaries, shortlist, design | Counting each find's steps, and turning the best into verified recipes |
 | costs, point_sets, contest, crew | Sharing out the budget and the cores, and picking the winner |
 | words, schoolbook, digit_products | Arithmetic on word arrays |
