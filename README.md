@@ -84,7 +84,7 @@ you'd pay without them.
 | Pieces | 3 3 | 4 4 | 6 6 | 8 8 | 10 9 |
 |-|-|-|-|-|-|
 | Without fused steps | 88n | 228n | 676n | 1580n | 3694n |
-| At those costs | 76n | 188n | 492n | 964n | 1690n |
+| At those costs | 76n | 188n | 492n | 964n | 1670n |
 
 The search is the same as without these options, and its best finds are then written again with
 fused steps. So adding an option never gives a dearer winner or loses one, and it adds well under a

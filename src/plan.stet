@@ -279,17 +279,24 @@ pub fn Plan.cancel(
   shift = @source.scale.trailing_zeros() - gap - @target.scale.trailing_zeros()
   if tactic.shifts_target and shift == 0 { return false }
 
-  target_twos = @target.scale.trailing_zeros() + if tactic.shifts_target { shift } else { 0 }
-  source_twos = target_twos + gap
-  if target_twos < 0 or source_twos < 0 { return false }
-
   target_scale = target_odd.checked_mul(target_factor) else return false
   source_scale = source_odd.checked_mul(source_factor) else return false
-  if not target.has_room_for(bits_in(target_scale) + target_twos) { return false }
-  if not source.has_room_for(bits_in(source_scale) + source_twos) { return false }
+  most_twos =
+    min(target.room() - bits_in(target_scale), source.room() - bits_in(source_scale) - gap)
+  var target_twos = @target.scale.trailing_zeros() + if tactic.shifts_target { shift } else { 0 }
+
+  // Fused steps let factors of two pile up in both buffers, so here they may have to shed some.
+  if not fusions.is_empty() { target_twos = min(target_twos, most_twos) }
+  source_twos = target_twos + gap
+  if not (0 <= target_twos <= most_twos) or source_twos < 0 { return false }
 
   // A shifted addition can make the target's left shift on its way.
-  late_bits = if tactic.supply is :shifted and tactic.shifts_target { max(shift, 0) } else { 0 }
+  late_bits = if tactic.supply is :shifted {
+    max(target_twos - @target.scale.trailing_zeros(), 0)
+  } else {
+    0
+  }
+
   @target = @shifted(@target, target_twos - late_bits, @target.buffer)
   if target_factor > 1 and not @multiply_target(target_factor) { return false }
 

@@ -11,16 +11,19 @@ import ./tableau { Move, Tableau, unscaling_cost }
 // Lower is better. The cost includes removing the scales, and smaller scales leave more room.
 data Score { cost: Int = 0, bits: Int = 0 }
 
-// One choice of tactics so far. Its key is a hash of its scales.
+// One choice of tactics so far. Its key is a hash of its scales. It's safe if it has divided just
+// where the found untangling did, and has left no buffer negative. Then it can always be finished
+// with the temporaries that the search had.
 data Way {
   scales: [Int; max_points] = [1; max_points],
   stash: Stash = Stash {},
   score: Score = Score {},
   key: u64 = 0,
+  is_safe: Bool = true,
 }
 
 // A way, by its place among those that were kept, and a tactic for its next cancellation.
-data Choice { parent: Size, tactic: Tactic, score: Score, key: u64 }
+data Choice { parent: Size, tactic: Tactic, score: Score, key: u64, is_safe: Bool }
 
 // A buffer that's negative has to be turned around by a later move, which may cost more.
 fn outlook_of(scale: Int, costs: Costs) -> Int {
@@ -66,7 +69,8 @@ fn Way.each_plan(self, task: Task, edit plan: Plan, visit: fn(Tactic, Plan)) {
   }
 }
 
-// The best `width` ways to go on, each to other scales. A tie goes to the plainer tactic.
+// The best `width` ways to go on, each to other scales, and the best safe one. A tie goes to the
+// plainer tactic.
 fn best_choices(
   ways: [Way],
   task: Task,
@@ -79,7 +83,11 @@ fn best_choices(
     way.each_plan(task, edit plan, (tactic, planned) => {
       if is_final and planned.target.scale < 0 { return }
 
-      var choice = Choice { parent, tactic, score: way.score, key: way.key }
+      is_safe = way.is_safe
+        and planned.target.scale > 0
+        and tactic.divides_target == task.move.tactic.divides_target
+        and tactic.divides_source == task.move.tactic.divides_source
+      var choice = Choice { parent, tactic, score: way.score, key: way.key, is_safe }
       choice.score.cost += planned.cost
       choice.rescale(way.scales[task.move.target], planned.target, planned.machine.costs)
       choice.rescale(way.scales[task.move.source], planned.source, planned.machine.costs)
@@ -89,21 +97,31 @@ fn best_choices(
 
   var seen = Set<u64>()
   choices.sort_by(choice => (choice.score.cost, choice.score.bits))
+  safe = copy choices.first_where(choice => choice.is_safe)
   choices.retain(choice => seen.size < width and seen.add(choice.key))
+  if safe is some(choice) { _ = choices.push_unique(choice) }
   choices
 }
 
 fn Way.after(self, choice: Choice, task: Task, edit plan: Plan) -> Way {
   if not @plan(task, choice.tactic, edit plan) { panic("a chosen tactic doesn't apply") }
 
-  var way = Way { scales: @scales, stash: plan.stash, score: choice.score, key: choice.key }
+  var way = Way {
+    scales: @scales,
+    stash: plan.stash,
+    score: choice.score,
+    key: choice.key,
+    is_safe: choice.is_safe,
+  }
+
   way.scales[plan.target.buffer] = plan.target.scale
   way.scales[plan.source.buffer] = plan.source.scale
   way
 }
 
 // The same cancellations as `moves`, by the cheapest tactics that it finds by following `width`
-// ways. It returns none if they all need a temporary that there isn't, or make a value too wide.
+// ways. It may only return none if the machine has fewer temporaries than the moves were found
+// with.
 pub fn retrace(start: Tableau, moves: [Move], machine: Machine, width: Size) -> Untangling? {
   require not machine.fusions.is_empty()
 

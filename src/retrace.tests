@@ -6,14 +6,18 @@ import ./recipe { Shape }
 import ./samples { fused_costs, points_of, typical_costs }
 import ./search { Searcher }
 
+fn searched(points: [Point], costs: Costs, budget: Size) -> Untangling? {
+  var searcher = Searcher(costs)
+  machine = Machine { costs, product_count: points.size, temporaries: 1 }
+  searcher.search(try Tableau.of(points), points, machine, budget).cheapest
+}
+
 // What a search with a temporary finds, written again with fused steps.
 fn retraced(points: [Point], costs: Costs, temporaries: Size, budget: Size, width: Size) -> Find? {
   draft = try Draft.of(Shape { left: 2, right: points.size - 1 }, points, costs)
-  plain = Machine { costs, product_count: points.size, temporaries: 1 }
-  var searcher = Searcher(costs)
-  found = try searcher.search(draft.start, points, plain, budget).cheapest
+  found = try searched(points, costs, budget)
 
-  machine = Machine { ..plain, temporaries, fusions: costs.fusions }
+  machine = Machine { costs, product_count: points.size, temporaries, fusions: costs.fusions }
   untangling = try retrace(draft.start, found.moves, machine, width)
   expect untangling.moves.map(cancelled) == found.moves.map(cancelled)
 
@@ -32,11 +36,29 @@ test "any points and costs give a verified recipe that has the same cancellation
     each(both, Fusions { ..both, add_shifted: none }, Fusions { ..both, add_multiple: none })
   costs = Costs { ..typical_costs, add: rng.below(4), shift: rng.below(4), fusions }
   points = rng.sample(usual_points(rng.between(8, 40), 6), rng.between(3, 6))
-  temporaries = rng.below(3)
-  find = retraced(points, costs, temporaries, rng.below(500), rng.between(1, 8))
+  (temporaries, budget) = (rng.below(3), rng.below(500))
+  find = retraced(points, costs, temporaries, budget, rng.between(1, 8))
 
-  // Without a multiplied addition, no buffer is ever negative.
-  expect find is not none or temporaries == 0 or fusions.add_multiple is not none
+  // Large points may leave the search no room, and then there's nothing to retrace.
+  if searched(points, costs, budget) is none { return }
+  expect find is not none or temporaries == 0
+}
+
+test "an untangling isn't lost when the cheapest ways all run out of room" {
+  costs = Costs { ..typical_costs, shift: 1, fusions: Fusions { add_shifted: 0 } }
+  expect retraced(points_of("16,inf,3,-1/4,-1/64,64"), costs, 1, 157, 2) is not none
+}
+
+test "nor when they leave a buffer negative, or divide away a factor that they later need" {
+  (count, temporaries) = (each(15, 18), each(0, 1))
+  points = usual_points(count, count - 1)
+  start = Tableau.of(points) else panic("too wide")
+  costs = Costs { ..typical_costs, fusions: Fusions { add_multiple: 3 } }
+  machine = Machine { costs, product_count: count, temporaries }
+  var searcher = Searcher(costs)
+  found = searcher.search(start, points, machine, 0).cheapest else panic("none was found")
+  fused = retrace(start, found.moves, Machine { ..machine, fusions: costs.fusions }, each(1, 8))
+  expect fused is some(untangling) and untangling.cost < found.cost
 }
 
 test "Toom-3 needs no temporary and no left shift of its own" {
