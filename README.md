@@ -121,7 +121,8 @@ NOTES.md.
 - **The word arithmetic is exact.** That covers adding, subtracting, shifting, exact division, the
   fused steps and all three ways of schoolbook multiplication: a word at a time, skipping runs of
   zeros and ones, and on short digits in vectors. The runner gives the exact product for any
-  verified recipe and any operands. See `Runner.multiply` in src/runner.stet, and src/numbers.stet for its terms.
+  verified recipe and any operands. See `Runner.multiply` in src/runner.stet, and
+  src/numbers.stet for its terms.
 
 ## What's checked on every run
 A failure of any of these would stop the program before it printed anything.
