@@ -5,12 +5,13 @@ import ./samples { points_of, typical_costs }
 
 test "a contest keeps to its points, budget and buffer limit, and the cheapest wins" (
   seed: u32,
-  costs: Costs,
+  drawn: Costs,
   is_larger: Bool,
   extra_points: u8,
   budget: u8,
   limit: u8,
 ) {
+  costs = each(Costs { ..drawn, fusions: Fusions {} }, drawn)
   shape = Shape { left: 2, right: 2 + Int(is_larger) }
   var rng = random.new(seed)
   candidates = rng.sample(usual_points(16, 20), shape.coefficient_count() + Int(extra_points) % 4)
