@@ -1,11 +1,10 @@
 # Notes
 
 ## Open questions
-- May a search by the fused steps' own prices have a budget of its own? For now there's no such
-  search. The cost without fused steps takes the whole plain search, which at `--buffers 4` may
-  spend all of `--budget`, and a lower limit may not do better than that one. So fused recipes are
-  made from the plain search's finds, and that work isn't counted as moves. In a trial, a search of
-  10 million more moves was about 2% cheaper at `8 8`, and 8% at `10 9`.
+- The ticket for `--word-bits` gives a buffer one extra word, but a narrow word may be too small for
+  a recipe's values. Should such a recipe be printed with `2n + 2 words`? For now it never is, since
+  the ticket has no such width and rule 3 holds. Only recipes that fit compete, and if none is found
+  the run is refused, as it is when 64 bits are too few.
 
 ## Rules that must always hold
 1. A printed recipe gives the exact product, whatever the operands are.
@@ -22,9 +21,14 @@
 9. A recipe uses only the kinds of step that I offered.
 
 ## Other rules
-- Words have 64 bits. A signed buffer is in two's complement, and `>>` keeps its sign. A step may
-  write to a buffer that it reads, but never to an operand's piece.
-- A value has one extra word at most, and the search's limit is 55 bits.
+- Words have 64 bits, or the B of `--word-bits`. A signed buffer is in two's complement, and `>>`
+  keeps its sign. A step may write to a buffer that it reads, but never to an operand's piece.
+- A value has one extra word at most, and the search's limit is 55 bits. The extra word holds the
+  sign too, so a buffer that can ever be negative has B - 1 extra bits at most, and any other has B.
+- The costs are for one word, so a shift is by less than B bits, and a divisor or a factor is below
+  2^B.
+- With `--word-bits 64`, the recipe, its cost and its estimate are those without the option.
+- The trial and `--time` use 64-bit words whatever B is, so `--words` counts those.
 - The buffer limit counts only untangling's temporaries, which are its buffers beyond the one that
   holds each product.
 - An operand has 2 to 32 pieces, a cost is at most 1,000,000, and `--words` is at most 1,000,000.
@@ -54,7 +58,7 @@
 - With fused steps on offer, the searches and their count of moves are the same as without. The 64
   cheapest finds for each number of temporaries are then written again with fused steps. Each keeps
   its cancellations, but its shifts and divisions may move. That isn't counted in the budget, and
-  only competes if it does use a fused step.
+  only competes if it does use a fused step. Fused steps have no search or budget of their own.
 - If no search finds a recipe without a temporary, Gaussian elimination with fused steps is tried on
   the first 64 sets of points. So `--add-shifted` may give a recipe where `--buffers 0` is refused.
 - No recipe uses more than four temporaries, whatever the limit.
