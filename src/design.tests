@@ -1,4 +1,5 @@
 import ./costs { Fusions }
+import ./program { Width }
 import ./recipe { verify }
 import ./samples { fused_karatsuba, karatsuba, points_of, toom_3, typical_costs }
 
@@ -18,4 +19,17 @@ test "a fused recipe's cost, worked by hand" {
 test "a recipe can't be listed under other points, or in another order" {
   points = points_of(each("0,1,inf", "inf,-1,0", "0,-1", "0,-1,inf,2"))
   expect Design(points, verify(karatsuba()), typical_costs) fails :wrong_point
+}
+
+test "a recipe can't be listed for words that are too narrow for one of its buffers" {
+  var recipe = karatsuba()
+  edit program = match each(0..3) {
+    0 => recipe.left
+    1 => recipe.right
+    else => recipe.untangle
+  }
+
+  program.widths[2] = Width { extra_bits: 8, is_signed: true }
+  expect Design(points_of("0,-1,inf"), verify(recipe), typical_costs, 9).word_bits == 9
+  expect Design(points_of("0,-1,inf"), verify(recipe), typical_costs, 8) fails :outgrows_word
 }

@@ -82,6 +82,23 @@ pub spec fn runs_safely(program: Program, inputs: [Int], unit: Int) -> Bool {
     }
 }
 
+// With words of this many bits, one extra word holds all that each width allows. No step shifts by
+// a whole word, or has a constant of more than one.
+pub spec fn suits_words(program: Program, word_bits: Int) -> Bool {
+  (every width in program.widths {
+    width.extra_bits <= if width.is_signed { word_bits - 1 } else { word_bits }
+  })
+    and every step in program.steps {
+      match step.operation {
+        :add(_, _) | :subtract(_, _) => true
+        :shift_left(_, bits) | :shift_right(_, bits) => bits < word_bits
+        :add_shifted(_, _, bits, _) => bits < word_bits
+        :divide(_, divisor) => divisor < 1 << word_bits
+        :add_multiple(_, _, factor) => -(1 << word_bits) < factor < 1 << word_bits
+      }
+    }
+}
+
 pub spec fn leaves_pieces_alone(program: Program, pieces: Int) -> Bool {
   every step in program.steps { step.target >= pieces }
 }

@@ -5,6 +5,7 @@ import ./proofs/recipes { is_sound, passes_evaluation, sound_recipe_multiplies, 
 import ./proofs/forms { result_forms }
 import ./proofs/products { diagonal, diagonals, singles }
 import ./symbolic { Form, product_form, single_form, trace_program, unknowns }
+import ./word_size { WordBits, program_fits }
 
 // Long before 32 pieces, the values at the points outgrow their one extra word.
 pub type Pieces = Int where 2 <= it <= 32
@@ -23,6 +24,7 @@ pub table Mistake  | message: Str {
   overwrites_piece | "it overwrites a piece of an operand"
   unpaired_value   | "its products don't match its pieces"
   wrong_point      | "it isn't evaluated at the points that are listed"
+  outgrows_word    | "it needs wider words"
   wrong_answer     | "it gives the wrong answer"
 }
 
@@ -116,3 +118,9 @@ pub fn verify(take recipe: Recipe) -> Verified {
 
 // How many buffers untangling needs beyond the one for each product.
 pub fn Recipe.temporaries(self) -> Int { @untangle.widths.size - @shape.coefficient_count() }
+
+pub fn Recipe.fits(self, word_bits: WordBits) -> Bool {
+  program_fits(@left, word_bits)
+    and program_fits(@right, word_bits)
+    and program_fits(@untangle, word_bits)
+}

@@ -1,0 +1,27 @@
+// What a recipe has to keep to, for a library whose words have a given number of bits.
+import ./meaning { suits_words }
+import ./program { Operation, Program, Width }
+
+pub type WordBits = Int where 8 <= it <= 64
+
+// Whether the extra word holds the extra bits, and the sign if there is one.
+fn width_fits(width: Width, word_bits: WordBits) -> Bool {
+  width.extra_bits + Int(width.is_signed) <= word_bits
+}
+
+// A step is only priced for a shift within a word, or a constant of one word.
+fn constant_fits(operation: Operation, word_bits: WordBits) -> Bool {
+  match operation {
+    :add(_, _) | :subtract(_, _) => true
+    :shift_left(_, bits) | :shift_right(_, bits) | :add_shifted(_, _, bits, _) => bits < word_bits
+    :divide(_, divisor) => divisor < i128(1) << word_bits
+    :add_multiple(_, _, factor) => factor.abs() < i128(1) << word_bits
+  }
+}
+
+pub fn program_fits(program: Program, word_bits: WordBits) -> Bool {
+  claim result == suits_words(program, word_bits)
+
+  program.widths.all(width => width_fits(width, word_bits))
+    and program.steps.all(step => constant_fits(step.operation, word_bits))
+}
