@@ -16,6 +16,7 @@ import ./point_sets { point_sets }
 import ./recipe { Shape }
 import ./search { Outcome }
 import ./shortlist { is_matched, shortlist }
+import ./word_size { WordBits }
 
 pub data Request {
   shape: Shape,
@@ -23,6 +24,7 @@ pub data Request {
   costs: Costs,
   buffer_limit: Size,  // temporaries
   budget: Size,        // moves to try
+  word_bits: WordBits = 64,
 }
 
 // The best recipes that a contest found, and what finding them took. A recipe is only left out if
@@ -38,14 +40,16 @@ pub data Findings {
 spec fn is_drafted_for(draft: Draft, request: Request) -> Bool {
   draft.shape == request.shape
     and draft.costs == request.costs
+    and draft.word_bits == request.word_bits
     and every point in draft.points { request.candidates.has(point) }
 }
 
-// A design has the shape that was asked for, uses only candidate points, and is priced at the costs
-// that were given.
+// A design has the shape and the word size that were asked for, uses only candidate points, and is
+// priced at the costs that were given.
 pub spec fn is_designed_for(design: Design, request: Request) -> Bool {
   design.verified.recipe.shape == request.shape
     and design.costs == request.costs
+    and design.word_bits == request.word_bits
     and every point in design.points { request.candidates.has(point) }
 }
 
@@ -113,10 +117,8 @@ fn run_round(entries: [Entry], budget: Size) -> Round {
   }
 
   moves = budget / entries.size
-  outcomes = search_all(
-    entries.map(entry => Job { points: entry.draft.points, machine: entry.machine }),
-    moves,
-  )
+  outcomes =
+    search_all(entries.map(entry => Job { draft: entry.draft, machine: entry.machine }), moves)
 
   Round {
     finds: parallel.filled_by(entries.size, at => entries[at].find(outcomes[at])),
@@ -182,7 +184,10 @@ fn draft_sets(request: Request, limit: Size) -> List<Frozen<Draft>> {
   }
 
   parallel
-    .map(sets, points => Draft.of(request.shape, points, request.costs).map(Frozen.of))
+    .map(
+      sets,
+      points => Draft.of(request.shape, points, request.costs, request.word_bits).map(Frozen.of),
+    )
     .filter_map(draft => draft)
 }
 

@@ -52,17 +52,33 @@ fn drawn_request(seed: u32, costs: Costs) -> Request {
   }
 }
 
-test "raising only the buffer limit never makes the winner dearer, or loses it" (
-  seed: u32,
-  costs: Costs,
-) {
-  request = drawn_request(seed, costs)
+// Its words are about as narrow as its products allow, so some sets and untanglings don't fit.
+fn narrow_request(seed: u32, costs: Costs) -> Request {
+  var request = drawn_request(seed, costs), rng = random.stream(seed, 2)
+  size = request.shape.coefficient_count()
+  request.candidates = usual_points(size + rng.below(4), 20)
+  request.word_bits = rng.between(8, max(8, 3 * size - 6))
+  request
+}
+
+fn expect_limit_never_hurts(request: Request) {
   var cheapest: Int? = none
   for buffer_limit in 0..=max_temporaries + 1 {
     cost = hold_contest(Request { ..request, buffer_limit }).winner?.cost
     if cheapest is some(before) { expect cost is some(now) and now <= before }
     cheapest = cost
   }
+}
+
+test "raising only the buffer limit never makes the winner dearer, or loses it" (
+  seed: u32,
+  costs: Costs,
+) {
+  expect_limit_never_hurts(drawn_request(seed, costs))
+}
+
+test "nor does it with narrow words" (seed: u32, costs: Costs) {
+  expect_limit_never_hurts(narrow_request(seed, costs))
 }
 
 // This is why the winner can't be dearer. It also fails where luck would have hidden the harm.
@@ -92,11 +108,8 @@ fn cost_with(fusions: Fusions, request: Request, plain: Findings) -> Int {
   findings.winner?.cost else Int.max_value()
 }
 
-test "offering a fused step or raising the limit never makes the winner dearer, or loses it" (
-  seed: u32,
-  costs: Costs,
-) {
-  var request = drawn_request(seed, costs), rng = random.stream(seed, 1)
+fn expect_offers_never_hurt(take request: Request, seed: u32) {
+  var rng = random.stream(seed, 1)
   request.costs.fusions = Fusions {}
   dearest = min(request.costs.add + 2 * request.costs.shift, 1_000_000)
   (add_shifted, add_multiple) = (rng.between(0, dearest), rng.between(0, dearest))
@@ -114,6 +127,25 @@ test "offering a fused step or raising the limit never makes the winner dearer, 
     expect now[2] <= min(now[0], now[1])
     for at in 0..3 { expect now[at] <= before[at] }
     before = now
+  }
+}
+
+test "offering a fused step or raising the limit never makes the winner dearer, or loses it" (
+  seed: u32,
+  costs: Costs,
+) {
+  expect_offers_never_hurt(drawn_request(seed, costs), seed)
+}
+
+test "nor does either with narrow words" (seed: u32, costs: Costs) {
+  expect_offers_never_hurt(narrow_request(seed, costs), seed)
+}
+
+test "every find fits the words, and not just those that are printed" (seed: u32, costs: Costs) {
+  request = narrow_request(seed, costs)
+  race = run_race(request)
+  for find in race.finds + fuse(race.finds, race.drafts, request.costs.fusions) {
+    expect find.design().verified.recipe.fits(request.word_bits)
   }
 }
 

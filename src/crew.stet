@@ -2,12 +2,11 @@
 // with all that it has worked out.
 import cores
 import parallel
+import ./draft { Draft, fits_words }
 import ./plan { Machine }
-import ./point { Point }
 import ./search { Outcome, Searcher }
-import ./tableau { Tableau }
 
-pub data Job { points: List<Point>, machine: Machine }
+pub data Job { draft: Frozen<Draft>, machine: Machine }
 
 // The next job is the last in the list.
 type Agenda { jobs: List<Job>, idle: List<Box<Searcher>>, outcomes: List<Outcome> }
@@ -25,8 +24,13 @@ const max_cache_size = 40_000
 fn run_job(take started: Started, budget: Size) -> Finished {
   Started { number, job, searcher: idle } = take started
   var searcher = take idle else Box.of(Searcher(job.machine.costs))
-  start = Tableau.of(job.points) else panic("a job's points are too large")
-  outcome = searcher.search(start, job.points, job.machine, budget)
+  outcome = searcher.search(
+    job.draft.start,
+    job.draft.points,
+    job.machine,
+    budget,
+    moves => fits_words(job.draft, moves, job.machine),
+  )
   Finished {
     number,
     outcome,

@@ -5,18 +5,22 @@ import ./evaluation { evaluate }
 import ./plan { Machine }
 import ./point { Point }
 import ./prices { recipe_price, steps_price }
-import ./program { Operation, Program, Step, buffers_needed, count_buffers, has_fused_step }
+import ./program {
+  Operation, Program, Step, buffers_needed, count_buffers, has_fused_step, max_extra_bits,
+}
 import ./proofs/signs { are_alike, signs_are_free }
 import ./recipe { Recipe, Shape, product_forms, verify }
 import ./symbolic { Form, fit_widths, form_after, store }
 import ./tableau { Move, Sketch, Tableau }
 import ./temporaries { pack_temporaries }
+import ./word_size { WordBits }
 
 // A recipe that only lacks its untangling.
 pub type Draft {
   pub readonly shape: Shape,
   pub readonly points: List<Point>,
   pub readonly costs: Costs,
+  pub readonly word_bits: WordBits,
   pub readonly start: Tableau,
   pub readonly left: Program,
   pub readonly right: Program,
@@ -27,17 +31,21 @@ pub fn Draft.of(
   shape: Shape,
   take points: List<Point>,
   costs: Costs,
+  word_bits: WordBits = 64,
   fusions: Fusions = Fusions {},
 ) -> Draft? {
   require points.size == shape.coefficient_count()
   claim if result is some(draft) {
-    draft.shape == shape and draft.points == old points and draft.costs == costs
+    draft.shape == shape
+      and draft.points == old points
+      and draft.costs == costs
+      and draft.word_bits == word_bits
   }
 
   start = try Tableau.of(points)
   left = evaluate(points, shape.left, costs, fusions) catch _ { return none }
   right = evaluate(points, shape.right, costs, fusions) catch _ { return none }
-  Draft { shape, points, costs, start, left, right }
+  Draft { shape, points, costs, word_bits, start, left, right }
 }
 
 // What one search found: all the steps of a recipe, up to the signs in its untangling. That's
@@ -122,12 +130,25 @@ fn Find.recipe(self) -> Recipe {
   Recipe { shape: @draft.shape, left: @draft.left, right: @draft.right, untangle }
 }
 
+// Whether the recipe that these moves finish fits the draft's words.
+pub fn fits_words(draft: Frozen<Draft>, moves: [Move], machine: Machine) -> Bool {
+  // Writing a recipe out is slow, and any that verifies fits words as wide as these.
+  if draft.word_bits > max_extra_bits { return true }
+
+  recipe = Find(draft, moves, machine).recipe() catch flaw {
+    panic("a recipe failed verification: {flaw}")
+  }
+
+  recipe.fits(draft.word_bits)
+}
+
 // Whether a design is for the same request as a find, and ranks the same.
 pub spec fn is_design_of(design: Design, find: Find) -> Bool {
   design.cost == find.cost
     and design.temporaries() == find.temporaries
     and design.points == find.draft.points
     and design.costs == find.draft.costs
+    and design.word_bits == find.draft.word_bits
     and design.verified.recipe.shape == find.draft.shape
 }
 
@@ -135,7 +156,7 @@ pub spec fn is_design_of(design: Design, find: Find) -> Bool {
 pub fn Find.design(self) -> Design {
   claim is_design_of(result, self)
 
-  Design(@draft.points, verify(@recipe()), @draft.costs) catch flaw {
+  Design(@draft.points, verify(@recipe()), @draft.costs, @draft.word_bits) catch flaw {
     panic("a recipe failed verification: {flaw}")
   }
 }

@@ -8,7 +8,7 @@
 import parallel
 import ./catalog { Catalog }
 import ./costs { Fusions }
-import ./draft { Draft, Find }
+import ./draft { Draft, Find, fits_words }
 import ./elimination { Eliminator }
 import ./plan { Machine, max_temporaries }
 import ./program { has_fused_step }
@@ -91,11 +91,14 @@ fn selections(offered: Fusions) -> List<Fusions> {
   all
 }
 
-// It's none unless the untangling has a fused step, since plain ones are left to the searches.
+// It's none unless the untangling fits the words and has a fused step. Plain ones are left to the
+// searches.
 fn Lead.retraced(self, draft: Frozen<Draft>, machine: Machine) -> Find? {
   claim if result is some(find) { identical(find.draft, draft) }
 
   untangling = try retrace(draft.start, @moves, machine, @width)
+  if not fits_words(draft, untangling.moves, machine) { return none }
+
   find = Find(draft, untangling.moves, machine)
   if draft.costs.of_steps(find.sketch.steps) != untangling.cost {
     panic("a recipe doesn't cost what its retracing said")
@@ -106,7 +109,10 @@ fn Lead.retraced(self, draft: Frozen<Draft>, machine: Machine) -> Find? {
 
 // The drafts differ at most in how they evaluate.
 spec fn is_like(one: Draft, other: Draft) -> Bool {
-  one.shape == other.shape and one.points == other.points and one.costs == other.costs
+  one.shape == other.shape
+    and one.points == other.points
+    and one.costs == other.costs
+    and one.word_bits == other.word_bits
 }
 
 // Fuses the evaluation, and puts it with the untangling as it was found, and with each retracing.
@@ -115,7 +121,7 @@ fn Lead.fused(self, offered: Fusions) -> List<Find> {
   claim every find in result { is_like(find.draft, @draft) }
 
   draft = Frozen.of(
-    Draft.of(@draft.shape, @draft.points, @draft.costs, offered)
+    Draft.of(@draft.shape, @draft.points, @draft.costs, @draft.word_bits, offered)
       else panic("fusing made a value too wide")
   )
   plain = Machine {
@@ -125,7 +131,7 @@ fn Lead.fused(self, offered: Fusions) -> List<Find> {
   }
 
   var finds = List<Find>()
-  if @is_from_find { finds.push(Find(draft, @moves, plain)) }
+  if @is_from_find and fits_words(draft, @moves, plain) { finds.push(Find(draft, @moves, plain)) }
   for fusions in selections(offered) {
     for temporaries in 0..=@temporaries by max(@temporaries, 1) {
       if @retraced(draft, Machine { ..plain, temporaries, fusions }) is some(find) {

@@ -32,15 +32,18 @@ pub fn Searcher.new(costs: Costs) -> Searcher { Searcher { catalog: Catalog(cost
 // How many reductions and holdings it remembers.
 pub fn Searcher.cache_size(self) -> Size { @beam.reduction_count() + @catalog.holdings.size }
 
+pub fn always_fits(_moves: [Move]) -> Bool { true }
+
 // Searches from `start`, the products at `points`. Plain elimination competes too, from the start
 // and from each level's best state. So there's usually a result even if the budget runs out, or the
-// beam meets a dead end. Its moves aren't counted.
+// beam meets a dead end. Its moves aren't counted. An untangling only competes if it `fits`.
 pub fn Searcher.search(
   edit self,
   start: Tableau,
   points: [Point],
   machine: Machine,
   budget: Size,
+  fits: fn([Move]) -> Bool = always_fits,
 ) -> Outcome {
   require machine.costs == @catalog.costs
   claim result.tried <= budget
@@ -54,19 +57,22 @@ pub fn Searcher.search(
   setting = Setting { machine, outlook: Outlook(points, machine.costs) }
   course = @beam.run(@catalog.first_state(start), top, width, budget, setting, edit @catalog)
 
+  var ties = course.finishes.numbers.map(number => @beam.moves_to(goal, number))
+  ties.retain(moves => fits(moves))
+
   // The late waypoints are tried first, since they're usually cheaper, and so cut the others short.
-  var cost = course.finishes.cost, plain = List<Untangling>()
+  var cost = if ties.is_empty() { Int.max_value() } else { course.finishes.cost }
+  var plain = List<Untangling>()
   for waypoint in reverse course.waypoints {
-    cost = @eliminator.finish(waypoint.state, cost, machine, edit @catalog) else continue
-    plain.push(Untangling { moves: @beam.moves_to(waypoint.level, 0) + @eliminator.moves, cost })
+    total = @eliminator.finish(waypoint.state, cost, machine, edit @catalog) else continue
+    moves = @beam.moves_to(waypoint.level, 0) + @eliminator.moves
+    if not fits(moves) { continue }
+    cost = total
+    plain.push(Untangling { moves, cost })
   }
 
   // If their temporaries tie too, the beam wins, and then the earliest waypoint.
-  var ties = List<List<Move>>()
-  if course.finishes.cost == cost {
-    for number in course.finishes.numbers { ties.push(@beam.moves_to(goal, number)) }
-  }
-
+  if course.finishes.cost != cost { ties.clear() }
   for found in reverse plain {
     if found.cost == cost { ties.push(found.moves) }
   }
