@@ -74,23 +74,34 @@ fn operand_text(names: Names) -> Text {
   polynomial(List.filled_by(names.input_count, piece => names.of(piece)))
 }
 
-fn width_text(words: Str, width: Width) -> Text {
+fn width_text(words: Str, width: Width, in_whole_words: Bool) -> Text {
+  if in_whole_words and width != Width {} {
+    return if width.is_signed { "{words} + 1 words, signed" } else { "{words} + 1 words" }
+  }
+
   var text = "{words} words"
   if width.extra_bits > 0 { text.add(" + {width.extra_bits.with_noun("bit", "bits")}") }
   if width.is_signed { text.add(" + sign") }
   text
 }
 
-fn widths_text(program: Program, names: Names, first: Size, words: Str) -> Text {
+fn widths_text(
+  program: Program,
+  names: Names,
+  first: Size,
+  words: Str,
+  in_whole_words: Bool,
+) -> Text {
   var text = ""
   for buffer in first..program.widths.size {
-    text.add("  {names.of(buffer).pad_end(3)} {width_text(words, program.widths[buffer])}\n")
+    width = width_text(words, program.widths[buffer], in_whole_words)
+    text.add("  {names.of(buffer).pad_end(3)} {width}\n")
   }
 
   text
 }
 
-pub fn recipe_text(design: Design) -> Text {
+pub fn recipe_text(design: Design, in_whole_words: Bool = false) -> Text {
   (recipe, fusions) = (design.verified.recipe, design.costs.fusions)
   left = Names { input_count: recipe.shape.left, input: 'a', other: 'u' }
   right = Names { input_count: recipe.shape.right, input: 'b', other: 'v' }
@@ -103,15 +114,15 @@ pub fn recipe_text(design: Design) -> Text {
   }
 
   [
-    "Split into pieces of n words, where X = 2^(64n)\n  a = {operand_text(left)}\n  b = {operand_text(right)}\n",
+    "Split into pieces of n words, where X = 2^({design.word_bits}n)\n  a = {operand_text(left)}\n  b = {operand_text(right)}\n",
     steps_text("Evaluate a", recipe.left, left, fusions),
     steps_text("Evaluate b", recipe.right, right, fusions),
     multiply,
     steps_text("Untangle", recipe.untangle, products, fusions),
     "Assemble\n  a*b = {polynomial(recipe.untangle.outputs.map(buffer => products.of(buffer)))}\n",
     "Widths\n"
-      + widths_text(recipe.left, left, left.input_count, "n")
-      + widths_text(recipe.right, right, right.input_count, "n")
-      + widths_text(recipe.untangle, products, 0, "2n"),
+      + widths_text(recipe.left, left, left.input_count, "n", in_whole_words)
+      + widths_text(recipe.right, right, right.input_count, "n", in_whole_words)
+      + widths_text(recipe.untangle, products, 0, "2n", in_whole_words),
   ].join("\n")
 }

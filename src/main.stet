@@ -11,6 +11,7 @@ import ./point { Points, default_candidates }
 import ./recipe { Pieces, Shape }
 import ./summary { checks_text, estimate_text, search_text, table_sizes }
 import ./trial { measure, try_out }
+import ./word_size { WordBits }
 
 type PieceWords = Int where 1 <= it <= 1_000_000
 
@@ -19,17 +20,18 @@ type PieceWords = Int where 1 <= it <= 1_000_000
 data Options {
   left: Pieces,
   right: Pieces,
-  points: Points?,             // the points to choose from, as in 0,1,-1,2,1/2,inf
-  add: Cost = 2,               // the cost of an addition or a subtraction
-  shift: Cost = 2,             // the cost of a shift
-  divide: Cost = 8,            // the cost of an exact division by a constant
-  multiply: ProductCost = 4,   // the cost of one word product in schoolbook multiplication
-  add_shifted: Cost? = none,   // offer adding or subtracting a shifted buffer, at this cost
-  add_multiple: Cost? = none,  // offer adding or subtracting a multiple in place, at this cost
-  buffers: Size = 1,           // the most temporary buffers that untangling may use
-  budget: Size = 100_000_000,  // the most moves that the search may try
-  words: PieceWords = 16,      // the words in each piece when the recipe is run
-  time: Bool,                  // also time the recipe on this machine
+  points: Points?,              // the points to choose from, as in 0,1,-1,2,1/2,inf
+  word_bits: WordBits? = none,  // design for words of this many bits, and give widths in words
+  add: Cost = 2,                // the cost of an addition or a subtraction
+  shift: Cost = 2,              // the cost of a shift
+  divide: Cost = 8,             // the cost of an exact division by a constant
+  multiply: ProductCost = 4,    // the cost of one word product in schoolbook multiplication
+  add_shifted: Cost? = none,    // offer adding or subtracting a shifted buffer, at this cost
+  add_multiple: Cost? = none,   // offer adding or subtracting a multiple in place, at this cost
+  buffers: Size = 1,            // the most temporary buffers that untangling may use
+  budget: Size = 100_000_000,   // the most moves that the search may try
+  words: PieceWords = 16,       // the words in each piece when the recipe is run
+  time: Bool,                   // also time the recipe on this machine
 }
   where points is none or (points is some(given) and given.all.size >= left + right - 1),
     "--points needs at least LEFT + RIGHT - 1 points"
@@ -43,6 +45,7 @@ fn Options.request(self) -> Request {
   claim result.costs.fusions.add_shifted == @add_shifted
   claim result.costs.fusions.add_multiple == @add_multiple
   claim result.buffer_limit == @buffers and result.budget == @budget
+  claim result.word_bits == (@word_bits else 64)
   claim if @points is some(given) { result.candidates == given.all }
 
   shape = Shape { left: @left, right: @right }
@@ -58,6 +61,7 @@ fn Options.request(self) -> Request {
     },
     buffer_limit: @buffers,
     budget: @budget,
+    word_bits: @word_bits else 64,
   }
 }
 
@@ -71,7 +75,10 @@ fn report(options: Options) -> Text {
   // There's one contest, for these options, and its winner is what's printed and estimated.
   claim hold_contest.calls.size <= 1
   claim before hold_contest(request) { request == options.request() }
-  claim before recipe_text(design) { last hold_contest returned found and found.winner == design }
+  claim before recipe_text(design, _) {
+    last hold_contest returned found and found.winner == design
+  }
+
   claim before estimate_text(design, _) {
     last hold_contest returned found and found.winner == design
   }
@@ -83,14 +90,15 @@ fn report(options: Options) -> Text {
     fail if request.buffer_limit == 0 { NoRecipe.no_temporary } else { NoRecipe.not_found }
   }
 
+  has_word_bits = options.word_bits is not none
   title = "Toom-Cook recipe for {options.left} x {options.right} pieces, at {Points { all: winner.points }}\n"
   case_count = try_out(winner.verified, options.words)
   timings = if options.time { table_sizes.map(size => measure(winner.verified, size)) } else { [] }
   [
     title,
-    recipe_text(winner),
+    recipe_text(winner, in_whole_words: has_word_bits),
     search_text(findings, winner),
-    checks_text(request.shape, options.words, case_count),
+    checks_text(request.shape, options.words, case_count, names_word_size: has_word_bits),
     estimate_text(winner, timings),
   ].join("\n")
 }

@@ -148,6 +148,43 @@ test "fused steps can do without a temporary where plain ones can't" with scenar
   })
 }
 
+test "--word-bits names the word's size, and gives widths in whole words" with scenarios {
+  with_tool(() => {
+    expect_lines("2 2 --budget 0 --points 0,-1,inf --word-bits 8", [
+      "Split into pieces of n words, where X = 2^(8n)",
+      "  u0  n + 1 words, signed",
+      "  w0  2n words",
+      "  w2  2n + 1 words, signed",
+      "  Ran on 16 pairs of operands of 32 x 32 words of 64 bits, and matched schoolbook multiplication.",
+    ])
+    expect_lines("2 2 --budget 0 --points 0,1,inf --word-bits 64", [
+      "Split into pieces of n words, where X = 2^(64n)",
+      "  u0  n + 1 words",
+      "  w2  2n + 1 words",
+    ])
+  })
+}
+
+fn without_widths(text: Str) -> Text {
+  text.split_text("\n\n").filter(section => not section.starts_with("Widths")).join("\n\n")
+}
+
+test "--word-bits 64 changes only the widths and the trial's line" with scenarios {
+  with_tool(() => {
+    arguments = each(
+      "4 3 --budget 30000 --buffers 2",
+      "10 9 --budget 0",
+      "4 4 --budget 0 --add-shifted 2 --add-multiple 4",
+      "2 2 --points 0,inf,134217728 --budget 100",
+      "2 2 --points 0,inf,268435456",
+      "32 32",
+    )
+    (plain, given) = (run_command(arguments), run_command("{arguments} --word-bits 64"))
+    expect given.exit_code == plain.exit_code and given.stderr == plain.stderr
+    expect without_widths(given.stdout).replace(" of 64 bits", "") == without_widths(plain.stdout)
+  })
+}
+
 test "the default candidates are the usual points, with ±8 and ±1/8 for 17 and 18 products" {
   (left, right) = (each(2..=17), each(2..=17))
   products = left + right - 1
@@ -191,6 +228,9 @@ test "a wrong command line exits with 2" with scenarios {
     expect_refusal("3 3 --add-shifted 1000001", 2, "1000000")
     expect_refusal("3 3 --add-multiple 1000001", 2, "1000000")
     expect_refusal("3 3 --add-multiple 1.5", 2, "--add-multiple")
+    expect_refusal("3 3 --word-bits 7", 2, "64")
+    expect_refusal("3 3 --word-bits 65", 2, "64")
+    expect_refusal("3 3 --word-bits 32.5", 2, "--word-bits")
   })
 }
 
@@ -202,7 +242,7 @@ test "each option starts at the lowest value that the help gives" with scenarios
   with_tool(() => {
     help = run_command("--help").stdout
     lines = help.lines().filter(line => line.contains(" N "))
-    expect lines.size == 9
+    expect lines.size == 10
     for line in lines {
       option = line.trim().cut(' ').0
       range = line.cut('(').1 else panic("no range")

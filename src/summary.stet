@@ -41,11 +41,12 @@ fn operands_text(shape: Shape, piece_words: Int) -> Text {
   "{shape.left * piece_words} x {shape.right * piece_words}"
 }
 
-pub fn checks_text(shape: Shape, piece_words: Int, case_count: Int) -> Text {
+pub fn checks_text(shape: Shape, piece_words: Int, case_count: Int, names_word_size: Bool) -> Text {
+  words = if names_word_size { "words of 64 bits" } else { "words" }
   "Checks\n"
     + "  Verified for all operands: the answer is right, no division leaves a remainder, and every\n"
     + "  value fits its width.\n"
-    + "  Ran on {case_count} pairs of operands of {operands_text(shape, piece_words)} words, and matched schoolbook multiplication.\n"
+    + "  Ran on {case_count} pairs of operands of {operands_text(shape, piece_words)} {words}, and matched schoolbook multiplication.\n"
 }
 
 // The sizes of piece that the estimate's table lists.
