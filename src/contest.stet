@@ -10,6 +10,7 @@ import ./crew { Job, search_all }
 import ./design { Design }
 import ./draft { Draft, Find }
 import ./fusing { fuse }
+import ./headroom { Headroom }
 import ./plan { Machine, max_temporaries }
 import ./point { Point }
 import ./point_sets { point_sets }
@@ -25,6 +26,15 @@ pub data Request {
   buffer_limit: Size,  // temporaries
   budget: Size,        // moves to try
   word_bits: WordBits = 64,
+}
+
+fn Request.headroom(self) -> Headroom { Headroom { word_bits: @word_bits, shape: @shape } }
+
+// The candidates, without those whose products outgrow a narrow word.
+pub fn Request.fitting_candidates(self) -> List<Point> {
+  claim every point in result { @candidates.has(point) }
+
+  @candidates.filter(point => not @headroom().rules_out(point))
 }
 
 // The best recipes that a contest found, and what finding them took. A recipe is only left out if
@@ -175,8 +185,9 @@ fn draft_sets(request: Request, limit: Size) -> List<Frozen<Draft>> {
   claim every draft in result { is_drafted_for(draft, request) }
 
   size = request.shape.coefficient_count()
-  var sets = point_sets(request.candidates, size, limit)
-  roomy = request.candidates.filter(point => point.leaves_room(size - 1))
+  candidates = request.fitting_candidates()
+  var sets = point_sets(candidates, size, limit)
+  roomy = candidates.filter(point => point.leaves_room(size - 1))
   if point_sets(roomy, size, 1).first() is some(safe) and not sets.has(safe) {
     // It takes the last one's place, so that the others keep their moves.
     if sets.size > 1 { _ = sets.pop() }

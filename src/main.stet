@@ -49,9 +49,10 @@ fn Options.request(self) -> Request {
   claim if @points is some(given) { result.candidates == given.all }
 
   shape = Shape { left: @left, right: @right }
+  word_bits = @word_bits else 64
   Request {
     shape,
-    candidates: @points?.all else default_candidates(shape.coefficient_count()),
+    candidates: @points?.all else default_candidates(shape.coefficient_count(), word_bits),
     costs: Costs {
       add: @add,
       shift: @shift,
@@ -61,12 +62,13 @@ fn Options.request(self) -> Request {
     },
     buffer_limit: @buffers,
     budget: @budget,
-    word_bits: @word_bits else 64,
+    word_bits,
   }
 }
 
 table NoRecipe | message: LogLine {
   too_wide     | "these points are too large for the search, which needs their powers to fit in 55 bits. Try fewer pieces or smaller points"
+  narrow_word  | "too few of these points have products that fit in one extra word. Try fewer pieces, smaller points or a larger --word-bits"
   no_temporary | "no recipe without a temporary was found. Try --buffers 1, other points or a larger budget"
   not_found    | "no recipe was found whose values fit in one extra word. Try fewer pieces, smaller points or a larger budget"
 }
@@ -86,6 +88,10 @@ fn report(options: Options) -> Text {
   request = options.request()
   findings = hold_contest(request)
   winner = findings.winner else {
+    if request.fitting_candidates().size < request.shape.coefficient_count() {
+      fail NoRecipe.narrow_word
+    }
+
     if findings.set_count == 0 { fail NoRecipe.too_wide }
     fail if request.buffer_limit == 0 { NoRecipe.no_temporary } else { NoRecipe.not_found }
   }

@@ -165,6 +165,20 @@ test "--word-bits names the word's size, and gives widths in whole words" with s
   })
 }
 
+test "a point whose product outgrows the word is left out, and too few are refused" with scenarios {
+  with_tool(() => {
+    expect_lines("2 2 --points 0,16,5,inf --budget 0 --word-bits 8", [
+      "Toom-Cook recipe for 2 x 2 pieces, at inf,0,5",
+    ])
+    expect_refusal("2 2 --points 0,16,inf --word-bits 8", 1, "a larger --word-bits")
+    expect_refusal("8 8 --word-bits 16 --buffers {each(0, 1)}", 1, "a larger --word-bits")
+    expect run_command("2 2 --points 0,16,inf --budget 0 --word-bits 9").exit_code == 0
+
+    // These words are wide enough, but the search's limit stays.
+    expect_refusal("2 2 --points 0,inf,268435456 --word-bits 60", 1, "55 bits")
+  })
+}
+
 fn without_widths(text: Str) -> Text {
   text.split_text("\n\n").filter(section => not section.starts_with("Widths")).join("\n\n")
 }

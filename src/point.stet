@@ -1,5 +1,6 @@
 // The points at which an operand, read as a polynomial in its pieces, is evaluated.
 import ./proofs/points { weights_of }
+import ./word_size { WordBits }
 
 // A fraction in lowest terms. Infinity is 1/0.
 pub data Point { numerator: Int, denominator: Int }
@@ -71,8 +72,8 @@ pub Points is FromText {
 const spare_points = 4
 
 // The candidates for `count` products, if none are given.
-pub fn default_candidates(count: Size) -> List<Point> {
-  var points = usual_points(count + spare_points, count - 1)
+pub fn default_candidates(count: Size, word_bits: WordBits) -> List<Point> {
+  var points = usual_points(count + spare_points, count - 1, word_bits)
 
   // Here 8 leaves too little room to be a usual point, but it makes for much cheaper recipes.
   if count is 17 | 18 { add_family(edit points, 8, 1) }
@@ -80,10 +81,11 @@ pub fn default_candidates(count: Size) -> List<Point> {
 }
 
 // The first `count` of 0, infinity, 1, -1, 2, -2, 1/2, -1/2, 4 and so on. A power of two only takes
-// shifts, so those are used while their powers up to `degree` leave room for untangling.
-pub fn usual_points(count: Size, degree: Size) -> List<Point> {
+// shifts, so those are used while their powers up to `degree` leave room for untangling, and fit in
+// a word.
+pub fn usual_points(count: Size, degree: Size, word_bits: WordBits = 64) -> List<Point> {
   var points: List<Point> = [Point { numerator: 0, denominator: 1 }, infinity]
-  for bits in 0..=max_weight_bits / degree {
+  for bits in 0..=min(max_weight_bits, word_bits - 1) / degree {
     if points.size < count { add_family(edit points, 1 << bits, 1) }
   }
 
