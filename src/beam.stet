@@ -206,7 +206,7 @@ inline fn Beam.prefetch_states(self, first: Size, end: Size, level: Size, machin
   }
 }
 
-// Makes some of the batch's states, and keeps those that can be finished.
+// Makes some of the batch's states, and keeps those that fit and can be finished.
 simd fn Beam.keep_states(
   edit self,
   first: Size,
@@ -222,6 +222,8 @@ simd fn Beam.keep_states(
   for place in first..end {
     candidate = @ranking.at(place)
     @make(candidate.origin, level, edit state, setting, edit catalog)
+    if catalog.holdings[state.held[candidate.origin.target]].outgrows_word { continue }
+
     for buffer in 0..machine.product_count {
       supports[buffer] = catalog.holdings[state.held[buffer]].support
     }

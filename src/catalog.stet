@@ -2,6 +2,7 @@
 // This gives a number to each row, and to each multiple of one, so that what's been worked out
 // about them can be looked up. It's only a cache, and no answer depends on what's in it.
 import ./costs { Costs }
+import ./headroom { Headroom }
 import ./outlook { row_outlook }
 import ./plan { Tactic }
 import ./quotes { Quote, Terms }
@@ -20,11 +21,12 @@ pub type SourceId = u32
 // What a product buffer holds, apart from its sign.
 pub data Holding {
   scale: Int,
-  outlook: F64,  // of its row
+  scale_limit: Int,  // A move can leave a row with 0.
+  outlook: F64,      // of its row
   row_hash: u64,
   row: RowId,
   support: u32,
-  room: i8,          // A move can leave a row with less than none.
+  outgrows_word: Bool,
   rank: u16,         // Plain elimination takes the row with the lowest as its next pivot,
   pivot_column: u8,  // and clears this column with it.
 }
@@ -70,6 +72,7 @@ pub inline fn State.apply(
 
 pub type Catalog {
   pub readonly costs: Costs,
+  pub readonly headroom: Headroom,
   pub readonly rows: List<Row> = [],
   pub readonly holdings: List<Holding> = [],
   row_ids: Table<RowId> = Table(0),
@@ -78,7 +81,9 @@ pub type Catalog {
   source_ids: Table<SourceId> = Table(0),
 }
 
-pub fn Catalog.new(costs: Costs) -> Catalog { Catalog { costs } }
+pub fn Catalog.new(costs: Costs, headroom: Headroom = Headroom {}) -> Catalog {
+  Catalog { costs, headroom }
+}
 
 pub fn Catalog.row_id(edit self, row: Row) -> RowId {
   hash = row.hash() | 1
@@ -107,7 +112,8 @@ pub fn Catalog.holding_id(edit self, row_id: RowId, scale: Int) -> HoldingId {
     scale,
     outlook: row_outlook(row, @costs),
     row_hash: row.hash(),
-    room: i8(row.room()),
+    scale_limit: @headroom.scale_limit(row),
+    outgrows_word: scale > @headroom.largest_scale(row),
     row: row_id,
     support: u32(row.support),
     rank: u16(row.support.count_ones() * 64 + row.bits),
@@ -168,8 +174,8 @@ pub inline fn Catalog.terms(
   Terms {
     target_scale: to.scale,
     source_scale: from.scale,
-    target_room: to.room,
-    source_room: from.room,
+    target_limit: to.scale_limit,
+    source_limit: from.scale_limit,
     multiples: state.stock.multiples_of(source, from.scale, temporaries),
   }
 }

@@ -223,8 +223,9 @@ fn run_race(request: Request) -> Race {
 
   var entries = List<Entry>()
   for temporaries in 0..allowance_count {
-    machine = Machine { costs: request.costs, product_count: size, temporaries }
-    for draft in drafts { entries.push(Entry { draft, machine }) }
+    for draft in drafts {
+      entries.push(Entry { draft, machine: draft.machine(temporaries) })
+    }
   }
 
   // Each number of temporaries always has as many entries, so a round gives it an equal part.

@@ -23,7 +23,7 @@ const max_cache_size = 40_000
 
 fn run_job(take started: Started, budget: Size) -> Finished {
   Started { number, job, searcher: idle } = take started
-  var searcher = take idle else Box.of(Searcher(job.machine.costs))
+  var searcher = take idle else Box.of(Searcher(job.machine.costs, job.machine.headroom))
   outcome = searcher.search(
     job.draft.start,
     job.draft.points,
@@ -45,7 +45,7 @@ fn Agenda.finish(edit self, take finished: Finished) {
 }
 
 // Gives each job the same budget, and returns the outcomes in the order of the jobs. They all have
-// to have the same costs.
+// to have the same costs and headroom.
 pub fn search_all(take jobs: List<Job>, budget: Size) -> List<Outcome> {
   claim result.size == (old jobs).size
   claim every outcome in result { outcome.tried <= budget }

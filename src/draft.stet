@@ -2,12 +2,11 @@
 import ./costs { Costs, Fusions }
 import ./design { Design }
 import ./evaluation { evaluate }
+import ./headroom { Headroom }
 import ./plan { Machine }
 import ./point { Point }
 import ./prices { recipe_price, steps_price }
-import ./program {
-  Operation, Program, Step, buffers_needed, count_buffers, has_fused_step, max_extra_bits,
-}
+import ./program { Operation, Program, Step, buffers_needed, count_buffers, has_fused_step }
 import ./proofs/signs { are_alike, signs_are_free }
 import ./recipe { Recipe, Shape, product_forms, verify }
 import ./symbolic { Form, fit_widths, form_after, store }
@@ -46,6 +45,13 @@ pub fn Draft.of(
   left = evaluate(points, shape.left, costs, fusions) catch _ { return none }
   right = evaluate(points, shape.right, costs, fusions) catch _ { return none }
   Draft { shape, points, costs, word_bits, start, left, right }
+}
+
+fn Draft.headroom(self) -> Headroom { Headroom { word_bits: @word_bits, shape: @shape } }
+
+// A machine for this draft's untangling, with no fused steps.
+pub fn Draft.machine(self, temporaries: Size) -> Machine {
+  Machine { costs: @costs, product_count: @points.size, temporaries, headroom: @headroom() }
 }
 
 // What one search found: all the steps of a recipe, up to the signs in its untangling. That's
@@ -132,8 +138,8 @@ fn Find.recipe(self) -> Recipe {
 
 // Whether the recipe that these moves finish fits the draft's words.
 pub fn fits_words(draft: Frozen<Draft>, moves: [Move], machine: Machine) -> Bool {
-  // Writing a recipe out is slow, and any that verifies fits words as wide as these.
-  if draft.word_bits > max_extra_bits { return true }
+  // Writing a recipe out is slow.
+  if draft.headroom().is_ample() { return true }
 
   recipe = Find(draft, moves, machine).recipe() catch flaw {
     panic("a recipe failed verification: {flaw}")

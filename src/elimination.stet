@@ -33,7 +33,9 @@ fn Eliminator.cheapest_effect(
 
   var best: Quote? = none, lowest = Int.max_value()
   terms = catalog.terms(state, target, source, machine.temporaries)
+  largest = machine.headroom.largest_scale(@reduced)
   each_quote(terms, cancellation, machine, quote => {
+    if quote.target_scale() > largest { return }
     cost = quote.cost
       + unscaling_cost(quote.target_scale(), machine.costs)
       + unscaling_cost(quote.source_scale(), machine.costs)

@@ -53,7 +53,8 @@ fn best_leads(finds: [Find], temporaries: Size) -> List<Lead> {
   leads
 }
 
-// Plain elimination with a temporary, which fused steps may be able to do without.
+// Plain elimination with a temporary, which fused steps may be able to do without. They may
+// need less room too, so this takes no account of narrow words.
 fn elimination_leads(drafts: [Frozen<Draft>]) -> List<Lead> {
   claim every lead in result {
     any draft in drafts { identical(lead.draft, draft) }
@@ -124,11 +125,7 @@ fn Lead.fused(self, offered: Fusions) -> List<Find> {
     Draft.of(@draft.shape, @draft.points, @draft.costs, @draft.word_bits, offered)
       else panic("fusing made a value too wide")
   )
-  plain = Machine {
-    costs: draft.costs,
-    product_count: draft.points.size,
-    temporaries: @temporaries,
-  }
+  plain = draft.machine(@temporaries)
 
   var finds = List<Find>()
   if @is_from_find and fits_words(draft, @moves, plain) { finds.push(Find(draft, @moves, plain)) }

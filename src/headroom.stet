@@ -4,15 +4,18 @@
 import ./point { Point }
 import ./program { max_extra_bits }
 import ./recipe { Shape }
-import ./row { Row }
+import ./row { Row, bits_in }
 import ./word_size { WordBits }
 
 // The shape doesn't matter with 64-bit words, where the search's own limit comes first.
 pub data Headroom { word_bits: WordBits = 64, shape: Shape = Shape { left: 2, right: 2 } }
 
+// Whether every recipe that verifies fits these words.
+pub inline fn Headroom.is_ample(self) -> Bool { @word_bits > max_extra_bits }
+
 // The largest scale at which a row fits. It's 0 if none does.
 pub fn Headroom.largest_scale(self, row: Row) -> Int {
-  if @word_bits > max_extra_bits { return Int.max_value() }
+  if @is_ample() { return Int.max_value() }
 
   var above = 0, below = 0
   for power, entry in row.entries {
@@ -22,6 +25,16 @@ pub fn Headroom.largest_scale(self, row: Row) -> Int {
   }
 
   (1 << (@word_bits - Int(below > 0))) / max(above, below)
+}
+
+// The largest scale at which a move may use a row. That keeps to the search's own limit too.
+pub fn Headroom.scale_limit(self, row: Row) -> Int {
+  min(@largest_scale(row), (1 << max(row.room(), 0)) - 1)
+}
+
+// How many times an odd scale can be doubled within that limit. It's negative if it's already over.
+pub inline fn Headroom.most_twos(self, row: Row, odd: Int) -> Int {
+  if @is_ample() { row.room() - bits_in(odd) } else { bits_in(@scale_limit(row) / odd) - 1 }
 }
 
 // Whether the product at this point needs more than its extra word. It's false of a point that's

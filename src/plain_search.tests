@@ -204,6 +204,8 @@ fn Beam.expand_level(edit self, level: Size, levels_left: Size, edit plan: Plan)
   for candidate in @take_level(level) {
     if first is not none and @moves_left <= reserved { break }
     tableau = candidate.tableau(edit plan)
+    (row, scale) = (tableau.rows[candidate.move.target], tableau.scales[candidate.move.target])
+    if scale.abs() > plan.machine.headroom.largest_scale(row) { continue }
     if not can_finish(tableau) { continue }
     if first is none { first = tableau }
     if @moves_left > 0 { @expand(Node(tableau, candidate.score), edit plan) }

@@ -48,6 +48,8 @@ fn cancel(
   cancellation =
     reduced.set_to_reduced(tableau.rows[target], tableau.rows[source], column) else return false
   each_tactic(tableau, target, source, column, cancellation, edit plan, (move, planned) => {
+    if planned.target.scale.abs() > planned.machine.headroom.largest_scale(reduced) { return }
+
     costs = planned.machine.costs
     cost = planned.cost
       + unscaling_cost(planned.target.scale, costs)

@@ -3,8 +3,9 @@
 // a machine with fused steps settles its signs as it goes.
 import ./costs { Costs, Fusions }
 import ./digits { Digit, Digits, two_digit_factors }
+import ./headroom { Headroom }
 import ./program { Operation, Step, Term, combination }
-import ./row { Cancellation, Row, bits_in, odd_part }
+import ./row { Cancellation, Row, odd_part }
 
 // How to get at the multiples of the source that a cancellation needs.
 pub type Supply =
@@ -38,6 +39,7 @@ pub data Machine {
   product_count: Size,
   temporaries: Size,
   fusions: Fusions = Fusions {},
+  headroom: Headroom = Headroom {},
 } where temporaries <= max_temporaries
 
 // A target that would end up negative is negated for nothing, by turning a subtraction around.
@@ -281,8 +283,10 @@ pub fn Plan.cancel(
 
   target_scale = target_odd.checked_mul(target_factor) else return false
   source_scale = source_odd.checked_mul(source_factor) else return false
-  most_twos =
-    min(target.room() - bits_in(target_scale), source.room() - bits_in(source_scale) - gap)
+  most_twos = min(
+    @machine.headroom.most_twos(target, target_scale),
+    @machine.headroom.most_twos(source, source_scale) - gap,
+  )
   var target_twos = @target.scale.trailing_zeros() + if tactic.shifts_target { shift } else { 0 }
 
   // Fused steps let factors of two pile up in both buffers, so here they may have to shed some.

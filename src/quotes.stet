@@ -3,16 +3,16 @@
 import ./digits { Digits }
 import ./outlook { ScaleKind, scale_kind }
 import ./plan { Machine, Supply, Tactic, max_repeats }
-import ./row { Cancellation, bits_in, odd_gcd, odd_part }
+import ./row { Cancellation, odd_gcd, odd_part }
 import ./stock { Multiples, Usage }
 
 // All that a move's cost depends on, apart from its cancellation. The scales are positive, and a
-// room is the most bits that the buffer's scale may have.
+// limit is the largest scale at which the move may use the buffer's row.
 pub data Terms {
   target_scale: Int,
   source_scale: Int,
-  target_room: Int,
-  source_room: Int,
+  target_limit: Int,
+  source_limit: Int,
   multiples: Multiples,  // of the source
 }
 
@@ -95,8 +95,8 @@ pub inline fn each_quote(
         shift = shift_choice * misalignment
         twos = target_twos + shift
         if twos < 0 or twos + gap < 0 { continue }
-        if bits_in(raised_target) + twos > terms.target_room { continue }
-        if bits_in(raised_source) + twos + gap > terms.source_room { continue }
+        if raised_target > terms.target_limit >> min(twos, 63) { continue }
+        if raised_source > terms.source_limit >> min(twos + gap, 63) { continue }
 
         needed = Digits(source_factor).places() << (twos + gap)
         missing = needed & ~at_hand

@@ -1,9 +1,11 @@
 import random
 import ./costs { Costs }
+import ./headroom { Headroom }
 import ./outlook { kind_of }
 import ./plain_tableau { each_tactic }
 import ./plan { Plan, Stash }
 import ./point { usual_points }
+import ./recipe { Shape }
 import ./row { Row }
 import ./stock { Stock, buffer_in, scale_in }
 import ./tableau { Move, Tableau }
@@ -22,7 +24,9 @@ fn held_in_stock(stock: Stock) -> List<(Int, Int)?> {
 test "along any run of moves, the quotes agree with the plans" (seed: u32, costs: Costs) {
   var rng = random.new(seed)
   points = rng.sample(usual_points(rng.between(6, 60), 6), rng.between(3, 5))
-  machine = Machine { costs, product_count: points.size, temporaries: rng.below(5) }
+  shape = Shape { left: 2, right: points.size - 1 }
+  headroom = Headroom { word_bits: each(64, 8 + Int(seed) % 24), shape }
+  machine = Machine { costs, product_count: points.size, temporaries: rng.below(5), headroom }
   var tableau = Tableau.of(points) else return
   var stock = Stock {}, plan = Plan(machine), reduced = Row.empty()
   for _ in 0..60 {
@@ -47,8 +51,8 @@ test "along any run of moves, the quotes agree with the plans" (seed: u32, costs
     terms = Terms {
       target_scale: tableau.scales[target].abs(),
       source_scale,
-      target_room: row.room(),
-      source_room: pivot.room(),
+      target_limit: machine.headroom.scale_limit(row),
+      source_limit: machine.headroom.scale_limit(pivot),
       multiples: stock.multiples_of(source, source_scale, machine.temporaries),
     }
 

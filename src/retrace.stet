@@ -13,7 +13,7 @@ data Score { cost: Int = 0, bits: Int = 0 }
 
 // One choice of tactics so far. Its key is a hash of its scales. It's safe if it has divided just
 // where the found untangling did, and has left no buffer negative. Then it can always be finished
-// with the temporaries that the search had.
+// with the temporaries that the search had, unless narrow words leave it no room.
 data Way {
   scales: [Int; max_points] = [1; max_points],
   stash: Stash = Stash {},
@@ -36,8 +36,15 @@ fn Choice.rescale(edit self, before: Int, after: Scaled, costs: Costs) {
   @key = @key +% mix(mix(0, after.buffer), after.scale) -% mix(mix(0, after.buffer), before)
 }
 
-// One of the cancellations, with the rows that it starts from.
-type Task { move: Move, target: read Row, source: read Row, cancellation: Cancellation }
+// One of the cancellations, with the rows that it starts from, and the largest scale that it may
+// leave.
+type Task {
+  move: Move,
+  target: read Row,
+  source: read Row,
+  cancellation: Cancellation,
+  largest_scale: Int,
+}
 
 fn Way.plan(self, task: Task, tactic: Tactic, edit plan: Plan) -> Bool {
   (target, source) = (task.move.target, task.move.source)
@@ -82,6 +89,7 @@ fn best_choices(
   for parent, way in ways {
     way.each_plan(task, edit plan, (tactic, planned) => {
       if is_final and planned.target.scale < 0 { return }
+      if planned.target.scale.abs() > task.largest_scale { return }
 
       is_safe = way.is_safe
         and planned.target.scale > 0
@@ -121,7 +129,7 @@ fn Way.after(self, choice: Choice, task: Task, edit plan: Plan) -> Way {
 
 // The same cancellations as `moves`, by the cheapest tactics that it finds by following `width`
 // ways. It may only return none if the machine has fewer temporaries than the moves were found
-// with.
+// with, or has narrow words.
 pub fn retrace(start: Tableau, moves: [Move], machine: Machine, width: Size) -> Untangling? {
   require not machine.fusions.is_empty()
 
@@ -130,7 +138,13 @@ pub fn retrace(start: Tableau, moves: [Move], machine: Machine, width: Size) -> 
   for move in moves {
     cancellation = reduced.set_to_reduced(rows[move.target], rows[move.source], move.column)
       else panic("a move that was found is too wide")
-    task = Task { move, target: rows[move.target], source: rows[move.source], cancellation }
+    task = Task {
+      move,
+      target: rows[move.target],
+      source: rows[move.source],
+      cancellation,
+      largest_scale: machine.headroom.largest_scale(reduced),
+    }
 
     // A row with one entry is never a target again, so it has to have its coefficient's sign.
     choices = best_choices(ways, task, reduced.support.count_ones() == 1, width, edit plan)

@@ -6,6 +6,7 @@ import ./beam { Beam }
 import ./catalog { Catalog }
 import ./costs { Costs }
 import ./elimination { Eliminator }
+import ./headroom { Headroom }
 import ./offers { Setting }
 import ./outlook { Outlook }
 import ./plan { Machine }
@@ -27,7 +28,9 @@ pub data Outcome { cheapest: Untangling?, tried: Size }
 // Keeps its caches and its memory from one search to the next. No outcome depends on them.
 pub type Searcher { catalog: Catalog, eliminator: Eliminator = Eliminator(), beam: Beam = Beam() }
 
-pub fn Searcher.new(costs: Costs) -> Searcher { Searcher { catalog: Catalog(costs) } }
+pub fn Searcher.new(costs: Costs, headroom: Headroom = Headroom {}) -> Searcher {
+  Searcher { catalog: Catalog(costs, headroom) }
+}
 
 // How many reductions and holdings it remembers.
 pub fn Searcher.cache_size(self) -> Size { @beam.reduction_count() + @catalog.holdings.size }
@@ -45,7 +48,7 @@ pub fn Searcher.search(
   budget: Size,
   fits: fn([Move]) -> Bool = always_fits,
 ) -> Outcome {
-  require machine.costs == @catalog.costs
+  require machine.costs == @catalog.costs, machine.headroom == @catalog.headroom
   claim result.tried <= budget
   claim Beam.run.calls.size == 1
   claim every Beam.run(_, _, _, _, given, _, _) returned course {

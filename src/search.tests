@@ -1,14 +1,14 @@
 import random
 import ./costs { Costs }
 import ./design { Design }
-import ./draft { Draft, Find }
+import ./draft { Draft, Find, fits_words }
 import ./plain_search { plain_search }
 import ./point { usual_points }
 import ./recipe { Shape }
 import ./samples { points_of, typical_costs }
 
 fn search(start: Tableau, points: [Point], machine: Machine, budget: Size) -> Outcome {
-  var searcher = Searcher(machine.costs)
+  var searcher = Searcher(machine.costs, machine.headroom)
   searcher.search(start, points, machine, budget)
 }
 
@@ -132,6 +132,44 @@ test "it gives the plain search's answer for points that are nearly too large" (
   }
 
   expect_plain_answer(points.keys(), typical_costs, rng.below(3), rng.below(3000))
+}
+
+test "it gives the plain search's answer with narrow words" (seed: u32) {
+  var rng = random.new(seed)
+  shape = Shape { left: rng.between(2, 3), right: rng.between(2, 4) }
+  points = rng.sample(usual_points(rng.between(8, 20), 20), shape.coefficient_count())
+  draft = Draft.of(shape, points, typical_costs, rng.between(8, 16)) else panic("too wide")
+  (machine, budget) = (draft.machine(rng.below(3)), rng.below(3000))
+  expect search(draft.start, points, machine, budget)
+    == plain_search(draft.start, points, machine, budget)
+}
+
+// What a search finds for these words, if it's steered by the headroom of `steering_bits`.
+fn narrow_find(
+  shape: Shape,
+  points: [Point],
+  word_bits: Int,
+  steering_bits: Int,
+  budget: Size,
+) -> Find? {
+  draft = Frozen.of(try Draft.of(shape, points, typical_costs, word_bits))
+  var machine = draft.machine(1)
+  machine.headroom.word_bits = steering_bits
+  var searcher = Searcher(machine.costs, machine.headroom)
+  outcome = searcher.search(
+    draft.start,
+    points,
+    machine,
+    budget,
+    moves => fits_words(draft, moves, machine),
+  )
+  Find(draft, try outcome.cheapest?.moves, machine)
+}
+
+test "keeping to the headroom finds a recipe where the usual ones are too wide" {
+  (shape, points) = (Shape { left: 8, right: 8 }, usual_points(15, 14, 28))
+  expect narrow_find(shape, points, 34, 64, 100_000) is none
+  expect narrow_find(shape, points, 34, 34, 100_000)?.design().word_bits == 34
 }
 
 test "what a searcher remembers doesn't change its answers" (seed: u32) {
