@@ -187,7 +187,7 @@ fn draft_sets(request: Request, limit: Size) -> List<Frozen<Draft>> {
   size = request.shape.coefficient_count()
   candidates = request.fitting_candidates()
   var sets = point_sets(candidates, size, limit)
-  roomy = candidates.filter(point => point.leaves_room(size - 1))
+  roomy = candidates.filter(point => point.leaves_room(size - 1, request.word_bits))
   if point_sets(roomy, size, 1).first() is some(safe) and not sets.has(safe) {
     // It takes the last one's place, so that the others keep their moves.
     if sets.size > 1 { _ = sets.pop() }

@@ -192,6 +192,20 @@ test "a set that leaves room is tried, even if the budget only covers a simpler 
   expect not winner.points.any(point => eights.has(point))
 }
 
+test "so is one that leaves room in a narrow word" {
+  findings = hold_contest(Request {
+    shape: Shape { left: 7, right: 7 },
+    candidates: usual_points(17, 12, 28),
+    costs: typical_costs,
+    buffer_limit: 1,
+    budget: 0,
+    word_bits: 28,
+  })
+
+  expect findings.set_count == 2
+  expect findings.winner is some(winner) and not winner.points.has(points_of("4")[0])
+}
+
 test "a temporary is used only if it's allowed and it pays" {
   findings = hold_contest(Request {
     shape: Shape { left: 4, right: 4 },

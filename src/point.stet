@@ -104,10 +104,11 @@ pub fn usual_points(count: Size, degree: Size, word_bits: WordBits = 64) -> List
 
 const max_weight_bits = 45
 
-// Whether the point's powers up to `degree` leave room for untangling.
-pub fn Point.leaves_room(self, degree: Size) -> Bool {
+// Whether the point's powers up to `degree` leave room for untangling, which in a narrow word takes
+// about a quarter of its bits.
+pub fn Point.leaves_room(self, degree: Size, word_bits: WordBits = 64) -> Bool {
   power = max(@numerator.abs(), @denominator).checked_pow(degree) else return false
-  power <= 1 << max_weight_bits
+  power <= 1 << min(max_weight_bits, 3 * word_bits / 4)
 }
 
 // Adds a fraction, its reciprocal and their negatives, whose values have much in common.

@@ -22,3 +22,5 @@ expect usual_points(10, 8, 17) == usual_points(10, 8)
 expect Point { numerator: -8, denominator: 1 }.leaves_room(15)
 expect not Point { numerator: 1, denominator: 8 }.leaves_room(16)
 expect not Point { numerator: 1 << 40, denominator: 1 }.leaves_room(2)
+expect Point { numerator: 4, denominator: 1 }.leaves_room(12, 32)
+expect not Point { numerator: 4, denominator: 1 }.leaves_room(13, 32)
