@@ -9,7 +9,6 @@ import subprocess
 from collections import Counter, namedtuple
 from fractions import Fraction
 
-BASE = 2**64  # Pieces of one word.
 DEFAULTS = {
     "--add": 2, "--shift": 2, "--divide": 8, "--multiply": 4, "--buffers": 1, "--budget": 100_000_000
 }
@@ -71,13 +70,29 @@ def check_headings(text, options):
         )
 
 
-def ranges_in(text):
+def ranges_in(text, base):
     ranges = {}
     pattern = r"^  (\w+) +(2?)n words(?: \+ (\d+) bits?)?( \+ sign)?$"
     for name, doubled, bits, sign in re.findall(pattern, text, re.M):
-        limit = (BASE * BASE if doubled else BASE) << int(bits or 0)
+        limit = (base * base if doubled else base) << int(bits or 0)
         ranges[name] = (-limit if sign else 0, limit)
     return ranges
+
+
+def ranges_in_whole_words(text, base):
+    """What each buffer can hold if it's allocated as the text says."""
+    ranges = {}
+    pattern = r"^  (\w+) +(2?)n( \+ 1)? words(, signed)?$"
+    for name, doubled, extra, sign in re.findall(pattern, text, re.M):
+        assert extra or not sign
+        limit = base ** (1 + bool(doubled) + bool(extra))
+        ranges[name] = (-limit // 2, limit // 2) if sign else (0, limit)
+    return ranges
+
+
+def check_constants(steps, base):
+    for step in steps:
+        assert 2 ** step.numbers.get("k", 0) < base and step.numbers.get("c", 0) < base
 
 
 def value_at(point, pieces):
@@ -87,7 +102,7 @@ def value_at(point, pieces):
     return sum(piece * x**i for i, piece in enumerate(pieces)) * x.denominator ** (len(pieces) - 1)
 
 
-def follow(steps, ranges, answer, a, b):
+def follow(steps, ranges, answer, a, b, base):
     buffers = {f"a{i}": piece for i, piece in enumerate(a)}
     buffers.update({f"b{i}": piece for i, piece in enumerate(b)})
     for target, _, function, sources, numbers, point in steps:
@@ -96,13 +111,13 @@ def follow(steps, ranges, answer, a, b):
         assert low <= buffers[target] < high, f"{target} exceeds its width"
         if point:
             assert buffers[target] == value_at(point, a) * value_at(point, b)
-    product = sum(buffers[name] * BASE**power for power, name in enumerate(answer))
-    assert product == value_at(BASE, a) * value_at(BASE, b), "the product is wrong"
+    product = sum(buffers[name] * base**power for power, name in enumerate(answer))
+    assert product == value_at(base, a) * value_at(base, b), "the product is wrong"
 
 
-def cost_by_recipe(steps, ranges, answer, options, n):
+def cost_by_recipe(steps, ranges, answer, options, base, n):
     def words_in(name):
-        return n if ranges.get(name, (0, BASE)) == (0, BASE) else n + 1
+        return n if ranges.get(name, (0, base)) == (0, base) else n + 1
 
     cost = len(answer) * (2 * n + 1) * int(options["--add"])
     for step in steps:
@@ -161,15 +176,19 @@ def check(command, at_most=None):
     steps = steps_in(text)
     check_headings(text, options)
     answer = re.findall(r"w\d+", re.search(r"^  a\*b = (.*)", text, re.M)[1])
-    ranges = ranges_in(text)
+    bits = int(options.get("--word-bits", 64))
+    base = 2**bits  # Pieces of one word.
+    assert f"where X = 2^({bits}n)\n" in text
+    ranges = (ranges_in_whole_words if "--word-bits" in options else ranges_in)(text, base)
+    check_constants(steps, base)
 
     rng = random.Random(command)
     for _ in range(60):
         a, b = (
-            [rng.choice([0, BASE - 1, BASE - 1, rng.randrange(BASE)]) for _ in range(int(count))]
+            [rng.choice([0, base - 1, base - 1, rng.randrange(base)]) for _ in range(int(count))]
             for count in words[:2]
         )
-        follow(steps, ranges, answer, a, b)
+        follow(steps, ranges, answer, a, b, base)
 
     cost = sum(
         int(options[step.option]) * (2 if step.target[0] in "wt" else 1)
@@ -194,7 +213,7 @@ def check(command, at_most=None):
         text,
         left,
         right,
-        lambda n: cost_by_recipe(steps, ranges, answer, options, n),
+        lambda n: cost_by_recipe(steps, ranges, answer, options, base, n),
         lambda n: left * n * right * n * int(options["--multiply"]),
     )
 
@@ -247,3 +266,16 @@ check("2 2 --points 0,inf,134217727 --add-multiple 1000000 --add 1000000 --shift
 
 # A heading's count may be over a thousand, and then has a comma.
 check("10 10 --budget 1 --add 6 --shift 692007 --divide 7 --add-shifted 0 --add-multiple 4")
+
+# With a word size. The first three use the extra word's top bit, where a signed buffer has its sign.
+check("4 4 --word-bits 8", at_most=228)
+check("2 2 --points 0,12,inf --word-bits 8 --budget 1000")
+check("2 2 --points 0,49152,inf --word-bits 32 --budget 0")
+check(f"4 4 --word-bits 8 {FUSED} --buffers 0", at_most=192)
+check("5 5 --word-bits 16", at_most=515)
+check(f"6 5 --word-bits 16 {FUSED} --buffers 3 --budget 10000000")
+check("7 7 --word-bits 28", at_most=1440)
+check("7 7 --word-bits 30 --add-shifted 2 --budget 1000000")
+check("8 7 --word-bits 32", at_most=1830)
+check(f"10 9 --word-bits 60 {FUSED} --budget 1000000")
+check("3 3 --word-bits 64 --budget 100000")
