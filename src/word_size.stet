@@ -1,5 +1,5 @@
 // What a recipe has to keep to, for a library whose words have a given number of bits.
-import ./meaning { suits_words }
+import ./meaning { fits, suits_words }
 import ./program { Operation, Program, Width }
 
 pub type WordBits = Int where 8 <= it <= 64
@@ -24,4 +24,23 @@ pub fn program_fits(program: Program, word_bits: WordBits) -> Bool {
 
   program.widths.all(width => width_fits(width, word_bits))
     and program.steps.all(step => constant_fits(step.operation, word_bits))
+}
+
+// A value that keeps to its width can't overflow a buffer that's allocated with one extra word.
+// `unit` is the least number that's too large for the other words.
+pub proof fn fits_extra_word(
+  program: Program,
+  word_bits: WordBits,
+  buffer: Size,
+  value: Int,
+  unit: Int,
+) {
+  require suits_words(program, word_bits), unit > 0, fits(value, program.widths, buffer, unit)
+
+  spec limit = (1 << word_bits) * unit
+  claim if program.widths[buffer].is_signed {
+    -limit <= 2 * value < limit
+  } else {
+    0 <= value < limit
+  }
 }
