@@ -50,9 +50,16 @@
 - A point that's given twice, even as 1/2 and 2/4, is refused.
 - A point p/q is left out, without a word, if the sum of |p|^i q^j over i + j = LEFT + RIGHT - 2 is
   2^55 or more. The search needs the rest of the extra word to work in.
+- A point whose product doesn't fit in its extra word is left out too. If that leaves too few, the
+  refusal says so. The default candidates skip each power of two whose (LEFT + RIGHT - 2)th power
+  is 2^B or more, and take the next simplest points.
+- The search keeps to the room in a narrow word, so its moves and its winner may differ from those
+  for 64 bits, even where that winner would fit. An untangling that doesn't fit isn't a recipe, and
+  doesn't count as found.
 - If the budget can't cover every set of the candidates, the sets with the simplest points are
-  tried, and never more than 4,096. The simplest set whose points' powers are all at most 2^45 is
-  always tried, if there is one, since larger ones often leave no room to untangle in.
+  tried, and never more than 4,096. The simplest set whose points' powers are all at most 2^45, and
+  have at most three quarters of a word's bits, is always tried, if there is one. Larger ones often
+  leave no room to untangle in.
 - Plain Gaussian elimination also competes, and isn't counted in the budget. So `--budget 0` usually
   gives a recipe.
 - With fused steps on offer, the searches and their count of moves are the same as without. The 64

@@ -42,6 +42,7 @@ The first prints these lines, among others. Each piece has n words, and X is 2^(
 | Option | Meaning | Default |
 |-|-|-|
 | `--points` | Candidate points: whole numbers, fractions and `inf`. It picks LEFT + RIGHT - 1 of them | 0, inf, ±1, ±2, ±1/2 and so on, with four to spare. For 17 and 18 products, also ±8 and ±1/8 |
+| `--word-bits` | The bits in each of your words, from 8 to 64. Widths are then given in whole words | 64, with widths in bits |
 | `--add`, `--shift`, `--divide` | The cost for each word, as whole numbers in any one unit | 2, 2, 8 |
 | `--multiply` | The cost of one word product in schoolbook multiplication, with its addition | 4 |
 | `--add-shifted` | Offers `x = y + (z << k)`, `x = y - (z << k)` and `x = (z << k) - y`, at this cost for each word | off |
@@ -91,6 +92,31 @@ fused steps. So adding an option never gives a dearer winner or loses one, and i
 second. But the search doesn't aim at the fused prices, so give realistic ones for the plain steps
 too.
 
+## Words that aren't 64 bits
+Give the number of bits that your library keeps in each word. Then n counts those words, your costs
+are for one of them, and Widths says what to allocate.
+
+    tmp/main 3 3 --word-bits 30
+
+The trial and `--time` still use 64-bit words.
+
+    Split into pieces of n words, where X = 2^(30n)
+
+      u0  n + 1 words, signed
+      w0  2n words
+      w3  2n + 1 words, signed
+      w4  2n + 1 words
+
+      Ran on 16 pairs of operands of 48 x 48 words of 64 bits, and matched schoolbook multiplication.
+
+Every value has to fit in its one extra word, along with its sign. So narrow words may take other
+points or a dearer recipe, and they allow fewer pieces. If no recipe that fits is found, it exits
+with 1. Default runs reach these sizes:
+
+| Word bits | 8 | 16 | 28 | 30 | 32 | 60 |
+|-|-|-|-|-|-|-|
+| Pieces | 4 4 | 6 5 | 7 7 | 8 7 | 8 7 | 10 10 |
+
 ## What's proved
 These hold of every run that prints a recipe, with fused steps or without. None says that a recipe
 will be found, or that the program never stops with a panic. The numbers are those of the rules in
@@ -101,6 +127,10 @@ NOTES.md.
   no buffer ever holds a value outside its stated width, and no piece is overwritten. The printer
   and the runner only accept a recipe that has passed. See `multiplies_all_operands` in
   src/recipe.stet, and src/meaning.stet for its terms.
+- **It fits your words (3).** At the word size on the command line, one extra word holds all that
+  each buffer's width allows, with its sign. No step shifts by a whole word, or has a constant of
+  more than one. That rests on a check of each recipe before it's printed. See `Design` in
+  src/design.stet, and `fits_extra_word` in src/word_size.stet.
 - **The winner is the cheapest found (4).** Each search hands in one find, if it has any. The winner
   keeps to the buffer limit, and no find within that limit is cheaper, from any search in any round.
   Nor is any find that fusing hands in. Costs and temporaries are counted from each one's own steps,
@@ -126,8 +156,9 @@ NOTES.md.
 
 ## What's checked on every run
 A failure of any of these would stop the program before it printed anything.
-- Each recipe that could be printed is verified, and its evaluation is compared with its points. The
-  other finds are only counted.
+- Each recipe that could be printed is verified. Its evaluation is compared with its points, and its
+  widths and constants with the word size. The other finds are only counted, once any that don't
+  fit a narrow word have been dropped.
 - Every find's steps cost what its search, or its retracing, said.
 - Each fused step is of a kind that was offered (9). It's proved that no recipe is printed without
   that check. A multiplied addition is also checked to be in place, and from another buffer.
@@ -149,6 +180,8 @@ A failure of any of these would stop the program before it printed anything.
 - That adding a fused option never gives a dearer winner, or none (8), and that the cost without
   fused steps is what a run with neither option prints. Both are tested for drawn points, costs,
   budgets and limits. How cheap fused recipes are, and how ties go, are tested on examples.
+- That `--word-bits 64` gives the recipe, cost and estimate of a run without it, and that a recipe is
+  only dropped if it doesn't fit. Rules 7 and 8 are tested with narrow words too.
 - That every search's outcome comes back from its core, and that the output doesn't depend on how
   many cores there are.
 - Reading the command line, and turning the recipe and its numbers into text. test/printed.py
@@ -169,6 +202,7 @@ the cores, and each has its own caches and beam, so fewer take less memory. The 
 | program, symbolic, recipe | Recipes, and their verification |
 | meaning, prices, numbers | The terms of the claims: what a recipe does, what it costs, and what words stand for |
 | proofs/ | Why verification is enough, and why the word arithmetic is exact |
+| word_size, headroom | Whether a recipe fits the words, and the room that they leave the search |
 | point, digits, evaluation | The points, and the steps that evaluate an operand at them |
 | row, plan, tableau | Untangling as row reduction, and the steps for each move |
 | quotes, stock | What a move costs and leaves behind, without writing its steps |
