@@ -180,8 +180,8 @@ A failure of any of these would stop the program before it printed anything.
 - That adding a fused option never gives a dearer winner, or none (8), and that the cost without
   fused steps is what a run with neither option prints. Both are tested for drawn points, costs,
   budgets and limits. How cheap fused recipes are, and how ties go, are tested on examples.
-- That `--word-bits 64` gives the recipe, cost and estimate of a run without it, and that a recipe is
-  only dropped if it doesn't fit. Rules 7 and 8 are tested with narrow words too.
+- That `--word-bits 64` gives the recipe, cost and estimate of a run without it, and that narrow
+  words get a recipe where one just fits. Rules 7 and 8 are tested with narrow words too.
 - That every search's outcome comes back from its core, and that the output doesn't depend on how
   many cores there are.
 - Reading the command line, and turning the recipe and its numbers into text. test/printed.py
