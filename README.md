@@ -119,24 +119,27 @@ with 1. Default runs reach these sizes:
 
 ## What's proved
 These hold of every run that prints a recipe, with fused steps or without. None says that a recipe
-will be found, or that the program never stops with a panic. The numbers are those of the rules in
-NOTES.md.
+will be found, or that the program never stops with a panic. Reading the command line and turning
+the recipe into text are only tested. The numbers are those of the rules in NOTES.md.
 
 - **The recipe is right (1 to 3).** A recipe that passes verification gives the exact product of any
   two operands, with pieces of any size. None of its divisions or right shifts leaves a remainder,
   no buffer ever holds a value outside its stated width, and no piece is overwritten. The printer
   and the runner only accept a recipe that has passed. See `multiplies_all_operands` in
   src/recipe.stet, and src/meaning.stet for its terms.
-- **It fits your words (3).** At the word size on the command line, one extra word holds all that
-  each buffer's width allows, with its sign. No step shifts by a whole word, or has a constant of
-  more than one. That rests on a check of each recipe before it's printed. See `Design` in
-  src/design.stet, and `fits_extra_word` in src/word_size.stet.
-- **The winner is the cheapest found (4).** Each search hands in one find, if it has any. The winner
-  keeps to the buffer limit, and no find within that limit is cheaper, from any search in any round.
-  Nor is any find that fusing hands in. Costs and temporaries are counted from each one's own steps,
-  at the costs on the command line. The cost without fused steps is that of the searches' cheapest
-  find, and the winner is no dearer. See `hold_contest` in src/contest.stet, and src/prices.stet.
-  That a search's find is the best of the recipes that it finished is only tested.
+- **It fits your words (3).** At your word size, no value needs more than one extra word, even with
+  its sign. Every shift is by less than a word, and every divisor or factor fits in one word. That
+  rests on a check of each recipe before it's printed. See `Design` in src/design.stet, and
+  `fits_extra_word` in src/word_size.stet.
+- **The winner is the cheapest found (4), in part.** A run makes many searches, and each hands in at
+  most one recipe, its *find*. Writing those again with fused steps gives more finds. It's proved
+  that the winner keeps to your buffer limit, and that no find within that limit is cheaper at your
+  costs. The line `Without fused steps` gives the cheapest of the searches' own finds within the
+  limit, and the winner is no dearer. See `hold_contest` in src/contest.stet, and src/prices.stet.
+
+  That the best recipe found is the one handed in isn't proved, and **with narrow words it can be
+  false**. A recipe that fits may be dropped, so that the run prints a dearer one, or says that it
+  found none. REVIEWS.md has examples.
 - **It uses only the candidate points (5).** The points that are listed for a recipe are all
   candidates, and the two factors of each product are the operands' values at its point. That rests
   on a check of each recipe before it's printed. See `evaluates_at_its_points` in src/design.stet.
@@ -148,11 +151,10 @@ NOTES.md.
   recipe is cheaper at the stated n and at every larger one, and at no smaller one. See
   `estimate_text` in src/summary.stet. That's by the model in src/prices.stet, and says nothing of
   real times.
-- **The word arithmetic is exact.** That covers adding, subtracting, shifting, exact division, the
-  fused steps and all three ways of schoolbook multiplication: a word at a time, skipping runs of
-  zeros and ones, and on short digits in vectors. The runner gives the exact product for any
-  verified recipe and any operands. See `Runner.multiply` in src/runner.stet, and
-  src/numbers.stet for its terms.
+- **The trial's arithmetic is exact.** Running a verified recipe on word arrays gives the exact
+  product of any operands, and so does the schoolbook multiplication that it's compared with. Both
+  use 64-bit words, whatever `--word-bits` is. See `Runner.multiply` in src/runner.stet, `multiply`
+  in src/schoolbook.stet, and src/numbers.stet for their terms.
 
 ## What's checked on every run
 A failure of any of these would stop the program before it printed anything.
