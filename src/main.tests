@@ -179,6 +179,10 @@ test "a point whose product outgrows the word is left out, and too few are refus
   })
 }
 
+test "a recipe that fits is printed, though cheaper ones that were found don't" with scenarios {
+  with_tool(() => expect winner_cost("2 2 --word-bits 8 --points 0,1,-5/9") <= 108)
+}
+
 fn without_widths(text: Str) -> Text {
   text.split_text("\n\n").filter(section => not section.starts_with("Widths")).join("\n\n")
 }

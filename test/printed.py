@@ -279,3 +279,11 @@ check("7 7 --word-bits 30 --add-shifted 2 --budget 1000000")
 check("8 7 --word-bits 32", at_most=1830)
 check(f"10 9 --word-bits 60 {FUSED} --budget 1000000")
 check("3 3 --word-bits 64 --budget 100000")
+
+# The cheapest untanglings that these searches finish don't fit, but dearer ones do.
+TOOM_4 = "--points 0,1,-1,2,-2,1/2,inf"
+check(f"4 4 --word-bits 8 {TOOM_4}", at_most=248)
+check(f"4 4 --word-bits 8 {TOOM_4} --budget 10000000", at_most=252)
+check("2 2 --word-bits 8 --points 0,1,-5/9", at_most=108)
+check("5 4 --word-bits 10 --budget 1000000", at_most=298)
+check("6 5 --word-bits 16 --add 1 --shift 6", at_most=762)
