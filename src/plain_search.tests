@@ -6,7 +6,7 @@ import ./plain_tableau { each_tactic, finish_plainly }
 import ./plan { Machine, Plan }
 import ./point { Point }
 import ./row { Cancellation, Row, odd_part }
-import ./search { Outcome, Untangling }
+import ./search { Outcome, Untangling, always_fits }
 import ./tableau { Move, Tableau, unscaling_cost }
 import ./temporaries { pack_temporaries }
 
@@ -219,9 +219,15 @@ const max_width = 30_000
 
 // Searches from `start`, the products at `points`. Plain elimination competes too, from the start
 // and from each level's best state. So there's usually a result even if the budget runs out, or the
-// beam meets a dead end. Its moves aren't counted. Of all the untanglings that are finished, the
-// cheapest wins, and then the one with the fewest temporaries.
-pub fn plain_search(start: Tableau, points: [Point], machine: Machine, budget: Size) -> Outcome {
+// beam meets a dead end. Its moves aren't counted. Of all the untanglings that are finished and
+// that fit, the cheapest wins, and then the one with the fewest temporaries.
+pub fn plain_search(
+  start: Tableau,
+  points: [Point],
+  machine: Machine,
+  budget: Size,
+  fits: fn([Move]) -> Bool = always_fits,
+) -> Outcome {
   (top, goal) = (start.entry_count(), points.size)
   var plan = Plan(machine), waypoints: List<Tableau> = [start]
   var beam = Beam {
@@ -242,6 +248,7 @@ pub fn plain_search(start: Tableau, points: [Point], machine: Machine, budget: S
     if finish_plainly(edit tableau, edit plan) { finished.push(tableau) }
   }
 
+  finished.retain(tableau => fits(tableau.moves))
   untanglings = finished.map(tableau => Untangling {
     moves: tableau.moves,
     cost: tableau.cost + tableau.scales.sum(scale => unscaling_cost(scale, machine.costs)),

@@ -5,6 +5,7 @@ import ./draft { Draft, Find, fits_words }
 import ./plain_search { plain_search }
 import ./point { usual_points }
 import ./recipe { Shape }
+import ./row { mix }
 import ./samples { points_of, typical_costs }
 
 fn search(start: Tableau, points: [Point], machine: Machine, budget: Size) -> Outcome {
@@ -142,6 +143,24 @@ test "it gives the plain search's answer with narrow words" (seed: u32) {
   (machine, budget) = (draft.machine(rng.below(3)), rng.below(3000))
   expect search(draft.start, points, machine, budget)
     == plain_search(draft.start, points, machine, budget)
+}
+
+// Any untangling may be the one that fits, so this lets a drawn share of them through.
+test "it hands in the cheapest untangling that fits, of all that it finishes" (seed: u32) {
+  var rng = random.new(seed), searcher = Searcher(typical_costs)
+  points = rng.sample(usual_points(rng.between(8, 20), 6), rng.between(3, 5))
+  start = Tableau.of(points) else panic("too wide")
+  machine = Machine { costs: typical_costs, product_count: points.size, temporaries: rng.below(3) }
+  (budget, odds) = (rng.below(3000), rng.between(2, 12))
+  expect searcher.search(start, points, machine, budget, moves => is_drawn(moves, seed, odds))
+    == plain_search(start, points, machine, budget, moves => is_drawn(moves, seed, odds))
+}
+
+// It's true of about one list of moves in `odds`.
+fn is_drawn(moves: [Move], seed: u32, odds: Int) -> Bool {
+  var hash = u64(seed)
+  for byte in "{moves}".bytes { hash = mix(hash, byte) }
+  hash % u64(odds) == 0
 }
 
 // What a search finds for these words, if it's steered by the headroom of `steering_bits`.
