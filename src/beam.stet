@@ -27,10 +27,10 @@ type Level {
 // The best state of a level.
 pub data Waypoint { level: Size, state: State }
 
-// The cheapest states of the last level, if it has any, and what each costs without its scales.
-pub data Finishes { numbers: List<Size> = [], cost: Int = Int.max_value() }
+// A state of the last level, and what it costs once its scales are removed.
+pub data Finish { number: Size, cost: Int }
 
-pub data Course { waypoints: List<Waypoint>, finishes: Finishes, moves_left: Size }
+pub data Course { waypoints: List<Waypoint>, finishes: List<Finish>, moves_left: Size }
 
 pub type Beam {
   offers: Offers = Offers(),
@@ -273,30 +273,25 @@ fn Beam.affordable_states(self, reserved: Size) -> Size {
   (@moves_left - reserved) / @moves_per_state
 }
 
-// The cheapest of the last level's best states.
-fn Beam.cheapest_finishes(
-  edit self,
-  width: Size,
-  setting: Setting,
-  edit catalog: Catalog,
-) -> Finishes {
+// The last level's best states, cheapest first.
+fn Beam.finishes(edit self, width: Size, setting: Setting, edit catalog: Catalog) -> List<Finish> {
   level = setting.machine.product_count
-  var cheapest = Finishes {}, progress = Progress {}, taken = 0
+  var finishes = List<Finish>(), progress = Progress {}
   var state = State { held: [0; max_points] }
-  while taken < width and progress.end != open_end {
-    batch_size = @rank_batch(level, width - taken, edit progress, setting, catalog)
-    for place in 0..min(batch_size, width - taken) {
+  while finishes.size < width and progress.end != open_end {
+    wanted = width - finishes.size
+    batch_size = @rank_batch(level, wanted, edit progress, setting, catalog)
+    for place in 0..min(batch_size, wanted) {
       origin = @ranking.at(place).origin
       @make(origin, level, edit state, setting, edit catalog)
       @origins.push(origin)
       cost = finished_cost(state, setting.machine, catalog)
-      if cost < cheapest.cost { cheapest = Finishes { cost } }
-      if cost == cheapest.cost { cheapest.numbers.push(taken) }
-      taken += 1
+      finishes.push(Finish { number: finishes.size, cost })
     }
   }
 
-  cheapest
+  finishes.sort_by_int(finish => finish.cost)
+  finishes
 }
 
 simd fn Beam.expand_start(
@@ -355,7 +350,7 @@ pub fn Beam.run(
   }
 
   @start_level(goal)
-  finishes = @cheapest_finishes(width, setting, edit catalog)
+  finishes = @finishes(width, setting, edit catalog)
   @end_level(goal)
   @free_layer(goal)
   Course { waypoints, finishes, moves_left: @moves_left }

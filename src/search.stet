@@ -60,12 +60,17 @@ pub fn Searcher.search(
   setting = Setting { machine, outlook: Outlook(points, machine.costs) }
   course = @beam.run(@catalog.first_state(start), top, width, budget, setting, edit @catalog)
 
-  var ties = course.finishes.numbers.map(number => @beam.moves_to(goal, number))
-  ties.retain(moves => fits(moves))
+  var ties = List<List<Move>>(), beam_cost = Int.max_value()
+  for finish in course.finishes {
+    if finish.cost > beam_cost { break }
+    moves = @beam.moves_to(goal, finish.number)
+    if not fits(moves) { continue }
+    beam_cost = finish.cost
+    ties.push(moves)
+  }
 
   // The late waypoints are tried first, since they're usually cheaper, and so cut the others short.
-  var cost = if ties.is_empty() { Int.max_value() } else { course.finishes.cost }
-  var plain = List<Untangling>()
+  var cost = beam_cost, plain = List<Untangling>()
   for waypoint in reverse course.waypoints {
     total = @eliminator.finish(waypoint.state, cost, machine, edit @catalog) else continue
     moves = @beam.moves_to(waypoint.level, 0) + @eliminator.moves
@@ -75,7 +80,7 @@ pub fn Searcher.search(
   }
 
   // If their temporaries tie too, the beam wins, and then the earliest waypoint.
-  if course.finishes.cost != cost { ties.clear() }
+  if beam_cost != cost { ties.clear() }
   for found in reverse plain {
     if found.cost == cost { ties.push(found.moves) }
   }
