@@ -183,6 +183,16 @@ test "a recipe that fits is printed, though cheaper ones that were found don't" 
   with_tool(() => expect winner_cost("2 2 --word-bits 8 --points 0,1,-5/9") <= 108)
 }
 
+test "so is one that was written again with fused steps" with scenarios {
+  with_tool(() => expect winner_cost("2 6 --word-bits 8 --add-multiple 4 --budget 10000") <= 296)
+}
+
+test "a recipe that was written again isn't lost because a cheaper one has no fused step"
+    with scenarios {
+  arguments = "10 3 --shift 10 --divide 12 --add-multiple 42 --buffers 2 --budget 10000"
+  with_tool(() => expect winner_cost(arguments) <= 3042)
+}
+
 fn without_widths(text: Str) -> Text {
   text.split_text("\n\n").filter(section => not section.starts_with("Widths")).join("\n\n")
 }

@@ -287,3 +287,12 @@ check(f"4 4 --word-bits 8 {TOOM_4} --budget 10000000", at_most=252)
 check("2 2 --word-bits 8 --points 0,1,-5/9", at_most=108)
 check("5 4 --word-bits 10 --budget 1000000", at_most=298)
 check("6 5 --word-bits 16 --add 1 --shift 6", at_most=762)
+
+# The cheapest way to write these again doesn't fit, or has no fused step.
+check("8 7 --word-bits 32 --add-shifted 2 --budget 1000000", at_most=1280)
+check("2 6 --word-bits 8 --add-multiple 4 --budget 10000", at_most=296)
+check("8 3 --word-bits 16 --add-shifted 2 --add-multiple 4", at_most=426)
+check("6 6 --add 3 --shift 10 --add-multiple 30 --buffers 0", at_most=1702)
+check("10 3 --shift 10 --divide 12 --add-multiple 42 --buffers 2 --budget 10000", at_most=3042)
+check("9 2 --add 4 --shift 4 --divide 40 --add-shifted 7 --add-multiple 24 --budget 0", at_most=1919)
+check("10 9 --add-shifted 5", at_most=3618)
