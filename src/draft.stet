@@ -136,16 +136,32 @@ fn Find.recipe(self) -> Recipe {
   Recipe { shape: @draft.shape, left: @draft.left, right: @draft.right, untangle }
 }
 
+// Whether the recipe fits the draft's words.
+pub fn Find.fits(self) -> Bool {
+  // Writing a recipe out is slow.
+  if @draft.headroom().is_ample() { return true }
+
+  recipe = @recipe() catch flaw { panic("a recipe failed verification: {flaw}") }
+  recipe.fits(@draft.word_bits)
+}
+
 // Whether the recipe that these moves finish fits the draft's words.
 pub fn fits_words(draft: Frozen<Draft>, moves: [Move], machine: Machine) -> Bool {
-  // Writing a recipe out is slow.
-  if draft.headroom().is_ample() { return true }
+  draft.headroom().is_ample() or Find(draft, moves, machine).fits()
+}
 
-  recipe = Find(draft, moves, machine).recipe() catch flaw {
-    panic("a recipe failed verification: {flaw}")
-  }
+pub fn Find.is_fused(self) -> Bool {
+  has_fused_step(@draft.left.steps)
+    or has_fused_step(@draft.right.steps)
+    or has_fused_step(@sketch.steps)
+}
 
-  recipe.fits(draft.word_bits)
+// Whether this leaves no reason to want the other, whatever the buffer limit, and with or without
+// fused steps.
+pub fn Find.is_as_good_as(self, other: Find) -> Bool {
+  @cost <= other.cost
+    and @temporaries <= other.temporaries
+    and (other.is_fused() or not @is_fused())
 }
 
 // Whether a design is for the same request as a find, and ranks the same.

@@ -92,12 +92,20 @@ fn selections(offered: Fusions) -> List<Fusions> {
   all
 }
 
+// If the recipe fits, one of the finds is as good.
+spec fn is_covered(recipe: Find, finds: [Find]) -> Bool {
+  if recipe.fits() {
+    any find in finds { find.is_as_good_as(recipe) }
+  }
+}
+
 // It's none unless the untangling fits the words and has a fused step. Plain ones are left to the
 // searches.
 fn Lead.retraced(self, draft: Frozen<Draft>, machine: Machine) -> Find? {
   claim if result is some(find) { identical(find.draft, draft) }
 
-  untangling = try retrace(draft.start, @moves, machine, @width)
+  untanglings = retrace(draft.start, @moves, machine, @width)
+  untangling = try untanglings.first()
   if not fits_words(draft, untangling.moves, machine) { return none }
 
   find = Find(draft, untangling.moves, machine)
@@ -120,6 +128,11 @@ spec fn is_like(one: Draft, other: Draft) -> Bool {
 // Those are with no temporary, and with all that its search had.
 fn Lead.fused(self, offered: Fusions) -> List<Find> {
   claim every find in result { is_like(find.draft, @draft) }
+
+  // No untangling that's finished is lost.
+  claim every retrace(_, _, machine, _) returned untanglings {
+    every untangling in untanglings { is_covered(Find(@draft, untangling.moves, machine), result) }
+  }
 
   draft = Frozen.of(
     Draft.of(@draft.shape, @draft.points, @draft.costs, @draft.word_bits, offered)

@@ -1,8 +1,9 @@
+import random
 import ./costs { Costs }
 import ./point { usual_points }
 import ./point_sets { point_sets }
 import ./recipe { Shape }
-import ./samples { fused_costs }
+import ./samples { fused_costs, typical_costs }
 import ./search { Searcher }
 
 // A short search's find for each of several sets, with each number of temporaries up to `limit`.
@@ -50,3 +51,57 @@ test "with a higher buffer limit, it makes every find that it does with a lower 
 }
 
 expect fuse(searched(fused_costs, 1), [], Fusions {}).is_empty()
+
+// Its words may be barely wide enough, and its fused steps may be too dear to use.
+fn drawn_draft(seed: u32) -> Frozen<Draft> {
+  var rng = random.new(seed)
+  shape = Shape { left: rng.between(2, 3), right: rng.between(2, 4) }
+  size = shape.coefficient_count()
+  fusions = Fusions { add_shifted: rng.below(16), add_multiple: rng.below(32) }
+  costs = Costs { ..typical_costs, add: rng.between(1, 4), shift: rng.between(1, 10), fusions }
+  word_bits = if rng.below(4) == 0 { 64 } else { rng.between(8, 2 * size + 3) }
+  points = rng.sample(usual_points(size + 6, 20), size)
+  Frozen.of(Draft.of(shape, points, costs, word_bits) else panic("too wide"))
+}
+
+// Each of the retraced untanglings that fits, with both evaluations, has a find that's as good.
+fn expect_retracings_compete(lead: Lead, finds: [Find]) {
+  draft = lead.draft
+  offered = draft.costs.fusions
+  fused = Draft.of(draft.shape, draft.points, draft.costs, draft.word_bits, offered)
+    else panic("too wide")
+  for fusions in selections(offered) {
+    machine = Machine { ..draft.machine(lead.temporaries), fusions }
+    for untangling in retrace(draft.start, lead.moves, machine, lead.width) {
+      for evaluation in [draft, Frozen.of(fused)] {
+        recipe = Find(evaluation, untangling.moves, machine)
+        expect finds.any(find => find.is_as_good_as(recipe)) or not recipe.fits()
+      }
+    }
+  }
+}
+
+test "every recipe that's written again competes if it fits, with a fused step or without" (
+  seed: u32,
+  has_temporary: Bool,
+) {
+  draft = drawn_draft(seed)
+  machine = draft.machine(Int(has_temporary))
+  var searcher = Searcher(machine.costs, machine.headroom)
+  outcome = searcher.search(
+    draft.start,
+    draft.points,
+    machine,
+    300,
+    moves => fits_words(draft, moves, machine),
+  )
+  found = outcome.cheapest.map(untangling => Find(draft, untangling.moves, machine)) else return
+  finds = fuse([found], [], draft.costs.fusions)
+  for lead in best_leads([found], machine.temporaries) { expect_retracings_compete(lead, finds) }
+}
+
+test "so does each one that's made from plain elimination" (seed: u32) {
+  draft = drawn_draft(seed)
+  finds = fuse([], [draft], draft.costs.fusions)
+  for lead in elimination_leads([draft]) { expect_retracings_compete(lead, finds) }
+}

@@ -76,15 +76,8 @@ fn Way.each_plan(self, task: Task, edit plan: Plan, visit: fn(Tactic, Plan)) {
   }
 }
 
-// The best `width` ways to go on, each to other scales, and the best safe one. A tie goes to the
-// plainer tactic.
-fn best_choices(
-  ways: [Way],
-  task: Task,
-  is_final: Bool,
-  width: Size,
-  edit plan: Plan,
-) -> List<Choice> {
+// Every way to go on, best first. A tie goes to the plainer tactic.
+fn all_choices(ways: [Way], task: Task, is_final: Bool, edit plan: Plan) -> List<Choice> {
   var choices = List<Choice>()
   for parent, way in ways {
     way.each_plan(task, edit plan, (tactic, planned) => {
@@ -103,12 +96,16 @@ fn best_choices(
     })
   }
 
-  var seen = Set<u64>()
   choices.sort_by(choice => (choice.score.cost, choice.score.bits))
+  choices
+}
+
+// Keeps the first `width` choices that each lead to other scales, and the first safe one.
+fn thin_out(edit choices: List<Choice>, width: Size) {
+  var seen = Set<u64>()
   safe = copy choices.first_where(choice => choice.is_safe)
   choices.retain(choice => seen.size < width and seen.add(choice.key))
   if safe is some(choice) { _ = choices.push_unique(choice) }
-  choices
 }
 
 fn Way.after(self, choice: Choice, task: Task, edit plan: Plan) -> Way {
@@ -127,15 +124,26 @@ fn Way.after(self, choice: Choice, task: Task, edit plan: Plan) -> Way {
   way
 }
 
-// The same cancellations as `moves`, by the cheapest tactics that it finds by following `width`
-// ways. It may only return none if the machine has fewer temporaries than the moves were found
-// with, or has narrow words.
-pub fn retrace(start: Tableau, moves: [Move], machine: Machine, width: Size) -> Untangling? {
+// The moves with the tactics that lead to one of the last choices in `history`.
+fn with_tactics(moves: [Move], history: [List<Choice>], last_place: Size) -> List<Move> {
+  var retraced = copy moves, place = last_place
+  for at, choices in reverse history {
+    retraced[at].tactic = choices[place].tactic
+    place = choices[place].parent
+  }
+
+  retraced
+}
+
+// Every untangling that it finishes by following `width` ways, cheapest first. Each has the same
+// cancellations as `moves`. There may only be none if the machine has fewer temporaries than the
+// moves were found with, or has narrow words.
+pub fn retrace(start: Tableau, moves: [Move], machine: Machine, width: Size) -> List<Untangling> {
   require not machine.fusions.is_empty()
 
   var rows = start.rows.map(row => copy row.value), reduced = Row.empty(), plan = Plan(machine)
   var ways: List<Way> = [Way {}], history = List<List<Choice>>()
-  for move in moves {
+  for at, move in moves {
     cancellation = reduced.set_to_reduced(rows[move.target], rows[move.source], move.column)
       else panic("a move that was found is too wide")
     task = Task {
@@ -147,19 +155,17 @@ pub fn retrace(start: Tableau, moves: [Move], machine: Machine, width: Size) -> 
     }
 
     // A row with one entry is never a target again, so it has to have its coefficient's sign.
-    choices = best_choices(ways, task, reduced.support.count_ones() == 1, width, edit plan)
-    if choices.is_empty() { return none }
+    var choices = all_choices(ways, task, reduced.support.count_ones() == 1, edit plan)
+    if choices.is_empty() { return [] }
+    if at < moves.size - 1 { thin_out(edit choices, width) }
 
     ways = choices.map(choice => ways[choice.parent].after(choice, task, edit plan))
     history.push(choices)
     swap(edit rows[move.target], edit reduced)
   }
 
-  var retraced = copy moves, place = 0
-  for at, choices in reverse history {
-    retraced[at].tactic = choices[place].tactic
-    place = choices[place].parent
-  }
-
-  Untangling { moves: retraced, cost: ways[0].score.cost }
+  List.filled_by(ways.size, place => Untangling {
+    moves: with_tactics(moves, history, place),
+    cost: ways[place].score.cost,
+  })
 }

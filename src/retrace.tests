@@ -12,19 +12,24 @@ fn searched(points: [Point], costs: Costs, budget: Size) -> Untangling? {
   searcher.search(try Tableau.of(points), points, machine, budget).cheapest
 }
 
-// What a search with a temporary finds, written again with fused steps.
+// What a search with a temporary finds, written again with fused steps in the cheapest way.
 fn retraced(points: [Point], costs: Costs, temporaries: Size, budget: Size, width: Size) -> Find? {
   draft = try Draft.of(Shape { left: 2, right: points.size - 1 }, points, costs)
   found = try searched(points, costs, budget)
 
   machine = Machine { costs, product_count: points.size, temporaries, fusions: costs.fusions }
-  untangling = try retrace(draft.start, found.moves, machine, width)
-  expect untangling.moves.map(cancelled) == found.moves.map(cancelled)
+  var finds = List<Find>()
+  for untangling in retrace(draft.start, found.moves, machine, width) {
+    expect untangling.moves.map(cancelled) == found.moves.map(cancelled)
 
-  find = Find(Frozen.of(draft), untangling.moves, machine)
-  expect untangling.cost == costs.of_steps(find.sketch.steps)
-  expect find.design().temporaries() <= temporaries
-  find
+    find = Find(Frozen.of(draft), untangling.moves, machine)
+    expect untangling.cost == costs.of_steps(find.sketch.steps)
+    expect find.design().temporaries() <= temporaries
+    finds.push(find)
+  }
+
+  expect finds.map(find => find.cost).is_sorted()
+  finds.first()
 }
 
 fn cancelled(move: Move) -> (u8, u8, u8) { (move.target, move.source, move.column) }
@@ -58,7 +63,7 @@ test "nor when they leave a buffer negative, or divide away a factor that they l
   var searcher = Searcher(costs)
   found = searcher.search(start, points, machine, 0).cheapest else panic("none was found")
   fused = retrace(start, found.moves, Machine { ..machine, fusions: costs.fusions }, each(1, 8))
-  expect fused is some(untangling) and untangling.cost < found.cost
+  expect fused.first() is some(untangling) and untangling.cost < found.cost
 }
 
 test "Toom-3 needs no temporary and no left shift of its own" {
