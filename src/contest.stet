@@ -276,7 +276,7 @@ pub fn hold_contest(request: Request) -> Findings {
   }
 
   // It goes for each find with fused steps, too.
-  claim every fuse(_, _, _) returned fused {
+  claim every fuse(_, _, _, _) returned fused {
     every find in fused {
       is_matched(find, result.designs)
         and if find.temporaries <= request.buffer_limit {
@@ -309,9 +309,8 @@ pub fn hold_contest(request: Request) -> Findings {
     .filter_map(find => if find.temporaries <= request.buffer_limit { find.cost } else { none })
     .min()
 
-  // The searches' own finds come first, so that a tie goes to a recipe with no fused step.
   var finds = take race.finds
-  finds.append(fuse(finds, race.drafts, request.costs.fusions))
+  finds.append(fuse(finds, race.drafts, request.costs.fusions, request.buffer_limit))
   designs = shortlist(finds)
   Findings {
     winner: cheapest_within(designs, request.buffer_limit),

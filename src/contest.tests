@@ -144,7 +144,7 @@ test "nor does either with narrow words" (seed: u32, costs: Costs) {
 test "every find fits the words, and not just those that are printed" (seed: u32, costs: Costs) {
   request = narrow_request(seed, costs)
   race = run_race(request)
-  for find in race.finds + fuse(race.finds, race.drafts, request.costs.fusions) {
+  for find in race.finds + fuse(race.finds, race.drafts, request.costs.fusions, max_temporaries) {
     expect find.design().verified.recipe.fits(request.word_bits)
   }
 }

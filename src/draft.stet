@@ -63,6 +63,7 @@ pub type Find {
   pub readonly sketch: Sketch,
   pub readonly cost: Int,
   pub readonly temporaries: Int,
+  pub readonly is_fused: Bool,
 }
   // The cost and the temporaries are those of its own steps.
   claim @cost
@@ -72,19 +73,37 @@ pub type Find {
   claim @temporaries
     == buffers_needed(@sketch.steps, @draft.shape.coefficient_count())
       - @draft.shape.coefficient_count()
+  claim @is_fused
+    == (has_fused_step(@draft.left.steps)
+      or has_fused_step(@draft.right.steps)
+      or has_fused_step(@sketch.steps))
 
 // The find for moves that finish the untangling.
 pub fn Find.new(draft: Frozen<Draft>, moves: [Move], machine: Machine) -> Find {
   claim identical(result.draft, draft)
 
-  (count, costs) = (draft.shape.coefficient_count(), draft.costs)
   var sketch = draft.start.sketch(moves, machine)
-  sketch.steps = pack_temporaries(sketch.steps, count)
+  sketch.steps = pack_temporaries(sketch.steps, draft.shape.coefficient_count())
+  priced(draft, moves, machine, sketch)
+}
+
+// The same untangling, with another draft's evaluation at the same points.
+pub fn Find.with_draft(self, draft: Frozen<Draft>) -> Find {
+  claim identical(result.draft, draft)
+
+  priced(draft, @moves, @machine, @sketch)
+}
+
+fn priced(draft: Frozen<Draft>, moves: [Move], machine: Machine, take sketch: Sketch) -> Find {
+  (count, costs) = (draft.shape.coefficient_count(), draft.costs)
   cost = costs.of_steps(draft.left.steps)
     + costs.of_steps(draft.right.steps)
     + 2 * costs.of_steps(sketch.steps)
   temporaries = count_buffers(sketch.steps, count) - count
-  Find { draft, moves, machine, sketch, cost, temporaries }
+  is_fused = has_fused_step(draft.left.steps)
+    or has_fused_step(draft.right.steps)
+    or has_fused_step(sketch.steps)
+  Find { draft, moves, machine, sketch, cost, temporaries, is_fused }
 }
 
 fn leads_negative(form: [Int]) -> Bool { form.first_where(entry => entry != 0) is some(..0) }
@@ -150,18 +169,10 @@ pub fn fits_words(draft: Frozen<Draft>, moves: [Move], machine: Machine) -> Bool
   draft.headroom().is_ample() or Find(draft, moves, machine).fits()
 }
 
-pub fn Find.is_fused(self) -> Bool {
-  has_fused_step(@draft.left.steps)
-    or has_fused_step(@draft.right.steps)
-    or has_fused_step(@sketch.steps)
-}
-
 // Whether this leaves no reason to want the other, whatever the buffer limit, and with or without
 // fused steps.
 pub fn Find.is_as_good_as(self, other: Find) -> Bool {
-  @cost <= other.cost
-    and @temporaries <= other.temporaries
-    and (other.is_fused() or not @is_fused())
+  @cost <= other.cost and @temporaries <= other.temporaries and (other.is_fused or not @is_fused)
 }
 
 // Whether a design is for the same request as a find, and ranks the same.

@@ -7,23 +7,16 @@
 // another kind, so the winner is never dearer.
 import parallel
 import ./catalog { Catalog }
+import ./contenders { Contenders, is_covered }
 import ./costs { Fusions }
-import ./draft { Draft, Find, fits_words }
+import ./draft { Draft, Find }
 import ./elimination { Eliminator }
 import ./plan { Machine, max_temporaries }
-import ./program { has_fused_step }
 import ./retrace { retrace }
-import ./tableau { Move }
 
-// Moves that finish a draft's untangling, and how many ways to follow in retracing them. If they
-// aren't from a find, their own tactics may need more temporaries than are allowed.
-type Lead {
-  draft: Frozen<Draft>,
-  moves: List<Move>,
-  temporaries: Size,
-  is_from_find: Bool,
-  width: Size,
-}
+// A finished untangling, which may not fit, with the most temporaries to use and how many ways to
+// follow in retracing it.
+type Lead { find: Find, temporaries: Size, width: Size }
 
 // The first lead for each number of temporaries is retraced this widely, the next half as widely,
 // then a third, and so on. So there's a bound on the work, whatever the budget.
@@ -32,7 +25,7 @@ const max_width = 64
 // The cheapest finds of the searches that had this many temporaries.
 fn best_leads(finds: [Find], temporaries: Size) -> List<Lead> {
   claim every lead in result {
-    any find in finds { identical(lead.draft, find.draft) }
+    any find in finds { identical(lead.find.draft, find.draft) }
   }
 
   var own =
@@ -41,13 +34,7 @@ fn best_leads(finds: [Find], temporaries: Size) -> List<Lead> {
 
   var leads = List<Lead>()
   for place, at in own.first_items(max_width) {
-    leads.push(Lead {
-      draft: finds[at].draft,
-      moves: finds[at].moves,
-      temporaries,
-      is_from_find: true,
-      width: max_width / (place + 1),
-    })
+    leads.push(Lead { find: finds[at], temporaries, width: max_width / (place + 1) })
   }
 
   leads
@@ -57,7 +44,7 @@ fn best_leads(finds: [Find], temporaries: Size) -> List<Lead> {
 // need less room too, so this takes no account of narrow words.
 fn elimination_leads(drafts: [Frozen<Draft>]) -> List<Lead> {
   claim every lead in result {
-    any draft in drafts { identical(lead.draft, draft) }
+    any draft in drafts { identical(lead.find.draft, draft) }
   }
 
   var leads = List<Lead>()
@@ -66,13 +53,8 @@ fn elimination_leads(drafts: [Frozen<Draft>]) -> List<Lead> {
     var catalog = Catalog(draft.costs), eliminator = Eliminator()
     start = catalog.first_state(draft.start)
     if eliminator.finish(start, Int.max_value(), machine, edit catalog) is none { continue }
-    leads.push(Lead {
-      draft,
-      moves: eliminator.moves,
-      temporaries: 0,
-      is_from_find: false,
-      width: max_width / (place + 1),
-    })
+    find = Find(draft, eliminator.moves, machine)
+    leads.push(Lead { find, temporaries: 0, width: max_width / (place + 1) })
   }
 
   leads
@@ -92,30 +74,6 @@ fn selections(offered: Fusions) -> List<Fusions> {
   all
 }
 
-// If the recipe fits, one of the finds is as good.
-spec fn is_covered(recipe: Find, finds: [Find]) -> Bool {
-  if recipe.fits() {
-    any find in finds { find.is_as_good_as(recipe) }
-  }
-}
-
-// It's none unless the untangling fits the words and has a fused step. Plain ones are left to the
-// searches.
-fn Lead.retraced(self, draft: Frozen<Draft>, machine: Machine) -> Find? {
-  claim if result is some(find) { identical(find.draft, draft) }
-
-  untanglings = retrace(draft.start, @moves, machine, @width)
-  untangling = try untanglings.first()
-  if not fits_words(draft, untangling.moves, machine) { return none }
-
-  find = Find(draft, untangling.moves, machine)
-  if draft.costs.of_steps(find.sketch.steps) != untangling.cost {
-    panic("a recipe doesn't cost what its retracing said")
-  }
-
-  if has_fused_step(find.sketch.steps) { find } else { none }
-}
-
 // The drafts differ at most in how they evaluate.
 spec fn is_like(one: Draft, other: Draft) -> Bool {
   one.shape == other.shape
@@ -124,29 +82,54 @@ spec fn is_like(one: Draft, other: Draft) -> Bool {
     and one.word_bits == other.word_bits
 }
 
-// Fuses the evaluation, and puts it with the untangling as it was found, and with each retracing.
-// Those are with no temporary, and with all that its search had.
-fn Lead.fused(self, offered: Fusions) -> List<Find> {
-  claim every find in result { is_like(find.draft, @draft) }
+// The best of the lead's retracings for this machine.
+fn Lead.retraced(self, machine: Machine) -> Contenders {
+  draft = @find.draft
+  var best = Contenders()
+  for untangling in retrace(draft.start, @find.moves, machine, @width) {
+    find = Find(draft, untangling.moves, machine)
+    if draft.costs.of_steps(find.sketch.steps) != untangling.cost {
+      panic("a recipe doesn't cost what its retracing said")
+    }
 
-  // No untangling that's finished is lost.
-  claim every retrace(_, _, machine, _) returned untanglings {
-    every untangling in untanglings { is_covered(Find(@draft, untangling.moves, machine), result) }
+    best.add(find)
   }
 
-  draft = Frozen.of(
-    Draft.of(@draft.shape, @draft.points, @draft.costs, @draft.word_bits, offered)
+  best
+}
+
+// The best of these finds, with their own evaluation or with that of `fused`.
+fn best_variants(take best: Contenders, fused: Frozen<Draft>) -> List<Find> {
+  for find in copy best.finds { best.add(find.with_draft(fused)) }
+  best.finds
+}
+
+// The best recipes that come of the untangling as it was found, and of each retracing. Those are
+// with no temporary, and with all that the lead allows.
+fn Lead.fused(self, offered: Fusions) -> List<Find> {
+  claim every find in result { is_like(find.draft, @find.draft) }
+
+  // No untangling that's finished is lost.
+  claim is_covered(@find, result)
+  claim every retrace(_, _, machine, _) returned untanglings {
+    every untangling in untanglings {
+      is_covered(Find(@find.draft, untangling.moves, machine), result)
+    }
+  }
+
+  draft = @find.draft
+  fused = Frozen.of(
+    Draft.of(draft.shape, draft.points, draft.costs, draft.word_bits, offered)
       else panic("fusing made a value too wide")
   )
-  plain = draft.machine(@temporaries)
 
-  var finds = List<Find>()
-  if @is_from_find and fits_words(draft, @moves, plain) { finds.push(Find(draft, @moves, plain)) }
+  var found = Contenders()
+  found.add(@find)
+  var finds = best_variants(found, fused)
   for fusions in selections(offered) {
     for temporaries in 0..=@temporaries by max(@temporaries, 1) {
-      if @retraced(draft, Machine { ..plain, temporaries, fusions }) is some(find) {
-        finds.push(find)
-      }
+      machine = Machine { ..draft.machine(temporaries), fusions }
+      finds.append(best_variants(@retraced(machine), fused))
     }
   }
 
@@ -159,9 +142,14 @@ spec fn is_known(draft: Draft, finds: [Find], drafts: [Frozen<Draft>]) -> Bool {
     or any other in drafts { is_like(draft, other) }
 }
 
-// More finds, made by the kinds of step that are on offer from what the searches found for these
-// drafts.
-pub fn fuse(finds: [Find], drafts: [Frozen<Draft>], offered: Fusions) -> List<Find> {
+// More finds within the limit, made by the kinds of step that are on offer from what the searches
+// found for these drafts.
+pub fn fuse(
+  finds: [Find],
+  drafts: [Frozen<Draft>],
+  offered: Fusions,
+  buffer_limit: Size,
+) -> List<Find> {
   claim every find in result { is_known(find.draft, finds, drafts) }
 
   if offered.is_empty() { return [] }
@@ -169,7 +157,7 @@ pub fn fuse(finds: [Find], drafts: [Frozen<Draft>], offered: Fusions) -> List<Fi
   var leads = best_leads(finds, 0)
   if leads.is_empty() { leads = elimination_leads(drafts) }
   for temporaries in 1..max_temporaries + 1 {
-    invariant every lead in leads { is_known(lead.draft, finds, drafts) }
+    invariant every lead in leads { is_known(lead.find.draft, finds, drafts) }
 
     leads.append(best_leads(finds, temporaries))
   }
@@ -178,7 +166,7 @@ pub fn fuse(finds: [Find], drafts: [Frozen<Draft>], offered: Fusions) -> List<Fi
   for made in take parallel.map(leads, lead => lead.fused(offered)) {
     invariant every find in fused { is_known(find.draft, finds, drafts) }
 
-    fused.append(made)
+    fused.append(made.filter(find => find.temporaries <= buffer_limit))
   }
 
   fused

@@ -1,5 +1,6 @@
 import random
 import ./costs { Costs }
+import ./draft { fits_words }
 import ./point { usual_points }
 import ./point_sets { point_sets }
 import ./recipe { Shape }
@@ -37,20 +38,20 @@ test "with both kinds on offer, it makes every untangling that it does with eith
   both = fused_costs.fusions
   fusions = each(Fusions { ..both, add_shifted: none }, Fusions { ..both, add_multiple: none })
   expect_no_find_lost(
-    fuse(searched(Costs { ..fused_costs, fusions }, 1), [], fusions),
-    fuse(searched(fused_costs, 1), [], both),
+    fuse(searched(Costs { ..fused_costs, fusions }, 1), [], fusions, 1),
+    fuse(searched(fused_costs, 1), [], both, 1),
   )
 }
 
 test "with a higher buffer limit, it makes every find that it does with a lower one" {
   limit = each(0..max_temporaries)
   expect_no_find_lost(
-    fuse(searched(fused_costs, limit), [], fused_costs.fusions),
-    fuse(searched(fused_costs, limit + 1), [], fused_costs.fusions),
+    fuse(searched(fused_costs, limit), [], fused_costs.fusions, limit),
+    fuse(searched(fused_costs, limit + 1), [], fused_costs.fusions, limit + 1),
   )
 }
 
-expect fuse(searched(fused_costs, 1), [], Fusions {}).is_empty()
+expect fuse(searched(fused_costs, 1), [], Fusions {}, 1).is_empty()
 
 // Its words may be barely wide enough, and its fused steps may be too dear to use.
 fn drawn_draft(seed: u32) -> Frozen<Draft> {
@@ -66,13 +67,13 @@ fn drawn_draft(seed: u32) -> Frozen<Draft> {
 
 // Each of the retraced untanglings that fits, with both evaluations, has a find that's as good.
 fn expect_retracings_compete(lead: Lead, finds: [Find]) {
-  draft = lead.draft
+  draft = lead.find.draft
   offered = draft.costs.fusions
   fused = Draft.of(draft.shape, draft.points, draft.costs, draft.word_bits, offered)
     else panic("too wide")
   for fusions in selections(offered) {
     machine = Machine { ..draft.machine(lead.temporaries), fusions }
-    for untangling in retrace(draft.start, lead.moves, machine, lead.width) {
+    for untangling in retrace(draft.start, lead.find.moves, machine, lead.width) {
       for evaluation in [draft, Frozen.of(fused)] {
         recipe = Find(evaluation, untangling.moves, machine)
         expect finds.any(find => find.is_as_good_as(recipe)) or not recipe.fits()
@@ -96,12 +97,15 @@ test "every recipe that's written again competes if it fits, with a fused step o
     moves => fits_words(draft, moves, machine),
   )
   found = outcome.cheapest.map(untangling => Find(draft, untangling.moves, machine)) else return
-  finds = fuse([found], [], draft.costs.fusions)
+  finds = fuse([found], [], draft.costs.fusions, machine.temporaries)
   for lead in best_leads([found], machine.temporaries) { expect_retracings_compete(lead, finds) }
 }
 
 test "so does each one that's made from plain elimination" (seed: u32) {
   draft = drawn_draft(seed)
-  finds = fuse([], [draft], draft.costs.fusions)
-  for lead in elimination_leads([draft]) { expect_retracings_compete(lead, finds) }
+  finds = fuse([], [draft], draft.costs.fusions, 1)
+  for lead in elimination_leads([draft]) {
+    expect finds.any(find => find.is_as_good_as(lead.find)) or not lead.find.fits()
+    expect_retracings_compete(lead, finds)
+  }
 }

@@ -11,7 +11,8 @@ pub spec fn is_matched(find: Find, designs: [Design]) -> Bool {
 }
 
 // The design for the cheapest find, and then for the cheapest with fewer temporaries than that, and
-// so on. A tie goes to the find with fewer temporaries, and then to the earlier one.
+// so on. A tie goes to the find with fewer temporaries, then to one with no fused step, and then
+// to the earlier one.
 pub fn shortlist(finds: [Find]) -> List<Design> {
   // No find is left out unless another is as good, and each design is one of the finds.
   claim every find in finds { is_matched(find, result) }
@@ -23,8 +24,9 @@ pub fn shortlist(finds: [Find]) -> List<Design> {
   loop {
     invariant every find in finds { find.temporaries <= limit or is_matched(find, designs) }
 
-    best = finds.min_by(find => (find.temporaries > limit, find.cost, find.temporaries))
-      else return designs
+    best = finds.min_by(
+      find => (find.temporaries > limit, find.cost, find.temporaries, find.is_fused)
+    ) else return designs
     if best.temporaries > limit { return designs }
     designs.push(best.design())
     limit = best.temporaries - 1
