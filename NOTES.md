@@ -43,8 +43,11 @@
 - Of two recipes that cost the same, the one with fewer temporaries wins, and after that one with no
   fused step. But a search follows only one of the cheapest ways to the same values, so it can pass
   over a way with fewer temporaries.
-- The line `Without fused steps` gives the winner's cost for the same command line with neither
-  option. Finding that is part of the run, and comes out of the same budget.
+- Every recipe that a run finishes counts as found if it fits, whether it was searched for or written
+  again, and with a fused step or without. A search only finishes the best few of the last moves
+  that it scores.
+- The line `Without fused steps` gives the cheapest recipe with no fused step that this run found
+  within the limit. It's never above the cost with neither option, and may be below it.
 - Each search hands in only its best recipe, so a dearer one of its own with fewer temporaries isn't
   listed beside the winner.
 - A point that's given twice, even as 1/2 and 2/4, is refused.
@@ -64,8 +67,8 @@
   gives a recipe.
 - With fused steps on offer, the searches and their count of moves are the same as without. The 64
   cheapest finds for each number of temporaries are then written again with fused steps. Each keeps
-  its cancellations, but its shifts and divisions may move. That isn't counted in the budget, and
-  only competes if it does use a fused step. Fused steps have no search or budget of their own.
+  its cancellations, but its shifts and divisions may move. That isn't counted in the budget. Fused
+  steps have no search or budget of their own.
 - If no search finds a recipe without a temporary, Gaussian elimination with fused steps is tried on
   the first 64 sets of points. So `--add-shifted` may give a recipe where `--buffers 0` is refused.
 - No recipe uses more than four temporaries, whatever the limit.

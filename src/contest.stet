@@ -42,7 +42,7 @@ pub fn Request.fitting_candidates(self) -> List<Point> {
 pub data Findings {
   winner: Design?,
   designs: List<Design>,
-  unfused_cost: Int?,  // of the winner, had no fused step been on offer
+  unfused_cost: Int?,  // of the cheapest find within the limit that has no fused step
   tried: Size,
   set_count: Size,
 }
@@ -248,6 +248,31 @@ fn run_race(request: Request) -> Race {
   race
 }
 
+spec fn is_unfused_cost(stated: Int?, finds: [Find], buffer_limit: Int) -> Bool {
+  (every find in finds {
+    if find.temporaries <= buffer_limit and not find.is_fused {
+      stated is some(cost) and cost <= find.cost
+    }
+  })
+    and if stated is some(cost) {
+      any find in finds {
+        find.temporaries <= buffer_limit and not find.is_fused and find.cost == cost
+      }
+    }
+}
+
+fn unfused_cost(finds: [Find], buffer_limit: Size) -> Int? {
+  claim is_unfused_cost(result, finds, buffer_limit)
+
+  finds
+    .filter_map(find => if find.temporaries <= buffer_limit and not find.is_fused {
+      find.cost
+    } else {
+      none
+    })
+    .min()
+}
+
 pub fn hold_contest(request: Request) -> Findings {
   // All the searching is done in rounds, and their moves together keep to the budget.
   claim never uses search_all except [run_round]
@@ -285,19 +310,12 @@ pub fn hold_contest(request: Request) -> Findings {
     }
   }
 
-  // The cost without fused steps is that of the searches' cheapest find, and the winner is no
-  // dearer.
+  // The cost without fused steps is that of the cheapest find within the limit that has none, and
+  // the winner is no dearer.
   claim every run_race(_) returned race {
-    (every find in race.finds {
-      if find.temporaries <= request.buffer_limit {
-        result.unfused_cost is some(cost) and cost <= find.cost
-      }
-    })
-      and if result.unfused_cost is some(cost) {
-        any find in race.finds {
-          find.temporaries <= request.buffer_limit and find.cost == cost
-        }
-      }
+    every fuse(_, _, _, _) returned fused {
+      is_unfused_cost(result.unfused_cost, race.finds + fused, request.buffer_limit)
+    }
   }
 
   claim if result.unfused_cost is some(cost) {
@@ -305,17 +323,13 @@ pub fn hold_contest(request: Request) -> Findings {
   }
 
   var race = run_race(request)
-  unfused_cost = race.finds
-    .filter_map(find => if find.temporaries <= request.buffer_limit { find.cost } else { none })
-    .min()
-
   var finds = take race.finds
   finds.append(fuse(finds, race.drafts, request.costs.fusions, request.buffer_limit))
   designs = shortlist(finds)
   Findings {
     winner: cheapest_within(designs, request.buffer_limit),
     designs,
-    unfused_cost,
+    unfused_cost: unfused_cost(finds, request.buffer_limit),
     tried: race.tried,
     set_count: race.drafts.size,
   }

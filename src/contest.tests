@@ -103,7 +103,10 @@ test "a higher buffer limit finds every recipe that a lower one does" (seed: u32
 // The cost of a request's winner with these fused steps, given what it finds with none.
 fn cost_with(fusions: Fusions, request: Request, plain: Findings) -> Int {
   findings = hold_contest(Request { ..request, costs: Costs { ..request.costs, fusions } })
-  expect findings.unfused_cost == plain.winner?.cost
+  if plain.winner is some(winner) {
+    expect findings.unfused_cost is some(cost) and cost <= winner.cost
+  }
+
   expect findings.tried == plain.tried
   findings.winner?.cost else Int.max_value()
 }

@@ -2,6 +2,7 @@
 """Follows the text that the built program prints, as a library's author would, with Python's
 integers. It shares no code with the program, so it also checks the printing, the costs and
 the estimate."""
+import math
 import os
 import random
 import re
@@ -152,23 +153,26 @@ def check_estimate(text, left, right, by_recipe, by_schoolbook):
         assert abs(Fraction(row[-1].removesuffix("x")) - speedup) <= Fraction(1, 200)
 
 
-def check_cost_without_fusing(text, command, cost):
+def check_cost_without_fusing(text, command, steps, cost):
+    """Returns the cost that's stated, which is infinite if no such recipe was found."""
     plain = re.sub(r" --add-(shifted|multiple) \d+", "", command)
     if plain == command:
         assert "fused" not in text
-        return
+        return cost
+
+    ending = r"(?:no recipe was found|the cheapest found costs (\d+)n)"
+    stated = re.search(rf"\n  Without fused steps, {ending}\.\n\nChecks\n", text)[1]
+    stated = int(stated) if stated else math.inf
+    assert cost <= stated
+    assert cost == stated or any(step.option in FUSED_NOUNS for step in steps)
 
     run = subprocess.run([os.environ["PROGRAM"], *plain.split()], capture_output=True, text=True)
-    if run.returncode == 1:
-        ending = "no recipe was found"
-    else:
-        [plain_cost] = numbers_in(r"The winner costs (\d+)n", run.stdout)
-        assert cost <= plain_cost
-        ending = f"the cheapest found costs {plain_cost}n"
-    assert f"\n  Without fused steps, {ending}.\n\nChecks\n" in text
+    if run.returncode != 1:
+        assert stated <= numbers_in(r"The winner costs (\d+)n", run.stdout)[0]
+    return stated
 
 
-def check(command, at_most=None):
+def check(command, at_most=None, unfused_at_most=math.inf):
     print(command, flush=True)
     words = command.split()
     options = {**DEFAULTS, **dict(zip(words[2::2], words[3::2]))}
@@ -197,7 +201,7 @@ def check(command, at_most=None):
     )
     assert f"The winner costs {cost}n " in text
     assert all(cost < int(other) for other in re.findall(r"cheapest found costs (\d+)n,", text))
-    check_cost_without_fusing(text, command, cost)
+    assert check_cost_without_fusing(text, command, steps, cost) <= unfused_at_most
     assert at_most is None or cost <= at_most, f"the search has got worse, at {cost}n"
     assert sum(name[0] == "t" for name in ranges) <= int(options["--buffers"])
     assert int(re.search(r"Tried ([\d,]+)", text)[1].replace(",", "")) <= int(options["--budget"])
@@ -295,4 +299,4 @@ check("8 3 --word-bits 16 --add-shifted 2 --add-multiple 4", at_most=426)
 check("6 6 --add 3 --shift 10 --add-multiple 30 --buffers 0", at_most=1702)
 check("10 3 --shift 10 --divide 12 --add-multiple 42 --buffers 2 --budget 10000", at_most=3042)
 check("9 2 --add 4 --shift 4 --divide 40 --add-shifted 7 --add-multiple 24 --budget 0", at_most=1919)
-check("10 9 --add-shifted 5", at_most=3618)
+check("10 9 --add-shifted 5", at_most=3618, unfused_at_most=3618)
