@@ -300,3 +300,9 @@ check("6 6 --add 3 --shift 10 --add-multiple 30 --buffers 0", at_most=1702)
 check("10 3 --shift 10 --divide 12 --add-multiple 42 --buffers 2 --budget 10000", at_most=3042)
 check("9 2 --add 4 --shift 4 --divide 40 --add-shifted 7 --add-multiple 24 --budget 0", at_most=1919)
 check("10 9 --add-shifted 5", at_most=3618, unfused_at_most=3618)
+
+# These fused steps cost more than a shift and an addition, or just as much.
+check("7 7 --add-shifted 5", at_most=1100)
+check("9 9 --add-multiple 5", at_most=1986)
+check("7 7 --add 10 --shift 15 --divide 60 --add-shifted 26", at_most=6800)
+check("7 7 --add-shifted 4", unfused_at_most=1092)
