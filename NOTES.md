@@ -10,7 +10,8 @@
 1. A printed recipe gives the exact product, whatever the operands are.
 2. No division or right shift in a printed recipe leaves a remainder.
 3. No buffer ever holds a value outside its stated width.
-4. The winner keeps to my buffer limit, and no recipe that was found within that limit is cheaper.
+4. The winner keeps to my buffer limit. No recipe that was found, fits my words and keeps to that
+   limit is cheaper, and a run that found one is never refused.
 5. The search uses only my candidate points, and the whole run tries no more moves than my budget.
 6. By my costs, the recipe beats schoolbook multiplication at the stated size and at every larger
    one, and at no smaller one.
@@ -19,6 +20,8 @@
 8. Adding `--add-shifted` or `--add-multiple` to a command line that lacks it never makes the winner
    dearer, and never turns a recipe into a refusal.
 9. A recipe uses only the kinds of step that I offered.
+10. The winner has no shifted addition, or multiplied addition by a power of two, that costs more
+    than a shift and an addition, if my limit leaves a temporary unused and the shifted value fits.
 
 ## Other rules
 - Words have 64 bits, or the B of `--word-bits`. A signed buffer is in two's complement, and `>>`
@@ -47,7 +50,10 @@
   again, and with a fused step or without. A search only finishes the best few of the last moves
   that it scores.
 - The line `Without fused steps` gives the cheapest recipe with no fused step that this run found
-  within the limit. It's never above the cost with neither option, and may be below it.
+  within the limit. That includes the winner written in plain steps, if that keeps to the limit and
+  fits. The line is never above the cost with neither option, and may be below it.
+- A fused step is written out as a shift into a free buffer and an addition or a subtraction. A
+  multiplied addition takes those for each of its factor's signed binary digits.
 - Each search hands in only its best recipe, so a dearer one of its own with fewer temporaries isn't
   listed beside the winner.
 - A point that's given twice, even as 1/2 and 2/4, is refused.
@@ -71,7 +77,8 @@
   steps have no search or budget of their own.
 - If no search finds a recipe without a temporary, Gaussian elimination with fused steps is tried on
   the first 64 sets of points. So `--add-shifted` may give a recipe where `--buffers 0` is refused.
-- No recipe uses more than four temporaries, whatever the limit.
+- A search uses four temporaries at most, whatever the limit. Writing fused steps out may take one
+  more, or two with narrow words.
 - The same command line always prints the same output, apart from the times that `--time` adds.
 - A default run takes under a second on four cores.
 - The estimate is for one level of the recipe, with schoolbook multiplication for its products. It

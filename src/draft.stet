@@ -94,6 +94,13 @@ pub fn Find.with_draft(self, draft: Frozen<Draft>) -> Find {
   priced(draft, @moves, @machine, @sketch)
 }
 
+// The same recipe, with other steps that leave its coefficients in the same buffers.
+pub fn Find.with_steps(self, take steps: List<Step>) -> Find {
+  claim identical(result.draft, @draft)
+
+  priced(@draft, @moves, @machine, Sketch { steps, outputs: @sketch.outputs })
+}
+
 fn priced(draft: Frozen<Draft>, moves: [Move], machine: Machine, take sketch: Sketch) -> Find {
   (count, costs) = (draft.shape.coefficient_count(), draft.costs)
   cost = costs.of_steps(draft.left.steps)
@@ -114,7 +121,7 @@ fn with_signs(sketch: [Step], products: [Form]) -> List<Step> {
   claim if succeeds { are_alike(result, sketch) }
 
   var forms = copy products, steps = List<Step>()
-  var is_negated = List.filled(products.size + plan.max_temporaries, false)
+  var is_negated = List.filled(count_buffers(sketch, products.size), false)
   for step in sketch {
     (first, second) = step.operation.sources()
     var operation = step.operation, negates = is_negated[first]
@@ -134,6 +141,8 @@ fn with_signs(sketch: [Step], products: [Form]) -> List<Step> {
   steps
 }
 
+pub fn Find.products(self) -> List<Form> { product_forms(@draft.shape, @draft.left, @draft.right) }
+
 fn Find.recipe(self) -> Recipe {
   claim if succeeds {
     result.shape == @draft.shape
@@ -141,7 +150,7 @@ fn Find.recipe(self) -> Recipe {
       and result.untangle.widths.size == @draft.shape.coefficient_count() + @temporaries
   }
 
-  products = product_forms(@draft.shape, @draft.left, @draft.right)
+  products = @products()
 
   // An untangling with fused steps was planned with its signs.
   steps = if has_fused_step(@sketch.steps) {

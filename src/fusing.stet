@@ -13,6 +13,7 @@ import ./draft { Draft, Find }
 import ./elimination { Eliminator }
 import ./plan { Machine, max_temporaries }
 import ./retrace { retrace }
+import ./unfusing { in_plain_steps, without_dear_steps }
 
 // A finished untangling, which may not fit, with the most temporaries to use and how many ways to
 // follow in retracing it.
@@ -98,9 +99,13 @@ fn Lead.retraced(self, machine: Machine) -> Contenders {
   best
 }
 
-// The best of these finds, with their own evaluation or with that of `fused`.
+// The best of these finds, with some or all of their fused steps written out, and with their own
+// evaluation or that of `fused`. Each stage starts from the best of the last, so whichever wins has
+// been tried without its dear steps, and in plain ones.
 fn best_variants(take best: Contenders, fused: Frozen<Draft>) -> List<Find> {
-  for find in copy best.finds { best.add(find.with_draft(fused)) }
+  for find in best.finds.flat_map(without_dear_steps) { best.add(find) }
+  for find in best.finds.map(in_plain_steps) { best.add(find) }
+  for find in best.finds.map(plain => plain.with_draft(fused)) { best.add(find) }
   best.finds
 }
 

@@ -119,7 +119,7 @@ pub fn trace_program(program: Program, inputs: [Form]) -> List<Form> {
 }
 
 // The narrowest width that holds all that `width` does, and also every value of `form`.
-fn widened(width: Width, form: [Int]) -> Width {
+pub fn widened(width: Width, form: [Int]) -> Width {
   (above, below) = reach(form)
   var extra_bits: ExtraBits = width.extra_bits
   while max(above, below) > 1 << extra_bits {

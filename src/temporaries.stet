@@ -2,7 +2,8 @@
 // as are ever needed at once.
 import ./program { Operation, Step }
 
-fn is_needed(buffer: Size, later_steps: [Step]) -> Bool {
+// Whether the value in a temporary is still to be read.
+pub fn is_needed(buffer: Size, later_steps: [Step]) -> Bool {
   for step in later_steps {
     (first, second) = step.operation.sources()
     if first == buffer or second == buffer { return true }
@@ -53,4 +54,20 @@ pub fn pack_temporaries(steps: [Step], product_count: Size) -> List<Step> {
   }
 
   packed
+}
+
+// Renumbers the buffers from `product_count` on in the order that they're first written, and lets
+// none share.
+pub fn in_order_of_use(steps: [Step], product_count: Size) -> List<Step> {
+  var order = List.filled_by(product_count, buffer => buffer)
+  for step in steps { _ = order.push_unique(step.target) }
+
+  steps.map(step => Step {
+    target: place_of(step.target, order),
+    operation: renumbered(step.operation, source => place_of(source, order)),
+  })
+}
+
+fn place_of(buffer: Size, order: [Int]) -> Size {
+  order.find(buffer) else panic("a temporary was never written")
 }
