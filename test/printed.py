@@ -278,9 +278,10 @@ check("2 2 --points 0,49152,inf --word-bits 32 --budget 0")
 check(f"4 4 --word-bits 8 {FUSED} --buffers 0", at_most=192)
 check("5 5 --word-bits 16", at_most=515)
 check(f"6 5 --word-bits 16 {FUSED} --buffers 3 --budget 10000000")
-check("7 7 --word-bits 28", at_most=1440)
+check("7 7 --word-bits 28", at_most=1350)
 check("7 7 --word-bits 30 --add-shifted 2 --budget 1000000")
-check("8 7 --word-bits 32", at_most=1830)
+check("8 7 --word-bits 32", at_most=1650)
+check("8 8 --word-bits 32")
 check(f"10 9 --word-bits 60 {FUSED} --budget 1000000")
 check("3 3 --word-bits 64 --budget 100000")
 
