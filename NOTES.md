@@ -63,8 +63,9 @@
   refusal says so. The default candidates skip each power of two whose (LEFT + RIGHT - 2)th power
   is 2^B or more, and take the next simplest points.
 - The search keeps to the room in a narrow word, so its moves and its winner may differ from those
-  for 64 bits, even where that winner would fit. An untangling that doesn't fit isn't a recipe, and
-  doesn't count as found.
+  for 64 bits, even where that winner would fit. Below 63 bits it also looks further for states that
+  aren't dead ends, which takes longer but tries no more than the budget's moves. An untangling that
+  doesn't fit isn't a recipe, and doesn't count as found.
 - If the budget can't cover every set of the candidates, the sets with the simplest points are
   tried, and never more than 4,096. The simplest set whose points' powers are all at most 2^45, and
   have at most three quarters of a word's bits, is always tried, if there is one. Larger ones often

@@ -246,20 +246,27 @@ simd fn Beam.keep_states(
 
 const max_block_states = 64
 
+// With narrow words, a level's best states are often all too wide or dead ends, which would end the
+// search. So each place in the beam has this many tries to find a state that can be kept.
+const narrow_tries = 64
+
 // Expands a level's best states. A state with more entries has more moves, so the shares shrink
 // from level to level, which keeps the beam about equally wide. It expands at least one if it can.
 fn Beam.expand_level(edit self, level: Size, width: Size, setting: Setting, edit catalog: Catalog) {
   moves_before = @moves_left
   reserved = @moves_left - @moves_left / (level - setting.machine.product_count + 1) * 2
-  var progress = Progress {}, taken = 0
-  while taken < width and progress.end != open_end {
-    wanted = min(width - taken, @affordable_states(reserved) + 1)
-    batch_size = min(@rank_batch(level, wanted, edit progress, setting, catalog), width - taken)
+  most_taken = width * if setting.machine.headroom.is_ample() { 1 } else { narrow_tries }
+  var progress = Progress {}, taken = 0, room = width
+  while room > 0 and progress.end != open_end {
+    wanted = min(room, @affordable_states(reserved) + 1)
+    batch_size = @rank_batch(level, wanted, edit progress, setting, catalog)
     var place = 0
-    while place < batch_size {
-      size = min((@affordable_states(reserved) / 2).clamp(1, max_block_states), batch_size - place)
+    while place < batch_size and room > 0 {
+      block_size = (@affordable_states(reserved) / 2).clamp(1, max_block_states)
+      size = min(block_size, min(batch_size - place, room))
       @keep_states(place, place + size, level, setting, edit catalog)
       (place, taken) = (place + size, taken + size)
+      room = min(width - @layers[level].nodes.size, most_taken - taken)
       if @layers[level].nodes.is_empty() { continue }
 
       if @block.size > 0 { @file_block(level, reserved, setting, catalog) }
@@ -313,7 +320,7 @@ simd fn Beam.expand_start(
   @file_block(level, 0, setting, catalog)
 }
 
-// Searches from a state with `top` entries, and takes at most `width` states at each level.
+// Searches from a state with `top` entries, and keeps at most `width` states at each level.
 pub fn Beam.run(
   edit self,
   start: State,

@@ -134,6 +134,7 @@ fn Node.new(take tableau: Tableau, score: F64) -> Node {
 type Beam {
   outlook: Outlook,
   width: Size,
+  tries: Size,  // for each place in the beam
   levels: List<Level>,
   moves_left: Size,
   reduced: Row = Row.empty(),  // scratch space
@@ -177,7 +178,7 @@ fn Beam.offer_pair(edit self, node: Node, target: Size, source: Size, edit plan:
         +% buffer_key(hash, planned.target.scale)
         +% buffer_key(node.hashes[source], planned.source.scale)
       level.candidates.push(Candidate { score, key, parent: node.tableau, move })
-      if level.candidates.size >= 3 * @width { level.prune(@width) }
+      if level.candidates.size >= 3 * @width * @tries { level.prune(@width * @tries) }
     })
   }
 }
@@ -192,7 +193,7 @@ fn Beam.expand(edit self, node: Node, edit plan: Plan) {
 }
 
 fn Beam.take_level(edit self, level: Size) -> List<Candidate> {
-  @levels[level].prune(@width)
+  @levels[level].prune(@width * @tries)
   replace(edit @levels[level].candidates, [])
 }
 
@@ -200,14 +201,15 @@ fn Beam.take_level(edit self, level: Size) -> List<Candidate> {
 // moves, so the shares shrink from level to level, which keeps the beam about equally wide.
 fn Beam.expand_level(edit self, level: Size, levels_left: Size, edit plan: Plan) -> Tableau? {
   reserved = @moves_left - @moves_left / (levels_left + 1) * 2
-  var first: Tableau? = none
+  var first: Tableau? = none, kept = 0
   for candidate in @take_level(level) {
-    if first is not none and @moves_left <= reserved { break }
+    if kept == @width or (kept > 0 and @moves_left <= reserved) { break }
     tableau = candidate.tableau(edit plan)
     (row, scale) = (tableau.rows[candidate.move.target], tableau.scales[candidate.move.target])
     if scale.abs() > plan.machine.headroom.largest_scale(row) { continue }
     if not can_finish(tableau) { continue }
     if first is none { first = tableau }
+    kept += 1
     if @moves_left > 0 { @expand(Node(tableau, candidate.score), edit plan) }
   }
 
@@ -233,6 +235,7 @@ pub fn plain_search(
   var beam = Beam {
     outlook: Outlook(points, machine.costs),
     width: (budget / (4 * top * goal)).clamp(16, max_width),
+    tries: if machine.headroom.is_ample() { 1 } else { 64 },
     levels: List.filled_by(top + 1, _ => Level {}),
     moves_left: budget,
   }
@@ -242,7 +245,8 @@ pub fn plain_search(
     if beam.expand_level(level, level - goal, edit plan) is some(best) { waypoints.push(best) }
   }
 
-  var finished = beam.take_level(goal).map(candidate => candidate.tableau(edit plan))
+  var finished =
+    beam.take_level(goal).first_items(beam.width).map(candidate => candidate.tableau(edit plan))
   for unfinished in waypoints {
     var tableau = unfinished
     if finish_plainly(edit tableau, edit plan) { finished.push(tableau) }

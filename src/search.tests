@@ -145,6 +145,14 @@ test "it gives the plain search's answer with narrow words" (seed: u32) {
     == plain_search(draft.start, points, machine, budget)
 }
 
+test "it gives the plain search's answer where most states are dead ends or too wide" {
+  (shape, points) = (Shape { left: 6, right: 6 }, usual_points(11, 10, 18))
+  draft = Draft.of(shape, points, typical_costs, each(20, 60)) else panic("too wide")
+  machine = draft.machine(each(0, 1))
+  expect search(draft.start, points, machine, 30_000)
+    == plain_search(draft.start, points, machine, 30_000)
+}
+
 // Any untangling may be the one that fits, so this lets a drawn share of them through.
 test "it hands in the cheapest untangling that fits, of all that it finishes" (seed: u32) {
   var rng = random.new(seed), searcher = Searcher(typical_costs)
