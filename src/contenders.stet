@@ -7,23 +7,36 @@ pub type Contenders { pub readonly finds: List<Find> = [] }
 
 pub fn Contenders.new() -> Contenders { Contenders {} }
 
-// If the recipe fits, one of the finds is as good.
+// One of the finds is as good as the recipe.
 pub spec fn is_covered(recipe: Find, finds: [Find]) -> Bool {
-  if recipe.fits() {
-    any find in finds { find.is_as_good_as(recipe) }
-  }
+  any find in finds { find.is_as_good_as(recipe) }
 }
 
 // A tie goes to the earlier find.
 pub fn Contenders.add(edit self, find: Find) {
-  claim is_covered(find, @finds)
-  claim every earlier in old @finds {
-    any kept in @finds { kept.is_as_good_as(earlier) }
+  claim is_covered(find, @finds) or not find.fits()
+  claim every earlier in old @finds { is_covered(earlier, @finds) }
+  claim every kept in @finds {
+    identical(kept, find) or any earlier in old @finds { identical(kept, earlier) }
   }
-
-  claim every kept in @finds { identical(kept, find) or (old @finds).has(kept) }
 
   if @finds.any(kept => kept.is_as_good_as(find)) or not find.fits() { return }
   @finds.retain(kept => not find.is_as_good_as(kept))
   @finds.push(find)
+}
+
+pub fn Contenders.add_all(edit self, finds: [Find]) {
+  claim every earlier in old @finds { is_covered(earlier, @finds) }
+  claim every kept in @finds {
+    any other in old @finds + finds { identical(kept, other) }
+  }
+
+  for find in finds {
+    invariant every earlier in old @finds { is_covered(earlier, @finds) }
+    invariant every kept in @finds {
+      any other in old @finds + finds { identical(kept, other) }
+    }
+
+    @add(find)
+  }
 }

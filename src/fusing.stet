@@ -75,6 +75,18 @@ fn selections(offered: Fusions) -> List<Fusions> {
   all
 }
 
+// What to retrace for: each selection with no temporary, and with all that the lead allows.
+fn Lead.machines(self, offered: Fusions) -> List<Machine> {
+  var machines = List<Machine>()
+  for fusions in selections(offered) {
+    for temporaries in 0..=@temporaries by max(@temporaries, 1) {
+      machines.push(Machine { ..@find.draft.machine(temporaries), fusions })
+    }
+  }
+
+  machines
+}
+
 // The drafts differ at most in how they evaluate.
 spec fn is_like(one: Draft, other: Draft) -> Bool {
   one.shape == other.shape
@@ -83,11 +95,34 @@ spec fn is_like(one: Draft, other: Draft) -> Bool {
     and one.word_bits == other.word_bits
 }
 
+spec fn are_like(finds: [Find], draft: Draft) -> Bool {
+  every find in finds { is_like(find.draft, draft) }
+}
+
 // The best of the lead's retracings for this machine.
 fn Lead.retraced(self, machine: Machine) -> Contenders {
+  claim are_like(result.finds, @find.draft)
+
+  // No untangling that it finishes is lost.
+  claim every retrace(_, _, _, _) returned untanglings {
+    every untangling in untanglings {
+      if Find.new(@find.draft, untangling.moves, machine) returns find {
+        is_covered(find, result.finds) or not find.fits()
+      }
+    }
+  }
+
   draft = @find.draft
   var best = Contenders()
-  for untangling in retrace(draft.start, @find.moves, machine, @width) {
+  untanglings = retrace(draft.start, @find.moves, machine, @width)
+  for at, untangling in untanglings {
+    invariant are_like(best.finds, draft)
+    invariant every done in untanglings[..at] {
+      if Find.new(draft, done.moves, machine) returns find {
+        is_covered(find, best.finds) or not find.fits()
+      }
+    }
+
     find = Find(draft, untangling.moves, machine)
     if draft.costs.of_steps(find.sketch.steps) != untangling.cost {
       panic("a recipe doesn't cost what its retracing said")
@@ -103,23 +138,24 @@ fn Lead.retraced(self, machine: Machine) -> Contenders {
 // evaluation or that of `fused`. Each stage starts from the best of the last, so whichever wins has
 // been tried without its dear steps, and in plain ones.
 fn best_variants(take best: Contenders, fused: Frozen<Draft>) -> List<Find> {
-  for find in best.finds.flat_map(without_dear_steps) { best.add(find) }
-  for find in best.finds.map(in_plain_steps) { best.add(find) }
-  for find in best.finds.map(plain => plain.with_draft(fused)) { best.add(find) }
+  claim if are_like(old best.finds, fused) { are_like(result, fused) }
+  claim every find in old best.finds { is_covered(find, result) }
+
+  best.add_all(best.finds.flat_map(without_dear_steps))
+  best.add_all(best.finds.map(in_plain_steps))
+  best.add_all(best.finds.map(find => find.with_draft(fused)))
   best.finds
 }
 
-// The best recipes that come of the untangling as it was found, and of each retracing. Those are
-// with no temporary, and with all that the lead allows.
+// The best recipes that come of the untangling as it was found, and of each retracing.
 fn Lead.fused(self, offered: Fusions) -> List<Find> {
-  claim every find in result { is_like(find.draft, @find.draft) }
+  claim are_like(result, @find.draft)
 
   // No untangling that's finished is lost.
-  claim is_covered(@find, result)
-  claim every retrace(_, _, machine, _) returned untanglings {
-    every untangling in untanglings {
-      is_covered(Find(@find.draft, untangling.moves, machine), result)
-    }
+  claim is_covered(@find, result) or not @find.fits()
+  claim never uses retrace except [Lead.retraced]
+  claim every Lead.retraced(_, _) returned best {
+    every find in best.finds { is_covered(find, result) }
   }
 
   draft = @find.draft
@@ -131,11 +167,14 @@ fn Lead.fused(self, offered: Fusions) -> List<Find> {
   var found = Contenders()
   found.add(@find)
   var finds = best_variants(found, fused)
-  for fusions in selections(offered) {
-    for temporaries in 0..=@temporaries by max(@temporaries, 1) {
-      machine = Machine { ..draft.machine(temporaries), fusions }
-      finds.append(best_variants(@retraced(machine), fused))
+  for machine in @machines(offered) {
+    invariant are_like(finds, draft)
+    invariant is_covered(@find, finds) or not @find.fits()
+    invariant every Lead.retraced(_, _) returned best {
+      every find in best.finds { is_covered(find, finds) }
     }
+
+    finds.append(best_variants(@retraced(machine), fused))
   }
 
   finds
