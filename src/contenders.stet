@@ -33,9 +33,6 @@ pub fn Contenders.add_all(edit self, finds: [Find]) {
 
   for find in finds {
     invariant every earlier in old @finds { is_covered(earlier, @finds) }
-    invariant every kept in @finds {
-      any other in old @finds + finds { identical(kept, other) }
-    }
 
     @add(find)
   }

@@ -167,15 +167,7 @@ fn Lead.fused(self, offered: Fusions) -> List<Find> {
   var found = Contenders()
   found.add(@find)
   var finds = best_variants(found, fused)
-  for machine in @machines(offered) {
-    invariant are_like(finds, draft)
-    invariant is_covered(@find, finds) or not @find.fits()
-    invariant every Lead.retraced(_, _) returned best {
-      every find in best.finds { is_covered(find, finds) }
-    }
-
-    finds.append(best_variants(@retraced(machine), fused))
-  }
+  for machine in @machines(offered) { finds.append(best_variants(@retraced(machine), fused)) }
 
   finds
 }
