@@ -7,9 +7,13 @@ pub type Contenders { pub readonly finds: List<Find> = [] }
 
 pub fn Contenders.new() -> Contenders { Contenders {} }
 
-// One of the finds is as good as the recipe.
+// One of the finds is as cheap as the recipe, has as few temporaries, and is plain if that is.
 pub spec fn is_covered(recipe: Find, finds: [Find]) -> Bool {
-  any find in finds { find.is_as_good_as(recipe) }
+  any find in finds {
+    find.cost <= recipe.cost
+      and find.temporaries <= recipe.temporaries
+      and if find.is_fused { recipe.is_fused }
+  }
 }
 
 // A tie goes to the earlier find.

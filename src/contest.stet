@@ -312,6 +312,7 @@ pub fn hold_contest(request: Request) -> Findings {
 
   // The cost without fused steps is that of the cheapest find within the limit that has none, and
   // the winner is no dearer.
+  claim fuse.calls.size == 1
   claim every run_race(_) returned race {
     every fuse(_, _, _, _) returned fused {
       is_unfused_cost(result.unfused_cost, race.finds + fused, request.buffer_limit)
