@@ -1,10 +1,9 @@
 # Notes
 
 ## Open questions
-- The ticket for `--word-bits` gives a buffer one extra word, but a narrow word may be too small for
-  a recipe's values. Should such a recipe be printed with `2n + 2 words`? For now it never is, since
-  the ticket has no such width and rule 3 holds. Only recipes that fit compete, and if none is found
-  the run is refused, as it is when 64 bits are too few.
+- Should 63-bit and 64-bit words look further past dead ends, as narrower ones do? That gives `9 9`
+  2808n at 60 bits against 3176n at 64, and takes up to twice as long. For now they don't, since
+  runs without `--word-bits` have to stay as they are.
 
 ## Rules that must always hold
 1. A printed recipe gives the exact product, whatever the operands are.
@@ -26,8 +25,9 @@
 ## Other rules
 - Words have 64 bits, or the B of `--word-bits`. A signed buffer is in two's complement, and `>>`
   keeps its sign. A step may write to a buffer that it reads, but never to an operand's piece.
-- A value has one extra word at most, and the search's limit is 55 bits. The extra word holds the
-  sign too, so a buffer that can ever be negative has B - 1 extra bits at most, and any other has B.
+- A value has one extra word at most, so `2n + 2 words` is never printed. The search's limit is 55
+  bits. The extra word holds the sign too, so a buffer that can ever be negative has B - 1 extra
+  bits at most, and any other has B.
 - The costs are for one word, so a shift is by less than B bits, and a divisor or a factor is below
   2^B.
 - With `--word-bits 64`, the recipe, its cost and its estimate are those without the option.
@@ -46,8 +46,8 @@
 - Of two recipes that cost the same, the one with fewer temporaries wins, and after that one with no
   fused step. But a search follows only one of the cheapest ways to the same values, so it can pass
   over a way with fewer temporaries.
-- Every recipe that a run finishes counts as found if it fits, whether it was searched for or written
-  again, and with a fused step or without. A search only finishes the best few of the last moves
+- Every recipe that a run finishes counts as found if it fits, whether it was searched for or
+  written again, and with a fused step or without. A search only finishes the best of the last moves
   that it scores.
 - The line `Without fused steps` gives the cheapest recipe with no fused step that this run found
   within the limit. That includes the winner written in plain steps, if that keeps to the limit and
@@ -81,7 +81,7 @@
 - A search uses four temporaries at most, whatever the limit. Writing fused steps out may take one
   more, or two with narrow words.
 - The same command line always prints the same output, apart from the times that `--time` adds.
-- A default run takes under a second on four cores.
+- A default run takes under a second on four cores, at any word size.
 - The estimate is for one level of the recipe, with schoolbook multiplication for its products. It
   counts each step's extra word and adding up the answer, but not calls or copies, so the measured
   crossover is somewhat later.

@@ -92,6 +92,11 @@ fused steps. So adding an option never gives a dearer winner or loses one, and i
 second. But the search doesn't aim at the fused prices, so give realistic ones for the plain steps
 too.
 
+A fused step that costs more than its shifts and additions is written as those, if a buffer is free
+within your limit and the values fit. The cost without fused steps is that of the cheapest plain
+recipe in this run, which may be the winner written out. So it can be lower than what a run with
+neither option prints, and it's never higher.
+
 ## Words that aren't 64 bits
 Give the number of bits that your library keeps in each word. Then n counts those words, your costs
 are for one of them, and Widths says what to allocate.
@@ -115,7 +120,15 @@ with 1. Default runs reach these sizes:
 
 | Word bits | 8 | 16 | 28 | 30 | 32 | 60 |
 |-|-|-|-|-|-|-|
-| Pieces | 4 4 | 6 5 | 7 7 | 8 7 | 8 7 | 10 10 |
+| Pieces | 4 4 | 6 5 | 8 7 | 8 8 | 8 8 | 11 10 |
+
+The search is a heuristic, so near those sizes **a wider word can still get a dearer recipe, or
+none**. `8 7` costs 2510n at 25 bits and 3298n at 26, and `11 10` has a recipe at 60 bits but not at
+64. If that happens, try these:
+- A `--word-bits` that's a few less than yours. That recipe's steps and widths hold for your words
+  too, with your own X.
+- `--buffers 4`, which is never worse, and lists what it found with fewer temporaries.
+- A larger `--budget`, or `--points` with just the points that won at another size.
 
 ## What's proved
 These hold of every run that prints a recipe, with fused steps or without. None says that a recipe
@@ -133,13 +146,15 @@ the recipe into text are only tested. The numbers are those of the rules in NOTE
   `fits_extra_word` in src/word_size.stet.
 - **The winner is the cheapest found (4), in part.** A run makes many searches, and each hands in at
   most one recipe, its *find*. Writing those again with fused steps gives more finds. It's proved
-  that the winner keeps to your buffer limit, and that no find within that limit is cheaper at your
-  costs. The line `Without fused steps` gives the cheapest of the searches' own finds within the
-  limit, and the winner is no dearer. See `hold_contest` in src/contest.stet, and src/prices.stet.
+  that the winner keeps to your buffer limit, that no find within that limit is cheaper at your
+  costs, and that there's a winner if there's such a find. The line `Without fused steps` gives the
+  cheapest find within the limit that has no fused step, and the winner is no dearer. See
+  `hold_contest` in src/contest.stet, and src/prices.stet.
 
-  That the best recipe found is the one handed in isn't proved, and **with narrow words it can be
-  false**. A recipe that fits may be dropped, so that the run prints a dearer one, or says that it
-  found none. REVIEWS.md has examples.
+  When one find is written again, it's proved that each untangling which is finished and fits, with
+  the plain evaluation, is kept unless another is as good. See `Lead.retraced` and `Lead.fused` in
+  src/fusing.stet. Collecting those from the cores is only tested, and so is that each search hands
+  in the cheapest of its untanglings that fit.
 - **It uses only the candidate points (5).** The points that are listed for a recipe are all
   candidates, and the two factors of each product are the operands' values at its point. That rests
   on a check of each recipe before it's printed. See `evaluates_at_its_points` in src/design.stet.
@@ -173,17 +188,22 @@ A failure of any of these would stop the program before it printed anything.
 ## What's only tested
 - The search. Tests check that it finds recipes, and how cheap they are. It's tested to give the
   same moves, costs and counts as a plain one that plans every move step by step, in
-  src/plain_search.tests. It tells states apart by 64-bit hashes. A collision could change which
-  recipe is found, but it would do so on every run, and couldn't let a wrong one be printed.
+  src/plain_search.tests, whichever of its untanglings fit. It tells states apart by 64-bit hashes.
+  A collision could change which recipe is found, but it would do so on every run, and couldn't let
+  a wrong one be printed.
 - Which points are the default candidates, and that they give a recipe for up to 18 products.
 - That a higher buffer limit never gives a dearer winner, or none (7). It's proved that a run's
   winner is its cheapest find. That it has all of a lower limit's finds is tested at every limit,
   for drawn points, costs and budgets.
 - That adding a fused option never gives a dearer winner, or none (8), and that the cost without
-  fused steps is what a run with neither option prints. Both are tested for drawn points, costs,
-  budgets and limits. How cheap fused recipes are, and how ties go, are tested on examples.
+  fused steps is at most what a run with neither option prints. Both are tested for drawn points,
+  costs, budgets and limits. How cheap fused recipes are, and how ties go, are tested on examples.
+- That the winner has no fused step that should have been written out (10), and that the cost
+  without fused steps is at most that of the winner in plain steps. Drawn winners are written out by
+  other code, in src/written_out.tests.
 - That `--word-bits 64` gives the recipe, cost and estimate of a run without it, and that narrow
   words get a recipe where one just fits. Rules 7 and 8 are tested with narrow words too.
+  test/common_words.py checks the costs of default runs at six word sizes.
 - That every search's outcome comes back from its core, and that the output doesn't depend on how
   many cores there are.
 - Reading the command line, and turning the recipe and its numbers into text. test/printed.py
@@ -214,6 +234,7 @@ the cores, and each has its own caches and beam, so fewer take less memory. The 
 | beam, filing, layer, supports | Taking the levels in turn, and expanding their states |
 | tickets, scoring, ranking | Finding a level's best moves, and putting them in order |
 | retrace, fusing | Writing the best finds again with fused steps |
+| unfusing, contenders | Writing fused steps out as plain ones, and keeping the best of all those recipes |
 | draft, temporaries, shortlist, design | Counting each find's steps, and turning the best into verified recipes |
 | costs, point_sets, contest, crew | Sharing out the budget and the cores, and picking the winner |
 | words, schoolbook, digit_products | Arithmetic on word arrays |

@@ -1,5 +1,7 @@
 # Reviews
 
+Bugs 1 to 4 below have since been fixed.
+
 ## 2027-01-09, at 1444f95
 Two bugs, both with narrow words. Neither prints a wrong recipe.
 

@@ -58,7 +58,7 @@ pub fn Draft.machine(self, temporaries: Size) -> Machine {
 // enough to rank it, and takes much less time than verifying it.
 pub type Find {
   pub readonly draft: Frozen<Draft>,
-  pub readonly moves: List<Move>,
+  pub readonly moves: List<Move>,  // that it was first written from, for this machine
   pub readonly machine: Machine,
   pub readonly sketch: Sketch,
   pub readonly cost: Int,
