@@ -172,6 +172,7 @@ test "a point whose product outgrows the word is left out, and too few are refus
     ])
     expect_refusal("2 2 --points 0,16,inf --word-bits 8", 1, "a larger --word-bits")
     expect_refusal("8 8 --word-bits 16 --buffers {each(0, 1)}", 1, "a larger --word-bits")
+    expect_refusal("8 7 --word-bits 8", 1, "one extra word")
     expect run_command("2 2 --points 0,16,inf --budget 0 --word-bits 9").exit_code == 0
 
     // These words are wide enough, but the search's limit stays.
