@@ -250,6 +250,7 @@ test "a wrong command line exits with 2" with scenarios {
     expect_refusal("1 3", 2, "LEFT")
     expect_refusal("3 3 --points 0,1,-1,inf", 2, "at least LEFT + RIGHT - 1 points")
     expect_refusal("2 2 --points 0,1,2/2", 2, "must be different points")
+    expect_refusal("2 2 --points 0,1,1/2,2/4", 2, "must be different points")
     expect_refusal("2 2 --multiply 0", 2, "--multiply")
     expect_refusal("2 2 --add -1", 2, "--add")
     expect_refusal("2 2 --buffers -1", 2, "--buffers")
