@@ -1,8 +1,9 @@
 // Writes the program that combines an operand's pieces into its value at each point.
 import ./costs { Costs, Fusions }
 import ./digits { Digits }
+import ./magnitudes { max_extra_bits }
 import ./point { Point }
-import ./program { Operation, Program, Step, Term, combination, max_extra_bits }
+import ./program { Operation, Program, Step, Term, combination }
 import ./recipe { Pieces }
 import ./symbolic { Flaw, fit_widths, unknowns }
 

@@ -1,8 +1,8 @@
 // How large a multiple of a row a buffer's extra word can hold. This steers the search toward
 // recipes that fit narrow words. It only sees one value at a time, so src/word_size has the last
 // word on each recipe.
+import ./magnitudes { max_extra_bits }
 import ./point { Point }
-import ./program { max_extra_bits }
 import ./recipe { Shape }
 import ./row { Row, bits_in }
 import ./word_size { WordBits }

@@ -7,6 +7,7 @@ import io
 import ./contest { Request, hold_contest }
 import ./costs { Cost, Costs, Fusions, ProductCost }
 import ./listing { recipe_text }
+import ./magnitudes { max_weight_bits }
 import ./point { Points, default_candidates }
 import ./recipe { Pieces, Shape }
 import ./summary { checks_text, estimate_text, search_text, table_sizes }
@@ -67,7 +68,7 @@ fn Options.request(self) -> Request {
 }
 
 table NoRecipe | message: LogLine {
-  too_wide     | "these points are too large for the search, which needs their powers to fit in 55 bits. Try fewer pieces or smaller points"
+  too_wide     | "these points are too large for the search, which needs their powers to fit in {max_weight_bits} bits. Try fewer pieces or smaller points"
   narrow_word  | "too few of these points have products that fit in one extra word. Try fewer pieces, smaller points or a larger --word-bits"
   no_temporary | "no recipe without a temporary was found. Try --buffers 1, other points or a larger budget"
   not_found    | "no recipe was found whose values fit in one extra word. Try fewer pieces, smaller points or a larger budget"

@@ -1,4 +1,5 @@
 // The points at which an operand, read as a polynomial in its pieces, is evaluated.
+import ./magnitudes { roomy_weight_bits }
 import ./proofs/points { weights_of }
 import ./word_size { WordBits }
 
@@ -85,7 +86,7 @@ pub fn default_candidates(count: Size, word_bits: WordBits) -> List<Point> {
 // a word.
 pub fn usual_points(count: Size, degree: Size, word_bits: WordBits = 64) -> List<Point> {
   var points: List<Point> = [Point { numerator: 0, denominator: 1 }, infinity]
-  for bits in 0..=min(max_weight_bits, word_bits - 1) / degree {
+  for bits in 0..=min(roomy_weight_bits, word_bits - 1) / degree {
     if points.size < count { add_family(edit points, 1 << bits, 1) }
   }
 
@@ -102,13 +103,11 @@ pub fn usual_points(count: Size, degree: Size, word_bits: WordBits = 64) -> List
   points
 }
 
-const max_weight_bits = 45
-
 // Whether the point's powers up to `degree` leave room for untangling, which in a narrow word takes
 // about a quarter of its bits.
 pub fn Point.leaves_room(self, degree: Size, word_bits: WordBits = 64) -> Bool {
   power = max(@numerator.abs(), @denominator).checked_pow(degree) else return false
-  power <= 1 << min(max_weight_bits, 3 * word_bits / 4)
+  power <= 1 << min(roomy_weight_bits, 3 * word_bits / 4)
 }
 
 // Adds a fraction, its reciprocal and their negatives, whose values have much in common.

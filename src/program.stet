@@ -1,4 +1,5 @@
 // A straight run of additions, shifts and exact divisions on numbered buffers.
+import ./magnitudes { max_extra_bits }
 
 pub type Bits = Int where 0 < it < 63
 pub type Divisor = Int where it > 1 and it % 2 == 1
@@ -34,9 +35,6 @@ fn may_write(operation: Operation, target: Size) -> Bool {
     true
   }
 }
-
-// With a sign bit, this many extra bits still fit in one word.
-pub const max_extra_bits = 62
 
 pub type ExtraBits = Int where 0 <= it <= max_extra_bits
 

@@ -1,12 +1,8 @@
 // Untangling is row reduction. Each buffer holds a sum of multiples of the answer's coefficients,
 // which is a row of a matrix, and the job is done when every row is a single 1.
 
+import ./magnitudes { max_row_bits, max_weight_bits }
 import ./words { inverse_of }
-
-// The search keeps the magnitudes in a buffer's row below 2^56 in total. A coefficient of the
-// answer is a sum of at most 15 products at any size that gets this far, and a value partway
-// through a move can be three times as large. That still fits in a buffer's extra word.
-const max_bits = 56
 
 // A row without its common factor, which is kept apart as the buffer's scale. The first entry that
 // isn't 0 is positive.
@@ -20,7 +16,7 @@ pub fn Row.empty() -> Row { Row {} }
 
 // The row of a point's weights, or none if they're too large.
 pub fn Row.of(take entries: List<Int>) -> Row? {
-  if entries.sum(entry => i128(entry).abs()) >= 1 << (max_bits - 1) { return none }
+  if entries.sum(entry => i128(entry).abs()) >= 1 << max_weight_bits { return none }
 
   var row = Row { entries }
   _ = row.normalize()
@@ -31,7 +27,7 @@ pub inline fn bits_in(number: Int) -> Int { 64 - number.abs().leading_zeros() }
 pub inline fn odd_part(number: Int) -> Int { number.abs() >> number.trailing_zeros() }
 
 // The most bits that the scale of a buffer with this row may have.
-pub inline fn Row.room(self) -> Int { max_bits - @bits }
+pub inline fn Row.room(self) -> Int { max_row_bits - @bits }
 
 // Whether a buffer can hold this row at a scale of that many bits.
 pub inline fn Row.has_room_for(self, scale_bits: Int) -> Bool { scale_bits <= @room() }

@@ -1,9 +1,10 @@
 // Runs a program on unknowns. Every step is linear, so a buffer always holds a sum of multiples of
 // the unknowns, and one run covers all operands.
+import ./magnitudes { max_extra_bits }
 import ./meaning { written }
 import ./proofs/forms as checks
 import ./proofs/products
-import ./program { ExtraBits, Operation, Program, Step, Width, buffers_needed, max_extra_bits }
+import ./program { ExtraBits, Operation, Program, Step, Width, buffers_needed }
 
 // How many times each unknown is in a value. No unknown is negative.
 pub type Form = List<Int>
