@@ -81,9 +81,7 @@ pub type Catalog {
   source_ids: Table<SourceId> = Table(0),
 }
 
-pub fn Catalog.new(costs: Costs, headroom: Headroom = Headroom {}) -> Catalog {
-  Catalog { costs, headroom }
-}
+pub fn Catalog.new(costs: Costs, headroom: Headroom) -> Catalog { Catalog { costs, headroom } }
 
 pub fn Catalog.row_id(edit self, row: Row) -> RowId {
   hash = row.hash() | 1

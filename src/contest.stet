@@ -10,7 +10,7 @@ import ./crew { Job, search_all }
 import ./design { Design }
 import ./draft { Draft, Find }
 import ./fusing { fuse }
-import ./headroom { Headroom }
+import ./headroom { lacks_headroom }
 import ./plan { Machine, max_temporaries }
 import ./point { Point }
 import ./point_sets { point_sets }
@@ -25,16 +25,14 @@ pub data Request {
   costs: Costs,
   buffer_limit: Size,  // temporaries
   budget: Size,        // moves to try
-  word_bits: WordBits = 64,
+  word_bits: WordBits,
 }
-
-fn Request.headroom(self) -> Headroom { Headroom { word_bits: @word_bits, shape: @shape } }
 
 // The candidates, without those whose products outgrow a narrow word.
 pub fn Request.fitting_candidates(self) -> List<Point> {
   claim every point in result { @candidates.has(point) }
 
-  @candidates.filter(point => not @headroom().rules_out(point))
+  @candidates.filter(point => not lacks_headroom(point, @shape, @word_bits))
 }
 
 // The best recipes that a contest found, and what finding them took. A recipe is only left out if

@@ -15,13 +15,15 @@ test "a contest keeps to its points, budget and buffer limit, and the cheapest w
   costs = each(Costs { ..drawn, fusions: Fusions {} }, drawn)
   shape = Shape { left: 2, right: 2 + Int(is_larger) }
   var rng = random.new(seed)
-  candidates = rng.sample(usual_points(16, 20), shape.coefficient_count() + Int(extra_points) % 4)
+  candidates =
+    rng.sample(usual_points(16, 20, 64), shape.coefficient_count() + Int(extra_points) % 4)
   request = Request {
     shape,
     candidates,
     costs,
     buffer_limit: Int(limit) % 6,
     budget: 150 * Int(budget),
+    word_bits: 64,
   }
 
   findings = hold_contest(request)
@@ -46,10 +48,11 @@ fn drawn_request(seed: u32, costs: Costs) -> Request {
   size = shape.coefficient_count()
   Request {
     shape,
-    candidates: rng.sample(usual_points(rng.between(size + 3, 40), 12), size + rng.below(4)),
+    candidates: rng.sample(usual_points(rng.between(size + 3, 40), 12, 64), size + rng.below(4)),
     costs: if rng.below(2) == 0 { costs } else { Costs { ..typical_costs, add: rng.below(9) } },
     buffer_limit: 0,
     budget: rng.below(1 << rng.between(8, 19)),
+    word_bits: 64,
   }
 }
 
@@ -57,7 +60,7 @@ fn drawn_request(seed: u32, costs: Costs) -> Request {
 fn narrow_request(seed: u32, costs: Costs) -> Request {
   var request = drawn_request(seed, costs), rng = random.stream(seed, 2)
   size = request.shape.coefficient_count()
-  request.candidates = usual_points(size + rng.below(4), 20)
+  request.candidates = usual_points(size + rng.below(4), 20, 64)
   request.word_bits = rng.between(8, max(8, 3 * size - 6))
   request
 }
@@ -198,10 +201,11 @@ test "the moves that one number of temporaries leaves unspent don't go to anothe
   size = 2 * pieces - 1
   expect_no_find_lost(Request {
     shape: Shape { left: pieces, right: pieces },
-    candidates: usual_points(size + 1, size - 1),
+    candidates: usual_points(size + 1, size - 1, 64),
     costs: typical_costs,
     buffer_limit: 0,
     budget: 60 * size.pow(4) * each(3, 9),
+    word_bits: 64,
   })
 }
 
@@ -212,6 +216,7 @@ test "the points are chosen by what the whole recipe costs" {
     costs: typical_costs,
     buffer_limit: 1,
     budget: 750_000,
+    word_bits: 64,
   })
 
   expect findings.set_count == 35
@@ -224,10 +229,11 @@ test "a set that leaves room is tried, even if the budget only covers a simpler 
   eights = points_of("8,-8,1/8,-1/8")
   findings = hold_contest(Request {
     shape: Shape { left: 10, right: 9 },
-    candidates: usual_points(18, 17) + eights,
+    candidates: usual_points(18, 17, 64) + eights,
     costs: typical_costs,
     buffer_limit: each(0, 1),
     budget: 0,
+    word_bits: 64,
   })
 
   expect findings.set_count == 2
@@ -252,10 +258,11 @@ test "so is one that leaves room in a narrow word" {
 test "a temporary is used only if it's allowed and it pays" {
   findings = hold_contest(Request {
     shape: Shape { left: 4, right: 4 },
-    candidates: usual_points(7, 6),
+    candidates: usual_points(7, 6, 64),
     costs: typical_costs,
     buffer_limit: 1000,
     budget: 150_000,
+    word_bits: 64,
   })
 
   frugal = cheapest_within(findings.designs, 0) else panic("none without a temporary")
@@ -271,7 +278,7 @@ test "the shortlist has the design that would win among all the finds, for each 
   var rng = random.new(seed)
   shape = Shape { left: rng.between(2, 3), right: rng.between(2, 4) }
   costs = Costs { ..typical_costs, shift: if has_ties { 0 } else { rng.below(9) } }
-  candidates = rng.sample(usual_points(16, 20), shape.coefficient_count() + 1)
+  candidates = rng.sample(usual_points(16, 20, 64), shape.coefficient_count() + 1)
   budget = 200 * shape.coefficient_count().pow(4)
   finds = run_race(Request {
     shape,
@@ -279,6 +286,7 @@ test "the shortlist has the design that would win among all the finds, for each 
     costs,
     buffer_limit: 4,
     budget: min(budget, 34_000),
+    word_bits: 64,
   }).finds
 
   all = finds.map(find => find.design())

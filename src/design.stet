@@ -54,7 +54,7 @@ pub fn Design.new(
   take points: List<Point>,
   take verified: Verified,
   costs: Costs,
-  word_bits: WordBits = 64,
+  word_bits: WordBits,
 ) -> Design {
   claim if succeeds { result.word_bits == word_bits }
   claim if succeeds {

@@ -20,6 +20,7 @@ pub type Draft {
   pub readonly points: List<Point>,
   pub readonly costs: Costs,
   pub readonly word_bits: WordBits,
+  pub readonly headroom: Headroom,
   pub readonly start: Tableau,
   pub readonly left: Program,
   pub readonly right: Program,
@@ -30,7 +31,7 @@ pub fn Draft.of(
   shape: Shape,
   take points: List<Point>,
   costs: Costs,
-  word_bits: WordBits = 64,
+  word_bits: WordBits,
   fusions: Fusions = Fusions {},
 ) -> Draft? {
   require points.size == shape.coefficient_count()
@@ -44,14 +45,21 @@ pub fn Draft.of(
   start = try Tableau.of(points)
   left = evaluate(points, shape.left, costs, fusions) catch _ { return none }
   right = evaluate(points, shape.right, costs, fusions) catch _ { return none }
-  Draft { shape, points, costs, word_bits, start, left, right }
+  Draft {
+    shape,
+    points,
+    costs,
+    word_bits,
+    headroom: Headroom(word_bits, shape),
+    start,
+    left,
+    right,
+  }
 }
-
-fn Draft.headroom(self) -> Headroom { Headroom { word_bits: @word_bits, shape: @shape } }
 
 // A machine for this draft's untangling, with no fused steps.
 pub fn Draft.machine(self, temporaries: Size) -> Machine {
-  Machine { costs: @costs, product_count: @points.size, temporaries, headroom: @headroom() }
+  Machine { costs: @costs, product_count: @points.size, temporaries, headroom: @headroom }
 }
 
 // What one search found: all the steps of a recipe, up to the signs in its untangling. That's
@@ -167,7 +175,7 @@ fn Find.recipe(self) -> Recipe {
 // Whether the recipe fits the draft's words.
 pub fn Find.fits(self) -> Bool {
   // Writing a recipe out is slow.
-  if @draft.headroom().is_ample() { return true }
+  if @draft.headroom.is_ample() { return true }
 
   recipe = @recipe() catch flaw { panic("a recipe failed verification: {flaw}") }
   recipe.fits(@draft.word_bits)
@@ -175,7 +183,7 @@ pub fn Find.fits(self) -> Bool {
 
 // Whether the recipe that these moves finish fits the draft's words.
 pub fn fits_words(draft: Frozen<Draft>, moves: [Move], machine: Machine) -> Bool {
-  draft.headroom().is_ample() or Find(draft, moves, machine).fits()
+  draft.headroom.is_ample() or Find(draft, moves, machine).fits()
 }
 
 // Whether this leaves no reason to want the other, whatever the buffer limit, and with or without

@@ -4,7 +4,7 @@ import ./symbolic { trace_program }
 
 test "each result is the operand's value at its point" (choices: List<u8>, size: u8) {
   pieces = 2 + Int(size) % 7
-  usual = usual_points(48, 20)
+  usual = usual_points(48, 20, 64)
   points = Set.of(choices.map(choice => usual[Int(choice) % usual.size])).keys()
   program = evaluate(points, pieces, typical_costs)
   expect trace_program(program, unknowns(pieces)) == points.filter_map(at => at.weights(pieces))
@@ -28,7 +28,7 @@ test "fused steps give the same values, and each kind that's added is only used 
   prices: [u8; 4],
 ) {
   pieces = 2 + Int(size) % 7
-  usual = usual_points(48, 20)
+  usual = usual_points(48, 20, 64)
   points = Set.of(choices.map(choice => usual[Int(choice) % usual.size])).keys()
   both = Fusions { add_shifted: prices[0] % 12, add_multiple: prices[1] % 12 }
   costs = Costs { ..typical_costs, add: prices[2] % 6, shift: prices[3] % 6, fusions: both }

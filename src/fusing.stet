@@ -50,8 +50,8 @@ fn elimination_leads(drafts: [Frozen<Draft>]) -> List<Lead> {
 
   var leads = List<Lead>()
   for place, draft in drafts.first_items(max_width) {
-    machine = Machine { costs: draft.costs, product_count: draft.points.size, temporaries: 1 }
-    var catalog = Catalog(draft.costs), eliminator = Eliminator()
+    machine = Machine { ..draft.machine(1), headroom: :ample }
+    var catalog = Catalog(machine.costs, machine.headroom), eliminator = Eliminator()
     start = catalog.first_state(draft.start)
     if eliminator.finish(start, Int.max_value(), machine, edit catalog) is none { continue }
     find = Find(draft, eliminator.moves, machine)

@@ -4,16 +4,17 @@ import ./draft { fits_words }
 import ./point { usual_points }
 import ./point_sets { point_sets }
 import ./recipe { Shape }
-import ./samples { fused_costs, typical_costs }
+import ./samples { fused_costs, typical_costs, wide_machine }
 import ./search { Searcher }
 
 // A short search's find for each of several sets, with each number of temporaries up to `limit`.
 fn searched(costs: Costs, limit: Size) -> List<Find> {
-  var searcher = Searcher(costs), finds = List<Find>()
-  for points in point_sets(usual_points(9, 4), 5, 3) {
-    draft = Frozen.of(Draft.of(Shape { left: 3, right: 3 }, points, costs) else panic("too wide"))
+  var searcher = Searcher(costs, :ample), finds = List<Find>()
+  for points in point_sets(usual_points(9, 4, 64), 5, 3) {
+    draft =
+      Frozen.of(Draft.of(Shape { left: 3, right: 3 }, points, costs, 64) else panic("too wide"))
     for temporaries in 0..=limit {
-      machine = Machine { costs, product_count: 5, temporaries }
+      machine = wide_machine(costs, 5, temporaries)
       found = searcher.search(draft.start, points, machine, 500).cheapest else continue
       finds.push(Find(draft, found.moves, machine))
     }
@@ -61,7 +62,7 @@ fn drawn_draft(seed: u32) -> Frozen<Draft> {
   fusions = Fusions { add_shifted: rng.below(16), add_multiple: rng.below(32) }
   costs = Costs { ..typical_costs, add: rng.between(1, 4), shift: rng.between(1, 10), fusions }
   word_bits = if rng.below(4) == 0 { 64 } else { rng.between(8, 2 * size + 3) }
-  points = rng.sample(usual_points(size + 6, 20), size)
+  points = rng.sample(usual_points(size + 6, 20, 64), size)
   Frozen.of(Draft.of(shape, points, costs, word_bits) else panic("too wide"))
 }
 

@@ -7,24 +7,27 @@ import ./recipe { Shape }
 import ./row { Row, bits_in }
 import ./word_size { WordBits }
 
-// The shape doesn't matter with 64-bit words, where the search's own limit comes first.
-pub data Headroom { word_bits: WordBits = 64, shape: Shape = Shape { left: 2, right: 2 } }
+// It's ample if every recipe that verifies fits the words. Then only the search's own limit counts.
+pub type Headroom = ample | narrow(word_bits: WordBits, shape: Shape)
 
-// Whether every recipe that verifies fits these words.
-pub inline fn Headroom.is_ample(self) -> Bool { @word_bits > max_extra_bits }
+pub fn Headroom.new(word_bits: WordBits, shape: Shape) -> Headroom {
+  if word_bits > max_extra_bits { :ample } else { :narrow(word_bits, shape) }
+}
 
-// The largest scale at which a row fits. It's 0 if none does.
+pub inline fn Headroom.is_ample(self) -> Bool { self is :ample }
+
+// The largest scale at which the extra word has room for a row. It's 0 if it has none.
 pub fn Headroom.largest_scale(self, row: Row) -> Int {
-  if @is_ample() { return Int.max_value() }
+  :narrow(word_bits, shape) = self else return Int.max_value()
 
   var above = 0, below = 0
   for power, entry in row.entries {
     // A coefficient of the answer is the sum of this many products of two pieces.
-    products = min(min(power + 1, row.entries.size - power), min(@shape.left, @shape.right))
+    products = min(min(power + 1, row.entries.size - power), min(shape.left, shape.right))
     if entry > 0 { above += entry * products } else { below -= entry * products }
   }
 
-  (1 << (@word_bits - Int(below > 0))) / max(above, below)
+  (1 << (word_bits - Int(below > 0))) / max(above, below)
 }
 
 // The largest scale at which a move may use a row. That keeps to the search's own limit too.
@@ -39,7 +42,7 @@ pub inline fn Headroom.most_twos(self, row: Row, odd: Int) -> Int {
 
 // Whether the product at this point needs more than its extra word. It's false of a point that's
 // too large for the search anyway.
-pub fn Headroom.rules_out(self, point: Point) -> Bool {
-  weights = point.weights(@shape.coefficient_count()) else return false
-  @largest_scale(Row.of(weights) else return false) == 0
+pub fn lacks_headroom(point: Point, shape: Shape, word_bits: WordBits) -> Bool {
+  weights = point.weights(shape.coefficient_count()) else return false
+  Headroom(word_bits, shape).largest_scale(Row.of(weights) else return false) == 0
 }

@@ -3,7 +3,7 @@ import ./recipe { verify }
 import ./samples { fused_costs, fused_karatsuba, karatsuba, points_of, toom_3, typical_costs }
 
 test "Karatsuba's recipe in full" {
-  design = Design(points_of("0,-1,inf"), verify(karatsuba()), typical_costs)
+  design = Design(points_of("0,-1,inf"), verify(karatsuba()), typical_costs, 64)
 
   expect recipe_text(design) == """
     Split into pieces of n words, where X = 2^(64n)
@@ -39,7 +39,7 @@ test "Karatsuba's recipe in full" {
 }
 
 test "shifts, divisions and temporaries" {
-  design = Design(points_of("0,1,-1,2,inf"), verify(toom_3()), typical_costs)
+  design = Design(points_of("0,1,-1,2,inf"), verify(toom_3()), typical_costs, 64)
 
   line = each(
     "Untangle (8 additions, 3 shifts, 1 division)",
@@ -53,7 +53,7 @@ test "shifts, divisions and temporaries" {
 }
 
 test "each form of fused step, counted only under its own kind" {
-  design = Design(points_of("0,-3,inf"), verify(fused_karatsuba()), fused_costs)
+  design = Design(points_of("0,-3,inf"), verify(fused_karatsuba()), fused_costs, 64)
 
   line = each(
     "Evaluate a (1 addition, 0 shifts, 0 divisions, 1 shifted addition, 0 multiplied additions)",
@@ -72,6 +72,7 @@ test "a heading counts just the fused kinds that are on offer, even at 0" {
     (Fusions { add_shifted: 0 }, "0 shifted additions"),
     (Fusions { add_multiple: 0 }, "0 multiplied additions"),
   )
-  design = Design(points_of("0,-1,inf"), verify(karatsuba()), Costs { ..typical_costs, fusions })
+  design =
+    Design(points_of("0,-1,inf"), verify(karatsuba()), Costs { ..typical_costs, fusions }, 64)
   expect recipe_text(design).lines().has("Untangle (2 additions, 0 shifts, 0 divisions, {ending})")
 }

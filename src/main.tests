@@ -217,7 +217,7 @@ test "--word-bits 64 changes only the widths and the trial's line" with scenario
 test "the default candidates are the usual points, with ±8 and ±1/8 for 17 and 18 products" {
   (left, right) = (each(2..=17), each(2..=17))
   products = left + right - 1
-  var expected = usual_points(products + 4, products - 1)
+  var expected = usual_points(products + 4, products - 1, 64)
   if products is 17 | 18 { expected.extend(points_of("8,-8,1/8,-1/8")) }
   expect Options { left, right, points: none, time: false }.request().candidates == expected
 }

@@ -5,6 +5,7 @@ import ./plain_tableau { each_tactic }
 import ./plan { Plan }
 import ./point { usual_points }
 import ./row { Row }
+import ./samples { wide_machine }
 import ./table { Table, key_of }
 import ./tableau { Move, Tableau }
 
@@ -26,9 +27,12 @@ fn plain_moves(tableau: Tableau, target: Size, source: Size, edit plan: Plan) ->
 }
 
 test "along any run of moves, a pair offers the plain tableau's" (seed: u32, costs: Costs) {
-  var rng = random.new(seed), catalog = Catalog(costs), offers = Offers(), pairs = Table(no_pair)
-  points = rng.sample(usual_points(rng.between(6, 30), 6), rng.between(3, 5))
-  machine = Machine { costs, product_count: points.size, temporaries: rng.below(5) }
+  var rng = random.new(seed)
+  var catalog = Catalog(costs, :ample)
+  var offers = Offers()
+  var pairs = Table(no_pair)
+  points = rng.sample(usual_points(rng.between(6, 30), 6, 64), rng.between(3, 5))
+  machine = wide_machine(costs, points.size, rng.below(5))
   setting = Setting { machine, outlook: Outlook(points, costs) }
   var tableau = Tableau.of(points) else return
   var plan = Plan(machine), state = catalog.first_state(tableau)

@@ -38,8 +38,8 @@ pub data Machine {
   costs: Costs,
   product_count: Size,
   temporaries: Size,
+  headroom: Headroom,
   fusions: Fusions = Fusions {},
-  headroom: Headroom = Headroom {},
 } where temporaries <= max_temporaries
 
 // A target that would end up negative is negated for nothing, by turning a subtraction around.

@@ -1,4 +1,4 @@
-import ./samples { fused_costs, step, typical_costs }
+import ./samples { fused_costs, step, typical_costs, wide_machine }
 import ./symbolic { Form, form_after, store }
 
 fn row_of(take entries: List<Int>) -> Row { Row.of(entries) else panic("the row is too large") }
@@ -20,7 +20,7 @@ fn planned(
   costs: Costs = typical_costs,
 ) -> (Plan, Row)? {
   var reduced = Row.empty()
-  var plan = Plan(Machine { costs, product_count: 2, temporaries, fusions: costs.fusions })
+  var plan = Plan(Machine { ..wide_machine(costs, 2, temporaries), fusions: costs.fusions })
   cancellation = try reduced.set_to_reduced(target, source, 0)
   plan.start(Scaled { buffer: 0, scale: scales.0 }, Scaled { buffer: 1, scale: scales.1 }, Stash {})
   if plan.cancel(target, source, cancellation, tactic) { (plan, reduced) } else { none }

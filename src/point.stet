@@ -84,7 +84,7 @@ pub fn default_candidates(count: Size, word_bits: WordBits) -> List<Point> {
 // The first `count` of 0, infinity, 1, -1, 2, -2, 1/2, -1/2, 4 and so on. A power of two only takes
 // shifts, so those are used while their powers up to `degree` leave room for untangling, and fit in
 // a word.
-pub fn usual_points(count: Size, degree: Size, word_bits: WordBits = 64) -> List<Point> {
+pub fn usual_points(count: Size, degree: Size, word_bits: WordBits) -> List<Point> {
   var points: List<Point> = [Point { numerator: 0, denominator: 1 }, infinity]
   for bits in 0..=min(roomy_weight_bits, word_bits - 1) / degree {
     if points.size < count { add_family(edit points, 1 << bits, 1) }
@@ -105,7 +105,7 @@ pub fn usual_points(count: Size, degree: Size, word_bits: WordBits = 64) -> List
 
 // Whether the point's powers up to `degree` leave room for untangling, which in a narrow word takes
 // about a quarter of its bits.
-pub fn Point.leaves_room(self, degree: Size, word_bits: WordBits = 64) -> Bool {
+pub fn Point.leaves_room(self, degree: Size, word_bits: WordBits) -> Bool {
   power = max(@numerator.abs(), @denominator).checked_pow(degree) else return false
   power <= 1 << min(roomy_weight_bits, 3 * word_bits / 4)
 }

@@ -12,15 +12,15 @@ expect Point { numerator: 0, denominator: 1 }.weights(3) == [1, 0, 0]
 expect infinity.weights(3) == [0, 0, 1]
 expect Point { numerator: 1 << 40, denominator: 1 }.weights(3) is none
 
-expect "{Points { all: usual_points(10, 6) }}" == "0,inf,1,-1,2,-2,1/2,-1/2,4,-4"
-expect "{Points { all: usual_points(14, 20)[10..].map(point => point) }}" == "1/4,-1/4,3,-3"
+expect "{Points { all: usual_points(10, 6, 64) }}" == "0,inf,1,-1,2,-2,1/2,-1/2,4,-4"
+expect "{Points { all: usual_points(14, 20, 64)[10..].map(point => point) }}" == "1/4,-1/4,3,-3"
 
 // 4^8 is too large for a 16-bit word.
 expect "{Points { all: usual_points(10, 8, 16) }}" == "0,inf,1,-1,2,-2,1/2,-1/2,3,-3"
-expect usual_points(10, 8, 17) == usual_points(10, 8)
+expect usual_points(10, 8, 17) == usual_points(10, 8, 64)
 
-expect Point { numerator: -8, denominator: 1 }.leaves_room(15)
-expect not Point { numerator: 1, denominator: 8 }.leaves_room(16)
-expect not Point { numerator: 1 << 40, denominator: 1 }.leaves_room(2)
+expect Point { numerator: -8, denominator: 1 }.leaves_room(15, 64)
+expect not Point { numerator: 1, denominator: 8 }.leaves_room(16, 64)
+expect not Point { numerator: 1 << 40, denominator: 1 }.leaves_room(2, 64)
 expect Point { numerator: 4, denominator: 1 }.leaves_room(12, 32)
 expect not Point { numerator: 4, denominator: 1 }.leaves_room(13, 32)

@@ -10,7 +10,7 @@ expect sets_of("0,1,inf,4000000000", 3, 9) == ["inf,0,1"]
 expect sets_of("0,1,4000000000", 3, 9).is_empty()
 
 test "with room for them, every set comes up once" {
-  sets = point_sets(usual_points(9, 4), 5, 1000)
+  sets = point_sets(usual_points(9, 4, 64), 5, 1000)
   expect sets.size == 126
   expect Set.of(sets).size == 126
   expect sets.all(set => Set.of(set).size == 5)

@@ -23,9 +23,9 @@ fn held_in_stock(stock: Stock) -> List<(Int, Int)?> {
 
 test "along any run of moves, the quotes agree with the plans" (seed: u32, costs: Costs) {
   var rng = random.new(seed)
-  points = rng.sample(usual_points(rng.between(6, 60), 6), rng.between(3, 5))
+  points = rng.sample(usual_points(rng.between(6, 60), 6, 64), rng.between(3, 5))
   shape = Shape { left: 2, right: points.size - 1 }
-  headroom = Headroom { word_bits: each(64, 8 + Int(seed) % 24), shape }
+  headroom = Headroom(each(64, 8 + Int(seed) % 24), shape)
   machine = Machine { costs, product_count: points.size, temporaries: rng.below(5), headroom }
   var tableau = Tableau.of(points) else return
   var stock = Stock {}, plan = Plan(machine), reduced = Row.empty()

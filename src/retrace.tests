@@ -3,21 +3,21 @@ import ./costs { Fusions }
 import ./draft { Draft, Find }
 import ./point { Point, usual_points }
 import ./recipe { Shape }
-import ./samples { fused_costs, points_of, typical_costs }
+import ./samples { fused_costs, points_of, typical_costs, wide_machine }
 import ./search { Searcher }
 
 fn searched(points: [Point], costs: Costs, budget: Size) -> Untangling? {
-  var searcher = Searcher(costs)
-  machine = Machine { costs, product_count: points.size, temporaries: 1 }
+  var searcher = Searcher(costs, :ample)
+  machine = wide_machine(costs, points.size, 1)
   searcher.search(try Tableau.of(points), points, machine, budget).cheapest
 }
 
 // What a search with a temporary finds, written again with fused steps in the cheapest way.
 fn retraced(points: [Point], costs: Costs, temporaries: Size, budget: Size, width: Size) -> Find? {
-  draft = try Draft.of(Shape { left: 2, right: points.size - 1 }, points, costs)
+  draft = try Draft.of(Shape { left: 2, right: points.size - 1 }, points, costs, 64)
   found = try searched(points, costs, budget)
 
-  machine = Machine { costs, product_count: points.size, temporaries, fusions: costs.fusions }
+  machine = Machine { ..draft.machine(temporaries), fusions: costs.fusions }
   var finds = List<Find>()
   for untangling in retrace(draft.start, found.moves, machine, width) {
     expect untangling.moves.map(cancelled) == found.moves.map(cancelled)
@@ -40,7 +40,7 @@ test "any points and costs give a verified recipe that has the same cancellation
   fusions =
     each(both, Fusions { ..both, add_shifted: none }, Fusions { ..both, add_multiple: none })
   costs = Costs { ..typical_costs, add: rng.below(4), shift: rng.below(4), fusions }
-  points = rng.sample(usual_points(rng.between(8, 40), 6), rng.between(3, 6))
+  points = rng.sample(usual_points(rng.between(8, 40), 6, 64), rng.between(3, 6))
   (temporaries, budget) = (rng.below(3), rng.below(500))
   find = retraced(points, costs, temporaries, budget, rng.between(1, 8))
 
@@ -56,11 +56,11 @@ test "an untangling isn't lost when the cheapest ways all run out of room" {
 
 test "nor when they leave a buffer negative, or divide away a factor that they later need" {
   (count, temporaries) = (each(15, 18), each(0, 1))
-  points = usual_points(count, count - 1)
+  points = usual_points(count, count - 1, 64)
   start = Tableau.of(points) else panic("too wide")
   costs = Costs { ..typical_costs, fusions: Fusions { add_multiple: 3 } }
-  machine = Machine { costs, product_count: count, temporaries }
-  var searcher = Searcher(costs)
+  machine = wide_machine(costs, count, temporaries)
+  var searcher = Searcher(costs, :ample)
   found = searcher.search(start, points, machine, 0).cheapest else panic("none was found")
   fused = retrace(start, found.moves, Machine { ..machine, fusions: costs.fusions }, each(1, 8))
   expect fused.first() is some(untangling) and untangling.cost < found.cost
@@ -73,7 +73,7 @@ test "Toom-3 needs no temporary and no left shift of its own" {
 }
 
 test "following more ways finds a cheaper choice of tactics" {
-  points = usual_points(9, 8)
+  points = usual_points(9, 8, 64)
   (narrow, wide) =
     (retraced(points, fused_costs, 0, 20_000, 1), retraced(points, fused_costs, 0, 20_000, 16))
   expect narrow is some(dearer) and wide is some(cheaper) and cheaper.cost < dearer.cost

@@ -60,8 +60,9 @@ fn small_number(value: Int) -> List<u64> { [u64.wrap(value), u64.wrap(value >> 6
 test "designed recipes multiply correctly" (seed: u32, costs: Costs) {
   var rng = random.new(seed)
   shape = Shape { left: rng.between(2, 4), right: rng.between(2, 4) }
-  candidates = rng.sample(usual_points(20, 20), shape.coefficient_count())
-  findings = hold_contest(Request { shape, candidates, costs, buffer_limit: 1, budget: 300 })
+  candidates = rng.sample(usual_points(20, 20, 64), shape.coefficient_count())
+  findings =
+    hold_contest(Request { shape, candidates, costs, buffer_limit: 1, budget: 300, word_bits: 64 })
   winner = cheapest_within(findings.designs, 1) else panic("no recipe")
   expect_right_products(winner.verified, rng.between(1, 4), edit rng)
 }

@@ -1,5 +1,6 @@
 // Inputs and handwritten recipes, for other modules' tests.
 import ./costs { Costs, Fusions }
+import ./plan { Machine }
 import ./point { Point, Points }
 import ./program { Operation, Program, Step, Width }
 import ./recipe { Recipe, Shape }
@@ -9,6 +10,11 @@ pub const typical_costs = Costs { add: 2, shift: 2, divide: 8, multiply: 4 }
 pub const fused_costs = Costs {
   ..typical_costs,
   fusions: Fusions { add_shifted: 2, add_multiple: 4 },
+}
+
+// A machine with 64-bit words and no fused steps.
+pub fn wide_machine(costs: Costs, product_count: Size, temporaries: Size) -> Machine {
+  Machine { costs, product_count, temporaries, headroom: :ample }
 }
 
 pub fn points_of(text: Str) -> List<Point> { (Points.read(text) else panic("bad points")).all }

@@ -28,7 +28,7 @@ pub data Outcome { cheapest: Untangling?, tried: Size }
 // Keeps its caches and its memory from one search to the next. No outcome depends on them.
 pub type Searcher { catalog: Catalog, eliminator: Eliminator = Eliminator(), beam: Beam = Beam() }
 
-pub fn Searcher.new(costs: Costs, headroom: Headroom = Headroom {}) -> Searcher {
+pub fn Searcher.new(costs: Costs, headroom: Headroom) -> Searcher {
   Searcher { catalog: Catalog(costs, headroom) }
 }
 

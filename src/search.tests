@@ -6,7 +6,7 @@ import ./plain_search { plain_search }
 import ./point { usual_points }
 import ./recipe { Shape }
 import ./row { mix }
-import ./samples { points_of, typical_costs }
+import ./samples { points_of, typical_costs, wide_machine }
 
 fn search(start: Tableau, points: [Point], machine: Machine, budget: Size) -> Outcome {
   var searcher = Searcher(machine.costs, machine.headroom)
@@ -14,8 +14,8 @@ fn search(start: Tableau, points: [Point], machine: Machine, budget: Size) -> Ou
 }
 
 fn found(shape: Shape, points: [Point], costs: Costs, temporaries: Size, budget: Size) -> Design? {
-  draft = try Draft.of(shape, points, costs)
-  machine = Machine { costs, product_count: points.size, temporaries }
+  draft = try Draft.of(shape, points, costs, 64)
+  machine = wide_machine(costs, points.size, temporaries)
   outcome = search(draft.start, points, machine, budget)
   expect outcome.tried <= budget
   Find(Frozen.of(draft), try outcome.cheapest?.moves, machine).design()
@@ -55,7 +55,7 @@ test "any points, costs and budget give a verified recipe that's no dearer than 
 ) {
   shape = Shape { left: 2 + 2 * Int(sizes.0), right: 2 + Int(sizes.1) }
   var rng = random.new(seed)
-  points = rng.sample(usual_points(24, 20), shape.coefficient_count())
+  points = rng.sample(usual_points(24, 20, 64), shape.coefficient_count())
   temporaries = 1 + Int(spare) % plan.max_temporaries
   design = found(shape, points, costs, temporaries, 10 * Int(budget)) else panic("no recipe")
   plain = found(shape, points, costs, temporaries, 0) else panic("no plain recipe")
@@ -65,7 +65,7 @@ test "any points, costs and budget give a verified recipe that's no dearer than 
 
 fn expect_plain_answer(points: [Point], costs: Costs, temporaries: Size, budget: Size) {
   start = Tableau.of(points) else return
-  machine = Machine { costs, product_count: points.size, temporaries }
+  machine = wide_machine(costs, points.size, temporaries)
   expect search(start, points, machine, budget) == plain_search(start, points, machine, budget)
 }
 
@@ -75,7 +75,7 @@ test "it gives the plain search's answer for any points, costs and budget" (
   has_small_costs: Bool,
 ) {
   var rng = random.new(seed)
-  points = rng.sample(usual_points(rng.between(8, 40), 6), rng.between(3, 6))
+  points = rng.sample(usual_points(rng.between(8, 40), 6, 64), rng.between(3, 6))
   small = Costs { ..costs, add: rng.below(4), shift: rng.below(4), divide: rng.below(10) }
   temporaries = rng.below(plan.max_temporaries + 1)
   budget = rng.below(1 << rng.below(13))
@@ -84,18 +84,18 @@ test "it gives the plain search's answer for any points, costs and budget" (
 
 test "it gives the plain search's answer when many untanglings cost the same" (seed: u32) {
   var rng = random.new(seed)
-  points = rng.sample(usual_points(12, 6), rng.between(4, 6))
+  points = rng.sample(usual_points(12, 6, 64), rng.between(4, 6))
   costs = Costs { ..typical_costs, add: rng.below(2), shift: rng.below(2), divide: rng.below(2) }
   expect_plain_answer(points, costs, rng.between(1, plan.max_temporaries), rng.below(2000))
 }
 
 test "it gives the plain search's answer with a wide beam" {
-  expect_plain_answer(usual_points(5, 4), typical_costs, each(0, 1, 4), 60_000)
+  expect_plain_answer(usual_points(5, 4, 64), typical_costs, each(0, 1, 4), 60_000)
 }
 
 test "it gives the plain search's answer with many points" {
   count = each(9, 17)
-  expect_plain_answer(usual_points(count, count - 1), typical_costs, each(0, 2), 40_000)
+  expect_plain_answer(usual_points(count, count - 1, 64), typical_costs, each(0, 2), 40_000)
 }
 
 test "it gives the plain search's answer with the most points whose weights fit" {
@@ -138,7 +138,7 @@ test "it gives the plain search's answer for points that are nearly too large" (
 test "it gives the plain search's answer with narrow words" (seed: u32) {
   var rng = random.new(seed)
   shape = Shape { left: rng.between(2, 3), right: rng.between(2, 4) }
-  points = rng.sample(usual_points(rng.between(8, 20), 20), shape.coefficient_count())
+  points = rng.sample(usual_points(rng.between(8, 20), 20, 64), shape.coefficient_count())
   draft = Draft.of(shape, points, typical_costs, rng.between(8, 16)) else panic("too wide")
   (machine, budget) = (draft.machine(rng.below(3)), rng.below(3000))
   expect search(draft.start, points, machine, budget)
@@ -155,10 +155,10 @@ test "it gives the plain search's answer where most states are dead ends or too 
 
 // Any untangling may be the one that fits, so this lets a drawn share of them through.
 test "it hands in the cheapest untangling that fits, of all that it finishes" (seed: u32) {
-  var rng = random.new(seed), searcher = Searcher(typical_costs)
-  points = rng.sample(usual_points(rng.between(8, 20), 6), rng.between(3, 5))
+  var rng = random.new(seed), searcher = Searcher(typical_costs, :ample)
+  points = rng.sample(usual_points(rng.between(8, 20), 6, 64), rng.between(3, 5))
   start = Tableau.of(points) else panic("too wide")
-  machine = Machine { costs: typical_costs, product_count: points.size, temporaries: rng.below(3) }
+  machine = wide_machine(typical_costs, points.size, rng.below(3))
   (budget, odds) = (rng.below(3000), rng.between(2, 12))
   expect searcher.search(start, points, machine, budget, moves => is_drawn(moves, seed, odds))
     == plain_search(start, points, machine, budget, moves => is_drawn(moves, seed, odds))
@@ -181,7 +181,7 @@ fn narrow_find(
 ) -> Find? {
   draft = Frozen.of(try Draft.of(shape, points, typical_costs, word_bits))
   var machine = draft.machine(1)
-  machine.headroom.word_bits = steering_bits
+  machine.headroom = Headroom(steering_bits, shape)
   var searcher = Searcher(machine.costs, machine.headroom)
   outcome = searcher.search(
     draft.start,
@@ -200,12 +200,12 @@ test "keeping to the headroom finds a recipe where the usual ones are too wide" 
 }
 
 test "what a searcher remembers doesn't change its answers" (seed: u32) {
-  var rng = random.new(seed), searcher = Searcher(typical_costs)
+  var rng = random.new(seed), searcher = Searcher(typical_costs, :ample)
   count = rng.between(3, 5)
   for _ in 0..3 {
-    points = rng.sample(usual_points(count + 1, 6), count)
+    points = rng.sample(usual_points(count + 1, 6, 64), count)
     start = Tableau.of(points) else panic("too wide")
-    machine = Machine { costs: typical_costs, product_count: count, temporaries: rng.below(3) }
+    machine = wide_machine(typical_costs, count, rng.below(3))
     budget = rng.below(2000)
     expect searcher.search(start, points, machine, budget) == search(start, points, machine, budget)
   }
@@ -213,11 +213,11 @@ test "what a searcher remembers doesn't change its answers" (seed: u32) {
 
 test "an earlier search doesn't change which states a later one takes for dead ends" {
   costs = Costs { ..typical_costs, add: 0, shift: 4, divide: 0 }
-  var searcher = Searcher(costs)
+  var searcher = Searcher(costs, :ample)
   for (text, temporaries) in [("-1/2,1,2,inf,-1,1/2", 0), ("-1/2,2,1,inf,-2,0", 1)] {
     points = points_of(text)
     start = Tableau.of(points) else panic("too wide")
-    machine = Machine { costs, product_count: points.size, temporaries }
+    machine = wide_machine(costs, points.size, temporaries)
     expect searcher.search(start, points, machine, 300_000)
       == search(start, points, machine, 300_000)
   }

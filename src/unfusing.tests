@@ -4,7 +4,7 @@ import ./plan { Machine }
 import ./point { usual_points }
 import ./recipe { Shape }
 import ./retrace { retrace }
-import ./samples { points_of, step, typical_costs }
+import ./samples { points_of, step, typical_costs, wide_machine }
 import ./search { Searcher }
 import ./written_out { cost_written_out, expect_no_dear_step }
 
@@ -12,7 +12,7 @@ import ./written_out { cost_written_out, expect_no_dear_step }
 fn drawn_finds(seed: u32) -> List<Find> {
   var rng = random.new(seed)
   shape = Shape { left: rng.between(2, 3), right: rng.between(2, 4) }
-  points = rng.sample(usual_points(16, 20), shape.coefficient_count())
+  points = rng.sample(usual_points(16, 20, 64), shape.coefficient_count())
   cheap = Costs {
     ..typical_costs,
     fusions: Fusions { add_shifted: rng.below(3), add_multiple: rng.below(6) },
@@ -29,8 +29,8 @@ fn drawn_finds(seed: u32) -> List<Find> {
     more => Frozen.of(Draft.of(shape, points, costs, 8 + more) else panic("too wide")),
   )
 
-  var searcher = Searcher(cheap)
-  plain = Machine { costs: cheap, product_count: points.size, temporaries: rng.between(1, 2) }
+  var searcher = Searcher(cheap, :ample)
+  plain = wide_machine(cheap, points.size, rng.between(1, 2))
   found = searcher.search(drafts[0].start, points, plain, 100).cheapest else return []
   machine = Machine { ..plain, temporaries: rng.below(3), fusions: cheap.fusions }
   retrace(drafts[0].start, found.moves, machine, 2).map(untangling => {
