@@ -18,13 +18,13 @@ pub spec fn is_covered(recipe: Find, finds: [Find]) -> Bool {
 
 // A tie goes to the earlier find.
 pub fn Contenders.add(edit self, find: Find) {
-  claim is_covered(find, @finds) or not find.fits()
+  claim is_covered(find, @finds) or not find.fits_words()
   claim every earlier in old @finds { is_covered(earlier, @finds) }
   claim every kept in @finds {
     identical(kept, find) or any earlier in old @finds { identical(kept, earlier) }
   }
 
-  if @finds.any(kept => kept.is_as_good_as(find)) or not find.fits() { return }
+  if @finds.any(kept => kept.is_as_good_as(find)) or not find.fits_words() { return }
   @finds.retain(kept => not find.is_as_good_as(kept))
   @finds.push(find)
 }

@@ -28,8 +28,9 @@ pub data Request {
   word_bits: WordBits,
 }
 
-// The candidates, without those whose products outgrow a narrow word.
-pub fn Request.fitting_candidates(self) -> List<Point> {
+// The candidates, without those whose products outgrow a narrow word. The rest may still give no
+// recipe that fits.
+pub fn Request.candidates_with_headroom(self) -> List<Point> {
   claim every point in result { @candidates.has(point) }
 
   @candidates.filter(point => not lacks_headroom(point, @shape, @word_bits))
@@ -183,7 +184,7 @@ fn draft_sets(request: Request, limit: Size) -> List<Frozen<Draft>> {
   claim every draft in result { is_drafted_for(draft, request) }
 
   size = request.shape.coefficient_count()
-  candidates = request.fitting_candidates()
+  candidates = request.candidates_with_headroom()
   var sets = point_sets(candidates, size, limit)
   roomy = candidates.filter(point => point.leaves_room(size - 1, request.word_bits))
   if point_sets(roomy, size, 1).first() is some(safe) and not sets.has(safe) {

@@ -152,7 +152,7 @@ test "every find fits the words, and not just those that are printed" (seed: u32
   request = narrow_request(seed, costs)
   race = run_race(request)
   for find in race.finds + fuse(race.finds, race.drafts, request.costs.fusions, max_temporaries) {
-    expect find.design().verified.recipe.fits(request.word_bits)
+    expect find.design().verified.recipe.fits_words(request.word_bits)
   }
 }
 

@@ -2,7 +2,7 @@
 // with all that it has worked out.
 import cores
 import parallel
-import ./draft { Draft, fits_words }
+import ./draft { Draft, moves_fit_words }
 import ./plan { Machine }
 import ./search { Outcome, Searcher }
 
@@ -29,7 +29,7 @@ fn run_job(take started: Started, budget: Size) -> Finished {
     job.draft.points,
     job.machine,
     budget,
-    moves => fits_words(job.draft, moves, job.machine),
+    moves => moves_fit_words(job.draft, moves, job.machine),
   )
   Finished {
     number,

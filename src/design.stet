@@ -63,7 +63,7 @@ pub fn Design.new(
 
   check_points(verified.recipe.left, verified.recipe.shape.left, points)
   check_points(verified.recipe.right, verified.recipe.shape.right, points)
-  if not verified.recipe.fits(word_bits) { fail Mistake.outgrows_word }
+  if not verified.recipe.fits_words(word_bits) { fail Mistake.outgrows_word }
   cost = costs.of_recipe(verified.recipe)
   Design { points, verified, costs, cost, word_bits }
 }

@@ -173,17 +173,17 @@ fn Find.recipe(self) -> Recipe {
 }
 
 // Whether the recipe fits the draft's words.
-pub fn Find.fits(self) -> Bool {
+pub fn Find.fits_words(self) -> Bool {
   // Writing a recipe out is slow.
   if @draft.headroom.is_ample() { return true }
 
   recipe = @recipe() catch flaw { panic("a recipe failed verification: {flaw}") }
-  recipe.fits(@draft.word_bits)
+  recipe.fits_words(@draft.word_bits)
 }
 
 // Whether the recipe that these moves finish fits the draft's words.
-pub fn fits_words(draft: Frozen<Draft>, moves: [Move], machine: Machine) -> Bool {
-  draft.headroom.is_ample() or Find(draft, moves, machine).fits()
+pub fn moves_fit_words(draft: Frozen<Draft>, moves: [Move], machine: Machine) -> Bool {
+  draft.headroom.is_ample() or Find(draft, moves, machine).fits_words()
 }
 
 // Whether this leaves no reason to want the other, whatever the buffer limit, and with or without

@@ -107,7 +107,7 @@ fn Lead.retraced(self, machine: Machine) -> Contenders {
   claim every retrace(_, _, _, _) returned untanglings {
     every untangling in untanglings {
       if Find.new(@find.draft, untangling.moves, machine) returns find {
-        is_covered(find, result.finds) or not find.fits()
+        is_covered(find, result.finds) or not find.fits_words()
       }
     }
   }
@@ -119,7 +119,7 @@ fn Lead.retraced(self, machine: Machine) -> Contenders {
     invariant are_like(best.finds, draft)
     invariant every done in untanglings[..at] {
       if Find.new(draft, done.moves, machine) returns find {
-        is_covered(find, best.finds) or not find.fits()
+        is_covered(find, best.finds) or not find.fits_words()
       }
     }
 
@@ -152,7 +152,7 @@ fn Lead.fused(self, offered: Fusions) -> List<Find> {
   claim are_like(result, @find.draft)
 
   // No untangling that's finished is lost.
-  claim is_covered(@find, result) or not @find.fits()
+  claim is_covered(@find, result) or not @find.fits_words()
   claim never uses retrace except [Lead.retraced]
   claim every Lead.retraced(_, _) returned best {
     every find in best.finds { is_covered(find, result) }

@@ -1,6 +1,6 @@
 import random
 import ./costs { Costs }
-import ./draft { fits_words }
+import ./draft { moves_fit_words }
 import ./point { usual_points }
 import ./point_sets { point_sets }
 import ./recipe { Shape }
@@ -77,7 +77,7 @@ fn expect_retracings_compete(lead: Lead, finds: [Find]) {
     for untangling in retrace(draft.start, lead.find.moves, machine, lead.width) {
       for evaluation in [draft, Frozen.of(fused)] {
         recipe = Find(evaluation, untangling.moves, machine)
-        expect finds.any(find => find.is_as_good_as(recipe)) or not recipe.fits()
+        expect finds.any(find => find.is_as_good_as(recipe)) or not recipe.fits_words()
       }
     }
   }
@@ -95,7 +95,7 @@ test "every recipe that's written again competes if it fits, with a fused step o
     draft.points,
     machine,
     300,
-    moves => fits_words(draft, moves, machine),
+    moves => moves_fit_words(draft, moves, machine),
   )
   found = outcome.cheapest.map(untangling => Find(draft, untangling.moves, machine)) else return
   finds = fuse([found], [], draft.costs.fusions, machine.temporaries)
@@ -106,7 +106,7 @@ test "so does each one that's made from plain elimination" (seed: u32) {
   draft = drawn_draft(seed)
   finds = fuse([], [draft], draft.costs.fusions, 1)
   for lead in elimination_leads([draft]) {
-    expect finds.any(find => find.is_as_good_as(lead.find)) or not lead.find.fits()
+    expect finds.any(find => find.is_as_good_as(lead.find)) or not lead.find.fits_words()
     expect_retracings_compete(lead, finds)
   }
 }

@@ -1,6 +1,5 @@
-// How large a multiple of a row a buffer's extra word can hold. This steers the search toward
-// recipes that fit narrow words. It only sees one value at a time, so src/word_size has the last
-// word on each recipe.
+// A guide for the search: how large a multiple of a row a buffer's extra word can hold. It only
+// sees one value at a time, so a recipe that keeps to it may still not fit. src/word_size decides.
 import ./magnitudes { max_extra_bits }
 import ./point { Point }
 import ./recipe { Shape }

@@ -4,7 +4,7 @@ import ./point { usual_points }
 import ./recipe { product_forms }
 import ./samples { points_of, typical_costs }
 import ./symbolic { fit_widths }
-import ./word_size { program_fits }
+import ./word_size { program_fits_words }
 
 test "a product of 256 times two pieces just fits in 8 bits, or one of 128 with a sign" {
   (text, is_ruled_out) = each(("15", false), ("16", true), ("-11", false), ("-12", true))
@@ -22,7 +22,7 @@ test "a row's largest scale is the last that verification finds room for" (seed:
     expect lacks_headroom(points[at], shape, word_bits) == (largest == 0)
     for scale in [largest, largest + 1] {
       program = fit_widths([form.map(entry => entry * scale)], [], [])
-      expect program_fits(program, word_bits) == (scale == largest)
+      expect program_fits_words(program, word_bits) == (scale == largest)
     }
   }
 }

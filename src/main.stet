@@ -89,7 +89,7 @@ fn report(options: Options) -> Text {
   request = options.request()
   findings = hold_contest(request)
   winner = findings.winner else {
-    if request.fitting_candidates().size < request.shape.coefficient_count() {
+    if request.candidates_with_headroom().size < request.shape.coefficient_count() {
       fail NoRecipe.narrow_word
     }
 

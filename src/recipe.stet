@@ -5,7 +5,7 @@ import ./proofs/recipes { is_sound, passes_evaluation, sound_recipe_multiplies, 
 import ./proofs/forms { result_forms }
 import ./proofs/products { diagonal, diagonals, singles }
 import ./symbolic { Form, product_form, single_form, trace_program, unknowns }
-import ./word_size { WordBits, program_fits }
+import ./word_size { WordBits, program_fits_words }
 
 // Long before 32 pieces, the values at the points outgrow their one extra word.
 pub type Pieces = Int where 2 <= it <= 32
@@ -119,8 +119,8 @@ pub fn verify(take recipe: Recipe) -> Verified {
 // How many buffers untangling needs beyond the one for each product.
 pub fn Recipe.temporaries(self) -> Int { @untangle.widths.size - @shape.coefficient_count() }
 
-pub fn Recipe.fits(self, word_bits: WordBits) -> Bool {
-  program_fits(@left, word_bits)
-    and program_fits(@right, word_bits)
-    and program_fits(@untangle, word_bits)
+pub fn Recipe.fits_words(self, word_bits: WordBits) -> Bool {
+  program_fits_words(@left, word_bits)
+    and program_fits_words(@right, word_bits)
+    and program_fits_words(@untangle, word_bits)
 }

@@ -1,7 +1,7 @@
 import random
 import ./costs { Costs }
 import ./design { Design }
-import ./draft { Draft, Find, fits_words }
+import ./draft { Draft, Find, moves_fit_words }
 import ./plain_search { plain_search }
 import ./point { usual_points }
 import ./recipe { Shape }
@@ -188,7 +188,7 @@ fn narrow_find(
     points,
     machine,
     budget,
-    moves => fits_words(draft, moves, machine),
+    moves => moves_fit_words(draft, moves, machine),
   )
   Find(draft, try outcome.cheapest?.moves, machine)
 }

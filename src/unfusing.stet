@@ -6,7 +6,7 @@ import ./draft { Draft, Find }
 import ./program { Operation, Program, Step, Width, has_fused_step }
 import ./symbolic { Form, fit_widths, form_after, store, widened }
 import ./temporaries { in_order_of_use, is_needed }
-import ./word_size { program_fits }
+import ./word_size { program_fits_words }
 
 // The plain steps that do a step's work, with each shifted value in `scratch`. It's none if they'd
 // overwrite what they have still to read.
@@ -76,7 +76,7 @@ fn Buffers.run_plainly(edit self, step: Step, later_steps: [Step], draft: Draft)
     steps = plain_steps(step, scratch, draft.costs) else continue
     var after = copy self
     after.run(steps) catch :too_wide { continue }
-    if program_fits(Program { steps, widths: after.widths, outputs: [] }, draft.word_bits) {
+    if program_fits_words(Program { steps, widths: after.widths, outputs: [] }, draft.word_bits) {
       self = after
       return steps
     }

@@ -35,7 +35,9 @@ fn drawn_finds(seed: u32) -> List<Find> {
   machine = Machine { ..plain, temporaries: rng.below(3), fusions: cheap.fusions }
   retrace(drafts[0].start, found.moves, machine, 2).map(untangling => {
     find = Find(drafts[0], untangling.moves, machine)
-    find.with_draft(drafts[drafts.partition_point(draft => not find.with_draft(draft).fits())])
+    find.with_draft(
+      drafts[drafts.partition_point(draft => not find.with_draft(draft).fits_words())]
+    )
   })
 }
 

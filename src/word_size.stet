@@ -1,4 +1,5 @@
-// What a recipe has to keep to, for a library whose words have a given number of bits.
+// Decides whether a recipe fits a library's words. Every function with "fits_words" or "fit_words"
+// in its name comes down to the check here, and is exact. What speaks of headroom is only a guide.
 import ./meaning { fits, suits_words }
 import ./program { Operation, Program, Width }
 
@@ -19,7 +20,7 @@ fn constant_fits(operation: Operation, word_bits: WordBits) -> Bool {
   }
 }
 
-pub fn program_fits(program: Program, word_bits: WordBits) -> Bool {
+pub fn program_fits_words(program: Program, word_bits: WordBits) -> Bool {
   claim result == suits_words(program, word_bits)
 
   program.widths.all(width => width_fits(width, word_bits))

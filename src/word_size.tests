@@ -4,7 +4,7 @@ test "the extra word has to hold the sign too" {
   word_bits = each(8, 30, 62)
   (spare, is_signed, fits) = each((0, false, true), (0, true, false), (1, true, true))
   widths = [Width {}, Width { extra_bits: word_bits - spare, is_signed }]
-  expect program_fits(Program { steps: [], widths, outputs: [] }, word_bits) == fits
+  expect program_fits_words(Program { steps: [], widths, outputs: [] }, word_bits) == fits
 }
 
 test "a shift has to be within a word, and a constant has to fit in one" {
@@ -17,8 +17,10 @@ test "a shift has to be within a word, and a constant has to fit in one" {
     (:add_multiple(0, 1, -255), :add_multiple(0, 1, -256)),
   )
 
-  expect program_fits(Program { steps: [step(0, fitting)], widths: [], outputs: [] }, 8)
-  expect not program_fits(Program { steps: [step(0, too_large)], widths: [], outputs: [] }, 8)
+  expect program_fits_words(Program { steps: [step(0, fitting)], widths: [], outputs: [] }, 8)
+  expect not program_fits_words(Program { steps: [step(0, too_large)], widths: [], outputs: [] }, 8)
 }
 
-test "any program fits in 64-bit words" (program: Program) { expect program_fits(program, 64) }
+test "any program fits in 64-bit words" (program: Program) {
+  expect program_fits_words(program, 64)
+}

@@ -51,7 +51,7 @@ pub fn cost_written_out(design: Design, is_chosen: fn(Size) -> Bool) -> Int? {
   var forms = product_forms(recipe.shape, recipe.left, recipe.right)
   forms.grow_to(spare + 1, forms[0].map(_ => 0))
   rewritten = Recipe { ..recipe, untangle: fit_widths(forms, steps, recipe.untangle.outputs) }
-  if rewritten.fits(design.word_bits) { design.costs.of_recipe(rewritten) } else { none }
+  if rewritten.fits_words(design.word_bits) { design.costs.of_recipe(rewritten) } else { none }
 }
 
 // What it adds to write out an evaluation's fused step. That has no limit on its buffers.
