@@ -5,10 +5,10 @@ part filing
 import ./catalog { Catalog, RowId, State, max_points }
 import ./elimination { finished_cost }
 import ./layer { Layer, Node }
+import ./machine { Machine }
 import ./offers { Offers, Setting, buffer_key }
 import ./outlook { Rough }
 import ./pair { Pair, Summary, best_change, has_far, move_count, no_pair }
-import ./plan { Machine }
 import ./ranking { Candidate, Origin, Ranking }
 import ./reductions { Span }
 import ./scoring { Band, Scorer }

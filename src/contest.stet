@@ -11,7 +11,7 @@ import ./design { Design }
 import ./draft { Draft, Find }
 import ./fusing { fuse }
 import ./headroom { lacks_headroom }
-import ./plan { Machine, max_temporaries }
+import ./machine { Machine, max_search_temporaries }
 import ./point { Point }
 import ./point_sets { point_sets }
 import ./recipe { Shape }
@@ -210,8 +210,8 @@ fn run_race(request: Request) -> Race {
 
   // Every number of temporaries has an equal share, even if it's over the limit. What one leaves
   // unspent never goes to another.
-  share = request.budget / (max_temporaries + 1)
-  allowance_count = min(request.buffer_limit, max_temporaries) + 1
+  share = request.budget / (max_search_temporaries + 1)
+  allowance_count = min(request.buffer_limit, max_search_temporaries) + 1
 
   // A first search needs about 4 size^4 moves to say much about a set.
   size = request.shape.coefficient_count()
@@ -324,7 +324,7 @@ pub fn hold_contest(request: Request) -> Findings {
 
   var race = run_race(request)
   var finds = take race.finds
-  finds.append(fuse(finds, race.drafts, request.costs.fusions, request.buffer_limit))
+  finds.append(fuse(finds, race.drafts, request.costs.offered, request.buffer_limit))
   designs = shortlist(finds)
   Findings {
     winner: cheapest_within(designs, request.buffer_limit),

@@ -12,7 +12,7 @@ test "a contest keeps to its points, budget and buffer limit, and the cheapest w
   budget: u8,
   limit: u8,
 ) {
-  costs = each(Costs { ..drawn, fusions: Fusions {} }, drawn)
+  costs = each(Costs { ..drawn, offered: Fusions {} }, drawn)
   shape = Shape { left: 2, right: 2 + Int(is_larger) }
   var rng = random.new(seed)
   candidates =
@@ -67,7 +67,7 @@ fn narrow_request(seed: u32, costs: Costs) -> Request {
 
 fn expect_limit_never_hurts(request: Request) {
   var cheapest: Int? = none
-  for buffer_limit in 0..=max_temporaries + 1 {
+  for buffer_limit in 0..=max_search_temporaries + 1 {
     cost = hold_contest(Request { ..request, buffer_limit }).winner?.cost
     if cheapest is some(before) { expect cost is some(now) and now <= before }
     cheapest = cost
@@ -88,7 +88,7 @@ test "nor does it with narrow words" (seed: u32, costs: Costs) {
 // This is why the winner can't be dearer. It also fails where luck would have hidden the harm.
 fn expect_no_find_lost(request: Request) {
   var before = List<Find>()
-  for buffer_limit in 0..=max_temporaries + 1 {
+  for buffer_limit in 0..=max_search_temporaries + 1 {
     finds = run_race(Request { ..request, buffer_limit }).finds
     for lower in before {
       expect finds.any(
@@ -105,8 +105,8 @@ test "a higher buffer limit finds every recipe that a lower one does" (seed: u32
 }
 
 // The cost of a request's winner with these fused steps, given what it finds with none.
-fn cost_with(fusions: Fusions, request: Request, plain: Findings) -> Int {
-  findings = hold_contest(Request { ..request, costs: Costs { ..request.costs, fusions } })
+fn cost_with(offered: Fusions, request: Request, plain: Findings) -> Int {
+  findings = hold_contest(Request { ..request, costs: Costs { ..request.costs, offered } })
   if plain.winner is some(winner) {
     expect findings.unfused_cost is some(cost) and cost <= winner.cost
   }
@@ -117,19 +117,19 @@ fn cost_with(fusions: Fusions, request: Request, plain: Findings) -> Int {
 
 fn expect_offers_never_hurt(take request: Request, seed: u32) {
   var rng = random.stream(seed, 1)
-  request.costs.fusions = Fusions {}
+  request.costs.offered = Fusions {}
   dearest = min(request.costs.add + 2 * request.costs.shift, 1_000_000)
   (add_shifted, add_multiple) = (rng.between(0, dearest), rng.between(0, dearest))
 
   var before = List.filled(3, Int.max_value())
-  for buffer_limit in [0, 1, rng.between(2, max_temporaries)] {
+  for buffer_limit in [0, 1, rng.between(2, max_search_temporaries)] {
     request.buffer_limit = buffer_limit
     plain = hold_contest(request)
     now = [
       Fusions { add_shifted },
       Fusions { add_multiple },
       Fusions { add_shifted, add_multiple },
-    ].map(fusions => cost_with(fusions, request, plain))
+    ].map(offered => cost_with(offered, request, plain))
     expect max(now[0], now[1]) <= (plain.winner?.cost else Int.max_value())
     expect now[2] <= min(now[0], now[1])
     for at in 0..3 { expect now[at] <= before[at] }
@@ -151,7 +151,8 @@ test "nor does either with narrow words" (seed: u32, costs: Costs) {
 test "every find fits the words, and not just those that are printed" (seed: u32, costs: Costs) {
   request = narrow_request(seed, costs)
   race = run_race(request)
-  for find in race.finds + fuse(race.finds, race.drafts, request.costs.fusions, max_temporaries) {
+  for find in race.finds
+      + fuse(race.finds, race.drafts, request.costs.offered, max_search_temporaries) {
     expect find.design().verified.recipe.fits_words(request.word_bits)
   }
 }
@@ -164,7 +165,7 @@ fn expect_fused_steps_pay(take request: Request, seed: u32) {
     add_multiple: rng.between(pair / 2, 2 * pair),
   }
 
-  request.costs.fusions = [
+  request.costs.offered = [
     both,
     Fusions { ..both, add_shifted: none },
     Fusions { ..both, add_multiple: none },
@@ -293,7 +294,7 @@ test "the shortlist has the design that would win among all the finds, for each 
   expect all.map(design => design.cost) == finds.map(find => find.cost)
   expect all.map(design => design.temporaries()) == finds.map(find => find.temporaries)
   designs = shortlist(finds)
-  for limit in 0..=max_temporaries {
+  for limit in 0..=max_search_temporaries {
     (short, full) = (cheapest_within(designs, limit), cheapest_within(all, limit))
     expect short?.verified.recipe == full?.verified.recipe
   }

@@ -10,7 +10,7 @@ pub type Cost = Int where 0 <= it <= max_cost
 // No recipe could beat schoolbook multiplication if that were free.
 pub type ProductCost = Int where 1 <= it <= max_cost
 
-// The kinds of fused step that are on offer, with their costs.
+// Some kinds of fused step, with their costs.
 pub data Fusions { add_shifted: Cost? = none, add_multiple: Cost? = none }
 
 pub fn Fusions.is_empty(self) -> Bool { @add_shifted is none and @add_multiple is none }
@@ -21,7 +21,7 @@ pub data Costs {
   shift: Cost,
   divide: Cost,
   multiply: ProductCost,
-  fusions: Fusions = Fusions {},
+  offered: Fusions = Fusions {},  // the fused steps that the user has
 }
 
 pub fn Costs.of(self, operation: Operation) -> Cost {
@@ -29,8 +29,8 @@ pub fn Costs.of(self, operation: Operation) -> Cost {
     :add(_, _) | :subtract(_, _) => @add
     :shift_left(_, _) | :shift_right(_, _) => @shift
     :divide(_, _) => @divide
-    :add_shifted(_, _, _, _) => @fusions.add_shifted else panic("a step isn't on offer")
-    :add_multiple(_, _, _) => @fusions.add_multiple else panic("a step isn't on offer")
+    :add_shifted(_, _, _, _) => @offered.add_shifted else panic("a step isn't on offer")
+    :add_multiple(_, _, _) => @offered.add_multiple else panic("a step isn't on offer")
   }
 }
 

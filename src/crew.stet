@@ -3,7 +3,7 @@
 import cores
 import parallel
 import ./draft { Draft, moves_fit_words }
-import ./plan { Machine }
+import ./machine { Machine }
 import ./search { Outcome, Searcher }
 
 pub data Job { draft: Frozen<Draft>, machine: Machine }

@@ -10,8 +10,8 @@ test "Toom-3's cost, worked by hand" {
 }
 
 test "a fused recipe's cost, worked by hand" {
-  fusions = Fusions { add_shifted: 100, add_multiple: 10_000 }
-  costs = Costs { ..typical_costs, add: 1, divide: 1_000_000, fusions }
+  offered = Fusions { add_shifted: 100, add_multiple: 10_000 }
+  costs = Costs { ..typical_costs, add: 1, divide: 1_000_000, offered }
   design = Design(points_of("0,-3,inf"), verify(fused_karatsuba()), costs, 64)
   expect design.cost == 101 + 10_100 + 2 * 1_010_101
 }

@@ -3,7 +3,7 @@ import ./costs { Costs, Fusions }
 import ./design { Design }
 import ./evaluation { evaluate }
 import ./headroom { Headroom }
-import ./plan { Machine }
+import ./machine { Machine }
 import ./point { Point }
 import ./prices { recipe_price, steps_price }
 import ./program { Operation, Program, Step, buffers_needed, count_buffers, has_fused_step }
@@ -26,13 +26,14 @@ pub type Draft {
   pub readonly right: Program,
 }
 
-// Returns none if the values at these points are too wide. Evaluation may use `fusions`.
+// Returns none if the values at these points are too wide. Evaluation may have `usable` fused
+// steps.
 pub fn Draft.of(
   shape: Shape,
   take points: List<Point>,
   costs: Costs,
   word_bits: WordBits,
-  fusions: Fusions = Fusions {},
+  usable: Fusions = Fusions {},
 ) -> Draft? {
   require points.size == shape.coefficient_count()
   claim if result is some(draft) {
@@ -43,8 +44,8 @@ pub fn Draft.of(
   }
 
   start = try Tableau.of(points)
-  left = evaluate(points, shape.left, costs, fusions) catch _ { return none }
-  right = evaluate(points, shape.right, costs, fusions) catch _ { return none }
+  left = evaluate(points, shape.left, costs, usable) catch _ { return none }
+  right = evaluate(points, shape.right, costs, usable) catch _ { return none }
   Draft {
     shape,
     points,

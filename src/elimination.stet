@@ -1,7 +1,7 @@
 // Finishes an untangling by Gaussian elimination, with no search. The search does this from each of
 // its levels, and those runs have most of their steps in common, so each step is remembered.
 import ./catalog { Catalog, Effect, SourceId, State, max_points }
-import ./plan { Machine }
+import ./machine { Machine }
 import ./quotes { Quote, each_quote }
 import ./row { Row }
 import ./table { Table, key_of }

@@ -9,7 +9,7 @@ import ./symbolic { Flaw, fit_widths, unknowns }
 
 type Writer {
   costs: Costs,
-  fusions: Fusions,  // those that it may use
+  usable: Fusions,
   pieces: Pieces,
   buffer_count: Size,
   free: List<Size> = [],
@@ -31,7 +31,7 @@ fn Writer.free_buffer(edit self) -> Size {
 
 // Makes a term's shift, unless it's cheaper to fuse it with each of the additions that read it.
 fn Writer.readied(edit self, term: Term, additions: Int) -> Term {
-  if term.bits == 0 or @fusions.save_on_shift(@costs, term.bits, additions) { return term }
+  if term.bits == 0 or @usable.save_on_shift(@costs, term.bits, additions) { return term }
   Term { buffer: @write(@costs.left_shift(term.buffer, term.bits), term.buffer) }
 }
 
@@ -98,11 +98,11 @@ fn starts_for(weights: [Int]) -> List<List<Int>> {
 // Sums multiples of the pieces, in the cheapest of those ways. A tie goes to the plainest.
 fn Writer.weighted_sum(edit self, weights: [Int]) -> Term {
   if weights.any(weight => weight >= 1 << (max_extra_bits - 1)) { fail Flaw.too_wide }
-  if @fusions.add_multiple is none { return @digit_sum(weights) }
+  if @usable.add_multiple is none { return @digit_sum(weights) }
 
   var best = copy weights, lowest = Int.max_value()
   for start in starts_for(weights) {
-    var trial = Writer { costs: @costs, fusions: @fusions, pieces: @pieces, buffer_count: @pieces }
+    var trial = Writer { costs: @costs, usable: @usable, pieces: @pieces, buffer_count: @pieces }
     _ = trial.mixed_sum(weights, start)
     cost = @costs.of_steps(trial.steps)
     if cost < lowest { (best, lowest) = (start, cost) }
@@ -124,14 +124,14 @@ fn Writer.half_sum(edit self, point: Point, parity: Int, additions: Int) -> Term
 }
 
 // The program's results are in the order of the points. It fails if one needs over an extra word.
-// It uses `fusions` only where they cost less than plain steps.
+// It has `usable` fused steps only where they cost less than plain steps.
 pub fn evaluate(
   points: [Point],
   pieces: Pieces,
   costs: Costs,
-  fusions: Fusions = Fusions {},
+  usable: Fusions = Fusions {},
 ) -> Program {
-  var writer = Writer { costs, fusions, pieces, buffer_count: pieces }, values = Map<Point, Size>()
+  var writer = Writer { costs, usable, pieces, buffer_count: pieces }, values = Map<Point, Size>()
   for point in points.filter(point => point.numerator < 0) {
     positive = point.negated()
     additions = 1 + Int(points.has(positive))

@@ -11,7 +11,7 @@ import ./contenders { Contenders, is_covered }
 import ./costs { Fusions }
 import ./draft { Draft, Find }
 import ./elimination { Eliminator }
-import ./plan { Machine, max_temporaries }
+import ./machine { Machine, max_search_temporaries }
 import ./retrace { retrace }
 import ./unfusing { in_plain_steps, without_dear_steps }
 
@@ -78,9 +78,9 @@ fn selections(offered: Fusions) -> List<Fusions> {
 // What to retrace for: each selection with no temporary, and with all that the lead allows.
 fn Lead.machines(self, offered: Fusions) -> List<Machine> {
   var machines = List<Machine>()
-  for fusions in selections(offered) {
+  for usable in selections(offered) {
     for temporaries in 0..=@temporaries by max(@temporaries, 1) {
-      machines.push(Machine { ..@find.draft.machine(temporaries), fusions })
+      machines.push(Machine { ..@find.draft.machine(temporaries), usable })
     }
   }
 
@@ -192,7 +192,7 @@ pub fn fuse(
 
   var leads = best_leads(finds, 0)
   if leads.is_empty() { leads = elimination_leads(drafts) }
-  for temporaries in 1..max_temporaries + 1 {
+  for temporaries in 1..max_search_temporaries + 1 {
     invariant every lead in leads { is_known(lead.find.draft, finds, drafts) }
 
     leads.append(best_leads(finds, temporaries))

@@ -36,19 +36,19 @@ fn expect_no_find_lost(before: [Find], after: [Find]) {
 }
 
 test "with both kinds on offer, it makes every untangling that it does with either, at no more cost" {
-  both = fused_costs.fusions
-  fusions = each(Fusions { ..both, add_shifted: none }, Fusions { ..both, add_multiple: none })
+  both = fused_costs.offered
+  offered = each(Fusions { ..both, add_shifted: none }, Fusions { ..both, add_multiple: none })
   expect_no_find_lost(
-    fuse(searched(Costs { ..fused_costs, fusions }, 1), [], fusions, 1),
+    fuse(searched(Costs { ..fused_costs, offered }, 1), [], offered, 1),
     fuse(searched(fused_costs, 1), [], both, 1),
   )
 }
 
 test "with a higher buffer limit, it makes every find that it does with a lower one" {
-  limit = each(0..max_temporaries)
+  limit = each(0..max_search_temporaries)
   expect_no_find_lost(
-    fuse(searched(fused_costs, limit), [], fused_costs.fusions, limit),
-    fuse(searched(fused_costs, limit + 1), [], fused_costs.fusions, limit + 1),
+    fuse(searched(fused_costs, limit), [], fused_costs.offered, limit),
+    fuse(searched(fused_costs, limit + 1), [], fused_costs.offered, limit + 1),
   )
 }
 
@@ -59,8 +59,8 @@ fn drawn_draft(seed: u32) -> Frozen<Draft> {
   var rng = random.new(seed)
   shape = Shape { left: rng.between(2, 3), right: rng.between(2, 4) }
   size = shape.coefficient_count()
-  fusions = Fusions { add_shifted: rng.below(16), add_multiple: rng.below(32) }
-  costs = Costs { ..typical_costs, add: rng.between(1, 4), shift: rng.between(1, 10), fusions }
+  offered = Fusions { add_shifted: rng.below(16), add_multiple: rng.below(32) }
+  costs = Costs { ..typical_costs, add: rng.between(1, 4), shift: rng.between(1, 10), offered }
   word_bits = if rng.below(4) == 0 { 64 } else { rng.between(8, 2 * size + 3) }
   points = rng.sample(usual_points(size + 6, 20, 64), size)
   Frozen.of(Draft.of(shape, points, costs, word_bits) else panic("too wide"))
@@ -69,11 +69,11 @@ fn drawn_draft(seed: u32) -> Frozen<Draft> {
 // Each of the retraced untanglings that fits, with both evaluations, has a find that's as good.
 fn expect_retracings_compete(lead: Lead, finds: [Find]) {
   draft = lead.find.draft
-  offered = draft.costs.fusions
+  offered = draft.costs.offered
   fused = Draft.of(draft.shape, draft.points, draft.costs, draft.word_bits, offered)
     else panic("too wide")
-  for fusions in selections(offered) {
-    machine = Machine { ..draft.machine(lead.temporaries), fusions }
+  for usable in selections(offered) {
+    machine = Machine { ..draft.machine(lead.temporaries), usable }
     for untangling in retrace(draft.start, lead.find.moves, machine, lead.width) {
       for evaluation in [draft, Frozen.of(fused)] {
         recipe = Find(evaluation, untangling.moves, machine)
@@ -98,13 +98,13 @@ test "every recipe that's written again competes if it fits, with a fused step o
     moves => moves_fit_words(draft, moves, machine),
   )
   found = outcome.cheapest.map(untangling => Find(draft, untangling.moves, machine)) else return
-  finds = fuse([found], [], draft.costs.fusions, machine.temporaries)
+  finds = fuse([found], [], draft.costs.offered, machine.temporaries)
   for lead in best_leads([found], machine.temporaries) { expect_retracings_compete(lead, finds) }
 }
 
 test "so does each one that's made from plain elimination" (seed: u32) {
   draft = drawn_draft(seed)
-  finds = fuse([], [draft], draft.costs.fusions, 1)
+  finds = fuse([], [draft], draft.costs.offered, 1)
   for lead in elimination_leads([draft]) {
     expect finds.any(find => find.is_as_good_as(lead.find)) or not lead.find.fits_words()
     expect_retracings_compete(lead, finds)

@@ -1,6 +1,6 @@
 // The states that the search has kept at one level.
 import ./catalog { HoldingId, State }
-import ./plan { Machine }
+import ./machine { Machine }
 
 pub data Node { score: F64, key: u64 }
 

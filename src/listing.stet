@@ -27,7 +27,7 @@ fn Names.expression(self, operation: Operation) -> Text {
 }
 
 // Such as "8 additions, 3 shifts, 1 division", and then each kind of fused step that's on offer.
-fn tally(steps: [Step], fusions: Fusions) -> Text {
+fn tally(steps: [Step], offered: Fusions) -> Text {
   additions = steps.count(step => step.operation is :add(_, _) | :subtract(_, _))
   shifts = steps.count(step => step.operation is :shift_left(_, _) | :shift_right(_, _))
   divisions = steps.count(step => step.operation is :divide(_, _))
@@ -37,12 +37,12 @@ fn tally(steps: [Step], fusions: Fusions) -> Text {
     divisions.with_noun("division", "divisions"),
   ]
 
-  if fusions.add_shifted is not none {
+  if offered.add_shifted is not none {
     shifted = steps.count(step => step.operation is :add_shifted(_, _, _, _))
     counts.push(shifted.with_noun("shifted addition", "shifted additions"))
   }
 
-  if fusions.add_multiple is not none {
+  if offered.add_multiple is not none {
     multiplied = steps.count(step => step.operation is :add_multiple(_, _, _))
     counts.push(multiplied.with_noun("multiplied addition", "multiplied additions"))
   }
@@ -50,8 +50,8 @@ fn tally(steps: [Step], fusions: Fusions) -> Text {
   counts.join(", ")
 }
 
-fn steps_text(title: Str, program: Program, names: Names, fusions: Fusions) -> Text {
-  var text = "{title} ({tally(program.steps, fusions)})\n"
+fn steps_text(title: Str, program: Program, names: Names, offered: Fusions) -> Text {
+  var text = "{title} ({tally(program.steps, offered)})\n"
   for step in program.steps {
     text.add("  {names.of(step.target)} = {names.expression(step.operation)}\n")
   }
@@ -102,7 +102,7 @@ fn widths_text(
 }
 
 pub fn recipe_text(design: Design, in_whole_words: Bool = false) -> Text {
-  (recipe, fusions) = (design.verified.recipe, design.costs.fusions)
+  (recipe, offered) = (design.verified.recipe, design.costs.offered)
   left = Names { input_count: recipe.shape.left, input: 'a', other: 'u' }
   right = Names { input_count: recipe.shape.right, input: 'b', other: 'v' }
   products = Names { input_count: recipe.shape.coefficient_count(), input: 'w', other: 't' }
@@ -115,10 +115,10 @@ pub fn recipe_text(design: Design, in_whole_words: Bool = false) -> Text {
 
   [
     "Split into pieces of n words, where X = 2^({design.word_bits}n)\n  a = {operand_text(left)}\n  b = {operand_text(right)}\n",
-    steps_text("Evaluate a", recipe.left, left, fusions),
-    steps_text("Evaluate b", recipe.right, right, fusions),
+    steps_text("Evaluate a", recipe.left, left, offered),
+    steps_text("Evaluate b", recipe.right, right, offered),
     multiply,
-    steps_text("Untangle", recipe.untangle, products, fusions),
+    steps_text("Untangle", recipe.untangle, products, offered),
     "Assemble\n  a*b = {polynomial(recipe.untangle.outputs.map(buffer => products.of(buffer)))}\n",
     "Widths\n"
       + widths_text(recipe.left, left, left.input_count, "n", in_whole_words)

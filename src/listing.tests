@@ -68,11 +68,11 @@ test "each form of fused step, counted only under its own kind" {
 }
 
 test "a heading counts just the fused kinds that are on offer, even at 0" {
-  (fusions, ending) = each(
+  (offered, ending) = each(
     (Fusions { add_shifted: 0 }, "0 shifted additions"),
     (Fusions { add_multiple: 0 }, "0 multiplied additions"),
   )
   design =
-    Design(points_of("0,-1,inf"), verify(karatsuba()), Costs { ..typical_costs, fusions }, 64)
+    Design(points_of("0,-1,inf"), verify(karatsuba()), Costs { ..typical_costs, offered }, 64)
   expect recipe_text(design).lines().has("Untangle (2 additions, 0 shifts, 0 divisions, {ending})")
 }

@@ -43,8 +43,8 @@ fn Options.request(self) -> Request {
   claim result.shape.left == @left and result.shape.right == @right
   claim result.costs.add == @add and result.costs.shift == @shift
   claim result.costs.divide == @divide and result.costs.multiply == @multiply
-  claim result.costs.fusions.add_shifted == @add_shifted
-  claim result.costs.fusions.add_multiple == @add_multiple
+  claim result.costs.offered.add_shifted == @add_shifted
+  claim result.costs.offered.add_multiple == @add_multiple
   claim result.buffer_limit == @buffers and result.budget == @budget
   claim result.word_bits == (@word_bits else 64)
   claim if @points is some(given) { result.candidates == given.all }
@@ -59,7 +59,7 @@ fn Options.request(self) -> Request {
       shift: @shift,
       divide: @divide,
       multiply: @multiply,
-      fusions: Fusions { add_shifted: @add_shifted, add_multiple: @add_multiple },
+      offered: Fusions { add_shifted: @add_shifted, add_multiple: @add_multiple },
     },
     buffer_limit: @buffers,
     budget: @budget,

@@ -2,9 +2,10 @@
 // and the states of a level are much alike, so a search works these out once for each pair of
 // holdings and then looks them up.
 import ./catalog { Catalog, Effect, HoldingId, RowId, State }
+import ./machine { Machine }
 import ./outlook { Outlook, Rough, ScaleKind, kind_of, units_per_cost }
 import ./pair { Pair }
-import ./plan { Machine, Tactic }
+import ./plan { Tactic }
 import ./quotes { Quote, Terms, each_quote }
 import ./reductions { Reductions, Span }
 import ./row { mix }

@@ -2,8 +2,9 @@
 // one has to give the same answers. That includes how each score is rounded, since it breaks ties.
 import ./costs { Costs }
 import ./digits { Digits }
+import ./machine { Machine }
 import ./plain_tableau { each_tactic, finish_plainly }
-import ./plan { Machine, Plan }
+import ./plan { Plan }
 import ./point { Point }
 import ./row { Cancellation, Row, odd_part }
 import ./search { Outcome, Untangling, always_fits }

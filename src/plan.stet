@@ -1,9 +1,8 @@
 // Turns one cancellation into steps. The steps ignore which sign each buffer ends up with, since
 // that can be put right afterward for nothing. But a multiplied addition can't be turned around, so
 // a machine with fused steps settles its signs as it goes.
-import ./costs { Costs, Fusions }
 import ./digits { Digit, Digits, two_digit_factors }
-import ./headroom { Headroom }
+import ./machine { Machine, max_search_temporaries }
 import ./program { Operation, Step, Term, combination }
 import ./row { Cancellation, Row, odd_part }
 
@@ -25,22 +24,11 @@ pub data Tactic {
 // A buffer that holds a multiple of a row.
 pub data Scaled { buffer: Size, scale: Int }
 
-// A temporary only saves work while it keeps a shifted row for a later move, and we haven't seen a
-// use for more than this many.
-pub const max_temporaries = 4
-
 // For each temporary, the product buffer whose row it holds a multiple of.
-pub data Stash { held: [Scaled?; max_temporaries] = [none; max_temporaries], newest: Size = 0 }
-
-// What an untangling may use. The temporaries are numbered after the products. The search's quotes
-// only cover machines with no fused steps.
-pub data Machine {
-  costs: Costs,
-  product_count: Size,
-  temporaries: Size,
-  headroom: Headroom,
-  fusions: Fusions = Fusions {},
-} where temporaries <= max_temporaries
+pub data Stash {
+  held: [Scaled?; max_search_temporaries] = [none; max_search_temporaries],
+  newest: Size = 0,
+}
 
 // A target that would end up negative is negated for nothing, by turning a subtraction around.
 type Negation = unwanted | wanted | made
@@ -106,7 +94,7 @@ fn Plan.multiply_by_digits(edit self, factor: Int) {
   for digit in Digits(factor) {
     if above is some(exponent) {
       var term = Term { buffer: sum, bits: exponent - digit.exponent }
-      if not @machine.fusions.save_on_shift(@machine.costs, term.bits, 1) {
+      if not @machine.usable.save_on_shift(@machine.costs, term.bits, 1) {
         @write(temporary, @machine.costs.left_shift(sum, term.bits))
         term = Term { buffer: temporary }
       }
@@ -139,17 +127,17 @@ fn Plan.multiply_in_place(edit self, factors: [Digit]) {
 
 // Multiplies the target by an odd number, in the cheapest way. It returns false if there's none.
 fn Plan.multiply_target(edit self, factor: Int) -> Bool {
-  (costs, fusions, out_of_reach) = (@machine.costs, @machine.fusions, Int.max_value())
+  (costs, usable, out_of_reach) = (@machine.costs, @machine.usable, Int.max_value())
   var by_digits = out_of_reach, by_double = out_of_reach
   if @machine.temporaries > 0 {
     by_digits = (Digits(factor).size() - 1)
-      * min(costs.shift + costs.add, fusions.add_shifted else out_of_reach)
-    if fusions.add_multiple is some(cost) and factor > 3 {
+      * min(costs.shift + costs.add, usable.add_shifted else out_of_reach)
+    if usable.add_multiple is some(cost) and factor > 3 {
       by_double = min(costs.add, costs.shift) + cost
     }
   }
 
-  if fusions.add_shifted is some(cost)
+  if usable.add_shifted is some(cost)
       and two_digit_factors(factor) is some(factors)
       and factors.size * cost <= min(by_digits, by_double) {
     @multiply_in_place(factors)
@@ -265,9 +253,9 @@ pub fn Plan.cancel(
   cancellation: Cancellation,
   tactic: Tactic,
 ) -> Bool {
-  fusions = @machine.fusions
-  if tactic.supply is :shifted and fusions.add_shifted is none { return false }
-  if tactic.supply is :multiplied and fusions.add_multiple is none { return false }
+  usable = @machine.usable
+  if tactic.supply is :shifted and usable.add_shifted is none { return false }
+  if tactic.supply is :multiplied and usable.add_multiple is none { return false }
   if tactic.supply is :temporary and @machine.temporaries == 0 { return false }
 
   if tactic.divides_target { @target = @divided(@target) }
@@ -290,7 +278,7 @@ pub fn Plan.cancel(
   var target_twos = @target.scale.trailing_zeros() + if tactic.shifts_target { shift } else { 0 }
 
   // Fused steps let factors of two pile up in both buffers, so here they may have to shed some.
-  if not fusions.is_empty() { target_twos = min(target_twos, most_twos) }
+  if not usable.is_empty() { target_twos = min(target_twos, most_twos) }
   source_twos = target_twos + gap
   if not (0 <= target_twos <= most_twos) or source_twos < 0 { return false }
 
@@ -305,7 +293,7 @@ pub fn Plan.cancel(
   if target_factor > 1 and not @multiply_target(target_factor) { return false }
 
   scale = (@target.scale << late_bits) / cancellation.of_target * cancellation.scale
-  @negation = if scale < 0 and not fusions.is_empty() { :wanted } else { :unwanted }
+  @negation = if scale < 0 and not usable.is_empty() { :wanted } else { :unwanted }
   is_negative = (@target.scale < 0) == (cancellation.of_source < 0)
   lift = source_twos - @source.scale.trailing_zeros()
   match tactic.supply {

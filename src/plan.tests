@@ -1,5 +1,6 @@
 import ./samples { fused_costs, step, typical_costs, wide_machine }
 import ./symbolic { Form, form_after, store }
+import ./costs { Costs, Fusions }
 
 fn row_of(take entries: List<Int>) -> Row { Row.of(entries) else panic("the row is too large") }
 
@@ -20,7 +21,7 @@ fn planned(
   costs: Costs = typical_costs,
 ) -> (Plan, Row)? {
   var reduced = Row.empty()
-  var plan = Plan(Machine { ..wide_machine(costs, 2, temporaries), fusions: costs.fusions })
+  var plan = Plan(Machine { ..wide_machine(costs, 2, temporaries), usable: costs.offered })
   cancellation = try reduced.set_to_reduced(target, source, 0)
   plan.start(Scaled { buffer: 0, scale: scales.0 }, Scaled { buffer: 1, scale: scales.1 }, Stash {})
   if plan.cancel(target, source, cancellation, tactic) { (plan, reduced) } else { none }
@@ -56,7 +57,7 @@ fn expect_true_plan(
   }
 
   // Only a multiplied addition can be what first makes a buffer negative.
-  if not costs.fusions.is_empty()
+  if not costs.offered.is_empty()
       and min(scales.0, scales.1) > 0
       and tactic.supply is not :multiplied {
     expect plan.target.scale > 0
@@ -70,7 +71,7 @@ test "every tactic's steps leave the rows and scales that its plan says" (
   temporaries: u8,
   prices: (u8?, u8?),
 ) {
-  fusions = each(
+  offered = each(
     Fusions {},
     Fusions {
       add_shifted: prices.0.map(cost => cost % 8),
@@ -80,7 +81,7 @@ test "every tactic's steps leave the rows and scales that its plan says" (
   for supply in Supply.all {
     expect_true_plan(entries, scales, Tactic { ..tactic, supply }, Int(temporaries) % 3, Costs {
       ..typical_costs,
-      fusions,
+      offered,
     })
   }
 }

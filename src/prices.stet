@@ -10,16 +10,16 @@ pub spec fn operation_price(operation: Operation, costs: Costs) -> Int {
     :add(_, _) | :subtract(_, _) => costs.add
     :shift_left(_, _) | :shift_right(_, _) => costs.shift
     :divide(_, _) => costs.divide
-    :add_shifted(_, _, _, _) => costs.fusions.add_shifted else 0
-    :add_multiple(_, _, _) => costs.fusions.add_multiple else 0
+    :add_shifted(_, _, _, _) => costs.offered.add_shifted else 0
+    :add_multiple(_, _, _) => costs.offered.add_multiple else 0
   }
 }
 
 // Each fused step is of a kind that the user gave a cost for.
 pub spec fn are_offered(steps: [Step], costs: Costs) -> Bool {
   every step in steps {
-    (if step.operation is :add_shifted(_, _, _, _) { costs.fusions.add_shifted is not none })
-      and (if step.operation is :add_multiple(_, _, _) { costs.fusions.add_multiple is not none })
+    (if step.operation is :add_shifted(_, _, _, _) { costs.offered.add_shifted is not none })
+      and (if step.operation is :add_multiple(_, _, _) { costs.offered.add_multiple is not none })
   }
 }
 

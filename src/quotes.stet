@@ -1,8 +1,9 @@
 // Works out what each tactic for a cancellation would cost and leave behind, without writing its
 // steps. The search weighs millions of moves this way, and src/plan only writes the few that win.
 import ./digits { Digits }
+import ./machine { Machine }
 import ./outlook { ScaleKind, scale_kind }
-import ./plan { Machine, Supply, Tactic, max_repeats }
+import ./plan { Supply, Tactic, max_repeats }
 import ./row { Cancellation, odd_gcd, odd_part }
 import ./stock { Multiples, Usage }
 

@@ -3,7 +3,8 @@
 // ones start from, so it follows a few choices side by side.
 import ./catalog { max_points }
 import ./costs { Costs }
-import ./plan { Machine, Plan, Scaled, Stash, Supply, Tactic }
+import ./machine { Machine }
+import ./plan { Plan, Scaled, Stash, Supply, Tactic }
 import ./row { Cancellation, Row, bits_in, mix, odd_part }
 import ./search { Untangling }
 import ./tableau { Move, Tableau, unscaling_cost }
@@ -139,7 +140,7 @@ fn with_tactics(moves: [Move], history: [List<Choice>], last_place: Size) -> Lis
 // cancellations as `moves`. There may only be none if the machine has fewer temporaries than the
 // moves were found with, or has narrow words.
 pub fn retrace(start: Tableau, moves: [Move], machine: Machine, width: Size) -> List<Untangling> {
-  require not machine.fusions.is_empty()
+  require not machine.usable.is_empty()
 
   var rows = start.rows.map(row => copy row.value), reduced = Row.empty(), plan = Plan(machine)
   var ways: List<Way> = [Way {}], history = List<List<Choice>>()

@@ -17,7 +17,7 @@ fn retraced(points: [Point], costs: Costs, temporaries: Size, budget: Size, widt
   draft = try Draft.of(Shape { left: 2, right: points.size - 1 }, points, costs, 64)
   found = try searched(points, costs, budget)
 
-  machine = Machine { ..draft.machine(temporaries), fusions: costs.fusions }
+  machine = Machine { ..draft.machine(temporaries), usable: costs.offered }
   var finds = List<Find>()
   for untangling in retrace(draft.start, found.moves, machine, width) {
     expect untangling.moves.map(cancelled) == found.moves.map(cancelled)
@@ -37,9 +37,9 @@ fn cancelled(move: Move) -> (u8, u8, u8) { (move.target, move.source, move.colum
 test "any points and costs give a verified recipe that has the same cancellations" (seed: u32) {
   var rng = random.new(seed)
   both = Fusions { add_shifted: rng.below(8), add_multiple: rng.below(8) }
-  fusions =
+  offered =
     each(both, Fusions { ..both, add_shifted: none }, Fusions { ..both, add_multiple: none })
-  costs = Costs { ..typical_costs, add: rng.below(4), shift: rng.below(4), fusions }
+  costs = Costs { ..typical_costs, add: rng.below(4), shift: rng.below(4), offered }
   points = rng.sample(usual_points(rng.between(8, 40), 6, 64), rng.between(3, 6))
   (temporaries, budget) = (rng.below(3), rng.below(500))
   find = retraced(points, costs, temporaries, budget, rng.between(1, 8))
@@ -50,7 +50,7 @@ test "any points and costs give a verified recipe that has the same cancellation
 }
 
 test "an untangling isn't lost when the cheapest ways all run out of room" {
-  costs = Costs { ..typical_costs, shift: 1, fusions: Fusions { add_shifted: 0 } }
+  costs = Costs { ..typical_costs, shift: 1, offered: Fusions { add_shifted: 0 } }
   expect retraced(points_of("16,inf,3,-1/4,-1/64,64"), costs, 1, 157, 2) is not none
 }
 
@@ -58,11 +58,11 @@ test "nor when they leave a buffer negative, or divide away a factor that they l
   (count, temporaries) = (each(15, 18), each(0, 1))
   points = usual_points(count, count - 1, 64)
   start = Tableau.of(points) else panic("too wide")
-  costs = Costs { ..typical_costs, fusions: Fusions { add_multiple: 3 } }
+  costs = Costs { ..typical_costs, offered: Fusions { add_multiple: 3 } }
   machine = wide_machine(costs, count, temporaries)
   var searcher = Searcher(costs, :ample)
   found = searcher.search(start, points, machine, 0).cheapest else panic("none was found")
-  fused = retrace(start, found.moves, Machine { ..machine, fusions: costs.fusions }, each(1, 8))
+  fused = retrace(start, found.moves, Machine { ..machine, usable: costs.offered }, each(1, 8))
   expect fused.first() is some(untangling) and untangling.cost < found.cost
 }
 

@@ -1,6 +1,6 @@
 // Inputs and handwritten recipes, for other modules' tests.
 import ./costs { Costs, Fusions }
-import ./plan { Machine }
+import ./machine { Machine }
 import ./point { Point, Points }
 import ./program { Operation, Program, Step, Width }
 import ./recipe { Recipe, Shape }
@@ -9,7 +9,7 @@ pub const typical_costs = Costs { add: 2, shift: 2, divide: 8, multiply: 4 }
 
 pub const fused_costs = Costs {
   ..typical_costs,
-  fusions: Fusions { add_shifted: 2, add_multiple: 4 },
+  offered: Fusions { add_shifted: 2, add_multiple: 4 },
 }
 
 // A machine with 64-bit words and no fused steps.

@@ -7,9 +7,9 @@ import ./catalog { Catalog }
 import ./costs { Costs }
 import ./elimination { Eliminator }
 import ./headroom { Headroom }
+import ./machine { Machine }
 import ./offers { Setting }
 import ./outlook { Outlook }
-import ./plan { Machine }
 import ./point { Point }
 import ./program { count_buffers }
 import ./tableau { Move, Tableau }

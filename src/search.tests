@@ -2,6 +2,7 @@ import random
 import ./costs { Costs }
 import ./design { Design }
 import ./draft { Draft, Find, moves_fit_words }
+import ./machine { max_search_temporaries }
 import ./plain_search { plain_search }
 import ./point { usual_points }
 import ./recipe { Shape }
@@ -56,7 +57,7 @@ test "any points, costs and budget give a verified recipe that's no dearer than 
   shape = Shape { left: 2 + 2 * Int(sizes.0), right: 2 + Int(sizes.1) }
   var rng = random.new(seed)
   points = rng.sample(usual_points(24, 20, 64), shape.coefficient_count())
-  temporaries = 1 + Int(spare) % plan.max_temporaries
+  temporaries = 1 + Int(spare) % max_search_temporaries
   design = found(shape, points, costs, temporaries, 10 * Int(budget)) else panic("no recipe")
   plain = found(shape, points, costs, temporaries, 0) else panic("no plain recipe")
   expect design.cost <= plain.cost
@@ -77,7 +78,7 @@ test "it gives the plain search's answer for any points, costs and budget" (
   var rng = random.new(seed)
   points = rng.sample(usual_points(rng.between(8, 40), 6, 64), rng.between(3, 6))
   small = Costs { ..costs, add: rng.below(4), shift: rng.below(4), divide: rng.below(10) }
-  temporaries = rng.below(plan.max_temporaries + 1)
+  temporaries = rng.below(max_search_temporaries + 1)
   budget = rng.below(1 << rng.below(13))
   expect_plain_answer(points, if has_small_costs { small } else { costs }, temporaries, budget)
 }
@@ -86,7 +87,7 @@ test "it gives the plain search's answer when many untanglings cost the same" (s
   var rng = random.new(seed)
   points = rng.sample(usual_points(12, 6, 64), rng.between(4, 6))
   costs = Costs { ..typical_costs, add: rng.below(2), shift: rng.below(2), divide: rng.below(2) }
-  expect_plain_answer(points, costs, rng.between(1, plan.max_temporaries), rng.below(2000))
+  expect_plain_answer(points, costs, rng.between(1, max_search_temporaries), rng.below(2000))
 }
 
 test "it gives the plain search's answer with a wide beam" {

@@ -1,6 +1,6 @@
 // What the temporaries hold, in the small form that the search keeps for each state. It follows the
 // same rules as a plan's stash, but has no signs, since they don't affect any cost.
-import ./plan { max_temporaries }
+import ./machine { max_search_temporaries }
 import ./row { odd_part }
 
 // A multiple of a product buffer's row, packed as its scale above the buffer's number. A scale is
@@ -13,7 +13,10 @@ pub inline fn buffer_in(slot: Slot) -> Int { slot & ((1 << buffer_bits) - 1) }
 pub inline fn scale_in(slot: Slot) -> Int { slot >> buffer_bits }
 
 // Only the first `temporaries` slots are used.
-pub data Stock { slots: [Slot; max_temporaries] = [0; max_temporaries], newest: Size = 0 }
+pub data Stock {
+  slots: [Slot; max_search_temporaries] = [0; max_search_temporaries],
+  newest: Size = 0,
+}
 
 // The temporary that would be used next, which is an empty one, or else each in turn.
 pub inline fn Stock.next_slot(self, temporaries: Size) -> Size {

@@ -27,7 +27,7 @@ pub fn search_text(findings: Findings, winner: Design) -> Text {
     limit = design.temporaries() - 1
   }
 
-  if not winner.costs.fusions.is_empty() {
+  if not winner.costs.offered.is_empty() {
     text.add(match findings.unfused_cost {
       some(cost) => "  Without fused steps, the cheapest found costs {cost}n.\n"
       none => "  Without fused steps, no recipe was found.\n"

@@ -1,6 +1,7 @@
 // The state of an untangling partway through, and the steps of a finished one.
 import ./costs { Costs }
-import ./plan { Machine, Plan, Scaled, Stash, Supply, Tactic }
+import ./machine { Machine }
+import ./plan { Plan, Scaled, Stash, Supply, Tactic }
 import ./point { Point }
 import ./program { Step }
 import ./row { Cancellation, Row, odd_part }

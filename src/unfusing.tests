@@ -1,6 +1,6 @@
 import random
 import ./costs { Fusions }
-import ./plan { Machine }
+import ./machine { Machine }
 import ./point { usual_points }
 import ./recipe { Shape }
 import ./retrace { retrace }
@@ -15,13 +15,13 @@ fn drawn_finds(seed: u32) -> List<Find> {
   points = rng.sample(usual_points(16, 20, 64), shape.coefficient_count())
   cheap = Costs {
     ..typical_costs,
-    fusions: Fusions { add_shifted: rng.below(3), add_multiple: rng.below(6) },
+    offered: Fusions { add_shifted: rng.below(3), add_multiple: rng.below(6) },
   }
 
   costs = Costs {
     ..cheap,
     add: rng.between(1, 3),
-    fusions: Fusions { add_shifted: rng.between(3, 8), add_multiple: rng.between(3, 12) },
+    offered: Fusions { add_shifted: rng.between(3, 8), add_multiple: rng.between(3, 12) },
   }
 
   drafts = List.filled_by(
@@ -32,7 +32,7 @@ fn drawn_finds(seed: u32) -> List<Find> {
   var searcher = Searcher(cheap, :ample)
   plain = wide_machine(cheap, points.size, rng.between(1, 2))
   found = searcher.search(drafts[0].start, points, plain, 100).cheapest else return []
-  machine = Machine { ..plain, temporaries: rng.below(3), fusions: cheap.fusions }
+  machine = Machine { ..plain, temporaries: rng.below(3), usable: cheap.offered }
   retrace(drafts[0].start, found.moves, machine, 2).map(untangling => {
     find = Find(drafts[0], untangling.moves, machine)
     find.with_draft(
@@ -67,7 +67,7 @@ test "a recipe is written in plain steps if it would fit with one more temporary
 
 // A find for 2 x 2 pieces at inf, 0 and 1. It takes a detour before Karatsuba's two subtractions.
 fn with_detour(detour: [Step], word_bits: Int) -> Find {
-  costs = Costs { ..typical_costs, fusions: Fusions { add_shifted: 5 } }
+  costs = Costs { ..typical_costs, offered: Fusions { add_shifted: 5 } }
   draft = Frozen.of(
     Draft.of(Shape { left: 2, right: 2 }, points_of("inf,0,1"), costs, word_bits)
       else panic("too wide")
