@@ -3,6 +3,10 @@ import ./plan { Plan, Supply, Tactic }
 import ./row { Cancellation, Row, odd_part }
 import ./tableau { Move, Tableau, unscaling_cost }
 
+fn shifts_source(plan: Plan) -> Bool {
+  plan.steps.any(step => step.target == plan.source.buffer and step.operation is not :divide(_, _))
+}
+
 // Plans a cancellation by each tactic that applies, and passes on the move with its plan.
 pub fn each_tactic(
   tableau: Tableau,
@@ -27,7 +31,9 @@ pub fn each_tactic(
           move = Move { target: u8(target), source: u8(source), column: u8(column), tactic }
           if not tableau.plan_move(move, cancellation, edit plan) { continue }
           visit(move, plan)
-          if not plan.needed_supply { break }
+
+          // If the source's multiples were all at hand, the other supplies are no better.
+          if supply is :in_place and not shifts_source(plan) { break }
         }
       }
     }

@@ -38,7 +38,6 @@ pub type Plan {
   pub readonly machine: Machine,
   pub readonly steps: List<Step> = [],
   pub readonly cost: Int = 0,
-  pub readonly needed_supply: Bool = false,  // If it didn't, the other supplies are no better.
 
   // These are as the steps leave them.
   pub readonly target: Scaled = Scaled { buffer: 0, scale: 1 },
@@ -51,7 +50,6 @@ pub fn Plan.new(machine: Machine) -> Plan { Plan { machine } }
 
 pub fn Plan.start(edit self, target: Scaled, source: Scaled, stash: Stash) {
   @steps.clear()
-  @needed_supply = false
   (@cost, @target, @source, @stash) = (0, target, source, stash)
 }
 
@@ -168,7 +166,6 @@ fn Plan.find_multiple(self, scale: Int) -> Scaled? {
 }
 
 fn Plan.make_multiple(edit self, twos: Int, supply: Supply) -> Scaled {
-  @needed_supply = true
   if supply is :in_place {
     @source = @shifted(@source, twos, @source.buffer)
     return @source
