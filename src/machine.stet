@@ -18,3 +18,5 @@ pub data Machine {
   // its quotes don't cover them.
   usable: Fusions = Fusions {},
 } where temporaries <= max_search_temporaries
+
+pub inline fn Machine.has_fused_steps(self) -> Bool { not @usable.is_empty() }

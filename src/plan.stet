@@ -1,6 +1,8 @@
 // Turns one cancellation into steps. The steps ignore which sign each buffer ends up with, since
 // that can be put right afterward for nothing. But a multiplied addition can't be turned around, so
 // a machine with fused steps settles its signs as it goes.
+part plan_align, plan_multiply, plan_fused
+
 import ./digits { Digit, Digits, two_digit_factors }
 import ./machine { Machine, max_search_temporaries }
 import ./program { Operation, Step, Term, combination }
@@ -13,6 +15,15 @@ pub type Supply =
   | repeated    // add it several times
   | shifted     // shift it in each addition
   | multiplied  // multiply it in one addition
+
+fn Supply.suits(self, machine: Machine) -> Bool {
+  match self {
+    :in_place | :repeated => true
+    :temporary => machine.temporaries > 0
+    :shifted => machine.usable.add_shifted is not none
+    :multiplied => machine.usable.add_multiple is not none
+  }
+}
 
 pub data Tactic {
   divides_target: Bool,  // first divide it by the odd part of its scale
@@ -30,10 +41,17 @@ pub data Stash {
   newest: Size = 0,
 }
 
+// Drops the multiples of a row that its buffer no longer holds.
+fn Stash.forget(edit self, buffer: Size) {
+  for edit held in @held {
+    if held?.buffer == buffer { held = none }
+  }
+}
+
 // A target that would end up negative is negated for nothing, by turning a subtraction around.
 type Negation = unwanted | wanted | made
 
-// The search tries millions of plans, so it keeps one of these and fills it in again for each.
+// Retracing tries millions of plans, so it keeps one of these and fills it in again for each.
 pub type Plan {
   pub readonly machine: Machine,
   pub readonly steps: List<Step> = [],
@@ -84,73 +102,6 @@ fn Plan.claim_temporary(edit self) -> Size {
   slot
 }
 
-// Multiplies the target by an odd number, by Horner's rule in a temporary.
-fn Plan.multiply_by_digits(edit self, factor: Int) {
-  temporary = @machine.product_count + @claim_temporary()
-  target = @target.buffer
-  var sum = target, above: Int? = none
-  for digit in Digits(factor) {
-    if above is some(exponent) {
-      var term = Term { buffer: sum, bits: exponent - digit.exponent }
-      if not @machine.usable.save_on_shift(@machine.costs, term.bits, 1) {
-        @write(temporary, @machine.costs.left_shift(sum, term.bits))
-        term = Term { buffer: temporary }
-      }
-
-      sum = if digit.exponent == 0 { target } else { temporary }
-      @write(sum, combination(term, Term { buffer: target }, digit.is_negative))
-    }
-
-    above = digit.exponent
-  }
-}
-
-// Multiplies the target by an odd number, as itself plus a multiple of its double.
-fn Plan.multiply_by_double(edit self, factor: Int) {
-  temporary = @machine.product_count + @claim_temporary()
-  @write(temporary, @machine.costs.left_shift(@target.buffer, 1))
-  @write(@target.buffer, :add_multiple(@target.buffer, temporary, factor / 2))
-}
-
-// Multiplies the target by each 2^k + 1 or 2^k - 1, with no temporary.
-fn Plan.multiply_in_place(edit self, factors: [Digit]) {
-  target = Term { buffer: @target.buffer }
-  for factor in factors {
-    @write(
-      target.buffer,
-      combination(Term { ..target, bits: factor.exponent }, target, factor.is_negative),
-    )
-  }
-}
-
-// Multiplies the target by an odd number, in the cheapest way. It returns false if there's none.
-fn Plan.multiply_target(edit self, factor: Int) -> Bool {
-  (costs, usable, out_of_reach) = (@machine.costs, @machine.usable, Int.max_value())
-  var by_digits = out_of_reach, by_double = out_of_reach
-  if @machine.temporaries > 0 {
-    by_digits = (Digits(factor).size() - 1)
-      * min(costs.shift + costs.add, usable.add_shifted else out_of_reach)
-    if usable.add_multiple is some(cost) and factor > 3 {
-      by_double = min(costs.add, costs.shift) + cost
-    }
-  }
-
-  if usable.add_shifted is some(cost)
-      and two_digit_factors(factor) is some(factors)
-      and factors.size * cost <= min(by_digits, by_double) {
-    @multiply_in_place(factors)
-  } else if by_double < by_digits {
-    @multiply_by_double(factor)
-  } else if by_digits < out_of_reach {
-    @multiply_by_digits(factor)
-  } else {
-    return false
-  }
-
-  @target.scale *= factor
-  true
-}
-
 // A buffer that already holds the source's row at this scale, or at its negative.
 fn Plan.find_multiple(self, scale: Int) -> Scaled? {
   if @source.scale.abs() == scale { return @source }
@@ -197,49 +148,47 @@ fn Plan.accumulate(
   }
 }
 
-// Adds the source's row to the target at a scale of `factor << twos` times the odd part of its own.
-// The multiples that are at hand go first, since making another may overwrite one. The rest go from
-// the highest down, so that a source that's shifted in place ends as low as it can.
-fn Plan.accumulate_digits(edit self, factor: Int, twos: Int, is_negative: Bool, supply: Supply) {
+// Shifts the target until its scale has `twos` factors of two, and multiplies it by an odd number.
+// It returns false if there's no way to multiply it.
+fn Plan.raise_target(edit self, twos: Int, factor: Int) -> Bool {
+  @target = @shifted(@target, twos, @target.buffer)
+  factor == 1 or @multiply_target(factor)
+}
+
+// Adds a shifted copy of the source for each digit of its factor. The copies that are at hand go
+// first, since making another may overwrite one. The rest go from the highest down, so that a
+// source that's shifted in place ends as low as it can.
+fn Plan.cancel_by_shifts(edit self, goal: Alignment, supply: Supply) -> Bool {
+  if not @raise_target(goal.target_twos, goal.target_factor) { return false }
+
   odd = odd_part(@source.scale)
   var done = 0
-  for digit in Digits(factor) {
-    multiple = @find_multiple(odd << (twos + digit.exponent)) else continue
-    @accumulate(multiple, is_negative != digit.is_negative)
+  for digit in Digits(goal.source_factor) {
+    multiple = @find_multiple(odd << (goal.source_twos + digit.exponent)) else continue
+    @accumulate(multiple, goal.is_negative != digit.is_negative)
     done |= 1 << digit.exponent
   }
 
-  for digit in Digits(factor) {
+  for digit in Digits(goal.source_factor) {
     if ((done >> digit.exponent) & 1) == 1 { continue }
-    @accumulate(@make_multiple(twos + digit.exponent, supply), is_negative != digit.is_negative)
-  }
-}
-
-// Adds the source times `factor` to the target, with a step for each digit. If the target has still
-// to be shifted left, the factor has to be odd, and the step for its lowest digit does that too.
-fn Plan.accumulate_shifted(edit self, factor: Int, is_negative: Bool, target_bits: Int) {
-  for digit in Digits(factor) {
-    if digit.exponent == 0 {
-      @accumulate(@source, is_negative != digit.is_negative, target_bits: target_bits)
-    }
+    multiple = @make_multiple(goal.source_twos + digit.exponent, supply)
+    @accumulate(multiple, goal.is_negative != digit.is_negative)
   }
 
-  for digit in Digits(factor) {
-    if digit.exponent > 0 {
-      @accumulate(@source, is_negative != digit.is_negative, digit.exponent)
-    }
-  }
-}
-
-// The smallest odd factors that bring two odd scales into the ratio that a cancellation needs.
-fn odd_factors(target: Int, source: Int, cancellation: Cancellation) -> (Int, Int)? {
-  for_target = try odd_part(cancellation.of_target).checked_mul(source)
-  for_source = try odd_part(cancellation.of_source).checked_mul(target)
-  common = if target == source { target } else { for_target.gcd(for_source) }
-  if common == 1 { (for_target, for_source) } else { (for_target / common, for_source / common) }
+  true
 }
 
 pub const max_repeats = 8
+
+// Adds the source as it is, several times.
+fn Plan.cancel_by_repeats(edit self, goal: Alignment) -> Bool {
+  lift = goal.source_twos - @source.scale.trailing_zeros()
+  if lift < 0 or not (2 <= goal.source_factor << lift <= max_repeats) { return false }
+  if not @raise_target(goal.target_twos, goal.target_factor) { return false }
+
+  for _ in 0..goal.source_factor << lift { @accumulate(@source, goal.is_negative) }
+  true
+}
 
 // Writes the steps for a cancellation. It returns false if the tactic doesn't apply, needs a
 // temporary that there isn't, or would make a value too wide.
@@ -250,76 +199,22 @@ pub fn Plan.cancel(
   cancellation: Cancellation,
   tactic: Tactic,
 ) -> Bool {
-  usable = @machine.usable
-  if tactic.supply is :shifted and usable.add_shifted is none { return false }
-  if tactic.supply is :multiplied and usable.add_multiple is none { return false }
-  if tactic.supply is :temporary and @machine.temporaries == 0 { return false }
-
+  if not tactic.supply.suits(@machine) { return false }
   if tactic.divides_target { @target = @divided(@target) }
   if tactic.divides_source { @source = @divided(@source) }
 
-  (target_odd, source_odd) = (odd_part(@target.scale), odd_part(@source.scale))
-  (target_factor, source_factor) =
-    odd_factors(target_odd, source_odd, cancellation) else return false
-
-  gap = cancellation.of_source.trailing_zeros() - cancellation.of_target.trailing_zeros()
-  shift = @source.scale.trailing_zeros() - gap - @target.scale.trailing_zeros()
-  if tactic.shifts_target and shift == 0 { return false }
-
-  target_scale = target_odd.checked_mul(target_factor) else return false
-  source_scale = source_odd.checked_mul(source_factor) else return false
-  most_twos = min(
-    @machine.headroom.most_twos(target, target_scale),
-    @machine.headroom.most_twos(source, source_scale) - gap,
-  )
-  var target_twos = @target.scale.trailing_zeros() + if tactic.shifts_target { shift } else { 0 }
-
-  // Fused steps let factors of two pile up in both buffers, so here they may have to shed some.
-  if not usable.is_empty() { target_twos = min(target_twos, most_twos) }
-  source_twos = target_twos + gap
-  if not (0 <= target_twos <= most_twos) or source_twos < 0 { return false }
-
-  // A shifted addition can make the target's left shift on its way.
-  late_bits = if tactic.supply is :shifted {
-    max(target_twos - @target.scale.trailing_zeros(), 0)
-  } else {
-    0
+  goal = @alignment(target, source, cancellation, tactic.shifts_target) else return false
+  @negation = if goal.scale < 0 and @machine.has_fused_steps() { :wanted } else { :unwanted }
+  applies = match tactic.supply {
+    :in_place | :temporary => @cancel_by_shifts(goal, tactic.supply)
+    :repeated => @cancel_by_repeats(goal)
+    :shifted => @cancel_by_shifted_additions(goal)
+    :multiplied => @cancel_by_multiplied_addition(goal)
   }
 
-  @target = @shifted(@target, target_twos - late_bits, @target.buffer)
-  if target_factor > 1 and not @multiply_target(target_factor) { return false }
-
-  scale = (@target.scale << late_bits) / cancellation.of_target * cancellation.scale
-  @negation = if scale < 0 and not usable.is_empty() { :wanted } else { :unwanted }
-  is_negative = (@target.scale < 0) == (cancellation.of_source < 0)
-  lift = source_twos - @source.scale.trailing_zeros()
-  match tactic.supply {
-    :in_place | :temporary =>
-      @accumulate_digits(source_factor, source_twos, is_negative, tactic.supply)
-    :repeated => {
-      if lift < 0 or not (2 <= source_factor << lift <= max_repeats) { return false }
-      for _ in 0..source_factor << lift { @accumulate(@source, is_negative) }
-    }
-    :shifted | :multiplied => {
-      factor = source_factor << max(lift, 0)
-      if factor == 1 and late_bits == 0 { return false }
-
-      // No fused step shifts right.
-      if lift < 0 { @source = @shifted(@source, source_twos, @source.buffer) }
-      if tactic.supply is :shifted {
-        @accumulate_shifted(factor, is_negative, late_bits)
-      } else {
-        sign = if is_negative == (@source.scale < 0) { 1 } else { -1 }
-        @write(@target.buffer, :add_multiple(@target.buffer, @source.buffer, sign * factor))
-      }
-    }
-  }
-
-  @target.scale = if @negation is :made { -scale } else { scale }
-  for edit held in @stash.held {
-    if held?.buffer == @target.buffer { held = none }
-  }
-
+  if not applies { return false }
+  @target.scale = if @negation is :made { -goal.scale } else { goal.scale }
+  @stash.forget(@target.buffer)
   true
 }
 

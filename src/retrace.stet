@@ -140,7 +140,7 @@ fn with_tactics(moves: [Move], history: [List<Choice>], last_place: Size) -> Lis
 // cancellations as `moves`. There may only be none if the machine has fewer temporaries than the
 // moves were found with, or has narrow words.
 pub fn retrace(start: Tableau, moves: [Move], machine: Machine, width: Size) -> List<Untangling> {
-  require not machine.usable.is_empty()
+  require machine.has_fused_steps()
 
   var rows = start.rows.map(row => copy row.value), reduced = Row.empty(), plan = Plan(machine)
   var ways: List<Way> = [Way {}], history = List<List<Choice>>()
