@@ -9,9 +9,9 @@ import ./prices { recipe_price, steps_price }
 import ./program { Operation, Program, Step, buffers_needed, count_buffers, has_fused_step }
 import ./proofs/signs { are_alike, signs_are_free }
 import ./recipe { Recipe, Shape, product_forms, verify }
+import ./sketch { Sketch }
 import ./symbolic { Form, fit_widths, form_after, store }
-import ./tableau { Move, Sketch, Tableau }
-import ./temporaries { pack_temporaries }
+import ./tableau { Move, Tableau }
 import ./word_size { WordBits }
 
 // A recipe that only lacks its untangling.
@@ -91,9 +91,7 @@ pub type Find {
 pub fn Find.new(draft: Frozen<Draft>, moves: [Move], machine: Machine) -> Find {
   claim identical(result.draft, draft)
 
-  var sketch = draft.start.sketch(moves, machine)
-  sketch.steps = pack_temporaries(sketch.steps, draft.shape.coefficient_count())
-  priced(draft, moves, machine, sketch)
+  priced(draft, moves, machine, draft.start.sketch(moves, machine))
 }
 
 // The same untangling, with another draft's evaluation at the same points.
@@ -107,7 +105,7 @@ pub fn Find.with_draft(self, draft: Frozen<Draft>) -> Find {
 pub fn Find.with_steps(self, take steps: List<Step>) -> Find {
   claim identical(result.draft, @draft)
 
-  priced(@draft, @moves, @machine, Sketch { steps, outputs: @sketch.outputs })
+  priced(@draft, @moves, @machine, Sketch(steps, @sketch.outputs))
 }
 
 fn priced(draft: Frozen<Draft>, moves: [Move], machine: Machine, take sketch: Sketch) -> Find {
@@ -122,34 +120,6 @@ fn priced(draft: Frozen<Draft>, moves: [Move], machine: Machine, take sketch: Sk
   Find { draft, moves, machine, sketch, cost, temporaries, is_fused }
 }
 
-fn leads_negative(form: [Int]) -> Bool { form.first_where(entry => entry != 0) is some(..0) }
-
-// Orders each subtraction so that the first entry of its result is positive. The two terms of a sum
-// then never both need negating, and each coefficient comes out with the right sign.
-fn with_signs(sketch: [Step], products: [Form]) -> List<Step> {
-  claim if succeeds { are_alike(result, sketch) }
-
-  var forms = copy products, steps = List<Step>()
-  var is_negated = List.filled(count_buffers(sketch, products.size), false)
-  for step in sketch {
-    (first, second) = step.operation.sources()
-    var operation = step.operation, negates = is_negated[first]
-    if operation is :add(_, _) | :subtract(_, _) {
-      adds = (operation is :add(_, _)) == (is_negated[first] == is_negated[second])
-      operation = if adds { Operation.add(first, second) } else { :subtract(first, second) }
-      if leads_negative(form_after(operation, forms)) {
-        (operation, negates) = (:subtract(second, first), not negates)
-      }
-    }
-
-    store(edit forms, step.target, form_after(operation, forms))
-    is_negated[step.target] = negates
-    steps.push(Step { ..step, operation })
-  }
-
-  steps
-}
-
 pub fn Find.products(self) -> List<Form> { product_forms(@draft.shape, @draft.left, @draft.right) }
 
 fn Find.recipe(self) -> Recipe {
@@ -160,14 +130,7 @@ fn Find.recipe(self) -> Recipe {
   }
 
   products = @products()
-
-  // An untangling with fused steps was planned with its signs.
-  steps = if has_fused_step(@sketch.steps) {
-    copy @sketch.steps
-  } else {
-    with_signs(@sketch.steps, products)
-  }
-
+  steps = @sketch.signed_steps(products)
   proof signs_are_free(steps, @sketch.steps, products.size, @draft.costs)
   untangle = fit_widths(products, steps, @sketch.outputs)
   Recipe { shape: @draft.shape, left: @draft.left, right: @draft.right, untangle }

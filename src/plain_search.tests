@@ -9,7 +9,6 @@ import ./point { Point }
 import ./row { Cancellation, Row, odd_part }
 import ./search { Outcome, Untangling, always_fits }
 import ./tableau { Move, Tableau, unscaling_cost }
-import ./temporaries { pack_temporaries }
 
 // The matrix's determinant has to be divided away in the end. These are the prices of its odd part,
 // by its logarithm, and of each factor of two.
@@ -260,7 +259,7 @@ pub fn plain_search(
   })
 
   cheapest = untanglings.min_by(found => {
-    steps = pack_temporaries(start.sketch(found.moves, machine).steps, goal)
+    steps = start.sketch(found.moves, machine).steps
     (found.cost, Set.of(steps.map(step => step.target).filter(buffer => buffer >= goal)).size)
   })
 

@@ -13,7 +13,6 @@ import ./outlook { Outlook }
 import ./point { Point }
 import ./program { count_buffers }
 import ./tableau { Move, Tableau }
-import ./temporaries { pack_temporaries }
 
 // This bounds the search's memory, whatever its budget. A state's number has to fit in a u16.
 const max_width = 30_000
@@ -96,8 +95,5 @@ fn with_fewest_temporaries(ties: [List<Move>], start: Tableau, machine: Machine)
   // Counting them means writing out every step, so it's only done if there's a choice.
   if ties.size == 1 or machine.temporaries == 0 { return ties.first() }
 
-  count = machine.product_count
-  ties.min_by(
-    moves => count_buffers(pack_temporaries(start.sketch(moves, machine).steps, count), count)
-  )
+  ties.min_by(moves => count_buffers(start.sketch(moves, machine).steps, machine.product_count))
 }

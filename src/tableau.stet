@@ -5,6 +5,8 @@ import ./plan { Plan, Scaled, Stash, Supply, Tactic }
 import ./point { Point }
 import ./program { Step }
 import ./row { Cancellation, Row, odd_part }
+import ./sketch { Sketch }
+import ./temporaries { pack_temporaries }
 
 // Cancels the entry that the target's row has in a column, by a multiple of the source's row.
 pub data Move { target: u8, source: u8, column: u8, tactic: Tactic }
@@ -57,10 +59,8 @@ pub inline fn unscaling_cost(scale: Int, costs: Costs) -> Int {
   costs.divide * Int(odd_part(scale) > 1) + costs.shift * Int(scale % 2 == 0)
 }
 
-// The steps of a whole untangling, up to their signs, and the buffer that has each coefficient.
-pub data Sketch { steps: List<Step>, outputs: List<Size> }
-
-// Makes moves that leave one entry in each row, and then removes the scales.
+// Makes moves that leave one entry in each row, and then removes the scales. The steps have as few
+// temporaries as they can.
 pub fn Tableau.sketch(self, moves: [Move], machine: Machine) -> Sketch {
   var tableau = copy self
   var plan = Plan(machine), steps = List<Step>(), outputs = List<Size>.filled(tableau.rows.size, 0)
@@ -76,5 +76,5 @@ pub fn Tableau.sketch(self, moves: [Move], machine: Machine) -> Sketch {
     outputs[row.support.trailing_zeros()] = buffer
   }
 
-  Sketch { steps, outputs }
+  Sketch(pack_temporaries(steps, tableau.rows.size), outputs)
 }
