@@ -1,6 +1,6 @@
 // Writing a find again makes far more recipes than are worth keeping, or checking against the
 // words.
-import ./draft { Find }
+import ./find { Find }
 
 // Each one fits its words. None is dropped unless another is as good.
 pub type Contenders { pub readonly finds: List<Find> = [] }

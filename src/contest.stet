@@ -8,7 +8,8 @@ import parallel
 import ./costs { Costs }
 import ./crew { Job, search_all }
 import ./design { Design }
-import ./draft { Draft, Find }
+import ./draft { Draft }
+import ./find { Find }
 import ./fusing { fuse }
 import ./headroom { lacks_headroom }
 import ./machine { Machine, max_search_temporaries }
@@ -16,6 +17,7 @@ import ./point { Point }
 import ./point_sets { point_sets }
 import ./recipe { Shape }
 import ./search { Outcome }
+import ./search_result { SearchResult }
 import ./shortlist { is_matched, shortlist }
 import ./word_size { WordBits }
 
@@ -88,28 +90,22 @@ pub fn cheapest_within(designs: [Design], buffer_limit: Int) -> Design? {
 // A set of points, in the race for one number of temporaries.
 type Entry { draft: Frozen<Draft>, machine: Machine, best_cost: Int = Int.max_value() }
 
-fn Entry.find(self, outcome: Outcome) -> Find? {
+fn Entry.result_of(self, outcome: Outcome) -> SearchResult? {
   claim (result is none) == (outcome.cheapest is none)
-  claim if result is some(find) { identical(find.draft, @draft) }
+  claim if result is some(found) { identical(found.find.draft, @draft) }
 
-  untangling = try outcome.cheapest
-  find = Find(@draft, untangling.moves, @machine)
-  if @draft.costs.of_steps(find.sketch.steps) != untangling.cost {
-    panic("a recipe doesn't cost what the search said")
-  }
-
-  find
+  SearchResult(@draft, try outcome.cheapest, @machine)
 }
 
 // What each entry's search found, and how many moves they tried in all.
-type Round { finds: List<Find?>, tried: Size }
+type Round { results: List<SearchResult?>, tried: Size }
 
 // Shares `budget` equally among the entries, and searches for each.
 fn run_round(entries: [Entry], budget: Size) -> Round {
   claim result.tried <= budget
-  claim result.finds.size == entries.size
+  claim result.results.size == entries.size
   claim every at in 0..entries.size {
-    if result.finds[at] is some(find) { identical(find.draft, entries[at].draft) }
+    if result.results[at] is some(found) { identical(found.find.draft, entries[at].draft) }
   }
 
   // Every search's moves are counted.
@@ -118,10 +114,10 @@ fn run_round(entries: [Entry], budget: Size) -> Round {
     result.tried == outcomes.sum(outcome => outcome.tried)
   }
 
-  // Each search that finished an untangling has a find.
+  // Each search that finished an untangling has a result.
   claim every search_all(_, _) returned outcomes {
     every at in 0..entries.size {
-      (result.finds[at] is none) == (outcomes[at].cheapest is none)
+      (result.results[at] is none) == (outcomes[at].cheapest is none)
     }
   }
 
@@ -130,7 +126,7 @@ fn run_round(entries: [Entry], budget: Size) -> Round {
     search_all(entries.map(entry => Job { draft: entry.draft, machine: entry.machine }), moves)
 
   Round {
-    finds: parallel.filled_by(entries.size, at => entries[at].find(outcomes[at])),
+    results: parallel.filled_by(entries.size, at => entries[at].result_of(outcomes[at])),
     tried: outcomes.sum(outcome => outcome.tried),
   }
 }
@@ -156,23 +152,25 @@ const cuts = [8, 2]
 const max_sets = 4096
 
 // All that a contest's searches found.
-type Race { finds: List<Find> = [], tried: Size = 0, drafts: List<Frozen<Draft>> }
+type Race { results: List<SearchResult> = [], tried: Size = 0, drafts: List<Frozen<Draft>> }
 
-spec fn has_round(finds: [Find], round: Round) -> Bool {
-  every found in round.finds {
-    if found is some(find) { finds.has(find) }
+fn Race.finds(self) -> List<Find> { @results.map(found => found.find) }
+
+spec fn has_round(results: [SearchResult], round: Round) -> Bool {
+  every ending in round.results {
+    if ending is some(found) { results.has(found) }
   }
 }
 
 fn Race.record(edit self, round: Round, edit entries: [Entry]) {
-  claim @finds == old @finds + round.finds.filter_map(found => found)
+  claim @results == old @results + round.results.filter_map(found => found)
   claim every at in 0..entries.size { identical(entries[at].draft, (old entries)[at].draft) }
   claim @tried == old @tried + round.tried
 
-  for at, found in round.finds {
-    find = found else continue
-    entries[at].best_cost = min(entries[at].best_cost, find.cost)
-    @finds.push(find)
+  for at, ending in round.results {
+    found = ending else continue
+    entries[at].best_cost = min(entries[at].best_cost, found.find.cost)
+    @results.push(found)
   }
 
   @tried += round.tried
@@ -204,9 +202,9 @@ fn draft_sets(request: Request, limit: Size) -> List<Frozen<Draft>> {
 fn run_race(request: Request) -> Race {
   claim result.tried <= request.budget
   claim result.tried == run_round.calls.sum(call => call.result?.tried else 0)
-  claim every find in result.finds { is_drafted_for(find.draft, request) }
+  claim every found in result.results { is_drafted_for(found.find.draft, request) }
   claim every draft in result.drafts { is_drafted_for(draft, request) }
-  claim every run_round(_, _) returned round { has_round(result.finds, round) }
+  claim every run_round(_, _) returned round { has_round(result.results, round) }
 
   // Every number of temporaries has an equal share, even if it's over the limit. What one leaves
   // unspent never goes to another.
@@ -234,8 +232,8 @@ fn run_race(request: Request) -> Race {
     invariant every entry in entries { is_drafted_for(entry.draft, request) }
 
     // The race loses no find, and has no others.
-    invariant every run_round(_, _) returned round { has_round(race.finds, round) }
-    invariant every find in race.finds { is_drafted_for(find.draft, request) }
+    invariant every run_round(_, _) returned round { has_round(race.results, round) }
+    invariant every found in race.results { is_drafted_for(found.find.draft, request) }
 
     if drafts.size <= count { continue }
     race.record(run_round(entries, allowance_count * (share / 3)), edit entries)
@@ -285,17 +283,17 @@ pub fn hold_contest(request: Request) -> Findings {
 
   // If any search finds a recipe within the limit, there's a winner, and it's at least as cheap.
   claim every run_round(_, _) returned round {
-    every found in round.finds {
-      if found is some(find) and find.temporaries <= request.buffer_limit {
-        result.winner is some(winner) and winner.cost <= find.cost
+    every ending in round.results {
+      if ending is some(found) and found.find.temporaries <= request.buffer_limit {
+        result.winner is some(winner) and winner.cost <= found.find.cost
       }
     }
   }
 
   // The same goes for each lower limit, and the designs that are listed beside the winner.
   claim every run_round(_, _) returned round {
-    every found in round.finds {
-      if found is some(find) { is_matched(find, result.designs) }
+    every ending in round.results {
+      if ending is some(found) { is_matched(found.find, result.designs) }
     }
   }
 
@@ -314,7 +312,7 @@ pub fn hold_contest(request: Request) -> Findings {
   claim fuse.calls.size == 1
   claim every run_race(_) returned race {
     every fuse(_, _, _, _) returned fused {
-      is_unfused_cost(result.unfused_cost, race.finds + fused, request.buffer_limit)
+      is_unfused_cost(result.unfused_cost, race.finds() + fused, request.buffer_limit)
     }
   }
 
@@ -322,9 +320,9 @@ pub fn hold_contest(request: Request) -> Findings {
     result.winner is some(winner) and winner.cost <= cost
   }
 
-  var race = run_race(request)
-  var finds = take race.finds
-  finds.append(fuse(finds, race.drafts, request.costs.offered, request.buffer_limit))
+  race = run_race(request)
+  finds =
+    race.finds() + fuse(race.results, race.drafts, request.costs.offered, request.buffer_limit)
   designs = shortlist(finds)
   Findings {
     winner: cheapest_within(designs, request.buffer_limit),

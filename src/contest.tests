@@ -89,7 +89,7 @@ test "nor does it with narrow words" (seed: u32, costs: Costs) {
 fn expect_no_find_lost(request: Request) {
   var before = List<Find>()
   for buffer_limit in 0..=max_search_temporaries + 1 {
-    finds = run_race(Request { ..request, buffer_limit }).finds
+    finds = run_race(Request { ..request, buffer_limit }).finds()
     for lower in before {
       expect finds.any(
         find => find.draft.points == lower.draft.points and find.sketch == lower.sketch
@@ -151,8 +151,8 @@ test "nor does either with narrow words" (seed: u32, costs: Costs) {
 test "every find fits the words, and not just those that are printed" (seed: u32, costs: Costs) {
   request = narrow_request(seed, costs)
   race = run_race(request)
-  for find in race.finds
-      + fuse(race.finds, race.drafts, request.costs.offered, max_search_temporaries) {
+  for find in race.finds()
+      + fuse(race.results, race.drafts, request.costs.offered, max_search_temporaries) {
     expect find.design().verified.recipe.fits_words(request.word_bits)
   }
 }
@@ -288,7 +288,7 @@ test "the shortlist has the design that would win among all the finds, for each 
     buffer_limit: 4,
     budget: min(budget, 34_000),
     word_bits: 64,
-  }).finds
+  }).finds()
 
   all = finds.map(find => find.design())
   expect all.map(design => design.cost) == finds.map(find => find.cost)

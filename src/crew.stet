@@ -2,7 +2,8 @@
 // with all that it has worked out.
 import cores
 import parallel
-import ./draft { Draft, moves_fit_words }
+import ./draft { Draft }
+import ./find { moves_fit_words }
 import ./machine { Machine }
 import ./search { Outcome, Searcher }
 

@@ -9,33 +9,42 @@ import parallel
 import ./catalog { Catalog }
 import ./contenders { Contenders, is_covered }
 import ./costs { Fusions }
-import ./draft { Draft, Find }
+import ./draft { Draft }
 import ./elimination { Eliminator }
+import ./find { Find }
 import ./machine { Machine, max_search_temporaries }
 import ./retrace { retrace }
+import ./search_result { SearchResult }
+import ./tableau { Move }
 import ./unfusing { in_plain_steps, without_dear_steps }
 
-// A finished untangling, which may not fit, with the most temporaries to use and how many ways to
-// follow in retracing it.
-type Lead { find: Find, temporaries: Size, width: Size }
+// A find, which may not fit, and its moves. It's retraced with at most these temporaries, by
+// following `width` ways.
+type Lead { find: Find, moves: List<Move>, temporaries: Size, width: Size }
 
 // The first lead for each number of temporaries is retraced this widely, the next half as widely,
 // then a third, and so on. So there's a bound on the work, whatever the budget.
 const max_width = 64
 
 // The cheapest finds of the searches that had this many temporaries.
-fn best_leads(finds: [Find], temporaries: Size) -> List<Lead> {
+fn best_leads(results: [SearchResult], temporaries: Size) -> List<Lead> {
   claim every lead in result {
-    any find in finds { identical(lead.find.draft, find.draft) }
+    any found in results { identical(lead.find.draft, found.find.draft) }
   }
 
   var own =
-    List.filled_by(finds.size, at => at).filter(at => finds[at].machine.temporaries == temporaries)
-  own.sort_by(at => finds[at].cost)
+    List.filled_by(results.size, at => at).filter(at => results[at].allowance == temporaries)
+  own.sort_by(at => results[at].find.cost)
 
   var leads = List<Lead>()
   for place, at in own.first_items(max_width) {
-    leads.push(Lead { find: finds[at], temporaries, width: max_width / (place + 1) })
+    found = results[at]
+    leads.push(Lead {
+      find: found.find,
+      moves: found.moves,
+      temporaries,
+      width: max_width / (place + 1),
+    })
   }
 
   leads
@@ -55,7 +64,12 @@ fn elimination_leads(drafts: [Frozen<Draft>]) -> List<Lead> {
     start = catalog.first_state(draft.start)
     if eliminator.finish(start, Int.max_value(), machine, edit catalog) is none { continue }
     find = Find(draft, eliminator.moves, machine)
-    leads.push(Lead { find, temporaries: 0, width: max_width / (place + 1) })
+    leads.push(Lead {
+      find,
+      moves: eliminator.moves,
+      temporaries: 0,
+      width: max_width / (place + 1),
+    })
   }
 
   leads
@@ -114,7 +128,7 @@ fn Lead.retraced(self, machine: Machine) -> Contenders {
 
   draft = @find.draft
   var best = Contenders()
-  untanglings = retrace(draft.start, @find.moves, machine, @width)
+  untanglings = retrace(draft.start, @moves, machine, @width)
   for at, untangling in untanglings {
     invariant are_like(best.finds, draft)
     invariant every done in untanglings[..at] {
@@ -172,35 +186,35 @@ fn Lead.fused(self, offered: Fusions) -> List<Find> {
   finds
 }
 
-// The draft is like one of these, or like that of one of the finds.
-spec fn is_known(draft: Draft, finds: [Find], drafts: [Frozen<Draft>]) -> Bool {
-  (any find in finds { is_like(draft, find.draft) })
+// The draft is like one of these, or like that of one of the results.
+spec fn is_known(draft: Draft, results: [SearchResult], drafts: [Frozen<Draft>]) -> Bool {
+  (any found in results { is_like(draft, found.find.draft) })
     or any other in drafts { is_like(draft, other) }
 }
 
 // More finds within the limit, made by the kinds of step that are on offer from what the searches
 // found for these drafts.
 pub fn fuse(
-  finds: [Find],
+  results: [SearchResult],
   drafts: [Frozen<Draft>],
   offered: Fusions,
   buffer_limit: Size,
 ) -> List<Find> {
-  claim every find in result { is_known(find.draft, finds, drafts) }
+  claim every find in result { is_known(find.draft, results, drafts) }
 
   if offered.is_empty() { return [] }
 
-  var leads = best_leads(finds, 0)
+  var leads = best_leads(results, 0)
   if leads.is_empty() { leads = elimination_leads(drafts) }
   for temporaries in 1..max_search_temporaries + 1 {
-    invariant every lead in leads { is_known(lead.find.draft, finds, drafts) }
+    invariant every lead in leads { is_known(lead.find.draft, results, drafts) }
 
-    leads.append(best_leads(finds, temporaries))
+    leads.append(best_leads(results, temporaries))
   }
 
   var fused = List<Find>()
   for made in take parallel.map(leads, lead => lead.fused(offered)) {
-    invariant every find in fused { is_known(find.draft, finds, drafts) }
+    invariant every find in fused { is_known(find.draft, results, drafts) }
 
     fused.append(made.filter(find => find.temporaries <= buffer_limit))
   }

@@ -1,6 +1,6 @@
 import random
 import ./costs { Costs }
-import ./draft { moves_fit_words }
+import ./find { moves_fit_words }
 import ./point { usual_points }
 import ./point_sets { point_sets }
 import ./recipe { Shape }
@@ -8,19 +8,19 @@ import ./samples { fused_costs, typical_costs, wide_machine }
 import ./search { Searcher }
 
 // A short search's find for each of several sets, with each number of temporaries up to `limit`.
-fn searched(costs: Costs, limit: Size) -> List<Find> {
-  var searcher = Searcher(costs, :ample), finds = List<Find>()
+fn searched(costs: Costs, limit: Size) -> List<SearchResult> {
+  var searcher = Searcher(costs, :ample), results = List<SearchResult>()
   for points in point_sets(usual_points(9, 4, 64), 5, 3) {
     draft =
       Frozen.of(Draft.of(Shape { left: 3, right: 3 }, points, costs, 64) else panic("too wide"))
     for temporaries in 0..=limit {
       machine = wide_machine(costs, 5, temporaries)
       found = searcher.search(draft.start, points, machine, 500).cheapest else continue
-      finds.push(Find(draft, found.moves, machine))
+      results.push(SearchResult(draft, found, machine))
     }
   }
 
-  finds
+  results
 }
 
 // This is why the winner can't be dearer. It also fails where luck would have hidden the harm.
@@ -74,7 +74,7 @@ fn expect_retracings_compete(lead: Lead, finds: [Find]) {
     else panic("too wide")
   for usable in selections(offered) {
     machine = Machine { ..draft.machine(lead.temporaries), usable }
-    for untangling in retrace(draft.start, lead.find.moves, machine, lead.width) {
+    for untangling in retrace(draft.start, lead.moves, machine, lead.width) {
       for evaluation in [draft, Frozen.of(fused)] {
         recipe = Find(evaluation, untangling.moves, machine)
         expect finds.any(find => find.is_as_good_as(recipe)) or not recipe.fits_words()
@@ -97,7 +97,7 @@ test "every recipe that's written again competes if it fits, with a fused step o
     300,
     moves => moves_fit_words(draft, moves, machine),
   )
-  found = outcome.cheapest.map(untangling => Find(draft, untangling.moves, machine)) else return
+  found = outcome.cheapest.map(untangling => SearchResult(draft, untangling, machine)) else return
   finds = fuse([found], [], draft.costs.offered, machine.temporaries)
   for lead in best_leads([found], machine.temporaries) { expect_retracings_compete(lead, finds) }
 }

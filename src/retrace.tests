@@ -1,6 +1,7 @@
 import random
 import ./costs { Fusions }
-import ./draft { Draft, Find }
+import ./draft { Draft }
+import ./find { Find }
 import ./point { Point, usual_points }
 import ./recipe { Shape }
 import ./samples { fused_costs, points_of, typical_costs, wide_machine }

@@ -1,7 +1,8 @@
 import random
 import ./costs { Costs }
 import ./design { Design }
-import ./draft { Draft, Find, moves_fit_words }
+import ./draft { Draft }
+import ./find { Find, moves_fit_words }
 import ./machine { max_search_temporaries }
 import ./plain_search { plain_search }
 import ./point { usual_points }

@@ -1,7 +1,7 @@
 // Writing out and verifying a recipe takes longer than a short search does. So that's only done for
 // the finds that could be printed.
 import ./design { Design }
-import ./draft { Find, is_design_of }
+import ./find { Find, is_design_of }
 
 // One of the designs is as cheap as the find, and has as few temporaries.
 pub spec fn is_matched(find: Find, designs: [Design]) -> Bool {

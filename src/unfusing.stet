@@ -2,7 +2,8 @@
 // some of its tactics have no plain form. That shows which fused steps pay, and what they save.
 import ./costs { Costs }
 import ./digits { Digits }
-import ./draft { Draft, Find }
+import ./draft { Draft }
+import ./find { Find }
 import ./program { Operation, Program, Step, Width, has_fused_step }
 import ./symbolic { Form, fit_widths, form_after, store, widened }
 import ./temporaries { in_order_of_use, is_needed }
