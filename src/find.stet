@@ -67,27 +67,26 @@ fn priced(draft: Frozen<Draft>, take sketch: Sketch) -> Find {
 
 pub fn Find.products(self) -> List<Form> { product_forms(@draft.shape, @draft.left, @draft.right) }
 
+// Settles the signs, and works out the widths. It isn't verified yet.
 fn Find.recipe(self) -> Recipe {
-  claim if succeeds {
-    result.shape == @draft.shape
-      and recipe_price(result, @draft.costs) == @cost
-      and result.untangle.widths.size == @draft.shape.coefficient_count() + @temporaries
-  }
+  claim result.shape == @draft.shape and recipe_price(result, @draft.costs) == @cost
+  claim result.untangle.widths.size == @draft.shape.coefficient_count() + @temporaries
 
-  products = @products()
-  steps = @sketch.signed_steps(products)
-  proof signs_are_free(steps, @sketch.steps, products.size, @draft.costs)
-  untangle = fit_widths(products, steps, @sketch.outputs)
-  Recipe { shape: @draft.shape, left: @draft.left, right: @draft.right, untangle }
+  {
+    products = @products()
+    steps = @sketch.signed_steps(products)
+    proof signs_are_free(steps, @sketch.steps, products.size, @draft.costs)
+    untangle = fit_widths(products, steps, @sketch.outputs)
+    Recipe { shape: @draft.shape, left: @draft.left, right: @draft.right, untangle }
+  } catch flaw {
+    panic("a find's widths can't be worked out: {flaw}")
+  }
 }
 
-// Whether the recipe fits the draft's words.
+// Whether the recipe fits the draft's words. Working out its widths is slow, so that's skipped if
+// any would do.
 pub fn Find.fits_words(self) -> Bool {
-  // Writing a recipe out is slow.
-  if @draft.headroom.is_ample() { return true }
-
-  recipe = @recipe() catch flaw { panic("a recipe failed verification: {flaw}") }
-  recipe.fits_words(@draft.word_bits)
+  @draft.headroom.is_ample() or @recipe().fits_words(@draft.word_bits)
 }
 
 // Whether the recipe that these moves finish fits the draft's words.

@@ -110,7 +110,7 @@ fn unfused(find: Find, spare: Size, is_chosen: fn(Step) -> Bool) -> Find {
   claim identical(result.draft, find.draft)
 
   steps = unfused_steps(find, spare, is_chosen) catch flaw {
-    panic("a recipe failed verification: {flaw}")
+    panic("a find's fused steps can't be written out: {flaw}")
   }
 
   find.with_steps(steps)
