@@ -1,6 +1,8 @@
 import random
-import ./costs { Fusions }
+import ./costs { Costs, Fusions }
+import ./machine { max_search_temporaries }
 import ./point { usual_points }
+import ./recipe { Shape }
 import ./samples { points_of, typical_costs }
 import ./written_out { cost_written_out, expect_no_dear_step, surcharge }
 

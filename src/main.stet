@@ -4,12 +4,13 @@
 // estimate of where it beats schoolbook multiplication.
 import cli
 import io
-import ./contest { Request, hold_contest }
+import ./contest { hold_contest }
 import ./costs { Cost, Costs, Fusions, ProductCost }
 import ./listing { recipe_text }
 import ./magnitudes { max_weight_bits }
 import ./point { Points, default_candidates }
 import ./recipe { Pieces, Shape }
+import ./request { Request }
 import ./summary { checks_text, estimate_text, search_text, table_sizes }
 import ./trial { measure, try_out }
 import ./word_size { WordBits }

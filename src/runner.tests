@@ -1,10 +1,11 @@
 import big { Nat }
 import random
-import ./contest { Request, cheapest_within, hold_contest }
+import ./contest { cheapest_within, hold_contest }
 import ./costs { Costs }
 import ./point { usual_points }
 import ./program { Signs }
 import ./recipe { Shape, verify }
+import ./request { Request }
 import ./samples { fused_karatsuba, karatsuba, step, toom_3 }
 import ./trial
 
