@@ -1,5 +1,6 @@
 import random
 import ./costs { Costs, Fusions }
+import ./find { Find }
 import ./machine { max_search_temporaries }
 import ./point { usual_points }
 import ./recipe { Shape }
@@ -30,15 +31,15 @@ test "a contest keeps to its points, budget and buffer limit, and the cheapest w
 
   findings = hold_contest(request)
   expect findings.tried <= request.budget
-  expect findings.designs.all(design => design.points.all(point => candidates.has(point)))
+  expect findings.standings.designs.all(design => design.points.all(point => candidates.has(point)))
 
-  winner = findings.winner else {
+  winner = findings.standings.winner() else {
     expect request.buffer_limit == 0  // Some fractions can't be cleared without a temporary.
     return
   }
 
   expect winner.verified.recipe.untangle.widths.size <= winner.points.size + request.buffer_limit
-  for design in findings.designs {
+  for design in findings.standings.designs {
     expect costs.of_recipe(winner.verified.recipe) <= costs.of_recipe(design.verified.recipe)
   }
 }
@@ -70,7 +71,7 @@ fn narrow_request(seed: u32, costs: Costs) -> Request {
 fn expect_limit_never_hurts(request: Request) {
   var cheapest: Int? = none
   for buffer_limit in 0..=max_search_temporaries + 1 {
-    cost = hold_contest(Request { ..request, buffer_limit }).winner?.cost
+    cost = hold_contest(Request { ..request, buffer_limit }).standings.winner()?.cost
     if cheapest is some(before) { expect cost is some(now) and now <= before }
     cheapest = cost
   }
@@ -109,12 +110,12 @@ test "a higher buffer limit finds every recipe that a lower one does" (seed: u32
 // The cost of a request's winner with these fused steps, given what it finds with none.
 fn cost_with(offered: Fusions, request: Request, plain: Findings) -> Int {
   findings = hold_contest(Request { ..request, costs: Costs { ..request.costs, offered } })
-  if plain.winner is some(winner) {
-    expect findings.unfused_cost is some(cost) and cost <= winner.cost
+  if plain.standings.winner() is some(winner) {
+    expect findings.standings.unfused_cost is some(cost) and cost <= winner.cost
   }
 
   expect findings.tried == plain.tried
-  findings.winner?.cost else Int.max_value()
+  findings.standings.winner()?.cost else Int.max_value()
 }
 
 fn expect_offers_never_hurt(take request: Request, seed: u32) {
@@ -132,7 +133,7 @@ fn expect_offers_never_hurt(take request: Request, seed: u32) {
       Fusions { add_multiple },
       Fusions { add_shifted, add_multiple },
     ].map(offered => cost_with(offered, request, plain))
-    expect max(now[0], now[1]) <= (plain.winner?.cost else Int.max_value())
+    expect max(now[0], now[1]) <= (plain.standings.winner()?.cost else Int.max_value())
     expect now[2] <= min(now[0], now[1])
     for at in 0..3 { expect now[at] <= before[at] }
     before = now
@@ -175,7 +176,7 @@ fn expect_fused_steps_pay(take request: Request, seed: u32) {
   request.buffer_limit = rng.between(1, 6)
 
   findings = hold_contest(request)
-  winner = findings.winner else return
+  winner = findings.standings.winner() else return
   if winner.temporaries() == request.buffer_limit { return }
 
   recipe = winner.verified.recipe
@@ -183,7 +184,7 @@ fn expect_fused_steps_pay(take request: Request, seed: u32) {
   expect surcharges.all(extra => extra >= 0)
   expect_no_dear_step(winner)
   if cost_written_out(winner, _ => true) is some(cost) {
-    expect findings.unfused_cost is some(stated) and stated <= cost + surcharges.sum()
+    expect findings.standings.unfused_cost is some(stated) and stated <= cost + surcharges.sum()
   }
 }
 
@@ -223,7 +224,7 @@ test "the points are chosen by what the whole recipe costs" {
   })
 
   expect findings.set_count == 35
-  winner = cheapest_within(findings.designs, 1) else panic("no winner")
+  winner = findings.standings.winner() else panic("no winner")
   expect winner.points == points_of("inf,0,1,-1")
   expect winner.temporaries() == 0
 }
@@ -240,7 +241,7 @@ test "a set that leaves room is tried, even if the budget only covers a simpler 
   })
 
   expect findings.set_count == 2
-  winner = findings.winner else panic("no winner")
+  winner = findings.standings.winner() else panic("no winner")
   expect not winner.points.any(point => eights.has(point))
 }
 
@@ -255,7 +256,7 @@ test "so is one that leaves room in a narrow word" {
   })
 
   expect findings.set_count == 2
-  expect findings.winner is some(winner) and not winner.points.has(points_of("4")[0])
+  expect findings.standings.winner() is some(winner) and not winner.points.has(points_of("4")[0])
 }
 
 test "a temporary is used only if it's allowed and it pays" {
@@ -268,36 +269,8 @@ test "a temporary is used only if it's allowed and it pays" {
     word_bits: 64,
   })
 
-  frugal = cheapest_within(findings.designs, 0) else panic("none without a temporary")
-  winner = cheapest_within(findings.designs, 1000) else panic("no winner")
+  frugal = findings.standings.runners_up().last() else panic("none without a temporary")
+  winner = findings.standings.winner() else panic("no winner")
   expect frugal.temporaries() == 0 and winner.temporaries() == 1
   expect winner.cost < frugal.cost
-}
-
-test "the shortlist has the design that would win among all the finds, for each limit" (
-  seed: u32,
-  has_ties: Bool,
-) {
-  var rng = random.new(seed)
-  shape = Shape { left: rng.between(2, 3), right: rng.between(2, 4) }
-  costs = Costs { ..typical_costs, shift: if has_ties { 0 } else { rng.below(9) } }
-  candidates = rng.sample(usual_points(16, 20, 64), shape.coefficient_count() + 1)
-  budget = 200 * shape.coefficient_count().pow(4)
-  finds = run_race(Request {
-    shape,
-    candidates,
-    costs,
-    buffer_limit: 4,
-    budget: min(budget, 34_000),
-    word_bits: 64,
-  }).finds()
-
-  all = finds.map(find => find.design())
-  expect all.map(design => design.cost) == finds.map(find => find.cost)
-  expect all.map(design => design.temporaries()) == finds.map(find => find.temporaries)
-  designs = shortlist(finds)
-  for limit in 0..=max_search_temporaries {
-    (short, full) = (cheapest_within(designs, limit), cheapest_within(all, limit))
-    expect short?.verified.recipe == full?.verified.recipe
-  }
 }

@@ -80,16 +80,16 @@ fn report(options: Options) -> Text {
   claim hold_contest.calls.size <= 1
   claim before hold_contest(request) { request == options.request() }
   claim before recipe_text(design, _) {
-    last hold_contest returned found and found.winner == design
+    last hold_contest returned found and found.standings.winner() == design
   }
 
   claim before estimate_text(design, _) {
-    last hold_contest returned found and found.winner == design
+    last hold_contest returned found and found.standings.winner() == design
   }
 
   request = options.request()
   findings = hold_contest(request)
-  winner = findings.winner else {
+  winner = findings.standings.winner() else {
     if request.candidates_with_headroom().size < request.shape.coefficient_count() {
       fail NoRecipe.narrow_word
     }

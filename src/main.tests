@@ -241,7 +241,7 @@ test "up to 18 products, the default points give a recipe for any costs, budget 
     time: false,
   }
 
-  expect hold_contest(options.request()).winner is not none
+  expect hold_contest(options.request()).standings.winner() is not none
 }
 
 test "a wrong command line exits with 2" with scenarios {

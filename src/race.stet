@@ -27,6 +27,8 @@ fn Entry.result_of(self, outcome: Outcome) -> SearchResult? {
 // What each entry's search found, and how many moves they tried in all.
 pub data Round { results: List<SearchResult?>, tried: Size }
 
+pub spec fn Round.finds(self) -> List<Find> { @results.filter_map(ending => ending?.find) }
+
 // Shares `budget` equally among the entries, and searches for each.
 pub fn run_round(entries: [Entry], budget: Size) -> Round {
   claim result.tried <= budget

@@ -1,6 +1,6 @@
 import big { Nat }
 import random
-import ./contest { cheapest_within, hold_contest }
+import ./contest { hold_contest }
 import ./costs { Costs }
 import ./point { usual_points }
 import ./program { Signs }
@@ -64,7 +64,7 @@ test "designed recipes multiply correctly" (seed: u32, costs: Costs) {
   candidates = rng.sample(usual_points(20, 20, 64), shape.coefficient_count())
   findings =
     hold_contest(Request { shape, candidates, costs, buffer_limit: 1, budget: 300, word_bits: 64 })
-  winner = cheapest_within(findings.designs, 1) else panic("no recipe")
+  winner = findings.standings.winner() else panic("no recipe")
   expect_right_products(winner.verified, rng.between(1, 4), edit rng)
 }
 

@@ -1,6 +1,6 @@
 // Writes what follows the recipe: how the search went, and how the recipe compares with schoolbook
 // multiplication.
-import ./contest { Findings, cheapest_within }
+import ./contest { Findings }
 import ./design { Design }
 import ./estimate { Estimate }
 import ./point { Points }
@@ -19,16 +19,14 @@ pub fn search_text(findings: Findings, winner: Design) -> Text {
     "  The winner costs {winner.cost}n to evaluate and untangle, with {temporaries_text(winner.temporaries())}.\n"
   )
 
-  var limit = winner.temporaries() - 1
-  while cheapest_within(findings.designs, limit) is some(design) {
+  for design in findings.standings.runners_up() {
     text.add(
       "  With {temporaries_text(design.temporaries())}, the cheapest found costs {design.cost}n, at {Points { all: design.points }}.\n"
     )
-    limit = design.temporaries() - 1
   }
 
   if not winner.costs.offered.is_empty() {
-    text.add(match findings.unfused_cost {
+    text.add(match findings.standings.unfused_cost {
       some(cost) => "  Without fused steps, the cheapest found costs {cost}n.\n"
       none => "  Without fused steps, no recipe was found.\n"
     })
