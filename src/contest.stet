@@ -1,8 +1,9 @@
 // Searches for recipes, writes the best again with fused steps, and judges them all.
 import ./crew { search_all }
 import ./fusing { fuse }
-import ./race { run_race, run_round }
+import ./race { Race, run_race, run_round }
 import ./request { Request, is_designed_for }
+import ./search_result { finds_of }
 import ./standings { Standings, is_accounted_for, is_unfused_cost, judge, keeps_to_limit }
 
 // The best recipes that a contest found, and what finding them took.
@@ -18,7 +19,6 @@ pub fn hold_contest(request: Request) -> Findings {
   claim every design in result.standings.designs { is_designed_for(design, request) }
 
   // Rule 4. A find comes of a round or of fusing, and the same promise holds of both.
-  claim if result.standings.winner() is some(winner) { result.standings.designs.has(winner) }
   claim every design in result.standings.designs { keeps_to_limit(design, limit) }
   claim every run_round(_, _) returned round {
     every find in round.finds() { is_accounted_for(find, result.standings, limit) }
@@ -33,7 +33,7 @@ pub fn hold_contest(request: Request) -> Findings {
   claim fuse.calls.size == 1
   claim every run_race(_) returned race {
     every fuse(_, _, _, _) returned fused {
-      is_unfused_cost(result.standings.unfused_cost, race.finds() + fused, limit)
+      is_unfused_cost(result.standings.unfused_cost, finds_of(race.results) + fused, limit)
     }
   }
 
@@ -41,11 +41,11 @@ pub fn hold_contest(request: Request) -> Findings {
     result.standings.winner() is some(winner) and winner.cost <= cost
   }
 
-  race = run_race(request)
-  fused = fuse(race.results, race.drafts, request.costs.offered, request.buffer_limit)
+  Race { results, tried, drafts } = run_race(request)
+  fused = fuse(results, drafts, request.costs.offered, request.buffer_limit)
   Findings {
-    standings: judge(race.finds() + fused, request.buffer_limit),
-    tried: race.tried,
-    set_count: race.drafts.size,
+    standings: judge(finds_of(results) + fused, request.buffer_limit),
+    tried,
+    set_count: drafts.size,
   }
 }

@@ -92,7 +92,7 @@ test "nor does it with narrow words" (seed: u32, costs: Costs) {
 fn expect_no_find_lost(request: Request) {
   var before = List<Find>()
   for buffer_limit in 0..=max_search_temporaries + 1 {
-    finds = run_race(Request { ..request, buffer_limit }).finds()
+    finds = finds_of(run_race(Request { ..request, buffer_limit }).results)
     for lower in before {
       expect finds.any(
         find => find.draft.points == lower.draft.points and find.sketch == lower.sketch
@@ -154,7 +154,7 @@ test "nor does either with narrow words" (seed: u32, costs: Costs) {
 test "every find fits the words, and not just those that are printed" (seed: u32, costs: Costs) {
   request = narrow_request(seed, costs)
   race = run_race(request)
-  for find in race.finds()
+  for find in finds_of(race.results)
       + fuse(race.results, race.drafts, request.costs.offered, max_search_temporaries) {
     expect find.design().verified.recipe.fits_words(request.word_bits)
   }

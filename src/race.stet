@@ -83,21 +83,19 @@ const max_sets = 4096
 // All that a contest's searches found.
 pub data Race { results: List<SearchResult> = [], tried: Size = 0, drafts: List<Frozen<Draft>> }
 
-pub fn Race.finds(self) -> List<Find> { @results.map(found => found.find) }
-
 spec fn has_round(results: [SearchResult], round: Round) -> Bool {
   every ending in round.results {
     if ending is some(found) { results.has(found) }
   }
 }
 
-fn Race.record(edit self, round: Round, edit entries: [Entry]) {
-  claim @results == old @results + round.results.filter_map(found => found)
+fn Race.record(edit self, take round: Round, edit entries: [Entry]) {
+  claim @results == old @results + (old round).results.filter_map(found => found)
   claim every at in 0..entries.size { identical(entries[at].draft, (old entries)[at].draft) }
-  claim @tried == old @tried + round.tried
+  claim @tried == old @tried + (old round).tried
 
-  for at, ending in round.results {
-    found = ending else continue
+  for at, ending in take round.results {
+    found = take ending else continue
     entries[at].best_cost = min(entries[at].best_cost, found.find.cost)
     @results.push(found)
   }

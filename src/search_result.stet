@@ -25,3 +25,12 @@ pub fn SearchResult.new(
 
   SearchResult { find, moves: untangling.moves, allowance: machine.temporaries }
 }
+
+// There may be tens of thousands, so this moves each find and doesn't copy it.
+pub fn finds_of(take results: List<SearchResult>) -> List<Find> {
+  claim result == (old results).map(found => found.find)
+
+  var finds = List<Find>()
+  for found in take results { finds.push(take found.find) }
+  finds
+}

@@ -6,6 +6,7 @@ import ./race { run_race }
 import ./recipe { Shape }
 import ./request { Request }
 import ./samples { typical_costs }
+import ./search_result { finds_of }
 
 test "the standings have the design that would win among all the finds, for each limit" (
   seed: u32,
@@ -16,15 +17,16 @@ test "the standings have the design that would win among all the finds, for each
   costs = Costs { ..typical_costs, shift: if has_ties { 0 } else { rng.below(9) } }
   candidates = rng.sample(usual_points(16, 20, 64), shape.coefficient_count() + 1)
   budget = 200 * shape.coefficient_count().pow(4)
-  finds = run_race(Request {
+  race = run_race(Request {
     shape,
     candidates,
     costs,
     buffer_limit: 4,
     budget: min(budget, 34_000),
     word_bits: 64,
-  }).finds()
+  })
 
+  finds = finds_of(race.results)
   all = finds.map(find => find.design())
   expect all.map(design => design.cost) == finds.map(find => find.cost)
   expect all.map(design => design.temporaries()) == finds.map(find => find.temporaries)
