@@ -16,7 +16,7 @@ pub fn Headroom.new(word_bits: WordBits, shape: Shape) -> Headroom {
 pub inline fn Headroom.is_ample(self) -> Bool { self is :ample }
 
 // The largest scale at which the extra word has room for a row. It's 0 if it has none.
-pub fn Headroom.largest_scale(self, row: Row) -> Int {
+pub inline fn Headroom.largest_scale(self, row: Row) -> Int {
   :narrow(word_bits, shape) = self else return Int.max_value()
 
   var above = 0, below = 0
@@ -30,7 +30,7 @@ pub fn Headroom.largest_scale(self, row: Row) -> Int {
 }
 
 // The largest scale at which a move may use a row. That keeps to the search's own limit too.
-pub fn Headroom.scale_limit(self, row: Row) -> Int {
+pub inline fn Headroom.scale_limit(self, row: Row) -> Int {
   min(@largest_scale(row), (1 << max(row.room(), 0)) - 1)
 }
 

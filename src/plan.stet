@@ -130,7 +130,7 @@ fn Plan.make_multiple(edit self, twos: Int, supply: Supply) -> Scaled {
 
 // Adds a multiple of the source's row to the target, with the sign that's asked for. Either of them
 // may be shifted left in the same step.
-fn Plan.accumulate(
+inline fn Plan.accumulate(
   edit self,
   multiple: Scaled,
   is_negative: Bool,
@@ -150,7 +150,7 @@ fn Plan.accumulate(
 
 // Shifts the target until its scale has `twos` factors of two, and multiplies it by an odd number.
 // It returns false if there's no way to multiply it.
-fn Plan.raise_target(edit self, twos: Int, factor: Int) -> Bool {
+inline fn Plan.raise_target(edit self, twos: Int, factor: Int) -> Bool {
   @target = @shifted(@target, twos, @target.buffer)
   factor == 1 or @multiply_target(factor)
 }
@@ -158,7 +158,7 @@ fn Plan.raise_target(edit self, twos: Int, factor: Int) -> Bool {
 // Adds a shifted copy of the source for each digit of its factor. The copies that are at hand go
 // first, since making another may overwrite one. The rest go from the highest down, so that a
 // source that's shifted in place ends as low as it can.
-fn Plan.cancel_by_shifts(edit self, goal: Alignment, supply: Supply) -> Bool {
+inline fn Plan.cancel_by_shifts(edit self, goal: Alignment, supply: Supply) -> Bool {
   if not @raise_target(goal.target_twos, goal.target_factor) { return false }
 
   odd = odd_part(@source.scale)
