@@ -4,13 +4,14 @@ import ./plan { Plan }
 import ./point { Point, usual_points }
 import ./recipe { Shape }
 import ./samples { points_of, typical_costs, wide_machine }
+import ./searching { drafted }
 
 fn plain_design(shape: Shape, points: [Point], temporaries: Size) -> Design? {
-  draft = try Draft.of(shape, points, typical_costs, 64)
-  machine = wide_machine(typical_costs, points.size, temporaries)
+  draft = drafted(shape, points, typical_costs, 64)
+  machine = draft.machine(temporaries)
   var tableau = copy draft.start, plan = Plan(machine)
   if not finish_plainly(edit tableau, edit plan) { return none }
-  Find(Frozen.of(draft), tableau.moves, machine).design()
+  Find(draft, tableau.moves, machine).design()
 }
 
 test "plain elimination gives Karatsuba's two subtractions" {

@@ -5,18 +5,15 @@ import ./point { usual_points }
 import ./point_sets { point_sets }
 import ./recipe { Shape }
 import ./samples { fused_costs, typical_costs, wide_machine }
-import ./search { Searcher }
+import ./searching { drafted, searched }
 
-// A short search's find for each of several sets, with each number of temporaries up to `limit`.
-fn searched(costs: Costs, limit: Size) -> List<SearchResult> {
-  var searcher = Searcher(costs, :ample), results = List<SearchResult>()
+// A short search's result for each of several sets, with each number of temporaries up to `limit`.
+fn toom_3_results(costs: Costs, limit: Size) -> List<SearchResult> {
+  var results = List<SearchResult>()
   for points in point_sets(usual_points(9, 4, 64), 5, 3) {
-    draft =
-      Frozen.of(Draft.of(Shape { left: 3, right: 3 }, points, costs, 64) else panic("too wide"))
+    draft = drafted(Shape { left: 3, right: 3 }, points, costs, 64)
     for temporaries in 0..=limit {
-      machine = wide_machine(costs, 5, temporaries)
-      found = searcher.search(draft.start, points, machine, 500).cheapest else continue
-      results.push(SearchResult(draft, found, machine))
+      results.push(searched(draft, draft.machine(temporaries), 500) else continue)
     }
   }
 
@@ -39,20 +36,20 @@ test "with both kinds on offer, it makes every untangling that it does with eith
   both = fused_costs.offered
   offered = each(Fusions { ..both, add_shifted: none }, Fusions { ..both, add_multiple: none })
   expect_no_find_lost(
-    fuse(searched(Costs { ..fused_costs, offered }, 1), [], offered, 1),
-    fuse(searched(fused_costs, 1), [], both, 1),
+    fuse(toom_3_results(Costs { ..fused_costs, offered }, 1), [], offered, 1),
+    fuse(toom_3_results(fused_costs, 1), [], both, 1),
   )
 }
 
 test "with a higher buffer limit, it makes every find that it does with a lower one" {
   limit = each(0..max_search_temporaries)
   expect_no_find_lost(
-    fuse(searched(fused_costs, limit), [], fused_costs.offered, limit),
-    fuse(searched(fused_costs, limit + 1), [], fused_costs.offered, limit + 1),
+    fuse(toom_3_results(fused_costs, limit), [], fused_costs.offered, limit),
+    fuse(toom_3_results(fused_costs, limit + 1), [], fused_costs.offered, limit + 1),
   )
 }
 
-expect fuse(searched(fused_costs, 1), [], Fusions {}, 1).is_empty()
+expect fuse(toom_3_results(fused_costs, 1), [], Fusions {}, 1).is_empty()
 
 // Its words may be barely wide enough, and its fused steps may be too dear to use.
 fn drawn_draft(seed: u32) -> Frozen<Draft> {
@@ -63,7 +60,7 @@ fn drawn_draft(seed: u32) -> Frozen<Draft> {
   costs = Costs { ..typical_costs, add: rng.between(1, 4), shift: rng.between(1, 10), offered }
   word_bits = if rng.below(4) == 0 { 64 } else { rng.between(8, 2 * size + 3) }
   points = rng.sample(usual_points(size + 6, 20, 64), size)
-  Frozen.of(Draft.of(shape, points, costs, word_bits) else panic("too wide"))
+  drafted(shape, points, costs, word_bits)
 }
 
 // Each of the retraced untanglings that fits, with both evaluations, has a find that's as good.
@@ -89,15 +86,7 @@ test "every recipe that's written again competes if it fits, with a fused step o
 ) {
   draft = drawn_draft(seed)
   machine = draft.machine(Int(has_temporary))
-  var searcher = Searcher(machine.costs, machine.headroom)
-  outcome = searcher.search(
-    draft.start,
-    draft.points,
-    machine,
-    300,
-    moves => moves_fit_words(draft, moves, machine),
-  )
-  found = outcome.cheapest.map(untangling => SearchResult(draft, untangling, machine)) else return
+  found = searched(draft, machine, 300) else return
   finds = fuse([found], [], draft.costs.offered, machine.temporaries)
   for lead in best_leads([found], machine.temporaries) { expect_retracings_compete(lead, finds) }
 }

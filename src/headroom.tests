@@ -1,8 +1,8 @@
 import random
-import ./draft { Draft }
 import ./point { usual_points }
 import ./recipe { product_forms }
 import ./samples { points_of, typical_costs }
+import ./searching { drafted }
 import ./symbolic { fit_widths }
 import ./word_size { program_fits_words }
 
@@ -16,7 +16,7 @@ test "a row's largest scale is the last that verification finds room for" (seed:
   shape = Shape { left: rng.between(2, 5), right: rng.between(2, 5) }
   word_bits = rng.between(8, 40)
   points = rng.sample(usual_points(24, 20, 64), shape.coefficient_count())
-  draft = Draft.of(shape, points, typical_costs, 64) else panic("too wide")
+  draft = drafted(shape, points, typical_costs, 64)
   for at, form in product_forms(shape, draft.left, draft.right) {
     largest = Headroom(word_bits, shape).largest_scale(draft.start.rows[at])
     expect lacks_headroom(points[at], shape, word_bits) == (largest == 0)

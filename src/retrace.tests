@@ -5,25 +5,24 @@ import ./find { Find }
 import ./point { Point, usual_points }
 import ./recipe { Shape }
 import ./samples { fused_costs, points_of, typical_costs, wide_machine }
-import ./search { Searcher }
+import ./searching { drafted, searched }
 
-fn searched(points: [Point], costs: Costs, budget: Size) -> Untangling? {
-  var searcher = Searcher(costs, :ample)
-  machine = wide_machine(costs, points.size, 1)
-  searcher.search(try Tableau.of(points), points, machine, budget).cheapest
+// A draft at any number of points.
+fn draft_at(points: [Point], costs: Costs) -> Frozen<Draft> {
+  drafted(Shape { left: 2, right: points.size - 1 }, points, costs, 64)
 }
 
 // What a search with a temporary finds, written again with fused steps in the cheapest way.
 fn retraced(points: [Point], costs: Costs, temporaries: Size, budget: Size, width: Size) -> Find? {
-  draft = try Draft.of(Shape { left: 2, right: points.size - 1 }, points, costs, 64)
-  found = try searched(points, costs, budget)
+  draft = draft_at(points, costs)
+  found = try searched(draft, draft.machine(1), budget)
 
   machine = Machine { ..draft.machine(temporaries), usable: costs.offered }
   var finds = List<Find>()
   for untangling in retrace(draft.start, found.moves, machine, width) {
     expect untangling.moves.map(cancelled) == found.moves.map(cancelled)
 
-    find = Find(Frozen.of(draft), untangling.moves, machine)
+    find = Find(draft, untangling.moves, machine)
     expect untangling.cost == costs.of_steps(find.sketch.steps)
     expect find.design().temporaries() <= temporaries
     finds.push(find)
@@ -46,7 +45,8 @@ test "any points and costs give a verified recipe that has the same cancellation
   find = retraced(points, costs, temporaries, budget, rng.between(1, 8))
 
   // Large points may leave the search no room, and then there's nothing to retrace.
-  if searched(points, costs, budget) is none { return }
+  draft = draft_at(points, costs)
+  if searched(draft, draft.machine(1), budget) is none { return }
   expect find is not none or temporaries == 0
 }
 
@@ -57,14 +57,14 @@ test "an untangling isn't lost when the cheapest ways all run out of room" {
 
 test "nor when they leave a buffer negative, or divide away a factor that they later need" {
   (count, temporaries) = (each(15, 18), each(0, 1))
-  points = usual_points(count, count - 1, 64)
-  start = Tableau.of(points) else panic("too wide")
   costs = Costs { ..typical_costs, offered: Fusions { add_multiple: 3 } }
-  machine = wide_machine(costs, count, temporaries)
-  var searcher = Searcher(costs, :ample)
-  found = searcher.search(start, points, machine, 0).cheapest else panic("none was found")
-  fused = retrace(start, found.moves, Machine { ..machine, usable: costs.offered }, each(1, 8))
-  expect fused.first() is some(untangling) and untangling.cost < found.cost
+  draft = draft_at(usual_points(count, count - 1, 64), costs)
+  machine = draft.machine(temporaries)
+  found = searched(draft, machine, 0) else panic("none was found")
+  fused =
+    retrace(draft.start, found.moves, Machine { ..machine, usable: costs.offered }, each(1, 8))
+  expect fused.first() is some(untangling)
+    and untangling.cost < costs.of_steps(found.find.sketch.steps)
 }
 
 test "Toom-3 needs no temporary and no left shift of its own" {

@@ -1,31 +1,22 @@
 import random
 import ./costs { Costs }
-import ./design { Design }
-import ./draft { Draft }
-import ./find { Find, moves_fit_words }
 import ./machine { max_search_temporaries }
 import ./plain_search { plain_search }
 import ./point { usual_points }
 import ./recipe { Shape }
 import ./row { mix }
 import ./samples { points_of, typical_costs, wide_machine }
+import ./search_result { SearchResult }
+import ./searching { drafted, searched }
 
 fn search(start: Tableau, points: [Point], machine: Machine, budget: Size) -> Outcome {
   var searcher = Searcher(machine.costs, machine.headroom)
   searcher.search(start, points, machine, budget)
 }
 
-fn found(shape: Shape, points: [Point], costs: Costs, temporaries: Size, budget: Size) -> Design? {
-  draft = try Draft.of(shape, points, costs, 64)
-  machine = wide_machine(costs, points.size, temporaries)
-  outcome = search(draft.start, points, machine, budget)
-  expect outcome.tried <= budget
-  Find(Frozen.of(draft), try outcome.cheapest?.moves, machine).design()
-}
-
-// How many additions, shifts and divisions the untangling has.
-fn counts(design: Design) -> (Int, Int, Int) {
-  steps = design.verified.recipe.untangle.steps
+// How many additions, shifts and divisions the untangling has, once it's verified.
+fn counts(found: SearchResult) -> (Int, Int, Int) {
+  steps = found.find.design().verified.recipe.untangle.steps
   additions = steps.count(step => step.operation is :add(_, _) | :subtract(_, _))
   divisions = steps.count(step => step.operation is :divide(_, _))
   (additions, steps.size - additions - divisions, divisions)
@@ -35,17 +26,17 @@ fn counts(design: Design) -> (Int, Int, Int) {
 // optimal Toom-Cook matrices" (2007).
 test "it finds the best known sequences for Toom-2.5 and Toom-3" {
   costs = Costs { ..typical_costs, shift: 1 }
-  small = found(Shape { left: 3, right: 2 }, points_of("0,1,-1,inf"), costs, 1, 10_000)
-  expect small.map(counts) == (4, 1, 0)
+  small = drafted(Shape { left: 3, right: 2 }, points_of("0,1,-1,inf"), costs, 64)
+  expect searched(small, small.machine(1), 10_000).map(counts) == (4, 1, 0)
 
-  large = found(Shape { left: 3, right: 3 }, points_of("0,1,-1,-2,inf"), costs, 1, 1_000_000)
-  expect large.map(counts) == (8, 3, 1)
+  large = drafted(Shape { left: 3, right: 3 }, points_of("0,1,-1,-2,inf"), costs, 64)
+  expect searched(large, large.machine(1), 1_000_000).map(counts) == (8, 3, 1)
 }
 
 test "dear shifts are traded for additions" {
   costs = Costs { ..typical_costs, shift: 100 }
-  design = found(Shape { left: 3, right: 3 }, points_of("0,1,-1,2,inf"), costs, 1, 50_000)
-  expect design.map(counts) is some((_, 2, 1))
+  draft = drafted(Shape { left: 3, right: 3 }, points_of("0,1,-1,2,inf"), costs, 64)
+  expect searched(draft, draft.machine(1), 50_000).map(counts) is some((_, 2, 1))
 }
 
 test "any points, costs and budget give a verified recipe that's no dearer than the plain one" (
@@ -59,8 +50,10 @@ test "any points, costs and budget give a verified recipe that's no dearer than 
   var rng = random.new(seed)
   points = rng.sample(usual_points(24, 20, 64), shape.coefficient_count())
   temporaries = 1 + Int(spare) % max_search_temporaries
-  design = found(shape, points, costs, temporaries, 10 * Int(budget)) else panic("no recipe")
-  plain = found(shape, points, costs, temporaries, 0) else panic("no plain recipe")
+  draft = drafted(shape, points, costs, 64)
+  machine = draft.machine(temporaries)
+  design = searched(draft, machine, 10 * Int(budget))?.find.design() else panic("no recipe")
+  plain = searched(draft, machine, 0)?.find.design() else panic("no plain recipe")
   expect design.cost <= plain.cost
   expect design.temporaries() <= temporaries
 }
@@ -141,7 +134,7 @@ test "it gives the plain search's answer with narrow words" (seed: u32) {
   var rng = random.new(seed)
   shape = Shape { left: rng.between(2, 3), right: rng.between(2, 4) }
   points = rng.sample(usual_points(rng.between(8, 20), 20, 64), shape.coefficient_count())
-  draft = Draft.of(shape, points, typical_costs, rng.between(8, 16)) else panic("too wide")
+  draft = drafted(shape, points, typical_costs, rng.between(8, 16))
   (machine, budget) = (draft.machine(rng.below(3)), rng.below(3000))
   expect search(draft.start, points, machine, budget)
     == plain_search(draft.start, points, machine, budget)
@@ -149,7 +142,7 @@ test "it gives the plain search's answer with narrow words" (seed: u32) {
 
 test "it gives the plain search's answer where most states are dead ends or too wide" {
   (shape, points) = (Shape { left: 6, right: 6 }, usual_points(11, 10, 18))
-  draft = Draft.of(shape, points, typical_costs, each(20, 60)) else panic("too wide")
+  draft = drafted(shape, points, typical_costs, each(20, 60))
   machine = draft.machine(each(0, 1))
   expect search(draft.start, points, machine, 30_000)
     == plain_search(draft.start, points, machine, 30_000)
@@ -173,32 +166,10 @@ fn is_drawn(moves: [Move], seed: u32, odds: Int) -> Bool {
   hash % u64(odds) == 0
 }
 
-// What a search finds for these words, if it's steered by the headroom of `steering_bits`.
-fn narrow_find(
-  shape: Shape,
-  points: [Point],
-  word_bits: Int,
-  steering_bits: Int,
-  budget: Size,
-) -> Find? {
-  draft = Frozen.of(try Draft.of(shape, points, typical_costs, word_bits))
-  var machine = draft.machine(1)
-  machine.headroom = Headroom(steering_bits, shape)
-  var searcher = Searcher(machine.costs, machine.headroom)
-  outcome = searcher.search(
-    draft.start,
-    points,
-    machine,
-    budget,
-    moves => moves_fit_words(draft, moves, machine),
-  )
-  Find(draft, try outcome.cheapest?.moves, machine)
-}
-
 test "keeping to the headroom finds a recipe where the usual ones are too wide" {
-  (shape, points) = (Shape { left: 8, right: 8 }, usual_points(15, 14, 28))
-  expect narrow_find(shape, points, 34, 64, 100_000) is none
-  expect narrow_find(shape, points, 34, 34, 100_000)?.design().word_bits == 34
+  draft = drafted(Shape { left: 8, right: 8 }, usual_points(15, 14, 28), typical_costs, 34)
+  expect searched(draft, Machine { ..draft.machine(1), headroom: :ample }, 100_000) is none
+  expect searched(draft, draft.machine(1), 100_000)?.find.design().word_bits == 34
 }
 
 test "what a searcher remembers doesn't change its answers" (seed: u32) {

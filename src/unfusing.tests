@@ -5,7 +5,7 @@ import ./point { usual_points }
 import ./recipe { Shape }
 import ./retrace { retrace }
 import ./samples { points_of, step, typical_costs, wide_machine }
-import ./search { Searcher }
+import ./searching { drafted, searched }
 import ./written_out { cost_written_out, expect_no_dear_step }
 
 // Untanglings with plenty of fused steps, some of them dear, in the narrowest words that they fit.
@@ -24,15 +24,10 @@ fn drawn_finds(seed: u32) -> List<Find> {
     offered: Fusions { add_shifted: rng.between(3, 8), add_multiple: rng.between(3, 12) },
   }
 
-  drafts = List.filled_by(
-    57,
-    more => Frozen.of(Draft.of(shape, points, costs, 8 + more) else panic("too wide")),
-  )
-
-  var searcher = Searcher(cheap, :ample)
-  plain = wide_machine(cheap, points.size, rng.between(1, 2))
-  found = searcher.search(drafts[0].start, points, plain, 100).cheapest else return []
-  machine = Machine { ..plain, temporaries: rng.below(3), usable: cheap.offered }
+  searching = drafted(shape, points, cheap, 64)
+  found = searched(searching, searching.machine(rng.between(1, 2)), 100) else return []
+  machine = Machine { ..searching.machine(rng.below(3)), usable: cheap.offered }
+  drafts = List.filled_by(57, more => drafted(shape, points, costs, 8 + more))
   retrace(drafts[0].start, found.moves, machine, 2).map(untangling => {
     find = Find(drafts[0], untangling.moves, machine)
     find.with_draft(
@@ -68,15 +63,9 @@ test "a recipe is written in plain steps if it would fit with one more temporary
 // A find for 2 x 2 pieces at inf, 0 and 1. It takes a detour before Karatsuba's two subtractions.
 fn with_detour(detour: [Step], word_bits: Int) -> Find {
   costs = Costs { ..typical_costs, offered: Fusions { add_shifted: 5 } }
-  draft = Frozen.of(
-    Draft.of(Shape { left: 2, right: 2 }, points_of("inf,0,1"), costs, word_bits)
-      else panic("too wide")
-  )
-  var searcher = Searcher(costs, draft.machine(0).headroom)
-  found =
-    searcher.search(draft.start, draft.points, draft.machine(0), 0).cheapest else panic("none")
-  Find(draft, found.moves, draft.machine(0))
-    .with_steps(detour + [step(2, :subtract(2, 0)), step(2, :subtract(2, 1))])
+  draft = drafted(Shape { left: 2, right: 2 }, points_of("inf,0,1"), costs, word_bits)
+  found = searched(draft, draft.machine(0), 0) else panic("none")
+  found.find.with_steps(detour + [step(2, :subtract(2, 0)), step(2, :subtract(2, 1))])
 }
 
 // Adds a shifted buffer to the third product, and takes it away again.
