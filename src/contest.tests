@@ -84,12 +84,15 @@ test "raising only the buffer limit never makes the winner dearer, or loses it" 
   expect_limit_never_hurts(drawn_request(seed, costs))
 }
 
-test "nor does it with narrow words" (seed: u32, costs: Costs) {
+test "with narrow words, raising only the limit never makes the winner dearer, or loses it" (
+  seed: u32,
+  costs: Costs,
+) {
   expect_limit_never_hurts(narrow_request(seed, costs))
 }
 
 // This is why the winner can't be dearer. It also fails where luck would have hidden the harm.
-fn expect_no_find_lost(request: Request) {
+fn expect_higher_limits_keep_finds(request: Request) {
   var before = List<Find>()
   for buffer_limit in 0..=max_search_temporaries + 1 {
     finds = finds_of(run_race(Request { ..request, buffer_limit }).results)
@@ -104,7 +107,7 @@ fn expect_no_find_lost(request: Request) {
 }
 
 test "a higher buffer limit finds every recipe that a lower one does" (seed: u32, costs: Costs) {
-  expect_no_find_lost(drawn_request(seed, costs))
+  expect_higher_limits_keep_finds(drawn_request(seed, costs))
 }
 
 // The cost of a request's winner with these fused steps, given what it finds with none.
@@ -147,7 +150,10 @@ test "offering a fused step or raising the limit never makes the winner dearer, 
   expect_offers_never_hurt(drawn_request(seed, costs), seed)
 }
 
-test "nor does either with narrow words" (seed: u32, costs: Costs) {
+test "with narrow words, a fused step or a higher limit never makes the winner dearer, or loses it" (
+  seed: u32,
+  costs: Costs,
+) {
   expect_offers_never_hurt(narrow_request(seed, costs), seed)
 }
 
@@ -195,7 +201,10 @@ test "the winner's fused steps pay, and are credited with no more than they save
   expect_fused_steps_pay(drawn_request(seed, costs), seed)
 }
 
-test "so do they with narrow words, wherever the plain steps would fit" (seed: u32, costs: Costs) {
+test "with narrow words, the winner's fused steps pay wherever plain ones would fit" (
+  seed: u32,
+  costs: Costs,
+) {
   expect_fused_steps_pay(narrow_request(seed, costs), seed)
 }
 
@@ -203,7 +212,7 @@ test "so do they with narrow words, wherever the plain steps would fit" (seed: u
 test "the moves that one number of temporaries leaves unspent don't go to another" {
   pieces = each(6..=9)
   size = 2 * pieces - 1
-  expect_no_find_lost(Request {
+  expect_higher_limits_keep_finds(Request {
     shape: Shape { left: pieces, right: pieces },
     candidates: usual_points(size + 1, size - 1, 64),
     costs: typical_costs,
@@ -245,7 +254,7 @@ test "a set that leaves room is tried, even if the budget only covers a simpler 
   expect not winner.points.any(point => eights.has(point))
 }
 
-test "so is one that leaves room in a narrow word" {
+test "a set that leaves room in a narrow word is tried, even with no budget" {
   findings = hold_contest(Request {
     shape: Shape { left: 7, right: 7 },
     candidates: usual_points(17, 12, 28),

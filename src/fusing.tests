@@ -21,7 +21,7 @@ fn toom_3_results(costs: Costs, limit: Size) -> List<SearchResult> {
 }
 
 // This is why the winner can't be dearer. It also fails where luck would have hidden the harm.
-fn expect_no_find_lost(before: [Find], after: [Find]) {
+fn expect_untanglings_kept(before: [Find], after: [Find]) {
   expect not before.is_empty()
   for lost in before {
     expect after.any(
@@ -35,7 +35,7 @@ fn expect_no_find_lost(before: [Find], after: [Find]) {
 test "with both kinds on offer, it makes every untangling that it does with either, at no more cost" {
   both = fused_costs.offered
   offered = each(Fusions { ..both, add_shifted: none }, Fusions { ..both, add_multiple: none })
-  expect_no_find_lost(
+  expect_untanglings_kept(
     fuse(toom_3_results(Costs { ..fused_costs, offered }, 1), [], offered, 1),
     fuse(toom_3_results(fused_costs, 1), [], both, 1),
   )
@@ -43,7 +43,7 @@ test "with both kinds on offer, it makes every untangling that it does with eith
 
 test "with a higher buffer limit, it makes every find that it does with a lower one" {
   limit = each(0..max_search_temporaries)
-  expect_no_find_lost(
+  expect_untanglings_kept(
     fuse(toom_3_results(fused_costs, limit), [], fused_costs.offered, limit),
     fuse(toom_3_results(fused_costs, limit + 1), [], fused_costs.offered, limit + 1),
   )
@@ -91,7 +91,7 @@ test "every recipe that's written again competes if it fits, with a fused step o
   for lead in best_leads([found], machine.temporaries) { expect_retracings_compete(lead, finds) }
 }
 
-test "so does each one that's made from plain elimination" (seed: u32) {
+test "every recipe that's made from plain elimination competes if it fits" (seed: u32) {
   draft = drawn_draft(seed)
   finds = fuse([], [draft], draft.costs.offered, 1)
   for lead in elimination_leads([draft]) {

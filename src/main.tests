@@ -184,7 +184,8 @@ test "a recipe that fits is printed, though cheaper ones that were found don't" 
   with_tool(() => expect winner_cost("2 2 --word-bits 8 --points 0,1,-5/9") <= 108)
 }
 
-test "so is one that was written again with fused steps" with scenarios {
+test "a fused recipe that fits is printed, though cheaper ones that were found don't"
+    with scenarios {
   with_tool(() => expect winner_cost("2 6 --word-bits 8 --add-multiple 4 --budget 10000") <= 296)
 }
 

@@ -55,7 +55,7 @@ test "an untangling isn't lost when the cheapest ways all run out of room" {
   expect retraced(points_of("16,inf,3,-1/4,-1/64,64"), costs, 1, 157, 2) is not none
 }
 
-test "nor when they leave a buffer negative, or divide away a factor that they later need" {
+test "an untangling isn't lost when the cheapest ways end negative, or divide away a needed factor" {
   (count, temporaries) = (each(15, 18), each(0, 1))
   costs = Costs { ..typical_costs, offered: Fusions { add_multiple: 3 } }
   draft = draft_at(usual_points(count, count - 1, 64), costs)
