@@ -2,18 +2,8 @@
 """Runs one command line at several buffer limits, as a library's author would, to see what each
 temporary buys. These runs are too long for the simulated machine."""
 import math
-import os
-import re
-import subprocess
 
-
-def cost_of(arguments):
-    """The winner's cost. A refusal is dearer than any recipe."""
-    run = subprocess.run([os.environ["PROGRAM"], *arguments.split()], capture_output=True, text=True)
-    if run.returncode == 1:
-        return math.inf
-    assert run.returncode == 0, f"{arguments}: {run.stderr}"
-    return int(re.search(r"The winner costs (\d+)n", run.stdout)[1])
+from toom import cost_of
 
 
 def check_limits(arguments):

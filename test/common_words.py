@@ -1,13 +1,11 @@
 #!/usr/bin/env python3
 """Default runs at the word sizes that libraries use. The search is a heuristic, so a change that
 helps one size can easily hurt another."""
-import math
-import os
-import re
-import subprocess
+from toom import cost_of, pieces_for
 
-# For each word size, what 3 products and each further number have been found to cost.
-BENCHMARKS = {
+# For each word size, what 3 products and each further number cost before the search looked past dead
+# ends in narrow words. These aren't today's costs, which may be lower, and at most 5% higher.
+EARLIER_COSTS = {
     8: [12, 30, 88, 138, 228],
     16: [12, 30, 88, 138, 228, 294, 504, 618],
     28: [12, 30, 88, 138, 228, 294, 424, 526, 676, 778, 1412],
@@ -17,23 +15,17 @@ BENCHMARKS = {
 }
 
 
-def cost_of(products, bits):
-    """The winner's cost. A refusal is dearer than any recipe."""
-    arguments = f"{products // 2 + 1} {(products + 1) // 2} --word-bits {bits}"
-    run = subprocess.run([os.environ["PROGRAM"], *arguments.split()], capture_output=True, text=True)
-    if run.returncode == 1:
-        return math.inf
-    assert run.returncode == 0, f"{arguments}: {run.stderr}"
-    return int(re.search(r"The winner costs (\d+)n", run.stdout)[1])
+def default_cost(products, bits):
+    return cost_of(f"{pieces_for(products)} --word-bits {bits}")
 
 
-for bits, benchmarks in BENCHMARKS.items():
-    costs = {products: cost_of(products, bits) for products in range(3, 3 + len(benchmarks))}
-    for (products, cost), benchmark in zip(costs.items(), benchmarks):
-        assert cost <= benchmark * 1.05, f"{products} products cost {cost}n at {bits} bits"
+for bits, earlier_costs in EARLIER_COSTS.items():
+    costs = {products: default_cost(products, bits) for products in range(3, 3 + len(earlier_costs))}
+    for (products, cost), earlier in zip(costs.items(), earlier_costs):
+        assert cost <= earlier * 1.05, f"{products} products cost {cost}n at {bits} bits"
 
     # A narrower word's recipe fits this one too. Room is only short for the largest shapes.
     for products, cost in list(costs.items())[-2:]:
         for narrower in range(max(bits - 3, 8), bits):
-            other = cost_of(products, narrower)
+            other = default_cost(products, narrower)
             assert cost <= other * 1.05, f"{products} products: {cost}n at {bits}, {other}n at {narrower}"
