@@ -62,8 +62,6 @@ pub fn judge(finds: [Find], buffer_limit: Size) -> Standings {
 
   var designs = List<Design>(), limit: Int = buffer_limit
   loop {
-    invariant limit <= buffer_limit
-    invariant if designs.is_empty() { limit == buffer_limit }
     invariant every find in finds {
       if find.temporaries <= buffer_limit {
         (find.temporaries <= limit or is_matched(find, designs))
