@@ -21,11 +21,7 @@
 These are the rules that neither SPEC.md nor README.md gives. B is the number of bits in a word.
 
 ### Steps and their costs
-- A signed buffer is in two's complement, and `>>` keeps its sign. A step may write to a buffer that
-  it reads, but never to an operand's piece.
-- A subtraction costs the same as an addition. A recipe's cost is that of evaluating and untangling
-  together. It's for each word in a piece, so an untangling step counts twice.
-- The buffer limit counts only untangling's buffers beyond the one that holds each product.
+- A step may write to a buffer that it reads.
 - Multiplying by a constant is done by shifts and additions, or by the fused steps that are on
   offer. A fused step that's written out takes a shift into a free buffer and an addition or a
   subtraction, for each of its factor's signed binary digits.
@@ -33,20 +29,19 @@ These are the rules that neither SPEC.md nor README.md gives. B is the number of
   trial and `--time` run the step in one pass over the words.
 - Evaluation is by Horner's rule, with x and -x sharing their work, and isn't searched. It uses a
   fused step only where that costs less than plain ones.
-- The estimate is for one level of the recipe, with schoolbook multiplication for its products. It
-  counts each step's extra word and adding up the answer, but not calls or copies, so the measured
-  crossover is somewhat later.
+- The estimate counts the extra word in each step.
 
 ### Points
 - A point that's given twice, even as 1/2 and 2/4, is refused.
 - The limit of 55 bits is on a point's weights, and not on a buffer's width. The weights of p/q are
-  |p|^i q^j for i + j = LEFT + RIGHT - 2, and they have to add up to less than 2^55. Untangling works
-  in the rest of the extra word, so a width may have up to 62 extra bits, and `9 9 --add-multiple 5`
-  prints one of 57.
-- A point is left out, without a word, if it's over that limit or its product doesn't fit in its
-  extra word. If that leaves too few, the refusal says so.
+  |p|^i q^j for i + j = LEFT + RIGHT - 2, and they have to add up to less than 2^55. Untangling
+  works in the rest of the extra word, so a width may have up to 62 extra bits, and
+  `9 9 --add-multiple 5` prints one of 57.
+- A point is too large if it's over that limit, or its product doesn't fit in its extra word. If too
+  few are left, the refusal says which of those is the cause.
 - The default candidates skip each power of two whose (LEFT + RIGHT - 2)th power is over 2^45, or is
-  2^B or more, and take the next simplest points. That's apart from ±8 and ±1/8 in README.md's table.
+  2^B or more, and take the next simplest points. That's apart from ±8 and ±1/8 in README.md's
+  table.
 - If the budget can't cover every set of the candidates, the sets with the simplest points are
   tried, and never more than 4,096. The simplest set whose points' powers are all at most 2^45, and
   have at most three quarters of a word's bits, is always tried, if there is one. Larger ones often
@@ -71,7 +66,4 @@ These are the rules that neither SPEC.md nor README.md gives. B is the number of
   words.
 
 ### The command
-- An operand has 2 to 32 pieces, a cost is at most 1,000,000, and `--words` is at most 1,000,000.
-  `--words` counts 64-bit words, whatever B is.
 - The same command line always prints the same output, apart from the times that `--time` adds.
-- A default run takes under a second on four cores, at any word size.
