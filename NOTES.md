@@ -38,7 +38,7 @@ These are the rules that neither SPEC.md nor README.md gives. B is the number of
   works in the rest of the extra word, so a width may have up to 62 extra bits, and
   `9 9 --add-multiple 5` prints one of 57.
 - A point is too large if it's over that limit, or its product doesn't fit in its extra word. If too
-  few are left, the refusal says which of those is the cause.
+  few are left, the refusal says so.
 - The default candidates skip each power of two whose (LEFT + RIGHT - 2)th power is over 2^45, or is
   2^B or more, and take the next simplest points. That's apart from ±8 and ±1/8 in README.md's
   table.
